@@ -1,0 +1,86 @@
+// What's recorded about a venue: its places, and the passages between them. A measurement that's
+// none hasn't been taken.
+import json { Json }
+import ./traveller { Millimetres, Percent }
+
+// A step and a slope are positive if they go up from a passage's `from` to its `to`.
+pub type Step = i32 where it != 0, "a step can't be 0: write [] for a passage with no steps"
+pub type Slope = Percent where -100 <= it <= 100
+
+// A room, a landing, a corner, or the floor beside a table.
+pub data Place {
+  // The diameter of the largest circle of clear, level floor.
+  space_mm: Millimetres? = none,
+  // Pairs of passages that face each other, so that she can cross between them without turning.
+  in_line: List<(Text, Text)> = [],
+}
+
+// A ramp that staff bring, and lay over all of a passage's steps.
+pub data Ramp { width_mm: Millimetres? = none, slope_percent: Slope? = none }
+
+pub data Lift { length_mm: Millimetres? = none }
+
+// A straight way from one place to another, such as a doorway, a corridor, a hill or a lift.
+pub data Passage {
+  from: Text,
+  to: Text,
+  width_mm: Millimetres? = none,  // At its narrowest.
+  steps_mm: List<Step>? = none,   // An empty list means that someone looked, and there are none.
+  slope_percent: Slope? = none,   // At its steepest.
+  staff_ramp: Ramp? = none,
+  lift: Lift? = none,
+  needs_staff: Bool = false,  // Staff have to unlock it or work it.
+  one_way: Bool = false,
+}
+
+pub data Venue { name: Text, places: Map<Text, Place>, passages: Map<Text, Passage> }
+
+pub Venue is Json
+
+// A record that contradicts itself.
+pub type Mistake =
+  | no_such_place(passage: Text, place: Text)
+  | leads_nowhere(passage: Text)
+  | not_at_place(passage: Text, place: Text)
+  | in_line_with_itself(passage: Text, place: Text)
+
+pub Mistake is Shown {
+  fn text(self) -> Text {
+    match self {
+      :no_such_place(passage, place) =>
+        "the passage '{passage}' joins '{place}', which isn't one of the places"
+      :leads_nowhere(passage) => "the passage '{passage}' starts and ends in the same place"
+      :not_at_place(passage, place) =>
+        "'{place}' has '{passage}' in line, which isn't a passage to or from there"
+      :in_line_with_itself(passage, place) => "'{place}' has '{passage}' in line with itself"
+    }
+  }
+}
+
+// Fails with the first Mistake, if there is one.
+pub fn Venue.validate(self) {
+  for name, passage in @passages {
+    if not @places.has(passage.from) { fail Mistake.no_such_place(name, passage.from) }
+    if not @places.has(passage.to) { fail Mistake.no_such_place(name, passage.to) }
+    if passage.from == passage.to { fail Mistake.leads_nowhere(name) }
+  }
+
+  for name, place in @places {
+    for (first, second) in place.in_line {
+      if not @has_passage_at(name, first) { fail Mistake.not_at_place(first, name) }
+      if not @has_passage_at(name, second) { fail Mistake.not_at_place(second, name) }
+      if first == second { fail Mistake.in_line_with_itself(first, name) }
+    }
+  }
+}
+
+fn Venue.has_passage_at(self, place: Str, name: Str) -> Bool {
+  @passages.get(name) is some(passage) and (passage.from == place or passage.to == place)
+}
+
+// Unknown fields are refused, since a misspelled `one_way` or `lift` would hide an obstacle.
+pub fn Venue.from_json(source: [u8]) -> Venue {
+  venue = json.decode_strict<Venue>(source)
+  venue.validate()
+  venue
+}

@@ -1,0 +1,42 @@
+const sample: Str = embed "../examples/tasca.json"
+
+fn refusal(old_text: Str, new_text: Str) -> Text {
+  _ = Venue.from_json(sample.replace(old_text, new_text)) catch e { return "{e}" }
+  "accepted"
+}
+
+test "a venue is read, and what's left out is unmeasured" {
+  venue = Venue.from_json(sample)
+  expect venue.places["porch"].in_line == [("front door", "inner door")]
+  expect venue.passages["front door"].steps_mm == [140]
+  expect venue.passages["front door"].staff_ramp?.slope_percent == 12
+  expect venue.passages["toilet door"].width_mm is none
+}
+
+test "steps that are left out aren't the same as no steps" {
+  expect Venue.from_json(sample).passages["aisle"].steps_mm == []
+  expect Venue.from_json(sample.replace(`"steps_mm": [],`, "")).passages["aisle"].steps_mm is none
+  expect Venue.from_json(sample.replace("[]", "null")).passages["aisle"].steps_mm is none
+}
+
+test "a record that contradicts itself is refused" {
+  expect refusal(`"to": "table"`, `"to": "bar"`)
+    == "the passage 'aisle' joins 'bar', which isn't one of the places"
+  expect refusal(`"from": "street"`, `"from": "rua"`)
+    == "the passage 'front door' joins 'rua', which isn't one of the places"
+  expect refusal(`"to": "table"`, `"to": "dining room"`)
+    == "the passage 'aisle' starts and ends in the same place"
+  expect refusal(`"inner door"]`, `"aisle"]`)
+    == "'porch' has 'aisle' in line, which isn't a passage to or from there"
+  expect refusal(`["front door"`, `["gate"`)
+    == "'porch' has 'gate' in line, which isn't a passage to or from there"
+  expect refusal(`"inner door"]`, `"front door"]`) == "'porch' has 'front door' in line with itself"
+}
+
+test "a bad number, a misspelled field and a repeated name are refused" {
+  expect refusal("900", "-900").contains("width_mm")
+  expect refusal("[140]", "[0]").contains("a step can't be 0")
+  expect refusal(": 12}", ": 120}").contains("slope_percent")
+  expect refusal("staff_ramp", "stafframp").contains("stafframp")
+  expect refusal(`"aisle"`, `"toilet door"`).contains("line 22\": appears twice")
+}
