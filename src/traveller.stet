@@ -37,6 +37,10 @@ pub Traveller is Json
 
 pub type Direction = up | down
 
+pub fn Direction.opposite(self) -> Direction {
+  if self is :up { :down } else { :up }
+}
+
 pub fn Limits.going(self, direction: Direction) -> Limit {
   match direction {
     :up => @up

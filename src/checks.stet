@@ -1,0 +1,138 @@
+// Compares one passage, or one place, with her chair and her limits. Each check returns all that it
+// finds, so an empty list means that she can do it by herself.
+import ./findings { Finding, Gap, Issue, Surface, Verdict }
+import ./traveller { Chair, Direction, Limit, Millimetres, Percent, Traveller }
+import ./venue { Passage, Place, Ramp, Slope, Step }
+
+// Checks a passage in one direction. With `ramp`, she takes that in place of the steps.
+pub fn check_passage(
+  her: Traveller,
+  name: Str,
+  passage: Passage,
+  is_forward: Bool,
+  ramp: Ramp?,
+) -> List<Finding> {
+  rising: Direction = if is_forward { :up } else { :down }
+  var found = check_gap(name, :passage_width, passage.width_mm, needed_width(her.chair))
+  found += check_slope(her, name, :floor, passage.slope_percent, rising)
+  found += match ramp {
+    some(laid) => check_ramp(her, name, laid, passage.steps_mm, rising)
+    none => check_steps(her, name, passage.steps_mm, rising)
+  }
+
+  if passage.lift is some(lift) {
+    found += check_gap(name, :lift_length, lift.length_mm, her.chair.length_mm)
+  }
+
+  if passage.needs_staff {
+    found.push(Finding { at: name, issue: :needs_staff, verdict: :with_help })
+  }
+
+  found
+}
+
+// Checks that she can turn in a place, to face any way.
+pub fn check_turn(her: Traveller, name: Str, place: Place) -> List<Finding> {
+  needed = max(Int(her.chair.turning_circle_mm), needed_width(her.chair))
+  check_gap(name, :turning_space, place.space_mm, needed)
+}
+
+// Checks that she can get across a place, from one of its passages to another or back into the
+// same.
+pub fn check_across(
+  her: Traveller,
+  name: Str,
+  place: Place,
+  way_in: Text,
+  way_out: Text,
+) -> List<Finding> {
+  is_straight = way_in != way_out
+    and place.in_line.any(
+      ((a, b)) => (a == way_in and b == way_out) or (a == way_out and b == way_in)
+    )
+  if not is_straight { return check_turn(her, name, place) }
+  check_gap(name, :room_width, place.space_mm, needed_width(her.chair))
+}
+
+fn needed_width(chair: Chair) -> Int { Int(chair.width_mm) + chair.spare_width_mm }
+
+fn check_gap(at: Str, gap: Gap, size: Millimetres?, needed: Int) -> List<Finding> {
+  measured =
+    size else return [Finding { at, issue: :gap_unmeasured(gap, needed), verdict: :unknown }]
+  if measured >= needed { return [] }
+  [Finding { at, issue: :too_small(gap, measured, needed), verdict: :unsuitable }]
+}
+
+// Below, `rising` is the way that she goes on a step or a slope that's recorded as positive.
+fn check_ramp(
+  her: Traveller,
+  at: Str,
+  ramp: Ramp,
+  recorded_steps: List<Step>?,
+  rising: Direction,
+) -> List<Finding> {
+  var found: List<Finding> = [Finding { at, issue: :needs_ramp, verdict: :with_help }]
+  found += check_gap(at, :ramp_width, ramp.width_mm, needed_width(her.chair))
+  found += check_slope(her, at, :ramp, ramp.slope_percent, rising)
+
+  // A ramp over a raised threshold goes down as well as up, so the steps still have to be known.
+  steps =
+    recorded_steps else return found + [Finding { at, issue: :steps_unmeasured, verdict: :unknown }]
+  if ramp.slope_percent is some(slope) and steps.any(step => (step > 0) != (slope > 0)) {
+    found += check_slope(her, at, :ramp, slope, rising.opposite())
+  }
+
+  found
+}
+
+fn check_slope(
+  her: Traveller,
+  at: Str,
+  surface: Surface,
+  recorded: Slope?,
+  rising: Direction,
+) -> List<Finding> {
+  slope =
+    recorded else return [Finding { at, issue: :slope_unmeasured(surface), verdict: :unknown }]
+  direction = if slope > 0 { rising } else { rising.opposite() }
+  steepness = slope.abs()
+  (verdict, limit) =
+    exceeded(her, direction, most => steepness <= most.slope_percent) else return []
+  [Finding { at, issue: :steep(surface, direction, steepness, limit.slope_percent), verdict }]
+}
+
+fn check_steps(her: Traveller, at: Str, recorded: List<Step>?, rising: Direction) -> List<Finding> {
+  steps = recorded else return [Finding { at, issue: :steps_unmeasured, verdict: :unknown }]
+  rises = steps.filter(step => step > 0).map(step => Int(step))
+  drops = steps.filter(step => step < 0).map(step => -Int(step))
+  check_flight(her, at, rises, rising) + check_flight(her, at, drops, rising.opposite())
+}
+
+// Checks the heights of all of a passage's steps that go one way.
+fn check_flight(her: Traveller, at: Str, heights: [Int], direction: Direction) -> List<Finding> {
+  highest = heights.max() else return []
+  var found = List<Finding>()
+  if exceeded(her, direction, most => highest <= most.step_mm) is some((verdict, limit)) {
+    found.push(Finding { at, issue: :high_step(direction, highest, limit.step_mm), verdict })
+  }
+
+  count = heights.size
+  if exceeded(her, direction, most => count <= most.steps_in_a_row) is some((verdict, limit)) {
+    found.push(Finding { at, issue: :many_steps(direction, count, limit.steps_in_a_row), verdict })
+  }
+
+  found
+}
+
+// Returns the highest of her limits that's exceeded, and what that means. It's none if she can
+// manage alone.
+fn exceeded(
+  her: Traveller,
+  direction: Direction,
+  is_within: fn(Limit) -> Bool,
+) -> (Verdict, Limit)? {
+  alone = her.alone.going(direction)
+  if is_within(alone) { return none }
+  helped = (her.with_help else her.alone).going(direction)
+  if is_within(helped) { (:with_help, alone) } else { (:unsuitable, helped) }
+}

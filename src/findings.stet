@@ -1,0 +1,33 @@
+// What a check can find, and how much it matters.
+import ./traveller { Direction, Millimetres, Percent }
+
+// From best to worst. Anything that has parts gets the verdict of its worst part.
+pub table Verdict | label: Str {
+  independent     | "independent"
+  with_help       | "with help"
+  unknown         | "unknown"
+  unsuitable      | "unsuitable"
+}
+
+pub fn Verdict.is_within(self, worst: Verdict) -> Bool { Int(self) <= Int(worst) }
+
+// A space that the chair has to fit.
+pub type Gap = passage_width | ramp_width | lift_length | room_width | turning_space
+
+pub type Surface = floor | ramp
+
+// A limit here is the highest of hers that's exceeded: her limit alone if help would do, and
+// otherwise the most that she can take at all.
+pub type Issue =
+  | too_small(gap: Gap, measured: Millimetres, needed: Int)
+  | high_step(direction: Direction, height: Int, limit: Int)
+  | many_steps(direction: Direction, count: Int, limit: Int)
+  | steep(surface: Surface, direction: Direction, slope: Percent, limit: Percent)
+  | gap_unmeasured(gap: Gap, needed: Int)
+  | steps_unmeasured
+  | slope_unmeasured(Surface)
+  | needs_ramp
+  | needs_staff
+
+// Something that stops her from going on by herself, at the passage or the place named `at`.
+pub data Finding { at: Text, issue: Issue, verdict: Verdict }

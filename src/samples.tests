@@ -1,0 +1,16 @@
+// A traveller and some building blocks for the tests.
+import ./traveller { Traveller }
+import ./venue { Passage }
+
+const ines_json: Str = embed "../examples/ines.json"
+
+// She needs 760 mm to pass and 1400 mm to turn. Alone she takes one step of 30 mm up or 60 mm down,
+// and 6% up or 8.33% down. With help she takes two of 120 mm up or 150 mm down, and 15% either way.
+pub fn ines() -> Traveller {
+  Traveller.from_json(ines_json) catch e { panic("{e}") }
+}
+
+// A wide, level passage.
+pub fn level(from: Str, to: Str) -> Passage {
+  Passage { from, to, width_mm: 900, steps_mm: [], slope_percent: 0 }
+}
