@@ -1,6 +1,6 @@
 // A traveller and some building blocks for the tests.
 import ./traveller { Traveller }
-import ./venue { Passage }
+import ./venue { Passage, Place, Venue }
 
 const ines_json: Str = embed "../examples/ines.json"
 
@@ -13,4 +13,16 @@ pub fn ines() -> Traveller {
 // A wide, level passage.
 pub fn level(from: Str, to: Str) -> Passage {
   Passage { from, to, width_mm: 900, steps_mm: [], slope_percent: 0 }
+}
+
+// A venue that has these passages, and plenty of room in each place that they join.
+pub fn venue_of(passages: [(Text, Passage)]) -> Venue {
+  var venue = Venue { name: "Test", places: Map(), passages: Map() }
+  for (name, passage) in passages {
+    venue.passages[name] = passage
+    venue.places[passage.from] = Place { space_mm: 2000 }
+    venue.places[passage.to] = Place { space_mm: 2000 }
+  }
+
+  venue
 }
