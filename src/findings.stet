@@ -11,6 +11,8 @@ pub table Verdict | label: Str {
 
 pub fn Verdict.is_within(self, worst: Verdict) -> Bool { Int(self) <= Int(worst) }
 
+pub fn Verdict.passes(self) -> Bool { @is_within(:with_help) }
+
 // A space that the chair has to fit.
 pub type Gap = passage_width | ramp_width | lift_length | room_width | turning_space
 
@@ -28,6 +30,7 @@ pub type Issue =
   | slope_unmeasured(Surface)
   | needs_ramp
   | needs_staff
+  | no_way_to(Text)
 
 // Something that stops her from going on by herself, at the passage or the place named `at`.
 pub data Finding { at: Text, issue: Issue, verdict: Verdict }

@@ -1,0 +1,105 @@
+// Judges a whole visit. `judge` is the library's entry point.
+import ./findings { Finding, Verdict }
+import ./routes { Crossing, Tolerance }
+import ./traveller { Traveller }
+import ./venue { Venue }
+
+pub const usual_stops: List<Text> = ["street", "table", "toilet"]
+
+// The way from one stop to the next.
+pub data Leg {
+  from: Text,
+  to: Text,
+  verdict: Verdict,
+  // This is empty unless the whole visit passes, so that it can't lead her to a place that she may
+  // be unable to leave.
+  route: List<Crossing>,
+  findings: List<Finding>,
+}
+
+pub data Report { verdict: Verdict, legs: List<Leg> }
+
+// A list of stops that can't be judged.
+pub type BadStops = too_few | not_recorded(Text) | repeated(Text)
+
+pub BadStops is Shown {
+  fn text(self) -> Text {
+    match self {
+      :too_few => "a visit needs a place to start from, and at least one place to go to"
+      :not_recorded(stop) => "the visit needs '{stop}', which isn't one of the venue's places"
+      :repeated(stop) => "the visit goes from '{stop}' to '{stop}' (the way back is added for you)"
+    }
+  }
+}
+
+// Judges a visit that goes to each of the stops in order, and then back to the first. It fails with
+// a venue.Mistake or with BadStops.
+pub fn judge(her: Traveller, venue: Venue, stops: [Text]) -> Report {
+  venue.validate()
+  validate_stops(venue, stops)
+
+  var legs = List<Leg>(), verdict = Verdict.independent
+  for at, stop in stops {
+    leg = judge_leg(her, venue, stop, stop_after(stops, at))
+    if not leg.verdict.is_within(verdict) { verdict = leg.verdict }
+    legs.push(leg)
+  }
+
+  if not verdict.passes() {
+    for edit leg in legs { leg.route.clear() }
+  }
+
+  Report { verdict, legs }
+}
+
+// Lists what was found with this verdict on any leg, once each. The obstacles are :unsuitable, the
+// questions to ask are :unknown, and the help to arrange is :with_help.
+pub fn Report.findings(self, verdict: Verdict) -> List<Finding> {
+  Set.of(@legs.flat_map(leg => leg.findings.filter(finding => finding.verdict == verdict))).keys()
+}
+
+fn stop_after(stops: [Text], at: Size) -> Text {
+  stops[if at + 1 < stops.size { at + 1 } else { 0 }]
+}
+
+fn validate_stops(venue: Venue, stops: [Text]) {
+  if stops.size < 2 { fail BadStops.too_few }
+  for at, stop in stops {
+    if not venue.places.has(stop) { fail BadStops.not_recorded(stop) }
+    if stop == stop_after(stops, at) { fail BadStops.repeated(stop) }
+  }
+}
+
+fn judge_leg(her: Traveller, venue: Venue, from: Text, to: Text) -> Leg {
+  for verdict in [Verdict.independent, Verdict.with_help] {
+    if routes.find_route(her, venue, from, to, Tolerance { worst: verdict }) is some(route) {
+      return Leg { from, to, verdict, route, findings: routes.findings_along(her, venue, route) }
+    }
+  }
+
+  might_work = routes.find_route(her, venue, from, to, Tolerance { worst: :unknown }) is not none
+  verdict: Verdict = if might_work { :unknown } else { :unsuitable }
+  Leg { from, to, verdict, route: [], findings: explain(her, venue, from, to, verdict) }
+}
+
+// Says why a leg is unknown or unsuitable. It takes what's wrong with the most promising way, rules
+// that out and looks again, until no way is left. So one phone call covers the side door as well as
+// the front, and nobody is asked about a cellar that isn't on the way.
+fn explain(her: Traveller, venue: Venue, from: Text, to: Text, verdict: Verdict) -> List<Finding> {
+  var tolerance = Tolerance { worst: verdict }, reasons = Set<Finding>()
+  while routes.find_route(her, venue, from, to, tolerance) is some(route) {
+    found = routes.findings_along(her, venue, route)
+    deciding = found.filter(finding => finding.verdict == verdict)
+    if deciding.is_empty() { panic("a leg has no route that's better than its verdict") }
+    tolerance.except.extend(deciding)
+
+    // Help is worth arranging on a way that may work, but not on one that's blocked.
+    reasons.extend(if verdict is :unknown { found } else { deciding })
+  }
+
+  if reasons.is_empty() {
+    return [Finding { at: from, issue: :no_way_to(to), verdict }]
+  }
+
+  reasons.keys()
+}
