@@ -1,0 +1,45 @@
+import ./findings { Issue }
+import ./samples { ines, level, venue_of }
+
+fn said(verdict: Verdict, issue: Issue) -> Text { sentence(Finding { at: "door", issue, verdict }) }
+
+test "an obstacle gives the measurement and her limit" {
+  expect said(:unsuitable, :too_small(:passage_width, 700, 760))
+    == "door: the clear width is 700 mm, and I need 760 mm."
+  expect said(:unsuitable, :high_step(:up, 140, 120))
+    == "door: there's a step of 140 mm up, and I can take 120 mm."
+  expect said(:unsuitable, :many_steps(:down, 3, 2))
+    == "door: it has 3 steps down, and I can take 2."
+  expect said(:unsuitable, :steep(:floor, :down, 20, 8.3))
+    == "door: the slope is 20% downhill, and I can take 8.3%."
+  expect said(:unsuitable, :no_way_to("street"))
+    == "door: no recorded passages lead from here to 'street'."
+}
+
+test "what help would overcome is a request" {
+  expect said(:with_help, :steep(:ramp, :up, 10, 0))
+    == "door: the staff ramp's slope is 10% uphill, and I can take 0% alone. Can someone help?"
+  expect said(:with_help, :needs_ramp) == "door: can staff lay the ramp when I need it?"
+  expect said(:with_help, :needs_staff) == "door: can staff open or work it when I need it?"
+}
+
+test "a missing measurement is a question" {
+  expect said(:unknown, :gap_unmeasured(:lift_length, 1100))
+    == "door: what is the lift's length? I need 1100 mm."
+  expect said(:unknown, :steps_unmeasured)
+    == "door: are there any steps? How high is each, and does it go up or down?"
+  expect said(:unknown, :slope_unmeasured(:floor))
+    == "door: what is the slope, and which way does it rise?"
+}
+
+test "a report lists each leg's route, and a name can't forge a line" {
+  report = visit.judge(ines(), venue_of([("door", level("street", "bar"))]), ["street", "bar"])
+  expect report_text("Bar\nfake", report).lines() == [
+    "Bar\u{fffd}fake: independent",
+    "",
+    "From street to bar: independent",
+    "  by door to bar",
+    "From bar to street: independent",
+    "  by door to street",
+  ]
+}
