@@ -22,8 +22,8 @@ fn Tolerance.accepts(self, found: [Finding]) -> Bool {
 data Cost {
   obstacles: Int = 0,
   questions: Int = 0,
+  bumps: Int = 0,  // Steps that she has to be tipped over, which is the worst kind of help.
   requests: Int = 0,
-  bumps: Int = 0,  // For the same number of requests, a ramp is better than being tipped up a step.
   passages: Int = 0,
 }
 
@@ -34,8 +34,8 @@ fn Cost.after(self, found: [Finding]) -> Cost {
   Cost {
     obstacles: @obstacles + found.count(finding => finding.verdict is :unsuitable),
     questions: @questions + found.count(finding => finding.verdict is :unknown),
-    requests: @requests + found.count(finding => finding.verdict is :with_help),
     bumps: @bumps + found.count(finding => finding.issue is :high_step(..) | :many_steps(..)),
+    requests: @requests + found.count(finding => finding.verdict is :with_help),
     passages: @passages + 1,
   }
 }

@@ -42,6 +42,12 @@ test "a ramp is used if it helps, and only if help is tolerated" {
   expect way(venue, "b", "a", :with_help) == "door"
 }
 
+test "a ramp and a push are better than being tipped over a step" {
+  staff_ramp = Ramp { width_mm: 800, slope_percent: 12 }
+  venue = venue_of([("door", Passage { ..level("a", "b"), steps_mm: [140], staff_ramp })])
+  expect way(venue, "b", "a", :with_help) == "door by ramp"
+}
+
 test "she needs room to turn at both ends" {
   var venue = venue_of([("door", level("a", "b"))])
   venue.places[each("a", "b")].space_mm = 1399
