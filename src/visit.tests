@@ -1,6 +1,8 @@
+import random
 import ./findings { Issue }
+import ./model { Outlook }
 import ./samples { ines, level, venue_of }
-import ./venue { Mistake, Passage, Ramp }
+import ./venue { Lift, Mistake, Passage, Ramp }
 
 fn cafe() -> Venue {
   venue_of([
@@ -118,4 +120,67 @@ test "stops and venues that make no sense are refused" {
   var venue = cafe()
   venue.passages["hatch"] = level("room", "attic")
   expect judge(ines(), venue, usual_stops) fails Mistake.no_such_place("hatch", "attic")
+}
+
+fn expect_same_as_model(her: Traveller, venue: Venue) -> Verdict {
+  report = judge(her, venue, usual_stops)
+  expect report.legs.map(leg => "{leg.from}-{leg.to}")
+    == ["street-table", "table-toilet", "toilet-street"]
+  expect report.legs.map(leg => Int(leg.verdict)).max() == Int(report.verdict)
+  for leg in report.legs {
+    expect leg.verdict == model.leg_verdict(her, venue, leg.from, leg.to)
+    expect (leg.findings.map(finding => Int(finding.verdict)).max() else 0) == Int(leg.verdict)
+    if report.verdict is :independent | :with_help {
+      expect Outlook.of(her, venue, leg.verdict).can_take(leg.route, leg.from, leg.to)
+    } else {
+      expect leg.route.is_empty()
+    }
+  }
+
+  report.verdict
+}
+
+test "random venues get the model's verdicts, with routes and reasons" (
+  seed: u64,
+  takes_help: Bool,
+) {
+  var rng = random.new(seed), her = ines()
+  if not takes_help { her.with_help = none }
+  _ = expect_same_as_model(her, model.random_venue(edit rng))
+}
+
+test "the random venues reach every verdict" {
+  var rng = random.new(1), her = ines()
+  verdicts = List.filled_by(1000, _ => expect_same_as_model(her, model.random_venue(edit rng)))
+  for verdict in Verdict.all { expect verdicts.count(each => each == verdict) >= 20 }
+}
+
+// Records the answer that she hopes for.
+fn answer(edit venue: Venue, question: Finding) {
+  if question.issue is :gap_unmeasured(:room_width | :turning_space, _) {
+    venue.places[question.at].space_mm = 2000
+    return
+  }
+
+  edit passage = venue.passages[question.at]
+  match question.issue {
+    :gap_unmeasured(:passage_width, _) => passage.width_mm = 2000
+    :gap_unmeasured(:lift_length, _) => passage.lift = Lift { length_mm: 2000 }
+    :slope_unmeasured(:floor) => passage.slope_percent = 0
+    :steps_unmeasured => passage.steps_mm = []
+    else => if edit passage.staff_ramp is some(ramp) {
+      if question.issue is :gap_unmeasured(..) {
+        ramp.width_mm = 2000
+      } else {
+        ramp.slope_percent = 0
+      }
+    }
+  }
+}
+
+test "good answers to the questions make an unknown visit pass" (seed: u64) {
+  var rng = random.new(seed), venue = model.random_venue(edit rng)
+  report = judged(venue)
+  for question in report.findings(:unknown) { answer(edit venue, question) }
+  expect judged(venue).verdict.passes() == (report.verdict != :unsuitable)
 }

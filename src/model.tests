@@ -1,0 +1,163 @@
+// A slow, plain version of the rules, and small random venues to compare it on. It calls none of
+// the library's code.
+import random { Rng }
+import ./findings { Verdict }
+import ./routes { Crossing }
+import ./traveller { Limits, Millimetres, Traveller }
+import ./venue { Lift, Passage, Place, Ramp, Slope, Step, Venue }
+
+// The values are on and beside the limits of samples.ines. Most are good, so that some visits pass.
+const widths: List<Millimetres?> = [900, 900, 900, 900, 900, 900, 900, 760, 759, none]
+const lengths: List<Millimetres?> = [1100, 1099, none]
+const spaces: List<Millimetres?> = [2000, 2000, 2000, 1400, 1399, 760, 759, none]
+const slopes: List<Slope?> = [0, 0, 0, 0, 0, 6, 6.01, -6.01, 8.33, -8.34, 15, -15.01, none]
+const steps: List<Step> = [30, -30, 31, 60, -60, -61, 120, -121, 150, -151]
+const names: List<Text> = ["street", "table", "toilet", "hall", "yard"]
+
+fn pick<T: Copy + Owned>(edit rng: Rng, choices: [T]) -> T { choices[rng.below(choices.size)] }
+
+fn random_passage(edit rng: Rng) -> Passage {
+  from = rng.below(5)
+  var passage = Passage { from: names[from], to: names[(from + 1 + rng.below(4)) % 5] }
+  passage.width_mm = pick(edit rng, widths)
+  passage.slope_percent = pick(edit rng, slopes)
+  passage.one_way = rng.below(6) == 0
+  passage.needs_staff = rng.below(12) == 0
+  step_count = pick(edit rng, [0, 0, 0, 0, 1, 1, 2, 3])
+  if rng.below(10) > 0 {
+    passage.steps_mm = List.filled_by(step_count, _ => pick(edit rng, steps))
+  }
+
+  if rng.below(12) == 0 { passage.lift = Lift { length_mm: pick(edit rng, lengths) } }
+  if rng.below(3) == 0 {
+    passage.staff_ramp = Ramp {
+      width_mm: pick(edit rng, widths),
+      slope_percent: pick(edit rng, slopes),
+    }
+  }
+
+  passage
+}
+
+pub fn random_venue(edit rng: Rng) -> Venue {
+  var venue = Venue { name: "Random", places: Map(), passages: Map() }
+  for number in 0..4 + rng.below(14) { venue.passages["p{number}"] = random_passage(edit rng) }
+  for name in names {
+    var place = Place { space_mm: pick(edit rng, spaces) }
+    if rng.below(4) > 0 and name is "street" | "table" | "toilet" { place.space_mm = 1400 }
+    here =
+      venue.passages.filter_map((key, p) => if p.from == name or p.to == name { key } else { none })
+    for first in here {
+      for second in here {
+        if first != second and rng.below(4) == 0 { place.in_line.push((first, second)) }
+      }
+    }
+
+    venue.places[name] = place
+  }
+
+  venue
+}
+
+// What she's willing to count on: help, and that whatever is unmeasured turns out well.
+pub data Outlook { her: Traveller, venue: Venue, has_help: Bool, is_hopeful: Bool }
+
+pub fn Outlook.of(her: Traveller, venue: Venue, verdict: Verdict) -> Outlook {
+  Outlook { her, venue, has_help: verdict != :independent, is_hopeful: verdict == :unknown }
+}
+
+fn Outlook.limits(self) -> Limits {
+  if @has_help { @her.with_help else @her.alone } else { @her.alone }
+}
+
+fn Outlook.fits(self, size: Millimetres?, needed: Int) -> Bool {
+  if size is some(measured) { measured >= needed } else { @is_hopeful }
+}
+
+fn Outlook.is_wide(self, size: Millimetres?) -> Bool {
+  @fits(size, @her.chair.width_mm + @her.chair.spare_width_mm)
+}
+
+fn Outlook.can_turn(self, place: Text) -> Bool {
+  space = @venue.places[place].space_mm
+  @is_wide(space) and @fits(space, @her.chair.turning_circle_mm)
+}
+
+fn Outlook.can_roll(self, slope: Slope?, sign: Int) -> Bool {
+  measured = slope else return @is_hopeful
+  -@limits().down.slope_percent <= measured * sign <= @limits().up.slope_percent
+}
+
+fn Outlook.can_cross(self, crossing: Crossing) -> Bool {
+  passage = @venue.passages.get(crossing.passage) else return false
+  is_forward = (crossing.from, crossing.to) == (passage.from, passage.to)
+  is_back = (crossing.to, crossing.from) == (passage.from, passage.to)
+  if not (is_forward or (is_back and not passage.one_way)) { return false }
+  sign = if is_forward { 1 } else { -1 }
+  if not @is_wide(passage.width_mm) or not @can_roll(passage.slope_percent, sign) { return false }
+  if passage.needs_staff and not @has_help { return false }
+  if passage.lift is some(lift) and not @fits(lift.length_mm, @her.chair.length_mm) { return false }
+  if passage.steps_mm is none and not @is_hopeful { return false }
+
+  rises = (passage.steps_mm else []).map(step => Int(step) * sign)
+  if not crossing.by_ramp {
+    Limits { up, down } = @limits()
+    return rises.all(rise => -Int(down.step_mm) <= rise <= up.step_mm)
+      and rises.count(rise => rise > 0) <= up.steps_in_a_row
+      and rises.count(rise => rise < 0) <= down.steps_in_a_row
+  }
+
+  ramp = passage.staff_ramp else return false
+  if not @has_help or not @is_wide(ramp.width_mm) { return false }
+  slope = ramp.slope_percent else return @is_hopeful
+  @can_roll(slope, sign) and rises.all(rise => @can_roll(slope.abs(), rise.sign()))
+}
+
+fn Outlook.can_follow(self, arrival: Crossing, next: Crossing) -> Bool {
+  if arrival.to != next.from { return false }
+  place = @venue.places[arrival.to]
+  is_in_line = place.in_line.has((arrival.passage, next.passage))
+    or place.in_line.has((next.passage, arrival.passage))
+  @can_turn(arrival.to) or (is_in_line and @is_wide(place.space_mm))
+}
+
+pub fn Outlook.can_take(self, route: [Crossing], from: Text, to: Text) -> Bool {
+  for at in 1..route.size {
+    if not @can_follow(route[at - 1], route[at]) { return false }
+  }
+
+  route.first()?.from == from
+    and route.last()?.to == to
+    and @can_turn(from)
+    and @can_turn(to)
+    and route.all(crossing => @can_cross(crossing))
+}
+
+// Adds crossings until no more can be made.
+fn Outlook.can_reach(self, from: Text, to: Text) -> Bool {
+  var possible = List<Crossing>()
+  for name, p in @venue.passages {
+    for by_ramp in [false, true] {
+      possible.push(Crossing { passage: name, from: p.from, to: p.to, by_ramp })
+      possible.push(Crossing { passage: name, from: p.to, to: p.from, by_ramp })
+    }
+  }
+
+  possible.retain(crossing => @can_cross(crossing))
+  var made = List<Crossing>()
+  loop {
+    more = possible.filter(next => next.from == from or made.any(last => @can_follow(last, next)))
+    if more.size == made.size { break }
+    made = more
+  }
+
+  @can_turn(from) and @can_turn(to) and made.any(last => last.to == to)
+}
+
+pub fn leg_verdict(her: Traveller, venue: Venue, from: Text, to: Text) -> Verdict {
+  for verdict in [Verdict.independent, Verdict.with_help, Verdict.unknown] {
+    if Outlook.of(her, venue, verdict).can_reach(from, to) { return verdict }
+  }
+
+  :unsuitable
+}
