@@ -1,0 +1,39 @@
+#!/usr/bin/env python3
+"""Runs the built program, $PROGRAM, on venues far larger than any real one."""
+import json
+import os
+import pathlib
+import subprocess
+
+TRAVELLER = pathlib.Path(__file__).parent.parent / "examples" / "ines.json"
+
+
+def judge(ways):
+    """Takes (from, to, width) for each level passage, and returns the report's lines."""
+    places = {name: {"space_mm": 2000} for way in ways for name in way[:2]}
+    passages = {
+        f"p{number}": {"from": a, "to": b, "width_mm": width, "steps_mm": [], "slope_percent": 0}
+        for number, (a, b, width) in enumerate(ways)
+    }
+    venue = {"name": "Large", "places": places, "passages": passages}
+    pathlib.Path("venue.json").write_text(json.dumps(venue))
+    command = [os.environ["PROGRAM"], TRAVELLER, "venue.json"]
+    return subprocess.run(command, capture_output=True, text=True, timeout=50).stdout.splitlines()
+
+
+# A corridor of 20,000 passages, which she takes in and out again.
+rooms = ["street"] + [f"room {number}" for number in range(19_999)] + ["table"]
+lines = judge([(a, b, 900) for a, b in zip(rooms, rooms[1:])] + [("table", "toilet", 900)])
+assert lines[0] == "Large: independent", lines[:1]
+assert sum(line.startswith("  by ") for line in lines) == 40_002
+
+# One hall with 1,000 tables, and a toilet door that's too narrow.
+tables = [("hall", f"table {number}", 900) for number in range(999)] + [("hall", "table", 900)]
+lines = judge(tables + [("street", "hall", 900), ("hall", "toilet", 600)])
+assert lines[0] == "Large: unsuitable", lines[:1]
+assert lines[-2:] == ["Obstacles:", "- p1001: the clear width is 600 mm, and I need 760 mm."]
+
+# 100 entrances, each of which has to be asked about.
+lines = judge([("street", "table", None)] * 100 + [("table", "toilet", 900)])
+assert lines[0] == "Large: unknown", lines[:1]
+assert sum("what is the clear width?" in line for line in lines) == 100
