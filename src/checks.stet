@@ -1,6 +1,7 @@
 // Compares one passage, or one place, with her chair and her limits. Each check returns all that it
 // finds, so an empty list means that she can do it by herself.
-import ./findings { Finding, Gap, Issue, Surface, Verdict }
+import ./findings { Finding, Gap, Issue, Surface, Verdict, all_within }
+import ./promises
 import ./traveller { Chair, Direction, Limit, Millimetres, Percent, Traveller }
 import ./venue { Passage, Place, Ramp, Slope, Step }
 
@@ -12,6 +13,12 @@ pub fn check_passage(
   is_forward: Bool,
   ramp: Ramp?,
 ) -> List<Finding> {
+  claim every outlook: Verdict {
+    if outlook != :unsuitable {
+      all_within(result, outlook) == promises.can_pass(her, passage, is_forward, ramp, outlook)
+    }
+  }
+
   rising: Direction = if is_forward { :up } else { :down }
   var found = check_gap(name, :passage_width, passage.width_mm, needed_width(her.chair))
   found += check_slope(her, name, :floor, passage.slope_percent, rising)
@@ -33,6 +40,12 @@ pub fn check_passage(
 
 // Checks that she can turn in a place, to face any way.
 pub fn check_turn(her: Traveller, name: Str, place: Place) -> List<Finding> {
+  claim every outlook: Verdict {
+    if outlook != :unsuitable {
+      all_within(result, outlook) == promises.can_turn(her, place, outlook)
+    }
+  }
+
   needed = max(Int(her.chair.turning_circle_mm), needed_width(her.chair))
   check_gap(name, :turning_space, place.space_mm, needed)
 }
@@ -46,6 +59,12 @@ pub fn check_across(
   way_in: Text,
   way_out: Text,
 ) -> List<Finding> {
+  claim every outlook: Verdict {
+    if outlook != :unsuitable {
+      all_within(result, outlook) == promises.can_get_across(her, place, way_in, way_out, outlook)
+    }
+  }
+
   is_straight = way_in != way_out
     and place.in_line.any(
       ((a, b)) => (a == way_in and b == way_out) or (a == way_out and b == way_in)
@@ -71,6 +90,13 @@ fn check_ramp(
   recorded_steps: List<Step>?,
   rising: Direction,
 ) -> List<Finding> {
+  claim every outlook: Verdict {
+    if outlook != :unsuitable {
+      all_within(result, outlook)
+        == promises.can_use_ramp(her, ramp, recorded_steps, rising == :up, outlook)
+    }
+  }
+
   var found: List<Finding> = [Finding { at, issue: :needs_ramp, verdict: :with_help }]
   found += check_gap(at, :ramp_width, ramp.width_mm, needed_width(her.chair))
   found += check_slope(her, at, :ramp, ramp.slope_percent, rising)
@@ -92,6 +118,12 @@ fn check_slope(
   recorded: Slope?,
   rising: Direction,
 ) -> List<Finding> {
+  claim every outlook: Verdict {
+    if outlook != :unsuitable {
+      all_within(result, outlook) == promises.can_roll(her, recorded, rising == :up, outlook)
+    }
+  }
+
   slope =
     recorded else return [Finding { at, issue: :slope_unmeasured(surface), verdict: :unknown }]
   direction = if slope > 0 { rising } else { rising.opposite() }
@@ -102,6 +134,12 @@ fn check_slope(
 }
 
 fn check_steps(her: Traveller, at: Str, recorded: List<Step>?, rising: Direction) -> List<Finding> {
+  claim every outlook: Verdict {
+    if outlook != :unsuitable {
+      all_within(result, outlook) == promises.can_step(her, recorded, rising == :up, outlook)
+    }
+  }
+
   steps = recorded else return [Finding { at, issue: :steps_unmeasured, verdict: :unknown }]
   rises = steps.filter(step => step > 0).map(step => Int(step))
   drops = steps.filter(step => step < 0).map(step => -Int(step))

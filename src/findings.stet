@@ -34,3 +34,7 @@ pub type Issue =
 
 // Something that stops her from going on by herself, at the passage or the place named `at`.
 pub data Finding { at: Text, issue: Issue, verdict: Verdict }
+
+pub spec fn all_within(found: [Finding], worst: Verdict) -> Bool {
+  every finding in found { Int(finding.verdict) <= Int(worst) }
+}

@@ -1,0 +1,98 @@
+// What the answers mean, in the terms that the claims use. None of this runs, and it's kept apart
+// from the code on purpose, so that one slip can't change both.
+//
+// `outlook` is what she counts on: nothing if it's :independent, help if it's :with_help, and also
+// good news about all that's unmeasured if it's :unknown. It's never meant to be :unsuitable.
+import ./findings { Verdict }
+import ./traveller { Limit, Limits, Millimetres, Traveller }
+import ./venue { Passage, Place, Ramp, Slope, Step }
+
+pub spec fn fits(size: Millimetres?, needed: Int, outlook: Verdict) -> Bool {
+  if size is some(measured) { measured >= needed } else { outlook == :unknown }
+}
+
+pub spec fn is_wide_enough(her: Traveller, size: Millimetres?, outlook: Verdict) -> Bool {
+  fits(size, her.chair.width_mm + her.chair.spare_width_mm, outlook)
+}
+
+// Her limit for going up, or for going down.
+pub spec fn limit(her: Traveller, is_up: Bool, outlook: Verdict) -> Limit {
+  limits: Limits = if outlook != :independent and her.with_help is some(helped) {
+    helped
+  } else {
+    her.alone
+  }
+
+  if is_up { limits.up } else { limits.down }
+}
+
+pub spec fn can_roll(her: Traveller, slope: Slope?, is_forward: Bool, outlook: Verdict) -> Bool {
+  measured = slope else return outlook == :unknown
+  measured <= limit(her, is_forward, outlook).slope_percent
+    and -measured <= limit(her, not is_forward, outlook).slope_percent
+}
+
+pub spec fn can_step(
+  her: Traveller,
+  steps: List<Step>?,
+  is_forward: Bool,
+  outlook: Verdict,
+) -> Bool {
+  measured = steps else return outlook == :unknown
+  on_rises = limit(her, is_forward, outlook)
+  on_drops = limit(her, not is_forward, outlook)
+  (every step in measured { -on_drops.step_mm <= step <= on_rises.step_mm })
+    and measured.count(step => step > 0) <= on_rises.steps_in_a_row
+    and measured.count(step => step < 0) <= on_drops.steps_in_a_row
+}
+
+pub spec fn can_use_ramp(
+  her: Traveller,
+  ramp: Ramp,
+  steps: List<Step>?,
+  is_forward: Bool,
+  outlook: Verdict,
+) -> Bool {
+  goes_both_ways = steps is some(measured)
+    and ramp.slope_percent is some(slope)
+    and any step in measured { (step > 0 and slope < 0) or (step < 0 and slope > 0) }
+  outlook != :independent
+    and (steps is not none or outlook == :unknown)
+    and is_wide_enough(her, ramp.width_mm, outlook)
+    and can_roll(her, ramp.slope_percent, is_forward, outlook)
+    and (not goes_both_ways or can_roll(her, ramp.slope_percent, not is_forward, outlook))
+}
+
+pub spec fn can_pass(
+  her: Traveller,
+  passage: Passage,
+  is_forward: Bool,
+  ramp: Ramp?,
+  outlook: Verdict,
+) -> Bool {
+  is_wide_enough(her, passage.width_mm, outlook)
+    and can_roll(her, passage.slope_percent, is_forward, outlook)
+    and (passage.lift is not some(lift) or fits(lift.length_mm, her.chair.length_mm, outlook))
+    and (not passage.needs_staff or outlook != :independent)
+    and match ramp {
+      some(laid) => can_use_ramp(her, laid, passage.steps_mm, is_forward, outlook)
+      none => can_step(her, passage.steps_mm, is_forward, outlook)
+    }
+}
+
+pub spec fn can_turn(her: Traveller, place: Place, outlook: Verdict) -> Bool {
+  fits(place.space_mm, her.chair.turning_circle_mm, outlook)
+    and is_wide_enough(her, place.space_mm, outlook)
+}
+
+pub spec fn can_get_across(
+  her: Traveller,
+  place: Place,
+  way_in: Text,
+  way_out: Text,
+  outlook: Verdict,
+) -> Bool {
+  is_straight = way_in != way_out
+    and (place.in_line.has((way_in, way_out)) or place.in_line.has((way_out, way_in)))
+  can_turn(her, place, outlook) or (is_straight and is_wide_enough(her, place.space_mm, outlook))
+}
