@@ -4,8 +4,9 @@
 // `outlook` is what she counts on: nothing if it's :independent, help if it's :with_help, and also
 // good news about all that's unmeasured if it's :unknown. It's never meant to be :unsuitable.
 import ./findings { Verdict }
+import ./routes { Crossing }
 import ./traveller { Limit, Limits, Millimetres, Traveller }
-import ./venue { Passage, Place, Ramp, Slope, Step }
+import ./venue { Passage, Place, Ramp, Slope, Step, Venue }
 
 pub spec fn fits(size: Millimetres?, needed: Int, outlook: Verdict) -> Bool {
   if size is some(measured) { measured >= needed } else { outlook == :unknown }
@@ -95,4 +96,66 @@ pub spec fn can_get_across(
   is_straight = way_in != way_out
     and (place.in_line.has((way_in, way_out)) or place.in_line.has((way_out, way_in)))
   can_turn(her, place, outlook) or (is_straight and is_wide_enough(her, place.space_mm, outlook))
+}
+
+pub spec fn is_recorded(venue: Venue, crossing: Crossing) -> Bool {
+  venue.passages.get(crossing.passage) is some(passage) and is_way_through(passage, crossing)
+}
+
+// The passage joins these places, it may be taken this way, and any ramp that's used exists.
+pub spec fn is_way_through(passage: Passage, crossing: Crossing) -> Bool {
+  is_forward = crossing.from == passage.from and crossing.to == passage.to
+  is_back = crossing.from == passage.to and crossing.to == passage.from
+  (is_forward or (is_back and not passage.one_way))
+    and (not crossing.by_ramp or passage.staff_ramp is not none)
+}
+
+pub spec fn can_cross(her: Traveller, venue: Venue, crossing: Crossing, outlook: Verdict) -> Bool {
+  passage = venue.passages.get(crossing.passage) else return false
+  ramp = if crossing.by_ramp { passage.staff_ramp } else { none }
+  is_recorded(venue, crossing)
+    and can_pass(her, passage, crossing.from == passage.from, ramp, outlook)
+}
+
+pub spec fn can_follow(
+  her: Traveller,
+  venue: Venue,
+  arrival: Crossing,
+  next: Crossing,
+  outlook: Verdict,
+) -> Bool {
+  place = venue.places.get(arrival.to) else return false
+  arrival.to == next.from and can_get_across(her, place, arrival.passage, next.passage, outlook)
+}
+
+pub spec fn can_stop(her: Traveller, venue: Venue, name: Text, outlook: Verdict) -> Bool {
+  venue.places.get(name) is some(place) and can_turn(her, place, outlook)
+}
+
+// An unbroken list of recorded passages that she can take, with room to turn at both ends.
+pub spec fn is_route(
+  her: Traveller,
+  venue: Venue,
+  route: [Crossing],
+  from: Text,
+  to: Text,
+  outlook: Verdict,
+) -> Bool {
+  route.size > 0
+    and route[0].from == from
+    and route[route.size - 1].to == to
+    and can_stop(her, venue, from, outlook)
+    and can_stop(her, venue, to, outlook)
+    and (every crossing in route { can_cross(her, venue, crossing, outlook) })
+    and every at in 1..route.size { can_follow(her, venue, route[at - 1], route[at], outlook) }
+}
+
+pub spec fn has_no_route(
+  her: Traveller,
+  venue: Venue,
+  from: Text,
+  to: Text,
+  outlook: Verdict,
+) -> Bool {
+  every route: List<Crossing> { not is_route(her, venue, route, from, to, outlook) }
 }

@@ -4,7 +4,8 @@
 // search goes from crossing to crossing, and not from place to place. A route may therefore pass
 // through a place twice, as when she goes on to a larger room to turn round.
 import ./checks
-import ./findings { Finding, Verdict }
+import ./findings { Finding, Verdict, all_within }
+import ./promises { can_cross, can_follow, can_stop, has_no_route, is_recorded, is_route }
 import ./traveller { Traveller }
 import ./venue { Passage, Venue }
 
@@ -14,7 +15,12 @@ pub data Crossing { passage: Text, from: Text, to: Text, by_ramp: Bool = false }
 // What a route may run into: findings no worse than `worst`, apart from those in `except`.
 pub data Tolerance { worst: Verdict, except: Set<Finding> = Set() }
 
+// The claims cover the searches that decide a verdict, and not those that explain one.
+pub spec fn Tolerance.decides(self) -> Bool { @worst != :unsuitable and @except.is_empty() }
+
 fn Tolerance.accepts(self, found: [Finding]) -> Bool {
+  claim if @decides() { result == all_within(found, @worst) }
+
   found.all(finding => finding.verdict.is_within(@worst) and not @except.has(finding))
 }
 
@@ -49,21 +55,149 @@ fn is_cheaper(a: Pending, b: Pending) -> Bool { a.cost < b.cost }
 
 // The state of Dijkstra's algorithm.
 type Search { trails: Map<Crossing, Trail> = Map(), pending: Heap<Pending> = Heap() }
+  claim every item in @pending.items() { @trails.has(item.crossing) }
+
+spec fn Search.is_pending(self, crossing: Crossing) -> Bool {
+  any item in @pending.items() { item.crossing == crossing }
+}
+
+// Each trail is a step that she can take, and leads back to another trail or to the start.
+spec fn Search.is_sound(self, her: Traveller, venue: Venue, from: Text, outlook: Verdict) -> Bool {
+  every crossing, trail in @trails {
+    can_cross(her, venue, crossing, outlook) and match trail.previous {
+      some(previous) =>
+        @trails.has(previous) and can_follow(her, venue, previous, crossing, outlook)
+      none => crossing.from == from
+    }
+  }
+}
+
+spec fn Search.has_started(
+  self,
+  her: Traveller,
+  venue: Venue,
+  from: Text,
+  outlook: Verdict,
+) -> Bool {
+  every first: Crossing {
+    if first.from == from and can_cross(her, venue, first, outlook) { @trails.has(first) }
+  }
+}
+
+// All that she can do after this crossing has been found.
+spec fn Search.has_followed(
+  self,
+  her: Traveller,
+  venue: Venue,
+  arrival: Crossing,
+  outlook: Verdict,
+) -> Bool {
+  every next: Crossing {
+    if can_follow(her, venue, arrival, next, outlook) and can_cross(her, venue, next, outlook) {
+      @trails.has(next)
+    }
+  }
+}
+
+// Nothing has been forgotten since `before`, and whatever is new is pending.
+spec fn Search.extends(self, before: Search) -> Bool {
+  (every crossing, _ in before.trails { @trails.has(crossing) })
+    and (every item in before.pending.items() { @is_pending(item.crossing) })
+    and every crossing, _ in @trails { before.trails.has(crossing) or @is_pending(crossing) }
+}
 
 fn Search.offer(edit self, crossing: Crossing, trail: Trail) {
+  claim @extends(old self) and @trails.has(crossing)
+  claim every other, kept in @trails {
+    (other == crossing and kept == trail) or (old @trails).get(other) == kept
+  }
+
   if @trails.get(crossing) is some(known) and known.cost <= trail.cost { return }
   @trails[crossing] = trail
   @pending.push(Pending { cost: trail.cost, crossing }, is_cheaper)
 }
 
+fn Search.starting_with(her: Traveller, venue: Venue, exits: [Crossing]) -> Search {
+  claim every first in exits { result.trails.has(first) }
+  claim every crossing, trail in result.trails {
+    exits.has(crossing) and trail.previous is none and result.is_pending(crossing)
+  }
+
+  var search = Search {}
+  for at, first in exits {
+    invariant every done in exits[..at] { search.trails.has(done) }
+    invariant every crossing, trail in search.trails {
+      exits.has(crossing) and trail.previous is none and search.is_pending(crossing)
+    }
+
+    search.offer(first, Trail {
+      cost: Cost {}.after(check_crossing(her, venue, first)),
+      previous: none,
+    })
+  }
+
+  search
+}
+
+// Removes the cheapest pending crossing.
+fn Search.take_next(edit self) -> Pending? {
+  claim identical(@trails, old @trails)
+  claim if result is some(next) { @trails.has(next.crossing) } else { (old @pending).is_empty() }
+  claim every item in (old @pending).items() { result == item or @is_pending(item.crossing) }
+
+  @pending.pop(is_cheaper)
+}
+
 fn Search.route_to(self, last: Crossing) -> List<Crossing> {
+  claim result.size > 0 and result[result.size - 1] == last
+  claim every crossing in result { @trails.has(crossing) }
+  claim @trails[result[0]].previous is none
+  claim every at in 1..result.size { @trails[result[at]].previous == result[at - 1] }
+
   var route: List<Crossing> = [last], current = last
   while @trails[current].previous is some(previous) {
+    invariant route.size > 0 and route[0] == last and route[route.size - 1] == current
+    invariant every at in 1..route.size { @trails.get(route[at - 1])?.previous == route[at] }
+
     route.push(previous)
     current = previous
   }
 
   route.reversed()
+}
+
+// Offers each of the exits that she can get to after `arrival`.
+fn Search.follow(
+  edit self,
+  her: Traveller,
+  venue: Venue,
+  arrival: Pending,
+  exits: [Crossing],
+  tolerance: Tolerance,
+) {
+  spec is_open = tolerance.decides() and every next in exits { next.from == arrival.crossing.to }
+  claim @extends(old self)
+  claim if is_open {
+    every next in exits {
+      if can_follow(her, venue, arrival.crossing, next, tolerance.worst) { @trails.has(next) }
+    }
+  }
+
+  claim if is_open {
+    every next, trail in @trails {
+      (old @trails).get(next) == trail
+        or (exits.has(next)
+          and trail.previous == arrival.crossing
+          and can_follow(her, venue, arrival.crossing, next, tolerance.worst))
+    }
+  }
+
+  for next in exits {
+    between = check_between(her, venue, arrival.crossing, next)
+    if not tolerance.accepts(between) { continue }
+    found = between + check_crossing(her, venue, next)
+    @offer(next, Trail { cost: arrival.cost.after(found), previous: arrival.crossing })
+  }
 }
 
 // Returns the cheapest route that's tolerated, if there is one. She has to be able to turn at both
@@ -75,29 +209,75 @@ pub fn find_route(
   to: Text,
   tolerance: Tolerance,
 ) -> List<Crossing>? {
+  claim if tolerance.decides() {
+    match result {
+      some(route) => is_route(her, venue, route, from, to, tolerance.worst)
+      none => has_no_route(her, venue, from, to, tolerance.worst)
+    }
+  }
+
   if not tolerance.accepts(check_stop(her, venue, from)) { return none }
   if not tolerance.accepts(check_stop(her, venue, to)) { return none }
 
   exits = tolerated_exits(her, venue, tolerance)
-  var search = Search {}
-  for first in exits[from] {
-    search.offer(first, Trail {
-      cost: Cost {}.after(check_crossing(her, venue, first)),
-      previous: none,
-    })
-  }
+  var search = Search.starting_with(her, venue, exits[from])
+  loop {
+    invariant if tolerance.decides() { search.is_sound(her, venue, from, tolerance.worst) }
+    invariant if tolerance.decides() { search.has_started(her, venue, from, tolerance.worst) }
+    invariant if tolerance.decides() {
+      every crossing, _ in search.trails {
+        search.is_pending(crossing)
+          or (crossing.to != to and search.has_followed(her, venue, crossing, tolerance.worst))
+      }
+    }
 
-  while search.pending.pop(is_cheaper) is some(Pending { cost, crossing }) {
-    if crossing.to == to { return search.route_to(crossing) }
-    for next in exits[crossing.to] {
-      between = check_between(her, venue, crossing, next)
-      if not tolerance.accepts(between) { continue }
-      found = between + check_crossing(her, venue, next)
-      search.offer(next, Trail { cost: cost.after(found), previous: crossing })
+    arrival = search.take_next() else break
+    if arrival.crossing.to == to { return search.route_to(arrival.crossing) }
+    spec before = search
+    search.follow(her, venue, arrival, exits[arrival.crossing.to], tolerance)
+    prove if tolerance.decides() {
+      search.has_followed(her, venue, arrival.crossing, tolerance.worst)
+    }
+
+    prove every crossing, _ in before.trails {
+      if before.has_followed(her, venue, crossing, tolerance.worst) {
+        search.has_followed(her, venue, crossing, tolerance.worst)
+      }
+    }
+
+    prove every crossing, _ in before.trails {
+      if before.is_pending(crossing) { search.is_pending(crossing) }
     }
   }
 
+  proof if tolerance.decides() {
+    nothing_was_missed(search, her, venue, from, to, tolerance.worst)
+  }
+
   none
+}
+
+// Any route would have been found, one crossing after another, by a search that has run its course.
+proof fn nothing_was_missed(
+  search: Search,
+  her: Traveller,
+  venue: Venue,
+  from: Text,
+  to: Text,
+  outlook: Verdict,
+) {
+  require search.has_started(her, venue, from, outlook)
+  require every crossing, _ in search.trails {
+    crossing.to != to and search.has_followed(her, venue, crossing, outlook)
+  }
+
+  claim has_no_route(her, venue, from, to, outlook)
+
+  prove every route: List<Crossing> { not is_route(her, venue, route, from, to, outlook) } by {
+    if is_route(her, venue, route, from, to, outlook) {
+      prove every at in 0..route.size { search.trails.has(route[at]) }
+    }
+  }
 }
 
 // Lists all that she runs into along a route, in order.
@@ -123,20 +303,58 @@ fn tolerated_exits(
   venue: Venue,
   tolerance: Tolerance,
 ) -> Map<Text, List<Crossing>> {
-  var exits = Map<Text, List<Crossing>>()
-  for name, _ in venue.places { exits[name] = [] }
-  for name, passage in venue.passages {
-    for crossing in crossings_of(name, passage) {
-      if tolerance.accepts(check_crossing(her, venue, crossing)) {
-        exits[crossing.from].push(crossing)
+  claim if tolerance.decides() {
+    every place, listed in result {
+      every crossing: Crossing {
+        listed.has(crossing)
+          == (crossing.from == place and can_cross(her, venue, crossing, tolerance.worst))
       }
     }
+  }
+
+  tolerated =
+    all_crossings(venue).filter(crossing => tolerance.accepts(check_crossing(her, venue, crossing)))
+  var exits = Map<Text, List<Crossing>>()
+  for name, _ in venue.places {
+    invariant every _, listed in exits { listed.is_empty() }
+
+    exits[name] = []
+  }
+
+  for at, next in tolerated {
+    invariant every place, listed in exits {
+      every crossing: Crossing {
+        listed.has(crossing) == (crossing.from == place and tolerated[..at].has(crossing))
+      }
+    }
+
+    exits[next.from].push(next)
   }
 
   exits
 }
 
+fn all_crossings(venue: Venue) -> List<Crossing> {
+  claim every crossing: Crossing { result.has(crossing) == is_recorded(venue, crossing) }
+
+  var crossings = List<Crossing>()
+  for name, passage in venue.passages {
+    invariant every crossing: Crossing {
+      crossings.has(crossing) == (is_recorded(venue, crossing) and not _rest.has(crossing.passage))
+    }
+
+    crossings += crossings_of(name, passage)
+  }
+
+  crossings
+}
+
 fn crossings_of(name: Text, passage: Passage) -> List<Crossing> {
+  claim every crossing: Crossing {
+    result.has(crossing)
+      == (crossing.passage == name and promises.is_way_through(passage, crossing))
+  }
+
   var crossings = List<Crossing>()
   for by_ramp in [false, true] {
     if by_ramp and passage.staff_ramp is none { continue }
@@ -150,12 +368,24 @@ fn crossings_of(name: Text, passage: Passage) -> List<Crossing> {
 }
 
 fn check_crossing(her: Traveller, venue: Venue, crossing: Crossing) -> List<Finding> {
+  claim every outlook: Verdict {
+    if outlook != :unsuitable and is_recorded(venue, crossing) {
+      all_within(result, outlook) == can_cross(her, venue, crossing, outlook)
+    }
+  }
+
   passage = venue.passages[crossing.passage]
   ramp = if crossing.by_ramp { passage.staff_ramp } else { none }
   checks.check_passage(her, crossing.passage, passage, crossing.from == passage.from, ramp)
 }
 
 fn check_between(her: Traveller, venue: Venue, arrival: Crossing, next: Crossing) -> List<Finding> {
+  claim every outlook: Verdict {
+    if outlook != :unsuitable and arrival.to == next.from {
+      all_within(result, outlook) == can_follow(her, venue, arrival, next, outlook)
+    }
+  }
+
   checks.check_across(her, arrival.to, venue.places[arrival.to], arrival.passage, next.passage)
 }
 
