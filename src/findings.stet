@@ -11,7 +11,7 @@ pub table Verdict | label: Str {
 
 pub fn Verdict.is_within(self, worst: Verdict) -> Bool { Int(self) <= Int(worst) }
 
-pub fn Verdict.passes(self) -> Bool { @is_within(:with_help) }
+pub fn Verdict.passes(self) -> Bool { self is :independent | :with_help }
 
 // A space that the chair has to fit.
 pub type Gap = passage_width | ramp_width | lift_length | room_width | turning_space

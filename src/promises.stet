@@ -159,3 +159,41 @@ pub spec fn has_no_route(
 ) -> Bool {
   every route: List<Crossing> { not is_route(her, venue, route, from, to, outlook) }
 }
+
+// No route deserves a better verdict, and an unknown one has a route that may yet turn out to work.
+pub spec fn is_fair(her: Traveller, venue: Venue, from: Text, to: Text, verdict: Verdict) -> Bool {
+  match verdict {
+    :independent => true
+    :with_help => has_no_route(her, venue, from, to, :independent)
+    :unknown => has_no_route(her, venue, from, to, :independent)
+      and has_no_route(her, venue, from, to, :with_help)
+      and not has_no_route(her, venue, from, to, :unknown)
+    :unsuitable => every outlook: Verdict {
+      outlook == :unsuitable or has_no_route(her, venue, from, to, outlook)
+    }
+  }
+}
+
+// Each passage joins two of the places, and each pair in line is two of that place's passages.
+pub spec fn is_consistent(venue: Venue) -> Bool {
+  (every _, passage in venue.passages {
+    venue.places.has(passage.from) and venue.places.has(passage.to) and passage.from != passage.to
+  })
+    and every name, place in venue.places {
+      every pair in place.in_line {
+        pair.0 != pair.1 and touches(venue, pair.0, name) and touches(venue, pair.1, name)
+      }
+    }
+}
+
+spec fn touches(venue: Venue, name: Text, place: Text) -> Bool {
+  venue.passages.get(name) is some(passage) and (passage.from == place or passage.to == place)
+}
+
+// There are two or more stops, all recorded, and none comes straight after itself.
+pub spec fn is_visit(venue: Venue, stops: [Text]) -> Bool {
+  stops.size >= 2
+    and stops[0] != stops[stops.size - 1]
+    and (every stop in stops { venue.places.has(stop) })
+    and every at in 1..stops.size { stops[at - 1] != stops[at] }
+}

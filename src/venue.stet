@@ -1,6 +1,7 @@
 // What's recorded about a venue: its places, and the passages between them. A measurement that's
 // none hasn't been taken.
 import json { Json }
+import ./promises
 import ./traveller { Millimetres, Percent }
 
 // A step and a slope are positive if they go up from a passage's `from` to its `to`.
@@ -59,6 +60,8 @@ pub Mistake is Shown {
 
 // Fails with the first Mistake, if there is one.
 pub fn Venue.validate(self) {
+  claim succeeds == promises.is_consistent(self)
+
   for name, passage in @passages {
     if not @places.has(passage.from) { fail Mistake.no_such_place(name, passage.from) }
     if not @places.has(passage.to) { fail Mistake.no_such_place(name, passage.to) }

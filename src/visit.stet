@@ -1,5 +1,6 @@
 // Judges a whole visit. `judge` is the library's entry point.
 import ./findings { Finding, Verdict }
+import ./promises { is_fair, is_route }
 import ./routes { Crossing, Tolerance }
 import ./traveller { Traveller }
 import ./venue { Venue }
@@ -35,11 +36,87 @@ pub BadStops is Shown {
 // Judges a visit that goes to each of the stops in order, and then back to the first. It fails with
 // a venue.Mistake or with BadStops.
 pub fn judge(her: Traveller, venue: Venue, stops: [Text]) -> Report {
+  claim succeeds == (promises.is_consistent(venue) and promises.is_visit(venue, stops))
+
+  // Every leg is judged, including the one back to the start, and the worst one decides.
+  claim if succeeds {
+    result.legs.size == stops.size and every at, leg in result.legs {
+      leg.from == stops[at] and leg.to == stops[(at + 1) % stops.size]
+    }
+  }
+
+  claim if succeeds {
+    (every leg in result.legs { leg.verdict.is_within(result.verdict) })
+      and any leg in result.legs { leg.verdict == result.verdict }
+  }
+
+  // A visit that passes has a route for every leg, and no other visit has any.
+  claim if succeeds {
+    every leg in result.legs {
+      if result.verdict is :independent | :with_help {
+        leg.verdict is :independent | :with_help
+          and is_route(her, venue, leg.route, leg.from, leg.to, leg.verdict)
+      } else {
+        leg.route.is_empty()
+      }
+    }
+  }
+
+  claim if succeeds {
+    every leg in result.legs { is_fair(her, venue, leg.from, leg.to, leg.verdict) }
+  }
+
+  // She's never sent to a doorway that's unmeasured, or narrower than her chair.
+  claim if succeeds {
+    every leg in result.legs {
+      every crossing in leg.route {
+        venue.passages.get(crossing.passage)?.width_mm is some(width)
+          and width >= her.chair.width_mm
+      }
+    }
+  }
+
+  // If she goes alone, she's never left waiting for staff, or facing a step that she can't take.
+  claim if succeeds and result.verdict == :independent {
+    every leg in result.legs {
+      every crossing in leg.route {
+        venue.passages.get(crossing.passage) is some(passage)
+          and not crossing.by_ramp
+          and not passage.needs_staff
+          and passage.steps_mm is some(steps)
+          and every step in steps {
+            Int(step).abs() <= max(her.alone.up.step_mm, her.alone.down.step_mm)
+          }
+      }
+    }
+  }
+
   venue.validate()
   validate_stops(venue, stops)
 
   var legs = List<Leg>(), verdict = Verdict.independent
   for at, stop in stops {
+    invariant legs.size == at
+    invariant every done, leg in legs {
+      leg.from == stops[done] and leg.to == stop_after(stops, done)
+    }
+
+    invariant every leg in legs {
+      leg.verdict.is_within(verdict) and is_fair(her, venue, leg.from, leg.to, leg.verdict)
+    }
+
+    invariant every leg in legs {
+      if leg.verdict.passes() {
+        is_route(her, venue, leg.route, leg.from, leg.to, leg.verdict)
+      }
+    }
+
+    invariant if at == 0 {
+      verdict == :independent
+    } else {
+      any leg in legs { leg.verdict == verdict }
+    }
+
     leg = judge_leg(her, venue, stop, stop_after(stops, at))
     if not leg.verdict.is_within(verdict) { verdict = leg.verdict }
     legs.push(leg)
@@ -63,6 +140,8 @@ fn stop_after(stops: [Text], at: Size) -> Text {
 }
 
 fn validate_stops(venue: Venue, stops: [Text]) {
+  claim succeeds == promises.is_visit(venue, stops)
+
   if stops.size < 2 { fail BadStops.too_few }
   for at, stop in stops {
     if not venue.places.has(stop) { fail BadStops.not_recorded(stop) }
@@ -71,6 +150,10 @@ fn validate_stops(venue: Venue, stops: [Text]) {
 }
 
 fn judge_leg(her: Traveller, venue: Venue, from: Text, to: Text) -> Leg {
+  claim result.from == from and result.to == to
+  claim if result.verdict.passes() { is_route(her, venue, result.route, from, to, result.verdict) }
+  claim is_fair(her, venue, from, to, result.verdict)
+
   for verdict in [Verdict.independent, Verdict.with_help] {
     if routes.find_route(her, venue, from, to, Tolerance { worst: verdict }) is some(route) {
       return Leg { from, to, verdict, route, findings: routes.findings_along(her, venue, route) }
