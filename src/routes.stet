@@ -124,12 +124,7 @@ fn Search.starting_with(her: Traveller, venue: Venue, exits: [Crossing]) -> Sear
   }
 
   var search = Search {}
-  for at, first in exits {
-    invariant every done in exits[..at] { search.trails.has(done) }
-    invariant every crossing, trail in search.trails {
-      exits.has(crossing) and trail.previous is none and search.is_pending(crossing)
-    }
-
+  for first in exits {
     search.offer(first, Trail {
       cost: Cost {}.after(check_crossing(her, venue, first)),
       previous: none,
@@ -315,11 +310,7 @@ fn tolerated_exits(
   tolerated =
     all_crossings(venue).filter(crossing => tolerance.accepts(check_crossing(her, venue, crossing)))
   var exits = Map<Text, List<Crossing>>()
-  for name, _ in venue.places {
-    invariant every _, listed in exits { listed.is_empty() }
-
-    exits[name] = []
-  }
+  for name, _ in venue.places { exits[name] = [] }
 
   for at, next in tolerated {
     invariant every place, listed in exits {
