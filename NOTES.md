@@ -19,3 +19,23 @@
 4. "Independent" means that I need nobody: no push, no ramp to be brought and no door to be unlocked.
 5. I'm never given a worse answer than the recorded venue deserves.
 6. Unless the answer is "independent", I'm told what's in the way, or what to ask.
+
+## Other rules
+- A measurement that's exactly at her limit passes.
+- The street is a stop like any other, so its turning space has to be recorded too.
+- A staff ramp always counts as help, even if she rolls up it herself. It's offered even if she
+  doesn't allow pushing, as long as it's within her limits alone.
+- A staff ramp only replaces the steps. The passage's own width and slope still count, and its steps
+  still have to be measured: if any goes against the ramp's slope, she has to be able to take that
+  slope both up and down.
+- Steps up and steps down are counted apart, within one passage.
+- A measured way with help is chosen over an unmeasured way that might need none, and she isn't
+  asked about the unmeasured one.
+- Of the routes that deserve a leg's answer, she gets the one where she's tipped over steps least
+  often, then with the fewest requests for help, and then with the fewest passages.
+- The obstacles or questions for a leg are those of its most promising way, then those of the next
+  way that avoids them, and so on. Others may come to light once those are settled.
+- These are refused, and get no verdict: a stop that the venue doesn't record, the same stop twice
+  running, an unknown field, a repeated name, a passage that doesn't join two different recorded
+  places, an `in_line` pair that isn't two of the place's passages, a chair with no size or larger
+  than its turning circle, and a limit with help that's below the same limit alone.
