@@ -8,6 +8,9 @@
   the obstacle. Only a missing measurement makes an answer unknown, and a missing passage doesn't.
 - **Does she go back to the table after the toilet?** We follow the spec's words: street, table,
   toilet and out. She can name the table twice to have that checked too.
+- **How often is she tipped on a flight of low steps that's too long for her?** We count every step
+  of it, since she can't wait for help halfway. So she's sent over one high step sooner than two low
+  ones that she can't take in a row. On a shorter flight, only the steps too high for her count.
 
 ## Rules that must always hold
 1. I'm only told that a visit works if I can reach every place that I need, turn there, and get
@@ -32,7 +35,8 @@
 - A measured way with help is chosen over an unmeasured way that might need none, and she isn't
   asked about the unmeasured one.
 - Of the routes that deserve a leg's answer, she gets the one where she's tipped over steps least
-  often, then with the fewest requests for help, and then with the fewest passages.
+  often, then with the fewest requests for help, and then with the fewest passages. Each ramp,
+  staffed door and exceeded limit is one request, every time that she comes to it.
 - The obstacles or questions for a leg are those of its most promising way, then those of the next
   way that avoids them, and so on. Others may come to light once those are settled.
 - These are refused, and get no verdict: a stop that the venue doesn't record, the same stop twice

@@ -73,6 +73,24 @@ pub fn check_across(
   check_gap(name, :room_width, place.space_mm, needed_width(her.chair))
 }
 
+// Counts the steps that she has to be tipped over, if she takes a passage without a ramp.
+pub fn count_tips(her: Traveller, passage: Passage, is_forward: Bool) -> Int {
+  steps = passage.steps_mm else return 0
+  rising: Direction = if is_forward { :up } else { :down }
+  tips_on_flight(rises(steps), her.alone.going(rising))
+    + tips_on_flight(drops(steps), her.alone.going(rising.opposite()))
+}
+
+// She can't wait halfway up a flight, so if it's too long for her she's helped over all of it.
+fn tips_on_flight(heights: [Int], alone: Limit) -> Int {
+  if heights.size > alone.steps_in_a_row { return heights.size }
+  heights.count(height => height > alone.step_mm)
+}
+
+fn rises(steps: [Step]) -> List<Int> { steps.filter(step => step > 0).map(step => Int(step)) }
+
+fn drops(steps: [Step]) -> List<Int> { steps.filter(step => step < 0).map(step => -Int(step)) }
+
 fn needed_width(chair: Chair) -> Int { Int(chair.width_mm) + chair.spare_width_mm }
 
 fn check_gap(at: Str, gap: Gap, size: Millimetres?, needed: Int) -> List<Finding> {
@@ -141,9 +159,8 @@ fn check_steps(her: Traveller, at: Str, recorded: List<Step>?, rising: Direction
   }
 
   steps = recorded else return [Finding { at, issue: :steps_unmeasured, verdict: :unknown }]
-  rises = steps.filter(step => step > 0).map(step => Int(step))
-  drops = steps.filter(step => step < 0).map(step => -Int(step))
-  check_flight(her, at, rises, rising) + check_flight(her, at, drops, rising.opposite())
+  check_flight(her, at, rises(steps), rising)
+    + check_flight(her, at, drops(steps), rising.opposite())
 }
 
 // Checks the heights of all of a passage's steps that go one way.

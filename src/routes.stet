@@ -28,19 +28,27 @@ fn Tolerance.accepts(self, found: [Finding]) -> Bool {
 data Cost {
   obstacles: Int = 0,
   questions: Int = 0,
-  bumps: Int = 0,  // Steps that she has to be tipped over, which is the worst kind of help.
+  tips: Int = 0,  // Steps that she has to be tipped over, which is the worst kind of help.
   requests: Int = 0,
   passages: Int = 0,
 }
 
 Cost is Ordered
 
-// Adds one more crossing, and what's found on the way to it and through it.
-fn Cost.after(self, found: [Finding]) -> Cost {
+// Adds one more crossing. `between` is what's found on the way to it.
+fn Cost.after(
+  self,
+  her: Traveller,
+  venue: Venue,
+  take between: List<Finding>,
+  crossing: Crossing,
+) -> Cost {
+  found = between + check_crossing(her, venue, crossing)
+  if found.is_empty() { return Cost { ..self, passages: @passages + 1 } }
   Cost {
     obstacles: @obstacles + found.count(finding => finding.verdict is :unsuitable),
     questions: @questions + found.count(finding => finding.verdict is :unknown),
-    bumps: @bumps + found.count(finding => finding.issue is :high_step(..) | :many_steps(..)),
+    tips: @tips + count_tips(her, venue, crossing),
     requests: @requests + found.count(finding => finding.verdict is :with_help),
     passages: @passages + 1,
   }
@@ -125,10 +133,7 @@ fn Search.starting_with(her: Traveller, venue: Venue, exits: [Crossing]) -> Sear
 
   var search = Search {}
   for first in exits {
-    search.offer(first, Trail {
-      cost: Cost {}.after(check_crossing(her, venue, first)),
-      previous: none,
-    })
+    search.offer(first, Trail { cost: Cost {}.after(her, venue, [], first), previous: none })
   }
 
   search
@@ -190,8 +195,8 @@ fn Search.follow(
   for next in exits {
     between = check_between(her, venue, arrival.crossing, next)
     if not tolerance.accepts(between) { continue }
-    found = between + check_crossing(her, venue, next)
-    @offer(next, Trail { cost: arrival.cost.after(found), previous: arrival.crossing })
+    cost = arrival.cost.after(her, venue, between, next)
+    @offer(next, Trail { cost, previous: arrival.crossing })
   }
 }
 
@@ -368,6 +373,12 @@ fn check_crossing(her: Traveller, venue: Venue, crossing: Crossing) -> List<Find
   passage = venue.passages[crossing.passage]
   ramp = if crossing.by_ramp { passage.staff_ramp } else { none }
   checks.check_passage(her, crossing.passage, passage, crossing.from == passage.from, ramp)
+}
+
+fn count_tips(her: Traveller, venue: Venue, crossing: Crossing) -> Int {
+  if crossing.by_ramp { return 0 }
+  passage = venue.passages[crossing.passage]
+  checks.count_tips(her, passage, crossing.from == passage.from)
 }
 
 fn check_between(her: Traveller, venue: Venue, arrival: Crossing, next: Crossing) -> List<Finding> {

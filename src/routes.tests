@@ -1,5 +1,6 @@
 import ./samples { ines, level, venue_of }
-import ./venue { Place, Ramp }
+import ./traveller { Limit, Limits }
+import ./venue { Place, Ramp, Step }
 
 fn way(venue: Venue, from: Text, to: Text, worst: Verdict = :independent) -> Text {
   route = find_route(ines(), venue, from, to, Tolerance { worst }) else return "no way"
@@ -46,6 +47,39 @@ test "a ramp and a push are better than being tipped over a step" {
   staff_ramp = Ramp { width_mm: 800, slope_percent: 12 }
   venue = venue_of([("door", Passage { ..level("a", "b"), steps_mm: [140], staff_ramp })])
   expect way(venue, "b", "a", :with_help) == "door by ramp"
+}
+
+// Which of two doors she's sent through, if she can take two steps in a row alone and three with
+// help. The side door needs staff, so the front door wins unless she's tipped more often there.
+fn door_chosen(front: List<Step>, side: List<Step>, from: Text = "a", to: Text = "b") -> Text {
+  var her = ines()
+  her.with_help = Limits {
+    up: Limit { step_mm: 120, steps_in_a_row: 3, slope_percent: 15 },
+    down: Limit { step_mm: 150, steps_in_a_row: 3, slope_percent: 15 },
+  }
+
+  her.alone.up.steps_in_a_row = 2
+  her.alone.down.steps_in_a_row = 2
+  venue = venue_of([
+    ("front", Passage { ..level("a", "b"), steps_mm: front }),
+    ("side", Passage { ..level("a", "b"), steps_mm: side, needs_staff: true }),
+  ])
+  route = find_route(her, venue, from, to, Tolerance { worst: :with_help }) else return "no way"
+  route.map(crossing => crossing.passage).join(", ")
+}
+
+test "being tipped once and asking for a door is better than being tipped twice" {
+  expect door_chosen([100, 100], [100]) == "side"
+  expect door_chosen([100, 100], [100], "b", "a") == "side"
+  expect door_chosen([100, -100], [100]) == "side"
+  expect door_chosen([100], [100]) == "front"
+}
+
+test "she isn't tipped over a low step, unless its flight is too long for her" {
+  expect door_chosen([100, 30], [100]) == "front"
+  expect door_chosen([100, 31], [100]) == "side"
+  expect door_chosen([100, 31], [100], "b", "a") == "front"
+  expect door_chosen([20, 20, 20], [100, 100]) == "side"
 }
 
 test "she needs room to turn at both ends" {
