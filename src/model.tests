@@ -3,7 +3,7 @@
 import random { Rng }
 import ./findings { Verdict }
 import ./routes { Crossing }
-import ./traveller { Limits, Millimetres, Traveller }
+import ./traveller { Chair, Limit, Limits, Millimetres, Steepness, Traveller }
 import ./venue { Lift, Passage, Place, Ramp, Slope, Step, Venue }
 
 // The values are on and beside the limits of samples.ines. Most are good, so that some visits pass.
@@ -57,6 +57,45 @@ pub fn random_venue(edit rng: Rng) -> Venue {
   }
 
   venue
+}
+
+const step_limits: List<Millimetres> = [0, 30, 60, 120, 150]
+const slope_limits: List<Steepness> = [0, 6, 8.33, 15]
+
+// Returns a limit alone, and one with help that's no lower.
+fn random_limits(edit rng: Rng) -> (Limit, Limit) {
+  alone = Limit {
+    step_mm: pick(edit rng, step_limits[..3]),
+    steps_in_a_row: u32(rng.below(4)),
+    slope_percent: pick(edit rng, slope_limits[..3]),
+  }
+
+  helped = Limit {
+    step_mm: pick(edit rng, step_limits[2..]),
+    steps_in_a_row: max(alone.steps_in_a_row, u32(1 + rng.below(4))),
+    slope_percent: pick(edit rng, slope_limits[2..]),
+  }
+
+  (alone, helped)
+}
+
+// Her limits are on and beside the venues' measurements too, and may be higher either way.
+pub fn random_traveller(edit rng: Rng) -> Traveller {
+  chair = pick(edit rng, [
+    Chair { width_mm: 680, length_mm: 1100, turning_circle_mm: 1400, spare_width_mm: 80 },
+    Chair { width_mm: 759, length_mm: 1099, turning_circle_mm: 1399, spare_width_mm: 0 },
+    // This one needs more room for her hands than for turning.
+    Chair { width_mm: 600, length_mm: 700, turning_circle_mm: 759, spare_width_mm: 160 },
+  ])
+  (up, helped_up) = random_limits(edit rng)
+  (down, helped_down) = random_limits(edit rng)
+  with_help: Limits? = if rng.below(5) > 0 {
+    Limits { up: helped_up, down: helped_down }
+  } else {
+    none
+  }
+
+  Traveller { chair, alone: Limits { up, down }, with_help }
 }
 
 // What she's willing to count on: help, and that whatever is unmeasured turns out well.
@@ -133,17 +172,25 @@ pub fn Outlook.can_take(self, route: [Crossing], from: Text, to: Text) -> Bool {
     and route.all(crossing => @can_cross(crossing))
 }
 
-// Adds crossings until no more can be made.
-fn Outlook.can_reach(self, from: Text, to: Text) -> Bool {
-  var possible = List<Crossing>()
-  for name, p in @venue.passages {
+// Every way through every passage, whether or not she can take it.
+pub fn all_crossings(venue: Venue) -> List<Crossing> {
+  var crossings = List<Crossing>()
+  for name, p in venue.passages {
     for by_ramp in [false, true] {
-      possible.push(Crossing { passage: name, from: p.from, to: p.to, by_ramp })
-      possible.push(Crossing { passage: name, from: p.to, to: p.from, by_ramp })
+      if by_ramp and p.staff_ramp is none { continue }
+      crossings.push(Crossing { passage: name, from: p.from, to: p.to, by_ramp })
+      if not p.one_way {
+        crossings.push(Crossing { passage: name, from: p.to, to: p.from, by_ramp })
+      }
     }
   }
 
-  possible.retain(crossing => @can_cross(crossing))
+  crossings
+}
+
+// Adds crossings until no more can be made.
+fn Outlook.can_reach(self, from: Text, to: Text) -> Bool {
+  possible = all_crossings(@venue).filter(crossing => @can_cross(crossing))
   var made = List<Crossing>()
   loop {
     more = possible.filter(next => next.from == from or made.any(last => @can_follow(last, next)))

@@ -2,6 +2,7 @@ import random
 import ./findings { Issue }
 import ./model { Outlook }
 import ./samples { ines, level, venue_of }
+import ./survey { Survey }
 import ./venue { Lift, Mistake, Passage, Ramp }
 
 fn cafe() -> Venue {
@@ -153,6 +154,79 @@ test "the random venues reach every verdict" {
   var rng = random.new(1), her = ines()
   verdicts = List.filled_by(1000, _ => expect_same_as_model(her, model.random_venue(edit rng)))
   for verdict in Verdict.all { expect verdicts.count(each => each == verdict) >= 20 }
+}
+
+fn expect_true_reasons(survey: Survey, leg: Leg) {
+  on_the_way = survey.on_any_way(
+    leg.from,
+    leg.to,
+    met => Int(met.verdict) > Int(leg.verdict),
+  ) else {
+    expect leg.findings
+      == [Finding { at: leg.from, issue: :no_way_to(leg.to), verdict: :unsuitable }]
+    return
+  }
+
+  // Each has the right place, measurement, direction and limit, and is on a way to where she's
+  // going.
+  expect leg.findings.filter(finding => not on_the_way.has(finding)) == []
+
+  // No way has been overlooked: each runs into an obstacle or a question that's listed.
+  if leg.verdict is :unknown | :unsuitable {
+    expect survey.on_any_way(
+      leg.from,
+      leg.to,
+      met => Int(met.verdict) > Int(leg.verdict)
+        or (met.verdict == leg.verdict and leg.findings.has(met)),
+    ) is none
+  }
+}
+
+// Checks what she's told about one random visit, and returns it.
+fn expect_true_findings(edit rng: random.Rng) -> List<Finding> {
+  survey = Survey { her: model.random_traveller(edit rng), venue: model.random_venue(edit rng) }
+  _ = expect_same_as_model(survey.her, survey.venue)
+  report = judge(survey.her, survey.venue, usual_stops)
+  for leg in report.legs {
+    expect_true_reasons(survey, leg)
+    if report.verdict is :independent | :with_help {
+      expect Set.of(leg.findings) == Set.of(survey.help_along(leg.route))
+    }
+  }
+
+  told = report.legs.flat_map(leg => leg.findings)
+  for verdict in Verdict.all {
+    expected = Set.of(told.filter(finding => finding.verdict == verdict))
+    expect Set.of(report.findings(verdict)) == expected
+    expect report.findings(verdict).size == expected.size
+  }
+
+  told
+}
+
+test "what she's told is true of the venue, and leaves out no way and no help" (seed: u64) {
+  var rng = random.new(seed)
+  _ = expect_true_findings(edit rng)
+}
+
+// A finding without its place and its numbers.
+fn kind_of(finding: Finding) -> Text {
+  "{finding.verdict.name} " + match finding.issue {
+    :too_small(gap, _, _) | :gap_unmeasured(gap, _) => "{gap.name}"
+    :high_step(direction, _, _) => "high step {direction.name}"
+    :many_steps(direction, _, _) => "many steps {direction.name}"
+    :steep(surface, direction, _, _) => "steep {surface.name} {direction.name}"
+    :no_way_to(_) => "no way"
+    else => "{finding.issue}"
+  }
+}
+
+test "the random visits reach every kind of finding" {
+  var rng = random.new(2), kinds = Set<Text>()
+  for _ in 0..500 { kinds.extend(expect_true_findings(edit rng).map(kind_of)) }
+
+  // There are 14 kinds of obstacle, 8 of question and 10 of help.
+  expect kinds.size == 14 + 8 + 10
 }
 
 // Records the answer that she hopes for.

@@ -1,0 +1,172 @@
+// A slow, plain version of what she should be told about a venue. Like model.tests, it calls none
+// of the library's code.
+import ./findings { Finding, Gap, Issue, Surface, Verdict }
+import ./model
+import ./routes { Crossing }
+import ./traveller { Direction, Millimetres, Percent, Traveller }
+import ./venue { Venue }
+
+pub data Survey { her: Traveller, venue: Venue }
+
+// What has been noted at one place or passage.
+data Notes { at: Text, found: List<Finding> = [] }
+
+fn Notes.add(edit self, verdict: Verdict, issue: Issue) {
+  @found.push(Finding { at: @at, issue, verdict })
+}
+
+fn Notes.measure(edit self, gap: Gap, size: Millimetres?, needed: Int) {
+  match size {
+    none => @add(:unknown, :gap_unmeasured(gap, needed))
+    some(measured) => if measured < needed { @add(:unsuitable, :too_small(gap, measured, needed)) }
+  }
+}
+
+// `issue` is given the limit that's exceeded.
+fn Notes.compare<T: Ordered + Copy>(
+  edit self,
+  measured: T,
+  alone: T,
+  helped: T,
+  issue: fn(T) -> Issue,
+) {
+  if measured > helped {
+    @add(:unsuitable, issue(helped))
+  } else if measured > alone {
+    @add(:with_help, issue(alone))
+  }
+}
+
+fn Survey.width(self) -> Int { Int(@her.chair.width_mm) + @her.chair.spare_width_mm }
+
+fn Survey.on_crossing(self, crossing: Crossing) -> List<Finding> {
+  passage = @venue.passages[crossing.passage]
+  sign = if crossing.from == passage.from { 1 } else { -1 }
+  var notes = Notes { at: crossing.passage }
+  notes.measure(:passage_width, passage.width_mm, @width())
+  if passage.lift is some(lift) {
+    notes.measure(:lift_length, lift.length_mm, @her.chair.length_mm)
+  }
+
+  if passage.needs_staff { notes.add(:with_help, :needs_staff) }
+  if passage.steps_mm is none { notes.add(:unknown, :steps_unmeasured) }
+  if passage.slope_percent is none { notes.add(:unknown, :slope_unmeasured(:floor)) }
+
+  // What's under her wheels, positive if she goes up it.
+  var rises = (passage.steps_mm else []).map(step => Int(step) * sign)
+  var slopes: List<(Surface, Percent)> = [(:floor, (passage.slope_percent else 0) * sign)]
+  if crossing.by_ramp and passage.staff_ramp is some(ramp) {
+    notes.add(:with_help, :needs_ramp)
+    notes.measure(:ramp_width, ramp.width_mm, @width())
+    if ramp.slope_percent is none { notes.add(:unknown, :slope_unmeasured(:ramp)) }
+    slope = (ramp.slope_percent else 0) * sign
+    slopes.push((:ramp, slope))
+    if rises.any(rise => slope * rise < 0) { slopes.push((:ramp, -slope)) }
+    rises.clear()
+  }
+
+  most = @her.with_help else @her.alone
+  for (direction, way, alone, helped) in [
+    (Direction.up, 1, @her.alone.up, most.up),
+    (Direction.down, -1, @her.alone.down, most.down),
+  ] {
+    for (surface, slope) in slopes {
+      notes.compare<Percent>(
+        slope * way,
+        alone.slope_percent,
+        helped.slope_percent,
+        limit => :steep(surface, direction, slope * way, limit),
+      )
+    }
+
+    heights = rises.map(rise => rise * way).filter(height => height > 0)
+    highest = heights.max() else 0
+    notes.compare<Int>(
+      highest,
+      alone.step_mm,
+      helped.step_mm,
+      limit => :high_step(direction, highest, limit),
+    )
+    notes.compare<Int>(
+      heights.size,
+      alone.steps_in_a_row,
+      helped.steps_in_a_row,
+      limit => :many_steps(direction, heights.size, limit),
+    )
+  }
+
+  notes.found
+}
+
+fn Survey.on_turning(self, place: Text) -> List<Finding> {
+  var notes = Notes { at: place }
+  needed = max(Int(@her.chair.turning_circle_mm), @width())
+  notes.measure(:turning_space, @venue.places[place].space_mm, needed)
+  notes.found
+}
+
+fn Survey.between(self, arrival: Crossing, next: Crossing) -> List<Finding> {
+  place = @venue.places[arrival.to]
+  is_in_line = place.in_line.has((arrival.passage, next.passage))
+    or place.in_line.has((next.passage, arrival.passage))
+  if not is_in_line { return @on_turning(arrival.to) }
+  var notes = Notes { at: arrival.to }
+  notes.measure(:room_width, place.space_mm, @width())
+  notes.found
+}
+
+pub fn Survey.help_along(self, route: [Crossing]) -> List<Finding> {
+  route.flat_map(crossing => @on_crossing(crossing))
+}
+
+// Adds crossings until no more qualify, given those that have been added.
+fn grow(possible: [Crossing], qualifies: fn(Crossing, [Crossing]) -> Bool) -> List<Crossing> {
+  var added = List<Crossing>()
+  loop {
+    more = possible.filter(crossing => qualifies(crossing, added))
+    if more.size == added.size { return added }
+    added = more
+  }
+}
+
+// All that she could run into on the ways from one place to another where nothing is ruled out.
+// It's none if there's no such way.
+pub fn Survey.on_any_way(
+  self,
+  from: Text,
+  to: Text,
+  is_ruled_out: fn(Finding) -> Bool,
+) -> Set<Finding>? {
+  var found = Set.of(@on_turning(from) + @on_turning(to))
+  if found.any(is_ruled_out) { return none }
+
+  open =
+    model.all_crossings(@venue).filter(crossing => not @on_crossing(crossing).any(is_ruled_out))
+  reached = grow(
+    open,
+    (next, added) => next.from == from or added.any(last => @leads_to(last, next, is_ruled_out)),
+  )
+  useful = grow(
+    reached,
+    (last, added) => last.to == to or added.any(next => @leads_to(last, next, is_ruled_out)),
+  )
+  if useful.is_empty() { return none }
+
+  for last in useful {
+    found.extend(@on_crossing(last))
+    for next in useful {
+      if @leads_to(last, next, is_ruled_out) { found.extend(@between(last, next)) }
+    }
+  }
+
+  found
+}
+
+fn Survey.leads_to(
+  self,
+  last: Crossing,
+  next: Crossing,
+  is_ruled_out: fn(Finding) -> Bool,
+) -> Bool {
+  last.to == next.from and not @between(last, next).any(is_ruled_out)
+}
