@@ -59,6 +59,20 @@ pub fn random_venue(edit rng: Rng) -> Venue {
   venue
 }
 
+// A venue with many ways that are wide enough, and few that she can take alone, so that there's a
+// choice among routes with help.
+pub fn hilly_venue(edit rng: Rng) -> Venue {
+  var venue = random_venue(edit rng)
+  for name in venue.passages.keys() {
+    edit passage = venue.passages[name]
+    passage.width_mm = 900
+    passage.needs_staff = rng.below(3) == 0
+    passage.steps_mm = List.filled_by(rng.below(4), _ => pick<Step>(edit rng, [30, -30, 61, -61]))
+  }
+
+  venue
+}
+
 const step_limits: List<Millimetres> = [0, 30, 60, 120, 150]
 const slope_limits: List<Steepness> = [0, 6, 8.33, 15]
 
@@ -199,6 +213,37 @@ fn Outlook.can_reach(self, from: Text, to: Text) -> Bool {
   }
 
   @can_turn(from) and @can_turn(to) and made.any(last => last.to == to)
+}
+
+// Keeps the easiest known route that ends in each crossing, and extends them all until none
+// improves.
+pub fn Outlook.least_effort(
+  self,
+  from: Text,
+  to: Text,
+  effort: fn([Crossing]) -> (Int, Int, Int),
+) -> (Int, Int, Int)? {
+  possible = all_crossings(@venue).filter(crossing => @can_cross(crossing))
+  var best = Map<Crossing, List<Crossing>>()
+  for first in possible {
+    if first.from == from { best[first] = [first] }
+  }
+
+  loop {
+    known = best.values()
+    for route in known {
+      for next in possible.filter(each => @can_follow(route[route.size - 1], each)) {
+        longer = route + [next]
+        if best.get(next) is not some(rival) or effort(longer) < effort(rival) {
+          best[next] = longer
+        }
+      }
+    }
+
+    if best.values() == known {
+      return known.filter(route => @can_take(route, from, to)).map(route => effort(route)).min()
+    }
+  }
 }
 
 pub fn leg_verdict(her: Traveller, venue: Venue, from: Text, to: Text) -> Verdict {

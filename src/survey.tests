@@ -170,3 +170,21 @@ fn Survey.leads_to(
 ) -> Bool {
   last.to == next.from and not @between(last, next).any(is_ruled_out)
 }
+
+// How often she's tipped, how often she asks for help, and how many passages she takes. Less is
+// easier, in that order.
+pub fn Survey.effort(self, route: [Crossing]) -> (Int, Int, Int) {
+  (route.sum(crossing => @tips(crossing)), @help_along(route).size, route.size)
+}
+
+fn Survey.tips(self, crossing: Crossing) -> Int {
+  if crossing.by_ramp { return 0 }
+  passage = @venue.passages[crossing.passage]
+  steps = passage.steps_mm else return 0
+  steps.count(step => {
+    is_up = (step > 0) == (crossing.from == passage.from)
+    limit = if is_up { @her.alone.up } else { @her.alone.down }
+    flight = steps.count(other => (other > 0) == (step > 0))
+    Int(step).abs() > limit.step_mm or flight > limit.steps_in_a_row
+  })
+}

@@ -229,6 +229,37 @@ test "the random visits reach every kind of finding" {
   expect kinds.size == 14 + 8 + 10
 }
 
+// Returns the effort of each leg of a random visit, if it passes.
+fn expect_easiest_routes(edit rng: random.Rng) -> List<(Int, Int, Int)> {
+  her = model.random_traveller(edit rng)
+  venue = model.hilly_venue(edit rng)
+  report = judge(her, venue, usual_stops)
+  if report.verdict is :unknown | :unsuitable { return [] }
+
+  survey = Survey { her, venue }
+  for leg in report.legs {
+    outlook = Outlook.of(her, venue, leg.verdict)
+    expect outlook.least_effort(leg.from, leg.to, route => survey.effort(route))
+      == survey.effort(leg.route)
+    expect Set.of(leg.findings) == Set.of(survey.help_along(leg.route))
+  }
+
+  report.legs.map(leg => survey.effort(leg.route))
+}
+
+test "she gets the fewest tips, then the fewest requests, then the fewest passages" (seed: u64) {
+  var rng = random.new(seed)
+  _ = expect_easiest_routes(edit rng)
+}
+
+test "the hilly venues reach routes with several tips, requests and passages" {
+  var rng = random.new(3), efforts = List<(Int, Int, Int)>()
+  for _ in 0..1000 { efforts += expect_easiest_routes(edit rng) }
+  expect efforts.count(((tips, _, _)) => tips >= 2) >= 50
+  expect efforts.count(((tips, requests, _)) => tips == 0 and requests >= 2) >= 50
+  expect efforts.count(((_, _, passages)) => passages >= 3) >= 50
+}
+
 // Records the answer that she hopes for.
 fn answer(edit venue: Venue, question: Finding) {
   if question.issue is :gap_unmeasured(:room_width | :turning_space, _) {
