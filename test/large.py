@@ -24,16 +24,42 @@ def judge(ways):
 # A corridor of 20,000 passages, which she takes in and out again.
 rooms = ["street"] + [f"room {number}" for number in range(19_999)] + ["table"]
 lines = judge([(a, b, 900) for a, b in zip(rooms, rooms[1:])] + [("table", "toilet", 900)])
-assert lines[0] == "Large: independent", lines[:1]
-assert sum(line.startswith("  by ") for line in lines) == 40_002
+assert lines == [
+    "Large: independent",
+    "",
+    "From street to table: independent",
+    *(f"  by p{number} to {rooms[number + 1]}" for number in range(20_000)),
+    "From table to toilet: independent",
+    "  by p20000 to toilet",
+    "From toilet to street: independent",
+    *(f"  by p{number} to {rooms[number]}" for number in reversed(range(20_001))),
+], lines[:10]
 
 # One hall with 1,000 tables, and a toilet door that's too narrow.
 tables = [("hall", f"table {number}", 900) for number in range(999)] + [("hall", "table", 900)]
 lines = judge(tables + [("street", "hall", 900), ("hall", "toilet", 600)])
-assert lines[0] == "Large: unsuitable", lines[:1]
-assert lines[-2:] == ["Obstacles:", "- p1001: the clear width is 600 mm, and I need 760 mm."]
+assert lines == [
+    "Large: unsuitable",
+    "",
+    "From street to table: independent",
+    "From table to toilet: unsuitable",
+    "From toilet to street: unsuitable",
+    "",
+    "Obstacles:",
+    "- p1001: the clear width is 600 mm, and I need 760 mm.",
+], lines[:10]
 
-# 100 entrances, each of which has to be asked about.
+# 100 entrances, each of which has to be asked about. They're equally promising, so any order will do.
 lines = judge([("street", "table", None)] * 100 + [("table", "toilet", 900)])
-assert lines[0] == "Large: unknown", lines[:1]
-assert sum("what is the clear width?" in line for line in lines) == 100
+assert lines[:7] == [
+    "Large: unknown",
+    "",
+    "From street to table: unknown",
+    "From table to toilet: independent",
+    "From toilet to street: unknown",
+    "",
+    "Phone ahead to ask:",
+], lines[:7]
+assert sorted(lines[7:]) == sorted(
+    f"- p{number}: what is the clear width? I need 760 mm." for number in range(100)
+), lines[7:17]

@@ -18,14 +18,109 @@ expect_text() {
   grep -qF -- "$2" "$1" || { echo "expected '$2' in $1, but got: $(cat "$1")"; exit 1; }
 }
 
+# Compares all that was printed with standard input.
+expect_report() {
+  diff -u - out
+  diff -u /dev/null err
+}
+
 cp "$(dirname "$0")"/../examples/*.json .
 
+help="Phone ahead to arrange help:
+- front door: can staff lay the ramp when I need it?
+- front door: the staff ramp's slope is 12% uphill, and I can take 6% alone. Can someone help?
+- front door: the staff ramp's slope is 12% downhill, and I can take 8.33% alone. Can someone help?"
+
 expect_exit 1 "$PROGRAM" ines.json tasca.json
-expect_text out 'Tasca do Monte: unknown'
-expect_text out 'toilet door: what is the clear width? I need 760 mm.'
+expect_report <<END
+Tasca do Monte: unknown
+
+From street to table: with help
+From table to toilet: unknown
+From toilet to street: unknown
+
+Phone ahead to ask:
+- toilet door: what is the clear width? I need 760 mm.
+
+$help
+END
 
 expect_exit 0 "$PROGRAM" ines.json tasca.json street 'dining room' table
-expect_text out 'Tasca do Monte: with help'
+expect_report <<END
+Tasca do Monte: with help
+
+From street to dining room: with help
+  by front door to porch, on the staff ramp
+  by inner door to dining room
+From dining room to table: independent
+  by aisle to table
+From table to street: with help
+  by aisle to dining room
+  by inner door to porch
+  by front door to street, on the staff ramp
+
+$help
+END
+
+# She can take two steps in a row, and is sent to the door where she's only tipped once.
+sed 's/"steps_in_a_row": 1/"steps_in_a_row": 2/' ines.json > nimble.json
+cat > doors.json <<END
+{
+  "name": "Two Doors",
+  "places": {"street": {"space_mm": 2000}, "table": {"space_mm": 2000}},
+  "passages": {
+    "front": {
+      "from": "street", "to": "table", "width_mm": 900, "steps_mm": [100, 100], "slope_percent": 0
+    },
+    "side": {
+      "from": "street", "to": "table", "width_mm": 900, "steps_mm": [100], "slope_percent": 0,
+      "needs_staff": true
+    }
+  }
+}
+END
+expect_exit 0 "$PROGRAM" nimble.json doors.json street table
+expect_report <<END
+Two Doors: with help
+
+From street to table: with help
+  by side to table
+From table to street: with help
+  by side to street
+
+Phone ahead to arrange help:
+- side: there's a step of 100 mm up, and I can take 30 mm alone. Can someone help?
+- side: can staff open or work it when I need it?
+- side: there's a step of 100 mm down, and I can take 60 mm alone. Can someone help?
+END
+
+# She could get in by the gate, but the only way out is a lift that's too short.
+cat > trap.json <<END
+{
+  "name": "No Exit",
+  "places": {"street": {"space_mm": 2000}, "table": {"space_mm": 2000}},
+  "passages": {
+    "gate": {
+      "from": "street", "to": "table", "width_mm": 900, "steps_mm": [], "slope_percent": 0,
+      "one_way": true
+    },
+    "lift": {
+      "from": "street", "to": "table", "width_mm": 900, "steps_mm": [], "slope_percent": 0,
+      "lift": {"length_mm": 1000}
+    }
+  }
+}
+END
+expect_exit 1 "$PROGRAM" ines.json trap.json street table
+expect_report <<END
+No Exit: unsuitable
+
+From street to table: independent
+From table to street: unsuitable
+
+Obstacles:
+- lift: the lift's length is 1000 mm, and I need 1100 mm.
+END
 
 expect_exit 2 "$PROGRAM" ines.json missing
 expect_text err 'no such file or folder'
