@@ -21,6 +21,26 @@ test "a traveller who can't exist is refused, with the reason" {
   expect refusal(sample.replace("8.33", "-8")).contains("alone.down.slope_percent")
 }
 
+test "a chair's length and width are each checked" {
+  expect refusal(sample.replace("1100", "0")).contains("must be above 0")
+  measurement = each("680", "1100")
+  expect refusal(sample.replace(measurement, "1400")) == "accepted"
+  expect refusal(sample.replace(measurement, "1401")).contains("smaller than the chair")
+}
+
+test "each limit with help may equal the same limit alone, but not be below it" {
+  (recorded, equal, below) = each(
+    (": 120", ": 30", ": 29"),
+    (": 150", ": 60", ": 59"),
+    (`2, "slope_percent": 15},`, `1, "slope_percent": 15},`, `0, "slope_percent": 15},`),
+    (`150, "steps_in_a_row": 2`, `150, "steps_in_a_row": 1`, `150, "steps_in_a_row": 0`),
+    ("15},", "6},", "5.99},"),
+    ("15}\n", "8.33}\n", "8.32}\n"),
+  )
+  expect refusal(sample.replace(recorded, equal)) == "accepted"
+  expect refusal(sample.replace(recorded, below)).contains("below the same limit alone")
+}
+
 test "a misspelled field is refused" {
   expect refusal(sample.replace("with_help", "withhelp")).contains("withhelp")
 }

@@ -16,9 +16,22 @@ test "an obstacle gives the measurement and her limit" {
     == "door: no recorded passages lead from here to 'street'."
 }
 
+test "each space that she has to fit has its own name" {
+  expect said(:unsuitable, :too_small(:ramp_width, 700, 760))
+    == "door: the staff ramp's width is 700 mm, and I need 760 mm."
+  expect said(:unsuitable, :too_small(:room_width, 700, 760))
+    == "door: the clear floor to cross is 700 mm, and I need 760 mm."
+  expect said(:unsuitable, :too_small(:turning_space, 1200, 1400))
+    == "door: the clear circle to turn in is 1200 mm, and I need 1400 mm."
+}
+
 test "what help would overcome is a request" {
   expect said(:with_help, :steep(:ramp, :up, 10, 0))
     == "door: the staff ramp's slope is 10% uphill, and I can take 0% alone. Can someone help?"
+  expect said(:with_help, :high_step(:down, 100, 60))
+    == "door: there's a step of 100 mm down, and I can take 60 mm alone. Can someone help?"
+  expect said(:with_help, :many_steps(:up, 1, 0))
+    == "door: it has 1 step up, and I can take 0 alone. Can someone help?"
   expect said(:with_help, :needs_ramp) == "door: can staff lay the ramp when I need it?"
   expect said(:with_help, :needs_staff) == "door: can staff open or work it when I need it?"
 }
