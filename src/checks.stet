@@ -2,6 +2,7 @@
 // finds, so an empty list means that she can do it by herself.
 import ./findings { Finding, Gap, Issue, Surface, Verdict, all_within }
 import ./promises
+import ./reasons
 import ./traveller { Chair, Direction, Limit, Millimetres, Percent, Traveller }
 import ./venue { Passage, Place, Ramp, Slope, Step }
 
@@ -17,6 +18,11 @@ pub fn check_passage(
     if outlook != :unsuitable {
       all_within(result, outlook) == promises.can_pass(her, passage, is_forward, ramp, outlook)
     }
+  }
+
+  claim every finding: Finding {
+    result.has(finding)
+      == (finding.at == name and reasons.in_passage(her, passage, is_forward, ramp, finding))
   }
 
   rising: Direction = if is_forward { :up } else { :down }
@@ -46,6 +52,10 @@ pub fn check_turn(her: Traveller, name: Str, place: Place) -> List<Finding> {
     }
   }
 
+  claim every finding: Finding {
+    result.has(finding) == (finding.at == name and reasons.on_turning(her, place, finding))
+  }
+
   needed = max(Int(her.chair.turning_circle_mm), needed_width(her.chair))
   check_gap(name, :turning_space, place.space_mm, needed)
 }
@@ -63,6 +73,11 @@ pub fn check_across(
     if outlook != :unsuitable {
       all_within(result, outlook) == promises.can_get_across(her, place, way_in, way_out, outlook)
     }
+  }
+
+  claim every finding: Finding {
+    result.has(finding)
+      == (finding.at == name and reasons.across(her, place, way_in, way_out, finding))
   }
 
   is_straight = way_in != way_out
@@ -94,6 +109,10 @@ fn drops(steps: [Step]) -> List<Int> { steps.filter(step => step < 0).map(step =
 fn needed_width(chair: Chair) -> Int { Int(chair.width_mm) + chair.spare_width_mm }
 
 fn check_gap(at: Str, gap: Gap, size: Millimetres?, needed: Int) -> List<Finding> {
+  claim every finding: Finding {
+    result.has(finding) == (finding.at == at and reasons.in_gap(gap, size, needed, finding))
+  }
+
   measured =
     size else return [Finding { at, issue: :gap_unmeasured(gap, needed), verdict: :unknown }]
   if measured >= needed { return [] }
@@ -113,6 +132,11 @@ fn check_ramp(
       all_within(result, outlook)
         == promises.can_use_ramp(her, ramp, recorded_steps, rising == :up, outlook)
     }
+  }
+
+  claim every finding: Finding {
+    result.has(finding)
+      == (finding.at == at and reasons.on_ramp(her, ramp, recorded_steps, rising == :up, finding))
   }
 
   var found: List<Finding> = [Finding { at, issue: :needs_ramp, verdict: :with_help }]
@@ -142,6 +166,11 @@ fn check_slope(
     }
   }
 
+  claim every finding: Finding {
+    result.has(finding)
+      == (finding.at == at and reasons.on_slope(her, surface, recorded, rising == :up, finding))
+  }
+
   slope =
     recorded else return [Finding { at, issue: :slope_unmeasured(surface), verdict: :unknown }]
   direction = if slope > 0 { rising } else { rising.opposite() }
@@ -158,6 +187,11 @@ fn check_steps(her: Traveller, at: Str, recorded: List<Step>?, rising: Direction
     }
   }
 
+  claim every finding: Finding {
+    result.has(finding)
+      == (finding.at == at and reasons.on_steps(her, recorded, rising == :up, finding))
+  }
+
   steps = recorded else return [Finding { at, issue: :steps_unmeasured, verdict: :unknown }]
   check_flight(her, at, rises(steps), rising)
     + check_flight(her, at, drops(steps), rising.opposite())
@@ -165,6 +199,11 @@ fn check_steps(her: Traveller, at: Str, recorded: List<Step>?, rising: Direction
 
 // Checks the heights of all of a passage's steps that go one way.
 fn check_flight(her: Traveller, at: Str, heights: [Int], direction: Direction) -> List<Finding> {
+  claim every finding: Finding {
+    result.has(finding)
+      == (finding.at == at and reasons.on_flight(her, heights, direction, finding))
+  }
+
   highest = heights.max() else return []
   var found = List<Finding>()
   if exceeded(her, direction, most => highest <= most.step_mm) is some((verdict, limit)) {

@@ -47,6 +47,13 @@ pub spec fn can_step(
     and measured.count(step => step < 0) <= on_drops.steps_in_a_row
 }
 
+// The ramp lies over a step that goes against its slope, as on a raised threshold.
+pub spec fn goes_both_ways(ramp: Ramp, steps: List<Step>?) -> Bool {
+  steps is some(measured)
+    and ramp.slope_percent is some(slope)
+    and any step in measured { (step > 0 and slope < 0) or (step < 0 and slope > 0) }
+}
+
 pub spec fn can_use_ramp(
   her: Traveller,
   ramp: Ramp,
@@ -54,14 +61,12 @@ pub spec fn can_use_ramp(
   is_forward: Bool,
   outlook: Verdict,
 ) -> Bool {
-  goes_both_ways = steps is some(measured)
-    and ramp.slope_percent is some(slope)
-    and any step in measured { (step > 0 and slope < 0) or (step < 0 and slope > 0) }
   outlook != :independent
     and (steps is not none or outlook == :unknown)
     and is_wide_enough(her, ramp.width_mm, outlook)
     and can_roll(her, ramp.slope_percent, is_forward, outlook)
-    and (not goes_both_ways or can_roll(her, ramp.slope_percent, not is_forward, outlook))
+    and (not goes_both_ways(ramp, steps)
+      or can_roll(her, ramp.slope_percent, not is_forward, outlook))
 }
 
 pub spec fn can_pass(
@@ -86,6 +91,11 @@ pub spec fn can_turn(her: Traveller, place: Place, outlook: Verdict) -> Bool {
     and is_wide_enough(her, place.space_mm, outlook)
 }
 
+pub spec fn is_straight(place: Place, way_in: Text, way_out: Text) -> Bool {
+  way_in != way_out
+    and (place.in_line.has((way_in, way_out)) or place.in_line.has((way_out, way_in)))
+}
+
 pub spec fn can_get_across(
   her: Traveller,
   place: Place,
@@ -93,9 +103,8 @@ pub spec fn can_get_across(
   way_out: Text,
   outlook: Verdict,
 ) -> Bool {
-  is_straight = way_in != way_out
-    and (place.in_line.has((way_in, way_out)) or place.in_line.has((way_out, way_in)))
-  can_turn(her, place, outlook) or (is_straight and is_wide_enough(her, place.space_mm, outlook))
+  can_turn(her, place, outlook)
+    or (is_straight(place, way_in, way_out) and is_wide_enough(her, place.space_mm, outlook))
 }
 
 pub spec fn is_recorded(venue: Venue, crossing: Crossing) -> Bool {

@@ -6,6 +6,7 @@
 import ./checks
 import ./findings { Finding, Verdict, all_within }
 import ./promises { can_cross, can_follow, can_stop, has_no_route, is_recorded, is_route }
+import ./reasons
 import ./traveller { Traveller }
 import ./venue { Passage, Venue }
 
@@ -282,8 +283,21 @@ proof fn nothing_was_missed(
 
 // Lists all that she runs into along a route, in order.
 pub fn findings_along(her: Traveller, venue: Venue, route: [Crossing]) -> List<Finding> {
+  claim every finding: Finding {
+    result.has(finding) == reasons.along(her, venue, route, finding)
+  }
+
   var found = List<Finding>()
   for at, crossing in route {
+    invariant every finding: Finding {
+      found.has(finding)
+        == ((at > 0 and reasons.at_stop(her, venue, route[0].from, finding))
+          or (any done in 0..at { reasons.on_crossing(her, venue, route[done], finding) })
+          or any done in 1..at {
+            reasons.between(her, venue, route[done - 1], route[done], finding)
+          })
+    }
+
     found += if at == 0 {
       check_stop(her, venue, crossing.from)
     } else {
@@ -370,6 +384,10 @@ fn check_crossing(her: Traveller, venue: Venue, crossing: Crossing) -> List<Find
     }
   }
 
+  claim every finding: Finding {
+    result.has(finding) == reasons.on_crossing(her, venue, crossing, finding)
+  }
+
   passage = venue.passages[crossing.passage]
   ramp = if crossing.by_ramp { passage.staff_ramp } else { none }
   checks.check_passage(her, crossing.passage, passage, crossing.from == passage.from, ramp)
@@ -388,9 +406,17 @@ fn check_between(her: Traveller, venue: Venue, arrival: Crossing, next: Crossing
     }
   }
 
+  claim every finding: Finding {
+    result.has(finding) == reasons.between(her, venue, arrival, next, finding)
+  }
+
   checks.check_across(her, arrival.to, venue.places[arrival.to], arrival.passage, next.passage)
 }
 
 fn check_stop(her: Traveller, venue: Venue, place: Text) -> List<Finding> {
+  claim every finding: Finding {
+    result.has(finding) == reasons.at_stop(her, venue, place, finding)
+  }
+
   checks.check_turn(her, place, venue.places[place])
 }

@@ -1,0 +1,202 @@
+// What makes a finding true of a venue, in the terms that the claims use. Like promises.stet, none
+// of this runs, and it's kept apart from the code on purpose.
+//
+// Each function says whether she runs into exactly this finding: at this place, with this
+// measurement, direction and limit, and with this verdict.
+import ./findings { Finding, Gap, Surface, Verdict }
+import ./promises { limit }
+import ./routes { Crossing }
+import ./traveller { Direction, Limit, Millimetres, Traveller }
+import ./venue { Passage, Place, Ramp, Slope, Step, Venue }
+
+pub spec fn in_gap(gap: Gap, size: Millimetres?, needed: Int, finding: Finding) -> Bool {
+  match finding.issue {
+    :too_small(named, measured, quoted) => named == gap
+      and quoted == needed
+      and size == measured
+      and measured < needed
+      and finding.verdict == :unsuitable
+    :gap_unmeasured(named, quoted) =>
+      named == gap and quoted == needed and size is none and finding.verdict == :unknown
+    else => false
+  }
+}
+
+// A request for help quotes her limit alone, and an obstacle quotes the most that she can take.
+spec fn quoted_limit(her: Traveller, direction: Direction, verdict: Verdict) -> Limit {
+  limit(her, direction == :up, if verdict == :with_help { :independent } else { :with_help })
+}
+
+spec fn utmost(her: Traveller, direction: Direction) -> Limit {
+  limit(her, direction == :up, :with_help)
+}
+
+spec fn severity(would_help_do: Bool) -> Verdict {
+  if would_help_do { :with_help } else { :unsuitable }
+}
+
+pub spec fn on_slope(
+  her: Traveller,
+  surface: Surface,
+  slope: Slope?,
+  is_forward: Bool,
+  finding: Finding,
+) -> Bool {
+  match finding.issue {
+    :steep(named, direction, steepness, quoted) => named == surface
+      and slope is some(measured)
+      and steepness == (if (direction == :up) == is_forward { measured } else { -measured })
+      and quoted == quoted_limit(her, direction, finding.verdict).slope_percent
+      and steepness > quoted
+      and finding.verdict == severity(steepness <= utmost(her, direction).slope_percent)
+    :slope_unmeasured(named) => named == surface and slope is none and finding.verdict == :unknown
+    else => false
+  }
+}
+
+// The heights of a passage's steps that are recorded as positive, or else of those that are
+// negative.
+pub spec fn flight(steps: [Step], is_positive: Bool) -> [Int] {
+  if is_positive {
+    steps.filter(step => step > 0).map(step => Int(step))
+  } else {
+    steps.filter(step => step < 0).map(step => -Int(step))
+  }
+}
+
+// Only the highest step of a flight is named.
+pub spec fn on_flight(
+  her: Traveller,
+  heights: [Int],
+  direction: Direction,
+  finding: Finding,
+) -> Bool {
+  match finding.issue {
+    :high_step(named, highest, quoted) => named == direction
+      and heights.has(highest)
+      and (every height in heights { height <= highest })
+      and quoted == quoted_limit(her, direction, finding.verdict).step_mm
+      and highest > quoted
+      and finding.verdict == severity(highest <= utmost(her, direction).step_mm)
+    :many_steps(named, count, quoted) => named == direction
+      and count == heights.size
+      and quoted == quoted_limit(her, direction, finding.verdict).steps_in_a_row
+      and count > quoted
+      and finding.verdict == severity(count <= utmost(her, direction).steps_in_a_row)
+    else => false
+  }
+}
+
+spec fn asks_about_steps(finding: Finding) -> Bool {
+  finding.issue is :steps_unmeasured and finding.verdict == :unknown
+}
+
+pub spec fn on_steps(
+  her: Traveller,
+  steps: List<Step>?,
+  is_forward: Bool,
+  finding: Finding,
+) -> Bool {
+  measured = steps else return asks_about_steps(finding)
+  on_flight(her, flight(measured, is_forward), :up, finding)
+    or on_flight(her, flight(measured, not is_forward), :down, finding)
+}
+
+pub spec fn on_ramp(
+  her: Traveller,
+  ramp: Ramp,
+  steps: List<Step>?,
+  is_forward: Bool,
+  finding: Finding,
+) -> Bool {
+  (finding.issue is :needs_ramp and finding.verdict == :with_help)
+    or (steps is none and asks_about_steps(finding))
+    or in_gap(:ramp_width, ramp.width_mm, width(her), finding)
+    or on_slope(her, :ramp, ramp.slope_percent, is_forward, finding)
+    or (promises.goes_both_ways(ramp, steps)
+      and on_slope(her, :ramp, ramp.slope_percent, not is_forward, finding))
+}
+
+spec fn width(her: Traveller) -> Int { her.chair.width_mm + her.chair.spare_width_mm }
+
+pub spec fn in_passage(
+  her: Traveller,
+  passage: Passage,
+  is_forward: Bool,
+  ramp: Ramp?,
+  finding: Finding,
+) -> Bool {
+  opaque
+
+  in_gap(:passage_width, passage.width_mm, width(her), finding)
+    or on_slope(her, :floor, passage.slope_percent, is_forward, finding)
+    or (passage.lift is some(lift)
+      and in_gap(:lift_length, lift.length_mm, her.chair.length_mm, finding))
+    or (passage.needs_staff and finding.issue is :needs_staff and finding.verdict == :with_help)
+    or match ramp {
+      some(laid) => on_ramp(her, laid, passage.steps_mm, is_forward, finding)
+      none => on_steps(her, passage.steps_mm, is_forward, finding)
+    }
+}
+
+pub spec fn on_turning(her: Traveller, place: Place, finding: Finding) -> Bool {
+  in_gap(:turning_space, place.space_mm, max(Int(her.chair.turning_circle_mm), width(her)), finding)
+}
+
+pub spec fn across(
+  her: Traveller,
+  place: Place,
+  way_in: Text,
+  way_out: Text,
+  finding: Finding,
+) -> Bool {
+  opaque
+
+  if promises.is_straight(place, way_in, way_out) {
+    in_gap(:room_width, place.space_mm, width(her), finding)
+  } else {
+    on_turning(her, place, finding)
+  }
+}
+
+pub spec fn on_crossing(
+  her: Traveller,
+  venue: Venue,
+  crossing: Crossing,
+  finding: Finding,
+) -> Bool {
+  opaque
+
+  passage = venue.passages.get(crossing.passage) else return false
+  ramp = if crossing.by_ramp { passage.staff_ramp } else { none }
+  finding.at == crossing.passage
+    and in_passage(her, passage, crossing.from == passage.from, ramp, finding)
+}
+
+pub spec fn between(
+  her: Traveller,
+  venue: Venue,
+  arrival: Crossing,
+  next: Crossing,
+  finding: Finding,
+) -> Bool {
+  opaque
+
+  place = venue.places.get(arrival.to) else return false
+  finding.at == arrival.to and across(her, place, arrival.passage, next.passage, finding)
+}
+
+pub spec fn at_stop(her: Traveller, venue: Venue, name: Text, finding: Finding) -> Bool {
+  opaque
+
+  finding.at == name and venue.places.get(name) is some(place) and on_turning(her, place, finding)
+}
+
+// She runs into it at either end of the route, in one of its passages, or between two of them.
+pub spec fn along(her: Traveller, venue: Venue, route: [Crossing], finding: Finding) -> Bool {
+  if route.size == 0 { return false }
+  at_stop(her, venue, route[0].from, finding)
+    or at_stop(her, venue, route[route.size - 1].to, finding)
+    or (any at in 0..route.size { on_crossing(her, venue, route[at], finding) })
+    or any at in 1..route.size { between(her, venue, route[at - 1], route[at], finding) }
+}
