@@ -2,7 +2,9 @@
 // from the code on purpose, so that one slip can't change both.
 //
 // `outlook` is what she counts on: nothing if it's :independent, help if it's :with_help, and also
-// good news about all that's unmeasured if it's :unknown. It's never meant to be :unsuitable.
+// good news about all that's unmeasured if it's :unknown. If it's :unsuitable, she looks past
+// every obstacle too, so that any unbroken list of recorded passages is a route. Only the functions
+// that take a Venue are meant to be given that.
 import ./findings { Verdict }
 import ./routes { Crossing }
 import ./traveller { Limit, Limits, Millimetres, Traveller }
@@ -123,7 +125,8 @@ pub spec fn can_cross(her: Traveller, venue: Venue, crossing: Crossing, outlook:
   passage = venue.passages.get(crossing.passage) else return false
   ramp = if crossing.by_ramp { passage.staff_ramp } else { none }
   is_recorded(venue, crossing)
-    and can_pass(her, passage, crossing.from == passage.from, ramp, outlook)
+    and (outlook == :unsuitable
+      or can_pass(her, passage, crossing.from == passage.from, ramp, outlook))
 }
 
 pub spec fn can_follow(
@@ -134,11 +137,14 @@ pub spec fn can_follow(
   outlook: Verdict,
 ) -> Bool {
   place = venue.places.get(arrival.to) else return false
-  arrival.to == next.from and can_get_across(her, place, arrival.passage, next.passage, outlook)
+  arrival.to == next.from
+    and (outlook == :unsuitable
+      or can_get_across(her, place, arrival.passage, next.passage, outlook))
 }
 
 pub spec fn can_stop(her: Traveller, venue: Venue, name: Text, outlook: Verdict) -> Bool {
-  venue.places.get(name) is some(place) and can_turn(her, place, outlook)
+  venue.places.get(name) is some(place)
+    and (outlook == :unsuitable or can_turn(her, place, outlook))
 }
 
 // An unbroken list of recorded passages that she can take, with room to turn at both ends.

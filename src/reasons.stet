@@ -200,3 +200,19 @@ pub spec fn along(her: Traveller, venue: Venue, route: [Crossing], finding: Find
     or (any at in 0..route.size { on_crossing(her, venue, route[at], finding) })
     or any at in 1..route.size { between(her, venue, route[at - 1], route[at], finding) }
 }
+
+// Every route runs into one of these findings.
+pub spec fn cover_every_route(
+  found: [Finding],
+  her: Traveller,
+  venue: Venue,
+  from: Text,
+  to: Text,
+  outlook: Verdict,
+) -> Bool {
+  every route: List<Crossing> {
+    if promises.is_route(her, venue, route, from, to, outlook) {
+      any finding in found { along(her, venue, route, finding) }
+    }
+  }
+}

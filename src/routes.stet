@@ -16,11 +16,25 @@ pub data Crossing { passage: Text, from: Text, to: Text, by_ramp: Bool = false }
 // What a route may run into: findings no worse than `worst`, apart from those in `except`.
 pub data Tolerance { worst: Verdict, except: Set<Finding> = Set() }
 
-// The claims cover the searches that decide a verdict, and not those that explain one.
-pub spec fn Tolerance.decides(self) -> Bool { @worst != :unsuitable and @except.is_empty() }
+spec fn Tolerance.lets_cross(self, her: Traveller, venue: Venue, crossing: Crossing) -> Bool {
+  can_cross(her, venue, crossing, @worst)
+    and every finding in @except { not reasons.on_crossing(her, venue, crossing, finding) }
+}
+
+spec fn Tolerance.lets_follow(
+  self,
+  her: Traveller,
+  venue: Venue,
+  arrival: Crossing,
+  next: Crossing,
+) -> Bool {
+  can_follow(her, venue, arrival, next, @worst)
+    and every finding in @except { not reasons.between(her, venue, arrival, next, finding) }
+}
 
 fn Tolerance.accepts(self, found: [Finding]) -> Bool {
-  claim if @decides() { result == all_within(found, @worst) }
+  claim result
+    == (all_within(found, @worst) and every finding in @except { not found.has(finding) })
 
   found.all(finding => finding.verdict.is_within(@worst) and not @except.has(finding))
 }
@@ -86,10 +100,10 @@ spec fn Search.has_started(
   her: Traveller,
   venue: Venue,
   from: Text,
-  outlook: Verdict,
+  tolerance: Tolerance,
 ) -> Bool {
   every first: Crossing {
-    if first.from == from and can_cross(her, venue, first, outlook) { @trails.has(first) }
+    if first.from == from and tolerance.lets_cross(her, venue, first) { @trails.has(first) }
   }
 }
 
@@ -99,10 +113,10 @@ spec fn Search.has_followed(
   her: Traveller,
   venue: Venue,
   arrival: Crossing,
-  outlook: Verdict,
+  tolerance: Tolerance,
 ) -> Bool {
   every next: Crossing {
-    if can_follow(her, venue, arrival, next, outlook) and can_cross(her, venue, next, outlook) {
+    if tolerance.lets_follow(her, venue, arrival, next) and tolerance.lets_cross(her, venue, next) {
       @trails.has(next)
     }
   }
@@ -176,11 +190,11 @@ fn Search.follow(
   exits: [Crossing],
   tolerance: Tolerance,
 ) {
-  spec is_open = tolerance.decides() and every next in exits { next.from == arrival.crossing.to }
+  spec is_open = every next in exits { next.from == arrival.crossing.to }
   claim @extends(old self)
   claim if is_open {
     every next in exits {
-      if can_follow(her, venue, arrival.crossing, next, tolerance.worst) { @trails.has(next) }
+      if tolerance.lets_follow(her, venue, arrival.crossing, next) { @trails.has(next) }
     }
   }
 
@@ -210,11 +224,14 @@ pub fn find_route(
   to: Text,
   tolerance: Tolerance,
 ) -> List<Crossing>? {
-  claim if tolerance.decides() {
-    match result {
-      some(route) => is_route(her, venue, route, from, to, tolerance.worst)
-      none => has_no_route(her, venue, from, to, tolerance.worst)
-    }
+  claim match result {
+    some(route) => is_route(her, venue, route, from, to, tolerance.worst)
+    none =>
+      reasons.cover_every_route(tolerance.except.keys(), her, venue, from, to, tolerance.worst)
+  }
+
+  claim if result is none and tolerance.except.is_empty() {
+    has_no_route(her, venue, from, to, tolerance.worst)
   }
 
   if not tolerance.accepts(check_stop(her, venue, from)) { return none }
@@ -223,26 +240,21 @@ pub fn find_route(
   exits = tolerated_exits(her, venue, tolerance)
   var search = Search.starting_with(her, venue, exits[from])
   loop {
-    invariant if tolerance.decides() { search.is_sound(her, venue, from, tolerance.worst) }
-    invariant if tolerance.decides() { search.has_started(her, venue, from, tolerance.worst) }
-    invariant if tolerance.decides() {
-      every crossing, _ in search.trails {
-        search.is_pending(crossing)
-          or (crossing.to != to and search.has_followed(her, venue, crossing, tolerance.worst))
-      }
+    invariant search.is_sound(her, venue, from, tolerance.worst)
+    invariant search.has_started(her, venue, from, tolerance)
+    invariant every crossing, _ in search.trails {
+      search.is_pending(crossing)
+        or (crossing.to != to and search.has_followed(her, venue, crossing, tolerance))
     }
 
     arrival = search.take_next() else break
     if arrival.crossing.to == to { return search.route_to(arrival.crossing) }
     spec before = search
     search.follow(her, venue, arrival, exits[arrival.crossing.to], tolerance)
-    prove if tolerance.decides() {
-      search.has_followed(her, venue, arrival.crossing, tolerance.worst)
-    }
-
+    prove search.has_followed(her, venue, arrival.crossing, tolerance)
     prove every crossing, _ in before.trails {
-      if before.has_followed(her, venue, crossing, tolerance.worst) {
-        search.has_followed(her, venue, crossing, tolerance.worst)
+      if before.has_followed(her, venue, crossing, tolerance) {
+        search.has_followed(her, venue, crossing, tolerance)
       }
     }
 
@@ -251,31 +263,38 @@ pub fn find_route(
     }
   }
 
-  proof if tolerance.decides() {
-    nothing_was_missed(search, her, venue, from, to, tolerance.worst)
-  }
-
+  proof nothing_was_missed(search, her, venue, from, to, tolerance)
   none
 }
 
-// Any route would have been found, one crossing after another, by a search that has run its course.
+// Any tolerated route would have been found, one crossing after another, by a search that has run
+// its course.
 proof fn nothing_was_missed(
   search: Search,
   her: Traveller,
   venue: Venue,
   from: Text,
   to: Text,
-  outlook: Verdict,
+  tolerance: Tolerance,
 ) {
-  require search.has_started(her, venue, from, outlook)
+  require search.has_started(her, venue, from, tolerance)
   require every crossing, _ in search.trails {
-    crossing.to != to and search.has_followed(her, venue, crossing, outlook)
+    crossing.to != to and search.has_followed(her, venue, crossing, tolerance)
   }
 
-  claim has_no_route(her, venue, from, to, outlook)
+  claim reasons.cover_every_route(tolerance.except.keys(), her, venue, from, to, tolerance.worst)
 
-  prove every route: List<Crossing> { not is_route(her, venue, route, from, to, outlook) } by {
-    if is_route(her, venue, route, from, to, outlook) {
+  prove every route: List<Crossing> {
+    if is_route(her, venue, route, from, to, tolerance.worst) {
+      any finding in tolerance.except.keys() { reasons.along(her, venue, route, finding) }
+    }
+  } by {
+    if every finding in tolerance.except { not reasons.along(her, venue, route, finding) } {
+      prove every at in 0..route.size { tolerance.lets_cross(her, venue, route[at]) }
+      prove every at in 1..route.size {
+        tolerance.lets_follow(her, venue, route[at - 1], route[at])
+      }
+
       prove every at in 0..route.size { search.trails.has(route[at]) }
     }
   }
@@ -317,12 +336,10 @@ fn tolerated_exits(
   venue: Venue,
   tolerance: Tolerance,
 ) -> Map<Text, List<Crossing>> {
-  claim if tolerance.decides() {
-    every place, listed in result {
-      every crossing: Crossing {
-        listed.has(crossing)
-          == (crossing.from == place and can_cross(her, venue, crossing, tolerance.worst))
-      }
+  claim every place, listed in result {
+    every crossing: Crossing {
+      listed.has(crossing)
+        == (crossing.from == place and tolerance.lets_cross(her, venue, crossing))
     }
   }
 
@@ -379,7 +396,7 @@ fn crossings_of(name: Text, passage: Passage) -> List<Crossing> {
 
 fn check_crossing(her: Traveller, venue: Venue, crossing: Crossing) -> List<Finding> {
   claim every outlook: Verdict {
-    if outlook != :unsuitable and is_recorded(venue, crossing) {
+    if is_recorded(venue, crossing) {
       all_within(result, outlook) == can_cross(her, venue, crossing, outlook)
     }
   }
@@ -401,7 +418,7 @@ fn count_tips(her: Traveller, venue: Venue, crossing: Crossing) -> Int {
 
 fn check_between(her: Traveller, venue: Venue, arrival: Crossing, next: Crossing) -> List<Finding> {
   claim every outlook: Verdict {
-    if outlook != :unsuitable and arrival.to == next.from {
+    if arrival.to == next.from {
       all_within(result, outlook) == can_follow(her, venue, arrival, next, outlook)
     }
   }
