@@ -216,3 +216,66 @@ pub spec fn cover_every_route(
     }
   }
 }
+
+// The finding is true, and it's on a way from one stop to the other that deserves the leg's
+// verdict. She's only told that there's no way at all if no recorded passages lead there.
+pub spec fn is_reason(
+  finding: Finding,
+  her: Traveller,
+  venue: Venue,
+  from: Text,
+  to: Text,
+  verdict: Verdict,
+) -> Bool {
+  (any route: List<Crossing> {
+    promises.is_route(her, venue, route, from, to, verdict) and along(her, venue, route, finding)
+  })
+    or (finding.at == from
+      and finding.issue is :no_way_to(place)
+      and place == to
+      and finding.verdict == :unsuitable
+      and promises.has_no_route(her, venue, from, to, :unsuitable))
+}
+
+// An independent leg has no findings. Any other has one that's as bad as its verdict, and none
+// worse.
+pub spec fn justify(found: [Finding], verdict: Verdict) -> Bool {
+  (every finding in found { 0 < Int(finding.verdict) <= Int(verdict) })
+    and (verdict == :independent or any finding in found { finding.verdict == verdict })
+}
+
+// The findings are true and account for the verdict. If the leg doesn't pass, no way was
+// overlooked: each that deserves the verdict runs into a listed obstacle, or a listed question if
+// it's unknown.
+pub spec fn is_explained(
+  her: Traveller,
+  venue: Venue,
+  from: Text,
+  to: Text,
+  verdict: Verdict,
+  found: [Finding],
+) -> Bool {
+  opaque
+
+  justify(found, verdict)
+    and (every finding in found { is_reason(finding, her, venue, from, to, verdict) })
+    and (verdict is :independent | :with_help
+      or cover_every_route(
+        found.filter(finding => finding.verdict == verdict),
+        her,
+        venue,
+        from,
+        to,
+        verdict,
+      ))
+}
+
+// The findings are all that she runs into along the route, and no others.
+pub spec fn lists_exactly(
+  found: [Finding],
+  her: Traveller,
+  venue: Venue,
+  route: [Crossing],
+) -> Bool {
+  every finding: Finding { found.has(finding) == along(her, venue, route, finding) }
+}

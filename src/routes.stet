@@ -300,10 +300,34 @@ proof fn nothing_was_missed(
   }
 }
 
+// She can make the first `count` crossings of the route.
+spec fn can_begin(
+  her: Traveller,
+  venue: Venue,
+  route: [Crossing],
+  count: Int,
+  outlook: Verdict,
+) -> Bool {
+  count <= route.size
+    and (count <= 0 or can_stop(her, venue, route[0].from, outlook))
+    and (every at in 0..count { can_cross(her, venue, route[at], outlook) })
+    and every at in 1..count { can_follow(her, venue, route[at - 1], route[at], outlook) }
+}
+
 // Lists all that she runs into along a route, in order.
 pub fn findings_along(her: Traveller, venue: Venue, route: [Crossing]) -> List<Finding> {
   claim every finding: Finding {
     result.has(finding) == reasons.along(her, venue, route, finding)
+  }
+
+  claim every finding in result { finding.verdict != :independent }
+  claim every from: Text {
+    every to: Text {
+      every outlook: Verdict {
+        is_route(her, venue, route, from, to, outlook)
+          == (is_route(her, venue, route, from, to, :unsuitable) and all_within(result, outlook))
+      }
+    }
   }
 
   var found = List<Finding>()
@@ -315,6 +339,12 @@ pub fn findings_along(her: Traveller, venue: Venue, route: [Crossing]) -> List<F
           or any done in 1..at {
             reasons.between(her, venue, route[done - 1], route[done], finding)
           })
+    }
+
+    invariant every finding in found { finding.verdict != :independent }
+    invariant every outlook: Verdict {
+      can_begin(her, venue, route, at, outlook)
+        == (can_begin(her, venue, route, at, :unsuitable) and all_within(found, outlook))
     }
 
     found += if at == 0 {
@@ -431,6 +461,10 @@ fn check_between(her: Traveller, venue: Venue, arrival: Crossing, next: Crossing
 }
 
 fn check_stop(her: Traveller, venue: Venue, place: Text) -> List<Finding> {
+  claim every outlook: Verdict {
+    all_within(result, outlook) == can_stop(her, venue, place, outlook)
+  }
+
   claim every finding: Finding {
     result.has(finding) == reasons.at_stop(her, venue, place, finding)
   }

@@ -1,6 +1,7 @@
 // Judges a whole visit. `judge` is the library's entry point.
 import ./findings { Finding, Verdict }
 import ./promises { is_fair, is_route }
+import ./reasons { is_explained, is_reason, lists_exactly }
 import ./routes { Crossing, Tolerance }
 import ./traveller { Traveller }
 import ./venue { Venue }
@@ -91,6 +92,22 @@ pub fn judge(her: Traveller, venue: Venue, stops: [Text]) -> Report {
     }
   }
 
+  claim if succeeds {
+    every leg in result.legs {
+      is_explained(her, venue, leg.from, leg.to, leg.verdict, leg.findings)
+    }
+  }
+
+  // A visit that passes lists all the help that its routes need, and no other.
+  claim if succeeds and result.verdict is :independent | :with_help {
+    every leg in result.legs { lists_exactly(leg.findings, her, venue, leg.route) }
+  }
+
+  // She's never turned away, left in doubt or told to get help without being given a reason.
+  claim if succeeds and result.verdict != :independent {
+    not result.findings(result.verdict).is_empty()
+  }
+
   venue.validate()
   validate_stops(venue, stops)
 
@@ -109,6 +126,14 @@ pub fn judge(her: Traveller, venue: Venue, stops: [Text]) -> Report {
       if leg.verdict.passes() {
         is_route(her, venue, leg.route, leg.from, leg.to, leg.verdict)
       }
+    }
+
+    invariant every leg in legs {
+      is_explained(her, venue, leg.from, leg.to, leg.verdict, leg.findings)
+    }
+
+    invariant every leg in legs {
+      if leg.verdict.passes() { lists_exactly(leg.findings, her, venue, leg.route) }
     }
 
     invariant if at == 0 {
@@ -132,6 +157,13 @@ pub fn judge(her: Traveller, venue: Venue, stops: [Text]) -> Report {
 // Lists what was found with this verdict on any leg, once each. The obstacles are :unsuitable, the
 // questions to ask are :unknown, and the help to arrange is :with_help.
 pub fn Report.findings(self, verdict: Verdict) -> List<Finding> {
+  claim every finding: Finding {
+    result.has(finding)
+      == (finding.verdict == verdict and any leg in @legs { leg.findings.has(finding) })
+  }
+
+  claim every finding in result { result.count_of(finding) == 1 }
+
   Set.of(@legs.flat_map(leg => leg.findings.filter(finding => finding.verdict == verdict))).keys()
 }
 
@@ -153,6 +185,8 @@ fn judge_leg(her: Traveller, venue: Venue, from: Text, to: Text) -> Leg {
   claim result.from == from and result.to == to
   claim if result.verdict.passes() { is_route(her, venue, result.route, from, to, result.verdict) }
   claim is_fair(her, venue, from, to, result.verdict)
+  claim is_explained(her, venue, from, to, result.verdict, result.findings)
+  claim if result.verdict.passes() { lists_exactly(result.findings, her, venue, result.route) }
 
   for verdict in [Verdict.independent, Verdict.with_help] {
     if routes.find_route(her, venue, from, to, Tolerance { worst: verdict }) is some(route) {
@@ -169,20 +203,32 @@ fn judge_leg(her: Traveller, venue: Venue, from: Text, to: Text) -> Leg {
 // that out and looks again, until no way is left. So one phone call covers the side door as well as
 // the front, and nobody is asked about a cellar that isn't on the way.
 fn explain(her: Traveller, venue: Venue, from: Text, to: Text, verdict: Verdict) -> List<Finding> {
-  var tolerance = Tolerance { worst: verdict }, reasons = Set<Finding>()
+  proved require verdict is :unknown | :unsuitable and is_fair(her, venue, from, to, verdict)
+  claim is_explained(her, venue, from, to, verdict, result)
+
+  var tolerance = Tolerance { worst: verdict }, told = Set<Finding>()
   while routes.find_route(her, venue, from, to, tolerance) is some(route) {
+    invariant every finding in told { is_reason(finding, her, venue, from, to, verdict) }
+    invariant every finding in told { 0 < Int(finding.verdict) <= Int(verdict) }
+    invariant every finding in tolerance.except { told.has(finding) and finding.verdict == verdict }
+    invariant tolerance.worst == verdict and told.is_empty() == tolerance.except.is_empty()
+
     found = routes.findings_along(her, venue, route)
     deciding = found.filter(finding => finding.verdict == verdict)
     if deciding.is_empty() { panic("a leg has no route that's better than its verdict") }
     tolerance.except.extend(deciding)
 
     // Help is worth arranging on a way that may work, but not on one that's blocked.
-    reasons.extend(if verdict is :unknown { found } else { deciding })
+    told.extend(if verdict is :unknown { found } else { deciding })
   }
 
-  if reasons.is_empty() {
+  if told.is_empty() {
     return [Finding { at: from, issue: :no_way_to(to), verdict }]
   }
 
-  reasons.keys()
+  prove every finding in tolerance.except.keys() {
+    told.keys().filter(each => each.verdict == verdict).has(finding)
+  }
+
+  told.keys()
 }
