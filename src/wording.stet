@@ -1,9 +1,10 @@
 // Puts a report into words.
 import printf
 import ./findings { Finding, Gap, Surface, Verdict }
+import ./layout
 import ./routes { Crossing }
 import ./traveller { Direction, Percent }
-import ./visit { Report }
+import ./visit { Leg, Report }
 
 table extent(gap: Gap) -> Str {
   :passage_width => "the clear width"
@@ -50,27 +51,76 @@ pub fn sentence(finding: Finding) -> Text {
 
 // The whole report as plain text, with a newline at the end.
 pub fn report_text(venue_name: Str, report: Report) -> Text {
-  var lines: List<Text> = ["{venue_name}: {report.verdict.label}", ""]
-  for leg in report.legs {
-    lines.push("From {leg.from} to {leg.to}: {leg.verdict.label}")
-    lines += leg.route.map(route_line)
+  claim layout.has_lines(result, layout.of_report(venue_name, report))
+
+  join_lines(report_lines(venue_name, report))
+}
+
+// The names come from whoever recorded the venue, and mustn't be able to forge a line.
+fn join_lines(lines: [Text]) -> Text {
+  claim layout.has_lines(result, lines)
+
+  var text = ""
+  for at, line in lines {
+    invariant layout.has_lines(text, lines[..at])
+    invariant text.size == 0 or text[text.size - 1] == '\n'
+
+    shown = printf.replace_control_chars(line)
+    proof parts_join(text.bytes + shown.bytes, '\n', [])
+    proof last_line_grows(text, shown)
+    text.add(shown + "\n")
   }
 
-  lines += section("Obstacles", report.findings(:unsuitable))
-  lines += section("Phone ahead to ask", report.findings(:unknown))
-  lines += section("Phone ahead to arrange help", report.findings(:with_help))
+  text
+}
 
-  // The names come from whoever recorded the venue, and mustn't be able to forge a line.
-  lines.map(line => printf.replace_control_chars(line) + "\n").join("")
+proof fn last_line_grows(text: [u8], more: [u8]) {
+  require not more.has('\n'), text.size == 0 or text[text.size - 1] == '\n'
+
+  spec lines = text.parts('\n')
+  claim (text + more).parts('\n') == lines[..lines.size - 1] + [more]
+
+  if text.size > 0 {
+    parts_join(text[..text.size - 1], '\n', more)
+    parts_join(text[..text.size - 1], '\n', [])
+  }
+}
+
+fn report_lines(venue_name: Str, report: Report) -> List<Text> {
+  claim result == layout.of_report(venue_name, report)
+
+  var lines: List<Text> = ["{venue_name}: {report.verdict.label}", ""]
+  for at, leg in report.legs {
+    invariant lines
+      == layout.of_verdict(venue_name, report.verdict) + report.legs[..at].flat_map(layout.of_leg)
+
+    lines += leg_lines(leg)
+  }
+
+  lines += section("Obstacles:", report.findings(:unsuitable))
+  lines += section("Phone ahead to ask:", report.findings(:unknown))
+  lines += section("Phone ahead to arrange help:", report.findings(:with_help))
+  lines
+}
+
+fn leg_lines(leg: Leg) -> List<Text> {
+  claim result == layout.of_leg(leg)
+
+  heading: List<Text> = ["From {leg.from} to {leg.to}: {leg.verdict.label}"]
+  heading + leg.route.map(route_line)
 }
 
 fn route_line(crossing: Crossing) -> Text {
+  claim result == layout.of_crossing(crossing)
+
   means = if crossing.by_ramp { ", on the staff ramp" } else { "" }
   "  by {crossing.passage} to {crossing.to}{means}"
 }
 
 fn section(title: Str, found: [Finding]) -> List<Text> {
+  claim result == layout.of_findings(title, found)
+
   if found.is_empty() { return [] }
-  heading: List<Text> = ["", "{title}:"]
+  heading: List<Text> = ["", title]
   heading + found.map(finding => "- {sentence(finding)}")
 }
