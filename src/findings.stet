@@ -9,7 +9,16 @@ pub table Verdict | label: Str {
   unsuitable      | "unsuitable"
 }
 
-pub fn Verdict.is_within(self, worst: Verdict) -> Bool { Int(self) <= Int(worst) }
+pub fn Verdict.is_within(self, worst: Verdict) -> Bool {
+  // Other claims call this, so the order is spelled out here without the table's help.
+  claim result
+    == (self == worst
+      or self == :independent
+      or worst == :unsuitable
+      or (self == :with_help and worst == :unknown))
+
+  Int(self) <= Int(worst)
+}
 
 pub fn Verdict.passes(self) -> Bool { self is :independent | :with_help }
 

@@ -4,6 +4,7 @@
 import cli
 import io
 import system
+import ./layout
 import ./traveller { Traveller }
 import ./venue { Venue }
 import ./visit
@@ -37,6 +38,32 @@ fn run(options: Options) -> (Text, Bool) {
 }
 
 fn main() -> u8 {
+  // It judges the traveller and the venue that it read, once, for the stops that she asked for.
+  claim visit.judge.calls.size <= 1
+  claim before visit.judge(her, recorded, stops) {
+    (any Traveller.from_json(_) returned parsed { parsed == her })
+      and (any Venue.from_json(_) returned parsed { identical(parsed, recorded) })
+      and any cli.read<Options>(_, _, _, _, _) returned asked {
+        stops == if asked.stops.is_empty() { visit.usual_stops } else { asked.stops }
+      }
+  }
+
+  // It prints that report, once, and nothing else but its usage.
+  claim never uses Stdout except [io.write_stdout, cli.read, cli.report]
+  claim io.write_stdout.calls.size <= 1
+  claim before io.write_stdout(printed) {
+    any visit.judge(_, recorded, _) returned report {
+      layout.has_lines(printed, layout.of_report(recorded.name, report))
+    }
+  }
+
+  // The exit code only gives a verdict if the report was written, and then it's the report's.
+  claim if cli.report never called and result <= 1 {
+    io.write_stdout returned _ and any visit.judge(_, _, _) returned report {
+      (result == 0) == (report.verdict is :independent | :with_help)
+    }
+  }
+
   options = cli.read<Options>("venue") catch e { return cli.report(e) }
   (text, passes) = run(options) catch e {
     return io.report(2, "venue: {system.unquoted_line(e.message)}")
