@@ -1,5 +1,6 @@
 // Compares one passage, or one place, with her chair and her limits. Each check returns all that it
 // finds, so an empty list means that she can do it by herself.
+import ./effort
 import ./findings { Finding, Gap, Issue, Surface, Verdict, all_within }
 import ./promises
 import ./reasons
@@ -23,6 +24,10 @@ pub fn check_passage(
   claim every finding: Finding {
     result.has(finding)
       == (finding.at == name and reasons.in_passage(her, passage, is_forward, ramp, finding))
+  }
+
+  claim if promises.can_pass(her, passage, is_forward, ramp, :with_help) {
+    result.size == effort.requests_in_passage(her, passage, is_forward, ramp)
   }
 
   rising: Direction = if is_forward { :up } else { :down }
@@ -90,6 +95,8 @@ pub fn check_across(
 
 // Counts the steps that she has to be tipped over, if she takes a passage without a ramp.
 pub fn count_tips(her: Traveller, passage: Passage, is_forward: Bool) -> Int {
+  claim result == effort.tips_on_steps(her, passage.steps_mm, is_forward)
+
   steps = passage.steps_mm else return 0
   rising: Direction = if is_forward { :up } else { :down }
   tips_on_flight(rises(steps), her.alone.going(rising))
@@ -98,6 +105,8 @@ pub fn count_tips(her: Traveller, passage: Passage, is_forward: Bool) -> Int {
 
 // She can't wait halfway up a flight, so if it's too long for her she's helped over all of it.
 fn tips_on_flight(heights: [Int], alone: Limit) -> Int {
+  claim result == effort.tips_on_flight(heights, alone)
+
   if heights.size > alone.steps_in_a_row { return heights.size }
   heights.count(height => height > alone.step_mm)
 }
@@ -139,6 +148,10 @@ fn check_ramp(
       == (finding.at == at and reasons.on_ramp(her, ramp, recorded_steps, rising == :up, finding))
   }
 
+  claim if promises.can_use_ramp(her, ramp, recorded_steps, rising == :up, :with_help) {
+    result.size == effort.requests_on_ramp(her, ramp, recorded_steps, rising == :up)
+  }
+
   var found: List<Finding> = [Finding { at, issue: :needs_ramp, verdict: :with_help }]
   found += check_gap(at, :ramp_width, ramp.width_mm, needed_width(her.chair))
   found += check_slope(her, at, :ramp, ramp.slope_percent, rising)
@@ -171,6 +184,8 @@ fn check_slope(
       == (finding.at == at and reasons.on_slope(her, surface, recorded, rising == :up, finding))
   }
 
+  claim result.size == effort.requests_on_slope(her, recorded, rising == :up)
+
   slope =
     recorded else return [Finding { at, issue: :slope_unmeasured(surface), verdict: :unknown }]
   direction = if slope > 0 { rising } else { rising.opposite() }
@@ -192,6 +207,10 @@ fn check_steps(her: Traveller, at: Str, recorded: List<Step>?, rising: Direction
       == (finding.at == at and reasons.on_steps(her, recorded, rising == :up, finding))
   }
 
+  claim if recorded is not none {
+    result.size == effort.requests_on_steps(her, recorded, rising == :up)
+  }
+
   steps = recorded else return [Finding { at, issue: :steps_unmeasured, verdict: :unknown }]
   check_flight(her, at, rises(steps), rising)
     + check_flight(her, at, drops(steps), rising.opposite())
@@ -203,6 +222,9 @@ fn check_flight(her: Traveller, at: Str, heights: [Int], direction: Direction) -
     result.has(finding)
       == (finding.at == at and reasons.on_flight(her, heights, direction, finding))
   }
+
+  claim result.size
+    == effort.requests_on_flight(heights, promises.limit(her, direction == :up, :independent))
 
   highest = heights.max() else return []
   var found = List<Finding>()

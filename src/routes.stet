@@ -4,6 +4,7 @@
 // search goes from crossing to crossing, and not from place to place. A route may therefore pass
 // through a place twice, as when she goes on to a larger room to turn round.
 import ./checks
+import ./effort { Effort }
 import ./findings { Finding, Verdict, all_within }
 import ./promises { can_cross, can_follow, can_stop, has_no_route, is_recorded, is_route }
 import ./reasons
@@ -50,6 +51,13 @@ data Cost {
 
 Cost is Ordered
 
+// With no obstacles or questions, costs are in the same order as their efforts.
+spec fn Cost.is_clear(self) -> Bool { @obstacles == 0 and @questions == 0 }
+
+spec fn Cost.effort(self) -> Effort {
+  Effort { tips: @tips, requests: @requests, passages: @passages }
+}
+
 // Adds one more crossing. `between` is what's found on the way to it.
 fn Cost.after(
   self,
@@ -58,6 +66,10 @@ fn Cost.after(
   take between: List<Finding>,
   crossing: Crossing,
 ) -> Cost {
+  claim if @is_clear() and between.is_empty() and can_cross(her, venue, crossing, :with_help) {
+    result.is_clear() and result.effort() == @effort().after(her, venue, crossing)
+  }
+
   found = between + check_crossing(her, venue, crossing)
   if found.is_empty() { return Cost { ..self, passages: @passages + 1 } }
   Cost {
@@ -435,12 +447,19 @@ fn check_crossing(her: Traveller, venue: Venue, crossing: Crossing) -> List<Find
     result.has(finding) == reasons.on_crossing(her, venue, crossing, finding)
   }
 
+  claim if can_cross(her, venue, crossing, :with_help) {
+    result.size == effort.requests(her, venue, crossing)
+      and every finding in result { finding.verdict == :with_help }
+  }
+
   passage = venue.passages[crossing.passage]
   ramp = if crossing.by_ramp { passage.staff_ramp } else { none }
   checks.check_passage(her, crossing.passage, passage, crossing.from == passage.from, ramp)
 }
 
 fn count_tips(her: Traveller, venue: Venue, crossing: Crossing) -> Int {
+  claim result == effort.tips(her, venue, crossing)
+
   if crossing.by_ramp { return 0 }
   passage = venue.passages[crossing.passage]
   checks.count_tips(her, passage, crossing.from == passage.from)

@@ -1,0 +1,106 @@
+// What makes one route easier than another, in the terms that the claims use. Like promises.stet,
+// none of this runs. It's only meant for routes that she can take, alone or with help.
+import ./promises { can_roll, goes_both_ways, is_route }
+import ./reasons { flight }
+import ./routes { Crossing }
+import ./traveller { Limit, Traveller }
+import ./venue { Passage, Ramp, Slope, Step, Venue }
+
+pub spec data Effort { tips: Int = 0, requests: Int = 0, passages: Int = 0 }
+
+pub spec fn Effort.is_at_most(self, other: Effort) -> Bool {
+  if @tips != other.tips { return @tips < other.tips }
+  if @requests != other.requests { return @requests < other.requests }
+  @passages <= other.passages
+}
+
+// She's tipped over each step that's too high for her alone, or is in a flight that's too long.
+pub spec fn tips_on_flight(heights: [Int], alone: Limit) -> Int {
+  claim if requests_on_flight(heights, alone) == 0 { result == 0 }
+
+  heights.count(height => height > alone.step_mm or heights.size > alone.steps_in_a_row)
+}
+
+pub spec fn tips_on_steps(her: Traveller, steps: List<Step>?, is_forward: Bool) -> Int {
+  measured = steps else return 0
+  tips_on_flight(flight(measured, is_forward), her.alone.up)
+    + tips_on_flight(flight(measured, not is_forward), her.alone.down)
+}
+
+pub spec fn tips(her: Traveller, venue: Venue, crossing: Crossing) -> Int {
+  opaque
+
+  claim result >= 0
+  claim if requests(her, venue, crossing) == 0 { result == 0 }
+
+  passage = venue.passages.get(crossing.passage) else return 0
+  if crossing.by_ramp { return 0 }
+  tips_on_steps(her, passage.steps_mm, crossing.from == passage.from)
+}
+
+spec fn one_if(condition: Bool) -> Int {
+  if condition { 1 } else { 0 }
+}
+
+pub spec fn requests_on_slope(her: Traveller, slope: Slope?, is_forward: Bool) -> Int {
+  one_if(not can_roll(her, slope, is_forward, :independent))
+}
+
+pub spec fn requests_on_flight(heights: [Int], alone: Limit) -> Int {
+  one_if(any height in heights { height > alone.step_mm })
+    + one_if(heights.size > alone.steps_in_a_row)
+}
+
+pub spec fn requests_on_steps(her: Traveller, steps: List<Step>?, is_forward: Bool) -> Int {
+  measured = steps else return 0
+  requests_on_flight(flight(measured, is_forward), her.alone.up)
+    + requests_on_flight(flight(measured, not is_forward), her.alone.down)
+}
+
+// She asks for the ramp itself, and for a push on each side of it that's too steep.
+pub spec fn requests_on_ramp(
+  her: Traveller,
+  ramp: Ramp,
+  steps: List<Step>?,
+  is_forward: Bool,
+) -> Int {
+  far_side = if goes_both_ways(ramp, steps) {
+    requests_on_slope(her, ramp.slope_percent, not is_forward)
+  } else {
+    0
+  }
+
+  1 + requests_on_slope(her, ramp.slope_percent, is_forward) + far_side
+}
+
+pub spec fn requests_in_passage(
+  her: Traveller,
+  passage: Passage,
+  is_forward: Bool,
+  ramp: Ramp?,
+) -> Int {
+  one_if(passage.needs_staff)
+    + requests_on_slope(her, passage.slope_percent, is_forward)
+    + match ramp {
+      some(laid) => requests_on_ramp(her, laid, passage.steps_mm, is_forward)
+      none => requests_on_steps(her, passage.steps_mm, is_forward)
+    }
+}
+
+pub spec fn requests(her: Traveller, venue: Venue, crossing: Crossing) -> Int {
+  opaque
+
+  claim result >= 0
+
+  passage = venue.passages.get(crossing.passage) else return 0
+  ramp = if crossing.by_ramp { passage.staff_ramp } else { none }
+  requests_in_passage(her, passage, crossing.from == passage.from, ramp)
+}
+
+pub spec fn Effort.after(self, her: Traveller, venue: Venue, crossing: Crossing) -> Effort {
+  Effort {
+    tips: @tips + tips(her, venue, crossing),
+    requests: @requests + requests(her, venue, crossing),
+    passages: @passages + 1,
+  }
+}
