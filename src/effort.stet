@@ -1,5 +1,6 @@
 // What makes one route easier than another, in the terms that the claims use. Like promises.stet,
 // none of this runs. It's only meant for routes that she can take, alone or with help.
+import ./findings { Verdict }
 import ./promises { can_roll, goes_both_ways, is_route }
 import ./reasons { flight }
 import ./routes { Crossing }
@@ -102,5 +103,29 @@ pub spec fn Effort.after(self, her: Traveller, venue: Venue, crossing: Crossing)
     tips: @tips + tips(her, venue, crossing),
     requests: @requests + requests(her, venue, crossing),
     passages: @passages + 1,
+  }
+}
+
+// The effort of a route's first `count` crossings.
+pub spec fn so_far(her: Traveller, venue: Venue, route: [Crossing], count: Int) -> Effort {
+  if count <= 0 or count > route.size { return Effort {} }
+  so_far(her, venue, route, count - 1).after(her, venue, route[count - 1])
+}
+
+// No route that deserves this verdict is easier.
+pub spec fn is_easiest(
+  her: Traveller,
+  venue: Venue,
+  route: [Crossing],
+  from: Text,
+  to: Text,
+  verdict: Verdict,
+) -> Bool {
+  opaque
+
+  every other: List<Crossing> {
+    if is_route(her, venue, other, from, to, verdict) {
+      so_far(her, venue, route, route.size).is_at_most(so_far(her, venue, other, other.size))
+    }
   }
 }

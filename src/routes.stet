@@ -3,6 +3,8 @@
 // Whether she can leave a place by some passage depends on the one that she came in by, so the
 // search goes from crossing to crossing, and not from place to place. A route may therefore pass
 // through a place twice, as when she goes on to a larger room to turn round.
+part proofs/easiest
+
 import ./checks
 import ./effort { Effort }
 import ./findings { Finding, Verdict, all_within }
@@ -16,6 +18,11 @@ pub data Crossing { passage: Text, from: Text, to: Text, by_ramp: Bool = false }
 
 // What a route may run into: findings no worse than `worst`, apart from those in `except`.
 pub data Tolerance { worst: Verdict, except: Set<Finding> = Set() }
+
+// Only these searches find a route that she may be given.
+pub spec fn Tolerance.is_strict(self) -> Bool {
+  @worst is :independent | :with_help and @except.is_empty()
+}
 
 spec fn Tolerance.lets_cross(self, her: Traveller, venue: Venue, crossing: Crossing) -> Bool {
   can_cross(her, venue, crossing, @worst)
@@ -90,10 +97,16 @@ fn is_cheaper(a: Pending, b: Pending) -> Bool { a.cost < b.cost }
 
 // The state of Dijkstra's algorithm.
 type Search { trails: Map<Crossing, Trail> = Map(), pending: Heap<Pending> = Heap() }
-  claim every item in @pending.items() { @trails.has(item.crossing) }
+  claim every item in @pending.items() {
+    @trails.get(item.crossing) is some(trail) and trail.cost <= item.cost
+  }
+  claim is_heap(@pending.items(), is_cheaper)
 
+// It's waiting to be followed, at the cost of its trail.
 spec fn Search.is_pending(self, crossing: Crossing) -> Bool {
-  any item in @pending.items() { item.crossing == crossing }
+  any item in @pending.items() {
+    item.crossing == crossing and @trails.get(crossing)?.cost == item.cost
+  }
 }
 
 // Each trail is a step that she can take, and leads back to another trail or to the start.
@@ -134,15 +147,38 @@ spec fn Search.has_followed(
   }
 }
 
-// Nothing has been forgotten since `before`, and whatever is new is pending.
+// Nothing has been forgotten or become dearer since `before`, and whatever has changed is pending.
 spec fn Search.extends(self, before: Search) -> Bool {
   (every crossing, _ in before.trails { @trails.has(crossing) })
-    and (every item in before.pending.items() { @is_pending(item.crossing) })
-    and every crossing, _ in @trails { before.trails.has(crossing) or @is_pending(crossing) }
+    and (every crossing, known in before.trails {
+      @trails.get(crossing) is some(trail) and trail.cost <= known.cost
+    })
+    and (every crossing, _ in before.trails {
+      if before.is_pending(crossing) { @is_pending(crossing) }
+    })
+    and every crossing, trail in @trails {
+      before.trails.get(crossing) == trail or @is_pending(crossing)
+    }
+}
+
+// `next` was the cheapest that was pending in `before`, and nothing else has been removed.
+spec fn Search.has_taken(self, before: Search, next: Pending) -> Bool {
+  identical(@trails, before.trails)
+    and before.pending.items().has(next)
+    and (every item in @pending.items() { before.pending.items().has(item) })
+    and every item in before.pending.items() {
+      next.cost <= item.cost and (item == next or @pending.items().has(item))
+    }
+}
+
+spec fn Search.is_clear(self) -> Bool {
+  (every _, trail in @trails { trail.cost.is_clear() })
+    and every item in @pending.items() { item.cost.is_clear() }
 }
 
 fn Search.offer(edit self, crossing: Crossing, trail: Trail) {
-  claim @extends(old self) and @trails.has(crossing)
+  claim @extends(old self) and @trails.get(crossing) is some(kept) and kept.cost <= trail.cost
+  claim if (old self).is_clear() and trail.cost.is_clear() { @is_clear() }
   claim every other, kept in @trails {
     (other == crossing and kept == trail) or (old @trails).get(other) == kept
   }
@@ -158,6 +194,12 @@ fn Search.starting_with(her: Traveller, venue: Venue, exits: [Crossing]) -> Sear
     exits.has(crossing) and trail.previous is none and result.is_pending(crossing)
   }
 
+  claim if every first in exits { can_cross(her, venue, first, :with_help) } {
+    result.is_clear() and every crossing, trail in result.trails {
+      trail.cost.effort() == Effort {}.after(her, venue, crossing)
+    }
+  }
+
   var search = Search {}
   for first in exits {
     search.offer(first, Trail { cost: Cost {}.after(her, venue, [], first), previous: none })
@@ -169,8 +211,11 @@ fn Search.starting_with(her: Traveller, venue: Venue, exits: [Crossing]) -> Sear
 // Removes the cheapest pending crossing.
 fn Search.take_next(edit self) -> Pending? {
   claim identical(@trails, old @trails)
-  claim if result is some(next) { @trails.has(next.crossing) } else { (old @pending).is_empty() }
-  claim every item in (old @pending).items() { result == item or @is_pending(item.crossing) }
+  claim if result is some(next) {
+    @has_taken(old self, next)
+  } else {
+    (old @pending).is_empty() and @pending.is_empty()
+  }
 
   @pending.pop(is_cheaper)
 }
@@ -219,6 +264,23 @@ fn Search.follow(
     }
   }
 
+  spec is_ranking = is_open
+    and tolerance.is_strict()
+    and (old self).is_clear()
+    and arrival.cost.is_clear()
+    and every next in exits { can_cross(her, venue, next, :with_help) }
+  claim if is_ranking {
+    @is_clear() and @has_grown_from(old self, her, venue, arrival)
+  }
+
+  claim if is_ranking {
+    every next in exits {
+      if can_follow(her, venue, arrival.crossing, next, tolerance.worst) {
+        @reaches(next, arrival.cost.effort().after(her, venue, next))
+      }
+    }
+  }
+
   for next in exits {
     between = check_between(her, venue, arrival.crossing, next)
     if not tolerance.accepts(between) { continue }
@@ -246,10 +308,22 @@ pub fn find_route(
     has_no_route(her, venue, from, to, tolerance.worst)
   }
 
+  claim if result is some(route) and tolerance.is_strict() {
+    effort.is_easiest(her, venue, route, from, to, tolerance.worst)
+  }
+
   if not tolerance.accepts(check_stop(her, venue, from)) { return none }
   if not tolerance.accepts(check_stop(her, venue, to)) { return none }
 
   exits = tolerated_exits(her, venue, tolerance)
+  prove if tolerance.is_strict() {
+    every crossing: Crossing {
+      if can_cross(her, venue, crossing, tolerance.worst) {
+        can_cross(her, venue, crossing, :with_help)
+      }
+    }
+  }
+
   var search = Search.starting_with(her, venue, exits[from])
   loop {
     invariant search.is_sound(her, venue, from, tolerance.worst)
@@ -259,10 +333,44 @@ pub fn find_route(
         or (crossing.to != to and search.has_followed(her, venue, crossing, tolerance))
     }
 
+    invariant if tolerance.is_strict() {
+      search.is_clear() and search.is_ranked(her, venue, from, to, tolerance.worst)
+    }
+
+    spec start = search
     arrival = search.take_next() else break
-    if arrival.crossing.to == to { return search.route_to(arrival.crossing) }
+    if arrival.crossing.to == to {
+      route = search.route_to(arrival.crossing)
+      proof if tolerance.is_strict() {
+        first_to_arrive_is_easiest(
+          start, search, arrival, route, her, venue, from, to, tolerance.worst,
+        )
+      }
+
+      return route
+    }
+
+    onward = exits[arrival.crossing.to]
+    prove every next in onward {
+      next.from == arrival.crossing.to and can_cross(her, venue, next, tolerance.worst)
+    }
+
+    prove if tolerance.is_strict() { search.is_clear() and arrival.cost.is_clear() }
+    prove if tolerance.is_strict() {
+      every next in onward { can_cross(her, venue, next, :with_help) }
+    }
+
+    prove search.trails.has(arrival.crossing)
+    prove every crossing, _ in start.trails {
+      if start.is_pending(crossing) and crossing != arrival.crossing { search.is_pending(crossing) }
+    }
+
     spec before = search
-    search.follow(her, venue, arrival, exits[arrival.crossing.to], tolerance)
+    search.follow(her, venue, arrival, onward, tolerance)
+    proof if tolerance.is_strict() {
+      stays_ranked(start, before, search, arrival, her, venue, from, to, tolerance.worst)
+    }
+
     prove search.has_followed(her, venue, arrival.crossing, tolerance)
     prove every crossing, _ in before.trails {
       if before.has_followed(her, venue, crossing, tolerance) {
@@ -475,6 +583,8 @@ fn check_between(her: Traveller, venue: Venue, arrival: Crossing, next: Crossing
   claim every finding: Finding {
     result.has(finding) == reasons.between(her, venue, arrival, next, finding)
   }
+
+  claim if all_within(result, :with_help) { result.is_empty() }
 
   checks.check_across(her, arrival.to, venue.places[arrival.to], arrival.passage, next.passage)
 }

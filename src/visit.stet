@@ -1,4 +1,5 @@
 // Judges a whole visit. `judge` is the library's entry point.
+import ./effort { is_easiest }
 import ./findings { Finding, Verdict }
 import ./promises { is_fair, is_route }
 import ./reasons { is_explained, is_reason, lists_exactly }
@@ -103,6 +104,12 @@ pub fn judge(her: Traveller, venue: Venue, stops: [Text]) -> Report {
     every leg in result.legs { lists_exactly(leg.findings, her, venue, leg.route) }
   }
 
+  claim if succeeds and result.verdict is :independent | :with_help {
+    every leg in result.legs {
+      is_easiest(her, venue, leg.route, leg.from, leg.to, leg.verdict)
+    }
+  }
+
   // She's never turned away, left in doubt or told to get help without being given a reason.
   claim if succeeds and result.verdict != :independent {
     not result.findings(result.verdict).is_empty()
@@ -133,7 +140,10 @@ pub fn judge(her: Traveller, venue: Venue, stops: [Text]) -> Report {
     }
 
     invariant every leg in legs {
-      if leg.verdict.passes() { lists_exactly(leg.findings, her, venue, leg.route) }
+      if leg.verdict.passes() {
+        lists_exactly(leg.findings, her, venue, leg.route)
+          and is_easiest(her, venue, leg.route, leg.from, leg.to, leg.verdict)
+      }
     }
 
     invariant if at == 0 {
@@ -184,6 +194,10 @@ fn validate_stops(venue: Venue, stops: [Text]) {
 fn judge_leg(her: Traveller, venue: Venue, from: Text, to: Text) -> Leg {
   claim result.from == from and result.to == to
   claim if result.verdict.passes() { is_route(her, venue, result.route, from, to, result.verdict) }
+  claim if result.verdict.passes() {
+    is_easiest(her, venue, result.route, from, to, result.verdict)
+  }
+
   claim is_fair(her, venue, from, to, result.verdict)
   claim is_explained(her, venue, from, to, result.verdict, result.findings)
   claim if result.verdict.passes() { lists_exactly(result.findings, her, venue, result.route) }
