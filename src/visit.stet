@@ -161,6 +161,13 @@ pub fn judge(her: Traveller, venue: Venue, stops: [Text]) -> Report {
     for edit leg in legs { leg.route.clear() }
   }
 
+  // The worst leg has a finding that's as bad as the visit's verdict.
+  prove if verdict != :independent {
+    any leg in legs {
+      any finding in leg.findings { finding.verdict == verdict }
+    }
+  }
+
   Report { verdict, legs }
 }
 

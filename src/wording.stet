@@ -61,12 +61,8 @@ fn join_lines(lines: [Text]) -> Text {
   claim layout.has_lines(result, lines)
 
   var text = ""
-  for at, line in lines {
-    invariant layout.has_lines(text, lines[..at])
-    invariant text.size == 0 or text[text.size - 1] == '\n'
-
+  for line in lines {
     shown = printf.replace_control_chars(line)
-    proof parts_join(text.bytes + shown.bytes, '\n', [])
     proof last_line_grows(text, shown)
     text.add(shown + "\n")
   }
@@ -80,10 +76,7 @@ proof fn last_line_grows(text: [u8], more: [u8]) {
   spec lines = text.parts('\n')
   claim (text + more).parts('\n') == lines[..lines.size - 1] + [more]
 
-  if text.size > 0 {
-    parts_join(text[..text.size - 1], '\n', more)
-    parts_join(text[..text.size - 1], '\n', [])
-  }
+  if text.size > 0 { parts_join(text[..text.size - 1], '\n', []) }
 }
 
 fn report_lines(venue_name: Str, report: Report) -> List<Text> {

@@ -186,9 +186,6 @@ proof fn first_to_arrive_is_easiest(
   }
 
   prove effort.so_far(her, venue, route, route.size).is_at_most(least)
-  prove every crossing, trail in search.trails {
-    if search.is_pending(crossing) { least.is_at_most(trail.cost.effort()) }
-  }
 
   prove every other: List<Crossing> {
     if is_route(her, venue, other, from, to, outlook) {
