@@ -129,3 +129,59 @@ pub spec fn is_easiest(
     }
   }
 }
+
+// She's never sent over a step that's too high for her alone, if there's a route with no steps to
+// take. This is worded without the counts above, so a slip in them wouldn't get past it.
+pub proof fn never_tipped_needlessly(
+  her: Traveller,
+  venue: Venue,
+  route: [Crossing],
+  from: Text,
+  to: Text,
+  verdict: Verdict,
+) {
+  require is_easiest(her, venue, route, from, to, verdict)
+  require any other: List<Crossing> {
+    is_route(her, venue, other, from, to, verdict) and is_step_free(venue, other)
+  }
+
+  claim every crossing in route { has_no_high_step(her, venue, crossing) }
+
+  prove every other: List<Crossing> {
+    if is_step_free(venue, other) { so_far(her, venue, other, other.size).tips == 0 }
+  } by {
+    prove every crossing in other { tips(her, venue, crossing) == 0 }
+    tips_add_up(her, venue, other, other.size)
+  }
+
+  tips_add_up(her, venue, route, route.size)
+  prove every crossing in route { tips(her, venue, crossing) == 0 }
+  prove every crossing in route { has_no_high_step(her, venue, crossing) } by {
+    high_steps_are_tips(her, venue, crossing)
+  }
+}
+
+spec fn is_step_free(venue: Venue, route: [Crossing]) -> Bool {
+  every crossing in route {
+    crossing.by_ramp
+      or (venue.passages.get(crossing.passage)?.steps_mm is some(steps) and steps.is_empty())
+  }
+}
+
+spec fn has_no_high_step(her: Traveller, venue: Venue, crossing: Crossing) -> Bool {
+  steps = venue.passages.get(crossing.passage)?.steps_mm else return true
+  crossing.by_ramp or every step in steps {
+    Int(step).abs() <= max(her.alone.up.step_mm, her.alone.down.step_mm)
+  }
+}
+
+proof fn high_steps_are_tips(her: Traveller, venue: Venue, crossing: Crossing) {
+  claim if tips(her, venue, crossing) == 0 { has_no_high_step(her, venue, crossing) }
+}
+
+proof fn tips_add_up(her: Traveller, venue: Venue, route: [Crossing], count: Int) {
+  require 0 <= count <= route.size
+
+  spec total = so_far(her, venue, route, count).tips
+  claim total >= 0 and (total == 0) == every at in 0..count { tips(her, venue, route[at]) == 0 }
+}
