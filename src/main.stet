@@ -57,6 +57,10 @@ fn main() -> u8 {
     }
   }
 
+  // A visit that has been judged is never passed off as bad input.
+  claim after visit.judge(_, _, _) returned _ { io.write_stdout called }
+  claim if io.write_stdout returned _ { result <= 1 }
+
   // The exit code only gives a verdict if the report was written, and then it's the report's.
   claim if cli.report never called and result <= 1 {
     io.write_stdout returned _ and any visit.judge(_, _, _) returned report {

@@ -236,6 +236,14 @@ fn explain(her: Traveller, venue: Venue, from: Text, to: Text, verdict: Verdict)
 
     found = routes.findings_along(her, venue, route)
     deciding = found.filter(finding => finding.verdict == verdict)
+
+    // The panic can't happen, since a route with nothing this bad would deserve a better verdict.
+    prove not deciding.is_empty() by {
+      spec better: Verdict = if verdict == :unknown { :with_help } else { :unknown }
+      prove not is_route(her, venue, route, from, to, better)
+      prove not findings.all_within(found, better)
+    }
+
     if deciding.is_empty() { panic("a leg has no route that's better than its verdict") }
     tolerance.except.extend(deciding)
 

@@ -106,6 +106,16 @@ test "the questions cover each way that may work, with the help that it would ta
   expect issues(report, :with_help) == [("side", :needs_staff)]
 }
 
+test "the way with the fewest obstacles comes first, and then the one with the fewest questions" {
+  var venue = cafe()
+  venue.passages["door"].width_mm = 600
+  venue.passages["door"].slope_percent = 20
+  venue.passages["side"] = Passage { from: "street", to: "room", width_mm: 650 }
+  venue.passages["back"] = Passage { ..level("street", "room"), width_mm: 700, steps_mm: [100] }
+  expect judged(venue).legs[0].findings.map(finding => finding.at)
+    == ["back", "side", "door", "door"]
+}
+
 test "an entrance with no exit is an obstacle" {
   var venue = cafe()
   venue.passages["door"].one_way = true
