@@ -21,7 +21,8 @@
    the direction that I take it.
 4. "Independent" means that I need nobody: no push, no ramp to be brought and no door to be unlocked.
 5. I'm never given a worse answer than the recorded venue deserves.
-6. Unless the answer is "independent", I'm told what's in the way, or what to ask.
+6. Unless the answer is "independent", I'm told what's in the way, or what to ask. All that I'm
+   told is true of the venue, and a visit that passes lists all the help that I need, and no other.
 
 ## Other rules
 - A measurement that's exactly at her limit passes.

@@ -92,7 +92,8 @@ A Traveller and a Venue are plain records, which you can also build in code. A r
 input or output.
 
 ## What's proved
-These hold for every report that `visit.judge` returns. src/promises.stet defines their terms.
+These hold for every report that `visit.judge` returns. Their terms are defined in src/promises.stet,
+src/reasons.stet and src/effort.stet.
 - A visit passes only if there's a route from each stop to the next, and from the last back to the
   first, with room to turn at each stop. A visit that doesn't pass comes with no routes.
 - Every route is an unbroken list of recorded passages, each within her limits in the direction that
@@ -102,13 +103,38 @@ These hold for every report that `visit.judge` returns. src/promises.stet define
   staff.
 - No leg gets a worse answer than some recorded route deserves. A leg is unknown only if some route
   could still turn out to work. The visit gets its worst leg's answer.
+- Each route is the easiest of those that deserve its leg's answer: the fewest steps to be tipped
+  over, then the fewest requests for help, then the fewest passages. So she's never sent over a step
+  that's too high for her alone, if there's a step-free route that she can take.
+- A leg that isn't independent always has a reason to match: an obstacle, a question or a request
+  for help. An independent leg has none.
+- Each of those is true of the venue and of her, in its place, measurement, direction and limit, and
+  lies on some way between the leg's stops. She's only told that no passages lead there if none do.
+- No way is overlooked. On an unsuitable leg, each runs into a listed obstacle, and on an unknown
+  leg, each that might work runs into a listed question. A way may have others that aren't listed.
+- A visit that passes lists all the help that its routes need, and no other.
 - It refuses only a venue whose names don't fit together, or a list of stops that isn't a visit.
 
-## What's only tested
-- Which obstacles, questions and requests for help are listed, and their wording.
-- That the route is the easiest of those that deserve the answer.
-- Reading the files, printing the report, and that the program finishes without crashing.
+These hold for the command. src/layout.stet defines a report's lines.
+- It judges the traveller and the venue as it parsed them, for the stops that she asked for, and
+  then tries to print that report, once. Nothing else goes to standard output, except its usage.
+- The text has the visit's answer, each leg's answer and route in order, each finding once under
+  its heading, and no other line. A name can't add a line.
+- Once the report is written, it exits with 0 if the visit passes, and with 1 if it doesn't. It
+  never exits with either after reading a bad file, or failing to write the report.
 
-The tests also compare verdicts and routes with a plain model, on random venues, and check that good
-answers to the questions make an unknown visit pass. A venue of real size takes milliseconds. A
-corridor of 100,000 passages takes about 4 seconds, and one room with 2,000 doors about 3.
+## What's only tested
+- Reading the arguments and the two files, which includes accepting good ones, and refusing a
+  traveller who can't exist. The proofs start from what was parsed.
+- The sentence for each finding. The proofs cover its facts and where it's printed, but not its
+  words.
+- Which ways are chosen to explain a leg that doesn't pass: that the most promising comes first,
+  and that a needless detour is left out.
+- That a visit that doesn't pass still lists the help that she would need.
+- That good answers to the questions make an unknown visit pass.
+- That the program finishes without crashing. Some lookups and sums are only checked as it runs.
+
+On random venues and travellers, the tests also compare the verdicts, the findings and the choice of
+route with a plain model (src/model.tests and src/survey.tests). The scripts in test/ check every
+line of the built program's reports. A venue of real size takes milliseconds. A corridor of 100,000
+passages takes about a second, and one room with 2,000 doors about two.
