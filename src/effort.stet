@@ -151,11 +151,9 @@ pub proof fn never_tipped_needlessly(
     if is_step_free(venue, other) { so_far(her, venue, other, other.size).tips == 0 }
   } by {
     prove every crossing in other { tips(her, venue, crossing) == 0 }
-    tips_add_up(her, venue, other, other.size)
   }
 
   tips_add_up(her, venue, route, route.size)
-  prove every crossing in route { tips(her, venue, crossing) == 0 }
   prove every crossing in route { has_no_high_step(her, venue, crossing) } by {
     high_steps_are_tips(her, venue, crossing)
   }

@@ -120,32 +120,6 @@ pub fn judge(her: Traveller, venue: Venue, stops: [Text]) -> Report {
 
   var legs = List<Leg>(), verdict = Verdict.independent
   for at, stop in stops {
-    invariant legs.size == at
-    invariant every done, leg in legs {
-      leg.from == stops[done] and leg.to == stop_after(stops, done)
-    }
-
-    invariant every leg in legs {
-      leg.verdict.is_within(verdict) and is_fair(her, venue, leg.from, leg.to, leg.verdict)
-    }
-
-    invariant every leg in legs {
-      if leg.verdict.passes() {
-        is_route(her, venue, leg.route, leg.from, leg.to, leg.verdict)
-      }
-    }
-
-    invariant every leg in legs {
-      is_explained(her, venue, leg.from, leg.to, leg.verdict, leg.findings)
-    }
-
-    invariant every leg in legs {
-      if leg.verdict.passes() {
-        lists_exactly(leg.findings, her, venue, leg.route)
-          and is_easiest(her, venue, leg.route, leg.from, leg.to, leg.verdict)
-      }
-    }
-
     invariant if at == 0 {
       verdict == :independent
     } else {

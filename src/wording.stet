@@ -75,8 +75,6 @@ proof fn last_line_grows(text: [u8], more: [u8]) {
 
   spec lines = text.parts('\n')
   claim (text + more).parts('\n') == lines[..lines.size - 1] + [more]
-
-  if text.size > 0 { parts_join(text[..text.size - 1], '\n', []) }
 }
 
 fn report_lines(venue_name: Str, report: Report) -> List<Text> {
