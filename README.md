@@ -120,8 +120,8 @@ These hold for the command. src/layout.stet defines a report's lines.
   then tries to print that report, once. Nothing else goes to standard output, except its usage.
 - The text has the visit's answer, each leg's answer and route in order, each finding once under
   its heading, and no other line. A name can't add a line.
-- Once the report is written, it exits with 0 if the visit passes, and with 1 if it doesn't. It
-  never exits with either after reading a bad file, or failing to write the report.
+- Once the report is written, it exits with 0 if the visit passes, and with 1 if it doesn't. If it
+  refuses a file or the stops, or can't write the report, it exits with neither.
 
 ## What's only tested
 - Reading the arguments and the two files, which includes accepting good ones, and refusing a
@@ -129,7 +129,7 @@ These hold for the command. src/layout.stet defines a report's lines.
 - The sentence for each finding. The proofs cover its facts and where it's printed, but not its
   words.
 - Which ways are chosen to explain a leg that doesn't pass: that the most promising comes first,
-  and that a needless detour is left out.
+  and that she isn't told about a dead end. To the proofs, a way may include any detour.
 - That a visit that doesn't pass still lists the help that she would need.
 - That good answers to the questions make an unknown visit pass.
 - That the program finishes without crashing. Some lookups and sums are only checked as it runs.
