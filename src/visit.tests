@@ -3,7 +3,8 @@ import ./findings { Issue }
 import ./model { Outlook }
 import ./samples { ines, level, venue_of }
 import ./survey { Survey }
-import ./venue { Lift, Mistake, Passage, Ramp }
+import ./traveller { Millimetres }
+import ./venue { Lift, Mistake, Passage, Place, Ramp, Step }
 
 fn cafe() -> Venue {
   venue_of([
@@ -94,6 +95,22 @@ test "each entrance's obstacle is given, but not the cellar's" {
     ("door", Issue.too_small(:ramp_width, 700, 760)),
     ("side", Issue.too_small(:passage_width, 600, 760)),
   ])
+}
+
+test "a cellar off a tight or unmeasured porch isn't on the way either" {
+  (space_mm, step, issue) = each<(Millimetres?, Step, Issue)>(
+    (700, -200, :too_small(:room_width, 700, 760)),
+    (none, -100, :gap_unmeasured(:room_width, 760)),
+  )
+  var venue = venue_of([
+    ("door", level("street", "porch")),
+    ("inner door", level("porch", "table")),
+    ("stairs", Passage { from: "porch", to: "cellar", steps_mm: [step] }),
+  ])
+  venue.places["porch"] = Place { space_mm, in_line: [("door", "inner door")] }
+  for leg in judge(ines(), venue, ["street", "table"]).legs {
+    expect leg.findings.map(finding => (finding.at, finding.issue)) == [("porch", issue)]
+  }
 }
 
 test "the questions cover each way that may work, with the help that it would take" {
