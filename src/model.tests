@@ -73,6 +73,40 @@ pub fn hilly_venue(edit rng: Rng) -> Venue {
   venue
 }
 
+// A venue whose stops are in a row, with a tight place between each two that she can cross in a
+// straight line. There are few other ways, so a search that's asked for one may try a detour.
+pub fn cramped_venue(edit rng: Rng) -> Venue {
+  var venue = Venue { name: "Cramped", places: Map(), passages: Map() }
+  for stop in names[..3] { venue.places[stop] = Place { space_mm: 1400 } }
+  for (from, middle, to) in [("street", "hall", "table"), ("table", "yard", "toilet")] {
+    venue.passages["{middle} in"] = Passage { ..random_passage(edit rng), from, to: middle }
+    venue.passages["{middle} out"] = Passage { ..random_passage(edit rng), from: middle, to }
+    venue.places[middle] = Place {
+      space_mm: pick(edit rng, spaces[4..]),
+      in_line: [("{middle} in", "{middle} out")],
+    }
+  }
+
+  for number in 0..rng.below(4) { venue.passages["p{number}"] = random_passage(edit rng) }
+  venue
+}
+
+// Adds a room off each place, with one or two passages to it. They aren't in line with anything, so
+// she gains nothing by going in. All the new names begin with "dead end".
+pub fn add_dead_ends(edit rng: Rng, edit venue: Venue) {
+  for from in venue.places.keys() {
+    room = "dead end off {from}"
+    venue.places[room] = Place { space_mm: pick(edit rng, spaces) }
+    for number in 0..1 + rng.below(2) {
+      venue.passages["{room}, door {number}"] = Passage {
+        ..random_passage(edit rng),
+        from,
+        to: room,
+      }
+    }
+  }
+}
+
 const step_limits: List<Millimetres> = [0, 30, 60, 120, 150]
 const slope_limits: List<Steepness> = [0, 6, 8.33, 15]
 

@@ -236,6 +236,23 @@ test "what she's told is true of the venue, and leaves out no way and no help" (
   _ = expect_true_findings(edit rng)
 }
 
+fn expect_dead_ends_ignored(edit rng: random.Rng, take venue: Venue) {
+  her = model.random_traveller(edit rng)
+  without = judge(her, venue, usual_stops)
+  model.add_dead_ends(edit rng, edit venue)
+  for at, leg in judge(her, venue, usual_stops).legs {
+    expect leg.verdict == without.legs[at].verdict
+    expect leg.findings.filter(finding => finding.at.starts_with("dead end")) == []
+    expect leg.route.filter(crossing => crossing.passage.starts_with("dead end")) == []
+  }
+}
+
+test "a dead end changes no answer, and she's told nothing about it" (seed: u64) {
+  var rng = random.new(seed)
+  expect_dead_ends_ignored(edit rng, model.random_venue(edit rng))
+  expect_dead_ends_ignored(edit rng, model.cramped_venue(edit rng))
+}
+
 // A finding without its place and its numbers.
 fn kind_of(finding: Finding) -> Text {
   "{finding.verdict.name} " + match finding.issue {
