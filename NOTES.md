@@ -39,7 +39,8 @@
   often, then with the fewest requests for help, and then with the fewest passages. Each ramp,
   staffed door and exceeded limit is one request, every time that she comes to it.
 - The obstacles or questions for a leg are those of its most promising way, then those of the next
-  way that avoids them, and so on. Others may come to light once those are settled.
+  way that avoids them, and so on. Turning on a floor doesn't avoid an obstacle or a question about
+  crossing it. Others may come to light once those are settled.
 - These are refused, and get no verdict: a stop that the venue doesn't record, the same stop twice
   running, an unknown field, a repeated name, a passage that doesn't join two different recorded
   places, an `in_line` pair that isn't two of the place's passages, a chair with no size or larger

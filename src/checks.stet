@@ -61,8 +61,7 @@ pub fn check_turn(her: Traveller, name: Str, place: Place) -> List<Finding> {
     result.has(finding) == (finding.at == name and reasons.on_turning(her, place, finding))
   }
 
-  needed = max(Int(her.chair.turning_circle_mm), needed_width(her.chair))
-  check_gap(name, :turning_space, place.space_mm, needed)
+  check_gap(name, :turning_space, place.space_mm, needed_to_turn(her.chair))
 }
 
 // Checks that she can get across a place, from one of its passages to another or back into the
@@ -93,6 +92,21 @@ pub fn check_across(
   check_gap(name, :room_width, place.space_mm, needed_width(her.chair))
 }
 
+// A floor that's too tight to cross, or unmeasured, is no better for turning on. Given such a
+// finding, this returns the one that she would meet by turning there.
+pub fn same_floor_on_turning(her: Traveller, finding: Finding) -> Finding? {
+  claim if result is some(turning) { reasons.stands_for(finding, turning) }
+
+  needed = needed_to_turn(her.chair)
+  issue: Issue = match finding.issue {
+    :too_small(:room_width, measured, _) => :too_small(:turning_space, measured, needed)
+    :gap_unmeasured(:room_width, _) => :gap_unmeasured(:turning_space, needed)
+    else => return none
+  }
+
+  Finding { ..finding, issue }
+}
+
 // Counts the steps that she has to be tipped over, if she takes a passage without a ramp.
 pub fn count_tips(her: Traveller, passage: Passage, is_forward: Bool) -> Int {
   claim result == effort.tips_on_steps(her, passage.steps_mm, is_forward)
@@ -116,6 +130,8 @@ fn rises(steps: [Step]) -> List<Int> { steps.filter(step => step > 0).map(step =
 fn drops(steps: [Step]) -> List<Int> { steps.filter(step => step < 0).map(step => -Int(step)) }
 
 fn needed_width(chair: Chair) -> Int { Int(chair.width_mm) + chair.spare_width_mm }
+
+fn needed_to_turn(chair: Chair) -> Int { max(Int(chair.turning_circle_mm), needed_width(chair)) }
 
 fn check_gap(at: Str, gap: Gap, size: Millimetres?, needed: Int) -> List<Finding> {
   claim every finding: Finding {

@@ -217,6 +217,38 @@ pub spec fn cover_every_route(
   }
 }
 
+// Telling her `listed` covers `met` too. They're the same, or she was told about a floor that she
+// may not fit across, and meets that floor by turning on it.
+pub spec fn stands_for(listed: Finding, met: Finding) -> Bool {
+  listed == met
+    or (listed.at == met.at and listed.verdict == met.verdict and match listed.issue {
+      :too_small(:room_width, measured, _) =>
+        met.issue is :too_small(:turning_space, same, _) and same == measured
+      :gap_unmeasured(:room_width, _) => met.issue is :gap_unmeasured(:turning_space, _)
+      else => false
+    })
+}
+
+// Each route that deserves the verdict runs into something that a finding with that verdict stands
+// for.
+pub spec fn overlook_no_route(
+  found: [Finding],
+  her: Traveller,
+  venue: Venue,
+  from: Text,
+  to: Text,
+  verdict: Verdict,
+) -> Bool {
+  every route: List<Crossing> {
+    if promises.is_route(her, venue, route, from, to, verdict) {
+      any met: Finding {
+        along(her, venue, route, met)
+          and any listed in found { listed.verdict == verdict and stands_for(listed, met) }
+      }
+    }
+  }
+}
+
 // The finding is true, and it's on a way from one stop to the other that deserves the leg's
 // verdict. She's only told that there's no way at all if no recorded passages lead there.
 pub spec fn is_reason(
@@ -260,14 +292,7 @@ pub spec fn is_explained(
   justify(found, verdict)
     and (every finding in found { is_reason(finding, her, venue, from, to, verdict) })
     and (verdict is :independent | :with_help
-      or cover_every_route(
-        found.filter(finding => finding.verdict == verdict),
-        her,
-        venue,
-        from,
-        to,
-        verdict,
-      ))
+      or overlook_no_route(found, her, venue, from, to, verdict))
 }
 
 // The findings are all that she runs into along the route, and no others.

@@ -1,4 +1,5 @@
 // Judges a whole visit. `judge` is the library's entry point.
+import ./checks
 import ./effort { is_easiest }
 import ./findings { Finding, Verdict }
 import ./promises { is_fair, is_route }
@@ -205,7 +206,12 @@ fn explain(her: Traveller, venue: Venue, from: Text, to: Text, verdict: Verdict)
   while routes.find_route(her, venue, from, to, tolerance) is some(route) {
     invariant every finding in told { is_reason(finding, her, venue, from, to, verdict) }
     invariant every finding in told { 0 < Int(finding.verdict) <= Int(verdict) }
-    invariant every finding in tolerance.except { told.has(finding) and finding.verdict == verdict }
+    invariant every met in tolerance.except {
+      any finding in told {
+        finding.verdict == verdict and reasons.stands_for(finding, met)
+      }
+    }
+
     invariant tolerance.worst == verdict and told.is_empty() == tolerance.except.is_empty()
 
     found = routes.findings_along(her, venue, route)
@@ -221,16 +227,17 @@ fn explain(her: Traveller, venue: Venue, from: Text, to: Text, verdict: Verdict)
     if deciding.is_empty() { panic("a leg has no route that's better than its verdict") }
     tolerance.except.extend(deciding)
 
+    // Otherwise the next way could avoid crossing a floor by turning on it, into any dead end.
+    tolerance.except.extend(
+      deciding.filter_map(finding => checks.same_floor_on_turning(her, finding))
+    )
+
     // Help is worth arranging on a way that may work, but not on one that's blocked.
     told.extend(if verdict is :unknown { found } else { deciding })
   }
 
   if told.is_empty() {
     return [Finding { at: from, issue: :no_way_to(to), verdict }]
-  }
-
-  prove every finding in tolerance.except.keys() {
-    told.keys().filter(each => each.verdict == verdict).has(finding)
   }
 
   told.keys()

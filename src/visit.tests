@@ -1,5 +1,5 @@
 import random
-import ./findings { Issue }
+import ./findings { Gap, Issue }
 import ./model { Outlook }
 import ./samples { ines, level, venue_of }
 import ./survey { Survey }
@@ -183,6 +183,17 @@ test "the random venues reach every verdict" {
   for verdict in Verdict.all { expect verdicts.count(each => each == verdict) >= 20 }
 }
 
+// If she's told that she may not fit across a floor, she needn't hear that she can't turn there.
+fn is_told(leg: Leg, met: Finding) -> Bool {
+  leg.findings.has(met)
+    or (is_about(met, :turning_space)
+      and leg.findings.any(told => told.at == met.at and is_about(told, :room_width)))
+}
+
+fn is_about(finding: Finding, gap: Gap) -> Bool {
+  finding.issue is :too_small(named, _, _) | :gap_unmeasured(named, _) and named == gap
+}
+
 fn expect_true_reasons(survey: Survey, leg: Leg) {
   on_the_way = survey.on_any_way(
     leg.from,
@@ -204,7 +215,7 @@ fn expect_true_reasons(survey: Survey, leg: Leg) {
       leg.from,
       leg.to,
       met => Int(met.verdict) > Int(leg.verdict)
-        or (met.verdict == leg.verdict and leg.findings.has(met)),
+        or (met.verdict == leg.verdict and is_told(leg, met)),
     ) is none
   }
 }
