@@ -11,8 +11,8 @@ out. It's a library, with a small command that drives it.
 | unsuitable | No recorded way works, whatever the missing measurements turn out to be. |
 
 ## The command
-    stet build
-    tmp/main examples/ines.json examples/tasca.json
+    stet build src/venue/main.stet -o tmp/venue
+    tmp/venue examples/ines.json examples/tasca.json
 
 prints
 
@@ -34,7 +34,7 @@ Add the answers to the venue's file, and run it again. A visit that passes comes
 The stops are the places named `street`, `table` and `toilet`, unless you list your own. The way
 back to the first is always checked too:
 
-    tmp/main examples/ines.json examples/tasca.json street table
+    tmp/venue examples/ines.json examples/tasca.json street table
 
 It exits with 0 if the visit passes, alone or with help, 1 if it's unknown or unsuitable, 2 for bad
 input, and 3 if the report couldn't be written.
@@ -73,13 +73,13 @@ Nothing else is judged: not sideways slopes, cobbles, a door's weight, a ramp's 
 height or a toilet's rails.
 
 ## The library
-From a module in src/:
+Add it to your own project with `stet add DIR access/venue`, under any scope that you like:
 
 ```stet
-import ./traveller { Traveller }
-import ./venue { Venue }
-import ./visit
-import ./wording
+import access/venue { Venue }
+import access/venue/traveller { Traveller }
+import access/venue/visit
+import access/venue/wording
 
 pub fn questions(her_json: Str, venue_json: Str) -> List<Text> {
   report = visit.judge(Traveller.from_json(her_json), Venue.from_json(venue_json), visit.usual_stops)

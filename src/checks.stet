@@ -1,11 +1,11 @@
 // Compares one passage, or one place, with her chair and her limits. Each check returns all that it
 // finds, so an empty list means that she can do it by herself.
 import ./effort
-import ./findings { Finding, Gap, Issue, Surface, Verdict, all_within }
+import ../findings { Finding, Gap, Issue, Surface, Verdict, all_within }
 import ./promises
 import ./reasons
-import ./traveller { Chair, Direction, Limit, Millimetres, Percent, Traveller }
-import ./venue { Passage, Place, Ramp, Slope, Step }
+import ../traveller { Chair, Direction, Limit, Millimetres, Percent, Traveller }
+import ../venue { Passage, Place, Ramp, Slope, Step }
 
 // Checks a passage in one direction. With `ramp`, she takes that in place of the steps.
 pub fn check_passage(

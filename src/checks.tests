@@ -1,5 +1,5 @@
 import ./samples { ines, level }
-import ./venue { Lift }
+import ../venue { Lift }
 
 fn issues(found: [Finding]) -> List<(Verdict, Issue)> {
   found.map(each => (each.verdict, each.issue))

@@ -1,11 +1,11 @@
 // What makes one route easier than another, in the terms that the claims use. Like promises.stet,
 // none of this runs. It's only meant for routes that she can take, alone or with help.
-import ./findings { Verdict }
+import ../findings { Verdict }
 import ./promises { can_roll, goes_both_ways, is_route }
 import ./reasons { flight }
 import ./routes { Crossing }
-import ./traveller { Limit, Traveller }
-import ./venue { Passage, Ramp, Slope, Step, Venue }
+import ../traveller { Limit, Traveller }
+import ../venue { Passage, Ramp, Slope, Step, Venue }
 
 pub spec data Effort { tips: Int = 0, requests: Int = 0, passages: Int = 0 }
 

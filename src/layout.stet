@@ -2,10 +2,10 @@
 // promises.stet, none of this runs. A finding's own sentence comes from the code, and is only
 // tested.
 import printf
-import ./findings { Finding, Verdict }
+import ../findings { Finding, Verdict }
 import ./routes { Crossing }
-import ./visit { Leg, Report }
-import ./wording
+import ../visit { Leg, Report }
+import ../wording
 
 spec fn answer(verdict: Verdict) -> [u8] {
   match verdict {

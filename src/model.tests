@@ -1,10 +1,10 @@
 // A slow, plain version of the rules, and small random venues to compare it on. It calls none of
 // the library's code.
 import random { Rng }
-import ./findings { Verdict }
+import ../findings { Verdict }
 import ./routes { Crossing }
-import ./traveller { Chair, Limit, Limits, Millimetres, Steepness, Traveller }
-import ./venue { Lift, Passage, Place, Ramp, Slope, Step, Venue }
+import ../traveller { Chair, Limit, Limits, Millimetres, Steepness, Traveller }
+import ../venue { Lift, Passage, Place, Ramp, Slope, Step, Venue }
 
 // The values are on and beside the limits of samples.ines. Most are good, so that some visits pass.
 const widths: List<Millimetres?> = [900, 900, 900, 900, 900, 900, 900, 760, 759, none]

@@ -5,10 +5,10 @@
 // good news about all that's unmeasured if it's :unknown. If it's :unsuitable, she looks past
 // every obstacle too, so that any unbroken list of recorded passages is a route. Only the functions
 // that take a Venue are meant to be given that.
-import ./findings { Verdict }
+import ../findings { Verdict }
 import ./routes { Crossing }
-import ./traveller { Limit, Limits, Millimetres, Traveller }
-import ./venue { Passage, Place, Ramp, Slope, Step, Venue }
+import ../traveller { Limit, Limits, Millimetres, Traveller }
+import ../venue { Passage, Place, Ramp, Slope, Step, Venue }
 
 pub spec fn fits(size: Millimetres?, needed: Int, outlook: Verdict) -> Bool {
   if size is some(measured) { measured >= needed } else { outlook == :unknown }

@@ -3,11 +3,11 @@
 //
 // Each function says whether she runs into exactly this finding: at this place, with this
 // measurement, direction and limit, and with this verdict.
-import ./findings { Finding, Gap, Surface, Verdict }
+import ../findings { Finding, Gap, Surface, Verdict }
 import ./promises { limit }
 import ./routes { Crossing }
-import ./traveller { Direction, Limit, Millimetres, Traveller }
-import ./venue { Passage, Place, Ramp, Slope, Step, Venue }
+import ../traveller { Direction, Limit, Millimetres, Traveller }
+import ../venue { Passage, Place, Ramp, Slope, Step, Venue }
 
 pub spec fn in_gap(gap: Gap, size: Millimetres?, needed: Int, finding: Finding) -> Bool {
   match finding.issue {

@@ -7,11 +7,11 @@ part proofs/easiest
 
 import ./checks
 import ./effort { Effort }
-import ./findings { Finding, Verdict, all_within }
+import ../findings { Finding, Verdict, all_within }
 import ./promises { can_cross, can_follow, can_stop, has_no_route, is_recorded, is_route }
 import ./reasons
-import ./traveller { Traveller }
-import ./venue { Passage, Venue }
+import ../traveller { Traveller }
+import ../venue { Passage, Venue }
 
 // One passage, taken in one direction.
 pub data Crossing { passage: Text, from: Text, to: Text, by_ramp: Bool = false }

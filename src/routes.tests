@@ -1,6 +1,6 @@
 import ./samples { ines, level, venue_of }
-import ./traveller { Limit, Limits }
-import ./venue { Place, Ramp, Step }
+import ../traveller { Limit, Limits }
+import ../venue { Place, Ramp, Step }
 
 fn way(venue: Venue, from: Text, to: Text, worst: Verdict = :independent) -> Text {
   route = find_route(ines(), venue, from, to, Tolerance { worst }) else return "no way"

@@ -1,6 +1,6 @@
 // A traveller and some building blocks for the tests.
-import ./traveller { Traveller }
-import ./venue { Passage, Place, Venue }
+import ../traveller { Traveller }
+import ../venue { Passage, Place, Venue }
 
 const ines_json: Str = embed "../examples/ines.json"
 

@@ -1,10 +1,10 @@
 // A slow, plain version of what she should be told about a venue. Like model.tests, it calls none
 // of the library's code.
-import ./findings { Finding, Gap, Issue, Surface, Verdict }
+import ../findings { Finding, Gap, Issue, Surface, Verdict }
 import ./model
 import ./routes { Crossing }
-import ./traveller { Direction, Millimetres, Percent, Traveller }
-import ./venue { Venue }
+import ../traveller { Direction, Millimetres, Percent, Traveller }
+import ../venue { Venue }
 
 pub data Survey { her: Traveller, venue: Venue }
 

@@ -4,6 +4,7 @@ import json
 import os
 import pathlib
 import subprocess
+import tempfile
 
 TRAVELLER = pathlib.Path(__file__).parent.parent / "examples" / "ines.json"
 
@@ -16,9 +17,12 @@ def judge(ways):
         for number, (a, b, width) in enumerate(ways)
     }
     venue = {"name": "Large", "places": places, "passages": passages}
-    pathlib.Path("venue.json").write_text(json.dumps(venue))
-    command = [os.environ["PROGRAM"], TRAVELLER, "venue.json"]
-    return subprocess.run(command, capture_output=True, text=True, timeout=50).stdout.splitlines()
+    with tempfile.TemporaryDirectory() as scratch:
+        file = pathlib.Path(scratch) / "venue.json"
+        file.write_text(json.dumps(venue))
+        command = [os.environ["PROGRAM"], TRAVELLER, file]
+        finished = subprocess.run(command, capture_output=True, text=True, timeout=50)
+    return finished.stdout.splitlines()
 
 
 # A corridor of 20,000 passages, which she takes in and out again.

@@ -1,5 +1,5 @@
 #!/bin/sh
-# Tests the output and exit codes of the built program, $PROGRAM. It runs in an empty folder.
+# Tests the output and exit codes of the built program, $PROGRAM.
 set -eu
 
 # Runs a command, saves what it prints in the files out and err, and checks its exit code.
@@ -24,7 +24,10 @@ expect_report() {
   diff -u /dev/null err
 }
 
-cp "$(dirname "$0")"/../examples/*.json .
+scratch=$(mktemp -d)
+trap 'rm -rf "$scratch"' EXIT
+cp "$(dirname "$0")"/../examples/*.json "$scratch"
+cd "$scratch"
 
 help="Phone ahead to arrange help:
 - front door: can staff lay the ramp when I need it?

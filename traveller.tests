@@ -1,4 +1,4 @@
-const sample: Str = embed "../examples/ines.json"
+const sample: Str = embed "examples/ines.json"
 
 fn refusal(source: Str) -> Text {
   _ = Traveller.from_json(source) catch e { return "{e}" }

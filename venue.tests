@@ -1,4 +1,4 @@
-const sample: Str = embed "../examples/tasca.json"
+const sample: Str = embed "examples/tasca.json"
 
 fn refusal(old_text: Str, new_text: Str) -> Text {
   _ = Venue.from_json(sample.replace(old_text, new_text)) catch e { return "{e}" }

@@ -1,5 +1,5 @@
 import ./findings { Issue }
-import ./samples { ines, level, venue_of }
+import ./src/samples { ines, level, venue_of }
 
 fn said(verdict: Verdict, issue: Issue) -> Text { sentence(Finding { at: "door", issue, verdict }) }
 

@@ -1,4 +1,7 @@
 // What a check can find, and how much it matters.
+
+pub module
+
 import ./traveller { Direction, Millimetres, Percent }
 
 // From best to worst. Anything that has parts gets the verdict of its worst part.

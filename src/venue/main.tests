@@ -1,8 +1,8 @@
 // These tests run the real main on a simulated machine.
 import server/scenarios { CommandResult, run_command, start_command, write_file }
 
-const ines: Str = embed "../examples/ines.json"
-const tasca: Str = embed "../examples/tasca.json"
+const ines: Str = embed "../../examples/ines.json"
+const tasca: Str = embed "../../examples/tasca.json"
 
 fn with_tool(scene: fn()) {
   scenarios.run(main, autostart: false, files: [("ines", ines), ("tasca", tasca)], scene)

@@ -1,7 +1,10 @@
 // What's recorded about a venue: its places, and the passages between them. A measurement that's
 // none hasn't been taken.
+
+pub module
+
 import json { Json }
-import ./promises
+import ./src/promises
 import ./traveller { Millimetres, Percent }
 
 // A step and a slope are positive if they go up from a passage's `from` to its `to`.
@@ -59,7 +62,7 @@ pub Mistake is Shown {
 }
 
 // Fails with the first Mistake, if there is one.
-pub fn Venue.validate(self) {
+pub fn Venue.validate(self) fails Mistake {
   claim succeeds == promises.is_consistent(self)
 
   for name, passage in @passages {
@@ -82,7 +85,7 @@ fn Venue.has_passage_at(self, place: Str, name: Str) -> Bool {
 }
 
 // Unknown fields are refused, since a misspelled `one_way` or `lift` would hide an obstacle.
-pub fn Venue.from_json(source: [u8]) -> Venue {
+pub fn Venue.from_json(source: [u8]) -> Venue fails json.Error | Mistake {
   venue = json.decode_strict<Venue>(source)
   venue.validate()
   venue

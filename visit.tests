@@ -1,10 +1,10 @@
 import random
 import ./findings { Gap, Issue }
-import ./model { Outlook }
-import ./samples { ines, level, venue_of }
-import ./survey { Survey }
+import ./src/model { Outlook }
+import ./src/samples { ines, level, venue_of }
+import ./src/survey { Survey }
 import ./traveller { Millimetres }
-import ./venue { Lift, Mistake, Passage, Place, Ramp, Step }
+import ./venue { Lift, Passage, Place, Ramp, Step }
 
 fn cafe() -> Venue {
   venue_of([

@@ -1,14 +1,20 @@
 // Judges a whole visit. `judge` is the library's entry point.
-import ./checks
-import ./effort { is_easiest }
+
+pub module
+
+import ./src/checks
+import ./src/effort { is_easiest }
 import ./findings { Finding, Verdict }
-import ./promises { is_fair, is_route }
-import ./reasons { is_explained, is_reason, lists_exactly }
-import ./routes { Crossing, Tolerance }
+import ./src/promises { is_fair, is_route }
+import ./src/reasons { is_explained, is_reason, lists_exactly }
+import ./src/routes { Tolerance }
 import ./traveller { Traveller }
-import ./venue { Venue }
+import ./venue { Mistake, Venue }
 
 pub const usual_stops: List<Text> = ["street", "table", "toilet"]
+
+// One passage, taken in one direction.
+pub type Crossing = routes.Crossing
 
 // The way from one stop to the next.
 pub data Leg {
@@ -36,9 +42,8 @@ pub BadStops is Shown {
   }
 }
 
-// Judges a visit that goes to each of the stops in order, and then back to the first. It fails with
-// a venue.Mistake or with BadStops.
-pub fn judge(her: Traveller, venue: Venue, stops: [Text]) -> Report {
+// Judges a visit that goes to each of the stops in order, and then back to the first.
+pub fn judge(her: Traveller, venue: Venue, stops: [Text]) -> Report fails Mistake | BadStops {
   claim succeeds == (promises.is_consistent(venue) and promises.is_visit(venue, stops))
 
   // Every leg is judged, including the one back to the start, and the worst one decides.

@@ -4,11 +4,11 @@
 import cli
 import io
 import system
-import ./layout
-import ./traveller { Traveller }
-import ./venue { Venue }
-import ./visit
-import ./wording
+import ../layout
+import ../../traveller { Traveller }
+import ../../venue { Venue }
+import ../../visit
+import ../../wording
 
 // Judges a venue against one wheelchair user's own limits. Exits with 0 if the visit works, alone
 // or with help, and with 1 if it's unsuitable or unknown.

@@ -1,4 +1,7 @@
 // One wheelchair user: the size of her chair, and the steps and slopes that she can take.
+
+pub module
+
 import json { Json }
 
 pub type Millimetres = u32
@@ -57,4 +60,6 @@ fn Limit.covers(self, other: Limit) -> Bool {
 }
 
 // Unknown fields are refused, since a misspelled one would silently leave a limit out.
-pub fn Traveller.from_json(source: [u8]) -> Traveller { json.decode_strict<Traveller>(source) }
+pub fn Traveller.from_json(source: [u8]) -> Traveller fails json.Error {
+  json.decode_strict<Traveller>(source)
+}

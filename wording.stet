@@ -1,8 +1,11 @@
 // Puts a report into words.
+
+pub module
+
 import printf
 import ./findings { Finding, Gap, Surface, Verdict }
-import ./layout
-import ./routes { Crossing }
+import ./src/layout
+import ./src/routes { Crossing }
 import ./traveller { Direction, Percent }
 import ./visit { Leg, Report }
 
