@@ -1,6 +1,21 @@
 # Notes
 
 ## Open questions
+- **Do steps count as "in a row" across a short landing?** We only count within one passage, and
+  don't know a landing's length. So five 30 mm steps are unsuitable for Ines as one passage, but
+  independent as five with 800 mm of floor between them, though her chair is 1100 mm long. We could
+  add them up unless the landing's circle holds her chair, which would reject some long corridors.
+- **Should a ramp that can't be real be refused?** We believe its recorded slope, so a 0% ramp over
+  five steps up passes with help. We could refuse a level ramp over steps that change the level.
+- **Must the steps under a gentle ramp be measured?** We say so, and answer unknown even if she can
+  take the ramp both up and down. That's cautious, but bends rule 5: it could pass with help.
+- **Should one phone call cover every way?** We leave out a way that shares a question with one
+  that's listed. So if the street is unmeasured too, she only asks about the front door, and may
+  have to phone again about the side. Asking about every way would make a much longer list.
+- **Is "the clear floor to cross" clear on the phone?** It means the circle that `space_mm` records.
+  If staff give the distance across and she records that, we'd believe that she can turn there.
+- **Should an unsuitable visit still say "Phone ahead"?** It lists the other legs' questions and
+  help, in case she drops a stop, though no answer can make this visit pass.
 - **May she reverse out of a room?** The spec doesn't say. We assume not: each required place needs
   her whole turning circle, and so does any corner. That can reject a toilet that she could back
   out of, but never leaves her stuck in one.

@@ -69,8 +69,9 @@ each corner as a place.
 | `needs_staff` | True if staff have to unlock it or work it. |
 | `one_way` | True if it can't be taken from `to` to `from`. |
 
-Nothing else is judged: not sideways slopes, cobbles, a door's weight, a ramp's load, a table's
-height or a toilet's rails.
+Steps only count as in a row within one passage, so record a flight as one unless her whole chair
+can rest on its landings. Nothing else is judged: not sideways slopes, cobbles, a door's weight, a
+ramp's load, a table's height or a toilet's rails.
 
 ## The library
 Add it to your own project with `stet add DIR access/venue`, under any scope that you like:
@@ -111,7 +112,8 @@ src/reasons.stet and src/effort.stet.
 - Each of those is true of the venue and of her, in its place, measurement, direction and limit, and
   lies on some way between the leg's stops. She's only told that no passages lead there if none do.
 - No way is overlooked. On an unsuitable leg, each runs into a listed obstacle, and on an unknown
-  leg, each that might work runs into a listed question. A way may have others that aren't listed.
+  leg, each that might work runs into a listed question. That may be one that it shares with another
+  way, so its own can go unlisted until that one is settled.
 - A visit that passes lists all the help that its routes need, and no other.
 - It refuses only a venue whose names don't fit together, or a list of stops that isn't a visit.
 
@@ -130,11 +132,15 @@ These hold for the command. src/layout.stet defines a report's lines.
   words.
 - Which ways are chosen to explain a leg that doesn't pass: that the most promising comes first,
   and that she isn't told about a dead end. To the proofs, a way may include any detour.
-- That a visit that doesn't pass still lists the help that she would need.
+- That a visit that doesn't pass still lists the help that she would need, except on an unsuitable
+  leg.
 - That good answers to the questions make an unknown visit pass.
 - That the program finishes without crashing. Some lookups and sums are only checked as it runs.
 
 On random venues and travellers, the tests also compare the verdicts, the findings and the choice of
 route with a plain model (src/model.tests and src/survey.tests). The scripts in test/ check every
-line of the built program's reports. A venue of real size takes milliseconds. A corridor of 100,000
-passages takes about a second, and one room with 2,000 doors about two.
+line of the built program's reports, and call the library from another project.
+
+A venue of real size takes milliseconds. A corridor of 100,000 passages takes about a second, and one
+room with 2,000 doors about two. Entrances that each have to be asked about cost more: 400 take two
+seconds, and twice as many take eight times as long.

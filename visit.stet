@@ -202,7 +202,7 @@ fn judge_leg(her: Traveller, venue: Venue, from: Text, to: Text) -> Leg {
 
 // Says why a leg is unknown or unsuitable. It takes what's wrong with the most promising way, rules
 // that out and looks again, until no way is left. So one phone call covers the side door as well as
-// the front, and nobody is asked about a cellar that isn't on the way.
+// the front, unless their ways share a question, and nobody is asked about a cellar off the way.
 fn explain(her: Traveller, venue: Venue, from: Text, to: Text, verdict: Verdict) -> List<Finding> {
   proved require verdict is :unknown | :unsuitable and is_fair(her, venue, from, to, verdict)
   claim is_explained(her, venue, from, to, verdict, result)
