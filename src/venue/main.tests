@@ -62,6 +62,29 @@ test "bad input exits with 2, and gives no verdict" with scenarios {
   })
 }
 
+fn level_ramp_over(steps: Str) -> Text {
+  `{"name": "Ramp", "places": {"street": {"space_mm": 1500}, "table": {"space_mm": 1500}},`
+    + `"passages": {"front door": {"from": "street", "to": "table", "width_mm": 900,`
+    + `"slope_percent": 0, "staff_ramp": {"width_mm": 800, "slope_percent": 0}, "steps_mm": `
+    + steps
+    + `}}}`
+}
+
+test "a level ramp is refused over a staircase, and taken over a gutter" with scenarios {
+  with_tool(() => {
+    write_file("stairs", level_ramp_over("[170, 170, 170]"))
+    expect run_command("ines stairs street table") == refused(
+      "stairs: the passage 'front door' has a 0% staff ramp over steps that change the level"
+    )
+
+    write_file("gutter", level_ramp_over("[-40, 40]"))
+    result = run_command("ines gutter street table")
+    expect result.exit_code == 0 and result.stdout.starts_with("Ramp: with help\n")
+    expect result.stdout.contains("  by front door to table, on the staff ramp\n")
+    expect result.stdout.contains("  by front door to street, on the staff ramp\n")
+  })
+}
+
 test "a report that can't be written exits with 3" with scenarios {
   with_tool(() => {
     process = start_command("ines tasca")
