@@ -1,3 +1,5 @@
+import ./src/samples { level, venue_of }
+
 const sample: Str = embed "examples/tasca.json"
 
 fn refusal(old_text: Str, new_text: Str) -> Text {
@@ -39,4 +41,28 @@ test "a bad number, a misspelled field and a repeated name are refused" {
   expect refusal(": 12}", ": 120}").contains("slope_percent")
   expect refusal("staff_ramp", "stafframp").contains("stafframp")
   expect refusal(`"aisle"`, `"toilet door"`).contains("line 22\": appears twice")
+}
+
+fn is_accepted(steps_mm: List<Step>?, slope_percent: Slope?) -> Bool {
+  door = Passage { ..level("a", "b"), steps_mm, staff_ramp: Ramp { slope_percent } }
+  venue_of([("door", door)]).validate() catch _ { return false }
+  true
+}
+
+test "a ramp is believed, unless it's level and its ends aren't" (
+  steps: List<Step>,
+  slope: Slope?,
+) {
+  var height = 0
+  for step in steps { height += step }
+  expect is_accepted(steps, 0) == (height == 0)
+  expect is_accepted(steps, slope) == (height == 0 or slope != 0)
+  expect is_accepted(none, each<Slope?>(0, slope))
+}
+
+test "a level ramp may lie over any steps that come back to where they began" (heights: List<u8>) {
+  rises = heights.map(height => i32(height) + 1)
+  steps = rises.map(rise => Step(rise)) + rises.map(rise => Step(-rise))
+  expect is_accepted(steps, 0)
+  expect not is_accepted(steps + [each<Step>(1, -1)], 0)
 }

@@ -189,16 +189,24 @@ pub spec fn is_fair(her: Traveller, venue: Venue, from: Text, to: Text, verdict:
   }
 }
 
-// Each passage joins two of the places, and each pair in line is two of that place's passages.
+// Each passage joins two of the places, each ramp could be real, and each pair in line is two of
+// its place's passages.
 pub spec fn is_consistent(venue: Venue) -> Bool {
   (every _, passage in venue.passages {
     venue.places.has(passage.from) and venue.places.has(passage.to) and passage.from != passage.to
   })
+    and (every _, passage in venue.passages { ramp_could_be_real(passage) })
     and every name, place in venue.places {
       every pair in place.in_line {
         pair.0 != pair.1 and touches(venue, pair.0, name) and touches(venue, pair.1, name)
       }
     }
+}
+
+// A level ramp ends as high as it starts. Any other slope could fit, since ramps have no length.
+spec fn ramp_could_be_real(passage: Passage) -> Bool {
+  steps = passage.steps_mm else return true
+  passage.staff_ramp?.slope_percent != 0 or steps.sum(step => Int(step)) == 0
 }
 
 spec fn touches(venue: Venue, name: Text, place: Text) -> Bool {
