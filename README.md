@@ -64,7 +64,7 @@ each corner as a place.
 | `width_mm` | The clear width, at its narrowest. |
 | `steps_mm` | Each step's height, going from `from` to `to`, and negative if it goes down. `[]` is no steps, and `[20, -20]` is a raised threshold. |
 | `slope_percent` | The steepest slope, signed in the same way. Record a rise and a fall as two passages. |
-| `staff_ramp` | A ramp that staff can lay over the steps, with its `width_mm` and its signed `slope_percent`. |
+| `staff_ramp` | A ramp that staff can lay over the steps, with its `width_mm` and its signed `slope_percent`. A 0% ramp over measured steps that don't add up to zero is refused. Any other slope is believed. |
 | `lift` | Makes the passage a lift, whose `length_mm` has to hold the chair. |
 | `needs_staff` | True if staff have to unlock it or work it. |
 | `one_way` | True if it can't be taken from `to` to `from`. |
@@ -115,7 +115,8 @@ src/reasons.stet and src/effort.stet.
   leg, each that might work runs into a listed question. That may be one that it shares with another
   way, so its own can go unlisted until that one is settled.
 - A visit that passes lists all the help that its routes need, and no other.
-- It refuses only a venue whose names don't fit together, or a list of stops that isn't a visit.
+- It refuses a venue whose names don't fit together, a level ramp over steps that change the level,
+  and a list of stops that isn't a visit. It refuses nothing else.
 
 These hold for the command. src/layout.stet defines a report's lines.
 - It judges the traveller and the venue as it parsed them, for the stops that she asked for, and

@@ -45,6 +45,7 @@ pub Venue is Json
 pub type Mistake =
   | no_such_place(passage: Text, place: Text)
   | leads_nowhere(passage: Text)
+  | level_ramp(passage: Text)
   | not_at_place(passage: Text, place: Text)
   | in_line_with_itself(passage: Text, place: Text)
 
@@ -54,6 +55,8 @@ pub Mistake is Shown {
       :no_such_place(passage, place) =>
         "the passage '{passage}' joins '{place}', which isn't one of the places"
       :leads_nowhere(passage) => "the passage '{passage}' starts and ends in the same place"
+      :level_ramp(passage) =>
+        "the passage '{passage}' has a 0% staff ramp over steps that change the level"
       :not_at_place(passage, place) =>
         "'{place}' has '{passage}' in line, which isn't a passage to or from there"
       :in_line_with_itself(passage, place) => "'{place}' has '{passage}' in line with itself"
@@ -69,6 +72,9 @@ pub fn Venue.validate(self) fails Mistake {
     if not @places.has(passage.from) { fail Mistake.no_such_place(name, passage.from) }
     if not @places.has(passage.to) { fail Mistake.no_such_place(name, passage.to) }
     if passage.from == passage.to { fail Mistake.leads_nowhere(name) }
+    if passage.staff_ramp?.slope_percent == 0 and passage.changes_level() {
+      fail Mistake.level_ramp(name)
+    }
   }
 
   for name, place in @places {
@@ -78,6 +84,10 @@ pub fn Venue.validate(self) fails Mistake {
       if first == second { fail Mistake.in_line_with_itself(first, name) }
     }
   }
+}
+
+fn Passage.changes_level(self) -> Bool {
+  @steps_mm is some(steps) and steps.sum(step => Int(step)) != 0
 }
 
 fn Venue.has_passage_at(self, place: Str, name: Str) -> Bool {

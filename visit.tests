@@ -332,7 +332,7 @@ fn answer(edit venue: Venue, question: Finding) {
       if question.issue is :gap_unmeasured(..) {
         ramp.width_mm = 2000
       } else {
-        ramp.slope_percent = 0
+        ramp.slope_percent = 1
       }
     }
   }

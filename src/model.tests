@@ -36,7 +36,16 @@ fn random_passage(edit rng: Rng) -> Passage {
     }
   }
 
+  tilt_ramp(edit passage)
   passage
+}
+
+// A level ramp over steps that change the level would be refused, so it gets the gentlest slope.
+fn tilt_ramp(edit passage: Passage) {
+  rise = (passage.steps_mm else []).sum(step => Int(step))
+  if rise != 0 and edit passage.staff_ramp is some(ramp) and ramp.slope_percent == 0 {
+    ramp.slope_percent = if rise > 0 { 0.01 } else { -0.01 }
+  }
 }
 
 pub fn random_venue(edit rng: Rng) -> Venue {
@@ -68,6 +77,7 @@ pub fn hilly_venue(edit rng: Rng) -> Venue {
     passage.width_mm = 900
     passage.needs_staff = rng.below(3) == 0
     passage.steps_mm = List.filled_by(rng.below(4), _ => pick<Step>(edit rng, [30, -30, 61, -61]))
+    tilt_ramp(edit passage)
   }
 
   venue
