@@ -20,7 +20,7 @@ test "each space that she has to fit has its own name" {
   expect said(:unsuitable, :too_small(:ramp_width, 700, 760))
     == "door: the staff ramp's width is 700 mm, and I need 760 mm."
   expect said(:unsuitable, :too_small(:room_width, 700, 760))
-    == "door: the clear floor to cross is 700 mm, and I need 760 mm."
+    == "door: the widest clear circle of floor is 700 mm, and I need 760 mm."
   expect said(:unsuitable, :too_small(:turning_space, 1200, 1400))
     == "door: the clear circle to turn in is 1200 mm, and I need 1400 mm."
 }
@@ -39,6 +39,8 @@ test "what help would overcome is a request" {
 test "a missing measurement is a question" {
   expect said(:unknown, :gap_unmeasured(:lift_length, 1100))
     == "door: what is the lift's length? I need 1100 mm."
+  expect said(:unknown, :gap_unmeasured(:room_width, 760))
+    == "door: what is the widest clear circle of floor? I need 760 mm."
   expect said(:unknown, :steps_unmeasured)
     == "door: are there any steps? How high is each, and does it go up or down?"
   expect said(:unknown, :slope_unmeasured(:floor))
