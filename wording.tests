@@ -1,4 +1,6 @@
+import random
 import ./findings { Issue }
+import ./src/model
 import ./src/samples { ines, level, venue_of }
 
 fn said(verdict: Verdict, issue: Issue) -> Text { sentence(Finding { at: "door", issue, verdict }) }
@@ -23,6 +25,19 @@ test "each space that she has to fit has its own name" {
     == "door: the widest clear circle of floor is 700 mm, and I need 760 mm."
   expect said(:unsuitable, :too_small(:turning_space, 1200, 1400))
     == "door: the clear circle to turn in is 1200 mm, and I need 1400 mm."
+}
+
+// A place has one measurement, `space_mm`, so that's where she records whatever staff answer.
+test "whatever she's told or asks about a place's size is about a circle" (seed: u64) {
+  var rng = random.new(seed)
+  venue = model.cramped_venue(edit rng)
+  for leg in visit.judge(model.random_traveller(edit rng), venue, visit.usual_stops).legs {
+    for finding in leg.findings {
+      if venue.places.has(finding.at) and finding.issue is not :no_way_to(_) {
+        expect sentence(finding).contains("circle")
+      }
+    }
+  }
 }
 
 test "what help would overcome is a request" {
