@@ -5,8 +5,6 @@
   don't know a landing's length. So five 30 mm steps are unsuitable for Ines as one passage, but
   independent as five with 800 mm of floor between them, though her chair is 1100 mm long. We could
   add them up unless the landing's circle holds her chair, which would reject some long corridors.
-- **Is "the clear floor to cross" clear on the phone?** It means the circle that `space_mm` records.
-  If staff give the distance across and she records that, we'd believe that she can turn there.
 
 ## Rules that must always hold
 1. I'm only told that a visit works if I can reach every place that I need, turn there, and get

@@ -13,7 +13,7 @@ table extent(gap: Gap) -> Str {
   :passage_width => "the clear width"
   :ramp_width    => "the staff ramp's width"
   :lift_length   => "the lift's length"
-  :room_width    => "the clear floor to cross"
+  :room_width    => "the widest clear circle of floor"
   :turning_space => "the clear circle to turn in"
 }
 
