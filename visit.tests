@@ -113,6 +113,49 @@ test "a cellar off a tight or unmeasured porch isn't on the way either" {
   }
 }
 
+// An unmeasured porch, with an inner door straight ahead and a cellar to one side.
+fn porch_with_cellar() -> Venue {
+  var venue = venue_of([
+    ("front door", level("street", "porch")),
+    ("inner door", level("porch", "table")),
+    ("cellar door", Passage { ..level("porch", "cellar"), width_mm: none }),
+  ])
+  venue.places["porch"] = Place { in_line: [("front door", "inner door")] }
+  venue
+}
+
+fn there_and_back(venue: Venue) -> Report {
+  judge(ines(), venue, ["street", "table"]) catch e { panic("{e}") }
+}
+
+test "a side way that turns on an unmeasured porch is asked about too" {
+  var venue = porch_with_cellar()
+  venue.passages["inner door"].width_mm = none
+  venue.passages["terrace door"] = Passage { ..level("porch", "table"), width_mm: none }
+  report = there_and_back(venue)
+  expect report.verdict == :unknown
+  expect issues(report, :unknown) == [
+    ("porch", :gap_unmeasured(:room_width, 760)),
+    ("inner door", :gap_unmeasured(:passage_width, 760)),
+    ("porch", :gap_unmeasured(:turning_space, 1400)),
+    ("terrace door", :gap_unmeasured(:passage_width, 760)),
+  ]
+}
+
+test "she isn't asked for a turning circle that only the cellar would need" {
+  report = there_and_back(porch_with_cellar())
+  expect report.verdict == :unknown
+  expect issues(report, :unknown) == [("porch", :gap_unmeasured(:room_width, 760))]
+}
+
+test "a side way is found behind a dead end that looks more promising" {
+  var venue = porch_with_cellar()
+  venue.passages["cellar door"].width_mm = 900
+  venue.passages["terrace door"] = Passage { from: "porch", to: "table" }
+  expect there_and_back(venue).findings(:unknown).map(finding => finding.at)
+    == ["porch", "porch", "terrace door", "terrace door", "terrace door"]
+}
+
 test "the questions cover each way that may work, with the help that it would take" {
   var venue = cafe()
   venue.passages["door"].width_mm = none
