@@ -1,5 +1,5 @@
 import random
-import ./findings { Gap, Issue }
+import ./findings { Issue }
 import ./src/model { Outlook }
 import ./src/samples { ines, level, venue_of }
 import ./src/survey { Survey }
@@ -226,21 +226,21 @@ test "the random venues reach every verdict" {
   for verdict in Verdict.all { expect verdicts.count(each => each == verdict) >= 20 }
 }
 
-// If she's told that she may not fit across a floor, she needn't hear that she can't turn there.
-fn is_told(leg: Leg, met: Finding) -> Bool {
-  leg.findings.has(met)
-    or (is_about(met, :turning_space)
-      and leg.findings.any(told => told.at == met.at and is_about(told, :room_width)))
-}
-
-fn is_about(finding: Finding, gap: Gap) -> Bool {
-  finding.issue is :too_small(named, _, _) | :gap_unmeasured(named, _) and named == gap
+// She needn't hear of doubling back on a floor, if she's told that she may not fit across it.
+fn excused_floors(leg: Leg) -> List<Text> {
+  leg.findings.filter_map(told => match told.issue {
+    :too_small(:room_width, _, _) | :gap_unmeasured(:room_width, _) => told.at
+    else => none
+  })
 }
 
 fn expect_true_reasons(survey: Survey, leg: Leg) {
+  // Doubling back on a floor with room to turn can't be told from two ways that meet there.
+  tight = survey.venue.places.keys().filter(place => not survey.on_turning(place).is_empty())
   on_the_way = survey.on_any_way(
     leg.from,
     leg.to,
+    tight,
     met => Int(met.verdict) > Int(leg.verdict),
   ) else {
     expect leg.findings
@@ -248,8 +248,8 @@ fn expect_true_reasons(survey: Survey, leg: Leg) {
     return
   }
 
-  // Each has the right place, measurement, direction and limit, and is on a way to where she's
-  // going.
+  // Each has the right place, measurement, direction and limit, and is on a real way to where she's
+  // going. So she isn't asked for a turning circle that only a dead end would need.
   expect leg.findings.filter(finding => not on_the_way.has(finding)) == []
 
   // No way has been overlooked: each runs into an obstacle or a question that's listed.
@@ -257,15 +257,16 @@ fn expect_true_reasons(survey: Survey, leg: Leg) {
     expect survey.on_any_way(
       leg.from,
       leg.to,
+      excused_floors(leg),
       met => Int(met.verdict) > Int(leg.verdict)
-        or (met.verdict == leg.verdict and is_told(leg, met)),
+        or (met.verdict == leg.verdict and leg.findings.has(met)),
     ) is none
   }
 }
 
-// Checks what she's told about one random visit, and returns it.
-fn expect_true_findings(edit rng: random.Rng) -> List<Finding> {
-  survey = Survey { her: model.random_traveller(edit rng), venue: model.random_venue(edit rng) }
+// Checks what a random traveller is told about a venue, and returns it.
+fn expect_true_findings(edit rng: random.Rng, venue: Venue) -> List<Finding> {
+  survey = Survey { her: model.random_traveller(edit rng), venue }
   _ = expect_same_as_model(survey.her, survey.venue)
   report = judge(survey.her, survey.venue, usual_stops)
   for leg in report.legs {
@@ -287,7 +288,13 @@ fn expect_true_findings(edit rng: random.Rng) -> List<Finding> {
 
 test "what she's told is true of the venue, and leaves out no way and no help" (seed: u64) {
   var rng = random.new(seed)
-  _ = expect_true_findings(edit rng)
+  _ = expect_true_findings(edit rng, model.random_venue(edit rng))
+}
+
+test "every real way through a cramped venue is covered, and no other" (seed: u64) {
+  var rng = random.new(seed), venue = model.cramped_venue(edit rng)
+  if rng.below(2) == 0 { model.add_dead_ends(edit rng, edit venue) }
+  _ = expect_true_findings(edit rng, venue)
 }
 
 fn expect_dead_ends_ignored(edit rng: random.Rng, take venue: Venue) {
@@ -321,7 +328,9 @@ fn kind_of(finding: Finding) -> Text {
 
 test "the random visits reach every kind of finding" {
   var rng = random.new(2), kinds = Set<Text>()
-  for _ in 0..500 { kinds.extend(expect_true_findings(edit rng).map(kind_of)) }
+  for _ in 0..500 {
+    kinds.extend(expect_true_findings(edit rng, model.random_venue(edit rng)).map(kind_of))
+  }
 
   // There are 14 kinds of obstacle, 8 of question and 10 of help.
   expect kinds.size == 14 + 8 + 10

@@ -229,8 +229,50 @@ pub spec fn stands_for(listed: Finding, met: Finding) -> Bool {
     })
 }
 
-// Each route that deserves the verdict runs into something that a finding with that verdict stands
-// for.
+// The floor that she's on after `count` of a route's crossings.
+pub spec fn floor_at(route: [Crossing], count: Int) -> Text? {
+  if count == 0 { route.first()?.from } else { route.get(count - 1)?.to }
+}
+
+// She turns at both ends of a route, and between any two passages that aren't in line.
+pub spec fn turns_at(venue: Venue, route: [Crossing], count: Int) -> Bool {
+  count <= 0 or count >= route.size or not goes_straight(venue, route[count - 1], route[count])
+}
+
+pub spec fn goes_straight(venue: Venue, arrival: Crossing, next: Crossing) -> Bool {
+  opaque
+
+  venue.places.get(arrival.to) is some(place)
+    and promises.is_straight(place, arrival.passage, next.passage)
+}
+
+// She comes to the floor more than once, and turns on it. If she can turn there, she could have
+// left out all that lies between, as with any visit to a dead end.
+pub spec fn doubles_back(venue: Venue, route: [Crossing], floor: Text) -> Bool {
+  any again in 0..=route.size {
+    any first in 0..again {
+      floor_at(route, first) == floor
+        and floor_at(route, again) == floor
+        and (turns_at(venue, route, first) or turns_at(venue, route, again))
+    }
+  }
+}
+
+pub spec fn is_real_way(venue: Venue, route: [Crossing]) -> Bool {
+  every floor: Text { not doubles_back(venue, route, floor) }
+}
+
+// She's been told that she may not fit across the floor, so she needn't hear of doubling back on it.
+pub spec fn is_excused(found: [Finding], floor: Text, verdict: Verdict) -> Bool {
+  any listed in found {
+    listed.at == floor
+      and listed.verdict == verdict
+      and listed.issue is :too_small(:room_width, _, _) | :gap_unmeasured(:room_width, _)
+  }
+}
+
+// Each route that deserves the verdict runs into a finding with that verdict, unless it doubles
+// back on a floor that's excused.
 pub spec fn overlook_no_route(
   found: [Finding],
   her: Traveller,
@@ -241,16 +283,17 @@ pub spec fn overlook_no_route(
 ) -> Bool {
   every route: List<Crossing> {
     if promises.is_route(her, venue, route, from, to, verdict) {
-      any met: Finding {
-        along(her, venue, route, met)
-          and any listed in found { listed.verdict == verdict and stands_for(listed, met) }
-      }
+      (any listed in found { listed.verdict == verdict and along(her, venue, route, listed) })
+        or any floor: Text {
+          doubles_back(venue, route, floor) and is_excused(found, floor, verdict)
+        }
     }
   }
 }
 
 // The finding is true, and it's on a way from one stop to the other that deserves the leg's
-// verdict. She's only told that there's no way at all if no recorded passages lead there.
+// verdict. If the leg doesn't pass, that's a real way. She's only told that there's no way at all
+// if no recorded passages lead there.
 pub spec fn is_reason(
   finding: Finding,
   her: Traveller,
@@ -260,7 +303,9 @@ pub spec fn is_reason(
   verdict: Verdict,
 ) -> Bool {
   (any route: List<Crossing> {
-    promises.is_route(her, venue, route, from, to, verdict) and along(her, venue, route, finding)
+    promises.is_route(her, venue, route, from, to, verdict)
+      and along(her, venue, route, finding)
+      and (verdict is :independent | :with_help or is_real_way(venue, route))
   })
     or (finding.at == from
       and finding.issue is :no_way_to(place)

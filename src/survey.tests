@@ -98,18 +98,21 @@ fn Survey.on_crossing(self, crossing: Crossing) -> List<Finding> {
   notes.found
 }
 
-fn Survey.on_turning(self, place: Text) -> List<Finding> {
+pub fn Survey.on_turning(self, place: Text) -> List<Finding> {
   var notes = Notes { at: place }
   needed = max(Int(@her.chair.turning_circle_mm), @width())
   notes.measure(:turning_space, @venue.places[place].space_mm, needed)
   notes.found
 }
 
+fn Survey.is_in_line(self, arrival: Crossing, next: Crossing) -> Bool {
+  pairs = @venue.places[arrival.to].in_line
+  pairs.has((arrival.passage, next.passage)) or pairs.has((next.passage, arrival.passage))
+}
+
 fn Survey.between(self, arrival: Crossing, next: Crossing) -> List<Finding> {
   place = @venue.places[arrival.to]
-  is_in_line = place.in_line.has((arrival.passage, next.passage))
-    or place.in_line.has((next.passage, arrival.passage))
-  if not is_in_line { return @on_turning(arrival.to) }
+  if not @is_in_line(arrival, next) { return @on_turning(arrival.to) }
   var notes = Notes { at: arrival.to }
   notes.measure(:room_width, place.space_mm, @width())
   notes.found
@@ -119,56 +122,77 @@ pub fn Survey.help_along(self, route: [Crossing]) -> List<Finding> {
   route.flat_map(crossing => @on_crossing(crossing))
 }
 
-// Adds crossings until no more qualify, given those that have been added.
-fn grow(possible: [Crossing], qualifies: fn(Crossing, [Crossing]) -> Bool) -> List<Crossing> {
-  var added = List<Crossing>()
-  loop {
-    more = possible.filter(crossing => qualifies(crossing, added))
-    if more.size == added.size { return added }
-    added = more
+// How far she has got on a way: her last crossing, and where she's been among the floors that she
+// may not double back on.
+data Position { last: Crossing, crossed: List<Text> = [], turned_on: List<Text> = [] }
+
+// Returns where she gets to by `next`, and what she runs into. It's none if that's doubling back.
+fn Survey.advance(
+  self,
+  now: Position,
+  next: Crossing,
+  no_doubling: [Text],
+) -> (Position, List<Finding>)? {
+  var then = Position { ..now, last: next }
+  floor = next.from
+  if no_doubling.has(floor) {
+    is_straight = @is_in_line(now.last, next)
+    if now.turned_on.has(floor) or (now.crossed.has(floor) and not is_straight) { return none }
+    edit floors = if is_straight { then.crossed } else { then.turned_on }
+    floors.push_unique(floor)
+    floors.sort()
   }
+
+  (then, @between(now.last, next) + @on_crossing(next))
 }
 
-// All that she could run into on the ways from one place to another where nothing is ruled out.
-// It's none if there's no such way.
+// All that she could run into on the ways from one place to another where nothing is ruled out, and
+// she doesn't double back on any of the floors in `no_doubling`. It's none if there's no such way.
 pub fn Survey.on_any_way(
   self,
   from: Text,
   to: Text,
+  no_doubling: [Text],
   is_ruled_out: fn(Finding) -> Bool,
 ) -> Set<Finding>? {
   var found = Set.of(@on_turning(from) + @on_turning(to))
   if found.any(is_ruled_out) { return none }
 
-  open =
-    model.all_crossings(@venue).filter(crossing => not @on_crossing(crossing).any(is_ruled_out))
-  reached = grow(
-    open,
-    (next, added) => next.from == from or added.any(last => @leads_to(last, next, is_ruled_out)),
-  )
-  useful = grow(
-    reached,
-    (last, added) => last.to == to or added.any(next => @leads_to(last, next, is_ruled_out)),
-  )
-  if useful.is_empty() { return none }
+  // Each position that she can reach, with every way into it and what she meets on that.
+  crossings = model.all_crossings(@venue)
+  var ways_in = Map<Position, List<(Position?, List<Finding>)>>(), to_do = List<Position>()
+  for first in crossings.filter(each => each.from == from) {
+    met = @on_crossing(first)
+    if met.any(is_ruled_out) { continue }
+    ways_in[Position { last: first }] = [(none, met)]
+    to_do.push(Position { last: first })
+  }
 
-  for last in useful {
-    found.extend(@on_crossing(last))
-    for next in useful {
-      if @leads_to(last, next, is_ruled_out) { found.extend(@between(last, next)) }
+  while to_do.pop() is some(now) {
+    if now.last.to == to { continue }
+    for next in crossings.filter(each => each.from == now.last.to and each.to != from) {
+      (then, met) = @advance(now, next, no_doubling) else continue
+      if met.any(is_ruled_out) { continue }
+      if not ways_in.has(then) { to_do.push(then) }
+      ways_in.get_or_insert(then, []).push((now, met))
+    }
+  }
+
+  // Go back from where she's going, to leave out whatever doesn't lead there.
+  to_do = ways_in.keys().filter(position => position.last.to == to)
+  if to_do.is_empty() { return none }
+  var useful = Set.of(to_do)
+  while to_do.pop() is some(then) {
+    for (source, met) in ways_in[then] {
+      found.extend(met)
+      if source is some(now) and not useful.has(now) {
+        useful.add(now)
+        to_do.push(now)
+      }
     }
   }
 
   found
-}
-
-fn Survey.leads_to(
-  self,
-  last: Crossing,
-  next: Crossing,
-  is_ruled_out: fn(Finding) -> Bool,
-) -> Bool {
-  last.to == next.from and not @between(last, next).any(is_ruled_out)
 }
 
 // How often she's tipped, how often she asks for help, and how many passages she takes. Less is
