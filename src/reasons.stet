@@ -262,7 +262,8 @@ pub spec fn is_real_way(venue: Venue, route: [Crossing]) -> Bool {
   every floor: Text { not doubles_back(venue, route, floor) }
 }
 
-// She's been told that she may not fit across the floor, so she needn't hear of doubling back on it.
+// She's been told that she may not fit across the floor, so she needn't hear of doubling back on
+// it.
 pub spec fn is_excused(found: [Finding], floor: Text, verdict: Verdict) -> Bool {
   any listed in found {
     listed.at == floor
@@ -283,7 +284,9 @@ pub spec fn overlook_no_route(
 ) -> Bool {
   every route: List<Crossing> {
     if promises.is_route(her, venue, route, from, to, verdict) {
-      (any listed in found { listed.verdict == verdict and along(her, venue, route, listed) })
+      (any listed in found {
+        listed.verdict == verdict and along(her, venue, route, listed)
+      })
         or any floor: Text {
           doubles_back(venue, route, floor) and is_excused(found, floor, verdict)
         }

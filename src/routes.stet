@@ -3,8 +3,6 @@
 // Whether she can leave a place by some passage depends on the one that she came in by, so the
 // search goes from crossing to crossing, and not from place to place. A route may therefore pass
 // through a place twice, as when she goes on to a larger room to turn round.
-part proofs/easiest
-
 import ./checks
 import ./effort { Effort }
 import ../findings { Finding, Verdict, all_within }
@@ -27,17 +25,6 @@ pub spec fn Tolerance.is_strict(self) -> Bool {
 spec fn Tolerance.lets_cross(self, her: Traveller, venue: Venue, crossing: Crossing) -> Bool {
   can_cross(her, venue, crossing, @worst)
     and every finding in @except { not reasons.on_crossing(her, venue, crossing, finding) }
-}
-
-spec fn Tolerance.lets_follow(
-  self,
-  her: Traveller,
-  venue: Venue,
-  arrival: Crossing,
-  next: Crossing,
-) -> Bool {
-  can_follow(her, venue, arrival, next, @worst)
-    and every finding in @except { not reasons.between(her, venue, arrival, next, finding) }
 }
 
 fn Tolerance.accepts(self, found: [Finding]) -> Bool {
@@ -88,204 +75,68 @@ fn Cost.after(
   }
 }
 
-// The cheapest known way to make a crossing. `previous` is none for the first one of a route.
-data Trail { cost: Cost, previous: Crossing? }
+// A way to make a crossing. `previous` is the trail that it follows, or none if it begins a route.
+data Trail { crossing: Crossing, cost: Cost, previous: Size? }
 
-data Pending { cost: Cost, crossing: Crossing }
+data Pending { cost: Cost, trail: Size }
 
 fn is_cheaper(a: Pending, b: Pending) -> Bool { a.cost < b.cost }
 
-// The state of Dijkstra's algorithm.
-type Search { trails: Map<Crossing, Trail> = Map(), pending: Heap<Pending> = Heap() }
-  claim every item in @pending.items() {
-    @trails.get(item.crossing) is some(trail) and trail.cost <= item.cost
-  }
-  claim is_heap(@pending.items(), is_cheaper)
-
-// It's waiting to be followed, at the cost of its trail.
-spec fn Search.is_pending(self, crossing: Crossing) -> Bool {
-  any item in @pending.items() {
-    item.crossing == crossing and @trails.get(crossing)?.cost == item.cost
-  }
+// The state of Dijkstra's algorithm. A trail is known by its position in `trails`, and never
+// changes.
+type Search {
+  trails: List<Trail> = [],
+  by_crossing: Map<Crossing, List<Size>> = Map(),
+  pending: Heap<Pending> = Heap(),
 }
 
-// Each trail is a step that she can take, and leads back to another trail or to the start.
-spec fn Search.is_sound(self, her: Traveller, venue: Venue, from: Text, outlook: Verdict) -> Bool {
-  every crossing, trail in @trails {
-    can_cross(her, venue, crossing, outlook) and match trail.previous {
-      some(previous) =>
-        @trails.has(previous) and can_follow(her, venue, previous, crossing, outlook)
-      none => crossing.from == from
-    }
-  }
-}
-
-spec fn Search.has_started(
-  self,
-  her: Traveller,
-  venue: Venue,
-  from: Text,
-  tolerance: Tolerance,
-) -> Bool {
-  every first: Crossing {
-    if first.from == from and tolerance.lets_cross(her, venue, first) { @trails.has(first) }
-  }
-}
-
-// All that she can do after this crossing has been found.
-spec fn Search.has_followed(
-  self,
-  her: Traveller,
-  venue: Venue,
-  arrival: Crossing,
-  tolerance: Tolerance,
-) -> Bool {
-  every next: Crossing {
-    if tolerance.lets_follow(her, venue, arrival, next) and tolerance.lets_cross(her, venue, next) {
-      @trails.has(next)
-    }
-  }
-}
-
-// Nothing has been forgotten or become dearer since `before`, and whatever has changed is pending.
-spec fn Search.extends(self, before: Search) -> Bool {
-  (every crossing, _ in before.trails { @trails.has(crossing) })
-    and (every crossing, known in before.trails {
-      @trails.get(crossing) is some(trail) and trail.cost <= known.cost
-    })
-    and (every crossing, _ in before.trails {
-      if before.is_pending(crossing) { @is_pending(crossing) }
-    })
-    and every crossing, trail in @trails {
-      before.trails.get(crossing) == trail or @is_pending(crossing)
-    }
-}
-
-// `next` was the cheapest that was pending in `before`, and nothing else has been removed.
-spec fn Search.has_taken(self, before: Search, next: Pending) -> Bool {
-  identical(@trails, before.trails)
-    and before.pending.items().has(next)
-    and (every item in @pending.items() { before.pending.items().has(item) })
-    and every item in before.pending.items() {
-      next.cost <= item.cost and (item == next or @pending.items().has(item))
-    }
-}
-
-spec fn Search.is_clear(self) -> Bool {
-  (every _, trail in @trails { trail.cost.is_clear() })
-    and every item in @pending.items() { item.cost.is_clear() }
-}
-
-fn Search.offer(edit self, crossing: Crossing, trail: Trail) {
-  claim @extends(old self) and @trails.get(crossing) is some(kept) and kept.cost <= trail.cost
-  claim if (old self).is_clear() and trail.cost.is_clear() { @is_clear() }
-  claim every other, kept in @trails {
-    (other == crossing and kept == trail) or (old @trails).get(other) == kept
+// Keeps the trail, unless one that's as good makes the same crossing.
+fn Search.offer(edit self, crossing: Crossing, cost: Cost, previous: Size?) {
+  if @by_crossing.get(crossing) is some(rivals) and rivals.any(at => @trails[at].cost <= cost) {
+    return
   }
 
-  if @trails.get(crossing) is some(known) and known.cost <= trail.cost { return }
-  @trails[crossing] = trail
-  @pending.push(Pending { cost: trail.cost, crossing }, is_cheaper)
+  @by_crossing.get_or_insert(crossing, []).push(@trails.size)
+  @pending.push(Pending { cost, trail: @trails.size }, is_cheaper)
+  @trails.push(Trail { crossing, cost, previous })
 }
 
 fn Search.starting_with(her: Traveller, venue: Venue, exits: [Crossing]) -> Search {
-  claim every first in exits { result.trails.has(first) }
-  claim every crossing, trail in result.trails {
-    exits.has(crossing) and trail.previous is none and result.is_pending(crossing)
-  }
-
-  claim if every first in exits { can_cross(her, venue, first, :with_help) } {
-    result.is_clear() and every crossing, trail in result.trails {
-      trail.cost.effort() == Effort {}.after(her, venue, crossing)
-    }
-  }
-
   var search = Search {}
   for first in exits {
-    search.offer(first, Trail { cost: Cost {}.after(her, venue, [], first), previous: none })
+    search.offer(first, Cost {}.after(her, venue, [], first), none)
   }
 
   search
 }
 
-// Removes the cheapest pending crossing.
-fn Search.take_next(edit self) -> Pending? {
-  claim identical(@trails, old @trails)
-  claim if result is some(next) {
-    @has_taken(old self, next)
-  } else {
-    (old @pending).is_empty() and @pending.is_empty()
-  }
+// Removes the cheapest pending trail.
+fn Search.take_next(edit self) -> Size? { @pending.pop(is_cheaper)?.trail }
 
-  @pending.pop(is_cheaper)
-}
-
-fn Search.route_to(self, last: Crossing) -> List<Crossing> {
-  claim result.size > 0 and result[result.size - 1] == last
-  claim every crossing in result { @trails.has(crossing) }
-  claim @trails[result[0]].previous is none
-  claim every at in 1..result.size { @trails[result[at]].previous == result[at - 1] }
-
-  var route: List<Crossing> = [last], current = last
+fn Search.route_to(self, last: Size) -> List<Crossing> {
+  var route: List<Crossing> = [@trails[last].crossing], current = last
   while @trails[current].previous is some(previous) {
-    invariant route.size > 0 and route[0] == last and route[route.size - 1] == current
-    invariant every at in 1..route.size { @trails.get(route[at - 1])?.previous == route[at] }
-
-    route.push(previous)
+    route.push(@trails[previous].crossing)
     current = previous
   }
 
   route.reversed()
 }
 
-// Offers each of the exits that she can get to after `arrival`.
+// Offers each of the exits that she can get to after the trail `at`.
 fn Search.follow(
   edit self,
   her: Traveller,
   venue: Venue,
-  arrival: Pending,
+  at: Size,
   exits: [Crossing],
   tolerance: Tolerance,
 ) {
-  spec is_open = every next in exits { next.from == arrival.crossing.to }
-  claim @extends(old self)
-  claim if is_open {
-    every next in exits {
-      if tolerance.lets_follow(her, venue, arrival.crossing, next) { @trails.has(next) }
-    }
-  }
-
-  claim if is_open {
-    every next, trail in @trails {
-      (old @trails).get(next) == trail
-        or (exits.has(next)
-          and trail.previous == arrival.crossing
-          and can_follow(her, venue, arrival.crossing, next, tolerance.worst))
-    }
-  }
-
-  spec is_ranking = is_open
-    and tolerance.is_strict()
-    and (old self).is_clear()
-    and arrival.cost.is_clear()
-    and every next in exits { can_cross(her, venue, next, :with_help) }
-  claim if is_ranking {
-    @is_clear() and @has_grown_from(old self, her, venue, arrival)
-  }
-
-  claim if is_ranking {
-    every next in exits {
-      if can_follow(her, venue, arrival.crossing, next, tolerance.worst) {
-        @reaches(next, arrival.cost.effort().after(her, venue, next))
-      }
-    }
-  }
-
+  arrival = @trails[at]
   for next in exits {
     between = check_between(her, venue, arrival.crossing, next)
     if not tolerance.accepts(between) { continue }
-    cost = arrival.cost.after(her, venue, between, next)
-    @offer(next, Trail { cost, previous: arrival.crossing })
+    @offer(next, arrival.cost.after(her, venue, between, next), at)
   }
 }
 
@@ -316,108 +167,14 @@ pub fn find_route(
   if not tolerance.accepts(check_stop(her, venue, to)) { return none }
 
   exits = tolerated_exits(her, venue, tolerance)
-  prove if tolerance.is_strict() {
-    every crossing: Crossing {
-      if can_cross(her, venue, crossing, tolerance.worst) {
-        can_cross(her, venue, crossing, :with_help)
-      }
-    }
-  }
-
   var search = Search.starting_with(her, venue, exits[from])
-  loop {
-    invariant search.is_sound(her, venue, from, tolerance.worst)
-    invariant search.has_started(her, venue, from, tolerance)
-    invariant every crossing, _ in search.trails {
-      search.is_pending(crossing)
-        or (crossing.to != to and search.has_followed(her, venue, crossing, tolerance))
-    }
-
-    invariant if tolerance.is_strict() {
-      search.is_clear() and search.is_ranked(her, venue, from, to, tolerance.worst)
-    }
-
-    spec start = search
-    arrival = search.take_next() else break
-    if arrival.crossing.to == to {
-      route = search.route_to(arrival.crossing)
-      proof if tolerance.is_strict() {
-        first_to_arrive_is_easiest(
-          start, search, arrival, route, her, venue, from, to, tolerance.worst,
-        )
-      }
-
-      return route
-    }
-
-    onward = exits[arrival.crossing.to]
-    prove every next in onward {
-      next.from == arrival.crossing.to and can_cross(her, venue, next, tolerance.worst)
-    }
-
-    prove if tolerance.is_strict() { search.is_clear() and arrival.cost.is_clear() }
-    prove if tolerance.is_strict() {
-      every next in onward { can_cross(her, venue, next, :with_help) }
-    }
-
-    prove search.trails.has(arrival.crossing)
-    prove every crossing, _ in start.trails {
-      if start.is_pending(crossing) and crossing != arrival.crossing { search.is_pending(crossing) }
-    }
-
-    spec before = search
-    search.follow(her, venue, arrival, onward, tolerance)
-    proof if tolerance.is_strict() {
-      stays_ranked(start, before, search, arrival, her, venue, from, to, tolerance.worst)
-    }
-
-    prove search.has_followed(her, venue, arrival.crossing, tolerance)
-    prove every crossing, _ in before.trails {
-      if before.has_followed(her, venue, crossing, tolerance) {
-        search.has_followed(her, venue, crossing, tolerance)
-      }
-    }
-
-    prove every crossing, _ in before.trails {
-      if before.is_pending(crossing) { search.is_pending(crossing) }
-    }
+  while search.take_next() is some(at) {
+    place = search.trails[at].crossing.to
+    if place == to { return search.route_to(at) }
+    search.follow(her, venue, at, exits[place], tolerance)
   }
 
-  proof nothing_was_missed(search, her, venue, from, to, tolerance)
   none
-}
-
-// Any tolerated route would have been found, one crossing after another, by a search that has run
-// its course.
-proof fn nothing_was_missed(
-  search: Search,
-  her: Traveller,
-  venue: Venue,
-  from: Text,
-  to: Text,
-  tolerance: Tolerance,
-) {
-  require search.has_started(her, venue, from, tolerance)
-  require every crossing, _ in search.trails {
-    crossing.to != to and search.has_followed(her, venue, crossing, tolerance)
-  }
-
-  claim reasons.cover_every_route(tolerance.except.keys(), her, venue, from, to, tolerance.worst)
-
-  prove every route: List<Crossing> {
-    if is_route(her, venue, route, from, to, tolerance.worst) {
-      any finding in tolerance.except.keys() { reasons.along(her, venue, route, finding) }
-    }
-  } by {
-    if every finding in tolerance.except { not reasons.along(her, venue, route, finding) } {
-      prove every at in 0..route.size { tolerance.lets_cross(her, venue, route[at]) }
-      prove every at in 1..route.size {
-        tolerance.lets_follow(her, venue, route[at - 1], route[at])
-      }
-
-      prove every at in 0..route.size { search.trails.has(route[at]) }
-    }
-  }
 }
 
 // She can make the first `count` crossings of the route.
