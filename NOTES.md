@@ -17,6 +17,8 @@
 5. I'm never given a worse answer than the recorded venue deserves.
 6. Unless the answer is "independent", I'm told what's in the way, or what to ask. All that I'm
    told is true of the venue, and a visit that passes lists all the help that I need, and no other.
+7. Every real way that might work runs into a question that I'm given, and I'm never asked about a
+   dead end, or for a turning circle that only a dead end would need.
 
 ## Other rules
 - A measurement that's exactly at her limit passes.
@@ -38,8 +40,10 @@
   often, then with the fewest requests for help, and then with the fewest passages. Each ramp,
   staffed door and exceeded limit is one request, every time that she comes to it.
 - The obstacles or questions for a leg are those of its most promising way, then those of the next
-  way that avoids them, and so on. Turning on a floor doesn't avoid an obstacle or a question about
-  crossing it. A way that shares a question or an obstacle with a listed one may go unlisted.
+  real way that avoids them, and so on. A way that shares one with a listed way may go unlisted, but
+  crossing a floor and turning on it aren't the same one.
+- A way is real unless it doubles back, by coming more than once to a floor that it turns on. Going
+  on to turn in another room, and crossing the same floor in line both times, is a real way.
 - An unsuitable visit still lists the other legs' questions and help, since she may drop a stop.
 - These are refused, and get no verdict: a stop that the venue doesn't record, the same stop twice
   running, an unknown field, a repeated name, a passage that doesn't join two different recorded

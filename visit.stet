@@ -2,7 +2,7 @@
 
 pub module
 
-import ./src/checks
+import ./src/doubling
 import ./src/effort { is_easiest }
 import ./findings { Finding, Verdict }
 import ./src/promises { is_fair, is_route }
@@ -211,13 +211,15 @@ fn explain(her: Traveller, venue: Venue, from: Text, to: Text, verdict: Verdict)
   while routes.find_route(her, venue, from, to, tolerance) is some(route) {
     invariant every finding in told { is_reason(finding, her, venue, from, to, verdict) }
     invariant every finding in told { 0 < Int(finding.verdict) <= Int(verdict) }
-    invariant every met in tolerance.except {
-      any finding in told {
-        finding.verdict == verdict and reasons.stands_for(finding, met)
-      }
-    }
-
+    invariant every finding in tolerance.except { told.has(finding) and finding.verdict == verdict }
     invariant tolerance.worst == verdict and told.is_empty() == tolerance.except.is_empty()
+
+    // This isn't a real way, but it may be hiding one that turns on the same floors.
+    doubled = doubling.floors_along(venue, route)
+    if not doubled.is_empty() {
+      tolerance.no_doubling.extend(doubled)
+      continue
+    }
 
     found = routes.findings_along(her, venue, route)
     deciding = found.filter(finding => finding.verdict == verdict)
@@ -231,11 +233,6 @@ fn explain(her: Traveller, venue: Venue, from: Text, to: Text, verdict: Verdict)
 
     if deciding.is_empty() { panic("a leg has no route that's better than its verdict") }
     tolerance.except.extend(deciding)
-
-    // Otherwise the next way could avoid crossing a floor by turning on it, into any dead end.
-    tolerance.except.extend(
-      deciding.filter_map(finding => checks.same_floor_on_turning(her, finding))
-    )
 
     // Help is worth arranging on a way that may work, but not on one that's blocked.
     told.extend(if verdict is :unknown { found } else { deciding })

@@ -61,7 +61,8 @@ pub fn check_turn(her: Traveller, name: Str, place: Place) -> List<Finding> {
     result.has(finding) == (finding.at == name and reasons.on_turning(her, place, finding))
   }
 
-  check_gap(name, :turning_space, place.space_mm, needed_to_turn(her.chair))
+  needed = max(Int(her.chair.turning_circle_mm), needed_width(her.chair))
+  check_gap(name, :turning_space, place.space_mm, needed)
 }
 
 // Checks that she can get across a place, from one of its passages to another or back into the
@@ -84,27 +85,17 @@ pub fn check_across(
       == (finding.at == name and reasons.across(her, place, way_in, way_out, finding))
   }
 
-  is_straight = way_in != way_out
-    and place.in_line.any(
-      ((a, b)) => (a == way_in and b == way_out) or (a == way_out and b == way_in)
-    )
-  if not is_straight { return check_turn(her, name, place) }
+  if not is_straight(place, way_in, way_out) { return check_turn(her, name, place) }
   check_gap(name, :room_width, place.space_mm, needed_width(her.chair))
 }
 
-// A floor that's too tight to cross, or unmeasured, is no better for turning on. Given such a
-// finding, this returns the one that she would meet by turning there.
-pub fn same_floor_on_turning(her: Traveller, finding: Finding) -> Finding? {
-  claim if result is some(turning) { reasons.stands_for(finding, turning) }
+pub fn is_straight(place: Place, way_in: Text, way_out: Text) -> Bool {
+  claim result == promises.is_straight(place, way_in, way_out)
 
-  needed = needed_to_turn(her.chair)
-  issue: Issue = match finding.issue {
-    :too_small(:room_width, measured, _) => :too_small(:turning_space, measured, needed)
-    :gap_unmeasured(:room_width, _) => :gap_unmeasured(:turning_space, needed)
-    else => return none
-  }
-
-  Finding { ..finding, issue }
+  way_in != way_out
+    and place.in_line.any(
+      ((a, b)) => (a == way_in and b == way_out) or (a == way_out and b == way_in)
+    )
 }
 
 // Counts the steps that she has to be tipped over, if she takes a passage without a ramp.
@@ -130,8 +121,6 @@ fn rises(steps: [Step]) -> List<Int> { steps.filter(step => step > 0).map(step =
 fn drops(steps: [Step]) -> List<Int> { steps.filter(step => step < 0).map(step => -Int(step)) }
 
 fn needed_width(chair: Chair) -> Int { Int(chair.width_mm) + chair.spare_width_mm }
-
-fn needed_to_turn(chair: Chair) -> Int { max(Int(chair.turning_circle_mm), needed_width(chair)) }
 
 fn check_gap(at: Str, gap: Gap, size: Millimetres?, needed: Int) -> List<Finding> {
   claim every finding: Finding {

@@ -201,34 +201,6 @@ pub spec fn along(her: Traveller, venue: Venue, route: [Crossing], finding: Find
     or any at in 1..route.size { between(her, venue, route[at - 1], route[at], finding) }
 }
 
-// Every route runs into one of these findings.
-pub spec fn cover_every_route(
-  found: [Finding],
-  her: Traveller,
-  venue: Venue,
-  from: Text,
-  to: Text,
-  outlook: Verdict,
-) -> Bool {
-  every route: List<Crossing> {
-    if promises.is_route(her, venue, route, from, to, outlook) {
-      any finding in found { along(her, venue, route, finding) }
-    }
-  }
-}
-
-// Telling her `listed` covers `met` too. They're the same, or she was told about a floor that she
-// may not fit across, and meets that floor by turning on it.
-pub spec fn stands_for(listed: Finding, met: Finding) -> Bool {
-  listed == met
-    or (listed.at == met.at and listed.verdict == met.verdict and match listed.issue {
-      :too_small(:room_width, measured, _) =>
-        met.issue is :too_small(:turning_space, same, _) and same == measured
-      :gap_unmeasured(:room_width, _) => met.issue is :gap_unmeasured(:turning_space, _)
-      else => false
-    })
-}
-
 // The floor that she's on after `count` of a route's crossings.
 pub spec fn floor_at(route: [Crossing], count: Int) -> Text? {
   if count == 0 { route.first()?.from } else { route.get(count - 1)?.to }

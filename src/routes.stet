@@ -4,6 +4,7 @@
 // search goes from crossing to crossing, and not from place to place. A route may therefore pass
 // through a place twice, as when she goes on to a larger room to turn round.
 import ./checks
+import ./doubling { Pass }
 import ./effort { Effort }
 import ../findings { Finding, Verdict, all_within }
 import ./promises { can_cross, can_follow, can_stop, has_no_route, is_recorded, is_route }
@@ -15,11 +16,21 @@ import ../venue { Passage, Venue }
 pub data Crossing { passage: Text, from: Text, to: Text, by_ramp: Bool = false }
 
 // What a route may run into: findings no worse than `worst`, apart from those in `except`.
-pub data Tolerance { worst: Verdict, except: Set<Finding> = Set() }
+pub data Tolerance {
+  worst: Verdict,
+  except: Set<Finding> = Set(),
+  // Floors that it may not double back on. Each can multiply the trails, so keep them few.
+  no_doubling: Set<Text> = Set(),
+}
 
 // Only these searches find a route that she may be given.
 pub spec fn Tolerance.is_strict(self) -> Bool {
-  @worst is :independent | :with_help and @except.is_empty()
+  @worst is :independent | :with_help and @except.is_empty() and @no_doubling.is_empty()
+}
+
+pub spec fn Tolerance.rules_out(self, her: Traveller, venue: Venue, route: [Crossing]) -> Bool {
+  (any finding in @except { reasons.along(her, venue, route, finding) })
+    or any floor in @no_doubling { reasons.doubles_back(venue, route, floor) }
 }
 
 spec fn Tolerance.lets_cross(self, her: Traveller, venue: Venue, crossing: Crossing) -> Bool {
@@ -75,8 +86,52 @@ fn Cost.after(
   }
 }
 
+// All that matters about the way that she has come, apart from its last crossing.
+data Progress {
+  cost: Cost = Cost {},
+  passes: Set<Pass> = Set(),  // Only those over floors that she may not double back on.
+}
+
+// Whatever she can go on to do after `other`, she can do after this, and at no more cost.
+fn Progress.is_as_good_as(self, other: Progress) -> Bool {
+  @cost <= other.cost and @passes.all(pass => other.passes.has(pass))
+}
+
+// Returns her progress after one more crossing, or none if that isn't tolerated. `arrival` is the
+// crossing before it, if there is one.
+fn Progress.after(
+  self,
+  her: Traveller,
+  venue: Venue,
+  arrival: read Crossing?,
+  next: Crossing,
+  tolerance: Tolerance,
+) -> Progress? {
+  between: List<Finding> = if arrival is some(last) {
+    check_between(her, venue, last, next)
+  } else {
+    []
+  }
+
+  if not tolerance.accepts(between) { return none }
+
+  var passes = copy @passes
+  if tolerance.no_doubling.has(next.from) {
+    pass = if arrival is some(last) {
+      Pass.between(venue, last, next)
+    } else {
+      Pass.at_stop(next.from)
+    }
+
+    if pass.doubles_back(passes) { return none }
+    passes.add(pass)
+  }
+
+  Progress { cost: @cost.after(her, venue, between, next), passes }
+}
+
 // A way to make a crossing. `previous` is the trail that it follows, or none if it begins a route.
-data Trail { crossing: Crossing, cost: Cost, previous: Size? }
+data Trail { crossing: Crossing, progress: Progress, previous: Size? }
 
 data Pending { cost: Cost, trail: Size }
 
@@ -91,20 +146,27 @@ type Search {
 }
 
 // Keeps the trail, unless one that's as good makes the same crossing.
-fn Search.offer(edit self, crossing: Crossing, cost: Cost, previous: Size?) {
-  if @by_crossing.get(crossing) is some(rivals) and rivals.any(at => @trails[at].cost <= cost) {
+fn Search.offer(edit self, crossing: Crossing, take progress: Progress, previous: Size?) {
+  if @by_crossing.get(crossing) is some(rivals)
+      and rivals.any(at => @trails[at].progress.is_as_good_as(progress)) {
     return
   }
 
   @by_crossing.get_or_insert(crossing, []).push(@trails.size)
-  @pending.push(Pending { cost, trail: @trails.size }, is_cheaper)
-  @trails.push(Trail { crossing, cost, previous })
+  @pending.push(Pending { cost: progress.cost, trail: @trails.size }, is_cheaper)
+  @trails.push(Trail { crossing, progress, previous })
 }
 
-fn Search.starting_with(her: Traveller, venue: Venue, exits: [Crossing]) -> Search {
+fn Search.starting_with(
+  her: Traveller,
+  venue: Venue,
+  exits: [Crossing],
+  tolerance: Tolerance,
+) -> Search {
   var search = Search {}
   for first in exits {
-    search.offer(first, Cost {}.after(her, venue, [], first), none)
+    progress = Progress {}.after(her, venue, none, first, tolerance) else continue
+    search.offer(first, progress, none)
   }
 
   search
@@ -134,9 +196,8 @@ fn Search.follow(
 ) {
   arrival = @trails[at]
   for next in exits {
-    between = check_between(her, venue, arrival.crossing, next)
-    if not tolerance.accepts(between) { continue }
-    @offer(next, arrival.cost.after(her, venue, between, next), at)
+    progress = arrival.progress.after(her, venue, arrival.crossing, next, tolerance) else continue
+    @offer(next, progress, at)
   }
 }
 
@@ -151,11 +212,14 @@ pub fn find_route(
 ) -> List<Crossing>? {
   claim match result {
     some(route) => is_route(her, venue, route, from, to, tolerance.worst)
-    none =>
-      reasons.cover_every_route(tolerance.except.keys(), her, venue, from, to, tolerance.worst)
+    none => every route: List<Crossing> {
+      if is_route(her, venue, route, from, to, tolerance.worst) {
+        tolerance.rules_out(her, venue, route)
+      }
+    }
   }
 
-  claim if result is none and tolerance.except.is_empty() {
+  claim if result is none and tolerance.except.is_empty() and tolerance.no_doubling.is_empty() {
     has_no_route(her, venue, from, to, tolerance.worst)
   }
 
@@ -167,7 +231,7 @@ pub fn find_route(
   if not tolerance.accepts(check_stop(her, venue, to)) { return none }
 
   exits = tolerated_exits(her, venue, tolerance)
-  var search = Search.starting_with(her, venue, exits[from])
+  var search = Search.starting_with(her, venue, exits[from], tolerance)
   while search.take_next() is some(at) {
     place = search.trails[at].crossing.to
     if place == to { return search.route_to(at) }
