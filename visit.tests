@@ -5,6 +5,7 @@ import ./src/samples { ines, level, venue_of }
 import ./src/survey { Survey }
 import ./traveller { Millimetres }
 import ./venue { Lift, Passage, Place, Ramp, Step }
+import ./wording
 
 fn cafe() -> Venue {
   venue_of([
@@ -174,6 +175,98 @@ test "the way with the fewest obstacles comes first, and then the one with the f
   venue.passages["back"] = Passage { ..level("street", "room"), width_mm: 700, steps_mm: [100] }
   expect judged(venue).legs[0].findings.map(finding => finding.at)
     == ["back", "side", "door", "door"]
+}
+
+// Passages s1, s2 and so on, which lead in a straight line from the street to the table.
+fn stairs(passages: [List<Step>], landing_mm: Millimetres?) -> Venue {
+  var venue = Venue { name: "Stairs", places: Map(), passages: Map() }, from = "street"
+  for stop in ["street", "table"] { venue.places[stop] = Place { space_mm: 1500 } }
+  for at, steps_mm in passages {
+    name = "s{at + 1}"
+    to: Text = if at + 1 == passages.size { "table" } else { "landing {at + 1}" }
+    venue.passages[name] = Passage { ..level(from, to), steps_mm }
+    if to != "table" {
+      venue.places[to] = Place { space_mm: landing_mm, in_line: [(name, "s{at + 2}")] }
+    }
+
+    from = to
+  }
+
+  venue
+}
+
+fn verdicts(report: Report) -> List<Verdict> { report.legs.map(leg => leg.verdict) }
+
+fn said(report: Report, verdict: Verdict) -> List<Text> {
+  report.findings(verdict).map(wording.sentence)
+}
+
+test "five steps with short landings are one flight, and one obstacle each way" {
+  report = there_and_back(stairs([[30], [30], [30], [30], [30]], 800))
+  expect verdicts(report) == [:unsuitable, :unsuitable]
+  expect said(report, :unsuitable) == [
+    "s3: with the steps before it, that makes 3 steps up in a row, and I can take 2.",
+    "s3: with the steps before it, that makes 3 steps down in a row, and I can take 2.",
+  ]
+  expect said(report, :with_help) == []
+}
+
+test "a landing ends a flight only if it holds her whole chair" {
+  report = there_and_back(stairs([[30], [30]], 1099))
+  expect verdicts(report) == [:with_help, :with_help]
+  expect said(report, :with_help) == [
+    "s2: with the steps before it, that makes 2 steps up in a row, and I can take 1 alone. "
+      + "Can someone help?",
+    "s1: with the steps before it, that makes 2 steps down in a row, and I can take 1 alone. "
+      + "Can someone help?",
+  ]
+  expect there_and_back(stairs([[30], [30]], 1100)).verdict == :independent
+}
+
+test "an unmeasured landing between steps is asked to hold her chair's length" {
+  report = there_and_back(stairs([[30], [30], [30], [30], [30]], none))
+  expect report.verdict == :unknown
+  expect said(report, :unknown) == List.filled_by(
+    4,
+    at => "landing {at + 1}: what is the widest clear circle of floor? I need 1100 mm.",
+  )
+  expect said(report, :with_help) == []
+}
+
+test "steps up and down are counted apart, and a passage with none ends a flight" {
+  expect there_and_back(stairs([[30], [-30]], 800)).verdict == :independent
+  expect there_and_back(stairs([[30], [], [30]], 800)).verdict == :independent
+  expect there_and_back(stairs([[30], [-30], [30]], 800)).verdict == :with_help
+}
+
+test "one high step is easier than two low ones that she can't take in a row" {
+  var venue = stairs([[30], [30]], 800)
+  venue.passages["side door"] = Passage { ..level("street", "table"), steps_mm: [100] }
+  report = there_and_back(venue)
+  expect verdicts(report) == [:with_help, :with_help]
+  expect report.legs.all(leg => leg.route.map(crossing => crossing.passage) == ["side door"])
+}
+
+test "a ramp ends a flight, and needs no landing that holds her chair" {
+  var venue = stairs([[30], [170], [30]], 800)
+  venue.passages["s2"].staff_ramp = Ramp { width_mm: 800, slope_percent: 5 }
+  expect issues(there_and_back(venue), :with_help) == [("s2", :needs_ramp)]
+
+  venue.places["landing 1"].space_mm = none
+  expect issues(there_and_back(venue), :unknown)
+    == [("landing 1", :gap_unmeasured(:room_width, 760))]
+}
+
+test "a cellar off a landing is no way to break up a flight" {
+  var venue = stairs([[30], [30], [30]], each<Millimetres?>(800, none))
+  without = there_and_back(venue)
+  venue.places["cellar"] = Place { space_mm: 1500 }
+  venue.passages["cellar door"] = level("landing 2", "cellar")
+  if each(false, true) {
+    venue.places["landing 2"].in_line.push(("s2", "cellar door"))
+  }
+
+  expect not without.verdict.passes() and there_and_back(venue) == without
 }
 
 test "an entrance with no exit is an obstacle" {
