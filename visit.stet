@@ -5,6 +5,7 @@ pub module
 import ./src/doubling
 import ./src/effort { is_easiest }
 import ./findings { Finding, Verdict }
+import ./src/flights { has_no_long_flight }
 import ./src/promises { is_fair, is_route }
 import ./src/reasons { is_explained, is_reason, lists_exactly }
 import ./src/routes { Tolerance }
@@ -82,6 +83,11 @@ pub fn judge(her: Traveller, venue: Venue, stops: [Text]) -> Report fails Mistak
           and width >= her.chair.width_mm
       }
     }
+  }
+
+  // She's never sent over more steps in a row than she can take, however they were recorded.
+  claim if succeeds {
+    every leg in result.legs { has_no_long_flight(her, venue, leg.route, leg.verdict) }
   }
 
   // If she goes alone, she's never left waiting for staff, or facing a step that she can't take.

@@ -319,6 +319,27 @@ test "the random venues reach every verdict" {
   for verdict in Verdict.all { expect verdicts.count(each => each == verdict) >= 20 }
 }
 
+test "random staircases get the model's verdicts, and reach each of them" {
+  var rng = random.new(4)
+  verdicts = List.filled_by(
+    1000,
+    _ => expect_same_as_model(model.random_traveller(edit rng), model.stair_venue(edit rng)),
+  )
+  for verdict in Verdict.all { expect verdicts.count(each => each == verdict) >= 20 }
+}
+
+test "dividing a flight with short landings changes no answer" (seed: u64) {
+  var rng = random.new(seed)
+  her = Traveller { ..model.random_traveller(edit rng), chair: ines().chair }
+  parts = List.filled_by(
+    1 + rng.below(5),
+    _ => List.filled_by<Step>(1 + rng.below(2), _ => if rng.below(3) == 0 { -30 } else { 30 }),
+  )
+  whole = judge(her, stairs([parts.flat_map(steps => steps)], none), ["street", "table"])
+  divided = judge(her, stairs(parts, u32(760 + rng.below(340))), ["street", "table"])
+  expect verdicts(divided) == verdicts(whole)
+}
+
 // She needn't hear of doubling back on a floor, if she's told that she may not fit across it.
 fn excused_floors(leg: Leg) -> List<Text> {
   leg.findings.filter_map(told => match told.issue {

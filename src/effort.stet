@@ -2,7 +2,7 @@
 // none of this runs. It's only meant for routes that she can take, alone or with help.
 import ../findings { Verdict }
 import ./promises { can_roll, goes_both_ways, is_route }
-import ./reasons { flight }
+import ./reasons { heights_of }
 import ./routes { Crossing }
 import ../traveller { Limit, Traveller }
 import ../venue { Passage, Ramp, Slope, Step, Venue }
@@ -24,8 +24,8 @@ pub spec fn tips_on_flight(heights: [Int], alone: Limit) -> Int {
 
 pub spec fn tips_on_steps(her: Traveller, steps: List<Step>?, is_forward: Bool) -> Int {
   measured = steps else return 0
-  tips_on_flight(flight(measured, is_forward), her.alone.up)
-    + tips_on_flight(flight(measured, not is_forward), her.alone.down)
+  tips_on_flight(heights_of(measured, is_forward), her.alone.up)
+    + tips_on_flight(heights_of(measured, not is_forward), her.alone.down)
 }
 
 pub spec fn tips(her: Traveller, venue: Venue, crossing: Crossing) -> Int {
@@ -54,8 +54,8 @@ pub spec fn requests_on_flight(heights: [Int], alone: Limit) -> Int {
 
 pub spec fn requests_on_steps(her: Traveller, steps: List<Step>?, is_forward: Bool) -> Int {
   measured = steps else return 0
-  requests_on_flight(flight(measured, is_forward), her.alone.up)
-    + requests_on_flight(flight(measured, not is_forward), her.alone.down)
+  requests_on_flight(heights_of(measured, is_forward), her.alone.up)
+    + requests_on_flight(heights_of(measured, not is_forward), her.alone.down)
 }
 
 // She asks for the ramp itself, and for a push on each side of it that's too steep.

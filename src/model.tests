@@ -10,6 +10,7 @@ import ../venue { Lift, Passage, Place, Ramp, Slope, Step, Venue }
 const widths: List<Millimetres?> = [900, 900, 900, 900, 900, 900, 900, 760, 759, none]
 const lengths: List<Millimetres?> = [1100, 1099, none]
 const spaces: List<Millimetres?> = [2000, 2000, 2000, 1400, 1399, 760, 759, none]
+const landings: List<Millimetres?> = [800, 800, 800, 1098, 1099, 1100, 1400, 699, none]
 const slopes: List<Slope?> = [0, 0, 0, 0, 0, 6, 6.01, -6.01, 8.33, -8.34, 15, -15.01, none]
 const steps: List<Step> = [30, -30, 31, 60, -60, -61, 120, -121, 150, -151]
 const names: List<Text> = ["street", "table", "toilet", "hall", "yard"]
@@ -54,18 +55,24 @@ pub fn random_venue(edit rng: Rng) -> Venue {
   for name in names {
     var place = Place { space_mm: pick(edit rng, spaces) }
     if rng.below(4) > 0 and name is "street" | "table" | "toilet" { place.space_mm = 1400 }
-    here =
-      venue.passages.filter_map((key, p) => if p.from == name or p.to == name { key } else { none })
-    for first in here {
-      for second in here {
-        if first != second and rng.below(4) == 0 { place.in_line.push((first, second)) }
-      }
-    }
-
     venue.places[name] = place
+    line_up(edit rng, edit venue, name, 2)
   }
 
   venue
+}
+
+// Puts each pair of a place's passages in line, in each order, `eighths` of the time.
+fn line_up(edit rng: Rng, edit venue: Venue, name: Text, eighths: Int) {
+  here =
+    venue.passages.filter_map((key, p) => if p.from == name or p.to == name { key } else { none })
+  for first in here {
+    for second in here {
+      if first != second and rng.below(8) < eighths {
+        venue.places[name].in_line.push((first, second))
+      }
+    }
+  }
 }
 
 // A venue with many ways that are wide enough, and few that she can take alone, so that there's a
@@ -99,6 +106,45 @@ pub fn cramped_venue(edit rng: Rng) -> Venue {
 
   for number in 0..rng.below(4) { venue.passages["p{number}"] = random_passage(edit rng) }
   venue
+}
+
+// A venue whose stops are joined by two staircases, which meet at the table. Most of their landings
+// are short and in line, and a few other passages may join any of the places.
+pub fn stair_venue(edit rng: Rng) -> Venue {
+  var venue = Venue { name: "Stairs", places: Map(), passages: Map() }
+  for stop in names[..3] { venue.places[stop] = Place { space_mm: 1400 } }
+  for (bottom, top) in [("street", "table"), ("table", "toilet")] {
+    var from: Text = bottom
+    for number in 0..1 + rng.below(3) {
+      landing = "landing {number} after {bottom}"
+      venue.places[landing] = Place { space_mm: pick(edit rng, landings) }
+      add_steps(edit rng, edit venue, from, landing)
+      from = landing
+    }
+
+    add_steps(edit rng, edit venue, from, top)
+  }
+
+  places = venue.places.keys()
+  for _ in 0..rng.below(5) {
+    (from, to) = (pick(edit rng, places), pick(edit rng, places))
+    if from != to { add_steps(edit rng, edit venue, from, to) }
+  }
+
+  for name in places { line_up(edit rng, edit venue, name, 5) }
+  venue
+}
+
+fn add_steps(edit rng: Rng, edit venue: Venue, from: Text, to: Text) {
+  var passage = Passage { from, to, width_mm: 900, slope_percent: 0 }
+  passage.steps_mm = List.filled_by(
+    pick(edit rng, [0, 1, 1, 1, 1, 2]),
+    _ => pick<Step>(edit rng, [30, 30, 30, 60, -30]),
+  )
+  if rng.below(20) == 0 { passage.steps_mm = none }
+  if rng.below(8) == 0 { passage.staff_ramp = Ramp { width_mm: 900, slope_percent: 6 } }
+  if rng.below(12) == 0 { passage = Passage { ..random_passage(edit rng), from, to } }
+  venue.passages["p{venue.passages.size}"] = passage
 }
 
 // Adds a room off each place, with one or two passages to it. They aren't in line with anything, so
@@ -196,18 +242,49 @@ fn Outlook.can_cross(self, crossing: Crossing) -> Bool {
   if passage.lift is some(lift) and not @fits(lift.length_mm, @her.chair.length_mm) { return false }
   if passage.steps_mm is none and not @is_hopeful { return false }
 
-  rises = (passage.steps_mm else []).map(step => Int(step) * sign)
+  under = (passage.steps_mm else []).map(step => Int(step) * sign)
   if not crossing.by_ramp {
     Limits { up, down } = @limits()
-    return rises.all(rise => -Int(down.step_mm) <= rise <= up.step_mm)
-      and rises.count(rise => rise > 0) <= up.steps_in_a_row
-      and rises.count(rise => rise < 0) <= down.steps_in_a_row
+    return under.all(rise => -Int(down.step_mm) <= rise <= up.step_mm)
   }
 
   ramp = passage.staff_ramp else return false
   if not @has_help or not @is_wide(ramp.width_mm) { return false }
   slope = ramp.slope_percent else return @is_hopeful
-  @can_roll(slope, sign) and rises.all(rise => @can_roll(slope.abs(), rise.sign()))
+  @can_roll(slope, sign) and under.all(rise => @can_roll(slope.abs(), rise.sign()))
+}
+
+// The steps that she's known to take in a crossing, positive if she goes up them.
+pub fn rises(venue: Venue, crossing: Crossing) -> List<Int> {
+  if crossing.by_ramp { return [] }
+  passage = venue.passages[crossing.passage]
+  sign = if crossing.from == passage.from { 1 } else { -1 }
+  (passage.steps_mm else []).map(step => Int(step) * sign)
+}
+
+// A crossing's steps join any that she has just taken, if it starts from a short landing.
+pub fn continues_flight(her: Traveller, venue: Venue, next: Crossing) -> Bool {
+  not rises(venue, next).is_empty()
+    and venue.places[next.from].space_mm is some(space)
+    and space < her.chair.length_mm
+}
+
+// Divides all of a route's steps into flights, some of which may be empty.
+pub fn flights(her: Traveller, venue: Venue, route: [Crossing]) -> List<List<Int>> {
+  var all: List<List<Int>> = [[]]
+  for crossing in route {
+    if not continues_flight(her, venue, crossing) { all.push([]) }
+    all[all.size - 1] += rises(venue, crossing)
+  }
+
+  all
+}
+
+fn Outlook.can_climb(self, route: [Crossing]) -> Bool {
+  flights(@her, @venue, route).all(
+    flight => flight.count(rise => rise > 0) <= @limits().up.steps_in_a_row
+      and flight.count(rise => rise < 0) <= @limits().down.steps_in_a_row
+  )
 }
 
 fn Outlook.can_follow(self, arrival: Crossing, next: Crossing) -> Bool {
@@ -228,6 +305,7 @@ pub fn Outlook.can_take(self, route: [Crossing], from: Text, to: Text) -> Bool {
     and @can_turn(from)
     and @can_turn(to)
     and route.all(crossing => @can_cross(crossing))
+    and @can_climb(route)
 }
 
 // Every way through every passage, whether or not she can take it.
@@ -246,21 +324,12 @@ pub fn all_crossings(venue: Venue) -> List<Crossing> {
   crossings
 }
 
-// Adds crossings until no more can be made.
 fn Outlook.can_reach(self, from: Text, to: Text) -> Bool {
-  possible = all_crossings(@venue).filter(crossing => @can_cross(crossing))
-  var made = List<Crossing>()
-  loop {
-    more = possible.filter(next => next.from == from or made.any(last => @can_follow(last, next)))
-    if more.size == made.size { break }
-    made = more
-  }
-
-  @can_turn(from) and @can_turn(to) and made.any(last => last.to == to)
+  @least_effort(from, to, _ => (0, 0, 0)) is not none
 }
 
-// Keeps the easiest known route that ends in each crossing, and extends them all until none
-// improves.
+// Keeps the easiest known route that ends in each crossing and flight, and extends each that
+// improves until none does.
 pub fn Outlook.least_effort(
   self,
   from: Text,
@@ -268,26 +337,23 @@ pub fn Outlook.least_effort(
   effort: fn([Crossing]) -> (Int, Int, Int),
 ) -> (Int, Int, Int)? {
   possible = all_crossings(@venue).filter(crossing => @can_cross(crossing))
-  var best = Map<Crossing, List<Crossing>>()
+  var best = Map<(Crossing, List<Int>), List<Crossing>>(), to_do = Deque<List<Crossing>>()
   for first in possible {
-    if first.from == from { best[first] = [first] }
+    if first.from == from { to_do.push_back([first]) }
   }
 
-  loop {
-    known = best.values()
-    for route in known {
-      for next in possible.filter(each => @can_follow(route[route.size - 1], each)) {
-        longer = route + [next]
-        if best.get(next) is not some(rival) or effort(longer) < effort(rival) {
-          best[next] = longer
-        }
-      }
-    }
-
-    if best.values() == known {
-      return known.filter(route => @can_take(route, from, to)).map(route => effort(route)).min()
+  while to_do.pop_front() is some(route) {
+    if not @can_climb(route) { continue }
+    last = route[route.size - 1]
+    ending = (last, (flights(@her, @venue, route).last() else []).sorted())
+    if best.get(ending) is some(rival) and effort(rival) <= effort(route) { continue }
+    best[ending] = route
+    for next in possible {
+      if @can_follow(last, next) { to_do.push_back(route + [next]) }
     }
   }
+
+  best.values().filter(route => @can_take(route, from, to)).map(route => effort(route)).min()
 }
 
 pub fn leg_verdict(her: Traveller, venue: Venue, from: Text, to: Text) -> Verdict {

@@ -56,7 +56,7 @@ pub spec fn on_slope(
 
 // The heights of a passage's steps that are recorded as positive, or else of those that are
 // negative.
-pub spec fn flight(steps: [Step], is_positive: Bool) -> [Int] {
+pub spec fn heights_of(steps: [Step], is_positive: Bool) -> [Int] {
   if is_positive {
     steps.filter(step => step > 0).map(step => Int(step))
   } else {
@@ -98,8 +98,8 @@ pub spec fn on_steps(
   finding: Finding,
 ) -> Bool {
   measured = steps else return asks_about_steps(finding)
-  on_flight(her, flight(measured, is_forward), :up, finding)
-    or on_flight(her, flight(measured, not is_forward), :down, finding)
+  on_flight(her, heights_of(measured, is_forward), :up, finding)
+    or on_flight(her, heights_of(measured, not is_forward), :down, finding)
 }
 
 pub spec fn on_ramp(
