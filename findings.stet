@@ -36,6 +36,8 @@ pub type Issue =
   | too_small(gap: Gap, measured: Millimetres, needed: Int)
   | high_step(direction: Direction, height: Int, limit: Int)
   | many_steps(direction: Direction, count: Int, limit: Int)
+  // The count is of this passage's steps, and those before it in the same flight.
+  | long_flight(direction: Direction, count: Int, limit: Int)
   | steep(surface: Surface, direction: Direction, slope: Percent, limit: Percent)
   | gap_unmeasured(gap: Gap, needed: Int)
   | steps_unmeasured

@@ -340,11 +340,16 @@ test "dividing a flight with short landings changes no answer" (seed: u64) {
   expect verdicts(divided) == verdicts(whole)
 }
 
-// She needn't hear of doubling back on a floor, if she's told that she may not fit across it.
-fn excused_floors(leg: Leg) -> List<Text> {
-  leg.findings.filter_map(told => match told.issue {
-    :too_small(:room_width, _, _) | :gap_unmeasured(:room_width, _) => told.at
-    else => none
+// She needn't hear of doubling back on a short landing, or on a floor that she's told she may not
+// fit across.
+fn excused_floors(survey: Survey, leg: Leg) -> List<Text> {
+  survey.venue.places.filter_map((name, place) => {
+    is_short = place.space_mm is some(space) and space < survey.her.chair.length_mm
+    is_listed = leg.findings.any(
+      told => told.at == name
+        and told.issue is :too_small(:room_width, _, _) | :gap_unmeasured(:room_width, _)
+    )
+    if is_short or is_listed { name } else { none }
   })
 }
 
@@ -371,7 +376,7 @@ fn expect_true_reasons(survey: Survey, leg: Leg) {
     expect survey.on_any_way(
       leg.from,
       leg.to,
-      excused_floors(leg),
+      excused_floors(survey, leg),
       met => Int(met.verdict) > Int(leg.verdict)
         or (met.verdict == leg.verdict and leg.findings.has(met)),
     ) is none
@@ -411,6 +416,11 @@ test "every real way through a cramped venue is covered, and no other" (seed: u6
   _ = expect_true_findings(edit rng, venue)
 }
 
+test "what she's told about a staircase is true, and leaves out no way and no help" (seed: u64) {
+  var rng = random.new(seed)
+  _ = expect_true_findings(edit rng, model.stair_venue(edit rng))
+}
+
 fn expect_dead_ends_ignored(edit rng: random.Rng, take venue: Venue) {
   her = model.random_traveller(edit rng)
   without = judge(her, venue, usual_stops)
@@ -426,6 +436,7 @@ test "a dead end changes no answer, and she's told nothing about it" (seed: u64)
   var rng = random.new(seed)
   expect_dead_ends_ignored(edit rng, model.random_venue(edit rng))
   expect_dead_ends_ignored(edit rng, model.cramped_venue(edit rng))
+  expect_dead_ends_ignored(edit rng, model.stair_venue(edit rng))
 }
 
 // A finding without its place and its numbers.
@@ -434,6 +445,7 @@ fn kind_of(finding: Finding) -> Text {
     :too_small(gap, _, _) | :gap_unmeasured(gap, _) => "{gap.name}"
     :high_step(direction, _, _) => "high step {direction.name}"
     :many_steps(direction, _, _) => "many steps {direction.name}"
+    :long_flight(direction, _, _) => "long flight {direction.name}"
     :steep(surface, direction, _, _) => "steep {surface.name} {direction.name}"
     :no_way_to(_) => "no way"
     else => "{finding.issue}"
@@ -444,16 +456,16 @@ test "the random visits reach every kind of finding" {
   var rng = random.new(2), kinds = Set<Text>()
   for _ in 0..500 {
     kinds.extend(expect_true_findings(edit rng, model.random_venue(edit rng)).map(kind_of))
+    kinds.extend(expect_true_findings(edit rng, model.stair_venue(edit rng)).map(kind_of))
   }
 
-  // There are 14 kinds of obstacle, 8 of question and 10 of help.
-  expect kinds.size == 14 + 8 + 10
+  // There are 16 kinds of obstacle, 8 of question and 12 of help.
+  expect kinds.size == 16 + 8 + 12
 }
 
 // Returns the effort of each leg of a random visit, if it passes.
-fn expect_easiest_routes(edit rng: random.Rng) -> List<(Int, Int, Int)> {
+fn expect_easiest_routes(edit rng: random.Rng, venue: Venue) -> List<(Int, Int, Int)> {
   her = model.random_traveller(edit rng)
-  venue = model.hilly_venue(edit rng)
   report = judge(her, venue, usual_stops)
   if report.verdict is :unknown | :unsuitable { return [] }
 
@@ -470,12 +482,16 @@ fn expect_easiest_routes(edit rng: random.Rng) -> List<(Int, Int, Int)> {
 
 test "she gets the fewest tips, then the fewest requests, then the fewest passages" (seed: u64) {
   var rng = random.new(seed)
-  _ = expect_easiest_routes(edit rng)
+  _ = expect_easiest_routes(edit rng, model.hilly_venue(edit rng))
+  _ = expect_easiest_routes(edit rng, model.stair_venue(edit rng))
 }
 
 test "the hilly venues reach routes with several tips, requests and passages" {
   var rng = random.new(3), efforts = List<(Int, Int, Int)>()
-  for _ in 0..1000 { efforts += expect_easiest_routes(edit rng) }
+  for _ in 0..1000 {
+    efforts += expect_easiest_routes(edit rng, model.hilly_venue(edit rng))
+  }
+
   expect efforts.count(((tips, _, _)) => tips >= 2) >= 50
   expect efforts.count(((tips, requests, _)) => tips == 0 and requests >= 2) >= 50
   expect efforts.count(((_, _, passages)) => passages >= 3) >= 50
@@ -504,8 +520,9 @@ fn answer(edit venue: Venue, question: Finding) {
   }
 }
 
-test "good answers to the questions make an unknown visit pass" (seed: u64) {
-  var rng = random.new(seed), venue = model.random_venue(edit rng)
+test "good answers to the questions make an unknown visit pass" (seed: u64, has_stairs: Bool) {
+  var rng = random.new(seed)
+  var venue = if has_stairs { model.stair_venue(edit rng) } else { model.random_venue(edit rng) }
   report = judged(venue)
   for question in report.findings(:unknown) { answer(edit venue, question) }
   expect judged(venue).verdict.passes() == (report.verdict != :unsuitable)

@@ -38,6 +38,9 @@ pub fn sentence(finding: Finding) -> Text {
       "there's a step of {height} mm {direction.name}, and I can take {limit} mm{request}"
     :many_steps(direction, count, limit) =>
       "it has {count.with_noun("step", "steps")} {direction.name}, and I can take {limit}{request}"
+    :long_flight(direction, count, limit) =>
+      "with the steps before it, that makes {count} steps {direction.name} in a row, "
+        + "and I can take {limit}{request}"
     :steep(surface, direction, slope, limit) =>
       "{slope_of(surface)} is {percent(slope)} {on_slope(direction)}, "
         + "and I can take {percent(limit)}{request}"

@@ -12,6 +12,8 @@ test "an obstacle gives the measurement and her limit" {
     == "door: there's a step of 140 mm up, and I can take 120 mm."
   expect said(:unsuitable, :many_steps(:down, 3, 2))
     == "door: it has 3 steps down, and I can take 2."
+  expect said(:unsuitable, :long_flight(:up, 3, 2))
+    == "door: with the steps before it, that makes 3 steps up in a row, and I can take 2."
   expect said(:unsuitable, :steep(:floor, :down, 20, 8.3))
     == "door: the slope is 20% downhill, and I can take 8.3%."
   expect said(:unsuitable, :no_way_to("street"))

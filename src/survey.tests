@@ -39,7 +39,8 @@ fn Notes.compare<T: Ordered + Copy>(
 
 fn Survey.width(self) -> Int { Int(@her.chair.width_mm) + @her.chair.spare_width_mm }
 
-fn Survey.on_crossing(self, crossing: Crossing) -> List<Finding> {
+// `flight` is all the steps that she has taken in a row by the end of the crossing.
+fn Survey.on_crossing(self, crossing: Crossing, flight: [Int]) -> List<Finding> {
   passage = @venue.passages[crossing.passage]
   sign = if crossing.from == passage.from { 1 } else { -1 }
   var notes = Notes { at: crossing.passage }
@@ -87,12 +88,15 @@ fn Survey.on_crossing(self, crossing: Crossing) -> List<Finding> {
       helped.step_mm,
       limit => :high_step(direction, highest, limit),
     )
-    notes.compare<Int>(
-      heights.size,
-      alone.steps_in_a_row,
-      helped.steps_in_a_row,
-      limit => :many_steps(direction, heights.size, limit),
-    )
+
+    // A limit on steps in a row is named once, where her count passes it.
+    count = flight.count(rise => rise * way > 0)
+    before = count - heights.size
+    limit = if count > helped.steps_in_a_row { helped.steps_in_a_row } else { alone.steps_in_a_row }
+    if before > limit { continue }
+    notes.compare<Int>(count, alone.steps_in_a_row, helped.steps_in_a_row, passed => {
+      if before == 0 { :many_steps(direction, count, passed) } else { :long_flight(direction, count, passed) }
+    })
   }
 
   notes.found
@@ -114,17 +118,24 @@ fn Survey.between(self, arrival: Crossing, next: Crossing) -> List<Finding> {
   place = @venue.places[arrival.to]
   if not @is_in_line(arrival, next) { return @on_turning(arrival.to) }
   var notes = Notes { at: arrival.to }
-  notes.measure(:room_width, place.space_mm, @width())
+  has_steps_both_sides = [arrival, next].all(side => not model.rises(@venue, side).is_empty())
+  length = if place.space_mm is none and has_steps_both_sides { @her.chair.length_mm } else { 0 }
+  notes.measure(:room_width, place.space_mm, max(@width(), Int(length)))
   notes.found
 }
 
 pub fn Survey.help_along(self, route: [Crossing]) -> List<Finding> {
-  route.flat_map(crossing => @on_crossing(crossing))
+  var found = List<Finding>()
+  for at, crossing in route {
+    found += @on_crossing(crossing, model.flights(@her, @venue, route[..at + 1]).last() else [])
+  }
+
+  found
 }
 
-// How far she has got on a way: her last crossing, and where she's been among the floors that she
-// may not double back on.
-data Position { last: Crossing, crossed: List<Text> = [], turned_on: List<Text> = [] }
+// How far she has got on a way: her last crossing, the steps of its flight, and where she's been
+// among the floors that she may not double back on.
+data Position { last: Crossing, flight: List<Int>, crossed: List<Text> = [], turned_on: List<Text> = [] }
 
 // Returns where she gets to by `next`, and what she runs into. It's none if that's doubling back.
 fn Survey.advance(
@@ -133,7 +144,9 @@ fn Survey.advance(
   next: Crossing,
   no_doubling: [Text],
 ) -> (Position, List<Finding>)? {
-  var then = Position { ..now, last: next }
+  earlier: List<Int> = if model.continues_flight(@her, @venue, next) { now.flight } else { [] }
+  flight = earlier + model.rises(@venue, next)
+  var then = Position { ..now, last: next, flight: shortened(flight) }
   floor = next.from
   if no_doubling.has(floor) {
     is_straight = @is_in_line(now.last, next)
@@ -143,7 +156,13 @@ fn Survey.advance(
     floors.sort()
   }
 
-  (then, @between(now.last, next) + @on_crossing(next))
+  (then, @between(now.last, next) + @on_crossing(next, flight))
+}
+
+// Keeps just the directions, and no more than five steps each way, which is past any traveller's
+// limit. Otherwise a ring of landings would have no end of positions.
+fn shortened(flight: [Int]) -> List<Int> {
+  [1, -1].flat_map(way => List.filled(min(5, flight.count(rise => rise * way > 0)), way))
 }
 
 // All that she could run into on the ways from one place to another where nothing is ruled out, and
@@ -162,10 +181,11 @@ pub fn Survey.on_any_way(
   crossings = model.all_crossings(@venue)
   var ways_in = Map<Position, List<(Position?, List<Finding>)>>(), to_do = List<Position>()
   for first in crossings.filter(each => each.from == from) {
-    met = @on_crossing(first)
+    start = Position { last: first, flight: model.rises(@venue, first) }
+    met = @on_crossing(first, start.flight)
     if met.any(is_ruled_out) { continue }
-    ways_in[Position { last: first }] = [(none, met)]
-    to_do.push(Position { last: first })
+    ways_in[start] = [(none, met)]
+    to_do.push(start)
   }
 
   while to_do.pop() is some(now) {
@@ -198,17 +218,13 @@ pub fn Survey.on_any_way(
 // How often she's tipped, how often she asks for help, and how many passages she takes. Less is
 // easier, in that order.
 pub fn Survey.effort(self, route: [Crossing]) -> (Int, Int, Int) {
-  (route.sum(crossing => @tips(crossing)), @help_along(route).size, route.size)
+  (model.flights(@her, @venue, route).sum(flight => @tips(flight)), @help_along(route).size, route.size)
 }
 
-fn Survey.tips(self, crossing: Crossing) -> Int {
-  if crossing.by_ramp { return 0 }
-  passage = @venue.passages[crossing.passage]
-  steps = passage.steps_mm else return 0
-  steps.count(step => {
-    is_up = (step > 0) == (crossing.from == passage.from)
-    limit = if is_up { @her.alone.up } else { @her.alone.down }
-    flight = steps.count(other => (other > 0) == (step > 0))
-    Int(step).abs() > limit.step_mm or flight > limit.steps_in_a_row
+fn Survey.tips(self, flight: [Int]) -> Int {
+  flight.count(rise => {
+    limit = if rise > 0 { @her.alone.up } else { @her.alone.down }
+    in_a_row = flight.count(other => (other > 0) == (rise > 0))
+    rise.abs() > limit.step_mm or in_a_row > limit.steps_in_a_row
   })
 }
