@@ -4,30 +4,39 @@ import ./effort
 import ../findings { Finding, Gap, Issue, Surface, Verdict, all_within }
 import ./promises
 import ./reasons
+import ./steps { Flight, Run, drops, rises }
 import ../traveller { Chair, Direction, Limit, Millimetres, Percent, Traveller }
 import ../venue { Passage, Place, Ramp, Slope, Step }
 
-// Checks a passage in one direction. With `ramp`, she takes that in place of the steps.
+// Checks a passage in one direction, after the steps that are `before` it in the same flight. With
+// `ramp`, she takes that in place of the passage's steps.
 pub fn check_passage(
   her: Traveller,
   name: Str,
   passage: Passage,
   is_forward: Bool,
   ramp: Ramp?,
+  before: Flight = Flight {},
 ) -> List<Finding> {
+  spec taken = if ramp is none { passage.steps_mm else [] } else { [] }
   claim every outlook: Verdict {
-    if outlook != :unsuitable {
-      all_within(result, outlook) == promises.can_pass(her, passage, is_forward, ramp, outlook)
+    if outlook != :unsuitable and before.behind().is_possible(her, outlook) {
+      all_within(result, outlook)
+        == (promises.can_pass(her, passage, is_forward, ramp, outlook)
+          and before.behind().can_add(her, taken, is_forward, outlook))
     }
   }
 
   claim every finding: Finding {
     result.has(finding)
-      == (finding.at == name and reasons.in_passage(her, passage, is_forward, ramp, finding))
+      == (finding.at == name
+        and (reasons.in_passage(her, passage, is_forward, ramp, finding)
+          or reasons.on_adding(her, before.behind(), taken, is_forward, finding)))
   }
 
-  claim if promises.can_pass(her, passage, is_forward, ramp, :with_help) {
-    result.size == effort.requests_in_passage(her, passage, is_forward, ramp)
+  claim if promises.can_pass(her, passage, is_forward, ramp, :with_help)
+      and before.behind().can_add(her, taken, is_forward, :with_help) {
+    result.size == effort.requests_in_passage(her, before.behind(), passage, is_forward, ramp)
   }
 
   rising: Direction = if is_forward { :up } else { :down }
@@ -35,7 +44,7 @@ pub fn check_passage(
   found += check_slope(her, name, :floor, passage.slope_percent, rising)
   found += match ramp {
     some(laid) => check_ramp(her, name, laid, passage.steps_mm, rising)
-    none => check_steps(her, name, passage.steps_mm, rising)
+    none => check_steps(her, name, before, passage.steps_mm, rising)
   }
 
   if passage.lift is some(lift) {
@@ -73,6 +82,7 @@ pub fn check_across(
   place: Place,
   way_in: Text,
   way_out: Text,
+  is_between_steps: Bool = false,
 ) -> List<Finding> {
   claim every outlook: Verdict {
     if outlook != :unsuitable {
@@ -82,11 +92,15 @@ pub fn check_across(
 
   claim every finding: Finding {
     result.has(finding)
-      == (finding.at == name and reasons.across(her, place, way_in, way_out, finding))
+      == (finding.at == name
+        and reasons.across(her, place, way_in, way_out, is_between_steps, finding))
   }
 
   if not is_straight(place, way_in, way_out) { return check_turn(her, name, place) }
-  check_gap(name, :room_width, place.space_mm, needed_width(her.chair))
+
+  // A short landing is no obstacle, but she has to know whether it ends the flight.
+  length = if is_between_steps and place.space_mm is none { her.chair.length_mm } else { 0 }
+  check_gap(name, :room_width, place.space_mm, max(needed_width(her.chair), Int(length)))
 }
 
 pub fn is_straight(place: Place, way_in: Text, way_out: Text) -> Bool {
@@ -97,28 +111,6 @@ pub fn is_straight(place: Place, way_in: Text, way_out: Text) -> Bool {
       ((a, b)) => (a == way_in and b == way_out) or (a == way_out and b == way_in)
     )
 }
-
-// Counts the steps that she has to be tipped over, if she takes a passage without a ramp.
-pub fn count_tips(her: Traveller, passage: Passage, is_forward: Bool) -> Int {
-  claim result == effort.tips_on_steps(her, passage.steps_mm, is_forward)
-
-  steps = passage.steps_mm else return 0
-  rising: Direction = if is_forward { :up } else { :down }
-  tips_on_flight(rises(steps), her.alone.going(rising))
-    + tips_on_flight(drops(steps), her.alone.going(rising.opposite()))
-}
-
-// She can't wait halfway up a flight, so if it's too long for her she's helped over all of it.
-fn tips_on_flight(heights: [Int], alone: Limit) -> Int {
-  claim result == effort.tips_on_flight(heights, alone)
-
-  if heights.size > alone.steps_in_a_row { return heights.size }
-  heights.count(height => height > alone.step_mm)
-}
-
-fn rises(steps: [Step]) -> List<Int> { steps.filter(step => step > 0).map(step => Int(step)) }
-
-fn drops(steps: [Step]) -> List<Int> { steps.filter(step => step < 0).map(step => -Int(step)) }
 
 fn needed_width(chair: Chair) -> Int { Int(chair.width_mm) + chair.spare_width_mm }
 
@@ -200,36 +192,61 @@ fn check_slope(
   [Finding { at, issue: :steep(surface, direction, steepness, limit.slope_percent), verdict }]
 }
 
-fn check_steps(her: Traveller, at: Str, recorded: List<Step>?, rising: Direction) -> List<Finding> {
+fn check_steps(
+  her: Traveller,
+  at: Str,
+  before: Flight,
+  recorded: List<Step>?,
+  rising: Direction,
+) -> List<Finding> {
   claim every outlook: Verdict {
-    if outlook != :unsuitable {
-      all_within(result, outlook) == promises.can_step(her, recorded, rising == :up, outlook)
+    if outlook != :unsuitable and before.behind().is_possible(her, outlook) {
+      all_within(result, outlook)
+        == (promises.can_step(her, recorded, rising == :up, outlook)
+          and before.behind().can_add(her, recorded else [], rising == :up, outlook))
     }
   }
 
   claim every finding: Finding {
     result.has(finding)
-      == (finding.at == at and reasons.on_steps(her, recorded, rising == :up, finding))
+      == (finding.at == at
+        and (reasons.on_steps(her, recorded, rising == :up, finding)
+          or reasons.on_adding(her, before.behind(), recorded else [], rising == :up, finding)))
   }
 
-  claim if recorded is not none {
-    result.size == effort.requests_on_steps(her, recorded, rising == :up)
+  claim if recorded is some(steps)
+      and before.behind().can_add(her, steps, rising == :up, :with_help) {
+    result.size == effort.requests_on_steps(her, before.behind(), recorded, rising == :up)
   }
 
   steps = recorded else return [Finding { at, issue: :steps_unmeasured, verdict: :unknown }]
-  check_flight(her, at, rises(steps), rising)
-    + check_flight(her, at, drops(steps), rising.opposite())
+  check_flight(her, at, before.going(rising), rises(steps), rising)
+    + check_flight(her, at, before.going(rising.opposite()), drops(steps), rising.opposite())
 }
 
-// Checks the heights of all of a passage's steps that go one way.
-fn check_flight(her: Traveller, at: Str, heights: [Int], direction: Direction) -> List<Finding> {
+// Checks the heights of all of a passage's steps that go one way, and how many that makes in a row.
+fn check_flight(
+  her: Traveller,
+  at: Str,
+  before: Run,
+  heights: [Int],
+  direction: Direction,
+) -> List<Finding> {
   claim every finding: Finding {
     result.has(finding)
-      == (finding.at == at and reasons.on_flight(her, heights, direction, finding))
+      == (finding.at == at
+        and (reasons.on_heights(her, heights, direction, finding)
+          or reasons.on_counting(her, before.steps, heights.size, direction, finding)))
   }
 
-  claim result.size
-    == effort.requests_on_flight(heights, promises.limit(her, direction == :up, :independent))
+  spec is_up = direction == :up
+  claim if before.steps + heights.size <= promises.limit(her, is_up, :with_help).steps_in_a_row {
+    result.size == effort.requests_on_flight(
+      before.tally(),
+      heights,
+      promises.limit(her, is_up, :independent),
+    )
+  }
 
   highest = heights.max() else return []
   var found = List<Finding>()
@@ -237,9 +254,17 @@ fn check_flight(her: Traveller, at: Str, heights: [Int], direction: Direction) -
     found.push(Finding { at, issue: :high_step(direction, highest, limit.step_mm), verdict })
   }
 
-  count = heights.size
-  if exceeded(her, direction, most => count <= most.steps_in_a_row) is some((verdict, limit)) {
-    found.push(Finding { at, issue: :many_steps(direction, count, limit.steps_in_a_row), verdict })
+  // A flight that had already passed this limit has had its finding.
+  count = before.steps + heights.size
+  if exceeded(her, direction, most => count <= most.steps_in_a_row) is some((verdict, limit))
+      and before.steps <= limit.steps_in_a_row {
+    issue: Issue = if before.steps == 0 {
+      :many_steps(direction, count, limit.steps_in_a_row)
+    } else {
+      :long_flight(direction, count, limit.steps_in_a_row)
+    }
+
+    found.push(Finding { at, issue, verdict })
   }
 
   found

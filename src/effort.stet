@@ -1,6 +1,7 @@
 // What makes one route easier than another, in the terms that the claims use. Like promises.stet,
 // none of this runs. It's only meant for routes that she can take, alone or with help.
 import ../findings { Verdict }
+import ./flights { Behind, Tally, behind }
 import ./promises { can_roll, goes_both_ways, is_route }
 import ./reasons { heights_of }
 import ./routes { Crossing }
@@ -15,28 +16,19 @@ pub spec fn Effort.is_at_most(self, other: Effort) -> Bool {
   @passages <= other.passages
 }
 
-// She's tipped over each step that's too high for her alone, or is in a flight that's too long.
-pub spec fn tips_on_flight(heights: [Int], alone: Limit) -> Int {
-  claim if requests_on_flight(heights, alone) == 0 { result == 0 }
-
-  heights.count(height => height > alone.step_mm or heights.size > alone.steps_in_a_row)
+// She's tipped over each step that's too high for her alone, or is in a flight that's too long. If
+// these steps make it too long, that goes for the ones before them too.
+pub spec fn tips_on_flight(before: Tally, more: [Int], alone: Limit) -> Int {
+  is_too_long = before.steps + more.size > alone.steps_in_a_row
+  more.count(height => height > alone.step_mm or is_too_long)
+    + if is_too_long { before.untipped } else { 0 }
 }
 
-pub spec fn tips_on_steps(her: Traveller, steps: List<Step>?, is_forward: Bool) -> Int {
-  measured = steps else return 0
-  tips_on_flight(heights_of(measured, is_forward), her.alone.up)
-    + tips_on_flight(heights_of(measured, not is_forward), her.alone.down)
-}
-
-pub spec fn tips(her: Traveller, venue: Venue, crossing: Crossing) -> Int {
+pub spec fn tips(her: Traveller, venue: Venue, before: Behind, crossing: Crossing) -> Int {
   opaque
 
-  claim result >= 0
-  claim if requests(her, venue, crossing) == 0 { result == 0 }
-
-  passage = venue.passages.get(crossing.passage) else return 0
-  if crossing.by_ramp { return 0 }
-  tips_on_steps(her, passage.steps_mm, crossing.from == passage.from)
+  tips_on_flight(before.up, flights.heights(venue, crossing, :up), her.alone.up)
+    + tips_on_flight(before.down, flights.heights(venue, crossing, :down), her.alone.down)
 }
 
 spec fn one_if(condition: Bool) -> Int {
@@ -47,15 +39,21 @@ pub spec fn requests_on_slope(her: Traveller, slope: Slope?, is_forward: Bool) -
   one_if(not can_roll(her, slope, is_forward, :independent))
 }
 
-pub spec fn requests_on_flight(heights: [Int], alone: Limit) -> Int {
-  one_if(any height in heights { height > alone.step_mm })
-    + one_if(heights.size > alone.steps_in_a_row)
+// She asks once in each passage with a high step, and once in each flight that's too long.
+pub spec fn requests_on_flight(before: Tally, more: [Int], alone: Limit) -> Int {
+  one_if(any height in more { height > alone.step_mm })
+    + one_if(before.steps <= alone.steps_in_a_row < before.steps + more.size)
 }
 
-pub spec fn requests_on_steps(her: Traveller, steps: List<Step>?, is_forward: Bool) -> Int {
+pub spec fn requests_on_steps(
+  her: Traveller,
+  before: Behind,
+  steps: List<Step>?,
+  is_forward: Bool,
+) -> Int {
   measured = steps else return 0
-  requests_on_flight(heights_of(measured, is_forward), her.alone.up)
-    + requests_on_flight(heights_of(measured, not is_forward), her.alone.down)
+  requests_on_flight(before.up, heights_of(measured, is_forward), her.alone.up)
+    + requests_on_flight(before.down, heights_of(measured, not is_forward), her.alone.down)
 }
 
 // She asks for the ramp itself, and for a push on each side of it that's too steep.
@@ -76,6 +74,7 @@ pub spec fn requests_on_ramp(
 
 pub spec fn requests_in_passage(
   her: Traveller,
+  before: Behind,
   passage: Passage,
   is_forward: Bool,
   ramp: Ramp?,
@@ -84,24 +83,30 @@ pub spec fn requests_in_passage(
     + requests_on_slope(her, passage.slope_percent, is_forward)
     + match ramp {
       some(laid) => requests_on_ramp(her, laid, passage.steps_mm, is_forward)
-      none => requests_on_steps(her, passage.steps_mm, is_forward)
+      none => requests_on_steps(her, before, passage.steps_mm, is_forward)
     }
 }
 
-pub spec fn requests(her: Traveller, venue: Venue, crossing: Crossing) -> Int {
+pub spec fn requests(her: Traveller, venue: Venue, before: Behind, crossing: Crossing) -> Int {
   opaque
 
   claim result >= 0
 
   passage = venue.passages.get(crossing.passage) else return 0
   ramp = if crossing.by_ramp { passage.staff_ramp } else { none }
-  requests_in_passage(her, passage, crossing.from == passage.from, ramp)
+  requests_in_passage(her, before, passage, crossing.from == passage.from, ramp)
 }
 
-pub spec fn Effort.after(self, her: Traveller, venue: Venue, crossing: Crossing) -> Effort {
+pub spec fn Effort.after(
+  self,
+  her: Traveller,
+  venue: Venue,
+  before: Behind,
+  crossing: Crossing,
+) -> Effort {
   Effort {
-    tips: @tips + tips(her, venue, crossing),
-    requests: @requests + requests(her, venue, crossing),
+    tips: @tips + tips(her, venue, before, crossing),
+    requests: @requests + requests(her, venue, before, crossing),
     passages: @passages + 1,
   }
 }
@@ -109,7 +114,8 @@ pub spec fn Effort.after(self, her: Traveller, venue: Venue, crossing: Crossing)
 // The effort of a route's first `count` crossings.
 pub spec fn so_far(her: Traveller, venue: Venue, route: [Crossing], count: Int) -> Effort {
   if count <= 0 or count > route.size { return Effort {} }
-  so_far(her, venue, route, count - 1).after(her, venue, route[count - 1])
+  before = behind(her, venue, route, count - 1)
+  so_far(her, venue, route, count - 1).after(her, venue, before, route[count - 1])
 }
 
 // No route that deserves this verdict is easier.
@@ -150,12 +156,12 @@ pub proof fn never_tipped_needlessly(
   prove every other: List<Crossing> {
     if is_step_free(venue, other) { so_far(her, venue, other, other.size).tips == 0 }
   } by {
-    prove every crossing in other { tips(her, venue, crossing) == 0 }
+    prove every at in 0..other.size { tips_at(her, venue, other, at) == 0 }
   }
 
   tips_add_up(her, venue, route, route.size)
-  prove every crossing in route { has_no_high_step(her, venue, crossing) } by {
-    high_steps_are_tips(her, venue, crossing)
+  prove every at in 0..route.size { has_no_high_step(her, venue, route[at]) } by {
+    high_steps_are_tips(her, venue, behind(her, venue, route, at), route[at])
   }
 }
 
@@ -173,13 +179,18 @@ spec fn has_no_high_step(her: Traveller, venue: Venue, crossing: Crossing) -> Bo
   }
 }
 
-proof fn high_steps_are_tips(her: Traveller, venue: Venue, crossing: Crossing) {
-  claim if tips(her, venue, crossing) == 0 { has_no_high_step(her, venue, crossing) }
+spec fn tips_at(her: Traveller, venue: Venue, route: [Crossing], at: Int) -> Int {
+  crossing = route.get(at) else return 0
+  tips(her, venue, behind(her, venue, route, at), crossing)
+}
+
+proof fn high_steps_are_tips(her: Traveller, venue: Venue, before: Behind, crossing: Crossing) {
+  claim if tips(her, venue, before, crossing) == 0 { has_no_high_step(her, venue, crossing) }
 }
 
 proof fn tips_add_up(her: Traveller, venue: Venue, route: [Crossing], count: Int) {
   require 0 <= count <= route.size
 
   spec total = so_far(her, venue, route, count).tips
-  claim total >= 0 and (total == 0) == every at in 0..count { tips(her, venue, route[at]) == 0 }
+  claim total >= 0 and (total == 0) == every at in 0..count { tips_at(her, venue, route, at) == 0 }
 }

@@ -137,12 +137,14 @@ pub fn stair_venue(edit rng: Rng) -> Venue {
 
 fn add_steps(edit rng: Rng, edit venue: Venue, from: Text, to: Text) {
   var passage = Passage { from, to, width_mm: 900, slope_percent: 0 }
-  passage.steps_mm = List.filled_by(
-    pick(edit rng, [0, 1, 1, 1, 1, 2]),
-    _ => pick<Step>(edit rng, [30, 30, 30, 60, -30]),
-  )
+  passage.steps_mm = List.filled_by(pick(edit rng, [0, 1, 1, 1, 1, 2]), _ => pick<Step>(edit rng, [
+    30, 30, 30, 60, -30,
+  ]))
   if rng.below(20) == 0 { passage.steps_mm = none }
-  if rng.below(8) == 0 { passage.staff_ramp = Ramp { width_mm: 900, slope_percent: 6 } }
+  if rng.below(8) == 0 {
+    passage.staff_ramp = Ramp { width_mm: 900, slope_percent: 6 }
+  }
+
   if rng.below(12) == 0 { passage = Passage { ..random_passage(edit rng), from, to } }
   venue.passages["p{venue.passages.size}"] = passage
 }

@@ -6,6 +6,7 @@
 // every obstacle too, so that any unbroken list of recorded passages is a route. Only the functions
 // that take a Venue are meant to be given that.
 import ../findings { Verdict }
+import ./flights { behind, can_go_on }
 import ./routes { Crossing }
 import ../traveller { Limit, Limits, Millimetres, Traveller }
 import ../venue { Passage, Place, Ramp, Slope, Step, Venue }
@@ -162,6 +163,9 @@ pub spec fn is_route(
     and can_stop(her, venue, from, outlook)
     and can_stop(her, venue, to, outlook)
     and (every crossing in route { can_cross(her, venue, crossing, outlook) })
+    and (every at in 0..route.size {
+      can_go_on(her, venue, behind(her, venue, route, at), route[at], outlook)
+    })
     and every at in 1..route.size { can_follow(her, venue, route[at - 1], route[at], outlook) }
 }
 

@@ -4,6 +4,7 @@
 // Each function says whether she runs into exactly this finding: at this place, with this
 // measurement, direction and limit, and with this verdict.
 import ../findings { Finding, Gap, Surface, Verdict }
+import ./flights { Behind, behind, is_short, takes_steps }
 import ./promises { limit }
 import ./routes { Crossing }
 import ../traveller { Direction, Limit, Millimetres, Traveller }
@@ -64,27 +65,48 @@ pub spec fn heights_of(steps: [Step], is_positive: Bool) -> [Int] {
   }
 }
 
-// Only the highest step of a flight is named.
-pub spec fn on_flight(
+// Of a passage's steps that go one way, only the highest is named.
+pub spec fn on_heights(
   her: Traveller,
   heights: [Int],
   direction: Direction,
   finding: Finding,
 ) -> Bool {
-  match finding.issue {
-    :high_step(named, highest, quoted) => named == direction
-      and heights.has(highest)
-      and (every height in heights { height <= highest })
-      and quoted == quoted_limit(her, direction, finding.verdict).step_mm
-      and highest > quoted
-      and finding.verdict == severity(highest <= utmost(her, direction).step_mm)
-    :many_steps(named, count, quoted) => named == direction
-      and count == heights.size
-      and quoted == quoted_limit(her, direction, finding.verdict).steps_in_a_row
-      and count > quoted
-      and finding.verdict == severity(count <= utmost(her, direction).steps_in_a_row)
-    else => false
-  }
+  finding.issue is :high_step(named, highest, quoted)
+    and named == direction
+    and heights.has(highest)
+    and (every height in heights { height <= highest })
+    and quoted == quoted_limit(her, direction, finding.verdict).step_mm
+    and highest > quoted
+    and finding.verdict == severity(highest <= utmost(her, direction).step_mm)
+}
+
+// Her count passes a limit on steps in a row, as she adds `more` to those `before` them.
+pub spec fn on_counting(
+  her: Traveller,
+  before: Int,
+  more: Int,
+  direction: Direction,
+  finding: Finding,
+) -> Bool {
+  finding.issue is :many_steps(named, count, quoted) | :long_flight(named, count, quoted)
+    and (finding.issue is :many_steps(..)) == (before == 0)
+    and named == direction
+    and count == before + more
+    and quoted == quoted_limit(her, direction, finding.verdict).steps_in_a_row
+    and before <= quoted < count
+    and finding.verdict == severity(count <= utmost(her, direction).steps_in_a_row)
+}
+
+pub spec fn on_adding(
+  her: Traveller,
+  before: Behind,
+  steps: [Step],
+  is_forward: Bool,
+  finding: Finding,
+) -> Bool {
+  on_counting(her, before.up.steps, heights_of(steps, is_forward).size, :up, finding)
+    or on_counting(her, before.down.steps, heights_of(steps, not is_forward).size, :down, finding)
 }
 
 spec fn asks_about_steps(finding: Finding) -> Bool {
@@ -98,8 +120,8 @@ pub spec fn on_steps(
   finding: Finding,
 ) -> Bool {
   measured = steps else return asks_about_steps(finding)
-  on_flight(her, heights_of(measured, is_forward), :up, finding)
-    or on_flight(her, heights_of(measured, not is_forward), :down, finding)
+  on_heights(her, heights_of(measured, is_forward), :up, finding)
+    or on_heights(her, heights_of(measured, not is_forward), :down, finding)
 }
 
 pub spec fn on_ramp(
@@ -148,14 +170,16 @@ pub spec fn across(
   place: Place,
   way_in: Text,
   way_out: Text,
+  is_between_steps: Bool,
   finding: Finding,
 ) -> Bool {
   opaque
 
-  if promises.is_straight(place, way_in, way_out) {
-    in_gap(:room_width, place.space_mm, width(her), finding)
+  if not promises.is_straight(place, way_in, way_out) { return on_turning(her, place, finding) }
+  if is_between_steps and place.space_mm is none {
+    in_gap(:room_width, none, max(Int(her.chair.length_mm), width(her)), finding)
   } else {
-    on_turning(her, place, finding)
+    in_gap(:room_width, place.space_mm, width(her), finding)
   }
 }
 
@@ -173,6 +197,21 @@ pub spec fn on_crossing(
     and in_passage(her, passage, crossing.from == passage.from, ramp, finding)
 }
 
+// The crossing makes a flight too long. Nothing else depends on the steps that are behind her.
+pub spec fn in_flight(
+  her: Traveller,
+  venue: Venue,
+  before: Behind,
+  crossing: Crossing,
+  finding: Finding,
+) -> Bool {
+  opaque
+
+  steps = flights.steps_taken(venue, crossing)
+  finding.at == crossing.passage
+    and on_adding(her, before, steps, flights.goes_forward(venue, crossing), finding)
+}
+
 pub spec fn between(
   her: Traveller,
   venue: Venue,
@@ -183,7 +222,9 @@ pub spec fn between(
   opaque
 
   place = venue.places.get(arrival.to) else return false
-  finding.at == arrival.to and across(her, place, arrival.passage, next.passage, finding)
+  is_between_steps = takes_steps(venue, arrival) and takes_steps(venue, next)
+  finding.at == arrival.to
+    and across(her, place, arrival.passage, next.passage, is_between_steps, finding)
 }
 
 pub spec fn at_stop(her: Traveller, venue: Venue, name: Text, finding: Finding) -> Bool {
@@ -198,6 +239,9 @@ pub spec fn along(her: Traveller, venue: Venue, route: [Crossing], finding: Find
   at_stop(her, venue, route[0].from, finding)
     or at_stop(her, venue, route[route.size - 1].to, finding)
     or (any at in 0..route.size { on_crossing(her, venue, route[at], finding) })
+    or (any at in 0..route.size {
+      in_flight(her, venue, behind(her, venue, route, at), route[at], finding)
+    })
     or any at in 1..route.size { between(her, venue, route[at - 1], route[at], finding) }
 }
 
@@ -245,7 +289,7 @@ pub spec fn is_excused(found: [Finding], floor: Text, verdict: Verdict) -> Bool 
 }
 
 // Each route that deserves the verdict runs into a finding with that verdict, unless it doubles
-// back on a floor that's excused.
+// back on a short landing, or on a floor that's excused.
 pub spec fn overlook_no_route(
   found: [Finding],
   her: Traveller,
@@ -260,7 +304,8 @@ pub spec fn overlook_no_route(
         listed.verdict == verdict and along(her, venue, route, listed)
       })
         or any floor: Text {
-          doubles_back(venue, route, floor) and is_excused(found, floor, verdict)
+          doubles_back(venue, route, floor)
+            and (is_short(her, venue, floor) or is_excused(found, floor, verdict))
         }
     }
   }

@@ -2,14 +2,17 @@
 //
 // Whether she can leave a place by some passage depends on the one that she came in by, so the
 // search goes from crossing to crossing, and not from place to place. A route may therefore pass
-// through a place twice, as when she goes on to a larger room to turn round.
+// through a place twice, as when she goes on to a larger room to turn round. It also depends on the
+// steps that she has just taken, so a crossing keeps each trail that no earlier one is as good as.
 import ./checks
 import ./doubling { Pass }
 import ./effort { Effort }
 import ../findings { Finding, Verdict, all_within }
+import ./flights { behind, can_go_on }
 import ./promises { can_cross, can_follow, can_stop, has_no_route, is_recorded, is_route }
 import ./reasons
-import ../traveller { Traveller }
+import ./steps { Flight, takes_steps }
+import ../traveller { Direction, Traveller }
 import ../venue { Passage, Venue }
 
 // One passage, taken in one direction.
@@ -33,9 +36,15 @@ pub spec fn Tolerance.rules_out(self, her: Traveller, venue: Venue, route: [Cros
     or any floor in @no_doubling { reasons.doubles_back(venue, route, floor) }
 }
 
-spec fn Tolerance.lets_cross(self, her: Traveller, venue: Venue, crossing: Crossing) -> Bool {
-  can_cross(her, venue, crossing, @worst)
-    and every finding in @except { not reasons.on_crossing(her, venue, crossing, finding) }
+// A shorter flight is usually better. But once a finding about steps in a row is ruled out, a
+// longer one may be the only one that's tolerated, since it passes her limit somewhere else.
+fn Tolerance.counted_directions(self) -> List<Direction> {
+  Direction.all.filter(
+    direction => @except.any(
+      finding => finding.issue is :many_steps(named, _, _) | :long_flight(named, _, _)
+        and named == direction
+    )
+  )
 }
 
 fn Tolerance.accepts(self, found: [Finding]) -> Bool {
@@ -63,24 +72,12 @@ spec fn Cost.effort(self) -> Effort {
   Effort { tips: @tips, requests: @requests, passages: @passages }
 }
 
-// Adds one more crossing. `between` is what's found on the way to it.
-fn Cost.after(
-  self,
-  her: Traveller,
-  venue: Venue,
-  take between: List<Finding>,
-  crossing: Crossing,
-) -> Cost {
-  claim if @is_clear() and between.is_empty() and can_cross(her, venue, crossing, :with_help) {
-    result.is_clear() and result.effort() == @effort().after(her, venue, crossing)
-  }
-
-  found = between + check_crossing(her, venue, crossing)
-  if found.is_empty() { return Cost { ..self, passages: @passages + 1 } }
+// Adds one more crossing, with all that's found on the way to it and in it.
+fn Cost.after(self, found: [Finding], tips: Int) -> Cost {
   Cost {
     obstacles: @obstacles + found.count(finding => finding.verdict is :unsuitable),
     questions: @questions + found.count(finding => finding.verdict is :unknown),
-    tips: @tips + count_tips(her, venue, crossing),
+    tips: @tips + tips,
     requests: @requests + found.count(finding => finding.verdict is :with_help),
     passages: @passages + 1,
   }
@@ -89,12 +86,15 @@ fn Cost.after(
 // All that matters about the way that she has come, apart from its last crossing.
 data Progress {
   cost: Cost = Cost {},
+  flight: Flight = Flight {},
   passes: Set<Pass> = Set(),  // Only those over floors that she may not double back on.
 }
 
 // Whatever she can go on to do after `other`, she can do after this, and at no more cost.
-fn Progress.is_as_good_as(self, other: Progress) -> Bool {
-  @cost <= other.cost and @passes.all(pass => other.passes.has(pass))
+fn Progress.is_as_good_as(self, other: Progress, her: Traveller, exact: [Direction]) -> Bool {
+  @cost <= other.cost
+    and @flight.is_as_good_as(other.flight, her, exact)
+    and @passes.all(pass => other.passes.has(pass))
 }
 
 // Returns her progress after one more crossing, or none if that isn't tolerated. `arrival` is the
@@ -113,7 +113,8 @@ fn Progress.after(
     []
   }
 
-  if not tolerance.accepts(between) { return none }
+  found = between + check_crossing(her, venue, @flight, next)
+  if not tolerance.accepts(found) { return none }
 
   var passes = copy @passes
   if tolerance.no_doubling.has(next.from) {
@@ -127,7 +128,8 @@ fn Progress.after(
     passes.add(pass)
   }
 
-  Progress { cost: @cost.after(her, venue, between, next), passes }
+  tips = if found.is_empty() { 0 } else { @flight.tips(her, venue, next) }
+  Progress { cost: @cost.after(found, tips), flight: @flight.after(her, venue, next), passes }
 }
 
 // A way to make a crossing. `previous` is the trail that it follows, or none if it begins a route.
@@ -140,15 +142,22 @@ fn is_cheaper(a: Pending, b: Pending) -> Bool { a.cost < b.cost }
 // The state of Dijkstra's algorithm. A trail is known by its position in `trails`, and never
 // changes.
 type Search {
+  exact: List<Direction>,  // Where flights are only compared if they have as many steps.
   trails: List<Trail> = [],
   by_crossing: Map<Crossing, List<Size>> = Map(),
   pending: Heap<Pending> = Heap(),
 }
 
 // Keeps the trail, unless one that's as good makes the same crossing.
-fn Search.offer(edit self, crossing: Crossing, take progress: Progress, previous: Size?) {
+fn Search.offer(
+  edit self,
+  her: Traveller,
+  crossing: Crossing,
+  take progress: Progress,
+  previous: Size?,
+) {
   if @by_crossing.get(crossing) is some(rivals)
-      and rivals.any(at => @trails[at].progress.is_as_good_as(progress)) {
+      and rivals.any(at => @trails[at].progress.is_as_good_as(progress, her, @exact)) {
     return
   }
 
@@ -163,10 +172,10 @@ fn Search.starting_with(
   exits: [Crossing],
   tolerance: Tolerance,
 ) -> Search {
-  var search = Search {}
+  var search = Search { exact: tolerance.counted_directions() }
   for first in exits {
     progress = Progress {}.after(her, venue, none, first, tolerance) else continue
-    search.offer(first, progress, none)
+    search.offer(her, first, progress, none)
   }
 
   search
@@ -197,7 +206,7 @@ fn Search.follow(
   arrival = @trails[at]
   for next in exits {
     progress = arrival.progress.after(her, venue, arrival.crossing, next, tolerance) else continue
-    @offer(next, progress, at)
+    @offer(her, next, progress, at)
   }
 }
 
@@ -230,7 +239,7 @@ pub fn find_route(
   if not tolerance.accepts(check_stop(her, venue, from)) { return none }
   if not tolerance.accepts(check_stop(her, venue, to)) { return none }
 
-  exits = tolerated_exits(her, venue, tolerance)
+  exits = exits_by_place(venue)
   var search = Search.starting_with(her, venue, exits[from], tolerance)
   while search.take_next() is some(at) {
     place = search.trails[at].crossing.to
@@ -252,6 +261,9 @@ spec fn can_begin(
   count <= route.size
     and (count <= 0 or can_stop(her, venue, route[0].from, outlook))
     and (every at in 0..count { can_cross(her, venue, route[at], outlook) })
+    and (every at in 0..count {
+      can_go_on(her, venue, behind(her, venue, route, at), route[at], outlook)
+    })
     and every at in 1..count { can_follow(her, venue, route[at - 1], route[at], outlook) }
 }
 
@@ -271,12 +283,16 @@ pub fn findings_along(her: Traveller, venue: Venue, route: [Crossing]) -> List<F
     }
   }
 
-  var found = List<Finding>()
+  var found = List<Finding>(), flight = Flight {}
   for at, crossing in route {
+    invariant flight.behind() == behind(her, venue, route, at)
     invariant every finding: Finding {
       found.has(finding)
         == ((at > 0 and reasons.at_stop(her, venue, route[0].from, finding))
           or (any done in 0..at { reasons.on_crossing(her, venue, route[done], finding) })
+          or (any done in 0..at {
+            reasons.in_flight(her, venue, behind(her, venue, route, done), route[done], finding)
+          })
           or any done in 1..at {
             reasons.between(her, venue, route[done - 1], route[done], finding)
           })
@@ -294,35 +310,30 @@ pub fn findings_along(her: Traveller, venue: Venue, route: [Crossing]) -> List<F
       check_between(her, venue, route[at - 1], crossing)
     }
 
-    found += check_crossing(her, venue, crossing)
+    found += check_crossing(her, venue, flight, crossing)
+    flight = flight.after(her, venue, crossing)
   }
 
   if route.last() is some(last) { found += check_stop(her, venue, last.to) }
   found
 }
 
-// Maps each place to the tolerated crossings that leave it.
-fn tolerated_exits(
-  her: Traveller,
-  venue: Venue,
-  tolerance: Tolerance,
-) -> Map<Text, List<Crossing>> {
+// Maps each place to the crossings that leave it.
+fn exits_by_place(venue: Venue) -> Map<Text, List<Crossing>> {
   claim every place, listed in result {
     every crossing: Crossing {
-      listed.has(crossing)
-        == (crossing.from == place and tolerance.lets_cross(her, venue, crossing))
+      listed.has(crossing) == (crossing.from == place and is_recorded(venue, crossing))
     }
   }
 
-  tolerated =
-    all_crossings(venue).filter(crossing => tolerance.accepts(check_crossing(her, venue, crossing)))
+  crossings = all_crossings(venue)
   var exits = Map<Text, List<Crossing>>()
   for name, _ in venue.places { exits[name] = [] }
 
-  for at, next in tolerated {
+  for at, next in crossings {
     invariant every place, listed in exits {
       every crossing: Crossing {
-        listed.has(crossing) == (crossing.from == place and tolerated[..at].has(crossing))
+        listed.has(crossing) == (crossing.from == place and crossings[..at].has(crossing))
       }
     }
 
@@ -365,33 +376,35 @@ fn crossings_of(name: Text, passage: Passage) -> List<Crossing> {
   crossings
 }
 
-fn check_crossing(her: Traveller, venue: Venue, crossing: Crossing) -> List<Finding> {
+fn check_crossing(
+  her: Traveller,
+  venue: Venue,
+  before: Flight,
+  crossing: Crossing,
+) -> List<Finding> {
+  proved require is_recorded(venue, crossing)
   claim every outlook: Verdict {
-    if is_recorded(venue, crossing) {
-      all_within(result, outlook) == can_cross(her, venue, crossing, outlook)
+    if before.behind().is_possible(her, outlook) {
+      all_within(result, outlook)
+        == (can_cross(her, venue, crossing, outlook)
+          and can_go_on(her, venue, before.behind(), crossing, outlook))
     }
   }
 
   claim every finding: Finding {
-    result.has(finding) == reasons.on_crossing(her, venue, crossing, finding)
+    result.has(finding)
+      == (reasons.on_crossing(her, venue, crossing, finding)
+        or reasons.in_flight(her, venue, before.behind(), crossing, finding))
   }
 
-  claim if can_cross(her, venue, crossing, :with_help) {
-    result.size == effort.requests(her, venue, crossing)
-      and every finding in result { finding.verdict == :with_help }
+  claim if can_cross(her, venue, crossing, :with_help)
+      and can_go_on(her, venue, before.behind(), crossing, :with_help) {
+    result.size == effort.requests(her, venue, before.behind(), crossing)
   }
 
   passage = venue.passages[crossing.passage]
   ramp = if crossing.by_ramp { passage.staff_ramp } else { none }
-  checks.check_passage(her, crossing.passage, passage, crossing.from == passage.from, ramp)
-}
-
-fn count_tips(her: Traveller, venue: Venue, crossing: Crossing) -> Int {
-  claim result == effort.tips(her, venue, crossing)
-
-  if crossing.by_ramp { return 0 }
-  passage = venue.passages[crossing.passage]
-  checks.count_tips(her, passage, crossing.from == passage.from)
+  checks.check_passage(her, crossing.passage, passage, crossing.from == passage.from, ramp, before)
 }
 
 fn check_between(her: Traveller, venue: Venue, arrival: Crossing, next: Crossing) -> List<Finding> {
@@ -407,7 +420,9 @@ fn check_between(her: Traveller, venue: Venue, arrival: Crossing, next: Crossing
 
   claim if all_within(result, :with_help) { result.is_empty() }
 
-  checks.check_across(her, arrival.to, venue.places[arrival.to], arrival.passage, next.passage)
+  place = venue.places[arrival.to]
+  is_between_steps = takes_steps(venue, arrival) and takes_steps(venue, next)
+  checks.check_across(her, arrival.to, place, arrival.passage, next.passage, is_between_steps)
 }
 
 fn check_stop(her: Traveller, venue: Venue, place: Text) -> List<Finding> {

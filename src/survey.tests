@@ -95,7 +95,11 @@ fn Survey.on_crossing(self, crossing: Crossing, flight: [Int]) -> List<Finding> 
     limit = if count > helped.steps_in_a_row { helped.steps_in_a_row } else { alone.steps_in_a_row }
     if before > limit { continue }
     notes.compare<Int>(count, alone.steps_in_a_row, helped.steps_in_a_row, passed => {
-      if before == 0 { :many_steps(direction, count, passed) } else { :long_flight(direction, count, passed) }
+      if before == 0 {
+        :many_steps(direction, count, passed)
+      } else {
+        :long_flight(direction, count, passed)
+      }
     })
   }
 
@@ -135,7 +139,12 @@ pub fn Survey.help_along(self, route: [Crossing]) -> List<Finding> {
 
 // How far she has got on a way: her last crossing, the steps of its flight, and where she's been
 // among the floors that she may not double back on.
-data Position { last: Crossing, flight: List<Int>, crossed: List<Text> = [], turned_on: List<Text> = [] }
+data Position {
+  last: Crossing,
+  flight: List<Int>,
+  crossed: List<Text> = [],
+  turned_on: List<Text> = [],
+}
 
 // Returns where she gets to by `next`, and what she runs into. It's none if that's doubling back.
 fn Survey.advance(
@@ -218,7 +227,11 @@ pub fn Survey.on_any_way(
 // How often she's tipped, how often she asks for help, and how many passages she takes. Less is
 // easier, in that order.
 pub fn Survey.effort(self, route: [Crossing]) -> (Int, Int, Int) {
-  (model.flights(@her, @venue, route).sum(flight => @tips(flight)), @help_along(route).size, route.size)
+  (
+    model.flights(@her, @venue, route).sum(flight => @tips(flight)),
+    @help_along(route).size,
+    route.size,
+  )
 }
 
 fn Survey.tips(self, flight: [Int]) -> Int {
