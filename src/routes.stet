@@ -72,14 +72,12 @@ spec fn Cost.effort(self) -> Effort {
   Effort { tips: @tips, requests: @requests, passages: @passages }
 }
 
-// Adds one more crossing, with all that's found on the way to it and in it.
-fn Cost.after(self, found: [Finding], tips: Int) -> Cost {
+fn Cost.plus(self, found: [Finding]) -> Cost {
   Cost {
+    ..self,
     obstacles: @obstacles + found.count(finding => finding.verdict is :unsuitable),
     questions: @questions + found.count(finding => finding.verdict is :unknown),
-    tips: @tips + tips,
     requests: @requests + found.count(finding => finding.verdict is :with_help),
-    passages: @passages + 1,
   }
 }
 
@@ -97,6 +95,9 @@ fn Progress.is_as_good_as(self, other: Progress, her: Traveller, exact: [Directi
     and @passes.all(pass => other.passes.has(pass))
 }
 
+// A crossing, and what she finds in it if she isn't in the middle of a flight.
+data Exit { crossing: Crossing, found: List<Finding> }
+
 // Returns her progress after one more crossing, or none if that isn't tolerated. `arrival` is the
 // crossing before it, if there is one.
 fn Progress.after(
@@ -104,17 +105,26 @@ fn Progress.after(
   her: Traveller,
   venue: Venue,
   arrival: read Crossing?,
-  next: Crossing,
+  exit: Exit,
   tolerance: Tolerance,
 ) -> Progress? {
+  next = exit.crossing
+  in_flight: List<Finding>? = if @flight == Flight {} {
+    none
+  } else {
+    check_crossing(her, venue, @flight, next)
+  }
+
+  found = in_flight else exit.found
+  if not tolerance.accepts(found) { return none }
+
   between: List<Finding> = if arrival is some(last) {
     check_between(her, venue, last, next)
   } else {
     []
   }
 
-  found = between + check_crossing(her, venue, @flight, next)
-  if not tolerance.accepts(found) { return none }
+  if not tolerance.accepts(between) { return none }
 
   var passes = copy @passes
   if tolerance.no_doubling.has(next.from) {
@@ -128,8 +138,10 @@ fn Progress.after(
     passes.add(pass)
   }
 
+  // She's never tipped without asking for help.
   tips = if found.is_empty() { 0 } else { @flight.tips(her, venue, next) }
-  Progress { cost: @cost.after(found, tips), flight: @flight.after(her, venue, next), passes }
+  cost = Cost { ..@cost, tips: @cost.tips + tips, passages: @cost.passages + 1 }
+  Progress { cost: cost.plus(between).plus(found), flight: @flight.after(her, venue, next), passes }
 }
 
 // A way to make a crossing. `previous` is the trail that it follows, or none if it begins a route.
@@ -169,13 +181,13 @@ fn Search.offer(
 fn Search.starting_with(
   her: Traveller,
   venue: Venue,
-  exits: [Crossing],
+  exits: [Exit],
   tolerance: Tolerance,
 ) -> Search {
   var search = Search { exact: tolerance.counted_directions() }
   for first in exits {
     progress = Progress {}.after(her, venue, none, first, tolerance) else continue
-    search.offer(her, first, progress, none)
+    search.offer(her, first.crossing, progress, none)
   }
 
   search
@@ -200,13 +212,13 @@ fn Search.follow(
   her: Traveller,
   venue: Venue,
   at: Size,
-  exits: [Crossing],
+  exits: [Exit],
   tolerance: Tolerance,
 ) {
   arrival = @trails[at]
   for next in exits {
     progress = arrival.progress.after(her, venue, arrival.crossing, next, tolerance) else continue
-    @offer(her, next, progress, at)
+    @offer(her, next.crossing, progress, at)
   }
 }
 
@@ -239,7 +251,7 @@ pub fn find_route(
   if not tolerance.accepts(check_stop(her, venue, from)) { return none }
   if not tolerance.accepts(check_stop(her, venue, to)) { return none }
 
-  exits = exits_by_place(venue)
+  exits = exits_by_place(her, venue)
   var search = Search.starting_with(her, venue, exits[from], tolerance)
   while search.take_next() is some(at) {
     place = search.trails[at].crossing.to
@@ -319,25 +331,13 @@ pub fn findings_along(her: Traveller, venue: Venue, route: [Crossing]) -> List<F
 }
 
 // Maps each place to the crossings that leave it.
-fn exits_by_place(venue: Venue) -> Map<Text, List<Crossing>> {
-  claim every place, listed in result {
-    every crossing: Crossing {
-      listed.has(crossing) == (crossing.from == place and is_recorded(venue, crossing))
-    }
-  }
-
-  crossings = all_crossings(venue)
-  var exits = Map<Text, List<Crossing>>()
+fn exits_by_place(her: Traveller, venue: Venue) -> Map<Text, List<Exit>> {
+  var exits = Map<Text, List<Exit>>()
   for name, _ in venue.places { exits[name] = [] }
 
-  for at, next in crossings {
-    invariant every place, listed in exits {
-      every crossing: Crossing {
-        listed.has(crossing) == (crossing.from == place and crossings[..at].has(crossing))
-      }
-    }
-
-    exits[next.from].push(next)
+  for crossing in all_crossings(venue) {
+    found = check_crossing(her, venue, Flight {}, crossing)
+    exits[crossing.from].push(Exit { crossing, found })
   }
 
   exits
