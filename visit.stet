@@ -220,9 +220,11 @@ fn explain(her: Traveller, venue: Venue, from: Text, to: Text, verdict: Verdict)
     invariant every finding in tolerance.except { told.has(finding) and finding.verdict == verdict }
     invariant tolerance.worst == verdict and told.is_empty() == tolerance.except.is_empty()
 
-    // This isn't a real way, but it may be hiding one that turns on the same floors.
+    // This isn't a real way, but it may be hiding one that turns on the same floors. If the search
+    // had already been told about them all, it has to remember further back.
     doubled = doubling.floors_along(venue, route)
     if not doubled.is_empty() {
+      if doubled.all(floor => tolerance.no_doubling.has(floor)) { tolerance.remembers_all = true }
       tolerance.no_doubling.extend(doubled)
       continue
     }

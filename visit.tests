@@ -157,6 +157,25 @@ test "a side way is found behind a dead end that looks more promising" {
     == ["porch", "porch", "terrace door", "terrace door", "terrace door"]
 }
 
+test "doubling back is noticed when she turns on another such floor in between" {
+  var venue = porch_with_cellar()
+  venue.passages["cellar door"].one_way = true
+  venue.passages["back door"] = Passage { ..level("cellar", "porch"), one_way: true }
+
+  // The cellar is like a second porch, with its own way through and its own dead end.
+  venue.passages["hatch"] = level("street", "cellar")
+  venue.passages["lift"] = level("cellar", "table")
+  venue.passages["cupboard door"] = level("cellar", "cupboard")
+  venue.places["cupboard"] = Place { space_mm: 1500 }
+  venue.places["cellar"] = Place {
+    in_line: [("hatch", "lift"), ("hatch", "back door"), ("cellar door", "lift")],
+  }
+
+  told = there_and_back(venue).legs[0].findings
+  expect told.map(finding => finding.at).sorted() == ["cellar", "porch"]
+  expect told.all(finding => finding.issue == :gap_unmeasured(:room_width, 760))
+}
+
 test "the questions cover each way that may work, with the help that it would take" {
   var venue = cafe()
   venue.passages["door"].width_mm = none
@@ -267,6 +286,29 @@ test "a cellar off a landing is no way to break up a flight" {
   }
 
   expect not without.verdict.passes() and there_and_back(venue) == without
+}
+
+test "a ring of short landings is gone round just once, however many steps she can take" {
+  var her = ines(), venue = stairs([[30], [30], [30], [30]], 800)
+  her.with_help = none
+  her.alone.up.steps_in_a_row = u32.max_value()
+  her.alone.down.steps_in_a_row = u32.max_value()
+  venue.passages["ring"] = Passage { ..level("landing 3", "landing 1"), steps_mm: [30] }
+  venue.places["landing 3"].in_line.push(("s3", "ring"))
+  venue.places["landing 1"].in_line.push(("ring", "s2"))
+  expect judge(her, venue, ["street", "table"]).verdict == :independent
+
+  venue.passages["s4"].width_mm = 700
+  expect issues(judge(her, venue, ["street", "table"]), :unsuitable)
+    == [("s4", :too_small(:passage_width, 700, 760))]
+}
+
+test "flights that pass her limit in different passages each have their obstacle" {
+  var venue = stairs([[30], [30], [30]], 800)
+  venue.passages["side steps"] = Passage { ..level("street", "landing 1"), steps_mm: [30, 30] }
+  venue.places["landing 1"].in_line.push(("side steps", "s2"))
+  expect there_and_back(venue).legs[0].findings.map(finding => (finding.at, finding.issue))
+    == [("s3", :long_flight(:up, 3, 2)), ("s2", :long_flight(:up, 3, 2))]
 }
 
 test "an entrance with no exit is an obstacle" {

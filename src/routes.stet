@@ -22,8 +22,10 @@ pub data Crossing { passage: Text, from: Text, to: Text, by_ramp: Bool = false }
 pub data Tolerance {
   worst: Verdict,
   except: Set<Finding> = Set(),
-  // Floors that it may not double back on. Each can multiply the trails, so keep them few.
+  // Floors that it may not double back on. Remembering every pass over them can take a trail for
+  // each combination of floors, so unless it's asked to, the search only remembers the latest.
   no_doubling: Set<Text> = Set(),
+  remembers_all: Bool = false,
 }
 
 // Only these searches find a route that she may be given.
@@ -85,7 +87,7 @@ fn Cost.plus(self, found: [Finding]) -> Cost {
 data Progress {
   cost: Cost = Cost {},
   flight: Flight = Flight {},
-  passes: Set<Pass> = Set(),  // Only those over floors that she may not double back on.
+  passes: List<Pass> = [],  // Those that are remembered, over floors with no doubling back.
 }
 
 // Whatever she can go on to do after `other`, she can do after this, and at no more cost.
@@ -128,14 +130,10 @@ fn Progress.after(
 
   var passes = copy @passes
   if tolerance.no_doubling.has(next.from) {
-    pass = if arrival is some(last) {
-      Pass.between(venue, last, next)
-    } else {
-      Pass.at_stop(next.from)
-    }
-
-    if pass.doubles_back(passes) { return none }
-    passes.add(pass)
+    pass = Pass.before(venue, arrival, next)
+    if passes.any(earlier => pass.doubles_back_on(earlier)) { return none }
+    if not tolerance.remembers_all { passes.clear() }
+    passes.push_unique(pass)
   }
 
   // She's never tipped without asking for help.

@@ -9,13 +9,19 @@ import tempfile
 TRAVELLER = pathlib.Path(__file__).parent.parent / "examples" / "ines.json"
 
 
+def level(a, b, width=900):
+    return {"from": a, "to": b, "width_mm": width, "steps_mm": [], "slope_percent": 0}
+
+
 def judge(ways):
     """Takes (from, to, width) for each level passage, and returns the report's lines."""
-    places = {name: {"space_mm": 2000} for way in ways for name in way[:2]}
-    passages = {
-        f"p{number}": {"from": a, "to": b, "width_mm": width, "steps_mm": [], "slope_percent": 0}
-        for number, (a, b, width) in enumerate(ways)
-    }
+    return judge_venue({f"p{number}": level(*way) for number, way in enumerate(ways)}, {})
+
+
+def judge_venue(passages, tight_places):
+    """Any place that isn't given has plenty of room."""
+    places = {way[end]: {"space_mm": 2000} for way in passages.values() for end in ("from", "to")}
+    places.update(tight_places)
     venue = {"name": "Large", "places": places, "passages": passages}
     with tempfile.TemporaryDirectory() as scratch:
         file = pathlib.Path(scratch) / "venue.json"
@@ -67,3 +73,50 @@ assert lines[:7] == [
 assert sorted(lines[7:]) == sorted(
     f"- p{number}: what is the clear width? I need 760 mm." for number in range(100)
 ), lines[7:17]
+
+# 100 pairs of unmeasured porches, one pair after another. Each porch has a cellar, which looks more
+# promising than its side door, and there are 2 ** 100 ways to choose among the side doors.
+rooms = ["street"] + [f"room {number}" for number in range(99)] + ["table"]
+passages, porches, expected = {"wc": level("table", "toilet")}, {}, []
+for before, after in zip(rooms, rooms[1:]):
+    for porch in (f"left of {before}", f"right of {before}"):
+        passages[f"{porch}, in"] = level(before, porch)
+        passages[f"{porch}, out"] = level(porch, after)
+        passages[f"{porch}, cellar"] = level(porch, f"cellar {porch}")
+        passages[f"{porch}, side"] = {"from": porch, "to": after, "slope_percent": 0}
+        porches[porch] = {"in_line": [[f"{porch}, in", f"{porch}, out"]]}
+        expected += [
+            f"- {porch}: what is the widest clear circle of floor? I need 760 mm.",
+            f"- {porch}: what is the clear circle to turn in? I need 1400 mm.",
+            f"- {porch}, side: what is the clear width? I need 760 mm.",
+            f"- {porch}, side: are there any steps? How high is each, and does it go up or down?",
+        ]
+lines = judge_venue(passages, porches)
+assert lines[0] == "Large: unknown" and sorted(lines[7:]) == sorted(expected), lines[:17]
+
+# A staircase of 20,000 passages with a cellar off every landing, which are short or unmeasured.
+rooms = ["street"] + [f"landing {number}" for number in range(1, 20_000)] + ["table"]
+passages = {"wc": level("table", "toilet")}
+for number, (a, b) in enumerate(zip(rooms, rooms[1:])):
+    passages[f"s{number + 1}"] = level(a, b) | {"steps_mm": [30]}
+    passages[f"cellar door {number + 1}"] = level(b, f"cellar {number + 1}")
+
+
+def judge_stairs(space):
+    return judge_venue(passages, {
+        rooms[number]: {"space_mm": space, "in_line": [[f"s{number}", f"s{number + 1}"]]}
+        for number in range(1, 20_000)
+    })
+
+
+lines = judge_stairs(800)
+assert lines[6:] == [
+    "Obstacles:",
+    "- s3: with the steps before it, that makes 3 steps up in a row, and I can take 2.",
+    "- s19998: with the steps before it, that makes 3 steps down in a row, and I can take 2.",
+], lines[:10]
+lines = judge_stairs(None)
+assert lines[6:] == [
+    "Phone ahead to ask:",
+    *(f"- {name}: what is the widest clear circle of floor? I need 1100 mm." for name in rooms[1:-1]),
+], lines[:10]
