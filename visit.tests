@@ -3,7 +3,7 @@ import ./findings { Issue }
 import ./src/model { Outlook }
 import ./src/samples { ines, level, venue_of }
 import ./src/survey { Survey }
-import ./traveller { Millimetres }
+import ./traveller { Limit, Limits, Millimetres }
 import ./venue { Lift, Passage, Place, Ramp, Step }
 import ./wording
 
@@ -309,6 +309,18 @@ test "flights that pass her limit in different passages each have their obstacle
   venue.places["landing 1"].in_line.push(("side steps", "s2"))
   expect there_and_back(venue).legs[0].findings.map(finding => (finding.at, finding.issue))
     == [("s3", :long_flight(:up, 3, 2)), ("s2", :long_flight(:up, 3, 2))]
+}
+
+test "going straight back from a short landing is no way to break up a flight" {
+  var her = ines()
+  her.with_help = Limits {
+    up: Limit { ..her.alone.up, steps_in_a_row: 300 },
+    down: Limit { ..her.alone.down, steps_in_a_row: 300 },
+  }
+
+  venue = stairs(List.filled<List<Step>>(1000, [30]), 800)
+  expect issues(judge(her, venue, ["street", "table"]), :unsuitable)
+    == [("s301", :long_flight(:up, 301, 300)), ("s700", :long_flight(:down, 301, 300))]
 }
 
 test "an entrance with no exit is an obstacle" {

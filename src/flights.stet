@@ -32,6 +32,17 @@ pub spec fn is_short(her: Traveller, venue: Venue, landing: Text) -> Bool {
   venue.places.get(landing)?.space_mm is some(space) and space < her.chair.length_mm
 }
 
+pub spec fn leaves_her_in_flight(her: Traveller, venue: Venue, crossing: Crossing) -> Bool {
+  takes_steps(venue, crossing) and is_short(her, venue, crossing.to)
+}
+
+// She takes some steps to a short landing, and goes straight back the way that she came.
+pub spec fn turns_back(her: Traveller, venue: Venue, route: [Crossing]) -> Bool {
+  any at in 1..route.size {
+    route[at].passage == route[at - 1].passage and leaves_her_in_flight(her, venue, route[at - 1])
+  }
+}
+
 // How many of a flight's steps have gone one way so far, and how many of them weren't tips.
 pub spec data Tally { steps: Int = 0, untipped: Int = 0 }
 
@@ -46,7 +57,7 @@ spec fn Tally.after(self, more: [Int], alone: Limit) -> Tally {
 pub spec data Behind { up: Tally = Tally {}, down: Tally = Tally {} }
 
 pub spec fn Behind.after(self, her: Traveller, venue: Venue, crossing: Crossing) -> Behind {
-  if not (takes_steps(venue, crossing) and is_short(her, venue, crossing.to)) { return Behind {} }
+  if not leaves_her_in_flight(her, venue, crossing) { return Behind {} }
   Behind {
     up: @up.after(heights(venue, crossing, :up), her.alone.up),
     down: @down.after(heights(venue, crossing, :down), her.alone.down),

@@ -303,6 +303,7 @@ pub spec fn overlook_no_route(
       (any listed in found {
         listed.verdict == verdict and along(her, venue, route, listed)
       })
+        or flights.turns_back(her, venue, route)
         or any floor: Text {
           doubles_back(venue, route, floor)
             and (is_short(her, venue, floor) or is_excused(found, floor, verdict))

@@ -11,7 +11,7 @@ import ../findings { Finding, Verdict, all_within }
 import ./flights { behind, can_go_on }
 import ./promises { can_cross, can_follow, can_stop, has_no_route, is_recorded, is_route }
 import ./reasons
-import ./steps { Flight, takes_steps }
+import ./steps { Flight, leaves_her_in_flight, takes_steps }
 import ../traveller { Direction, Traveller }
 import ../venue { Passage, Venue }
 
@@ -35,6 +35,7 @@ pub spec fn Tolerance.is_strict(self) -> Bool {
 
 pub spec fn Tolerance.rules_out(self, her: Traveller, venue: Venue, route: [Crossing]) -> Bool {
   (any finding in @except { reasons.along(her, venue, route, finding) })
+    or flights.turns_back(her, venue, route)
     or any floor in @no_doubling { reasons.doubles_back(venue, route, floor) }
 }
 
@@ -111,6 +112,14 @@ fn Progress.after(
   tolerance: Tolerance,
 ) -> Progress? {
   next = exit.crossing
+
+  // Going straight back from a short landing never works, and would only change her count of steps.
+  if arrival is some(last)
+      and last.passage == next.passage
+      and leaves_her_in_flight(her, venue, last) {
+    return none
+  }
+
   in_flight: List<Finding>? = if @flight == Flight {} {
     none
   } else {
@@ -238,7 +247,7 @@ pub fn find_route(
     }
   }
 
-  claim if result is none and tolerance.except.is_empty() and tolerance.no_doubling.is_empty() {
+  claim if result is none and tolerance.except.is_empty() and from != to {
     has_no_route(her, venue, from, to, tolerance.worst)
   }
 

@@ -24,7 +24,7 @@ pub fn Flight.going(self, direction: Direction) -> Run {
 pub fn Flight.after(self, her: Traveller, venue: Venue, crossing: Crossing) -> Flight {
   claim result.behind() == @behind().after(her, venue, crossing)
 
-  if not takes_steps(venue, crossing) or not is_short(her, venue, crossing.to) { return Flight {} }
+  if not leaves_her_in_flight(her, venue, crossing) { return Flight {} }
   Flight {
     up: @up.after(heights(venue, crossing, :up), her.alone.up),
     down: @down.after(heights(venue, crossing, :down), her.alone.down),
@@ -77,8 +77,13 @@ pub fn takes_steps(venue: Venue, crossing: Crossing) -> Bool {
     and not steps.is_empty()
 }
 
-fn is_short(her: Traveller, venue: Venue, landing: Text) -> Bool {
-  venue.places[landing].space_mm is some(space) and space < her.chair.length_mm
+// She takes steps onto a landing that's too short to rest on.
+pub fn leaves_her_in_flight(her: Traveller, venue: Venue, crossing: Crossing) -> Bool {
+  claim result == flights.leaves_her_in_flight(her, venue, crossing)
+
+  takes_steps(venue, crossing)
+    and venue.places[crossing.to].space_mm is some(space)
+    and space < her.chair.length_mm
 }
 
 fn heights(venue: Venue, crossing: Crossing, direction: Direction) -> List<Int> {

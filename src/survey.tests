@@ -157,6 +157,8 @@ fn Survey.advance(
   flight = earlier + model.rises(@venue, next)
   var then = Position { ..now, last: next, flight: shortened(flight) }
   floor = next.from
+  is_short = @venue.places[floor].space_mm is some(space) and space < @her.chair.length_mm
+  if is_short and next.passage == now.last.passage and not now.flight.is_empty() { return none }
   if no_doubling.has(floor) {
     is_straight = @is_in_line(now.last, next)
     if now.turned_on.has(floor) or (now.crossed.has(floor) and not is_straight) { return none }
