@@ -266,6 +266,14 @@ test "one high step is easier than two low ones that she can't take in a row" {
   expect report.legs.all(leg => leg.route.map(crossing => crossing.passage) == ["side door"])
 }
 
+test "a step is a tip even after the passage where its flight became too long" {
+  var her = ines(), venue = stairs([[30], [30], [30]], 800)
+  if edit her.with_help is some(helped) { helped.up.steps_in_a_row = 3 }
+  venue.passages["side door"] = Passage { ..level("street", "table"), steps_mm: [100, 100] }
+  expect judge(her, venue, ["street", "table"]).legs[0].route.map(crossing => crossing.passage)
+    == ["side door"]
+}
+
 test "a ramp ends a flight, and needs no landing that holds her chair" {
   var venue = stairs([[30], [170], [30]], 800)
   venue.passages["s2"].staff_ramp = Ramp { width_mm: 800, slope_percent: 5 }

@@ -145,8 +145,8 @@ fn Progress.after(
     passes.push_unique(pass)
   }
 
-  // She's never tipped without asking for help.
-  tips = if found.is_empty() { 0 } else { @flight.tips(her, venue, next) }
+  // She's never tipped without asking for help, here or earlier in the flight.
+  tips = if found.is_empty() and in_flight is none { 0 } else { @flight.tips(her, venue, next) }
   cost = Cost { ..@cost, tips: @cost.tips + tips, passages: @cost.passages + 1 }
   Progress { cost: cost.plus(between).plus(found), flight: @flight.after(her, venue, next), passes }
 }
