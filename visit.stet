@@ -9,6 +9,7 @@ import ./src/flights { has_no_long_flight }
 import ./src/promises { is_fair, is_route }
 import ./src/reasons { is_explained, is_reason, lists_exactly }
 import ./src/routes { Tolerance }
+import ./src/shortcuts
 import ./traveller { Traveller }
 import ./venue { Mistake, Venue }
 
@@ -185,18 +186,21 @@ fn validate_stops(venue: Venue, stops: [Text]) {
 }
 
 fn judge_leg(her: Traveller, venue: Venue, from: Text, to: Text) -> Leg {
+  proved require from != to
   claim result.from == from and result.to == to
   claim if result.verdict.passes() { is_route(her, venue, result.route, from, to, result.verdict) }
   claim if result.verdict.passes() {
     is_easiest(her, venue, result.route, from, to, result.verdict)
   }
 
+  claim if result.verdict.passes() { has_no_long_flight(her, venue, result.route, result.verdict) }
   claim is_fair(her, venue, from, to, result.verdict)
   claim is_explained(her, venue, from, to, result.verdict, result.findings)
   claim if result.verdict.passes() { lists_exactly(result.findings, her, venue, result.route) }
 
   for verdict in [Verdict.independent, Verdict.with_help] {
     if routes.find_route(her, venue, from, to, Tolerance { worst: verdict }) is some(route) {
+      proof flights.routes_have_no_long_flight(her, venue, route, from, to, verdict)
       return Leg { from, to, verdict, route, findings: routes.findings_along(her, venue, route) }
     }
   }
@@ -210,6 +214,7 @@ fn judge_leg(her: Traveller, venue: Venue, from: Text, to: Text) -> Leg {
 // that out and looks again, until no way is left. So one phone call covers the side door as well as
 // the front, unless their ways share a question, and nobody is asked about a cellar off the way.
 fn explain(her: Traveller, venue: Venue, from: Text, to: Text, verdict: Verdict) -> List<Finding> {
+  proved require from != to
   proved require verdict is :unknown | :unsuitable and is_fair(her, venue, from, to, verdict)
   claim is_explained(her, venue, from, to, verdict, result)
 
@@ -250,5 +255,6 @@ fn explain(her: Traveller, venue: Venue, from: Text, to: Text, verdict: Verdict)
     return [Finding { at: from, issue: :no_way_to(to), verdict }]
   }
 
+  proof shortcuts.real_ways_are_enough(told.keys(), her, venue, from, to, verdict)
   told.keys()
 }

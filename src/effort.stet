@@ -27,6 +27,9 @@ pub spec fn tips_on_flight(before: Tally, more: [Int], alone: Limit) -> Int {
 pub spec fn tips(her: Traveller, venue: Venue, before: Behind, crossing: Crossing) -> Int {
   opaque
 
+  claim if before.is_valid() { result >= 0 }
+  claim if before == Behind {} and requests(her, venue, before, crossing) == 0 { result == 0 }
+
   tips_on_flight(before.up, flights.heights(venue, crossing, :up), her.alone.up)
     + tips_on_flight(before.down, flights.heights(venue, crossing, :down), her.alone.down)
 }
@@ -156,7 +159,9 @@ pub proof fn never_tipped_needlessly(
   prove every other: List<Crossing> {
     if is_step_free(venue, other) { so_far(her, venue, other, other.size).tips == 0 }
   } by {
+    prove every at in 0..=other.size { behind(her, venue, other, at) == Behind {} }
     prove every at in 0..other.size { tips_at(her, venue, other, at) == 0 }
+    tips_add_up(her, venue, other, other.size)
   }
 
   tips_add_up(her, venue, route, route.size)
@@ -185,6 +190,7 @@ spec fn tips_at(her: Traveller, venue: Venue, route: [Crossing], at: Int) -> Int
 }
 
 proof fn high_steps_are_tips(her: Traveller, venue: Venue, before: Behind, crossing: Crossing) {
+  require before.is_valid()
   claim if tips(her, venue, before, crossing) == 0 { has_no_high_step(her, venue, crossing) }
 }
 
@@ -193,4 +199,11 @@ proof fn tips_add_up(her: Traveller, venue: Venue, route: [Crossing], count: Int
 
   spec total = so_far(her, venue, route, count).tips
   claim total >= 0 and (total == 0) == every at in 0..count { tips_at(her, venue, route, at) == 0 }
+}
+
+// Dividing a flight into passages doesn't change how often she's tipped.
+pub proof fn tips_ignore_dividing(before: Tally, first: [Int], second: [Int], alone: Limit) {
+  claim tips_on_flight(before, first + second, alone)
+    == tips_on_flight(before, first, alone)
+      + tips_on_flight(before.after(first, alone), second, alone)
 }

@@ -46,7 +46,7 @@ pub spec fn turns_back(her: Traveller, venue: Venue, route: [Crossing]) -> Bool 
 // How many of a flight's steps have gone one way so far, and how many of them weren't tips.
 pub spec data Tally { steps: Int = 0, untipped: Int = 0 }
 
-spec fn Tally.after(self, more: [Int], alone: Limit) -> Tally {
+pub spec fn Tally.after(self, more: [Int], alone: Limit) -> Tally {
   Tally {
     steps: @steps + more.size,
     untipped: @untipped + more.size - effort.tips_on_flight(self, more, alone),
@@ -56,7 +56,13 @@ spec fn Tally.after(self, more: [Int], alone: Limit) -> Tally {
 // The steps that are in a row with any that she takes next.
 pub spec data Behind { up: Tally = Tally {}, down: Tally = Tally {} }
 
+pub spec fn Behind.is_valid(self) -> Bool {
+  @up.steps >= 0 and @up.untipped >= 0 and @down.steps >= 0 and @down.untipped >= 0
+}
+
 pub spec fn Behind.after(self, her: Traveller, venue: Venue, crossing: Crossing) -> Behind {
+  claim if @is_valid() { result.is_valid() }
+
   if not leaves_her_in_flight(her, venue, crossing) { return Behind {} }
   Behind {
     up: @up.after(heights(venue, crossing, :up), her.alone.up),
@@ -66,8 +72,29 @@ pub spec fn Behind.after(self, her: Traveller, venue: Venue, crossing: Crossing)
 
 // What's behind her after a route's first `count` crossings.
 pub spec fn behind(her: Traveller, venue: Venue, route: [Crossing], count: Int) -> Behind {
+  claim result.is_valid()
+
   if count <= 0 or count > route.size { return Behind {} }
   behind(her, venue, route, count - 1).after(her, venue, route[count - 1])
+}
+
+// Any more steps that she could take after `other`, she can take after these. In a direction that's
+// exact, they pass her limits in the same passages too.
+pub spec fn Behind.is_as_short_as(
+  self,
+  other: Behind,
+  her: Traveller,
+  is_exact_up: Bool,
+  is_exact_down: Bool,
+) -> Bool {
+  @up.is_as_short_as(other.up, limit(her, true, :with_help), is_exact_up)
+    and @down.is_as_short_as(other.down, limit(her, false, :with_help), is_exact_down)
+}
+
+spec fn Tally.is_as_short_as(self, other: Tally, most: Limit, is_exact: Bool) -> Bool {
+  @steps == other.steps
+    or (@steps < other.steps and not is_exact)
+    or min(@steps, other.steps) > most.steps_in_a_row
 }
 
 // She could take these steps too.
@@ -86,8 +113,8 @@ pub spec fn Behind.can_add(
 // She could have taken the steps so far.
 pub spec fn Behind.is_possible(self, her: Traveller, outlook: Verdict) -> Bool {
   outlook == :unsuitable
-    or (0 <= @up.steps <= limit(her, true, outlook).steps_in_a_row
-      and 0 <= @down.steps <= limit(her, false, outlook).steps_in_a_row)
+    or (@up.steps <= limit(her, true, outlook).steps_in_a_row
+      and @down.steps <= limit(her, false, outlook).steps_in_a_row)
 }
 
 pub spec fn can_go_on(
@@ -126,5 +153,53 @@ pub spec fn has_no_long_flight(
         }
       }
     }
+  }
+}
+
+// Counting from one crossing to the next, as a route does, misses no stretch of steps.
+pub proof fn routes_have_no_long_flight(
+  her: Traveller,
+  venue: Venue,
+  route: [Crossing],
+  from: Text,
+  to: Text,
+  outlook: Verdict,
+) {
+  require outlook != :unsuitable and promises.is_route(her, venue, route, from, to, outlook)
+  claim has_no_long_flight(her, venue, route, outlook)
+
+  prove every end in 0..=route.size {
+    every first in 0..end {
+      every direction: Direction {
+        if is_flight(her, venue, route, first, end) {
+          route[first..end].sum(crossing => heights(venue, crossing, direction).size)
+            <= limit(her, direction == :up, outlook).steps_in_a_row
+        }
+      }
+    }
+  } by {
+    stretch_is_counted(her, venue, route, first, end, direction)
+  }
+}
+
+proof fn stretch_is_counted(
+  her: Traveller,
+  venue: Venue,
+  route: [Crossing],
+  first: Int,
+  end: Int,
+  direction: Direction,
+) {
+  require is_flight(her, venue, route, first, end)
+
+  spec before = behind(her, venue, route, end - 1)
+  claim route[first..end].sum(crossing => heights(venue, crossing, direction).size)
+    <= (if direction == :up { before.up.steps } else { before.down.steps })
+      + heights(venue, route[end - 1], direction).size
+
+  decreases end
+
+  if end - 1 > first {
+    stretch_is_counted(her, venue, route, first, end - 1, direction)
   }
 }

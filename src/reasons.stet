@@ -278,18 +278,34 @@ pub spec fn is_real_way(venue: Venue, route: [Crossing]) -> Bool {
   every floor: Text { not doubles_back(venue, route, floor) }
 }
 
-// She's been told that she may not fit across the floor, so she needn't hear of doubling back on
-// it.
-pub spec fn is_excused(found: [Finding], floor: Text, verdict: Verdict) -> Bool {
-  any listed in found {
-    listed.at == floor
-      and listed.verdict == verdict
-      and listed.issue is :too_small(:room_width, _, _) | :gap_unmeasured(:room_width, _)
-  }
+pub spec fn is_about_crossing(finding: Finding, floor: Text) -> Bool {
+  finding.at == floor
+    and finding.issue is :too_small(:room_width, _, _) | :gap_unmeasured(:room_width, _)
 }
 
-// Each route that deserves the verdict runs into a finding with that verdict, unless it doubles
-// back on a short landing, or on a floor that's excused.
+// The route runs into a finding with this verdict. Or it needs none, since it doubles back on a
+// short landing, or on a floor that she's told she may not fit across.
+pub spec fn is_covered(
+  route: [Crossing],
+  found: [Finding],
+  her: Traveller,
+  venue: Venue,
+  verdict: Verdict,
+) -> Bool {
+  opaque
+
+  (any listed in found {
+    listed.verdict == verdict and along(her, venue, route, listed)
+  })
+    or flights.turns_back(her, venue, route)
+    or any floor: Text {
+      doubles_back(venue, route, floor)
+        and (is_short(her, venue, floor) or any listed in found {
+          listed.verdict == verdict and is_about_crossing(listed, floor)
+        })
+    }
+}
+
 pub spec fn overlook_no_route(
   found: [Finding],
   her: Traveller,
@@ -300,14 +316,7 @@ pub spec fn overlook_no_route(
 ) -> Bool {
   every route: List<Crossing> {
     if promises.is_route(her, venue, route, from, to, verdict) {
-      (any listed in found {
-        listed.verdict == verdict and along(her, venue, route, listed)
-      })
-        or flights.turns_back(her, venue, route)
-        or any floor: Text {
-          doubles_back(venue, route, floor)
-            and (is_short(her, venue, floor) or is_excused(found, floor, verdict))
-        }
+      is_covered(route, found, her, venue, verdict)
     }
   }
 }

@@ -4,15 +4,18 @@
 // search goes from crossing to crossing, and not from place to place. A route may therefore pass
 // through a place twice, as when she goes on to a larger room to turn round. It also depends on the
 // steps that she has just taken, so a crossing keeps each trail that no earlier one is as good as.
+part proofs/search
+
 import ./checks
 import ./doubling { Pass }
 import ./effort { Effort }
 import ../findings { Finding, Verdict, all_within }
-import ./flights { behind, can_go_on }
+import ./flights { Behind, Tally, behind, can_go_on }
 import ./promises { can_cross, can_follow, can_stop, has_no_route, is_recorded, is_route }
 import ./reasons
+import ./shortcuts
 import ./steps { Flight, leaves_her_in_flight, takes_steps }
-import ../traveller { Direction, Traveller }
+import ../traveller { Direction, Limit, Traveller }
 import ../venue { Passage, Venue }
 
 // One passage, taken in one direction.
@@ -39,9 +42,17 @@ pub spec fn Tolerance.rules_out(self, her: Traveller, venue: Venue, route: [Cros
     or any floor in @no_doubling { reasons.doubles_back(venue, route, floor) }
 }
 
+spec fn Tolerance.counts(self, direction: Direction) -> Bool {
+  any finding in @except {
+    finding.issue is :many_steps(named, _, _) | :long_flight(named, _, _) and named == direction
+  }
+}
+
 // A shorter flight is usually better. But once a finding about steps in a row is ruled out, a
 // longer one may be the only one that's tolerated, since it passes her limit somewhere else.
 fn Tolerance.counted_directions(self) -> List<Direction> {
+  claim result.has(:up) == @counts(:up) and result.has(:down) == @counts(:down)
+
   Direction.all.filter(
     direction => @except.any(
       finding => finding.issue is :many_steps(named, _, _) | :long_flight(named, _, _)
@@ -76,6 +87,11 @@ spec fn Cost.effort(self) -> Effort {
 }
 
 fn Cost.plus(self, found: [Finding]) -> Cost {
+  claim if every finding in found { finding.verdict == :with_help } {
+    result.is_clear() == @is_clear()
+      and result.effort() == Effort { ..@effort(), requests: @requests + found.size }
+  }
+
   Cost {
     ..self,
     obstacles: @obstacles + found.count(finding => finding.verdict is :unsuitable),
@@ -93,6 +109,13 @@ data Progress {
 
 // Whatever she can go on to do after `other`, she can do after this, and at no more cost.
 fn Progress.is_as_good_as(self, other: Progress, her: Traveller, exact: [Direction]) -> Bool {
+  claim if result {
+    @flight.behind().is_as_short_as(other.flight.behind(), her, exact.has(:up), exact.has(:down))
+      and (not (@cost.is_clear() and other.cost.is_clear())
+        or @mark().is_as_easy_as(other.mark(), her))
+      and every pass in @passes { other.passes.has(pass) }
+  }
+
   @cost <= other.cost
     and @flight.is_as_good_as(other.flight, her, exact)
     and @passes.all(pass => other.passes.has(pass))
@@ -111,15 +134,19 @@ fn Progress.after(
   exit: Exit,
   tolerance: Tolerance,
 ) -> Progress? {
-  next = exit.crossing
+  proved require exit.is_checked(her, venue) and @is_tolerable(her, tolerance)
+  proved require arrival is not some(last) or last.to == exit.crossing.from
 
-  // Going straight back from a short landing never works, and would only change her count of steps.
-  if arrival is some(last)
-      and last.passage == next.passage
-      and leaves_her_in_flight(her, venue, last) {
-    return none
+  spec pass = doubling.pass_before(venue, arrival, exit.crossing)
+  claim match result {
+    some(reached) => reached.is_tolerable(her, tolerance)
+      and reached.comes_from(self, her, venue, arrival, exit.crossing, tolerance)
+      and every kept in reached.passes { kept == pass or @passes.has(kept) }
+    none => not tolerance.lets_go(her, venue, @flight.behind(), arrival, exit.crossing)
+      or tolerance.forbids(pass, @passes)
   }
 
+  next = exit.crossing
   in_flight: List<Finding>? = if @flight == Flight {} {
     none
   } else {
@@ -127,28 +154,46 @@ fn Progress.after(
   }
 
   found = in_flight else exit.found
+  prove lists_crossing(found, her, venue, @flight.behind(), next)
   if not tolerance.accepts(found) { return none }
 
-  between: List<Finding> = if arrival is some(last) {
-    check_between(her, venue, last, next)
-  } else {
-    []
-  }
+  var cost = Cost { ..@cost, passages: @cost.passages + 1 }.plus(found)
+  if arrival is some(last) {
+    // Going straight back from a short landing never works, and only changes her count of steps.
+    if last.passage == next.passage and leaves_her_in_flight(her, venue, last) { return none }
 
-  if not tolerance.accepts(between) { return none }
-
-  var passes = copy @passes
-  if tolerance.no_doubling.has(next.from) {
-    pass = Pass.before(venue, arrival, next)
-    if passes.any(earlier => pass.doubles_back_on(earlier)) { return none }
-    if not tolerance.remembers_all { passes.clear() }
-    passes.push_unique(pass)
+    between = check_between(her, venue, last, next)
+    if not tolerance.accepts(between) { return none }
+    cost = cost.plus(between)
   }
 
   // She's never tipped without asking for help, here or earlier in the flight.
-  tips = if found.is_empty() and in_flight is none { 0 } else { @flight.tips(her, venue, next) }
-  cost = Cost { ..@cost, tips: @cost.tips + tips, passages: @cost.passages + 1 }
-  Progress { cost: cost.plus(between).plus(found), flight: @flight.after(her, venue, next), passes }
+  if not found.is_empty() or in_flight is not none { cost.tips += @flight.tips(her, venue, next) }
+
+  passes = try @passes_after(venue, arrival, next, tolerance)
+  Progress { cost, flight: @flight.after(her, venue, next), passes }
+}
+
+// Returns the passes to remember once she has gone on by `next`, or none if she may not.
+fn Progress.passes_after(
+  self,
+  venue: Venue,
+  arrival: read Crossing?,
+  next: Crossing,
+  tolerance: Tolerance,
+) -> List<Pass>? {
+  spec made = doubling.pass_before(venue, arrival, next)
+  claim match result {
+    some(passes) => every kept in passes { kept == made or @passes.has(kept) }
+    none => tolerance.forbids(made, @passes)
+  }
+
+  if not tolerance.no_doubling.has(next.from) { return @passes }
+  pass = Pass.before(venue, arrival, next)
+  if @passes.any(earlier => pass.doubles_back_on(earlier)) { return none }
+  var passes: List<Pass> = if tolerance.remembers_all { @passes } else { [] }
+  passes.push_unique(pass)
+  passes
 }
 
 // A way to make a crossing. `previous` is the trail that it follows, or none if it begins a route.
@@ -166,6 +211,30 @@ type Search {
   by_crossing: Map<Crossing, List<Size>> = Map(),
   pending: Heap<Pending> = Heap(),
 }
+  claim every crossing, rivals in @by_crossing {
+    every at in rivals { at < @trails.size and @trails[at].crossing == crossing }
+  }
+  claim every item in @pending.items() {
+    item.trail < @trails.size and @trails[item.trail].progress.cost == item.cost
+  }
+  claim is_heap(@pending.items(), is_cheaper)
+
+spec fn Search.is_pending(self, at: Int) -> Bool {
+  any item in @pending.items() { item.trail == at }
+}
+
+// Nothing has changed since `before`, except for new trails, which are pending.
+spec fn Search.extends(self, before: Search) -> Bool {
+  @exact == before.exact and before.trails.is_prefix_of(@trails) and every at in 0..@trails.size {
+    if at >= before.trails.size or before.is_pending(at) { @is_pending(at) }
+  }
+}
+
+spec fn Search.is_for(self, her: Traveller, tolerance: Tolerance) -> Bool {
+  @exact.has(:up) == tolerance.counts(:up)
+    and @exact.has(:down) == tolerance.counts(:down)
+    and every trail in @trails { trail.progress.is_tolerable(her, tolerance) }
+}
 
 // Keeps the trail, unless one that's as good makes the same crossing.
 fn Search.offer(
@@ -175,6 +244,12 @@ fn Search.offer(
   take progress: Progress,
   previous: Size?,
 ) {
+  claim @extends(old self)
+  claim @trails == old @trails + [Trail { crossing, progress, previous }]
+    or (@trails == old @trails and any rival in @trails {
+      rival.crossing == crossing and rival.progress.is_as_good_as(progress, her, @exact)
+    })
+
   if @by_crossing.get(crossing) is some(rivals)
       and rivals.any(at => @trails[at].progress.is_as_good_as(progress, her, @exact)) {
     return
@@ -185,47 +260,88 @@ fn Search.offer(
   @trails.push(Trail { crossing, progress, previous })
 }
 
-fn Search.starting_with(
-  her: Traveller,
-  venue: Venue,
-  exits: [Exit],
-  tolerance: Tolerance,
-) -> Search {
-  var search = Search { exact: tolerance.counted_directions() }
-  for first in exits {
-    progress = Progress {}.after(her, venue, none, first, tolerance) else continue
-    search.offer(her, first.crossing, progress, none)
+// Removes the cheapest pending trail.
+fn Search.take_next(edit self) -> Size? {
+  claim @trails == old @trails and @exact == old @exact
+  claim result is not some(taken) or taken < @trails.size
+  claim every at in 0..@trails.size {
+    if (old self).is_pending(at) {
+      result is some(taken)
+        and @trails[taken].progress.cost <= @trails[at].progress.cost
+        and (at == taken or @is_pending(at))
+    }
   }
 
-  search
+  @pending.pop(is_cheaper)?.trail
 }
 
-// Removes the cheapest pending trail.
-fn Search.take_next(edit self) -> Size? { @pending.pop(is_cheaper)?.trail }
+// Lists the trails that lead to `last`, in order.
+fn Search.chain_to(self, last: Size) -> List<Size> {
+  claim is_chain(@trails, result) and result[result.size - 1] == last
 
-fn Search.route_to(self, last: Size) -> List<Crossing> {
-  var route: List<Crossing> = [@trails[last].crossing], current = last
+  var chain: List<Size> = [last], current = last
   while @trails[current].previous is some(previous) {
-    route.push(@trails[previous].crossing)
+    invariant chain.size > 0 and chain[0] == last and chain[chain.size - 1] == current
+    invariant every at in 1..chain.size { @trails.get(chain[at - 1])?.previous == chain[at] }
+
+    chain.push(previous)
     current = previous
   }
 
-  route.reversed()
+  chain.reversed()
 }
 
-// Offers each of the exits that she can get to after the trail `at`.
+// Offers each of the exits that she can get to after the trail `previous`, or at the start.
 fn Search.follow(
   edit self,
   her: Traveller,
   venue: Venue,
-  at: Size,
+  previous: Size?,
   exits: [Exit],
   tolerance: Tolerance,
 ) {
-  arrival = @trails[at]
-  for next in exits {
-    progress = arrival.progress.after(her, venue, arrival.crossing, next, tolerance) else continue
-    @offer(her, next.crossing, progress, at)
+  spec from = if previous is some(at) { (old @trails).get(at) } else { none }
+  spec start = from?.progress else Progress {}
+  proved require @is_for(her, tolerance)
+  proved require every exit in exits {
+    exit.is_checked(her, venue)
+      and (from is not some(trail) or trail.crossing.to == exit.crossing.from)
+  }
+
+  claim @extends(old self) and @is_for(her, tolerance)
+  claim every exit in exits {
+    has_tried(@trails, start, her, venue, from?.crossing, exit.crossing, tolerance)
+  }
+
+  claim every at in (old @trails).size..@trails.size {
+    @trails[at].previous == previous
+      and (any exit in exits { exit.crossing == @trails[at].crossing })
+      and @trails[at].progress.comes_from(
+        start,
+        her,
+        venue,
+        from?.crossing,
+        @trails[at].crossing,
+        tolerance,
+      )
+  }
+
+  trail: Trail? = if previous is some(at) { @trails[at] } else { none }
+  before = trail?.progress else Progress {}
+  arrival = trail?.crossing
+  for done, next in exits {
+    // Left to find this for itself, the prover needs its longer search.
+    invariant every exit in exits[..done] {
+      has_tried(@trails, before, her, venue, arrival, exit.crossing, tolerance)
+    }
+
+    progress = before.after(her, venue, arrival, next, tolerance) else continue
+    spec known = @trails
+    @offer(her, next.crossing, progress, previous)
+
+    // The new trail leads the way that was tried, or else a rival that's as good does.
+    prove has_tried(@trails, before, her, venue, arrival, next.crossing, tolerance)
+    prove every trail_kept in known { @trails.has(trail_kept) }
   }
 }
 
@@ -249,6 +365,8 @@ pub fn find_route(
 
   claim if result is none and tolerance.except.is_empty() and from != to {
     has_no_route(her, venue, from, to, tolerance.worst)
+  } by {
+    shortcuts.some_route_is_direct(her, venue, from, to, tolerance.worst)
   }
 
   claim if result is some(route) and tolerance.is_strict() {
@@ -259,13 +377,78 @@ pub fn find_route(
   if not tolerance.accepts(check_stop(her, venue, to)) { return none }
 
   exits = exits_by_place(her, venue)
-  var search = Search.starting_with(her, venue, exits[from], tolerance)
-  while search.take_next() is some(at) {
+  var search = Search { exact: tolerance.counted_directions() }
+  search.follow(her, venue, none, exits[from], tolerance)
+  loop {
+    invariant search.is_for(her, tolerance)
+      and are_sound(search.trails, her, venue, from, tolerance)
+    invariant has_followed(search.trails, Progress {}, her, venue, none, from, tolerance)
+    invariant every at, trail in search.trails {
+      search.is_pending(at) or trail.is_done(search.trails, her, venue, to, tolerance)
+    }
+
+    at = search.take_next() else break
     place = search.trails[at].crossing.to
-    if place == to { return search.route_to(at) }
+    if place == to {
+      chain = search.chain_to(at)
+      route = chain.map(each => search.trails[each].crossing)
+      proof chain_is_route(search.trails, chain, route, route.size, her, venue, from, tolerance)
+      proof if tolerance.is_strict() {
+        spec least = search.trails[at].progress.cost.effort()
+        routes_cross_frontier(search.trails, least, her, venue, from, to, tolerance)
+        prove effort.so_far(her, venue, route, route.size) == least
+        prove every other: List<Crossing> {
+          if is_route(her, venue, other, from, to, tolerance.worst) {
+            not tolerance.rules_out(her, venue, other)
+          }
+        } by {
+          shortcuts.never_turns_back(her, venue, other, from, to, tolerance.worst)
+        }
+      }
+
+      return route
+    }
+
+    spec known = search.trails
     search.follow(her, venue, at, exits[place], tolerance)
+    prove are_exits_of(exits[known[at].crossing.to], her, venue, known[at].crossing.to)
+    prove search.trails[at] == known[at]
+    prove every exit in exits[known[at].crossing.to] {
+      has_tried(
+        search.trails,
+        known[at].progress,
+        her,
+        venue,
+        known[at].crossing,
+        exit.crossing,
+        tolerance,
+      )
+    }
+
+    prove has_followed(
+      search.trails,
+      known[at].progress,
+      her,
+      venue,
+      known[at].crossing,
+      known[at].crossing.to,
+      tolerance,
+    )
+    prove search.trails[at].is_done(search.trails, her, venue, to, tolerance)
+    proof stays_followed(known, search.trails, Progress {}, her, venue, none, from, tolerance)
+    prove every trail in known {
+      if trail.is_done(known, her, venue, to, tolerance) {
+        trail.is_done(search.trails, her, venue, to, tolerance)
+      }
+    } by {
+      stays_followed(
+        known, search.trails, trail.progress, her, venue, trail.crossing, trail.crossing.to,
+        tolerance,
+      )
+    }
   }
 
+  proof routes_cross_frontier(search.trails, none, her, venue, from, to, tolerance)
   none
 }
 
@@ -288,6 +471,7 @@ spec fn can_begin(
 
 // Lists all that she runs into along a route, in order.
 pub fn findings_along(her: Traveller, venue: Venue, route: [Crossing]) -> List<Finding> {
+  proved require every crossing in route { is_recorded(venue, crossing) }
   claim every finding: Finding {
     result.has(finding) == reasons.along(her, venue, route, finding)
   }
@@ -319,6 +503,10 @@ pub fn findings_along(her: Traveller, venue: Venue, route: [Crossing]) -> List<F
 
     invariant every finding in found { finding.verdict != :independent }
     invariant every outlook: Verdict {
+      if can_begin(her, venue, route, at, outlook) { flight.behind().is_possible(her, outlook) }
+    }
+
+    invariant every outlook: Verdict {
       can_begin(her, venue, route, at, outlook)
         == (can_begin(her, venue, route, at, :unsuitable) and all_within(found, outlook))
     }
@@ -339,10 +527,21 @@ pub fn findings_along(her: Traveller, venue: Venue, route: [Crossing]) -> List<F
 
 // Maps each place to the crossings that leave it.
 fn exits_by_place(her: Traveller, venue: Venue) -> Map<Text, List<Exit>> {
+  claim every place, listed in result { are_exits_of(listed, her, venue, place) }
+
+  crossings = all_crossings(venue)
   var exits = Map<Text, List<Exit>>()
   for name, _ in venue.places { exits[name] = [] }
 
-  for crossing in all_crossings(venue) {
+  for at, crossing in crossings {
+    invariant every place, listed in exits {
+      every exit in listed { exit.crossing.from == place and exit.is_checked(her, venue) }
+    }
+
+    invariant every done in crossings[..at] {
+      exits.get(done.from) is some(listed) and any exit in listed { exit.crossing == done }
+    }
+
     found = check_crossing(her, venue, Flight {}, crossing)
     exits[crossing.from].push(Exit { crossing, found })
   }
@@ -390,24 +589,7 @@ fn check_crossing(
   crossing: Crossing,
 ) -> List<Finding> {
   proved require is_recorded(venue, crossing)
-  claim every outlook: Verdict {
-    if before.behind().is_possible(her, outlook) {
-      all_within(result, outlook)
-        == (can_cross(her, venue, crossing, outlook)
-          and can_go_on(her, venue, before.behind(), crossing, outlook))
-    }
-  }
-
-  claim every finding: Finding {
-    result.has(finding)
-      == (reasons.on_crossing(her, venue, crossing, finding)
-        or reasons.in_flight(her, venue, before.behind(), crossing, finding))
-  }
-
-  claim if can_cross(her, venue, crossing, :with_help)
-      and can_go_on(her, venue, before.behind(), crossing, :with_help) {
-    result.size == effort.requests(her, venue, before.behind(), crossing)
-  }
+  claim lists_crossing(result, her, venue, before.behind(), crossing)
 
   passage = venue.passages[crossing.passage]
   ramp = if crossing.by_ramp { passage.staff_ramp } else { none }

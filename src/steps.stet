@@ -7,7 +7,7 @@ import ../venue { Step, Venue }
 
 // The steps of a flight that go one way. She's tipped over the `untipped` ones too, if the flight
 // turns out to be too long for her alone.
-pub data Run { steps: Int = 0, untipped: Int = 0 }
+pub data Run { steps: Size = 0, untipped: Size = 0 }
 
 // The steps that she has taken since she could last rest.
 pub data Flight { up: Run = Run {}, down: Run = Run {} }

@@ -1,0 +1,512 @@
+// Why the search misses no route, and why the first one that it finishes is the easiest.
+//
+// A trail is dropped if another is as good, so a given route may have no trail of its own. But at
+// each of its crossings some trail leads it, and whatever the route does next, that trail can do
+// too.
+part of routes
+
+// Where a route stands after some of its crossings.
+spec data Mark { behind: Behind, effort: Effort }
+
+spec fn Progress.mark(self) -> Mark { Mark { behind: @flight.behind(), effort: @cost.effort() } }
+
+spec fn Mark.after(self, her: Traveller, venue: Venue, next: Crossing) -> Mark {
+  Mark { behind: @behind.after(her, venue, next), effort: @effort.after(her, venue, @behind, next) }
+}
+
+spec fn mark_at(her: Traveller, venue: Venue, route: [Crossing], count: Int) -> Mark {
+  Mark { behind: behind(her, venue, route, count), effort: effort.so_far(her, venue, route, count) }
+}
+
+// The most that the flight may still cost after `mine`, beyond what it will after `other`.
+spec fn debt(mine: Tally, other: Tally, alone: Limit) -> Effort {
+  Effort {
+    tips: max(0, mine.untipped - other.untipped),
+    requests: if mine.steps <= alone.steps_in_a_row < other.steps { 1 } else { 0 },
+  }
+}
+
+spec fn Mark.is_as_easy_as(self, other: Mark, her: Traveller) -> Bool {
+  up = debt(@behind.up, other.behind.up, her.alone.up)
+  down = debt(@behind.down, other.behind.down, her.alone.down)
+  Effort {
+    tips: @effort.tips + up.tips + down.tips,
+    requests: @effort.requests + up.requests + down.requests,
+    passages: @effort.passages,
+  }.is_at_most(other.effort)
+}
+
+spec fn Mark.leads(self, other: Mark, her: Traveller, tolerance: Tolerance) -> Bool {
+  opaque
+
+  @behind.is_as_short_as(other.behind, her, tolerance.counts(:up), tolerance.counts(:down))
+    and (not tolerance.is_strict() or @is_as_easy_as(other, her))
+}
+
+proof fn leading_is_transitive(a: Mark, b: Mark, c: Mark, her: Traveller, tolerance: Tolerance) {
+  require a.leads(b, her, tolerance) and b.leads(c, her, tolerance)
+  claim a.leads(c, her, tolerance)
+}
+
+proof fn leader_keeps_up(
+  leader: Mark,
+  other: Mark,
+  her: Traveller,
+  venue: Venue,
+  arrival: Crossing?,
+  next: Crossing,
+  tolerance: Tolerance,
+) {
+  require leader.leads(other, her, tolerance)
+    and leader.behind.is_valid()
+    and other.behind.is_valid()
+  require tolerance.lets_go(her, venue, other.behind, arrival, next)
+  claim tolerance.lets_go(her, venue, leader.behind, arrival, next)
+  claim leader.after(her, venue, next).leads(other.after(her, venue, next), her, tolerance)
+
+  prove leader.behind.is_as_short_as(
+    other.behind,
+    her,
+    tolerance.counts(:up),
+    tolerance.counts(:down),
+  )
+  prove every finding in tolerance.except {
+    not reasons.in_flight(her, venue, leader.behind, next, finding)
+  } by {
+    prove not reasons.in_flight(her, venue, other.behind, next, finding)
+  }
+
+  if tolerance.is_strict() { stays_as_easy(leader, other, her, venue, next) }
+}
+
+proof fn stays_as_easy(leader: Mark, other: Mark, her: Traveller, venue: Venue, next: Crossing) {
+  require is_recorded(venue, next) and leader.behind.is_valid() and other.behind.is_valid()
+  require leader.is_as_easy_as(other, her)
+  require leader.behind.is_as_short_as(other.behind, her, false, false)
+  claim leader.after(her, venue, next).is_as_easy_as(other.after(her, venue, next), her)
+
+  spec ups = flights.heights(venue, next, :up)
+  spec downs = flights.heights(venue, next, :down)
+  prove effort.requests(her, venue, leader.behind, next)
+      - effort.requests_on_flight(leader.behind.up, ups, her.alone.up)
+      - effort.requests_on_flight(leader.behind.down, downs, her.alone.down)
+    == effort.requests(her, venue, other.behind, next)
+      - effort.requests_on_flight(other.behind.up, ups, her.alone.up)
+      - effort.requests_on_flight(other.behind.down, downs, her.alone.down)
+  debt_covers(leader.behind.up, other.behind.up, ups, her.alone.up)
+  debt_covers(leader.behind.down, other.behind.down, downs, her.alone.down)
+}
+
+// Whatever more steps cost after `mine`, beyond what they do after `other`, comes off the debt.
+proof fn debt_covers(mine: Tally, other: Tally, more: [Int], alone: Limit) {
+  require mine.untipped >= 0 and other.untipped >= 0
+  require mine.steps <= other.steps or min(mine.steps, other.steps) > alone.steps_in_a_row
+
+  spec owed = debt(mine, other, alone)
+  spec left = debt(mine.after(more, alone), other.after(more, alone), alone)
+  claim effort.tips_on_flight(mine, more, alone) + left.tips
+    <= effort.tips_on_flight(other, more, alone) + owed.tips
+  claim effort.requests_on_flight(mine, more, alone) + left.requests
+    <= effort.requests_on_flight(other, more, alone) + owed.requests
+}
+
+// The findings are those of the crossing, when these steps are behind her.
+spec fn lists_crossing(
+  found: [Finding],
+  her: Traveller,
+  venue: Venue,
+  before: Behind,
+  crossing: Crossing,
+) -> Bool {
+  (every outlook: Verdict {
+    if before.is_possible(her, outlook) {
+      all_within(found, outlook)
+        == (can_cross(her, venue, crossing, outlook)
+          and can_go_on(her, venue, before, crossing, outlook))
+    }
+  })
+    and (every finding: Finding {
+      found.has(finding)
+        == (reasons.on_crossing(her, venue, crossing, finding)
+          or reasons.in_flight(her, venue, before, crossing, finding))
+    })
+    and (not can_cross(her, venue, crossing, :with_help)
+      or not can_go_on(her, venue, before, crossing, :with_help)
+      or (found.size == effort.requests(her, venue, before, crossing)
+        and every finding in found { finding.verdict == :with_help }))
+}
+
+spec fn Exit.is_checked(self, her: Traveller, venue: Venue) -> Bool {
+  opaque
+
+  is_recorded(venue, @crossing) and lists_crossing(@found, her, venue, Behind {}, @crossing)
+}
+
+spec fn are_exits_of(exits: [Exit], her: Traveller, venue: Venue, place: Text) -> Bool {
+  (every exit in exits { exit.crossing.from == place and exit.is_checked(her, venue) })
+    and every next: Crossing {
+      if next.from == place and is_recorded(venue, next) {
+        any exit in exits { exit.crossing == next }
+      }
+    }
+}
+
+// She can make the crossing `next` after `arrival`, with these steps behind her.
+spec fn can_go(
+  her: Traveller,
+  venue: Venue,
+  before: Behind,
+  arrival: Crossing?,
+  next: Crossing,
+  outlook: Verdict,
+) -> Bool {
+  can_cross(her, venue, next, outlook)
+    and can_go_on(her, venue, before, next, outlook)
+    and (arrival is not some(last) or can_follow(her, venue, last, next, outlook))
+}
+
+spec fn Tolerance.lets_go(
+  self,
+  her: Traveller,
+  venue: Venue,
+  before: Behind,
+  arrival: Crossing?,
+  next: Crossing,
+) -> Bool {
+  opaque
+
+  can_go(her, venue, before, arrival, next, @worst)
+    and (arrival is not some(last)
+      or last.passage != next.passage
+      or not flights.leaves_her_in_flight(her, venue, last))
+    and every finding in @except {
+      not reasons.on_crossing(her, venue, next, finding)
+        and not reasons.in_flight(her, venue, before, next, finding)
+        and (arrival is not some(last) or not reasons.between(her, venue, last, next, finding))
+    }
+}
+
+spec fn Tolerance.forbids(self, pass: Pass, remembered: [Pass]) -> Bool {
+  @no_doubling.has(pass.floor) and any earlier in remembered { pass.doubles_back_on(earlier) }
+}
+
+spec fn Progress.is_tolerable(self, her: Traveller, tolerance: Tolerance) -> Bool {
+  @flight.behind().is_possible(her, tolerance.worst)
+    and (not tolerance.is_strict() or @cost.is_clear())
+}
+
+// This is what `before` becomes by a crossing that she can make.
+spec fn Progress.comes_from(
+  self,
+  before: Progress,
+  her: Traveller,
+  venue: Venue,
+  arrival: Crossing?,
+  next: Crossing,
+  tolerance: Tolerance,
+) -> Bool {
+  opaque
+
+  mark = before.mark().after(her, venue, next)
+  can_go(her, venue, before.flight.behind(), arrival, next, tolerance.worst)
+    and @flight.behind() == mark.behind
+    and (not tolerance.is_strict() or @cost.effort() == mark.effort)
+}
+
+// Each trail follows on from an earlier one, or from the start.
+spec fn are_sound(
+  trails: [Trail],
+  her: Traveller,
+  venue: Venue,
+  from: Text,
+  tolerance: Tolerance,
+) -> Bool {
+  every at, trail in trails {
+    trail.progress.is_tolerable(her, tolerance) and match trail.previous {
+      some(previous) => previous < at
+        and trail.progress.comes_from(
+          trails[previous].progress,
+          her,
+          venue,
+          trails[previous].crossing,
+          trail.crossing,
+          tolerance,
+        )
+      none => trail.crossing.from == from
+        and trail.progress.comes_from(Progress {}, her, venue, none, trail.crossing, tolerance)
+    }
+  }
+}
+
+// Some trail does as well as going from `before` by the crossing `next`.
+spec fn has_tried(
+  trails: [Trail],
+  before: Progress,
+  her: Traveller,
+  venue: Venue,
+  arrival: Crossing?,
+  next: Crossing,
+  tolerance: Tolerance,
+) -> Bool {
+  pass = doubling.pass_before(venue, arrival, next)
+  not tolerance.lets_go(her, venue, before.flight.behind(), arrival, next)
+    or tolerance.forbids(pass, before.passes)
+    or any trail in trails {
+      trail.crossing == next
+        and trail.progress.mark().leads(before.mark().after(her, venue, next), her, tolerance)
+        and every kept in trail.progress.passes { kept == pass or before.passes.has(kept) }
+    }
+}
+
+spec fn has_followed(
+  trails: [Trail],
+  before: Progress,
+  her: Traveller,
+  venue: Venue,
+  arrival: Crossing?,
+  place: Text,
+  tolerance: Tolerance,
+) -> Bool {
+  opaque
+
+  every next: Crossing {
+    if next.from == place {
+      has_tried(trails, before, her, venue, arrival, next, tolerance)
+    }
+  }
+}
+
+proof fn stays_followed(
+  trails: [Trail],
+  more: [Trail],
+  before: Progress,
+  her: Traveller,
+  venue: Venue,
+  arrival: Crossing?,
+  place: Text,
+  tolerance: Tolerance,
+) {
+  require trails.is_prefix_of(more)
+  require has_followed(trails, before, her, venue, arrival, place, tolerance)
+  claim has_followed(more, before, her, venue, arrival, place, tolerance)
+}
+
+// The trail ends short of `to`, and all that she can do after it has been tried.
+spec fn Trail.is_done(
+  self,
+  trails: [Trail],
+  her: Traveller,
+  venue: Venue,
+  to: Text,
+  tolerance: Tolerance,
+) -> Bool {
+  @crossing.to != to
+    and has_followed(trails, @progress, her, venue, @crossing, @crossing.to, tolerance)
+}
+
+// Following trails back from one to the next gives a route that she can take, at its last one's
+// cost.
+proof fn chain_is_route(
+  trails: [Trail],
+  chain: [Size],
+  route: [Crossing],
+  count: Int,
+  her: Traveller,
+  venue: Venue,
+  from: Text,
+  tolerance: Tolerance,
+) {
+  require are_sound(trails, her, venue, from, tolerance) and is_chain(trails, chain)
+  require route.size == chain.size
+    and every at in 0..chain.size { route[at] == trails[chain[at]].crossing }
+  require 1 <= count <= route.size and can_stop(her, venue, from, tolerance.worst)
+
+  spec reached = trails[chain[count - 1]].progress.mark()
+  claim route[0].from == from and can_begin(her, venue, route, count, tolerance.worst)
+  claim reached.behind == behind(her, venue, route, count)
+  claim if tolerance.is_strict() { reached.effort == effort.so_far(her, venue, route, count) }
+
+  decreases count
+
+  if count > 1 {
+    chain_is_route(trails, chain, route, count - 1, her, venue, from, tolerance)
+  }
+}
+
+spec fn is_chain(trails: [Trail], chain: [Size]) -> Bool {
+  chain.size > 0
+    and (every at in chain { at < trails.size })
+    and trails[chain[0]].previous is none
+    and every at in 1..chain.size { trails[chain[at]].previous == chain[at - 1] }
+}
+
+// Every trail is done, apart from those that take at least the effort `least`.
+spec fn have_frontier(
+  trails: [Trail],
+  least: Effort?,
+  her: Traveller,
+  venue: Venue,
+  from: Text,
+  to: Text,
+  tolerance: Tolerance,
+) -> Bool {
+  (least is none or tolerance.is_strict())
+    and has_followed(trails, Progress {}, her, venue, none, from, tolerance)
+    and every trail in trails {
+      is_beyond(trail.progress.cost.effort(), least)
+        or trail.is_done(trails, her, venue, to, tolerance)
+    }
+}
+
+spec fn is_beyond(spent: Effort, least: Effort?) -> Bool {
+  least is some(frontier) and frontier.is_at_most(spent)
+}
+
+// The trail leads the route after `count` crossings, and only remembers passes that the route made.
+spec fn Trail.stands_in_for(
+  self,
+  route: [Crossing],
+  count: Int,
+  her: Traveller,
+  venue: Venue,
+  tolerance: Tolerance,
+) -> Bool {
+  route.get(count - 1) == @crossing
+    and @progress.mark().leads(mark_at(her, venue, route, count), her, tolerance)
+    and doubling.were_made(@progress.passes, venue, route, count)
+}
+
+// At each point along a tolerated route, either a trail stands in for it, or it has gone beyond the
+// frontier.
+proof fn no_shortcut(
+  trails: [Trail],
+  least: Effort?,
+  route: [Crossing],
+  count: Int,
+  her: Traveller,
+  venue: Venue,
+  from: Text,
+  to: Text,
+  tolerance: Tolerance,
+) {
+  require have_frontier(trails, least, her, venue, from, to, tolerance)
+  require is_route(her, venue, route, from, to, tolerance.worst) and 1 <= count <= route.size
+  require not tolerance.rules_out(her, venue, route)
+  claim is_beyond(effort.so_far(her, venue, route, count), least)
+    or any trail in trails { trail.stands_in_for(route, count, her, venue, tolerance) }
+
+  decreases count
+
+  route_is_let_through(route, count - 1, her, venue, from, to, tolerance)
+  if count == 1 {
+    prove Progress {}.mark().leads(mark_at(her, venue, route, 0), her, tolerance)
+    stand_in_goes_on(trails, Progress {}, route, 0, her, venue, tolerance)
+  } else {
+    no_shortcut(trails, least, route, count - 1, her, venue, from, to, tolerance)
+    prove every trail in trails {
+      if trail.stands_in_for(route, count - 1, her, venue, tolerance) {
+        is_beyond(effort.so_far(her, venue, route, count - 1), least)
+          or any next in trails { next.stands_in_for(route, count, her, venue, tolerance) }
+      }
+    } by {
+      if trail.is_done(trails, her, venue, to, tolerance) {
+        stand_in_goes_on(trails, trail.progress, route, count - 1, her, venue, tolerance)
+      }
+    }
+  }
+}
+
+spec fn Tolerance.lets_through(
+  self,
+  route: [Crossing],
+  at: Int,
+  her: Traveller,
+  venue: Venue,
+) -> Bool {
+  next = route.get(at) else return false
+  @lets_go(her, venue, behind(her, venue, route, at), route.get(at - 1), next)
+    and (at == 0 or route[at - 1].to == next.from)
+    and not (@no_doubling.has(next.from) and reasons.doubles_back(venue, route, next.from))
+}
+
+proof fn route_is_let_through(
+  route: [Crossing],
+  at: Int,
+  her: Traveller,
+  venue: Venue,
+  from: Text,
+  to: Text,
+  tolerance: Tolerance,
+) {
+  require is_route(her, venue, route, from, to, tolerance.worst) and 0 <= at < route.size
+  require not tolerance.rules_out(her, venue, route)
+  claim tolerance.lets_through(route, at, her, venue)
+}
+
+proof fn stand_in_goes_on(
+  trails: [Trail],
+  before: Progress,
+  route: [Crossing],
+  at: Int,
+  her: Traveller,
+  venue: Venue,
+  tolerance: Tolerance,
+) {
+  require 0 <= at < route.size and tolerance.lets_through(route, at, her, venue)
+  require before.mark().leads(mark_at(her, venue, route, at), her, tolerance)
+  require doubling.were_made(before.passes, venue, route, at)
+  require has_followed(trails, before, her, venue, route.get(at - 1), route[at].from, tolerance)
+  claim any trail in trails { trail.stands_in_for(route, at + 1, her, venue, tolerance) }
+
+  spec arrival = route.get(at - 1)
+  spec pass = doubling.pass_before(venue, arrival, route[at])
+  spec reached = before.mark().after(her, venue, route[at])
+  leader_keeps_up(
+    before.mark(),
+    mark_at(her, venue, route, at),
+    her,
+    venue,
+    arrival,
+    route[at],
+    tolerance,
+  )
+  prove mark_at(her, venue, route, at).after(her, venue, route[at])
+    == mark_at(her, venue, route, at + 1)
+  prove doubling.is_pass_at(pass, venue, route, at)
+  prove not tolerance.forbids(pass, before.passes)
+  prove has_tried(trails, before, her, venue, arrival, route[at], tolerance)
+  prove every trail in trails {
+    if trail.progress.mark().leads(reached, her, tolerance) {
+      trail.progress.mark().leads(mark_at(her, venue, route, at + 1), her, tolerance)
+    }
+  } by {
+    leading_is_transitive(
+      trail.progress.mark(),
+      reached,
+      mark_at(her, venue, route, at + 1),
+      her,
+      tolerance,
+    )
+  }
+}
+
+// No trail that reaches `to` is done, so any tolerated route has to go beyond the frontier.
+proof fn routes_cross_frontier(
+  trails: [Trail],
+  least: Effort?,
+  her: Traveller,
+  venue: Venue,
+  from: Text,
+  to: Text,
+  tolerance: Tolerance,
+) {
+  require have_frontier(trails, least, her, venue, from, to, tolerance)
+  claim every route: List<Crossing> {
+    if is_route(her, venue, route, from, to, tolerance.worst)
+        and not tolerance.rules_out(her, venue, route) {
+      is_beyond(effort.so_far(her, venue, route, route.size), least)
+    }
+  } by {
+    no_shortcut(trails, least, route, route.size, her, venue, from, to, tolerance)
+  }
+}

@@ -1,0 +1,333 @@
+// Why it's enough to look at real ways: a route that doubles back can be cut short. None of this
+// runs.
+import ../findings { Finding, Verdict }
+import ./flights { behind, can_go_on, is_short, turns_back }
+import ./promises { can_follow, can_stop, has_no_route, is_route }
+import ./reasons {
+  along, between, doubles_back, floor_at, is_about_crossing, is_covered, is_real_way, turns_at,
+}
+import ./routes { Crossing }
+import ../traveller { Traveller }
+import ../venue { Venue }
+
+// If there's any route, there's one that never goes back on itself.
+pub proof fn some_route_is_direct(
+  her: Traveller,
+  venue: Venue,
+  from: Text,
+  to: Text,
+  outlook: Verdict,
+) {
+  require from != to
+  claim has_no_route(her, venue, from, to, outlook)
+    or has_direct_route(her, venue, from, to, outlook)
+
+  prove every route: List<Crossing> {
+    if is_route(her, venue, route, from, to, outlook) {
+      has_direct_route(her, venue, from, to, outlook)
+    }
+  } by {
+    shorten(her, venue, route, from, to, outlook)
+  }
+}
+
+pub spec fn has_direct_route(
+  her: Traveller,
+  venue: Venue,
+  from: Text,
+  to: Text,
+  outlook: Verdict,
+) -> Bool {
+  any route: List<Crossing> {
+    is_route(her, venue, route, from, to, outlook)
+      and is_real_way(venue, route)
+      and not turns_back(her, venue, route)
+  }
+}
+
+// If each real way runs into one of these findings, then so does every route that isn't excused.
+pub proof fn real_ways_are_enough(
+  found: [Finding],
+  her: Traveller,
+  venue: Venue,
+  from: Text,
+  to: Text,
+  verdict: Verdict,
+) {
+  require from != to and cover_real_ways(found, her, venue, from, to, verdict)
+  claim reasons.overlook_no_route(found, her, venue, from, to, verdict)
+
+  prove every route: List<Crossing> {
+    if is_route(her, venue, route, from, to, verdict) {
+      is_covered(route, found, her, venue, verdict)
+    }
+  } by {
+    cover(route, found, her, venue, from, to, verdict)
+  }
+}
+
+pub spec fn cover_real_ways(
+  found: [Finding],
+  her: Traveller,
+  venue: Venue,
+  from: Text,
+  to: Text,
+  verdict: Verdict,
+) -> Bool {
+  every route: List<Crossing> {
+    if is_route(her, venue, route, from, to, verdict) and is_real_way(venue, route) {
+      is_covered(route, found, her, venue, verdict)
+    }
+  }
+}
+
+// She's on the same floor after `first` crossings as after `again`.
+spec fn is_loop(route: [Crossing], first: Int, again: Int) -> Bool {
+  0 <= first < again <= route.size and floor_at(route, first) == floor_at(route, again)
+}
+
+spec fn turns_at_either(venue: Venue, route: [Crossing], first: Int, again: Int) -> Bool {
+  turns_at(venue, route, first) or turns_at(venue, route, again)
+}
+
+// `cut` is the route without a loop.
+spec fn is_cut(cut: [Crossing], route: [Crossing], first: Int, again: Int) -> Bool {
+  is_loop(route, first, again)
+    and cut.size == route.size - (again - first)
+    and every at in 0..cut.size { cut[at] == route[uncut(at, first, again)] }
+}
+
+// Where a position in the cut route was before.
+spec fn uncut(at: Int, first: Int, again: Int) -> Int {
+  if at < first { at } else { at + again - first }
+}
+
+spec fn is_unbroken(route: [Crossing]) -> Bool {
+  every at in 1..route.size { route[at - 1].to == route[at].from }
+}
+
+spec fn can_rest_at(her: Traveller, venue: Venue, route: [Crossing], count: Int) -> Bool {
+  floor_at(route, count) is some(floor) and not is_short(her, venue, floor)
+}
+
+// A loop from a floor that she can rest on is no part of any flight.
+proof fn cut_keeps_flights(
+  her: Traveller,
+  venue: Venue,
+  cut: [Crossing],
+  route: [Crossing],
+  first: Int,
+  again: Int,
+  count: Int,
+) {
+  require is_cut(cut, route, first, again) and can_rest_at(her, venue, route, first)
+  require 0 <= count <= cut.size
+  claim behind(her, venue, cut, count) == behind(her, venue, route, uncut(count, first, again))
+
+  decreases count
+
+  if count > 0 {
+    cut_keeps_flights(her, venue, cut, route, first, again, count - 1)
+  }
+}
+
+proof fn cut_is_route(
+  her: Traveller,
+  venue: Venue,
+  cut: [Crossing],
+  route: [Crossing],
+  first: Int,
+  again: Int,
+  from: Text,
+  to: Text,
+  outlook: Verdict,
+) {
+  require from != to and is_route(her, venue, route, from, to, outlook)
+  require is_cut(cut, route, first, again)
+  require outlook == :unsuitable or turns_at_either(venue, route, first, again)
+  claim is_route(her, venue, cut, from, to, outlook)
+
+  prove floor_at(route, first) is some(floor) and can_stop(her, venue, floor, outlook)
+  prove every at in 1..cut.size { can_follow(her, venue, cut[at - 1], cut[at], outlook) } by {
+    cases at == first
+  }
+
+  if outlook != :unsuitable {
+    prove every at in 0..cut.size {
+      can_go_on(her, venue, behind(her, venue, cut, at), cut[at], outlook)
+    } by {
+      cut_keeps_flights(her, venue, cut, route, first, again, at)
+    }
+  }
+}
+
+proof fn shorten(
+  her: Traveller,
+  venue: Venue,
+  route: List<Crossing>,
+  from: Text,
+  to: Text,
+  outlook: Verdict,
+) {
+  require from != to and is_route(her, venue, route, from, to, outlook)
+  claim has_direct_route(her, venue, from, to, outlook)
+
+  decreases route.size
+
+  prove every again in 0..=route.size {
+    every first in 0..again {
+      if is_loop(route, first, again)
+          and (outlook == :unsuitable or turns_at_either(venue, route, first, again)) {
+        has_direct_route(her, venue, from, to, outlook)
+      }
+    }
+  } by {
+    spec cut = route[..first] + route[again..]
+    cut_is_route(her, venue, cut, route, first, again, from, to, outlook)
+    shorten(her, venue, cut, from, to, outlook)
+  }
+
+  prove every at in 1..route.size {
+    if route[at].passage == route[at - 1].passage {
+      is_loop(route, at - 1, at + 1) or is_loop(route, at - 1, at)
+    }
+  }
+
+  if outlook != :unsuitable { never_turns_back(her, venue, route, from, to, outlook) }
+}
+
+// A short landing has no room to turn.
+pub proof fn never_turns_back(
+  her: Traveller,
+  venue: Venue,
+  route: [Crossing],
+  from: Text,
+  to: Text,
+  outlook: Verdict,
+) {
+  require outlook != :unsuitable and is_route(her, venue, route, from, to, outlook)
+  claim not turns_back(her, venue, route)
+}
+
+proof fn cover(
+  route: List<Crossing>,
+  found: [Finding],
+  her: Traveller,
+  venue: Venue,
+  from: Text,
+  to: Text,
+  verdict: Verdict,
+) {
+  require from != to and cover_real_ways(found, her, venue, from, to, verdict)
+  require is_route(her, venue, route, from, to, verdict)
+  claim is_covered(route, found, her, venue, verdict)
+
+  decreases route.size
+
+  prove every again in 0..=route.size {
+    every first in 0..again {
+      if is_loop(route, first, again) and turns_at_either(venue, route, first, again) {
+        is_covered(route, found, her, venue, verdict)
+      }
+    }
+  } by {
+    spec cut = route[..first] + route[again..]
+    cut_is_route(her, venue, cut, route, first, again, from, to, verdict)
+    cover(cut, found, her, venue, from, to, verdict)
+    cut_covers_route(cut, route, first, again, found, her, venue, verdict)
+  }
+}
+
+proof fn cut_covers_route(
+  cut: [Crossing],
+  route: [Crossing],
+  first: Int,
+  again: Int,
+  found: [Finding],
+  her: Traveller,
+  venue: Venue,
+  verdict: Verdict,
+) {
+  require is_cut(cut, route, first, again) and cut.size > 0 and is_unbroken(route)
+  require turns_at_either(venue, route, first, again)
+    and is_covered(cut, found, her, venue, verdict)
+  claim is_covered(route, found, her, venue, verdict)
+
+  if floor_at(route, first) is some(floor) {
+    prove doubles_back(venue, route, floor)
+    if not is_short(her, venue, floor) {
+      prove every listed in found {
+        if along(her, venue, cut, listed) {
+          along(her, venue, route, listed) or is_about_crossing(listed, floor)
+        }
+      } by {
+        cut_meets_no_more(listed, floor, her, venue, cut, route, first, again)
+      }
+
+      prove if turns_back(her, venue, cut) { turns_back(her, venue, route) }
+      prove every other: Text {
+        if other != floor and doubles_back(venue, cut, other) { doubles_back(venue, route, other) }
+      } by {
+        cut_doubles_no_more(other, venue, cut, route, first, again)
+      }
+    }
+  }
+}
+
+proof fn cut_meets_no_more(
+  finding: Finding,
+  floor: Text,
+  her: Traveller,
+  venue: Venue,
+  cut: [Crossing],
+  route: [Crossing],
+  first: Int,
+  again: Int,
+) {
+  require is_cut(cut, route, first, again) and is_unbroken(route)
+  require floor_at(route, first) == floor and not is_short(her, venue, floor)
+  require turns_at_either(venue, route, first, again) and along(her, venue, cut, finding)
+  claim along(her, venue, route, finding) or is_about_crossing(finding, floor)
+
+  prove every at in 0..cut.size {
+    behind(her, venue, cut, at) == behind(her, venue, route, uncut(at, first, again))
+  } by {
+    cut_keeps_flights(her, venue, cut, route, first, again, at)
+  }
+
+  prove cut[0].from == route[0].from and cut[cut.size - 1].to == route[route.size - 1].to
+  prove every at in 1..cut.size {
+    if between(her, venue, cut[at - 1], cut[at], finding) {
+      along(her, venue, route, finding) or is_about_crossing(finding, floor)
+    }
+  } by {
+    if at == first {
+      prove is_about_crossing(finding, floor)
+        or between(her, venue, route[first - 1], route[first], finding)
+        or between(her, venue, route[again - 1], route[again], finding)
+    } else {
+      spec was = uncut(at, first, again)
+      prove between(her, venue, route[was - 1], route[was], finding)
+    }
+  }
+}
+
+proof fn cut_doubles_no_more(
+  other: Text,
+  venue: Venue,
+  cut: [Crossing],
+  route: [Crossing],
+  first: Int,
+  again: Int,
+) {
+  require is_cut(cut, route, first, again) and cut.size > 0 and is_unbroken(route)
+  require floor_at(route, first) != other and doubles_back(venue, cut, other)
+  claim doubles_back(venue, route, other)
+
+  prove every count in 0..=cut.size {
+    if floor_at(cut, count) == other {
+      floor_at(route, uncut(count, first, again)) == other
+        and turns_at(venue, cut, count) == turns_at(venue, route, uncut(count, first, again))
+    }
+  }
+}
