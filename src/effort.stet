@@ -159,9 +159,7 @@ pub proof fn never_tipped_needlessly(
   prove every other: List<Crossing> {
     if is_step_free(venue, other) { so_far(her, venue, other, other.size).tips == 0 }
   } by {
-    prove every at in 0..=other.size { behind(her, venue, other, at) == Behind {} }
     prove every at in 0..other.size { tips_at(her, venue, other, at) == 0 }
-    tips_add_up(her, venue, other, other.size)
   }
 
   tips_add_up(her, venue, route, route.size)

@@ -401,8 +401,6 @@ pub fn find_route(
           if is_route(her, venue, other, from, to, tolerance.worst) {
             not tolerance.rules_out(her, venue, other)
           }
-        } by {
-          shortcuts.never_turns_back(her, venue, other, from, to, tolerance.worst)
         }
       }
 
@@ -412,7 +410,6 @@ pub fn find_route(
     spec known = search.trails
     search.follow(her, venue, at, exits[place], tolerance)
     prove are_exits_of(exits[known[at].crossing.to], her, venue, known[at].crossing.to)
-    prove search.trails[at] == known[at]
     prove every exit in exits[known[at].crossing.to] {
       has_tried(
         search.trails,
@@ -434,8 +431,6 @@ pub fn find_route(
       known[at].crossing.to,
       tolerance,
     )
-    prove search.trails[at].is_done(search.trails, her, venue, to, tolerance)
-    proof stays_followed(known, search.trails, Progress {}, her, venue, none, from, tolerance)
     prove every trail in known {
       if trail.is_done(known, her, venue, to, tolerance) {
         trail.is_done(search.trails, her, venue, to, tolerance)

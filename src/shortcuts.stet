@@ -148,9 +148,7 @@ proof fn cut_is_route(
   claim is_route(her, venue, cut, from, to, outlook)
 
   prove floor_at(route, first) is some(floor) and can_stop(her, venue, floor, outlook)
-  prove every at in 1..cut.size { can_follow(her, venue, cut[at - 1], cut[at], outlook) } by {
-    cases at == first
-  }
+  prove every at in 1..cut.size { can_follow(her, venue, cut[at - 1], cut[at], outlook) }
 
   if outlook != :unsuitable {
     prove every at in 0..cut.size {
@@ -254,7 +252,6 @@ proof fn cut_covers_route(
   claim is_covered(route, found, her, venue, verdict)
 
   if floor_at(route, first) is some(floor) {
-    prove doubles_back(venue, route, floor)
     if not is_short(her, venue, floor) {
       prove every listed in found {
         if along(her, venue, cut, listed) {
@@ -264,7 +261,6 @@ proof fn cut_covers_route(
         cut_meets_no_more(listed, floor, her, venue, cut, route, first, again)
       }
 
-      prove if turns_back(her, venue, cut) { turns_back(her, venue, route) }
       prove every other: Text {
         if other != floor and doubles_back(venue, cut, other) { doubles_back(venue, route, other) }
       } by {
@@ -291,8 +287,6 @@ proof fn cut_meets_no_more(
 
   prove every at in 0..cut.size {
     behind(her, venue, cut, at) == behind(her, venue, route, uncut(at, first, again))
-  } by {
-    cut_keeps_flights(her, venue, cut, route, first, again, at)
   }
 
   prove cut[0].from == route[0].from and cut[cut.size - 1].to == route[route.size - 1].to
@@ -305,9 +299,6 @@ proof fn cut_meets_no_more(
       prove is_about_crossing(finding, floor)
         or between(her, venue, route[first - 1], route[first], finding)
         or between(her, venue, route[again - 1], route[again], finding)
-    } else {
-      spec was = uncut(at, first, again)
-      prove between(her, venue, route[was - 1], route[was], finding)
     }
   }
 }

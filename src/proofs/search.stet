@@ -43,11 +43,6 @@ spec fn Mark.leads(self, other: Mark, her: Traveller, tolerance: Tolerance) -> B
     and (not tolerance.is_strict() or @is_as_easy_as(other, her))
 }
 
-proof fn leading_is_transitive(a: Mark, b: Mark, c: Mark, her: Traveller, tolerance: Tolerance) {
-  require a.leads(b, her, tolerance) and b.leads(c, her, tolerance)
-  claim a.leads(c, her, tolerance)
-}
-
 proof fn leader_keeps_up(
   leader: Mark,
   other: Mark,
@@ -64,18 +59,6 @@ proof fn leader_keeps_up(
   claim tolerance.lets_go(her, venue, leader.behind, arrival, next)
   claim leader.after(her, venue, next).leads(other.after(her, venue, next), her, tolerance)
 
-  prove leader.behind.is_as_short_as(
-    other.behind,
-    her,
-    tolerance.counts(:up),
-    tolerance.counts(:down),
-  )
-  prove every finding in tolerance.except {
-    not reasons.in_flight(her, venue, leader.behind, next, finding)
-  } by {
-    prove not reasons.in_flight(her, venue, other.behind, next, finding)
-  }
-
   if tolerance.is_strict() { stays_as_easy(leader, other, her, venue, next) }
 }
 
@@ -87,12 +70,6 @@ proof fn stays_as_easy(leader: Mark, other: Mark, her: Traveller, venue: Venue, 
 
   spec ups = flights.heights(venue, next, :up)
   spec downs = flights.heights(venue, next, :down)
-  prove effort.requests(her, venue, leader.behind, next)
-      - effort.requests_on_flight(leader.behind.up, ups, her.alone.up)
-      - effort.requests_on_flight(leader.behind.down, downs, her.alone.down)
-    == effort.requests(her, venue, other.behind, next)
-      - effort.requests_on_flight(other.behind.up, ups, her.alone.up)
-      - effort.requests_on_flight(other.behind.down, downs, her.alone.down)
   debt_covers(leader.behind.up, other.behind.up, ups, her.alone.up)
   debt_covers(leader.behind.down, other.behind.down, downs, her.alone.down)
 }
@@ -399,7 +376,6 @@ proof fn no_shortcut(
 
   route_is_let_through(route, count - 1, her, venue, from, to, tolerance)
   if count == 1 {
-    prove Progress {}.mark().leads(mark_at(her, venue, route, 0), her, tolerance)
     stand_in_goes_on(trails, Progress {}, route, 0, her, venue, tolerance)
   } else {
     no_shortcut(trails, least, route, count - 1, her, venue, from, to, tolerance)
@@ -460,7 +436,6 @@ proof fn stand_in_goes_on(
 
   spec arrival = route.get(at - 1)
   spec pass = doubling.pass_before(venue, arrival, route[at])
-  spec reached = before.mark().after(her, venue, route[at])
   leader_keeps_up(
     before.mark(),
     mark_at(her, venue, route, at),
@@ -473,21 +448,7 @@ proof fn stand_in_goes_on(
   prove mark_at(her, venue, route, at).after(her, venue, route[at])
     == mark_at(her, venue, route, at + 1)
   prove doubling.is_pass_at(pass, venue, route, at)
-  prove not tolerance.forbids(pass, before.passes)
   prove has_tried(trails, before, her, venue, arrival, route[at], tolerance)
-  prove every trail in trails {
-    if trail.progress.mark().leads(reached, her, tolerance) {
-      trail.progress.mark().leads(mark_at(her, venue, route, at + 1), her, tolerance)
-    }
-  } by {
-    leading_is_transitive(
-      trail.progress.mark(),
-      reached,
-      mark_at(her, venue, route, at + 1),
-      her,
-      tolerance,
-    )
-  }
 }
 
 // No trail that reaches `to` is done, so any tolerated route has to go beyond the frontier.
