@@ -109,12 +109,7 @@ data Progress {
 
 // Whatever she can go on to do after `other`, she can do after this, and at no more cost.
 fn Progress.is_as_good_as(self, other: Progress, her: Traveller, exact: [Direction]) -> Bool {
-  claim if result {
-    @flight.behind().is_as_short_as(other.flight.behind(), her, exact.has(:up), exact.has(:down))
-      and (not (@cost.is_clear() and other.cost.is_clear())
-        or @mark().is_as_easy_as(other.mark(), her))
-      and every pass in @passes { other.passes.has(pass) }
-  }
+  claim if result { @can_replace(other, her, exact) }
 
   @cost <= other.cost
     and @flight.is_as_good_as(other.flight, her, exact)
@@ -241,14 +236,14 @@ fn Search.offer(
   edit self,
   her: Traveller,
   crossing: Crossing,
-  take progress: Progress,
+  progress: Progress,
   previous: Size?,
 ) {
   claim @extends(old self)
-  claim @trails == old @trails + [Trail { crossing, progress, previous }]
-    or (@trails == old @trails and any rival in @trails {
-      rival.crossing == crossing and rival.progress.is_as_good_as(progress, her, @exact)
-    })
+  claim @trails == old @trails or @trails == old @trails + [Trail { crossing, progress, previous }]
+  claim any kept in @trails {
+    kept.crossing == crossing and kept.progress.can_replace(progress, her, @exact)
+  }
 
   if @by_crossing.get(crossing) is some(rivals)
       and rivals.any(at => @trails[at].progress.is_as_good_as(progress, her, @exact)) {
@@ -336,12 +331,16 @@ fn Search.follow(
     }
 
     progress = before.after(her, venue, arrival, next, tolerance) else continue
-    spec known = @trails
     @offer(her, next.crossing, progress, previous)
 
     // The new trail leads the way that was tried, or else a rival that's as good does.
+    prove every kept in @trails {
+      if kept.progress.can_replace(progress, her, @exact) {
+        kept.progress.mark().leads(before.mark().after(her, venue, next.crossing), her, tolerance)
+      }
+    }
+
     prove has_tried(@trails, before, her, venue, arrival, next.crossing, tolerance)
-    prove every trail_kept in known { @trails.has(trail_kept) }
   }
 }
 
@@ -394,14 +393,7 @@ pub fn find_route(
       route = chain.map(each => search.trails[each].crossing)
       proof chain_is_route(search.trails, chain, route, route.size, her, venue, from, tolerance)
       proof if tolerance.is_strict() {
-        spec least = search.trails[at].progress.cost.effort()
-        routes_cross_frontier(search.trails, least, her, venue, from, to, tolerance)
-        prove effort.so_far(her, venue, route, route.size) == least
-        prove every other: List<Crossing> {
-          if is_route(her, venue, other, from, to, tolerance.worst) {
-            not tolerance.rules_out(her, venue, other)
-          }
-        }
+        first_to_arrive_is_easiest(search.trails, route, her, venue, from, to, tolerance)
       }
 
       return route
@@ -409,38 +401,16 @@ pub fn find_route(
 
     spec known = search.trails
     search.follow(her, venue, at, exits[place], tolerance)
-    prove are_exits_of(exits[known[at].crossing.to], her, venue, known[at].crossing.to)
-    prove every exit in exits[known[at].crossing.to] {
-      has_tried(
-        search.trails,
-        known[at].progress,
-        her,
-        venue,
-        known[at].crossing,
-        exit.crossing,
-        tolerance,
-      )
-    }
-
-    prove has_followed(
+    proof one_more_is_done(
+      known,
       search.trails,
-      known[at].progress,
+      known[at],
+      exits[known[at].crossing.to],
       her,
       venue,
-      known[at].crossing,
-      known[at].crossing.to,
+      to,
       tolerance,
     )
-    prove every trail in known {
-      if trail.is_done(known, her, venue, to, tolerance) {
-        trail.is_done(search.trails, her, venue, to, tolerance)
-      }
-    } by {
-      stays_followed(
-        known, search.trails, trail.progress, her, venue, trail.crossing, trail.crossing.to,
-        tolerance,
-      )
-    }
   }
 
   proof routes_cross_frontier(search.trails, none, her, venue, from, to, tolerance)

@@ -195,7 +195,7 @@ proof fn shorten(
 }
 
 // A short landing has no room to turn.
-pub proof fn never_turns_back(
+proof fn never_turns_back(
   her: Traveller,
   venue: Venue,
   route: [Crossing],

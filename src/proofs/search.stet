@@ -43,6 +43,13 @@ spec fn Mark.leads(self, other: Mark, her: Traveller, tolerance: Tolerance) -> B
     and (not tolerance.is_strict() or @is_as_easy_as(other, her))
 }
 
+spec fn Progress.can_replace(self, other: Progress, her: Traveller, exact: [Direction]) -> Bool {
+  @flight.behind().is_as_short_as(other.flight.behind(), her, exact.has(:up), exact.has(:down))
+    and (not (@cost.is_clear() and other.cost.is_clear())
+      or @mark().is_as_easy_as(other.mark(), her))
+    and every pass in @passes { other.passes.has(pass) }
+}
+
 proof fn leader_keeps_up(
   leader: Mark,
   other: Mark,
@@ -253,21 +260,6 @@ spec fn has_followed(
   }
 }
 
-proof fn stays_followed(
-  trails: [Trail],
-  more: [Trail],
-  before: Progress,
-  her: Traveller,
-  venue: Venue,
-  arrival: Crossing?,
-  place: Text,
-  tolerance: Tolerance,
-) {
-  require trails.is_prefix_of(more)
-  require has_followed(trails, before, her, venue, arrival, place, tolerance)
-  claim has_followed(more, before, her, venue, arrival, place, tolerance)
-}
-
 // The trail ends short of `to`, and all that she can do after it has been tried.
 spec fn Trail.is_done(
   self,
@@ -279,6 +271,31 @@ spec fn Trail.is_done(
 ) -> Bool {
   @crossing.to != to
     and has_followed(trails, @progress, her, venue, @crossing, @crossing.to, tolerance)
+}
+
+// Trying each exit after `followed` takes the search from `known` to `trails`, and undoes nothing.
+proof fn one_more_is_done(
+  known: [Trail],
+  trails: [Trail],
+  followed: Trail,
+  exits: [Exit],
+  her: Traveller,
+  venue: Venue,
+  to: Text,
+  tolerance: Tolerance,
+) {
+  require known.is_prefix_of(trails) and followed.crossing.to != to
+  require are_exits_of(exits, her, venue, followed.crossing.to)
+  require every exit in exits {
+    has_tried(trails, followed.progress, her, venue, followed.crossing, exit.crossing, tolerance)
+  }
+
+  claim followed.is_done(trails, her, venue, to, tolerance)
+  claim every trail in known {
+    if trail.is_done(known, her, venue, to, tolerance) {
+      trail.is_done(trails, her, venue, to, tolerance)
+    }
+  }
 }
 
 // Following trails back from one to the next gives a route that she can take, at its last one's
@@ -469,5 +486,28 @@ proof fn routes_cross_frontier(
     }
   } by {
     no_shortcut(trails, least, route, route.size, her, venue, from, to, tolerance)
+  }
+}
+
+proof fn first_to_arrive_is_easiest(
+  trails: [Trail],
+  route: [Crossing],
+  her: Traveller,
+  venue: Venue,
+  from: Text,
+  to: Text,
+  tolerance: Tolerance,
+) {
+  spec least = effort.so_far(her, venue, route, route.size)
+
+  require have_frontier(trails, least, her, venue, from, to, tolerance)
+
+  claim effort.is_easiest(her, venue, route, from, to, tolerance.worst)
+
+  routes_cross_frontier(trails, least, her, venue, from, to, tolerance)
+  prove every other: List<Crossing> {
+    if is_route(her, venue, other, from, to, tolerance.worst) {
+      not tolerance.rules_out(her, venue, other)
+    }
   }
 }
