@@ -526,8 +526,7 @@ test "the random visits reach every kind of finding" {
 }
 
 // Returns the effort of each leg of a random visit, if it passes.
-fn expect_easiest_routes(edit rng: random.Rng, venue: Venue) -> List<(Int, Int, Int)> {
-  her = model.random_traveller(edit rng)
+fn expect_easiest_routes(her: Traveller, venue: Venue) -> List<(Int, Int, Int)> {
   report = judge(her, venue, usual_stops)
   if report.verdict is :unknown | :unsuitable { return [] }
 
@@ -544,14 +543,29 @@ fn expect_easiest_routes(edit rng: random.Rng, venue: Venue) -> List<(Int, Int, 
 
 test "she gets the fewest tips, then the fewest requests, then the fewest passages" (seed: u64) {
   var rng = random.new(seed)
-  _ = expect_easiest_routes(edit rng, model.hilly_venue(edit rng))
-  _ = expect_easiest_routes(edit rng, model.stair_venue(edit rng))
+  _ = expect_easiest_routes(model.random_traveller(edit rng), model.hilly_venue(edit rng))
+  _ = expect_easiest_routes(model.random_traveller(edit rng), model.stair_venue(edit rng))
+}
+
+test "the easiest route is found on many staircases, where flights span passages" {
+  var rng = random.new(5), her = ines()
+  if edit her.with_help is some(helped) {
+    helped.up.steps_in_a_row = 4
+    helped.down.steps_in_a_row = 4
+  }
+
+  for _ in 0..1000 {
+    var venue = model.stair_venue(edit rng)
+    steps_mm = List.filled<Step>(2 + rng.below(2), 100)
+    venue.passages["side door"] = Passage { ..level("street", "table"), steps_mm }
+    _ = expect_easiest_routes(her, venue)
+  }
 }
 
 test "the hilly venues reach routes with several tips, requests and passages" {
   var rng = random.new(3), efforts = List<(Int, Int, Int)>()
   for _ in 0..1000 {
-    efforts += expect_easiest_routes(edit rng, model.hilly_venue(edit rng))
+    efforts += expect_easiest_routes(model.random_traveller(edit rng), model.hilly_venue(edit rng))
   }
 
   expect efforts.count(((tips, _, _)) => tips >= 2) >= 50

@@ -118,5 +118,5 @@ assert lines[6:] == [
 lines = judge_stairs(None)
 assert lines[6:] == [
     "Phone ahead to ask:",
-    *(f"- {name}: what is the widest clear circle of floor? I need 1100 mm." for name in rooms[1:-1]),
+    *(f"- {at}: what is the widest clear circle of floor? I need 1100 mm." for at in rooms[1:-1]),
 ], lines[:10]
