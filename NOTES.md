@@ -1,10 +1,9 @@
 # Notes
 
 ## Open questions
-- **Do steps count as "in a row" across a short landing?** We only count within one passage, and
-  don't know a landing's length. So five 30 mm steps are unsuitable for Ines as one passage, but
-  independent as five with 800 mm of floor between them, though her chair is 1100 mm long. We could
-  add them up unless the landing's circle holds her chair, which would reject some long corridors.
+- **Is a landing beside a ramp "between two passages with steps"?** We say that it isn't, on a way
+  where she takes the ramp, since that ends the flight. Nor is one beside steps that are unmeasured.
+  If such a landing is unmeasured, that way only asks for her width, and not her chair's length.
 
 ## Rules that must always hold
 1. I'm only told that a visit works if I can reach every place that I need, turn there, and get
@@ -19,6 +18,8 @@
    told is true of the venue, and a visit that passes lists all the help that I need, and no other.
 7. Every real way that might work runs into a question that I'm given, and I'm never asked about a
    dead end, or for a turning circle that only a dead end would need.
+8. I'm never sent over more steps in a row than I can take, however the flight was divided into
+   passages.
 
 ## Other rules
 - A measurement that's exactly at her limit passes.
@@ -31,14 +32,20 @@
 - A staff ramp only replaces the steps, so the passage's own width and slope still count. If any
   step goes against the ramp's slope, she has to be able to take that slope both up and down.
 - Steps under a ramp have to be measured, since a ramp can't be trusted without them.
-- Steps up and steps down are counted apart, within one passage.
+- Too long a flight is one obstacle or request for up, and one for down. It names the passage where
+  her count passes the limit, and gives the count up to the end of that passage. A high step is still
+  named in each passage that has one.
+- An unmeasured landing is taken as neither long enough nor too short. If it's in line between steps
+  that she takes, she asks for a circle of her chair's length, or of her width if that's more.
+- A way that doubles back on a short landing, or goes straight back down or up from one, gets no
+  obstacle of its own.
 - Every step of a flight that's too long for her alone counts as a tip. On a shorter flight, only
   the steps that are too high for her count.
 - A measured way with help is chosen over an unmeasured way that might need none, and she isn't
   asked about the unmeasured one.
 - Of the routes that deserve a leg's answer, she gets the one where she's tipped over steps least
   often, then with the fewest requests for help, and then with the fewest passages. Each ramp,
-  staffed door and exceeded limit is one request, every time that she comes to it.
+  staffed door, exceeded limit and over-long flight is one request, every time that she comes to it.
 - The obstacles or questions for a leg are those of its most promising way, then those of the next
   real way that avoids them, and so on. A way that shares one with a listed way may go unlisted, but
   crossing a floor and turning on it aren't the same one.

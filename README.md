@@ -69,9 +69,14 @@ each corner as a place.
 | `needs_staff` | True if staff have to unlock it or work it. |
 | `one_way` | True if it can't be taken from `to` to `from`. |
 
-Steps only count as in a row within one passage, so record a flight as one unless her whole chair
-can rest on its landings. Nothing else is judged: not sideways slopes, cobbles, a door's weight, a
-ramp's load, a table's height or a toilet's rails.
+Her limits on steps in a row apply to a whole flight, up and down counted apart. A landing is short
+if its `space_mm` is less than her chair's length, and steps with only short landings between them
+are one flight. A passage with no steps ends a flight, and so does one that she takes by its ramp.
+**Passages have no recorded length, so record a long corridor as a step-free passage of its own.** As
+a narrow place between two steps, it would count as a short landing.
+
+Nothing else is judged: not sideways slopes, cobbles, a door's weight, a ramp's load, a table's
+height or a toilet's rails.
 
 ## The library
 Add it to your own project with `stet add DIR access/venue`, under any scope that you like:
@@ -94,26 +99,32 @@ input or output.
 
 ## What's proved
 These hold for every report that `visit.judge` returns. Their terms are defined in src/promises.stet,
-src/reasons.stet and src/effort.stet.
+src/flights.stet, src/reasons.stet and src/effort.stet.
 - A visit passes only if there's a route from each stop to the next, and from the last back to the
   first, with room to turn at each stop. A visit that doesn't pass comes with no routes.
 - Every route is an unbroken list of recorded passages, each within her limits in the direction that
   she takes it, with room for each turn between them.
+- No route has more steps in a row than she can take, however a flight was divided into passages.
 - No route relies on a missing measurement, so an unmeasured doorway never counts as wide enough.
 - An independent visit is within her limits alone, and uses no staff ramp and no passage that needs
   staff.
 - No leg gets a worse answer than some recorded route deserves. A leg is unknown only if some route
   could still turn out to work. The visit gets its worst leg's answer.
 - Each route is the easiest of those that deserve its leg's answer: the fewest steps to be tipped
-  over, then the fewest requests for help, then the fewest passages. So she's never sent over a step
-  that's too high for her alone, if there's a step-free route that she can take.
+  over, then the fewest requests for help, then the fewest passages. Dividing a flight doesn't change
+  its tips. She's never sent over a step that's too high for her alone, if there's a step-free route
+  that she can take.
 - A leg that isn't independent always has a reason to match: an obstacle, a question or a request
   for help. An independent leg has none.
 - Each of those is true of the venue and of her, in its place, measurement, direction and limit, and
   lies on some way between the leg's stops. She's only told that no passages lead there if none do.
+- On a leg that doesn't pass, that way never doubles back, which means coming more than once to a
+  floor that it turns on. So it doesn't turn off into a dead end.
 - No way is overlooked. On an unsuitable leg, each runs into a listed obstacle, and on an unknown
   leg, each that might work runs into a listed question. That may be one that it shares with another
-  way, so its own can go unlisted until that one is settled.
+  way, so its own can go unlisted until that one is settled. A way is only excused if it doubles
+  back on a floor that she's told she may not fit across, or doubles back or turns back on a short
+  landing.
 - A visit that passes lists all the help that its routes need, and no other.
 - It refuses a venue whose names don't fit together, a level ramp over steps that change the level,
   and a list of stops that isn't a visit. It refuses nothing else.
@@ -131,17 +142,20 @@ These hold for the command. src/layout.stet defines a report's lines.
   traveller who can't exist. The proofs start from what was parsed.
 - The sentence for each finding. The proofs cover its facts and where it's printed, but not its
   words.
-- Which ways are chosen to explain a leg that doesn't pass: that the most promising comes first,
-  and that she isn't told about a dead end. To the proofs, a way may include any detour.
+- Which ways are chosen to explain a leg that doesn't pass: that the most promising comes first.
 - That a visit that doesn't pass still lists the help that she would need, except on an unsuitable
   leg.
 - That good answers to the questions make an unknown visit pass.
 - That the program finishes without crashing. Some lookups and sums are only checked as it runs.
 
-On random venues and travellers, the tests also compare the verdicts, the findings and the choice of
-route with a plain model (src/model.tests and src/survey.tests). The scripts in test/ check every
-line of the built program's reports, and call the library from another project.
+On random venues, staircases and travellers, the tests also compare the verdicts, the findings and
+the choice of route with a plain model (src/model.tests and src/survey.tests). The scripts in test/
+check every line of the built program's reports, and call the library from another project.
 
 A venue of real size takes milliseconds. A corridor of 100,000 passages takes about a second, and one
 room with 2,000 doors about two. Entrances that each have to be asked about cost more: 400 take two
 seconds, and twice as many take eight times as long.
+
+Telling real ways from those that double back can also be slow on a contrived venue. If she can take
+300 steps in a row, a longer flight with a cellar off every landing takes ten seconds or more. In the
+worst case, the time grows exponentially with the tight or unmeasured floors that have side ways.
