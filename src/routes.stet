@@ -333,14 +333,9 @@ fn Search.follow(
     progress = before.after(her, venue, arrival, next, tolerance) else continue
     @offer(her, next.crossing, progress, previous)
 
-    // The new trail leads the way that was tried, or else a rival that's as good does.
-    prove every kept in @trails {
-      if kept.progress.can_replace(progress, her, @exact) {
-        kept.progress.mark().leads(before.mark().after(her, venue, next.crossing), her, tolerance)
-      }
-    }
-
-    prove has_tried(@trails, before, her, venue, arrival, next.crossing, tolerance)
+    proof offer_is_a_try(
+      @trails, @exact, before, progress, her, venue, arrival, next.crossing, tolerance,
+    )
   }
 }
 

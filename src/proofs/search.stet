@@ -242,6 +242,34 @@ spec fn has_tried(
     }
 }
 
+// The trail that was offered leads the way that was tried, and so does any that can replace it.
+proof fn offer_is_a_try(
+  trails: [Trail],
+  exact: [Direction],
+  before: Progress,
+  offered: Progress,
+  her: Traveller,
+  venue: Venue,
+  arrival: Crossing?,
+  next: Crossing,
+  tolerance: Tolerance,
+) {
+  require exact.has(:up) == tolerance.counts(:up) and exact.has(:down) == tolerance.counts(:down)
+  require offered.comes_from(before, her, venue, arrival, next, tolerance)
+  require offered.is_tolerable(her, tolerance)
+  require every pass in offered.passes {
+    pass == doubling.pass_before(venue, arrival, next) or before.passes.has(pass)
+  }
+
+  require any kept in trails {
+    kept.crossing == next
+      and kept.progress.is_tolerable(her, tolerance)
+      and kept.progress.can_replace(offered, her, exact)
+  }
+
+  claim has_tried(trails, before, her, venue, arrival, next, tolerance)
+}
+
 spec fn has_followed(
   trails: [Trail],
   before: Progress,
