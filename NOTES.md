@@ -1,15 +1,20 @@
 # Notes
 
 ## Open questions
-- **Is a landing beside a ramp "between two passages with steps"?** We say that it isn't, on a way
-  where she takes the ramp, since that ends the flight. Nor is one beside steps that are unmeasured.
-  If such a landing is unmeasured, that way only asks for her width, and not her chair's length.
+- **May she back into the next stop if that has just one passage?** The ticket says that backing may
+  end at the next stop, and also that she always drives forwards into a stop with one passage. We let
+  her if it holds her turning circle, so that leg asks for the circle. She never backs into a stop
+  that only holds her chair.
+- **What if the measured distances use up her whole limit, and another is unmeasured?** No distance
+  is 0, so that way can't work. We still ask about it and say "unknown", since the ticket's obstacle
+  is only for measured distances that pass her limit.
 
 ## Rules that must always hold
-1. I'm only told that a visit works if I can reach every place that I need, turn there, and get
-   back to the street.
-2. A doorway that nobody measured never counts as wide enough. Nor does any other missing
-   measurement count in the venue's favour.
+1. I'm only told that a visit works if I can reach every place that I need, and get back to the
+   street. I can turn in every stop, or back straight out of it, within my reversing limits, to a
+   floor where I can turn.
+2. A doorway that nobody measured never counts as wide enough, nor a distance as short enough. Nor
+   does any other missing measurement count in the venue's favour.
 3. Every route that I'm given is an unbroken list of recorded passages, each within my limits in
    the direction that I take it.
 4. "Independent" means that I need nobody: no push, no ramp to be brought and no door to be unlocked.
@@ -20,11 +25,25 @@
    dead end, or for a turning circle that only a dead end would need.
 8. I'm never sent over more steps in a row than I can take, however the flight was divided into
    passages.
+9. Being able to reverse never gets me a worse answer.
 
 ## Other rules
 - A measurement that's exactly at her limit passes.
 - The street is a stop like any other, so its turning space has to be recorded too.
-- She doesn't reverse out of a room: each stop needs her whole turning circle, and so does a corner.
+- She only backs out of a stop that has exactly one recorded passage, and never out of the place
+  where the visit starts, even if she names it again. Any other stop needs her whole turning circle,
+  and so does a corner.
+- A stop that she may back out of need only hold her chair, on the leg in and when she backs out. If
+  it's measured and holds her turning circle, she turns.
+- She backs in a straight line, to a floor that holds her turning circle, and never past one that's
+  measured and holds it. She needs that circle even if her way on is in line.
+- Backing is not help, and help doesn't raise her reversing limits. Her other limits apply as well,
+  in the direction that she's moving. She doesn't back over the steps that are under a staff ramp.
+- Backing too far is one obstacle. It names the passage where the measured distances pass her limit,
+  and gives their total to its end. Each stop starts a new count. A step that's too high to back over
+  is named in each passage that has one, and each unmeasured distance is a question.
+- Turning at a stop and backing out of it are different ways, as are backing to one floor and to
+  another.
 - She only returns to the table if she names it again.
 - A place that no recorded passage leads to is unsuitable.
 - A staff ramp always counts as help, even if she rolls up it herself. It's offered even if she
@@ -36,7 +55,8 @@
   her count passes the limit, and gives the count up to the end of that passage. A high step is still
   named in each passage that has one.
 - An unmeasured landing is taken as neither long enough nor too short. If it's in line between steps
-  that she takes, she asks for a circle of her chair's length, or of her width if that's more.
+  that she takes, she asks for a circle of her chair's length, or of her width if that's more. Beside
+  a ramp that she takes, or steps that are unmeasured, she asks for her width.
 - A way that doubles back on a short landing, or goes straight back down or up from one, gets no
   obstacle of its own.
 - Every step of a flight that's too long for her alone counts as a tip. On a shorter flight, only
@@ -55,4 +75,5 @@
 - These are refused, and get no verdict: a stop that the venue doesn't record, the same stop twice
   running, an unknown field, a repeated name, a passage that doesn't join two different recorded
   places, an `in_line` pair that isn't two of the place's passages, a chair with no size or larger
-  than its turning circle, and a limit with help that's below the same limit alone.
+  than its turning circle, a limit with help that's below the same limit alone, a `reversing` that
+  lacks either of its limits, and a passage whose distance is 0.
