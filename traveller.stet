@@ -27,11 +27,16 @@ pub data Limit { step_mm: Millimetres, steps_in_a_row: u32, slope_percent: Steep
 
 pub data Limits { up: Limit, down: Limit }
 
+// The furthest that she backs in one go, and the highest step that she backs over, up or down. Help
+// doesn't raise either.
+pub data Reversing { distance_mm: Millimetres, step_mm: Millimetres }
+
 pub data Traveller {
   chair: Chair,
   alone: Limits,
   // Her limits when someone pushes or tips the chair. This is none if she doesn't allow that.
   with_help: Limits? = none,
+  reversing: Reversing? = none,  // This is none if she doesn't back out of anywhere.
 }
   where with_help is not some(helped) or helped.covers(alone),
     "a limit with help can't be below the same limit alone"

@@ -44,3 +44,16 @@ test "each limit with help may equal the same limit alone, but not be below it" 
 test "a misspelled field is refused" {
   expect refusal(sample.replace("with_help", "withhelp")).contains("withhelp")
 }
+
+fn with_reversing(fields: Str) -> Text {
+  sample.replace(`"alone"`, `"reversing": {` + fields + `}, "alone"`)
+}
+
+test "reversing may be left out, but neither of its limits may" {
+  expect Traveller.from_json(sample).reversing is none
+  expect Traveller.from_json(with_reversing(`"distance_mm": 2000, "step_mm": 0`)).reversing
+    == Reversing { distance_mm: 2000, step_mm: 0 }
+  expect refusal(with_reversing(`"distance_mm": 2000`)).contains("step_mm")
+  expect refusal(with_reversing(`"step_mm": 20`)).contains("distance_mm")
+  expect refusal(with_reversing(`"distance_mm": null, "step_mm": 20`)).contains("distance_mm")
+}

@@ -11,6 +11,9 @@ import ./traveller { Millimetres, Percent }
 pub type Step = i32 where it != 0, "a step can't be 0: write [] for a passage with no steps"
 pub type Slope = Percent where -100 <= it <= 100
 
+pub type Distance = Millimetres
+  where it > 0, "a distance can't be 0: leave it out if it's unmeasured"
+
 // A room, a landing, a corner, or the floor beside a table.
 pub data Place {
   // The diameter of the largest circle of clear, level floor.
@@ -35,6 +38,7 @@ pub data Passage {
   lift: Lift? = none,
   needs_staff: Bool = false,  // Staff have to unlock it or work it.
   one_way: Bool = false,
+  distance_mm: Distance? = none,  // From the middle of one place to the middle of the other.
 }
 
 pub data Venue { name: Text, places: Map<Text, Place>, passages: Map<Text, Passage> }

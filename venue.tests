@@ -21,6 +21,19 @@ test "steps that are left out aren't the same as no steps" {
   expect Venue.from_json(sample.replace("[]", "null")).passages["aisle"].steps_mm is none
 }
 
+fn aisle_distance(recorded: Str) -> Distance? {
+  source = sample.replace(`"to": "table"`, `"to": "table", "distance_mm": ` + recorded)
+  Venue.from_json(source).passages["aisle"].distance_mm
+}
+
+test "a distance is unmeasured if it's left out or null, and can't be 0" {
+  expect Venue.from_json(sample).passages["aisle"].distance_mm is none
+  expect aisle_distance("null") is none
+  expect aisle_distance("1") == 1
+  expect refusal(`"to": "table"`, `"to": "table", "distance_mm": 0`).contains("can't be 0")
+  expect refusal(`"to": "table"`, `"to": "table", "distance_mm": -1`).contains("distance_mm")
+}
+
 test "a record that contradicts itself is refused" {
   expect refusal(`"to": "table"`, `"to": "bar"`)
     == "the passage 'aisle' joins 'bar', which isn't one of the places"
