@@ -8,7 +8,7 @@ import ./findings { Finding, Verdict }
 import ./src/flights { has_no_long_flight }
 import ./src/promises { is_fair, is_route }
 import ./src/reasons { is_explained, is_reason, lists_exactly }
-import ./src/routes { Tolerance }
+import ./src/routes { Tolerance, Trip }
 import ./src/shortcuts
 import ./traveller { Traveller }
 import ./venue { Mistake, Venue }
@@ -28,6 +28,8 @@ pub data Leg {
   route: List<Crossing>,
   findings: List<Finding>,
 }
+
+spec fn Leg.trip(self) -> Trip { Trip { from: @from, to: @to } }
 
 pub data Report { verdict: Verdict, legs: List<Leg> }
 
@@ -65,7 +67,7 @@ pub fn judge(her: Traveller, venue: Venue, stops: [Text]) -> Report fails Mistak
     every leg in result.legs {
       if result.verdict is :independent | :with_help {
         leg.verdict is :independent | :with_help
-          and is_route(her, venue, leg.route, leg.from, leg.to, leg.verdict)
+          and is_route(her, venue, leg.route, leg.trip(), leg.verdict)
       } else {
         leg.route.is_empty()
       }
@@ -73,7 +75,7 @@ pub fn judge(her: Traveller, venue: Venue, stops: [Text]) -> Report fails Mistak
   }
 
   claim if succeeds {
-    every leg in result.legs { is_fair(her, venue, leg.from, leg.to, leg.verdict) }
+    every leg in result.legs { is_fair(her, venue, leg.trip(), leg.verdict) }
   }
 
   // She's never sent to a doorway that's unmeasured, or narrower than her chair.
@@ -108,7 +110,7 @@ pub fn judge(her: Traveller, venue: Venue, stops: [Text]) -> Report fails Mistak
 
   claim if succeeds {
     every leg in result.legs {
-      is_explained(her, venue, leg.from, leg.to, leg.verdict, leg.findings)
+      is_explained(her, venue, leg.trip(), leg.verdict, leg.findings)
     }
   }
 
@@ -118,9 +120,7 @@ pub fn judge(her: Traveller, venue: Venue, stops: [Text]) -> Report fails Mistak
   }
 
   claim if succeeds and result.verdict is :independent | :with_help {
-    every leg in result.legs {
-      is_easiest(her, venue, leg.route, leg.from, leg.to, leg.verdict)
-    }
+    every leg in result.legs { is_easiest(her, venue, leg.route, leg.trip(), leg.verdict) }
   }
 
   // She's never turned away, left in doubt or told to get help without being given a reason.
@@ -139,7 +139,7 @@ pub fn judge(her: Traveller, venue: Venue, stops: [Text]) -> Report fails Mistak
       any leg in legs { leg.verdict == verdict }
     }
 
-    leg = judge_leg(her, venue, stop, stop_after(stops, at))
+    leg = judge_leg(her, venue, Trip { from: stop, to: stop_after(stops, at) })
     if not leg.verdict.is_within(verdict) { verdict = leg.verdict }
     legs.push(leg)
   }
@@ -185,42 +185,52 @@ fn validate_stops(venue: Venue, stops: [Text]) {
   }
 }
 
-fn judge_leg(her: Traveller, venue: Venue, from: Text, to: Text) -> Leg {
-  proved require from != to
-  claim result.from == from and result.to == to
-  claim if result.verdict.passes() { is_route(her, venue, result.route, from, to, result.verdict) }
-  claim if result.verdict.passes() {
-    is_easiest(her, venue, result.route, from, to, result.verdict)
-  }
+fn judge_leg(her: Traveller, venue: Venue, trip: Trip) -> Leg {
+  proved require trip.from != trip.to
+  claim result.from == trip.from and result.to == trip.to
+  claim if result.verdict.passes() { is_route(her, venue, result.route, trip, result.verdict) }
+  claim if result.verdict.passes() { is_easiest(her, venue, result.route, trip, result.verdict) }
 
   claim if result.verdict.passes() { has_no_long_flight(her, venue, result.route, result.verdict) }
-  claim is_fair(her, venue, from, to, result.verdict)
-  claim is_explained(her, venue, from, to, result.verdict, result.findings)
+  claim is_fair(her, venue, trip, result.verdict)
+  claim is_explained(her, venue, trip, result.verdict, result.findings)
   claim if result.verdict.passes() { lists_exactly(result.findings, her, venue, result.route) }
 
   for verdict in [Verdict.independent, Verdict.with_help] {
-    if routes.find_route(her, venue, from, to, Tolerance { worst: verdict }) is some(route) {
-      proof flights.routes_have_no_long_flight(her, venue, route, from, to, verdict)
-      return Leg { from, to, verdict, route, findings: routes.findings_along(her, venue, route) }
+    if routes.find_route(her, venue, trip, Tolerance { worst: verdict }) is some(route) {
+      proof flights.routes_have_no_long_flight(her, venue, route, trip, verdict)
+      return Leg {
+        from: trip.from,
+        to: trip.to,
+        verdict,
+        route,
+        findings: routes.findings_along(her, venue, route, trip),
+      }
     }
   }
 
-  might_work = routes.find_route(her, venue, from, to, Tolerance { worst: :unknown }) is not none
+  might_work = routes.find_route(her, venue, trip, Tolerance { worst: :unknown }) is not none
   verdict: Verdict = if might_work { :unknown } else { :unsuitable }
-  Leg { from, to, verdict, route: [], findings: explain(her, venue, from, to, verdict) }
+  Leg {
+    from: trip.from,
+    to: trip.to,
+    verdict,
+    route: [],
+    findings: explain(her, venue, trip, verdict),
+  }
 }
 
 // Says why a leg is unknown or unsuitable. It takes what's wrong with the most promising way, rules
 // that out and looks again, until no way is left. So one phone call covers the side door as well as
 // the front, unless their ways share a question, and nobody is asked about a cellar off the way.
-fn explain(her: Traveller, venue: Venue, from: Text, to: Text, verdict: Verdict) -> List<Finding> {
-  proved require from != to
-  proved require verdict is :unknown | :unsuitable and is_fair(her, venue, from, to, verdict)
-  claim is_explained(her, venue, from, to, verdict, result)
+fn explain(her: Traveller, venue: Venue, trip: Trip, verdict: Verdict) -> List<Finding> {
+  proved require trip.from != trip.to
+  proved require verdict is :unknown | :unsuitable and is_fair(her, venue, trip, verdict)
+  claim is_explained(her, venue, trip, verdict, result)
 
   var tolerance = Tolerance { worst: verdict }, told = Set<Finding>()
-  while routes.find_route(her, venue, from, to, tolerance) is some(route) {
-    invariant every finding in told { is_reason(finding, her, venue, from, to, verdict) }
+  while routes.find_route(her, venue, trip, tolerance) is some(route) {
+    invariant every finding in told { is_reason(finding, her, venue, trip, verdict) }
     invariant every finding in told { 0 < Int(finding.verdict) <= Int(verdict) }
     invariant every finding in tolerance.except { told.has(finding) and finding.verdict == verdict }
     invariant tolerance.worst == verdict and told.is_empty() == tolerance.except.is_empty()
@@ -234,13 +244,13 @@ fn explain(her: Traveller, venue: Venue, from: Text, to: Text, verdict: Verdict)
       continue
     }
 
-    found = routes.findings_along(her, venue, route)
+    found = routes.findings_along(her, venue, route, trip)
     deciding = found.filter(finding => finding.verdict == verdict)
 
     // The panic can't happen, since a route with nothing this bad would deserve a better verdict.
     prove not deciding.is_empty() by {
       spec better: Verdict = if verdict == :unknown { :with_help } else { :unknown }
-      prove not is_route(her, venue, route, from, to, better)
+      prove not is_route(her, venue, route, trip, better)
       prove not findings.all_within(found, better)
     }
 
@@ -252,9 +262,9 @@ fn explain(her: Traveller, venue: Venue, from: Text, to: Text, verdict: Verdict)
   }
 
   if told.is_empty() {
-    return [Finding { at: from, issue: :no_way_to(to), verdict }]
+    return [Finding { at: trip.from, issue: :no_way_to(trip.to), verdict }]
   }
 
-  proof shortcuts.real_ways_are_enough(told.keys(), her, venue, from, to, verdict)
+  proof shortcuts.real_ways_are_enough(told.keys(), her, venue, trip, verdict)
   told.keys()
 }

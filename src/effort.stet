@@ -4,7 +4,7 @@ import ../findings { Verdict }
 import ./flights { Behind, Tally, behind }
 import ./promises { can_roll, goes_both_ways, is_route }
 import ./reasons { heights_of }
-import ./routes { Crossing }
+import ./routes { Crossing, Trip }
 import ../traveller { Limit, Traveller }
 import ../venue { Passage, Ramp, Slope, Step, Venue }
 
@@ -126,14 +126,13 @@ pub spec fn is_easiest(
   her: Traveller,
   venue: Venue,
   route: [Crossing],
-  from: Text,
-  to: Text,
+  trip: Trip,
   verdict: Verdict,
 ) -> Bool {
   opaque
 
   every other: List<Crossing> {
-    if is_route(her, venue, other, from, to, verdict) {
+    if is_route(her, venue, other, trip, verdict) {
       so_far(her, venue, route, route.size).is_at_most(so_far(her, venue, other, other.size))
     }
   }
@@ -145,13 +144,12 @@ pub proof fn never_tipped_needlessly(
   her: Traveller,
   venue: Venue,
   route: [Crossing],
-  from: Text,
-  to: Text,
+  trip: Trip,
   verdict: Verdict,
 ) {
-  require is_easiest(her, venue, route, from, to, verdict)
+  require is_easiest(her, venue, route, trip, verdict)
   require any other: List<Crossing> {
-    is_route(her, venue, other, from, to, verdict) and is_step_free(venue, other)
+    is_route(her, venue, other, trip, verdict) and is_step_free(venue, other)
   }
 
   claim every crossing in route { has_no_high_step(her, venue, crossing) }

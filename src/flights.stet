@@ -4,7 +4,7 @@ import ./effort
 import ../findings { Verdict }
 import ./promises { limit }
 import ./reasons { heights_of }
-import ./routes { Crossing }
+import ./routes { Crossing, Trip }
 import ../traveller { Direction, Limit, Traveller }
 import ../venue { Step, Venue }
 
@@ -161,11 +161,10 @@ pub proof fn routes_have_no_long_flight(
   her: Traveller,
   venue: Venue,
   route: [Crossing],
-  from: Text,
-  to: Text,
+  trip: Trip,
   outlook: Verdict,
 ) {
-  require outlook != :unsuitable and promises.is_route(her, venue, route, from, to, outlook)
+  require outlook != :unsuitable and promises.is_route(her, venue, route, trip, outlook)
   claim has_no_long_flight(her, venue, route, outlook)
 
   prove every end in 0..=route.size {

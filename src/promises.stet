@@ -7,7 +7,7 @@
 // that take a Venue are meant to be given that.
 import ../findings { Verdict }
 import ./flights { behind, can_go_on }
-import ./routes { Crossing }
+import ./routes { Crossing, Trip }
 import ../traveller { Limit, Limits, Millimetres, Traveller }
 import ../venue { Passage, Place, Ramp, Slope, Step, Venue }
 
@@ -153,15 +153,14 @@ pub spec fn is_route(
   her: Traveller,
   venue: Venue,
   route: [Crossing],
-  from: Text,
-  to: Text,
+  trip: Trip,
   outlook: Verdict,
 ) -> Bool {
   route.size > 0
-    and route[0].from == from
-    and route[route.size - 1].to == to
-    and can_stop(her, venue, from, outlook)
-    and can_stop(her, venue, to, outlook)
+    and route[0].from == trip.from
+    and route[route.size - 1].to == trip.to
+    and can_stop(her, venue, trip.from, outlook)
+    and can_stop(her, venue, trip.to, outlook)
     and (every crossing in route { can_cross(her, venue, crossing, outlook) })
     and (every at in 0..route.size {
       can_go_on(her, venue, behind(her, venue, route, at), route[at], outlook)
@@ -169,26 +168,20 @@ pub spec fn is_route(
     and every at in 1..route.size { can_follow(her, venue, route[at - 1], route[at], outlook) }
 }
 
-pub spec fn has_no_route(
-  her: Traveller,
-  venue: Venue,
-  from: Text,
-  to: Text,
-  outlook: Verdict,
-) -> Bool {
-  every route: List<Crossing> { not is_route(her, venue, route, from, to, outlook) }
+pub spec fn has_no_route(her: Traveller, venue: Venue, trip: Trip, outlook: Verdict) -> Bool {
+  every route: List<Crossing> { not is_route(her, venue, route, trip, outlook) }
 }
 
 // No route deserves a better verdict, and an unknown one has a route that may yet turn out to work.
-pub spec fn is_fair(her: Traveller, venue: Venue, from: Text, to: Text, verdict: Verdict) -> Bool {
+pub spec fn is_fair(her: Traveller, venue: Venue, trip: Trip, verdict: Verdict) -> Bool {
   match verdict {
     :independent => true
-    :with_help => has_no_route(her, venue, from, to, :independent)
-    :unknown => has_no_route(her, venue, from, to, :independent)
-      and has_no_route(her, venue, from, to, :with_help)
-      and not has_no_route(her, venue, from, to, :unknown)
+    :with_help => has_no_route(her, venue, trip, :independent)
+    :unknown => has_no_route(her, venue, trip, :independent)
+      and has_no_route(her, venue, trip, :with_help)
+      and not has_no_route(her, venue, trip, :unknown)
     :unsuitable => every outlook: Verdict {
-      outlook == :unsuitable or has_no_route(her, venue, from, to, outlook)
+      outlook == :unsuitable or has_no_route(her, venue, trip, outlook)
     }
   }
 }

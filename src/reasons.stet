@@ -6,7 +6,7 @@
 import ../findings { Finding, Gap, Surface, Verdict }
 import ./flights { Behind, behind, is_short, takes_steps }
 import ./promises { limit }
-import ./routes { Crossing }
+import ./routes { Crossing, Trip }
 import ../traveller { Direction, Limit, Millimetres, Traveller }
 import ../venue { Passage, Place, Ramp, Slope, Step, Venue }
 
@@ -310,12 +310,11 @@ pub spec fn overlook_no_route(
   found: [Finding],
   her: Traveller,
   venue: Venue,
-  from: Text,
-  to: Text,
+  trip: Trip,
   verdict: Verdict,
 ) -> Bool {
   every route: List<Crossing> {
-    if promises.is_route(her, venue, route, from, to, verdict) {
+    if promises.is_route(her, venue, route, trip, verdict) {
       is_covered(route, found, her, venue, verdict)
     }
   }
@@ -328,20 +327,19 @@ pub spec fn is_reason(
   finding: Finding,
   her: Traveller,
   venue: Venue,
-  from: Text,
-  to: Text,
+  trip: Trip,
   verdict: Verdict,
 ) -> Bool {
   (any route: List<Crossing> {
-    promises.is_route(her, venue, route, from, to, verdict)
+    promises.is_route(her, venue, route, trip, verdict)
       and along(her, venue, route, finding)
       and (verdict is :independent | :with_help or is_real_way(venue, route))
   })
-    or (finding.at == from
+    or (finding.at == trip.from
       and finding.issue is :no_way_to(place)
-      and place == to
+      and place == trip.to
       and finding.verdict == :unsuitable
-      and promises.has_no_route(her, venue, from, to, :unsuitable))
+      and promises.has_no_route(her, venue, trip, :unsuitable))
 }
 
 // An independent leg has no findings. Any other has one that's as bad as its verdict, and none
@@ -357,17 +355,16 @@ pub spec fn justify(found: [Finding], verdict: Verdict) -> Bool {
 pub spec fn is_explained(
   her: Traveller,
   venue: Venue,
-  from: Text,
-  to: Text,
+  trip: Trip,
   verdict: Verdict,
   found: [Finding],
 ) -> Bool {
   opaque
 
   justify(found, verdict)
-    and (every finding in found { is_reason(finding, her, venue, from, to, verdict) })
+    and (every finding in found { is_reason(finding, her, venue, trip, verdict) })
     and (verdict is :independent | :with_help
-      or overlook_no_route(found, her, venue, from, to, verdict))
+      or overlook_no_route(found, her, venue, trip, verdict))
 }
 
 // The findings are all that she runs into along the route, and no others.

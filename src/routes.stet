@@ -21,6 +21,9 @@ import ../venue { Passage, Venue }
 // One passage, taken in one direction.
 pub data Crossing { passage: Text, from: Text, to: Text, by_ramp: Bool = false }
 
+// What a route has to do: take her from one stop to the next.
+pub data Trip { from: Text, to: Text }
+
 // What a route may run into: findings no worse than `worst`, apart from those in `except`.
 pub data Tolerance {
   worst: Verdict,
@@ -344,51 +347,50 @@ fn Search.follow(
 pub fn find_route(
   her: Traveller,
   venue: Venue,
-  from: Text,
-  to: Text,
+  trip: Trip,
   tolerance: Tolerance,
 ) -> List<Crossing>? {
   claim match result {
-    some(route) => is_route(her, venue, route, from, to, tolerance.worst)
+    some(route) => is_route(her, venue, route, trip, tolerance.worst)
     none => every route: List<Crossing> {
-      if is_route(her, venue, route, from, to, tolerance.worst) {
+      if is_route(her, venue, route, trip, tolerance.worst) {
         tolerance.rules_out(her, venue, route)
       }
     }
   }
 
-  claim if result is none and tolerance.except.is_empty() and from != to {
-    has_no_route(her, venue, from, to, tolerance.worst)
+  claim if result is none and tolerance.except.is_empty() and trip.from != trip.to {
+    has_no_route(her, venue, trip, tolerance.worst)
   } by {
-    shortcuts.some_route_is_direct(her, venue, from, to, tolerance.worst)
+    shortcuts.some_route_is_direct(her, venue, trip, tolerance.worst)
   }
 
   claim if result is some(route) and tolerance.is_strict() {
-    effort.is_easiest(her, venue, route, from, to, tolerance.worst)
+    effort.is_easiest(her, venue, route, trip, tolerance.worst)
   }
 
-  if not tolerance.accepts(check_stop(her, venue, from)) { return none }
-  if not tolerance.accepts(check_stop(her, venue, to)) { return none }
+  if not tolerance.accepts(check_stop(her, venue, trip.from)) { return none }
+  if not tolerance.accepts(check_stop(her, venue, trip.to)) { return none }
 
   exits = exits_by_place(her, venue)
   var search = Search { exact: tolerance.counted_directions() }
-  search.follow(her, venue, none, exits[from], tolerance)
+  search.follow(her, venue, none, exits[trip.from], tolerance)
   loop {
     invariant search.is_for(her, tolerance)
-      and are_sound(search.trails, her, venue, from, tolerance)
-    invariant has_followed(search.trails, Progress {}, her, venue, none, from, tolerance)
+      and are_sound(search.trails, her, venue, trip, tolerance)
+    invariant has_followed(search.trails, Progress {}, her, venue, none, trip.from, tolerance)
     invariant every at, trail in search.trails {
-      search.is_pending(at) or trail.is_done(search.trails, her, venue, to, tolerance)
+      search.is_pending(at) or trail.is_done(search.trails, her, venue, trip, tolerance)
     }
 
     at = search.take_next() else break
     place = search.trails[at].crossing.to
-    if place == to {
+    if place == trip.to {
       chain = search.chain_to(at)
       route = chain.map(each => search.trails[each].crossing)
-      proof chain_is_route(search.trails, chain, route, route.size, her, venue, from, tolerance)
+      proof chain_is_route(search.trails, chain, route, route.size, her, venue, trip, tolerance)
       proof if tolerance.is_strict() {
-        first_to_arrive_is_easiest(search.trails, route, her, venue, from, to, tolerance)
+        first_to_arrive_is_easiest(search.trails, route, her, venue, trip, tolerance)
       }
 
       return route
@@ -403,12 +405,12 @@ pub fn find_route(
       exits[known[at].crossing.to],
       her,
       venue,
-      to,
+      trip,
       tolerance,
     )
   }
 
-  proof routes_cross_frontier(search.trails, none, her, venue, from, to, tolerance)
+  proof routes_cross_frontier(search.trails, none, her, venue, trip, tolerance)
   none
 }
 
@@ -430,20 +432,21 @@ spec fn can_begin(
 }
 
 // Lists all that she runs into along a route, in order.
-pub fn findings_along(her: Traveller, venue: Venue, route: [Crossing]) -> List<Finding> {
+pub fn findings_along(
+  her: Traveller,
+  venue: Venue,
+  route: [Crossing],
+  trip: Trip,
+) -> List<Finding> {
   proved require every crossing in route { is_recorded(venue, crossing) }
   claim every finding: Finding {
     result.has(finding) == reasons.along(her, venue, route, finding)
   }
 
   claim every finding in result { finding.verdict != :independent }
-  claim every from: Text {
-    every to: Text {
-      every outlook: Verdict {
-        is_route(her, venue, route, from, to, outlook)
-          == (is_route(her, venue, route, from, to, :unsuitable) and all_within(result, outlook))
-      }
-    }
+  claim every outlook: Verdict {
+    is_route(her, venue, route, trip, outlook)
+      == (is_route(her, venue, route, trip, :unsuitable) and all_within(result, outlook))
   }
 
   var found = List<Finding>(), flight = Flight {}

@@ -3,7 +3,7 @@ import ../traveller { Limit, Limits }
 import ../venue { Place, Ramp, Step }
 
 fn way(venue: Venue, from: Text, to: Text, worst: Verdict = :independent) -> Text {
-  route = find_route(ines(), venue, from, to, Tolerance { worst }) else return "no way"
+  route = find_route(ines(), venue, Trip { from, to }, Tolerance { worst }) else return "no way"
   route
     .map(step => if step.by_ramp { "{step.passage} by ramp" } else { "{step.passage}" })
     .join(", ")
@@ -64,7 +64,8 @@ fn door_chosen(front: List<Step>, side: List<Step>, from: Text = "a", to: Text =
     ("front", Passage { ..level("a", "b"), steps_mm: front }),
     ("side", Passage { ..level("a", "b"), steps_mm: side, needs_staff: true }),
   ])
-  route = find_route(her, venue, from, to, Tolerance { worst: :with_help }) else return "no way"
+  route =
+    find_route(her, venue, Trip { from, to }, Tolerance { worst: :with_help }) else return "no way"
   route.map(crossing => crossing.passage).join(", ")
 }
 
@@ -107,10 +108,11 @@ test "a finding that's ruled out sends her another way" {
     ("front", Passage { ..level("a", "b"), width_mm: none }),
     ("side", Passage { from: "a", to: "b" }),
   ])
-  first = find_route(ines(), venue, "a", "b", Tolerance { worst: :unknown }) else panic("no route")
-  found = findings_along(ines(), venue, first)
+  trip = Trip { from: "a", to: "b" }
+  first = find_route(ines(), venue, trip, Tolerance { worst: :unknown }) else panic("no route")
+  found = findings_along(ines(), venue, first, trip)
   expect found
     == [Finding { at: "front", issue: :gap_unmeasured(:passage_width, 760), verdict: :unknown }]
-  expect find_route(ines(), venue, "a", "b", Tolerance { worst: :unknown, except: Set.of(found) })
+  expect find_route(ines(), venue, trip, Tolerance { worst: :unknown, except: Set.of(found) })
     == [Crossing { passage: "side", from: "a", to: "b" }]
 }

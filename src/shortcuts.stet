@@ -6,40 +6,25 @@ import ./promises { can_follow, can_stop, has_no_route, is_route }
 import ./reasons {
   along, between, doubles_back, floor_at, is_about_crossing, is_covered, is_real_way, turns_at,
 }
-import ./routes { Crossing }
+import ./routes { Crossing, Trip }
 import ../traveller { Traveller }
 import ../venue { Venue }
 
 // If there's any route, there's one that never goes back on itself.
-pub proof fn some_route_is_direct(
-  her: Traveller,
-  venue: Venue,
-  from: Text,
-  to: Text,
-  outlook: Verdict,
-) {
-  require from != to
-  claim has_no_route(her, venue, from, to, outlook)
-    or has_direct_route(her, venue, from, to, outlook)
+pub proof fn some_route_is_direct(her: Traveller, venue: Venue, trip: Trip, outlook: Verdict) {
+  require trip.from != trip.to
+  claim has_no_route(her, venue, trip, outlook) or has_direct_route(her, venue, trip, outlook)
 
   prove every route: List<Crossing> {
-    if is_route(her, venue, route, from, to, outlook) {
-      has_direct_route(her, venue, from, to, outlook)
-    }
+    if is_route(her, venue, route, trip, outlook) { has_direct_route(her, venue, trip, outlook) }
   } by {
-    shorten(her, venue, route, from, to, outlook)
+    shorten(her, venue, route, trip, outlook)
   }
 }
 
-pub spec fn has_direct_route(
-  her: Traveller,
-  venue: Venue,
-  from: Text,
-  to: Text,
-  outlook: Verdict,
-) -> Bool {
+pub spec fn has_direct_route(her: Traveller, venue: Venue, trip: Trip, outlook: Verdict) -> Bool {
   any route: List<Crossing> {
-    is_route(her, venue, route, from, to, outlook)
+    is_route(her, venue, route, trip, outlook)
       and is_real_way(venue, route)
       and not turns_back(her, venue, route)
   }
@@ -50,19 +35,16 @@ pub proof fn real_ways_are_enough(
   found: [Finding],
   her: Traveller,
   venue: Venue,
-  from: Text,
-  to: Text,
+  trip: Trip,
   verdict: Verdict,
 ) {
-  require from != to and cover_real_ways(found, her, venue, from, to, verdict)
-  claim reasons.overlook_no_route(found, her, venue, from, to, verdict)
+  require trip.from != trip.to and cover_real_ways(found, her, venue, trip, verdict)
+  claim reasons.overlook_no_route(found, her, venue, trip, verdict)
 
   prove every route: List<Crossing> {
-    if is_route(her, venue, route, from, to, verdict) {
-      is_covered(route, found, her, venue, verdict)
-    }
+    if is_route(her, venue, route, trip, verdict) { is_covered(route, found, her, venue, verdict) }
   } by {
-    cover(route, found, her, venue, from, to, verdict)
+    cover(route, found, her, venue, trip, verdict)
   }
 }
 
@@ -70,12 +52,11 @@ pub spec fn cover_real_ways(
   found: [Finding],
   her: Traveller,
   venue: Venue,
-  from: Text,
-  to: Text,
+  trip: Trip,
   verdict: Verdict,
 ) -> Bool {
   every route: List<Crossing> {
-    if is_route(her, venue, route, from, to, verdict) and is_real_way(venue, route) {
+    if is_route(her, venue, route, trip, verdict) and is_real_way(venue, route) {
       is_covered(route, found, her, venue, verdict)
     }
   }
@@ -138,14 +119,13 @@ proof fn cut_is_route(
   route: [Crossing],
   first: Int,
   again: Int,
-  from: Text,
-  to: Text,
+  trip: Trip,
   outlook: Verdict,
 ) {
-  require from != to and is_route(her, venue, route, from, to, outlook)
+  require trip.from != trip.to and is_route(her, venue, route, trip, outlook)
   require is_cut(cut, route, first, again)
   require outlook == :unsuitable or turns_at_either(venue, route, first, again)
-  claim is_route(her, venue, cut, from, to, outlook)
+  claim is_route(her, venue, cut, trip, outlook)
 
   prove floor_at(route, first) is some(floor) and can_stop(her, venue, floor, outlook)
   prove every at in 1..cut.size { can_follow(her, venue, cut[at - 1], cut[at], outlook) }
@@ -163,12 +143,11 @@ proof fn shorten(
   her: Traveller,
   venue: Venue,
   route: List<Crossing>,
-  from: Text,
-  to: Text,
+  trip: Trip,
   outlook: Verdict,
 ) {
-  require from != to and is_route(her, venue, route, from, to, outlook)
-  claim has_direct_route(her, venue, from, to, outlook)
+  require trip.from != trip.to and is_route(her, venue, route, trip, outlook)
+  claim has_direct_route(her, venue, trip, outlook)
 
   decreases route.size
 
@@ -176,13 +155,13 @@ proof fn shorten(
     every first in 0..again {
       if is_loop(route, first, again)
           and (outlook == :unsuitable or turns_at_either(venue, route, first, again)) {
-        has_direct_route(her, venue, from, to, outlook)
+        has_direct_route(her, venue, trip, outlook)
       }
     }
   } by {
     spec cut = route[..first] + route[again..]
-    cut_is_route(her, venue, cut, route, first, again, from, to, outlook)
-    shorten(her, venue, cut, from, to, outlook)
+    cut_is_route(her, venue, cut, route, first, again, trip, outlook)
+    shorten(her, venue, cut, trip, outlook)
   }
 
   prove every at in 1..route.size {
@@ -191,7 +170,7 @@ proof fn shorten(
     }
   }
 
-  if outlook != :unsuitable { never_turns_back(her, venue, route, from, to, outlook) }
+  if outlook != :unsuitable { never_turns_back(her, venue, route, trip, outlook) }
 }
 
 // A short landing has no room to turn.
@@ -199,11 +178,10 @@ proof fn never_turns_back(
   her: Traveller,
   venue: Venue,
   route: [Crossing],
-  from: Text,
-  to: Text,
+  trip: Trip,
   outlook: Verdict,
 ) {
-  require outlook != :unsuitable and is_route(her, venue, route, from, to, outlook)
+  require outlook != :unsuitable and is_route(her, venue, route, trip, outlook)
   claim not turns_back(her, venue, route)
 }
 
@@ -212,12 +190,11 @@ proof fn cover(
   found: [Finding],
   her: Traveller,
   venue: Venue,
-  from: Text,
-  to: Text,
+  trip: Trip,
   verdict: Verdict,
 ) {
-  require from != to and cover_real_ways(found, her, venue, from, to, verdict)
-  require is_route(her, venue, route, from, to, verdict)
+  require trip.from != trip.to and cover_real_ways(found, her, venue, trip, verdict)
+  require is_route(her, venue, route, trip, verdict)
   claim is_covered(route, found, her, venue, verdict)
 
   decreases route.size
@@ -230,8 +207,8 @@ proof fn cover(
     }
   } by {
     spec cut = route[..first] + route[again..]
-    cut_is_route(her, venue, cut, route, first, again, from, to, verdict)
-    cover(cut, found, her, venue, from, to, verdict)
+    cut_is_route(her, venue, cut, route, first, again, trip, verdict)
+    cover(cut, found, her, venue, trip, verdict)
     cut_covers_route(cut, route, first, again, found, her, venue, verdict)
   }
 }

@@ -202,7 +202,7 @@ spec fn are_sound(
   trails: [Trail],
   her: Traveller,
   venue: Venue,
-  from: Text,
+  trip: Trip,
   tolerance: Tolerance,
 ) -> Bool {
   every at, trail in trails {
@@ -216,7 +216,7 @@ spec fn are_sound(
           trail.crossing,
           tolerance,
         )
-      none => trail.crossing.from == from
+      none => trail.crossing.from == trip.from
         and trail.progress.comes_from(Progress {}, her, venue, none, trail.crossing, tolerance)
     }
   }
@@ -294,10 +294,10 @@ spec fn Trail.is_done(
   trails: [Trail],
   her: Traveller,
   venue: Venue,
-  to: Text,
+  trip: Trip,
   tolerance: Tolerance,
 ) -> Bool {
-  @crossing.to != to
+  @crossing.to != trip.to
     and has_followed(trails, @progress, her, venue, @crossing, @crossing.to, tolerance)
 }
 
@@ -309,19 +309,19 @@ proof fn one_more_is_done(
   exits: [Exit],
   her: Traveller,
   venue: Venue,
-  to: Text,
+  trip: Trip,
   tolerance: Tolerance,
 ) {
-  require known.is_prefix_of(trails) and followed.crossing.to != to
+  require known.is_prefix_of(trails) and followed.crossing.to != trip.to
   require are_exits_of(exits, her, venue, followed.crossing.to)
   require every exit in exits {
     has_tried(trails, followed.progress, her, venue, followed.crossing, exit.crossing, tolerance)
   }
 
-  claim followed.is_done(trails, her, venue, to, tolerance)
+  claim followed.is_done(trails, her, venue, trip, tolerance)
   claim every trail in known {
-    if trail.is_done(known, her, venue, to, tolerance) {
-      trail.is_done(trails, her, venue, to, tolerance)
+    if trail.is_done(known, her, venue, trip, tolerance) {
+      trail.is_done(trails, her, venue, trip, tolerance)
     }
   }
 }
@@ -335,23 +335,23 @@ proof fn chain_is_route(
   count: Int,
   her: Traveller,
   venue: Venue,
-  from: Text,
+  trip: Trip,
   tolerance: Tolerance,
 ) {
-  require are_sound(trails, her, venue, from, tolerance) and is_chain(trails, chain)
+  require are_sound(trails, her, venue, trip, tolerance) and is_chain(trails, chain)
   require route.size == chain.size
     and every at in 0..chain.size { route[at] == trails[chain[at]].crossing }
-  require 1 <= count <= route.size and can_stop(her, venue, from, tolerance.worst)
+  require 1 <= count <= route.size and can_stop(her, venue, trip.from, tolerance.worst)
 
   spec reached = trails[chain[count - 1]].progress.mark()
-  claim route[0].from == from and can_begin(her, venue, route, count, tolerance.worst)
+  claim route[0].from == trip.from and can_begin(her, venue, route, count, tolerance.worst)
   claim reached.behind == behind(her, venue, route, count)
   claim if tolerance.is_strict() { reached.effort == effort.so_far(her, venue, route, count) }
 
   decreases count
 
   if count > 1 {
-    chain_is_route(trails, chain, route, count - 1, her, venue, from, tolerance)
+    chain_is_route(trails, chain, route, count - 1, her, venue, trip, tolerance)
   }
 }
 
@@ -368,15 +368,14 @@ spec fn have_frontier(
   least: Effort?,
   her: Traveller,
   venue: Venue,
-  from: Text,
-  to: Text,
+  trip: Trip,
   tolerance: Tolerance,
 ) -> Bool {
   (least is none or tolerance.is_strict())
-    and has_followed(trails, Progress {}, her, venue, none, from, tolerance)
+    and has_followed(trails, Progress {}, her, venue, none, trip.from, tolerance)
     and every trail in trails {
       is_beyond(trail.progress.cost.effort(), least)
-        or trail.is_done(trails, her, venue, to, tolerance)
+        or trail.is_done(trails, her, venue, trip, tolerance)
     }
 }
 
@@ -407,30 +406,29 @@ proof fn no_shortcut(
   count: Int,
   her: Traveller,
   venue: Venue,
-  from: Text,
-  to: Text,
+  trip: Trip,
   tolerance: Tolerance,
 ) {
-  require have_frontier(trails, least, her, venue, from, to, tolerance)
-  require is_route(her, venue, route, from, to, tolerance.worst) and 1 <= count <= route.size
+  require have_frontier(trails, least, her, venue, trip, tolerance)
+  require is_route(her, venue, route, trip, tolerance.worst) and 1 <= count <= route.size
   require not tolerance.rules_out(her, venue, route)
   claim is_beyond(effort.so_far(her, venue, route, count), least)
     or any trail in trails { trail.stands_in_for(route, count, her, venue, tolerance) }
 
   decreases count
 
-  route_is_let_through(route, count - 1, her, venue, from, to, tolerance)
+  route_is_let_through(route, count - 1, her, venue, trip, tolerance)
   if count == 1 {
     stand_in_goes_on(trails, Progress {}, route, 0, her, venue, tolerance)
   } else {
-    no_shortcut(trails, least, route, count - 1, her, venue, from, to, tolerance)
+    no_shortcut(trails, least, route, count - 1, her, venue, trip, tolerance)
     prove every trail in trails {
       if trail.stands_in_for(route, count - 1, her, venue, tolerance) {
         is_beyond(effort.so_far(her, venue, route, count - 1), least)
           or any next in trails { next.stands_in_for(route, count, her, venue, tolerance) }
       }
     } by {
-      if trail.is_done(trails, her, venue, to, tolerance) {
+      if trail.is_done(trails, her, venue, trip, tolerance) {
         stand_in_goes_on(trails, trail.progress, route, count - 1, her, venue, tolerance)
       }
     }
@@ -455,11 +453,10 @@ proof fn route_is_let_through(
   at: Int,
   her: Traveller,
   venue: Venue,
-  from: Text,
-  to: Text,
+  trip: Trip,
   tolerance: Tolerance,
 ) {
-  require is_route(her, venue, route, from, to, tolerance.worst) and 0 <= at < route.size
+  require is_route(her, venue, route, trip, tolerance.worst) and 0 <= at < route.size
   require not tolerance.rules_out(her, venue, route)
   claim tolerance.lets_through(route, at, her, venue)
 }
@@ -502,18 +499,17 @@ proof fn routes_cross_frontier(
   least: Effort?,
   her: Traveller,
   venue: Venue,
-  from: Text,
-  to: Text,
+  trip: Trip,
   tolerance: Tolerance,
 ) {
-  require have_frontier(trails, least, her, venue, from, to, tolerance)
+  require have_frontier(trails, least, her, venue, trip, tolerance)
   claim every route: List<Crossing> {
-    if is_route(her, venue, route, from, to, tolerance.worst)
+    if is_route(her, venue, route, trip, tolerance.worst)
         and not tolerance.rules_out(her, venue, route) {
       is_beyond(effort.so_far(her, venue, route, route.size), least)
     }
   } by {
-    no_shortcut(trails, least, route, route.size, her, venue, from, to, tolerance)
+    no_shortcut(trails, least, route, route.size, her, venue, trip, tolerance)
   }
 }
 
@@ -522,19 +518,18 @@ proof fn first_to_arrive_is_easiest(
   route: [Crossing],
   her: Traveller,
   venue: Venue,
-  from: Text,
-  to: Text,
+  trip: Trip,
   tolerance: Tolerance,
 ) {
   spec least = effort.so_far(her, venue, route, route.size)
 
-  require have_frontier(trails, least, her, venue, from, to, tolerance)
+  require have_frontier(trails, least, her, venue, trip, tolerance)
 
-  claim effort.is_easiest(her, venue, route, from, to, tolerance.worst)
+  claim effort.is_easiest(her, venue, route, trip, tolerance.worst)
 
-  routes_cross_frontier(trails, least, her, venue, from, to, tolerance)
+  routes_cross_frontier(trails, least, her, venue, trip, tolerance)
   prove every other: List<Crossing> {
-    if is_route(her, venue, other, from, to, tolerance.worst) {
+    if is_route(her, venue, other, trip, tolerance.worst) {
       not tolerance.rules_out(her, venue, other)
     }
   }
