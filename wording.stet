@@ -44,9 +44,15 @@ pub fn sentence(finding: Finding) -> Text {
     :steep(surface, direction, slope, limit) =>
       "{slope_of(surface)} is {percent(slope)} {on_slope(direction)}, "
         + "and I can take {percent(limit)}{request}"
+    :far_to_back(total, limit) => "backing out, that makes {total} mm, and I can back {limit} mm."
+    :high_to_back_over(height, limit) =>
+      "there's a step of {height} mm, and I can back over {limit} mm."
     :gap_unmeasured(gap, needed) => "what is {extent(gap)}? I need {needed} mm."
     :steps_unmeasured => "are there any steps? How high is each, and does it go up or down?"
     :slope_unmeasured(surface) => "what is {slope_of(surface)}, and which way does it rise?"
+    :distance_unmeasured(limit) =>
+      "how far is it, from the middle of one place to the middle of the next? "
+        + "I can back {limit} mm in all."
     :needs_ramp => "can staff lay the ramp when I need it?"
     :needs_staff => "can staff open or work it when I need it?"
     :no_way_to(place) => "no recorded passages lead from here to '{place}'."

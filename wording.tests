@@ -64,6 +64,16 @@ test "a missing measurement is a question" {
     == "door: what is the slope, and which way does it rise?"
 }
 
+test "what stops her from backing out is given with her reversing limit" {
+  expect said(:unsuitable, :far_to_back(2001, 2000))
+    == "door: backing out, that makes 2001 mm, and I can back 2000 mm."
+  expect said(:unsuitable, :high_to_back_over(21, 20))
+    == "door: there's a step of 21 mm, and I can back over 20 mm."
+  expect said(:unknown, :distance_unmeasured(2000))
+    == "door: how far is it, from the middle of one place to the middle of the next? "
+      + "I can back 2000 mm in all."
+}
+
 test "a report lists each leg's route, and a name can't forge a line" {
   report = visit.judge(ines(), venue_of([("door", level("street", "bar"))]), ["street", "bar"])
   expect report_text("Bar\nfake", report).lines() == [

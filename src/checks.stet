@@ -5,8 +5,8 @@ import ../findings { Finding, Gap, Issue, Surface, Verdict, all_within }
 import ./promises
 import ./reasons
 import ./steps { Flight, Run, drops, rises }
-import ../traveller { Chair, Direction, Limit, Millimetres, Percent, Traveller }
-import ../venue { Passage, Place, Ramp, Slope, Step }
+import ../traveller { Chair, Direction, Limit, Millimetres, Percent, Reversing, Traveller }
+import ../venue { Distance, Passage, Place, Ramp, Slope, Step }
 
 // Checks a passage in one direction, after the steps that are `before` it in the same flight. With
 // `ramp`, she takes that in place of the passage's steps.
@@ -56,6 +56,64 @@ pub fn check_passage(
   }
 
   found
+}
+
+// Checks what more it takes to go through a passage backwards, when the measured distances that she
+// has already `backed` add up to so much.
+pub fn check_backing(
+  limits: Reversing,
+  name: Str,
+  passage: Passage,
+  by_ramp: Bool,
+  backed: Int,
+) -> List<Finding> {
+  claim every outlook: Verdict {
+    if outlook != :unsuitable and backed <= limits.distance_mm {
+      all_within(result, outlook) == promises.can_reverse(limits, passage, by_ramp, backed, outlook)
+    }
+  }
+
+  claim every finding: Finding {
+    result.has(finding)
+      == (finding.at == name and reasons.on_reversing(limits, passage, by_ramp, backed, finding))
+  }
+
+  var found = check_distance(name, passage.distance_mm, backed, limits.distance_mm)
+  if not by_ramp
+      and passage.steps_mm is some(steps)
+      and steps.map(step => Int(step).abs()).max() is some(highest)
+      and highest > limits.step_mm {
+    issue: Issue = :high_to_back_over(highest, limits.step_mm)
+    found.push(Finding { at: name, issue, verdict: :unsuitable })
+  }
+
+  found
+}
+
+fn check_distance(at: Str, recorded: Distance?, backed: Int, limit: Millimetres) -> List<Finding> {
+  distance =
+    recorded else return [Finding { at, issue: :distance_unmeasured(limit), verdict: :unknown }]
+
+  // If she had already passed her limit, that has had its finding.
+  total = backed + distance
+  if total <= limit or backed > limit { return [] }
+  [Finding { at, issue: :far_to_back(total, limit), verdict: :unsuitable }]
+}
+
+// Checks that a place holds her chair, as a stop that she backs out of has to.
+pub fn check_fit(her: Traveller, name: Str, place: Place) -> List<Finding> {
+  claim every outlook: Verdict {
+    if outlook != :unsuitable {
+      all_within(result, outlook) == promises.holds_chair(her, place, outlook)
+    }
+  }
+
+  claim every finding: Finding {
+    result.has(finding) == (finding.at == name and reasons.on_fitting(her, place, finding))
+  }
+
+  needed = max(Int(her.chair.length_mm), needed_width(her.chair))
+  check_gap(name, :room_width, place.space_mm, needed)
 }
 
 // Checks that she can turn in a place, to face any way.

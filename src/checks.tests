@@ -115,3 +115,37 @@ test "a place needs her turning circle, except between passages that are in line
   expect across(1399, "a", each("a", "c"))
     == [(:unsuitable, :too_small(:turning_space, 1399, 1400))]
 }
+
+fn backing(passage: Passage, backed: Int = 0, by_ramp: Bool = false) -> List<(Verdict, Issue)> {
+  issues(
+    check_backing(Reversing { distance_mm: 2000, step_mm: 20 }, "door", passage, by_ramp, backed)
+  )
+}
+
+test "backing too far is found just in the passage where she passes her limit" {
+  passage = Passage { ..door(), distance_mm: 800 }
+  expect backing(passage, 1200) == []
+  expect backing(passage, 1201) == [(:unsuitable, :far_to_back(2001, 2000))]
+  expect backing(passage, 2000) == [(:unsuitable, :far_to_back(2800, 2000))]
+  expect backing(passage, 2001) == []
+  expect backing(door(), each(0, 2000, 2001)) == [(:unknown, :distance_unmeasured(2000))]
+}
+
+test "the highest step is too high to back over, up or down, unless it's under a ramp" {
+  passage = Passage { ..door(), distance_mm: 800 }
+  expect backing(Passage { ..passage, steps_mm: [20, -20] }) == []
+  steps_mm = each<List<Step>>([25], [-25], [21, -25], [25, -21])
+  expect backing(Passage { ..passage, steps_mm }) == [(:unsuitable, :high_to_back_over(25, 20))]
+  expect backing(Passage { ..passage, steps_mm }, by_ramp: true) == []
+}
+
+test "a place holds her chair if it holds both its length and the width that she needs" {
+  var her = ines()
+  expect check_fit(her, "toilet", Place { space_mm: 1100 }) == []
+  expect issues(check_fit(her, "toilet", Place { space_mm: 1099 }))
+    == [(:unsuitable, :too_small(:room_width, 1099, 1100))]
+
+  her.chair.spare_width_mm = 500
+  expect issues(check_fit(her, "toilet", Place {}))
+    == [(:unknown, :gap_unmeasured(:room_width, 1180))]
+}

@@ -8,7 +8,7 @@
 import ../findings { Verdict }
 import ./flights { behind, can_go_on }
 import ./routes { Crossing, Trip }
-import ../traveller { Limit, Limits, Millimetres, Traveller }
+import ../traveller { Limit, Limits, Millimetres, Reversing, Traveller }
 import ../venue { Passage, Place, Ramp, Slope, Step, Venue }
 
 pub spec fn fits(size: Millimetres?, needed: Int, outlook: Verdict) -> Bool {
@@ -87,6 +87,26 @@ pub spec fn can_pass(
       some(laid) => can_use_ramp(her, laid, passage.steps_mm, is_forward, outlook)
       none => can_step(her, passage.steps_mm, is_forward, outlook)
     }
+}
+
+// What more it takes to go through a passage backwards, once she has `backed` so far.
+pub spec fn can_reverse(
+  limits: Reversing,
+  passage: Passage,
+  by_ramp: Bool,
+  backed: Int,
+  outlook: Verdict,
+) -> Bool {
+  (passage.distance_mm is not none or outlook == :unknown)
+    and backed + (passage.distance_mm else 0) <= limits.distance_mm
+    and (by_ramp
+      or passage.steps_mm is not some(steps)
+      or every step in steps { -limits.step_mm <= step <= limits.step_mm })
+}
+
+pub spec fn holds_chair(her: Traveller, place: Place, outlook: Verdict) -> Bool {
+  fits(place.space_mm, her.chair.length_mm, outlook)
+    and is_wide_enough(her, place.space_mm, outlook)
 }
 
 pub spec fn can_turn(her: Traveller, place: Place, outlook: Verdict) -> Bool {

@@ -7,7 +7,7 @@ import ../findings { Finding, Gap, Surface, Verdict }
 import ./flights { Behind, behind, is_short, takes_steps }
 import ./promises { limit }
 import ./routes { Crossing, Trip }
-import ../traveller { Direction, Limit, Millimetres, Traveller }
+import ../traveller { Direction, Limit, Millimetres, Reversing, Traveller }
 import ../venue { Passage, Place, Ramp, Slope, Step, Venue }
 
 pub spec fn in_gap(gap: Gap, size: Millimetres?, needed: Int, finding: Finding) -> Bool {
@@ -159,6 +159,38 @@ pub spec fn in_passage(
       some(laid) => on_ramp(her, laid, passage.steps_mm, is_forward, finding)
       none => on_steps(her, passage.steps_mm, is_forward, finding)
     }
+}
+
+// Her total passes her limit in just one passage. Of a passage's steps, up or down, only the
+// highest is named.
+pub spec fn on_reversing(
+  limits: Reversing,
+  passage: Passage,
+  by_ramp: Bool,
+  backed: Int,
+  finding: Finding,
+) -> Bool {
+  match finding.issue {
+    :far_to_back(total, quoted) => passage.distance_mm is some(distance)
+      and total == backed + distance
+      and quoted == limits.distance_mm
+      and backed <= quoted < total
+      and finding.verdict == :unsuitable
+    :high_to_back_over(highest, quoted) => not by_ramp
+      and passage.steps_mm is some(steps)
+      and (any step in steps { step == highest or -step == highest })
+      and (every step in steps { -highest <= step <= highest })
+      and quoted == limits.step_mm
+      and highest > quoted
+      and finding.verdict == :unsuitable
+    :distance_unmeasured(quoted) =>
+      passage.distance_mm is none and quoted == limits.distance_mm and finding.verdict == :unknown
+    else => false
+  }
+}
+
+pub spec fn on_fitting(her: Traveller, place: Place, finding: Finding) -> Bool {
+  in_gap(:room_width, place.space_mm, max(Int(her.chair.length_mm), width(her)), finding)
 }
 
 pub spec fn on_turning(her: Traveller, place: Place, finding: Finding) -> Bool {
