@@ -2,12 +2,14 @@
 
 pub module
 
+import ./src/backing
 import ./src/doubling
 import ./src/effort { is_easiest }
 import ./findings { Finding, Verdict }
 import ./src/flights { has_no_long_flight }
 import ./src/promises { is_fair, is_route }
 import ./src/reasons { is_explained, is_reason, lists_exactly }
+import ./src/reversing
 import ./src/routes { Tolerance, Trip }
 import ./src/shortcuts
 import ./traveller { Traveller }
@@ -15,7 +17,7 @@ import ./venue { Mistake, Venue }
 
 pub const usual_stops: List<Text> = ["street", "table", "toilet"]
 
-// One passage, taken in one direction.
+// One passage, taken in one direction. It's `backwards` if she reverses through it.
 pub type Crossing = routes.Crossing
 
 // The way from one stop to the next.
@@ -29,7 +31,9 @@ pub data Leg {
   findings: List<Finding>,
 }
 
-spec fn Leg.trip(self) -> Trip { Trip { from: @from, to: @to } }
+spec fn Leg.trip(self, her: Traveller, venue: Venue, stops: [Text]) -> Trip {
+  reversing.trip(her, venue, stops.first() else @from, @from, @to)
+}
 
 pub data Report { verdict: Verdict, legs: List<Leg> }
 
@@ -67,7 +71,7 @@ pub fn judge(her: Traveller, venue: Venue, stops: [Text]) -> Report fails Mistak
     every leg in result.legs {
       if result.verdict is :independent | :with_help {
         leg.verdict is :independent | :with_help
-          and is_route(her, venue, leg.route, leg.trip(), leg.verdict)
+          and is_route(her, venue, leg.route, leg.trip(her, venue, stops), leg.verdict)
       } else {
         leg.route.is_empty()
       }
@@ -75,7 +79,9 @@ pub fn judge(her: Traveller, venue: Venue, stops: [Text]) -> Report fails Mistak
   }
 
   claim if succeeds {
-    every leg in result.legs { is_fair(her, venue, leg.trip(), leg.verdict) }
+    every leg in result.legs {
+      is_fair(her, venue, leg.trip(her, venue, stops), leg.verdict)
+    }
   }
 
   // She's never sent to a doorway that's unmeasured, or narrower than her chair.
@@ -110,17 +116,21 @@ pub fn judge(her: Traveller, venue: Venue, stops: [Text]) -> Report fails Mistak
 
   claim if succeeds {
     every leg in result.legs {
-      is_explained(her, venue, leg.trip(), leg.verdict, leg.findings)
+      is_explained(her, venue, leg.trip(her, venue, stops), leg.verdict, leg.findings)
     }
   }
 
   // A visit that passes lists all the help that its routes need, and no other.
   claim if succeeds and result.verdict is :independent | :with_help {
-    every leg in result.legs { lists_exactly(leg.findings, her, venue, leg.route) }
+    every leg in result.legs {
+      lists_exactly(leg.findings, her, venue, leg.route, leg.trip(her, venue, stops))
+    }
   }
 
   claim if succeeds and result.verdict is :independent | :with_help {
-    every leg in result.legs { is_easiest(her, venue, leg.route, leg.trip(), leg.verdict) }
+    every leg in result.legs {
+      is_easiest(her, venue, leg.route, leg.trip(her, venue, stops), leg.verdict)
+    }
   }
 
   // She's never turned away, left in doubt or told to get help without being given a reason.
@@ -139,7 +149,7 @@ pub fn judge(her: Traveller, venue: Venue, stops: [Text]) -> Report fails Mistak
       any leg in legs { leg.verdict == verdict }
     }
 
-    leg = judge_leg(her, venue, Trip { from: stop, to: stop_after(stops, at) })
+    leg = judge_leg(her, venue, backing.trip(her, venue, stops[0], stop, stop_after(stops, at)))
     if not leg.verdict.is_within(verdict) { verdict = leg.verdict }
     legs.push(leg)
   }
@@ -186,7 +196,7 @@ fn validate_stops(venue: Venue, stops: [Text]) {
 }
 
 fn judge_leg(her: Traveller, venue: Venue, trip: Trip) -> Leg {
-  proved require trip.from != trip.to
+  proved require trip.from != trip.to and reversing.is_allowed(her, venue, trip)
   claim result.from == trip.from and result.to == trip.to
   claim if result.verdict.passes() { is_route(her, venue, result.route, trip, result.verdict) }
   claim if result.verdict.passes() { is_easiest(her, venue, result.route, trip, result.verdict) }
@@ -194,7 +204,9 @@ fn judge_leg(her: Traveller, venue: Venue, trip: Trip) -> Leg {
   claim if result.verdict.passes() { has_no_long_flight(her, venue, result.route, result.verdict) }
   claim is_fair(her, venue, trip, result.verdict)
   claim is_explained(her, venue, trip, result.verdict, result.findings)
-  claim if result.verdict.passes() { lists_exactly(result.findings, her, venue, result.route) }
+  claim if result.verdict.passes() {
+    lists_exactly(result.findings, her, venue, result.route, trip)
+  }
 
   for verdict in [Verdict.independent, Verdict.with_help] {
     if routes.find_route(her, venue, trip, Tolerance { worst: verdict }) is some(route) {
@@ -224,7 +236,7 @@ fn judge_leg(her: Traveller, venue: Venue, trip: Trip) -> Leg {
 // that out and looks again, until no way is left. So one phone call covers the side door as well as
 // the front, unless their ways share a question, and nobody is asked about a cellar off the way.
 fn explain(her: Traveller, venue: Venue, trip: Trip, verdict: Verdict) -> List<Finding> {
-  proved require trip.from != trip.to
+  proved require trip.from != trip.to and reversing.is_allowed(her, venue, trip)
   proved require verdict is :unknown | :unsuitable and is_fair(her, venue, trip, verdict)
   claim is_explained(her, venue, trip, verdict, result)
 

@@ -116,8 +116,9 @@ fn leg_lines(leg: Leg) -> List<Text> {
 fn route_line(crossing: Crossing) -> Text {
   claim result == layout.of_crossing(crossing)
 
+  facing = if crossing.backwards { ", backwards" } else { "" }
   means = if crossing.by_ramp { ", on the staff ramp" } else { "" }
-  "  by {crossing.passage} to {crossing.to}{means}"
+  "  by {crossing.passage} to {crossing.to}{facing}{means}"
 }
 
 fn section(title: Str, found: [Finding]) -> List<Text> {

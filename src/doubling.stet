@@ -5,7 +5,8 @@ import ./reasons { floor_at, turns_at }
 import ./routes { Crossing }
 import ../venue { Venue }
 
-// One time that she's on a floor. She turns on it unless she crosses it in a straight line.
+// One time that she's on a floor. She turns on it unless she crosses it in a straight line, and her
+// backing doesn't end there.
 pub data Pass { floor: Text, is_turn: Bool }
 
 pub spec fn is_pass_at(pass: Pass, venue: Venue, route: [Crossing], count: Int) -> Bool {
@@ -28,8 +29,9 @@ pub spec fn pass_before(venue: Venue, arrival: Crossing?, next: Crossing) -> Pas
 pub fn Pass.before(venue: Venue, arrival: read Crossing?, next: Crossing) -> Pass {
   claim result == pass_before(venue, arrival, next)
 
-  is_straight =
-    arrival is some(last) and checks.is_straight(venue.places[last.to], last.passage, next.passage)
+  is_straight = arrival is some(last)
+    and (next.backwards or not last.backwards)
+    and checks.is_straight(venue.places[last.to], last.passage, next.passage)
   Pass { floor: next.from, is_turn: not is_straight }
 }
 

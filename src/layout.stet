@@ -21,7 +21,8 @@ pub spec fn of_verdict(venue_name: Str, verdict: Verdict) -> [[u8]] {
 }
 
 pub spec fn of_crossing(crossing: Crossing) -> [u8] {
-  line = "  by ".bytes + crossing.passage.bytes + " to ".bytes + crossing.to.bytes
+  way = "  by ".bytes + crossing.passage.bytes + " to ".bytes + crossing.to.bytes
+  line = if crossing.backwards { way + ", backwards".bytes } else { way }
   if crossing.by_ramp { line + ", on the staff ramp".bytes } else { line }
 }
 

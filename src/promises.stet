@@ -7,6 +7,7 @@
 // that take a Venue are meant to be given that.
 import ../findings { Verdict }
 import ./flights { behind, can_go_on }
+import ./reversing { backed, can_back }
 import ./routes { Crossing, Trip }
 import ../traveller { Limit, Limits, Millimetres, Reversing, Traveller }
 import ../venue { Passage, Place, Ramp, Slope, Step, Venue }
@@ -158,9 +159,15 @@ pub spec fn can_follow(
   outlook: Verdict,
 ) -> Bool {
   place = venue.places.get(arrival.to) else return false
+  has_room = if reversing.ends_between(arrival, next) {
+    can_turn(her, place, outlook)
+  } else {
+    can_get_across(her, place, arrival.passage, next.passage, outlook)
+  }
+
   arrival.to == next.from
-    and (outlook == :unsuitable
-      or can_get_across(her, place, arrival.passage, next.passage, outlook))
+    and (not next.backwards or reversing.goes_on(her, venue, arrival, next))
+    and (outlook == :unsuitable or has_room)
 }
 
 pub spec fn can_stop(her: Traveller, venue: Venue, name: Text, outlook: Verdict) -> Bool {
@@ -168,7 +175,21 @@ pub spec fn can_stop(her: Traveller, venue: Venue, name: Text, outlook: Verdict)
     and (outlook == :unsuitable or can_turn(her, place, outlook))
 }
 
-// An unbroken list of recorded passages that she can take, with room to turn at both ends.
+// She has room at one end of a route: to turn, or just for her chair if she `backs_out` of it.
+pub spec fn can_be_in(
+  her: Traveller,
+  venue: Venue,
+  name: Text,
+  backs_out: Bool,
+  outlook: Verdict,
+) -> Bool {
+  if not backs_out { return can_stop(her, venue, name, outlook) }
+  venue.places.get(name) is some(place)
+    and (outlook == :unsuitable or holds_chair(her, place, outlook))
+}
+
+// An unbroken list of recorded passages that she can take, with the room that she needs at both
+// ends. It only begins backwards if the trip allows that.
 pub spec fn is_route(
   her: Traveller,
   venue: Venue,
@@ -179,8 +200,13 @@ pub spec fn is_route(
   route.size > 0
     and route[0].from == trip.from
     and route[route.size - 1].to == trip.to
-    and can_stop(her, venue, trip.from, outlook)
-    and can_stop(her, venue, trip.to, outlook)
+    and reversing.is_allowed(her, venue, trip)
+    and can_be_in(her, venue, trip.from, route[0].backwards, outlook)
+    and can_be_in(her, venue, trip.to, reversing.drives_in(trip, route[route.size - 1]), outlook)
+    and (every crossing in route { trip.may_back_out or not crossing.backwards })
+    and (every at in 0..route.size {
+      can_back(her, venue, backed(venue, route, at), route[at], outlook)
+    })
     and (every crossing in route { can_cross(her, venue, crossing, outlook) })
     and (every at in 0..route.size {
       can_go_on(her, venue, behind(her, venue, route, at), route[at], outlook)
@@ -226,7 +252,7 @@ spec fn ramp_could_be_real(passage: Passage) -> Bool {
   passage.staff_ramp?.slope_percent != 0 or steps.sum(step => Int(step)) == 0
 }
 
-spec fn touches(venue: Venue, name: Text, place: Text) -> Bool {
+pub spec fn touches(venue: Venue, name: Text, place: Text) -> Bool {
   venue.passages.get(name) is some(passage) and (passage.from == place or passage.to == place)
 }
 

@@ -6,6 +6,7 @@
 import ../findings { Finding, Gap, Surface, Verdict }
 import ./flights { Behind, behind, is_short, takes_steps }
 import ./promises { limit }
+import ./reversing { backed }
 import ./routes { Crossing, Trip }
 import ../traveller { Direction, Limit, Millimetres, Reversing, Traveller }
 import ../venue { Passage, Place, Ramp, Slope, Step, Venue }
@@ -244,6 +245,23 @@ pub spec fn in_flight(
     and on_adding(her, before, steps, flights.goes_forward(venue, crossing), finding)
 }
 
+// She runs into it because the crossing is backwards, with this total before it.
+pub spec fn on_backing(
+  her: Traveller,
+  venue: Venue,
+  before: Int,
+  crossing: Crossing,
+  finding: Finding,
+) -> Bool {
+  opaque
+
+  crossing.backwards
+    and finding.at == crossing.passage
+    and her.reversing is some(limits)
+    and venue.passages.get(crossing.passage) is some(passage)
+    and on_reversing(limits, passage, crossing.by_ramp, before, finding)
+}
+
 pub spec fn between(
   her: Traveller,
   venue: Venue,
@@ -254,22 +272,41 @@ pub spec fn between(
   opaque
 
   place = venue.places.get(arrival.to) else return false
+  if finding.at != arrival.to { return false }
+  if reversing.ends_between(arrival, next) { return on_turning(her, place, finding) }
   is_between_steps = takes_steps(venue, arrival) and takes_steps(venue, next)
-  finding.at == arrival.to
-    and across(her, place, arrival.passage, next.passage, is_between_steps, finding)
+  across(her, place, arrival.passage, next.passage, is_between_steps, finding)
 }
 
-pub spec fn at_stop(her: Traveller, venue: Venue, name: Text, finding: Finding) -> Bool {
+pub spec fn at_stop(
+  her: Traveller,
+  venue: Venue,
+  name: Text,
+  backs_out: Bool,
+  finding: Finding,
+) -> Bool {
   opaque
 
-  finding.at == name and venue.places.get(name) is some(place) and on_turning(her, place, finding)
+  place = venue.places.get(name) else return false
+  finding.at == name
+    and if backs_out { on_fitting(her, place, finding) } else { on_turning(her, place, finding) }
 }
 
 // She runs into it at either end of the route, in one of its passages, or between two of them.
-pub spec fn along(her: Traveller, venue: Venue, route: [Crossing], finding: Finding) -> Bool {
+pub spec fn along(
+  her: Traveller,
+  venue: Venue,
+  route: [Crossing],
+  trip: Trip,
+  finding: Finding,
+) -> Bool {
   if route.size == 0 { return false }
-  at_stop(her, venue, route[0].from, finding)
-    or at_stop(her, venue, route[route.size - 1].to, finding)
+  last = route[route.size - 1]
+  at_stop(her, venue, route[0].from, route[0].backwards, finding)
+    or at_stop(her, venue, last.to, reversing.drives_in(trip, last), finding)
+    or (any at in 0..route.size {
+      on_backing(her, venue, backed(venue, route, at), route[at], finding)
+    })
     or (any at in 0..route.size { on_crossing(her, venue, route[at], finding) })
     or (any at in 0..route.size {
       in_flight(her, venue, behind(her, venue, route, at), route[at], finding)
@@ -282,7 +319,8 @@ pub spec fn floor_at(route: [Crossing], count: Int) -> Text? {
   if count == 0 { route.first()?.from } else { route.get(count - 1)?.to }
 }
 
-// She turns at both ends of a route, and between any two passages that aren't in line.
+// She turns between any two passages that aren't in line, and where her backing ends. Both ends of
+// a route count as turns, since there's no way straight across a stop that she backs out of.
 pub spec fn turns_at(venue: Venue, route: [Crossing], count: Int) -> Bool {
   count <= 0 or count >= route.size or not goes_straight(venue, route[count - 1], route[count])
 }
@@ -292,6 +330,7 @@ pub spec fn goes_straight(venue: Venue, arrival: Crossing, next: Crossing) -> Bo
 
   venue.places.get(arrival.to) is some(place)
     and promises.is_straight(place, arrival.passage, next.passage)
+    and not reversing.ends_between(arrival, next)
 }
 
 // She comes to the floor more than once, and turns on it. If she can turn there, she could have
@@ -322,12 +361,13 @@ pub spec fn is_covered(
   found: [Finding],
   her: Traveller,
   venue: Venue,
+  trip: Trip,
   verdict: Verdict,
 ) -> Bool {
   opaque
 
   (any listed in found {
-    listed.verdict == verdict and along(her, venue, route, listed)
+    listed.verdict == verdict and along(her, venue, route, trip, listed)
   })
     or flights.turns_back(her, venue, route)
     or any floor: Text {
@@ -347,7 +387,7 @@ pub spec fn overlook_no_route(
 ) -> Bool {
   every route: List<Crossing> {
     if promises.is_route(her, venue, route, trip, verdict) {
-      is_covered(route, found, her, venue, verdict)
+      is_covered(route, found, her, venue, trip, verdict)
     }
   }
 }
@@ -364,7 +404,7 @@ pub spec fn is_reason(
 ) -> Bool {
   (any route: List<Crossing> {
     promises.is_route(her, venue, route, trip, verdict)
-      and along(her, venue, route, finding)
+      and along(her, venue, route, trip, finding)
       and (verdict is :independent | :with_help or is_real_way(venue, route))
   })
     or (finding.at == trip.from
@@ -405,6 +445,9 @@ pub spec fn lists_exactly(
   her: Traveller,
   venue: Venue,
   route: [Crossing],
+  trip: Trip,
 ) -> Bool {
-  every finding: Finding { found.has(finding) == along(her, venue, route, finding) }
+  every finding: Finding {
+    found.has(finding) == along(her, venue, route, trip, finding)
+  }
 }

@@ -3,26 +3,40 @@
 // Whether she can leave a place by some passage depends on the one that she came in by, so the
 // search goes from crossing to crossing, and not from place to place. A route may therefore pass
 // through a place twice, as when she goes on to a larger room to turn round. It also depends on the
-// steps that she has just taken, so a crossing keeps each trail that no earlier one is as good as.
+// steps that she has just taken and how far she has backed, so a crossing keeps each trail that no
+// earlier one is as good as.
 part proofs/search
 
+import ./backing
 import ./checks
 import ./doubling { Pass }
 import ./effort { Effort }
 import ../findings { Finding, Verdict, all_within }
 import ./flights { Behind, Tally, behind, can_go_on }
-import ./promises { can_cross, can_follow, can_stop, has_no_route, is_recorded, is_route }
+import ./promises { can_be_in, can_cross, can_follow, has_no_route, is_recorded, is_route }
 import ./reasons
+import ./reversing { backed, can_back }
 import ./shortcuts
 import ./steps { Flight, leaves_her_in_flight, takes_steps }
 import ../traveller { Direction, Limit, Traveller }
 import ../venue { Passage, Venue }
 
-// One passage, taken in one direction.
-pub data Crossing { passage: Text, from: Text, to: Text, by_ramp: Bool = false }
+// One passage, taken in one direction. It's `backwards` if she reverses through it.
+pub data Crossing {
+  passage: Text,
+  from: Text,
+  to: Text,
+  by_ramp: Bool = false,
+  backwards: Bool = false,
+}
 
 // What a route has to do: take her from one stop to the next.
-pub data Trip { from: Text, to: Text }
+pub data Trip {
+  from: Text,
+  to: Text,
+  may_back_out: Bool = false,       // Of `from`.
+  may_back_out_next: Bool = false,  // Of `to`, on the leg after this one.
+}
 
 // What a route may run into: findings no worse than `worst`, apart from those in `except`.
 pub data Tolerance {
@@ -39,8 +53,14 @@ pub spec fn Tolerance.is_strict(self) -> Bool {
   @worst is :independent | :with_help and @except.is_empty() and @no_doubling.is_empty()
 }
 
-pub spec fn Tolerance.rules_out(self, her: Traveller, venue: Venue, route: [Crossing]) -> Bool {
-  (any finding in @except { reasons.along(her, venue, route, finding) })
+pub spec fn Tolerance.rules_out(
+  self,
+  her: Traveller,
+  venue: Venue,
+  route: [Crossing],
+  trip: Trip,
+) -> Bool {
+  (any finding in @except { reasons.along(her, venue, route, trip, finding) })
     or flights.turns_back(her, venue, route)
     or any floor in @no_doubling { reasons.doubles_back(venue, route, floor) }
 }
@@ -51,17 +71,32 @@ spec fn Tolerance.counts(self, direction: Direction) -> Bool {
   }
 }
 
-// A shorter flight is usually better. But once a finding about steps in a row is ruled out, a
-// longer one may be the only one that's tolerated, since it passes her limit somewhere else.
-fn Tolerance.counted_directions(self) -> List<Direction> {
-  claim result.has(:up) == @counts(:up) and result.has(:down) == @counts(:down)
+spec fn Tolerance.counts_distance(self) -> Bool {
+  any finding in @except { finding.issue is :far_to_back(..) }
+}
 
-  Direction.all.filter(
+// The totals that have to be equal before two trails can be compared.
+data Totals { steps: List<Direction>, distance: Bool }
+
+spec fn Totals.are_for(self, tolerance: Tolerance) -> Bool {
+  @steps.has(:up) == tolerance.counts(:up)
+    and @steps.has(:down) == tolerance.counts(:down)
+    and @distance == tolerance.counts_distance()
+}
+
+// A shorter flight is usually better. But once a finding about steps in a row is ruled out, a
+// longer one may be the only one that's tolerated, since it passes her limit somewhere else. The
+// same goes for the distance that she has backed.
+fn Tolerance.exact_totals(self) -> Totals {
+  claim result.are_for(self)
+
+  steps = Direction.all.filter(
     direction => @except.any(
       finding => finding.issue is :many_steps(named, _, _) | :long_flight(named, _, _)
         and named == direction
     )
   )
+  Totals { steps, distance: @except.any(finding => finding.issue is :far_to_back(..)) }
 }
 
 fn Tolerance.accepts(self, found: [Finding]) -> Bool {
@@ -107,15 +142,17 @@ fn Cost.plus(self, found: [Finding]) -> Cost {
 data Progress {
   cost: Cost = Cost {},
   flight: Flight = Flight {},
+  backed: Int = 0,          // The measured distance that she has backed, if she still is.
   passes: List<Pass> = [],  // Those that are remembered, over floors with no doubling back.
 }
 
 // Whatever she can go on to do after `other`, she can do after this, and at no more cost.
-fn Progress.is_as_good_as(self, other: Progress, her: Traveller, exact: [Direction]) -> Bool {
+fn Progress.is_as_good_as(self, other: Progress, her: Traveller, exact: Totals) -> Bool {
   claim if result { @can_replace(other, her, exact) }
 
   @cost <= other.cost
-    and @flight.is_as_good_as(other.flight, her, exact)
+    and @flight.is_as_good_as(other.flight, her, exact.steps)
+    and backing.is_as_good_as(@backed, other.backed, her, exact.distance)
     and @passes.all(pass => other.passes.has(pass))
 }
 
@@ -128,6 +165,7 @@ fn Progress.after(
   self,
   her: Traveller,
   venue: Venue,
+  trip: Trip,
   arrival: read Crossing?,
   exit: Exit,
   tolerance: Tolerance,
@@ -145,6 +183,13 @@ fn Progress.after(
   }
 
   next = exit.crossing
+  if arrival is some(last) {
+    if next.backwards and not backing.goes_on(her, venue, last, next) { return none }
+
+    // Going straight back from a short landing never works, and only changes her count of steps.
+    if last.passage == next.passage and leaves_her_in_flight(her, venue, last) { return none }
+  }
+
   in_flight: List<Finding>? = if @flight == Flight {} {
     none
   } else {
@@ -155,21 +200,17 @@ fn Progress.after(
   prove lists_crossing(found, her, venue, @flight.behind(), next)
   if not tolerance.accepts(found) { return none }
 
-  var cost = Cost { ..@cost, passages: @cost.passages + 1 }.plus(found)
-  if arrival is some(last) {
-    // Going straight back from a short landing never works, and only changes her count of steps.
-    if last.passage == next.passage and leaves_her_in_flight(her, venue, last) { return none }
+  around = check_around(her, venue, trip, @backed, arrival, next)
+  if not tolerance.accepts(around) { return none }
 
-    between = check_between(her, venue, last, next)
-    if not tolerance.accepts(between) { return none }
-    cost = cost.plus(between)
-  }
+  var cost = Cost { ..@cost, passages: @cost.passages + 1 }.plus(found).plus(around)
 
   // She's never tipped without asking for help, here or earlier in the flight.
   if not found.is_empty() or in_flight is not none { cost.tips += @flight.tips(her, venue, next) }
 
   passes = try @passes_after(venue, arrival, next, tolerance)
-  Progress { cost, flight: @flight.after(her, venue, next), passes }
+  total = backing.total_after(venue, @backed, next)
+  Progress { cost, flight: @flight.after(her, venue, next), backed: total, passes }
 }
 
 // Returns the passes to remember once she has gone on by `next`, or none if she may not.
@@ -204,7 +245,7 @@ fn is_cheaper(a: Pending, b: Pending) -> Bool { a.cost < b.cost }
 // The state of Dijkstra's algorithm. A trail is known by its position in `trails`, and never
 // changes.
 type Search {
-  exact: List<Direction>,  // Where flights are only compared if they have as many steps.
+  exact: Totals,
   trails: List<Trail> = [],
   by_crossing: Map<Crossing, List<Size>> = Map(),
   pending: Heap<Pending> = Heap(),
@@ -229,8 +270,7 @@ spec fn Search.extends(self, before: Search) -> Bool {
 }
 
 spec fn Search.is_for(self, her: Traveller, tolerance: Tolerance) -> Bool {
-  @exact.has(:up) == tolerance.counts(:up)
-    and @exact.has(:down) == tolerance.counts(:down)
+  @exact.are_for(tolerance)
     and every trail in @trails { trail.progress.is_tolerable(her, tolerance) }
 }
 
@@ -294,6 +334,7 @@ fn Search.follow(
   edit self,
   her: Traveller,
   venue: Venue,
+  trip: Trip,
   previous: Size?,
   exits: [Exit],
   tolerance: Tolerance,
@@ -333,7 +374,7 @@ fn Search.follow(
       has_tried(@trails, before, her, venue, arrival, exit.crossing, tolerance)
     }
 
-    progress = before.after(her, venue, arrival, next, tolerance) else continue
+    progress = before.after(her, venue, trip, arrival, next, tolerance) else continue
     @offer(her, next.crossing, progress, previous)
 
     proof offer_is_a_try(
@@ -342,19 +383,20 @@ fn Search.follow(
   }
 }
 
-// Returns the cheapest route that's tolerated, if there is one. She has to be able to turn at both
-// ends. The venue has to be valid, and has to have both places.
+// Returns the cheapest route that's tolerated, if there is one. The venue has to be valid, and has
+// to have both places.
 pub fn find_route(
   her: Traveller,
   venue: Venue,
   trip: Trip,
   tolerance: Tolerance,
 ) -> List<Crossing>? {
+  proved require reversing.is_allowed(her, venue, trip)
   claim match result {
     some(route) => is_route(her, venue, route, trip, tolerance.worst)
     none => every route: List<Crossing> {
       if is_route(her, venue, route, trip, tolerance.worst) {
-        tolerance.rules_out(her, venue, route)
+        tolerance.rules_out(her, venue, route, trip)
       }
     }
   }
@@ -369,12 +411,15 @@ pub fn find_route(
     effort.is_easiest(her, venue, route, trip, tolerance.worst)
   }
 
-  if not tolerance.accepts(check_stop(her, venue, trip.from)) { return none }
-  if not tolerance.accepts(check_stop(her, venue, trip.to)) { return none }
+  // Every route needs her turning circle in a stop that she may not back out of.
+  if not (trip.may_back_out or tolerance.accepts(check_stop(her, venue, trip.from))) { return none }
+  if not (trip.may_back_out_next or tolerance.accepts(check_stop(her, venue, trip.to))) {
+    return none
+  }
 
-  exits = exits_by_place(her, venue)
-  var search = Search { exact: tolerance.counted_directions() }
-  search.follow(her, venue, none, exits[trip.from], tolerance)
+  exits = exits_by_place(her, venue, trip)
+  var search = Search { exact: tolerance.exact_totals() }
+  search.follow(her, venue, trip, none, exits[trip.from], tolerance)
   loop {
     invariant search.is_for(her, tolerance)
       and are_sound(search.trails, her, venue, trip, tolerance)
@@ -397,7 +442,7 @@ pub fn find_route(
     }
 
     spec known = search.trails
-    search.follow(her, venue, at, exits[place], tolerance)
+    search.follow(her, venue, trip, at, exits[place], tolerance)
     proof one_more_is_done(
       known,
       search.trails,
@@ -423,7 +468,10 @@ spec fn can_begin(
   outlook: Verdict,
 ) -> Bool {
   count <= route.size
-    and (count <= 0 or can_stop(her, venue, route[0].from, outlook))
+    and (count <= 0 or can_be_in(her, venue, route[0].from, route[0].backwards, outlook))
+    and (every at in 0..count {
+      can_back(her, venue, backed(venue, route, at), route[at], outlook)
+    })
     and (every at in 0..count { can_cross(her, venue, route[at], outlook) })
     and (every at in 0..count {
       can_go_on(her, venue, behind(her, venue, route, at), route[at], outlook)
@@ -440,7 +488,7 @@ pub fn findings_along(
 ) -> List<Finding> {
   proved require every crossing in route { is_recorded(venue, crossing) }
   claim every finding: Finding {
-    result.has(finding) == reasons.along(her, venue, route, finding)
+    result.has(finding) == reasons.along(her, venue, route, trip, finding)
   }
 
   claim every finding in result { finding.verdict != :independent }
@@ -449,12 +497,15 @@ pub fn findings_along(
       == (is_route(her, venue, route, trip, :unsuitable) and all_within(result, outlook))
   }
 
-  var found = List<Finding>(), flight = Flight {}
+  var found = List<Finding>(), flight = Flight {}, total = 0
   for at, crossing in route {
-    invariant flight.behind() == behind(her, venue, route, at)
+    invariant flight.behind() == behind(her, venue, route, at) and total == backed(venue, route, at)
     invariant every finding: Finding {
       found.has(finding)
-        == ((at > 0 and reasons.at_stop(her, venue, route[0].from, finding))
+        == ((at > 0 and reasons.at_stop(her, venue, route[0].from, route[0].backwards, finding))
+          or (any done in 0..at {
+            reasons.on_backing(her, venue, backed(venue, route, done), route[done], finding)
+          })
           or (any done in 0..at { reasons.on_crossing(her, venue, route[done], finding) })
           or (any done in 0..at {
             reasons.in_flight(her, venue, behind(her, venue, route, done), route[done], finding)
@@ -466,7 +517,9 @@ pub fn findings_along(
 
     invariant every finding in found { finding.verdict != :independent }
     invariant every outlook: Verdict {
-      if can_begin(her, venue, route, at, outlook) { flight.behind().is_possible(her, outlook) }
+      if can_begin(her, venue, route, at, outlook) {
+        flight.behind().is_possible(her, outlook) and reversing.is_possible(total, her, outlook)
+      }
     }
 
     invariant every outlook: Verdict {
@@ -474,25 +527,22 @@ pub fn findings_along(
         == (can_begin(her, venue, route, at, :unsuitable) and all_within(found, outlook))
     }
 
-    found += if at == 0 {
-      check_stop(her, venue, crossing.from)
-    } else {
-      check_between(her, venue, route[at - 1], crossing)
-    }
-
+    found += check_floor_before(her, venue, route.get(at - 1), crossing)
     found += check_crossing(her, venue, flight, crossing)
+    found += check_backing(her, venue, total, crossing)
     flight = flight.after(her, venue, crossing)
+    total = backing.total_after(venue, total, crossing)
   }
 
-  if route.last() is some(last) { found += check_stop(her, venue, last.to) }
+  if route.last() is some(last) { found += check_arrival(her, venue, trip, last) }
   found
 }
 
 // Maps each place to the crossings that leave it.
-fn exits_by_place(her: Traveller, venue: Venue) -> Map<Text, List<Exit>> {
+fn exits_by_place(her: Traveller, venue: Venue, trip: Trip) -> Map<Text, List<Exit>> {
   claim every place, listed in result { are_exits_of(listed, her, venue, place) }
 
-  crossings = all_crossings(venue)
+  crossings = all_crossings(venue, trip)
   var exits = Map<Text, List<Exit>>()
   for name, _ in venue.places { exits[name] = [] }
 
@@ -512,33 +562,50 @@ fn exits_by_place(her: Traveller, venue: Venue) -> Map<Text, List<Exit>> {
   exits
 }
 
-fn all_crossings(venue: Venue) -> List<Crossing> {
-  claim every crossing: Crossing { result.has(crossing) == is_recorded(venue, crossing) }
+fn all_crossings(venue: Venue, trip: Trip) -> List<Crossing> {
+  claim every crossing: Crossing { result.has(crossing) == is_open(venue, trip, crossing) }
 
   var crossings = List<Crossing>()
   for name, passage in venue.passages {
     invariant every crossing: Crossing {
-      crossings.has(crossing) == (is_recorded(venue, crossing) and not _rest.has(crossing.passage))
+      crossings.has(crossing)
+        == (is_open(venue, trip, crossing) and not _rest.has(crossing.passage))
     }
 
-    crossings += crossings_of(name, passage)
+    crossings += crossings_of(name, passage, false)
+    if trip.may_back_out { crossings += crossings_of(name, passage, true) }
   }
 
   crossings
 }
 
-fn crossings_of(name: Text, passage: Passage) -> List<Crossing> {
+fn crossings_of(name: Text, passage: Passage, backwards: Bool) -> List<Crossing> {
   claim every crossing: Crossing {
     result.has(crossing)
-      == (crossing.passage == name and promises.is_way_through(passage, crossing))
+      == (crossing.passage == name
+        and crossing.backwards == backwards
+        and promises.is_way_through(passage, crossing))
   }
 
   var crossings = List<Crossing>()
   for by_ramp in [false, true] {
     if by_ramp and passage.staff_ramp is none { continue }
-    crossings.push(Crossing { passage: name, from: passage.from, to: passage.to, by_ramp })
+    crossings.push(Crossing {
+      passage: name,
+      from: passage.from,
+      to: passage.to,
+      by_ramp,
+      backwards,
+    })
+
     if not passage.one_way {
-      crossings.push(Crossing { passage: name, from: passage.to, to: passage.from, by_ramp })
+      crossings.push(Crossing {
+        passage: name,
+        from: passage.to,
+        to: passage.from,
+        by_ramp,
+        backwards,
+      })
     }
   }
 
@@ -559,9 +626,61 @@ fn check_crossing(
   checks.check_passage(her, crossing.passage, passage, crossing.from == passage.from, ramp, before)
 }
 
+// Checks the rest of what a crossing depends on: the floor before it, how far she has backed, and
+// the stop that it leads to, if the room that she needs there depends on how she arrives.
+fn check_around(
+  her: Traveller,
+  venue: Venue,
+  trip: Trip,
+  before: Int,
+  arrival: read Crossing?,
+  next: Crossing,
+) -> List<Finding> {
+  var found = check_floor_before(her, venue, arrival, next)
+  found += check_backing(her, venue, before, next)
+  if trip.may_back_out_next and next.to == trip.to {
+    found += check_arrival(her, venue, trip, next)
+  }
+
+  found
+}
+
+fn check_floor_before(
+  her: Traveller,
+  venue: Venue,
+  arrival: read Crossing?,
+  next: Crossing,
+) -> List<Finding> {
+  match arrival {
+    some(last) => check_between(her, venue, last, next)
+    none => check_stop(her, venue, next.from, next.backwards)
+  }
+}
+
+fn check_arrival(her: Traveller, venue: Venue, trip: Trip, last: Crossing) -> List<Finding> {
+  check_stop(her, venue, last.to, trip.may_back_out_next and not last.backwards)
+}
+
+fn check_backing(her: Traveller, venue: Venue, before: Int, crossing: Crossing) -> List<Finding> {
+  claim every outlook: Verdict {
+    if reversing.is_possible(before, her, outlook) {
+      all_within(result, outlook) == can_back(her, venue, before, crossing, outlook)
+    }
+  }
+
+  claim every finding: Finding {
+    result.has(finding) == reasons.on_backing(her, venue, before, crossing, finding)
+  }
+
+  if not crossing.backwards { return [] }
+  limits = her.reversing else panic("she's only sent backwards if she can reverse")
+  passage = venue.passages[crossing.passage]
+  checks.check_backing(limits, crossing.passage, passage, crossing.by_ramp, before)
+}
+
 fn check_between(her: Traveller, venue: Venue, arrival: Crossing, next: Crossing) -> List<Finding> {
   claim every outlook: Verdict {
-    if arrival.to == next.from {
+    if can_follow(her, venue, arrival, next, :unsuitable) {
       all_within(result, outlook) == can_follow(her, venue, arrival, next, outlook)
     }
   }
@@ -573,18 +692,20 @@ fn check_between(her: Traveller, venue: Venue, arrival: Crossing, next: Crossing
   claim if all_within(result, :with_help) { result.is_empty() }
 
   place = venue.places[arrival.to]
+  if arrival.backwards and not next.backwards { return checks.check_turn(her, arrival.to, place) }
   is_between_steps = takes_steps(venue, arrival) and takes_steps(venue, next)
   checks.check_across(her, arrival.to, place, arrival.passage, next.passage, is_between_steps)
 }
 
-fn check_stop(her: Traveller, venue: Venue, place: Text) -> List<Finding> {
+fn check_stop(her: Traveller, venue: Venue, name: Text, backs_out: Bool = false) -> List<Finding> {
   claim every outlook: Verdict {
-    all_within(result, outlook) == can_stop(her, venue, place, outlook)
+    all_within(result, outlook) == can_be_in(her, venue, name, backs_out, outlook)
   }
 
   claim every finding: Finding {
-    result.has(finding) == reasons.at_stop(her, venue, place, finding)
+    result.has(finding) == reasons.at_stop(her, venue, name, backs_out, finding)
   }
 
-  checks.check_turn(her, place, venue.places[place])
+  place = venue.places[name]
+  if backs_out { checks.check_fit(her, name, place) } else { checks.check_turn(her, name, place) }
 }

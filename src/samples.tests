@@ -1,5 +1,5 @@
 // A traveller and some building blocks for the tests.
-import ../traveller { Traveller }
+import ../traveller { Reversing, Traveller }
 import ../venue { Passage, Place, Venue }
 
 const ines_json: Str = embed "../examples/ines.json"
@@ -25,4 +25,9 @@ pub fn venue_of(passages: [(Text, Passage)]) -> Venue {
   }
 
   venue
+}
+
+// She can back 2000 mm, and over a step of 20 mm.
+pub fn reversing_ines() -> Traveller {
+  Traveller { ..ines(), reversing: Reversing { distance_mm: 2000, step_mm: 20 } }
 }

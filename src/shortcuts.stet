@@ -42,7 +42,9 @@ pub proof fn real_ways_are_enough(
   claim reasons.overlook_no_route(found, her, venue, trip, verdict)
 
   prove every route: List<Crossing> {
-    if is_route(her, venue, route, trip, verdict) { is_covered(route, found, her, venue, verdict) }
+    if is_route(her, venue, route, trip, verdict) {
+      is_covered(route, found, her, venue, trip, verdict)
+    }
   } by {
     cover(route, found, her, venue, trip, verdict)
   }
@@ -57,7 +59,7 @@ pub spec fn cover_real_ways(
 ) -> Bool {
   every route: List<Crossing> {
     if is_route(her, venue, route, trip, verdict) and is_real_way(venue, route) {
-      is_covered(route, found, her, venue, verdict)
+      is_covered(route, found, her, venue, trip, verdict)
     }
   }
 }
@@ -195,21 +197,21 @@ proof fn cover(
 ) {
   require trip.from != trip.to and cover_real_ways(found, her, venue, trip, verdict)
   require is_route(her, venue, route, trip, verdict)
-  claim is_covered(route, found, her, venue, verdict)
+  claim is_covered(route, found, her, venue, trip, verdict)
 
   decreases route.size
 
   prove every again in 0..=route.size {
     every first in 0..again {
       if is_loop(route, first, again) and turns_at_either(venue, route, first, again) {
-        is_covered(route, found, her, venue, verdict)
+        is_covered(route, found, her, venue, trip, verdict)
       }
     }
   } by {
     spec cut = route[..first] + route[again..]
     cut_is_route(her, venue, cut, route, first, again, trip, verdict)
     cover(cut, found, her, venue, trip, verdict)
-    cut_covers_route(cut, route, first, again, found, her, venue, verdict)
+    cut_covers_route(cut, route, first, again, found, her, venue, trip, verdict)
   }
 }
 
@@ -221,21 +223,22 @@ proof fn cut_covers_route(
   found: [Finding],
   her: Traveller,
   venue: Venue,
+  trip: Trip,
   verdict: Verdict,
 ) {
   require is_cut(cut, route, first, again) and cut.size > 0 and is_unbroken(route)
   require turns_at_either(venue, route, first, again)
-    and is_covered(cut, found, her, venue, verdict)
-  claim is_covered(route, found, her, venue, verdict)
+    and is_covered(cut, found, her, venue, trip, verdict)
+  claim is_covered(route, found, her, venue, trip, verdict)
 
   if floor_at(route, first) is some(floor) {
     if not is_short(her, venue, floor) {
       prove every listed in found {
-        if along(her, venue, cut, listed) {
-          along(her, venue, route, listed) or is_about_crossing(listed, floor)
+        if along(her, venue, cut, trip, listed) {
+          along(her, venue, route, trip, listed) or is_about_crossing(listed, floor)
         }
       } by {
-        cut_meets_no_more(listed, floor, her, venue, cut, route, first, again)
+        cut_meets_no_more(listed, floor, her, venue, trip, cut, route, first, again)
       }
 
       prove every other: Text {
@@ -252,6 +255,7 @@ proof fn cut_meets_no_more(
   floor: Text,
   her: Traveller,
   venue: Venue,
+  trip: Trip,
   cut: [Crossing],
   route: [Crossing],
   first: Int,
@@ -259,8 +263,8 @@ proof fn cut_meets_no_more(
 ) {
   require is_cut(cut, route, first, again) and is_unbroken(route)
   require floor_at(route, first) == floor and not is_short(her, venue, floor)
-  require turns_at_either(venue, route, first, again) and along(her, venue, cut, finding)
-  claim along(her, venue, route, finding) or is_about_crossing(finding, floor)
+  require turns_at_either(venue, route, first, again) and along(her, venue, cut, trip, finding)
+  claim along(her, venue, route, trip, finding) or is_about_crossing(finding, floor)
 
   prove every at in 0..cut.size {
     behind(her, venue, cut, at) == behind(her, venue, route, uncut(at, first, again))
@@ -269,7 +273,7 @@ proof fn cut_meets_no_more(
   prove cut[0].from == route[0].from and cut[cut.size - 1].to == route[route.size - 1].to
   prove every at in 1..cut.size {
     if between(her, venue, cut[at - 1], cut[at], finding) {
-      along(her, venue, route, finding) or is_about_crossing(finding, floor)
+      along(her, venue, route, trip, finding) or is_about_crossing(finding, floor)
     }
   } by {
     if at == first {

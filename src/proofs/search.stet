@@ -43,8 +43,9 @@ spec fn Mark.leads(self, other: Mark, her: Traveller, tolerance: Tolerance) -> B
     and (not tolerance.is_strict() or @is_as_easy_as(other, her))
 }
 
-spec fn Progress.can_replace(self, other: Progress, her: Traveller, exact: [Direction]) -> Bool {
-  @flight.behind().is_as_short_as(other.flight.behind(), her, exact.has(:up), exact.has(:down))
+spec fn Progress.can_replace(self, other: Progress, her: Traveller, exact: Totals) -> Bool {
+  @flight.behind()
+      .is_as_short_as(other.flight.behind(), her, exact.steps.has(:up), exact.steps.has(:down))
     and (not (@cost.is_clear() and other.cost.is_clear())
       or @mark().is_as_easy_as(other.mark(), her))
     and every pass in @passes { other.passes.has(pass) }
@@ -118,6 +119,11 @@ spec fn lists_crossing(
       or not can_go_on(her, venue, before, crossing, :with_help)
       or (found.size == effort.requests(her, venue, before, crossing)
         and every finding in found { finding.verdict == :with_help }))
+}
+
+// The crossing is recorded, and is only backwards if the trip allows that.
+spec fn is_open(venue: Venue, trip: Trip, crossing: Crossing) -> Bool {
+  is_recorded(venue, crossing) and (trip.may_back_out or not crossing.backwards)
 }
 
 spec fn Exit.is_checked(self, her: Traveller, venue: Venue) -> Bool {
@@ -245,7 +251,7 @@ spec fn has_tried(
 // The trail that was offered leads the way that was tried, and so does any that can replace it.
 proof fn offer_is_a_try(
   trails: [Trail],
-  exact: [Direction],
+  exact: Totals,
   before: Progress,
   offered: Progress,
   her: Traveller,
@@ -254,7 +260,7 @@ proof fn offer_is_a_try(
   next: Crossing,
   tolerance: Tolerance,
 ) {
-  require exact.has(:up) == tolerance.counts(:up) and exact.has(:down) == tolerance.counts(:down)
+  require exact.are_for(tolerance)
   require offered.comes_from(before, her, venue, arrival, next, tolerance)
   require offered.is_tolerable(her, tolerance)
   require every pass in offered.passes {
@@ -341,7 +347,7 @@ proof fn chain_is_route(
   require are_sound(trails, her, venue, trip, tolerance) and is_chain(trails, chain)
   require route.size == chain.size
     and every at in 0..chain.size { route[at] == trails[chain[at]].crossing }
-  require 1 <= count <= route.size and can_stop(her, venue, trip.from, tolerance.worst)
+  require 1 <= count <= route.size
 
   spec reached = trails[chain[count - 1]].progress.mark()
   claim route[0].from == trip.from and can_begin(her, venue, route, count, tolerance.worst)
@@ -411,7 +417,7 @@ proof fn no_shortcut(
 ) {
   require have_frontier(trails, least, her, venue, trip, tolerance)
   require is_route(her, venue, route, trip, tolerance.worst) and 1 <= count <= route.size
-  require not tolerance.rules_out(her, venue, route)
+  require not tolerance.rules_out(her, venue, route, trip)
   claim is_beyond(effort.so_far(her, venue, route, count), least)
     or any trail in trails { trail.stands_in_for(route, count, her, venue, tolerance) }
 
@@ -457,7 +463,7 @@ proof fn route_is_let_through(
   tolerance: Tolerance,
 ) {
   require is_route(her, venue, route, trip, tolerance.worst) and 0 <= at < route.size
-  require not tolerance.rules_out(her, venue, route)
+  require not tolerance.rules_out(her, venue, route, trip)
   claim tolerance.lets_through(route, at, her, venue)
 }
 
@@ -505,7 +511,7 @@ proof fn routes_cross_frontier(
   require have_frontier(trails, least, her, venue, trip, tolerance)
   claim every route: List<Crossing> {
     if is_route(her, venue, route, trip, tolerance.worst)
-        and not tolerance.rules_out(her, venue, route) {
+        and not tolerance.rules_out(her, venue, route, trip) {
       is_beyond(effort.so_far(her, venue, route, route.size), least)
     }
   } by {
@@ -530,7 +536,7 @@ proof fn first_to_arrive_is_easiest(
   routes_cross_frontier(trails, least, her, venue, trip, tolerance)
   prove every other: List<Crossing> {
     if is_route(her, venue, other, trip, tolerance.worst) {
-      not tolerance.rules_out(her, venue, other)
+      not tolerance.rules_out(her, venue, other, trip)
     }
   }
 }

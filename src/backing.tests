@@ -1,0 +1,176 @@
+import ../findings { Verdict }
+import ./samples { ines, level, reversing_ines, venue_of }
+import ../venue { Distance, Passage, Place, Ramp }
+import ../visit { Report }
+import ../wording
+
+const no_turning = "toilet: the clear circle to turn in is 1200 mm, and I need 1400 mm."
+
+fn measured(from: Str, to: Str, distance_mm: Distance) -> Passage {
+  Passage { ..level(from, to), distance_mm }
+}
+
+fn small_toilet() -> Venue {
+  var venue = venue_of([
+    ("front door", level("street", "hall")),
+    ("toilet door", measured("hall", "toilet", 1500)),
+  ])
+  venue.places["street"].space_mm = 1500
+  venue.places["hall"].space_mm = 1500
+  venue.places["toilet"].space_mm = 1200
+  venue
+}
+
+fn judged(venue: Venue, stops: [Text] = ["street", "toilet"]) -> Report {
+  visit.judge(reversing_ines(), venue, stops) catch e { panic("{e}") }
+}
+
+fn verdicts(report: Report) -> List<Verdict> { report.legs.map(leg => leg.verdict) }
+
+// All that she's told, in the order of the alphabet.
+fn said(report: Report) -> List<Text> {
+  Verdict.all.flat_map(verdict => report.findings(verdict)).map(wording.sentence).sorted()
+}
+
+// The passages that she backs through, on each leg.
+fn backed(report: Report) -> List<Text> {
+  report.legs.map(
+    leg => leg.route.filter(each => each.backwards).map(each => each.passage).join(", ")
+  )
+}
+
+fn how_far(passage: Str) -> Text {
+  "{passage}: how far is it, from the middle of one place to the middle of the next? "
+    + "I can back 2000 mm in all."
+}
+
+test "she backs out of a toilet that she can't turn in, if she can reverse" {
+  expect wording.report_text("Cafe", judged(small_toilet())).lines() == [
+    "Cafe: independent",
+    "",
+    "From street to toilet: independent",
+    "  by front door to hall",
+    "  by toilet door to toilet",
+    "From toilet to street: independent",
+    "  by toilet door to hall, backwards",
+    "  by front door to street",
+  ]
+
+  report = visit.judge(ines(), small_toilet(), ["street", "toilet"])
+  expect verdicts(report) == [:unsuitable, :unsuitable] and said(report) == [no_turning]
+}
+
+test "the toilet has to hold her chair, and she turns there if it holds her circle" {
+  var venue = small_toilet()
+  venue.places["toilet"].space_mm = 1100
+  expect judged(venue).verdict == :independent
+
+  venue.places["toilet"].space_mm = 1099
+  expect verdicts(judged(venue)) == [:unsuitable, :unsuitable]
+  expect said(judged(venue)) == [
+    "toilet: the clear circle to turn in is 1099 mm, and I need 1400 mm.",
+    "toilet: the widest clear circle of floor is 1099 mm, and I need 1100 mm.",
+  ]
+
+  venue.places["toilet"].space_mm = 1400
+  expect judged(venue).verdict == :independent and backed(judged(venue)) == ["", ""]
+}
+
+fn toilet_behind_lobby(arch_mm: Distance) -> Venue {
+  var venue = small_toilet()
+  venue.passages["arch"] = measured("hall", "lobby", arch_mm)
+  venue.passages["toilet door"] = measured("lobby", "toilet", 800)
+  venue.places["lobby"] = Place { space_mm: 800, in_line: [("arch", "toilet door")] }
+  venue
+}
+
+test "the distances that she backs through are added up" {
+  report = judged(toilet_behind_lobby(1200))
+  expect report.verdict == :independent and backed(report) == ["", "toilet door, arch"]
+
+  too_far = judged(toilet_behind_lobby(1201))
+  expect verdicts(too_far) == [:independent, :unsuitable]
+  expect said(too_far) == [
+    "arch: backing out, that makes 2001 mm, and I can back 2000 mm.",
+    "lobby: the clear circle to turn in is 800 mm, and I need 1400 mm.",
+    no_turning,
+  ]
+}
+
+test "she can back all the way to the street, once that distance is measured" {
+  var venue = small_toilet()
+  venue.places["hall"] = Place { space_mm: 1200, in_line: [("front door", "toilet door")] }
+  expect verdicts(judged(venue)) == [:independent, :unknown]
+  expect said(judged(venue)) == [how_far("front door")]
+
+  venue.passages["front door"].distance_mm = 500
+  expect judged(venue).verdict == :independent
+  expect backed(judged(venue)) == ["", "toilet door, front door"]
+}
+
+test "a step has to be low enough to back over, even with help" {
+  var venue = small_toilet()
+  venue.passages["toilet door"].steps_mm = [20]
+  expect judged(venue).verdict == :independent
+
+  venue.passages["toilet door"].steps_mm = [21]
+  expect verdicts(judged(venue)) == [:independent, :unsuitable]
+  expect said(judged(venue))
+    == ["toilet door: there's a step of 21 mm, and I can back over 20 mm.", no_turning]
+}
+
+test "a slope is judged in the direction that she's moving" {
+  var venue = small_toilet()
+  venue.passages["toilet door"].slope_percent = -7
+  report = judged(venue)
+  expect verdicts(report) == [:independent, :with_help] and backed(report) == ["", "toilet door"]
+  expect said(report)
+    == ["toilet door: the slope is 7% uphill, and I can take 6% alone. Can someone help?"]
+}
+
+test "an unmeasured toilet is asked about both for turning and for backing out" {
+  var venue = small_toilet()
+  venue.places["toilet"].space_mm = none
+  venue.passages["toilet door"].distance_mm = none
+  expect verdicts(judged(venue)) == [:unknown, :unknown]
+  expect said(judged(venue)) == [
+    how_far("toilet door"),
+    "toilet: what is the clear circle to turn in? I need 1400 mm.",
+    "toilet: what is the widest clear circle of floor? I need 1100 mm.",
+  ]
+}
+
+test "she doesn't back out of a stop with two passages, or out of the first" {
+  var two_doors = small_toilet()
+  two_doors.passages["second door"] = two_doors.passages["toilet door"]
+  expect verdicts(judged(two_doors)) == [:unsuitable, :unsuitable]
+  expect said(judged(two_doors)) == [no_turning]
+
+  var venue = small_toilet()
+  venue.places["street"].space_mm = 1200
+  venue.passages["front door"].distance_mm = 500
+  report = judged(venue)
+  expect verdicts(report) == [:unsuitable, :unsuitable]
+  expect said(report) == ["street: the clear circle to turn in is 1200 mm, and I need 1400 mm."]
+  expect verdicts(judged(venue, ["street", "toilet", "street", "hall"]))
+    == List.filled(4, Verdict.unsuitable)
+}
+
+test "each stop starts a new count" {
+  var venue = small_toilet()
+  venue.passages["aisle"] = measured("hall", "table", 2000)
+  venue.places["table"] = Place { space_mm: 1100 }
+  report = judged(venue, visit.usual_stops)
+  expect report.verdict == :independent and backed(report) == ["", "aisle", "toilet door"]
+}
+
+test "she backs down a staff ramp, over a step that's too high" {
+  var venue = small_toilet()
+  venue.passages["toilet door"].steps_mm = [25]
+  venue.passages["toilet door"].staff_ramp = Ramp { width_mm: 800, slope_percent: 5 }
+  expect wording.report_text("Cafe", judged(venue)).lines()[5..8] == [
+    "From toilet to street: with help",
+    "  by toilet door to hall, backwards, on the staff ramp",
+    "  by front door to street",
+  ]
+}
