@@ -1,7 +1,7 @@
 import random
 import ./findings { Issue }
 import ./src/model { Outlook }
-import ./src/samples { ines, level, venue_of }
+import ./src/samples { ines, level, reversing_ines, venue_of }
 import ./src/survey { Survey }
 import ./traveller { Limit, Limits, Millimetres }
 import ./venue { Lift, Passage, Place, Ramp, Step }
@@ -447,7 +447,10 @@ fn expect_true_reasons(survey: Survey, leg: Leg) {
 
 // Checks what a random traveller is told about a venue, and returns it.
 fn expect_true_findings(edit rng: random.Rng, venue: Venue) -> List<Finding> {
-  survey = Survey { her: model.random_traveller(edit rng), venue }
+  expect_true_findings_for(Survey { her: model.random_traveller(edit rng), venue })
+}
+
+fn expect_true_findings_for(survey: Survey) -> List<Finding> {
   _ = expect_same_as_model(survey.her, survey.venue)
   report = judge(survey.her, survey.venue, usual_stops)
   for leg in report.legs {
@@ -510,6 +513,9 @@ fn kind_of(finding: Finding) -> Text {
     :long_flight(direction, _, _) => "long flight {direction.name}"
     :steep(surface, direction, _, _) => "steep {surface.name} {direction.name}"
     :no_way_to(_) => "no way"
+    :far_to_back(..) => "far to back"
+    :high_to_back_over(..) => "high to back over"
+    :distance_unmeasured(_) => "distance"
     else => "{finding.issue}"
   }
 }
@@ -586,6 +592,7 @@ fn answer(edit venue: Venue, question: Finding) {
     :gap_unmeasured(:lift_length, _) => passage.lift = Lift { length_mm: 2000 }
     :slope_unmeasured(:floor) => passage.slope_percent = 0
     :steps_unmeasured => passage.steps_mm = []
+    :distance_unmeasured(_) => passage.distance_mm = 1
     else => if edit passage.staff_ramp is some(ramp) {
       if question.issue is :gap_unmeasured(..) {
         ramp.width_mm = 2000
@@ -602,4 +609,75 @@ test "good answers to the questions make an unknown visit pass" (seed: u64, has_
   report = judged(venue)
   for question in report.findings(:unknown) { answer(edit venue, question) }
   expect judged(venue).verdict.passes() == (report.verdict != :unsuitable)
+}
+
+test "someone who can reverse gets the model's verdicts, findings and routes" (seed: u64) {
+  var rng = random.new(seed)
+  var venue = match rng.below(6) {
+    0 => model.random_venue(edit rng)
+    1 => model.stair_venue(edit rng)
+    else => model.nook_venue(edit rng)
+  }
+
+  model.measure_distances(edit rng, edit venue)
+  her = model.reversing_traveller(edit rng)
+  _ = expect_true_findings_for(Survey { her, venue })
+  _ = expect_easiest_routes(her, venue)
+}
+
+test "the nooks reach every verdict, long ways backwards and each finding about backing" {
+  var rng = random.new(6), kinds = List<Text>(), reports = List<Report>()
+  for _ in 0..2000 {
+    survey = Survey { her: reversing_ines(), venue: model.nook_venue(edit rng) }
+    kinds += expect_true_findings_for(survey).map(kind_of)
+    _ = expect_easiest_routes(survey.her, survey.venue)
+    reports.push(judge(survey.her, survey.venue, usual_stops))
+  }
+
+  for verdict in Verdict.all {
+    expect reports.count(report => report.verdict == verdict) >= 10
+  }
+
+  for kind in ["unsuitable far to back", "unsuitable high to back over", "unknown distance"] {
+    expect kinds.count(each => each == kind) >= 50
+  }
+
+  legs = reports.flat_map(report => report.legs)
+  expect legs.count(leg => leg.route.count(crossing => crossing.backwards) >= 2) >= 20
+}
+
+test "being able to reverse makes no leg worse, and distances don't matter otherwise" (seed: u64) {
+  var rng = random.new(seed), venue = model.nook_venue(edit rng)
+  her = model.reversing_traveller(edit rng)
+  forwards_only = Traveller { ..her, reversing: none }
+  without = judge(forwards_only, venue, usual_stops)
+  for at, leg in judge(her, venue, usual_stops).legs {
+    expect Int(leg.verdict) <= Int(without.legs[at].verdict)
+  }
+
+  model.measure_distances(edit rng, edit venue)
+  expect judge(forwards_only, venue, usual_stops) == without
+}
+
+test "a dead end off the way out changes no answer for someone who backs" (seed: u64) {
+  var rng = random.new(seed), venue = model.nook_venue(edit rng)
+  her = model.reversing_traveller(edit rng)
+  without = judge(her, venue, usual_stops)
+
+  // A second passage would stop her from backing out of a stop.
+  model.add_dead_ends(edit rng, edit venue, spared: usual_stops)
+  for at, leg in judge(her, venue, usual_stops).legs {
+    expect leg.verdict == without.legs[at].verdict
+    expect leg.findings.filter(finding => finding.at.starts_with("dead end")) == []
+  }
+}
+
+test "good answers make an unknown visit pass for someone who backs" (seed: u64) {
+  var rng = random.new(seed), venue = model.nook_venue(edit rng), her = reversing_ines()
+
+  // No sum of the venue's distances is just short of this, so there's room for those unmeasured.
+  if edit her.reversing is some(limits) { limits.distance_mm = 2050 }
+  report = judge(her, venue, usual_stops)
+  for question in report.findings(:unknown) { answer(edit venue, question) }
+  expect judge(her, venue, usual_stops).verdict.passes() == (report.verdict != :unsuitable)
 }

@@ -174,3 +174,47 @@ test "she backs down a staff ramp, over a step that's too high" {
     "  by front door to street",
   ]
 }
+
+test "she's asked about an unmeasured distance, even if the measured ones use up her limit" {
+  var venue = toilet_behind_lobby(1)
+  venue.passages["arch"].distance_mm = none
+  venue.passages["toilet door"].distance_mm = 2000
+  expect judged(venue).verdict == :unknown and said(judged(venue)) == [how_far("arch")]
+}
+
+test "she only backs into the next stop if she can turn there" {
+  var venue = small_toilet()
+  venue.passages["aisle"] = measured("hall", "table", 500)
+  venue.places["table"] = Place { space_mm: 1400 }
+  venue.places["hall"] = Place {
+    space_mm: 900,
+    in_line: [("front door", "toilet door"), ("toilet door", "aisle"), ("aisle", "front door")],
+  }
+
+  stops: List<Text> = ["street", "toilet", "table"]
+  expect backed(judged(venue, stops)) == ["", "toilet door, aisle", ""]
+
+  venue.places["table"].space_mm = 1399
+  venue.passages["front door"].distance_mm = 501
+  expect judged(venue, stops).legs[1].verdict == :unsuitable
+
+  // She can still back to the street, turn there and drive in.
+  venue.passages["front door"].distance_mm = 500
+  expect backed(judged(venue, stops)) == ["", "toilet door, front door", "aisle, front door"]
+}
+
+test "ways that pass her limit by different amounts each have their obstacle" {
+  var venue = toilet_behind_lobby(300)
+  venue.passages["side arch"] = measured("hall", "lobby", 400)
+  venue.passages["front door"].distance_mm = 1000
+  venue.places["lobby"].in_line.push(("side arch", "toilet door"))
+  venue.places["hall"] = Place {
+    space_mm: 900,
+    in_line: [("front door", "arch"), ("front door", "side arch")],
+  }
+
+  expect said(judged(venue)).filter(line => line.contains("backing out")) == [
+    "front door: backing out, that makes 2100 mm, and I can back 2000 mm.",
+    "front door: backing out, that makes 2200 mm, and I can back 2000 mm.",
+  ]
+}

@@ -3,8 +3,8 @@
 import random { Rng }
 import ../findings { Verdict }
 import ./routes { Crossing }
-import ../traveller { Chair, Limit, Limits, Millimetres, Steepness, Traveller }
-import ../venue { Lift, Passage, Place, Ramp, Slope, Step, Venue }
+import ../traveller { Chair, Limit, Limits, Millimetres, Reversing, Steepness, Traveller }
+import ../venue { Distance, Lift, Passage, Place, Ramp, Slope, Step, Venue }
 
 // The values are on and beside the limits of samples.ines. Most are good, so that some visits pass.
 const widths: List<Millimetres?> = [900, 900, 900, 900, 900, 900, 900, 760, 759, none]
@@ -149,10 +149,61 @@ fn add_steps(edit rng: Rng, edit venue: Venue, from: Text, to: Text) {
   venue.passages["p{venue.passages.size}"] = passage
 }
 
-// Adds a room off each place, with one or two passages to it. They aren't in line with anything, so
-// she gains nothing by going in. All the new names begin with "dead end".
-pub fn add_dead_ends(edit rng: Rng, edit venue: Venue) {
-  for from in venue.places.keys() {
+const nooks: List<Millimetres?> = [1200, 1200, 1200, 1100, 1099, 759, 1400, none]
+const lobbies: List<Millimetres?> = [800, 800, 800, 1200, 1399, 1400, 759, none]
+const distances: List<Distance?> = [300, 500, 500, 700, 1000, 1001, 1500, none]
+const sills: List<List<Step>?> = [[], [], [], [], [], [], [20], [-21], [20, -30], [61], none]
+
+// A venue whose table and toilet are small, and each lie beyond a few tight lobbies off the hall. A
+// few other passages may join any of the places.
+pub fn nook_venue(edit rng: Rng) -> Venue {
+  var venue = Venue { name: "Nooks", places: Map(), passages: Map() }
+  venue.places["hall"] = Place { space_mm: pick(edit rng, spaces) }
+  venue.places["street"] = Place { space_mm: if rng.below(12) == 0 { 1200 } else { 1400 } }
+  add_doorway(edit rng, edit venue, "street", "hall")
+  for stop in names[1..3] {
+    var from: Text = "hall"
+    for number in 0..rng.below(3) {
+      lobby = "lobby {number} before {stop}"
+      venue.places[lobby] = Place { space_mm: pick(edit rng, lobbies) }
+      for _ in 0..pick(edit rng, [1, 1, 2]) { add_doorway(edit rng, edit venue, from, lobby) }
+      from = lobby
+    }
+
+    venue.places[stop] = Place { space_mm: pick(edit rng, nooks) }
+    add_doorway(edit rng, edit venue, from, stop)
+  }
+
+  places = venue.places.keys()
+  for _ in 0..rng.below(3) {
+    (from, to) = (pick(edit rng, places), pick(edit rng, places))
+    if from != to { add_doorway(edit rng, edit venue, from, to) }
+  }
+
+  for name in places { line_up(edit rng, edit venue, name, 5) }
+  measure_distances(edit rng, edit venue)
+  venue
+}
+
+fn add_doorway(edit rng: Rng, edit venue: Venue, from: Text, to: Text) {
+  var passage = Passage { from, to, width_mm: 900, slope_percent: 0 }
+  passage.steps_mm = pick(edit rng, sills)
+  if rng.below(6) == 0 {
+    passage.staff_ramp = Ramp { width_mm: 900, slope_percent: 6 }
+  }
+
+  if rng.below(12) == 0 { passage = Passage { ..random_passage(edit rng), from, to } }
+  venue.passages["p{venue.passages.size}"] = passage
+}
+
+pub fn measure_distances(edit rng: Rng, edit venue: Venue) {
+  for name in venue.passages.keys() { venue.passages[name].distance_mm = pick(edit rng, distances) }
+}
+
+// Adds a room off each place that isn't `spared`, with one or two passages to it. They aren't in
+// line with anything, so she gains nothing by going in. All the new names begin with "dead end".
+pub fn add_dead_ends(edit rng: Rng, edit venue: Venue, spared: [Text] = []) {
+  for from in venue.places.keys().filter(name => not spared.has(name)) {
     room = "dead end off {from}"
     venue.places[room] = Place { space_mm: pick(edit rng, spaces) }
     for number in 0..1 + rng.below(2) {
@@ -204,6 +255,35 @@ pub fn random_traveller(edit rng: Rng) -> Traveller {
   Traveller { chair, alone: Limits { up, down }, with_help }
 }
 
+pub fn reversing_traveller(edit rng: Rng) -> Traveller {
+  reversing = Reversing {
+    distance_mm: pick<Millimetres>(edit rng, [0, 1000, 1500, 2000, 2000, 3000]),
+    step_mm: pick<Millimetres>(edit rng, [0, 20, 20, 30, 200]),
+  }
+
+  Traveller { ..random_traveller(edit rng), reversing }
+}
+
+// Every visit that the model is asked about starts in the street.
+pub fn may_back_out(her: Traveller, venue: Venue, stop: Text) -> Bool {
+  doors = venue.passages.values().filter(passage => passage.from == stop or passage.to == stop)
+  her.reversing is not none and stop != "street" and doors.size == 1
+}
+
+pub fn is_known_to_hold_circle(her: Traveller, venue: Venue, place: Text) -> Bool {
+  venue.places[place].space_mm is some(space)
+    and space >= her.chair.turning_circle_mm
+    and space >= her.chair.width_mm + her.chair.spare_width_mm
+}
+
+// The measured distances that she backs through, added up.
+pub fn distance_backed(venue: Venue, route: [Crossing]) -> Int {
+  route
+    .filter(crossing => crossing.backwards)
+    .filter_map(crossing => venue.passages[crossing.passage].distance_mm)
+    .sum(distance => Int(distance))
+}
+
 // What she's willing to count on: help, and that whatever is unmeasured turns out well.
 pub data Outlook { her: Traveller, venue: Venue, has_help: Bool, is_hopeful: Bool }
 
@@ -226,6 +306,11 @@ fn Outlook.is_wide(self, size: Millimetres?) -> Bool {
 fn Outlook.can_turn(self, place: Text) -> Bool {
   space = @venue.places[place].space_mm
   @is_wide(space) and @fits(space, @her.chair.turning_circle_mm)
+}
+
+fn Outlook.holds_chair(self, place: Text) -> Bool {
+  space = @venue.places[place].space_mm
+  @is_wide(space) and @fits(space, @her.chair.length_mm)
 }
 
 fn Outlook.can_roll(self, slope: Slope?, sign: Int) -> Bool {
@@ -289,12 +374,26 @@ fn Outlook.can_climb(self, route: [Crossing]) -> Bool {
   )
 }
 
+// Whatever part of the route is backwards is within her reversing limits.
+fn Outlook.can_back(self, route: [Crossing]) -> Bool {
+  backwards = route.filter(crossing => crossing.backwards)
+  limits = @her.reversing else return backwards.is_empty()
+  distance_backed(@venue, route) <= limits.distance_mm
+    and backwards.all(
+      crossing => (@is_hopeful or @venue.passages[crossing.passage].distance_mm is not none)
+        and rises(@venue, crossing).all(rise => rise.abs() <= limits.step_mm)
+        and not is_known_to_hold_circle(@her, @venue, crossing.from)
+    )
+}
+
 fn Outlook.can_follow(self, arrival: Crossing, next: Crossing) -> Bool {
   if arrival.to != next.from { return false }
   place = @venue.places[arrival.to]
   is_in_line = place.in_line.has((arrival.passage, next.passage))
     or place.in_line.has((next.passage, arrival.passage))
-  @can_turn(arrival.to) or (is_in_line and @is_wide(place.space_mm))
+  can_go_straight = is_in_line and @is_wide(place.space_mm)
+  if next.backwards { return arrival.backwards and can_go_straight }
+  @can_turn(arrival.to) or (can_go_straight and not arrival.backwards)
 }
 
 pub fn Outlook.can_take(self, route: [Crossing], from: Text, to: Text) -> Bool {
@@ -302,16 +401,26 @@ pub fn Outlook.can_take(self, route: [Crossing], from: Text, to: Text) -> Bool {
     if not @can_follow(route[at - 1], route[at]) { return false }
   }
 
-  route.first()?.from == from
-    and route.last()?.to == to
-    and @can_turn(from)
-    and @can_turn(to)
+  first = route.first() else return false
+  last = route[route.size - 1]
+  can_leave = if first.backwards {
+    may_back_out(@her, @venue, from) and @holds_chair(from)
+  } else {
+    @can_turn(from)
+  }
+
+  can_drive_in = may_back_out(@her, @venue, to) and not last.backwards and @holds_chair(to)
+  first.from == from
+    and last.to == to
+    and can_leave
+    and (@can_turn(to) or can_drive_in)
     and route.all(crossing => @can_cross(crossing))
     and @can_climb(route)
+    and @can_back(route)
 }
 
 // Every way through every passage, whether or not she can take it.
-pub fn all_crossings(venue: Venue) -> List<Crossing> {
+pub fn all_crossings(her: Traveller, venue: Venue) -> List<Crossing> {
   var crossings = List<Crossing>()
   for name, p in venue.passages {
     for by_ramp in [false, true] {
@@ -323,31 +432,34 @@ pub fn all_crossings(venue: Venue) -> List<Crossing> {
     }
   }
 
-  crossings
+  if her.reversing is none { return crossings }
+  crossings + crossings.map(crossing => Crossing { ..crossing, backwards: true })
 }
 
 fn Outlook.can_reach(self, from: Text, to: Text) -> Bool {
   @least_effort(from, to, _ => (0, 0, 0)) is not none
 }
 
-// Keeps the easiest known route that ends in each crossing and flight, and extends each that
-// improves until none does.
+// Keeps the easiest known route that ends in each crossing and flight, for each way of backing out
+// or not, and extends each that improves until none does.
 pub fn Outlook.least_effort(
   self,
   from: Text,
   to: Text,
   effort: fn([Crossing]) -> (Int, Int, Int),
 ) -> (Int, Int, Int)? {
-  possible = all_crossings(@venue).filter(crossing => @can_cross(crossing))
-  var best = Map<(Crossing, List<Int>), List<Crossing>>(), to_do = Deque<List<Crossing>>()
+  possible = all_crossings(@her, @venue).filter(crossing => @can_cross(crossing))
+  var best = Map<(Crossing, List<Int>, Bool, Int), List<Crossing>>()
+  var to_do = Deque<List<Crossing>>()
   for first in possible {
     if first.from == from { to_do.push_back([first]) }
   }
 
   while to_do.pop_front() is some(route) {
-    if not @can_climb(route) { continue }
+    if not @can_climb(route) or not @can_back(route) { continue }
     last = route[route.size - 1]
-    ending = (last, (flights(@her, @venue, route).last() else []).sorted())
+    flight = (flights(@her, @venue, route).last() else []).sorted()
+    ending = (last, flight, route[0].backwards, distance_backed(@venue, route))
     if best.get(ending) is some(rival) and effort(rival) <= effort(route) { continue }
     best[ending] = route
     for next in possible {

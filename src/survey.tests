@@ -113,7 +113,46 @@ pub fn Survey.on_turning(self, place: Text) -> List<Finding> {
   notes.found
 }
 
+fn Survey.on_fitting(self, place: Text) -> List<Finding> {
+  var notes = Notes { at: place }
+  needed = max(Int(@her.chair.length_mm), @width())
+  notes.measure(:room_width, @venue.places[place].space_mm, needed)
+  notes.found
+}
+
+fn Survey.on_leaving(self, first: Crossing) -> List<Finding> {
+  if first.backwards { @on_fitting(first.from) } else { @on_turning(first.from) }
+}
+
+fn Survey.on_arriving(self, last: Crossing) -> List<Finding> {
+  need_only_fit = model.may_back_out(@her, @venue, last.to) and not last.backwards
+  if need_only_fit { @on_fitting(last.to) } else { @on_turning(last.to) }
+}
+
+// Returns how far she has backed by the end of a crossing, and what she runs into by backing. The
+// total is none once it has passed her limit.
+fn Survey.on_backing(self, before: Int?, crossing: Crossing) -> (Int?, List<Finding>) {
+  if not crossing.backwards { return (0, []) }
+  limits = @her.reversing else panic("she can't reverse")
+  var notes = Notes { at: crossing.passage }
+  highest = model.rises(@venue, crossing).map(rise => rise.abs()).max() else 0
+  if highest > limits.step_mm {
+    notes.add(:unsuitable, :high_to_back_over(highest, limits.step_mm))
+  }
+
+  if @venue.passages[crossing.passage].distance_mm is none {
+    notes.add(:unknown, :distance_unmeasured(limits.distance_mm))
+  }
+
+  total = (before else return (none, notes.found)) + model.distance_backed(@venue, [crossing])
+  if total <= limits.distance_mm { return (total, notes.found) }
+  notes.add(:unsuitable, :far_to_back(total, limits.distance_mm))
+  (none, notes.found)
+}
+
+// She crosses the floor between these without turning.
 fn Survey.is_in_line(self, arrival: Crossing, next: Crossing) -> Bool {
+  if arrival.backwards != next.backwards { return false }
   pairs = @venue.places[arrival.to].in_line
   pairs.has((arrival.passage, next.passage)) or pairs.has((next.passage, arrival.passage))
 }
@@ -137,16 +176,18 @@ pub fn Survey.help_along(self, route: [Crossing]) -> List<Finding> {
   found
 }
 
-// How far she has got on a way: her last crossing, the steps of its flight, and where she's been
-// among the floors that she may not double back on.
+// How far she has got on a way: her last crossing, the steps of its flight, how far she has backed,
+// and where she's been among the floors that she may not double back on.
 data Position {
   last: Crossing,
   flight: List<Int>,
+  backed: Int?,
   crossed: List<Text> = [],
   turned_on: List<Text> = [],
 }
 
-// Returns where she gets to by `next`, and what she runs into. It's none if that's doubling back.
+// Returns where she gets to by `next`, and what she runs into. It's none if that's doubling back,
+// or if she may not go backwards there.
 fn Survey.advance(
   self,
   now: Position,
@@ -155,8 +196,14 @@ fn Survey.advance(
 ) -> (Position, List<Finding>)? {
   earlier: List<Int> = if model.continues_flight(@her, @venue, next) { now.flight } else { [] }
   flight = earlier + model.rises(@venue, next)
-  var then = Position { ..now, last: next, flight: shortened(flight) }
+  (backed, by_backing) = @on_backing(now.backed, next)
+  var then = Position { ..now, last: next, flight: shortened(flight), backed }
   floor = next.from
+  if next.backwards
+      and (model.is_known_to_hold_circle(@her, @venue, floor) or not @is_in_line(now.last, next)) {
+    return none
+  }
+
   is_short = @venue.places[floor].space_mm is some(space) and space < @her.chair.length_mm
   if is_short and next.passage == now.last.passage and not now.flight.is_empty() { return none }
   if no_doubling.has(floor) {
@@ -167,7 +214,7 @@ fn Survey.advance(
     floors.sort()
   }
 
-  (then, @between(now.last, next) + @on_crossing(next, flight))
+  (then, @between(now.last, next) + @on_crossing(next, flight) + by_backing)
 }
 
 // Keeps just the directions, and no more than five steps each way, which is past any traveller's
@@ -185,15 +232,18 @@ pub fn Survey.on_any_way(
   no_doubling: [Text],
   is_ruled_out: fn(Finding) -> Bool,
 ) -> Set<Finding>? {
-  var found = Set.of(@on_turning(from) + @on_turning(to))
-  if found.any(is_ruled_out) { return none }
+  may_back_out =
+    model.may_back_out(@her, @venue, from) and not model.is_known_to_hold_circle(@her, @venue, from)
 
   // Each position that she can reach, with every way into it and what she meets on that.
-  crossings = model.all_crossings(@venue)
+  crossings = model.all_crossings(@her, @venue)
   var ways_in = Map<Position, List<(Position?, List<Finding>)>>(), to_do = List<Position>()
-  for first in crossings.filter(each => each.from == from) {
-    start = Position { last: first, flight: model.rises(@venue, first) }
-    met = @on_crossing(first, start.flight)
+  for first in crossings.filter(
+    each => each.from == from and (may_back_out or not each.backwards)
+  ) {
+    (backed, by_backing) = @on_backing(0, first)
+    start = Position { last: first, flight: model.rises(@venue, first), backed }
+    met = @on_leaving(first) + @on_crossing(first, start.flight) + by_backing
     if met.any(is_ruled_out) { continue }
     ways_in[start] = [(none, met)]
     to_do.push(start)
@@ -210,8 +260,11 @@ pub fn Survey.on_any_way(
   }
 
   // Go back from where she's going, to leave out whatever doesn't lead there.
-  to_do = ways_in.keys().filter(position => position.last.to == to)
+  to_do = ways_in.keys().filter(
+    position => position.last.to == to and not @on_arriving(position.last).any(is_ruled_out)
+  )
   if to_do.is_empty() { return none }
+  var found = Set.of(to_do.flat_map(position => @on_arriving(position.last)))
   var useful = Set.of(to_do)
   while to_do.pop() is some(then) {
     for (source, met) in ways_in[then] {
