@@ -1,7 +1,7 @@
 // When she may back out of a stop, in the terms that the claims use. Like promises.stet, none of
 // this runs.
 import ../findings { Verdict }
-import ./promises { can_stop, touches }
+import ./promises { can_follow, can_stop, touches }
 import ./routes { Crossing, Trip }
 import ../traveller { Traveller }
 import ../venue { Venue }
@@ -21,6 +21,8 @@ pub spec fn may_back_out_of(her: Traveller, venue: Venue, stop: Text) -> Bool {
 
 // She never backs out of the place where the visit starts.
 pub spec fn trip(her: Traveller, venue: Venue, start: Text, from: Text, to: Text) -> Trip {
+  opaque
+
   Trip {
     from,
     to,
@@ -96,4 +98,37 @@ pub spec fn is_as_short_as(total: Int, other: Int, her: Traveller, is_exact: Boo
   total == other
     or (total < other and not is_exact)
     or (her.reversing is some(limits) and min(total, other) > limits.distance_mm)
+}
+
+// Once she's going forwards, she doesn't back again.
+pub proof fn stays_forwards(
+  her: Traveller,
+  venue: Venue,
+  route: [Crossing],
+  first: Int,
+  later: Int,
+  outlook: Verdict,
+) {
+  require every at in 1..route.size { can_follow(her, venue, route[at - 1], route[at], outlook) }
+  require 0 <= first <= later < route.size and not route[first].backwards
+  claim not route[later].backwards
+
+  decreases later
+
+  if later > first { stays_forwards(her, venue, route, first, later - 1, outlook) }
+}
+
+// There's no way straight across a place with one passage.
+pub proof fn leaves_as_she_came(
+  her: Traveller,
+  venue: Venue,
+  arrival: Crossing,
+  next: Crossing,
+  outlook: Verdict,
+) {
+  require has_one_passage(venue, arrival.to) and can_follow(her, venue, arrival, next, outlook)
+  require promises.is_recorded(venue, arrival) and promises.is_recorded(venue, next)
+  claim next.passage == arrival.passage and not next.backwards
+
+  prove touches(venue, arrival.passage, arrival.to) and touches(venue, next.passage, arrival.to)
 }

@@ -170,15 +170,15 @@ fn Progress.after(
   exit: Exit,
   tolerance: Tolerance,
 ) -> Progress? {
-  proved require exit.is_checked(her, venue) and @is_tolerable(her, tolerance)
+  proved require exit.is_checked(her, venue, trip) and @is_tolerable(her, tolerance)
   proved require arrival is not some(last) or last.to == exit.crossing.from
 
   spec pass = doubling.pass_before(venue, arrival, exit.crossing)
   claim match result {
     some(reached) => reached.is_tolerable(her, tolerance)
-      and reached.comes_from(self, her, venue, arrival, exit.crossing, tolerance)
+      and reached.comes_from(self, her, venue, trip, arrival, exit.crossing, tolerance)
       and every kept in reached.passes { kept == pass or @passes.has(kept) }
-    none => not tolerance.lets_go(her, venue, @flight.behind(), arrival, exit.crossing)
+    none => not tolerance.lets_go(her, venue, trip, @mark(), arrival, exit.crossing)
       or tolerance.forbids(pass, @passes)
   }
 
@@ -343,13 +343,13 @@ fn Search.follow(
   spec start = from?.progress else Progress {}
   proved require @is_for(her, tolerance)
   proved require every exit in exits {
-    exit.is_checked(her, venue)
+    exit.is_checked(her, venue, trip)
       and (from is not some(trail) or trail.crossing.to == exit.crossing.from)
   }
 
   claim @extends(old self) and @is_for(her, tolerance)
   claim every exit in exits {
-    has_tried(@trails, start, her, venue, from?.crossing, exit.crossing, tolerance)
+    has_tried(@trails, start, her, venue, trip, from?.crossing, exit.crossing, tolerance)
   }
 
   claim every at in (old @trails).size..@trails.size {
@@ -359,6 +359,7 @@ fn Search.follow(
         start,
         her,
         venue,
+        trip,
         from?.crossing,
         @trails[at].crossing,
         tolerance,
@@ -371,14 +372,14 @@ fn Search.follow(
   for done, next in exits {
     // Left to find this for itself, the prover needs its longer search.
     invariant every exit in exits[..done] {
-      has_tried(@trails, before, her, venue, arrival, exit.crossing, tolerance)
+      has_tried(@trails, before, her, venue, trip, arrival, exit.crossing, tolerance)
     }
 
     progress = before.after(her, venue, trip, arrival, next, tolerance) else continue
     @offer(her, next.crossing, progress, previous)
 
     proof offer_is_a_try(
-      @trails, @exact, before, progress, her, venue, arrival, next.crossing, tolerance,
+      @trails, @exact, before, progress, her, venue, trip, arrival, next.crossing, tolerance,
     )
   }
 }
@@ -423,7 +424,7 @@ pub fn find_route(
   loop {
     invariant search.is_for(her, tolerance)
       and are_sound(search.trails, her, venue, trip, tolerance)
-    invariant has_followed(search.trails, Progress {}, her, venue, none, trip.from, tolerance)
+    invariant has_followed(search.trails, Progress {}, her, venue, trip, none, trip.from, tolerance)
     invariant every at, trail in search.trails {
       search.is_pending(at) or trail.is_done(search.trails, her, venue, trip, tolerance)
     }
@@ -540,7 +541,7 @@ pub fn findings_along(
 
 // Maps each place to the crossings that leave it.
 fn exits_by_place(her: Traveller, venue: Venue, trip: Trip) -> Map<Text, List<Exit>> {
-  claim every place, listed in result { are_exits_of(listed, her, venue, place) }
+  claim every place, listed in result { are_exits_of(listed, her, venue, trip, place) }
 
   crossings = all_crossings(venue, trip)
   var exits = Map<Text, List<Exit>>()
@@ -548,7 +549,9 @@ fn exits_by_place(her: Traveller, venue: Venue, trip: Trip) -> Map<Text, List<Ex
 
   for at, crossing in crossings {
     invariant every place, listed in exits {
-      every exit in listed { exit.crossing.from == place and exit.is_checked(her, venue) }
+      every exit in listed {
+        exit.crossing.from == place and exit.is_checked(her, venue, trip)
+      }
     }
 
     invariant every done in crossings[..at] {
@@ -636,6 +639,20 @@ fn check_around(
   arrival: read Crossing?,
   next: Crossing,
 ) -> List<Finding> {
+  claim every outlook: Verdict {
+    if can_set_off(her, venue, arrival, next, :unsuitable)
+        and reversing.is_possible(before, her, outlook) {
+      all_within(result, outlook)
+        == can_get_around(her, venue, trip, before, arrival, next, outlook)
+    }
+  }
+
+  claim every finding: Finding {
+    result.has(finding) == is_around(her, venue, trip, before, arrival, next, finding)
+  }
+
+  claim if all_within(result, :with_help) { result.is_empty() }
+
   var found = check_floor_before(her, venue, arrival, next)
   found += check_backing(her, venue, before, next)
   if trip.may_back_out_next and next.to == trip.to {
@@ -651,6 +668,16 @@ fn check_floor_before(
   arrival: read Crossing?,
   next: Crossing,
 ) -> List<Finding> {
+  claim every outlook: Verdict {
+    if can_set_off(her, venue, arrival, next, :unsuitable) {
+      all_within(result, outlook) == can_set_off(her, venue, arrival, next, outlook)
+    }
+  }
+
+  claim every finding: Finding {
+    result.has(finding) == on_setting_off(her, venue, arrival, next, finding)
+  }
+
   match arrival {
     some(last) => check_between(her, venue, last, next)
     none => check_stop(her, venue, next.from, next.backwards)

@@ -4,8 +4,10 @@ import ../findings { Finding, Verdict }
 import ./flights { behind, can_go_on, is_short, turns_back }
 import ./promises { can_follow, can_stop, has_no_route, is_route }
 import ./reasons {
-  along, between, doubles_back, floor_at, is_about_crossing, is_covered, is_real_way, turns_at,
+  along, at_stop, between, doubles_back, floor_at, is_about_crossing, is_covered, is_real_way,
+  turns_at,
 }
+import ./reversing { backed, can_back }
 import ./routes { Crossing, Trip }
 import ../traveller { Traveller }
 import ../venue { Venue }
@@ -73,6 +75,129 @@ spec fn turns_at_either(venue: Venue, route: [Crossing], first: Int, again: Int)
   turns_at(venue, route, first) or turns_at(venue, route, again)
 }
 
+spec fn goes_forwards_from(route: [Crossing], count: Int) -> Bool {
+  every at in 0..route.size { at < count or not route[at].backwards }
+}
+
+// With every obstacle looked past, she needs no room to turn where the loop was.
+spec fn can_cut(venue: Venue, route: [Crossing], first: Int, again: Int, outlook: Verdict) -> Bool {
+  turns_at_either(venue, route, first, again)
+    or (outlook == :unsuitable and route.get(again)?.backwards != true)
+}
+
+// The route needs her turning circle on this floor.
+spec fn needs_circle(
+  her: Traveller,
+  venue: Venue,
+  route: [Crossing],
+  trip: Trip,
+  floor: Text,
+  outlook: Verdict,
+) -> Bool {
+  can_stop(her, venue, floor, outlook) and every finding: Finding {
+    if at_stop(her, venue, floor, false, finding) { along(her, venue, route, trip, finding) }
+  }
+}
+
+proof fn turn_needs_circle(
+  her: Traveller,
+  venue: Venue,
+  route: [Crossing],
+  count: Int,
+  trip: Trip,
+  outlook: Verdict,
+) {
+  require is_route(her, venue, route, trip, outlook)
+  require 0 < count < route.size and turns_at(venue, route, count)
+  claim needs_circle(her, venue, route, trip, route[count - 1].to, outlook)
+
+  prove can_follow(her, venue, route[count - 1], route[count], outlook)
+  prove every finding: Finding {
+    at_stop(her, venue, route[count - 1].to, false, finding)
+      == between(her, venue, route[count - 1], route[count], finding)
+  }
+}
+
+// A stop that she backs out of has one passage, so she turns there if she comes to it midway.
+proof fn midway_is_a_turn(
+  her: Traveller,
+  venue: Venue,
+  route: [Crossing],
+  count: Int,
+  trip: Trip,
+  outlook: Verdict,
+) {
+  require is_route(her, venue, route, trip, outlook) and 0 < count < route.size
+  require (trip.may_back_out and route[count - 1].to == trip.from)
+    or (trip.may_back_out_next and route[count - 1].to == trip.to)
+  claim turns_at(venue, route, count) and not route[count].backwards
+
+  reversing.leaves_as_she_came(her, venue, route[count - 1], route[count], outlook)
+}
+
+proof fn loop_needs_circle(
+  her: Traveller,
+  venue: Venue,
+  route: [Crossing],
+  first: Int,
+  again: Int,
+  trip: Trip,
+  outlook: Verdict,
+) {
+  require trip.from != trip.to and is_route(her, venue, route, trip, outlook)
+  require is_loop(route, first, again) and turns_at_either(venue, route, first, again)
+  claim needs_circle(her, venue, route, trip, route[again - 1].to, outlook)
+
+  if first == 0 {
+    if trip.may_back_out {
+      midway_is_a_turn(her, venue, route, again, trip, outlook)
+      turn_needs_circle(her, venue, route, again, trip, outlook)
+    }
+  } else if again == route.size {
+    if trip.may_back_out_next {
+      midway_is_a_turn(her, venue, route, first, trip, outlook)
+      turn_needs_circle(her, venue, route, first, trip, outlook)
+    }
+  } else if turns_at(venue, route, first) {
+    turn_needs_circle(her, venue, route, first, trip, outlook)
+  } else {
+    turn_needs_circle(her, venue, route, again, trip, outlook)
+  }
+}
+
+// Her backing has ended by the end of a loop, since she makes no turn while she backs.
+proof fn loop_ends_forwards(
+  her: Traveller,
+  venue: Venue,
+  route: [Crossing],
+  first: Int,
+  again: Int,
+  trip: Trip,
+  outlook: Verdict,
+) {
+  require is_route(her, venue, route, trip, outlook)
+  require is_loop(route, first, again) and can_cut(venue, route, first, again, outlook)
+  claim goes_forwards_from(route, again)
+
+  if again < route.size {
+    prove not route[again].backwards by {
+      if not route[first].backwards {
+        reversing.stays_forwards(her, venue, route, first, again, outlook)
+      } else if first == 0 {
+        midway_is_a_turn(her, venue, route, again, trip, outlook)
+      } else {
+        prove can_follow(her, venue, route[first - 1], route[first], outlook)
+        prove can_follow(her, venue, route[again - 1], route[again], outlook)
+        prove not turns_at(venue, route, first)
+      }
+    }
+
+    prove every at in again..route.size { not route[at].backwards } by {
+      reversing.stays_forwards(her, venue, route, again, at, outlook)
+    }
+  }
+}
+
 // `cut` is the route without a loop.
 spec fn is_cut(cut: [Crossing], route: [Crossing], first: Int, again: Int) -> Bool {
   is_loop(route, first, again)
@@ -114,6 +239,24 @@ proof fn cut_keeps_flights(
   }
 }
 
+proof fn cut_keeps_backing(
+  venue: Venue,
+  cut: [Crossing],
+  route: [Crossing],
+  first: Int,
+  again: Int,
+  count: Int,
+) {
+  require is_cut(cut, route, first, again) and 0 <= count <= first
+  claim backed(venue, cut, count) == backed(venue, route, count)
+
+  decreases count
+
+  if count > 0 {
+    cut_keeps_backing(venue, cut, route, first, again, count - 1)
+  }
+}
+
 proof fn cut_is_route(
   her: Traveller,
   venue: Venue,
@@ -126,8 +269,19 @@ proof fn cut_is_route(
 ) {
   require trip.from != trip.to and is_route(her, venue, route, trip, outlook)
   require is_cut(cut, route, first, again)
-  require outlook == :unsuitable or turns_at_either(venue, route, first, again)
+  require can_cut(venue, route, first, again, outlook)
   claim is_route(her, venue, cut, trip, outlook)
+
+  loop_ends_forwards(her, venue, route, first, again, trip, outlook)
+  if outlook != :unsuitable {
+    loop_needs_circle(her, venue, route, first, again, trip, outlook)
+  }
+
+  prove every at in 0..cut.size {
+    can_back(her, venue, backed(venue, cut, at), cut[at], outlook)
+  } by {
+    if at < first { cut_keeps_backing(venue, cut, route, first, again, at) }
+  }
 
   prove floor_at(route, first) is some(floor) and can_stop(her, venue, floor, outlook)
   prove every at in 1..cut.size { can_follow(her, venue, cut[at - 1], cut[at], outlook) }
@@ -155,8 +309,7 @@ proof fn shorten(
 
   prove every again in 0..=route.size {
     every first in 0..again {
-      if is_loop(route, first, again)
-          and (outlook == :unsuitable or turns_at_either(venue, route, first, again)) {
+      if is_loop(route, first, again) and can_cut(venue, route, first, again, outlook) {
         has_direct_route(her, venue, trip, outlook)
       }
     }
@@ -168,7 +321,9 @@ proof fn shorten(
 
   prove every at in 1..route.size {
     if route[at].passage == route[at - 1].passage {
-      is_loop(route, at - 1, at + 1) or is_loop(route, at - 1, at)
+      (is_loop(route, at - 1, at + 1) or is_loop(route, at - 1, at))
+        and not route[at].backwards
+        and route.get(at + 1)?.backwards != true
     }
   }
 
@@ -226,13 +381,16 @@ proof fn cut_covers_route(
   trip: Trip,
   verdict: Verdict,
 ) {
-  require is_cut(cut, route, first, again) and cut.size > 0 and is_unbroken(route)
+  require trip.from != trip.to and is_route(her, venue, route, trip, verdict)
+  require is_cut(cut, route, first, again) and cut.size > 0
   require turns_at_either(venue, route, first, again)
     and is_covered(cut, found, her, venue, trip, verdict)
   claim is_covered(route, found, her, venue, trip, verdict)
 
   if floor_at(route, first) is some(floor) {
     if not is_short(her, venue, floor) {
+      loop_needs_circle(her, venue, route, first, again, trip, verdict)
+      loop_ends_forwards(her, venue, route, first, again, trip, verdict)
       prove every listed in found {
         if along(her, venue, cut, trip, listed) {
           along(her, venue, route, trip, listed) or is_about_crossing(listed, floor)
@@ -263,23 +421,31 @@ proof fn cut_meets_no_more(
 ) {
   require is_cut(cut, route, first, again) and is_unbroken(route)
   require floor_at(route, first) == floor and not is_short(her, venue, floor)
-  require turns_at_either(venue, route, first, again) and along(her, venue, cut, trip, finding)
+  require goes_forwards_from(route, again) and along(her, venue, cut, trip, finding)
+  require not at_stop(her, venue, floor, false, finding) or along(her, venue, route, trip, finding)
   claim along(her, venue, route, trip, finding) or is_about_crossing(finding, floor)
 
   prove every at in 0..cut.size {
     behind(her, venue, cut, at) == behind(her, venue, route, uncut(at, first, again))
   }
 
+  prove every at in 0..cut.size {
+    if reasons.on_backing(her, venue, backed(venue, cut, at), cut[at], finding) {
+      along(her, venue, route, trip, finding)
+    }
+  } by {
+    if at < first { cut_keeps_backing(venue, cut, route, first, again, at) }
+  }
+
   prove cut[0].from == route[0].from and cut[cut.size - 1].to == route[route.size - 1].to
+  prove not at_stop(her, venue, floor, true, finding) or is_about_crossing(finding, floor)
   prove every at in 1..cut.size {
     if between(her, venue, cut[at - 1], cut[at], finding) {
       along(her, venue, route, trip, finding) or is_about_crossing(finding, floor)
     }
   } by {
     if at == first {
-      prove is_about_crossing(finding, floor)
-        or between(her, venue, route[first - 1], route[first], finding)
-        or between(her, venue, route[again - 1], route[again], finding)
+      prove is_about_crossing(finding, floor) or at_stop(her, venue, floor, false, finding)
     }
   }
 }

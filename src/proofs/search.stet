@@ -6,16 +6,26 @@
 part of routes
 
 // Where a route stands after some of its crossings.
-spec data Mark { behind: Behind, effort: Effort }
+spec data Mark { behind: Behind, backed: Int, effort: Effort }
 
-spec fn Progress.mark(self) -> Mark { Mark { behind: @flight.behind(), effort: @cost.effort() } }
+spec fn Progress.mark(self) -> Mark {
+  Mark { behind: @flight.behind(), backed: @backed, effort: @cost.effort() }
+}
 
 spec fn Mark.after(self, her: Traveller, venue: Venue, next: Crossing) -> Mark {
-  Mark { behind: @behind.after(her, venue, next), effort: @effort.after(her, venue, @behind, next) }
+  Mark {
+    behind: @behind.after(her, venue, next),
+    backed: reversing.total_after(venue, @backed, next),
+    effort: @effort.after(her, venue, @behind, next),
+  }
 }
 
 spec fn mark_at(her: Traveller, venue: Venue, route: [Crossing], count: Int) -> Mark {
-  Mark { behind: behind(her, venue, route, count), effort: effort.so_far(her, venue, route, count) }
+  Mark {
+    behind: behind(her, venue, route, count),
+    backed: backed(venue, route, count),
+    effort: effort.so_far(her, venue, route, count),
+  }
 }
 
 // The most that the flight may still cost after `mine`, beyond what it will after `other`.
@@ -40,12 +50,14 @@ spec fn Mark.leads(self, other: Mark, her: Traveller, tolerance: Tolerance) -> B
   opaque
 
   @behind.is_as_short_as(other.behind, her, tolerance.counts(:up), tolerance.counts(:down))
+    and reversing.is_as_short_as(@backed, other.backed, her, tolerance.counts_distance())
     and (not tolerance.is_strict() or @is_as_easy_as(other, her))
 }
 
 spec fn Progress.can_replace(self, other: Progress, her: Traveller, exact: Totals) -> Bool {
   @flight.behind()
       .is_as_short_as(other.flight.behind(), her, exact.steps.has(:up), exact.steps.has(:down))
+    and reversing.is_as_short_as(@backed, other.backed, her, exact.distance)
     and (not (@cost.is_clear() and other.cost.is_clear())
       or @mark().is_as_easy_as(other.mark(), her))
     and every pass in @passes { other.passes.has(pass) }
@@ -56,6 +68,7 @@ proof fn leader_keeps_up(
   other: Mark,
   her: Traveller,
   venue: Venue,
+  trip: Trip,
   arrival: Crossing?,
   next: Crossing,
   tolerance: Tolerance,
@@ -63,8 +76,8 @@ proof fn leader_keeps_up(
   require leader.leads(other, her, tolerance)
     and leader.behind.is_valid()
     and other.behind.is_valid()
-  require tolerance.lets_go(her, venue, other.behind, arrival, next)
-  claim tolerance.lets_go(her, venue, leader.behind, arrival, next)
+  require tolerance.lets_go(her, venue, trip, other, arrival, next)
+  claim tolerance.lets_go(her, venue, trip, leader, arrival, next)
   claim leader.after(her, venue, next).leads(other.after(her, venue, next), her, tolerance)
 
   if tolerance.is_strict() { stays_as_easy(leader, other, her, venue, next) }
@@ -126,53 +139,119 @@ spec fn is_open(venue: Venue, trip: Trip, crossing: Crossing) -> Bool {
   is_recorded(venue, crossing) and (trip.may_back_out or not crossing.backwards)
 }
 
-spec fn Exit.is_checked(self, her: Traveller, venue: Venue) -> Bool {
+spec fn Exit.is_checked(self, her: Traveller, venue: Venue, trip: Trip) -> Bool {
   opaque
 
-  is_recorded(venue, @crossing) and lists_crossing(@found, her, venue, Behind {}, @crossing)
+  is_open(venue, trip, @crossing) and lists_crossing(@found, her, venue, Behind {}, @crossing)
 }
 
-spec fn are_exits_of(exits: [Exit], her: Traveller, venue: Venue, place: Text) -> Bool {
-  (every exit in exits { exit.crossing.from == place and exit.is_checked(her, venue) })
+spec fn are_exits_of(exits: [Exit], her: Traveller, venue: Venue, trip: Trip, place: Text) -> Bool {
+  (every exit in exits {
+    exit.crossing.from == place and exit.is_checked(her, venue, trip)
+  })
     and every next: Crossing {
-      if next.from == place and is_recorded(venue, next) {
+      if next.from == place and is_open(venue, trip, next) {
         any exit in exits { exit.crossing == next }
       }
     }
 }
 
-// She can make the crossing `next` after `arrival`, with these steps behind her.
-spec fn can_go(
+// The crossing leads to a stop where the room that she needs depends on how she arrives.
+spec fn is_way_in(trip: Trip, next: Crossing) -> Bool {
+  trip.may_back_out_next and next.to == trip.to
+}
+
+spec fn can_set_off(
   her: Traveller,
   venue: Venue,
-  before: Behind,
   arrival: Crossing?,
   next: Crossing,
   outlook: Verdict,
 ) -> Bool {
-  can_cross(her, venue, next, outlook)
-    and can_go_on(her, venue, before, next, outlook)
-    and (arrival is not some(last) or can_follow(her, venue, last, next, outlook))
+  match arrival {
+    some(last) => can_follow(her, venue, last, next, outlook)
+    none => can_be_in(her, venue, next.from, next.backwards, outlook)
+  }
+}
+
+spec fn on_setting_off(
+  her: Traveller,
+  venue: Venue,
+  arrival: Crossing?,
+  next: Crossing,
+  finding: Finding,
+) -> Bool {
+  match arrival {
+    some(last) => reasons.between(her, venue, last, next, finding)
+    none => reasons.at_stop(her, venue, next.from, next.backwards, finding)
+  }
+}
+
+spec fn can_get_around(
+  her: Traveller,
+  venue: Venue,
+  trip: Trip,
+  total: Int,
+  arrival: Crossing?,
+  next: Crossing,
+  outlook: Verdict,
+) -> Bool {
+  can_set_off(her, venue, arrival, next, outlook)
+    and can_back(her, venue, total, next, outlook)
+    and (not is_way_in(trip, next)
+      or can_be_in(her, venue, next.to, reversing.drives_in(trip, next), outlook))
+}
+
+spec fn is_around(
+  her: Traveller,
+  venue: Venue,
+  trip: Trip,
+  total: Int,
+  arrival: Crossing?,
+  next: Crossing,
+  finding: Finding,
+) -> Bool {
+  on_setting_off(her, venue, arrival, next, finding)
+    or reasons.on_backing(her, venue, total, next, finding)
+    or (is_way_in(trip, next)
+      and reasons.at_stop(her, venue, next.to, reversing.drives_in(trip, next), finding))
+}
+
+// She can make the crossing `next` after `arrival`, from where she stands.
+spec fn can_go(
+  her: Traveller,
+  venue: Venue,
+  trip: Trip,
+  before: Mark,
+  arrival: Crossing?,
+  next: Crossing,
+  outlook: Verdict,
+) -> Bool {
+  is_open(venue, trip, next)
+    and can_cross(her, venue, next, outlook)
+    and can_go_on(her, venue, before.behind, next, outlook)
+    and can_get_around(her, venue, trip, before.backed, arrival, next, outlook)
 }
 
 spec fn Tolerance.lets_go(
   self,
   her: Traveller,
   venue: Venue,
-  before: Behind,
+  trip: Trip,
+  before: Mark,
   arrival: Crossing?,
   next: Crossing,
 ) -> Bool {
   opaque
 
-  can_go(her, venue, before, arrival, next, @worst)
+  can_go(her, venue, trip, before, arrival, next, @worst)
     and (arrival is not some(last)
       or last.passage != next.passage
       or not flights.leaves_her_in_flight(her, venue, last))
     and every finding in @except {
       not reasons.on_crossing(her, venue, next, finding)
-        and not reasons.in_flight(her, venue, before, next, finding)
-        and (arrival is not some(last) or not reasons.between(her, venue, last, next, finding))
+        and not reasons.in_flight(her, venue, before.behind, next, finding)
+        and not is_around(her, venue, trip, before.backed, arrival, next, finding)
     }
 }
 
@@ -182,6 +261,7 @@ spec fn Tolerance.forbids(self, pass: Pass, remembered: [Pass]) -> Bool {
 
 spec fn Progress.is_tolerable(self, her: Traveller, tolerance: Tolerance) -> Bool {
   @flight.behind().is_possible(her, tolerance.worst)
+    and reversing.is_possible(@backed, her, tolerance.worst)
     and (not tolerance.is_strict() or @cost.is_clear())
 }
 
@@ -191,6 +271,7 @@ spec fn Progress.comes_from(
   before: Progress,
   her: Traveller,
   venue: Venue,
+  trip: Trip,
   arrival: Crossing?,
   next: Crossing,
   tolerance: Tolerance,
@@ -198,8 +279,9 @@ spec fn Progress.comes_from(
   opaque
 
   mark = before.mark().after(her, venue, next)
-  can_go(her, venue, before.flight.behind(), arrival, next, tolerance.worst)
+  can_go(her, venue, trip, before.mark(), arrival, next, tolerance.worst)
     and @flight.behind() == mark.behind
+    and @backed == mark.backed
     and (not tolerance.is_strict() or @cost.effort() == mark.effort)
 }
 
@@ -218,12 +300,21 @@ spec fn are_sound(
           trails[previous].progress,
           her,
           venue,
+          trip,
           trails[previous].crossing,
           trail.crossing,
           tolerance,
         )
       none => trail.crossing.from == trip.from
-        and trail.progress.comes_from(Progress {}, her, venue, none, trail.crossing, tolerance)
+        and trail.progress.comes_from(
+          Progress {},
+          her,
+          venue,
+          trip,
+          none,
+          trail.crossing,
+          tolerance,
+        )
     }
   }
 }
@@ -234,12 +325,13 @@ spec fn has_tried(
   before: Progress,
   her: Traveller,
   venue: Venue,
+  trip: Trip,
   arrival: Crossing?,
   next: Crossing,
   tolerance: Tolerance,
 ) -> Bool {
   pass = doubling.pass_before(venue, arrival, next)
-  not tolerance.lets_go(her, venue, before.flight.behind(), arrival, next)
+  not tolerance.lets_go(her, venue, trip, before.mark(), arrival, next)
     or tolerance.forbids(pass, before.passes)
     or any trail in trails {
       trail.crossing == next
@@ -256,12 +348,13 @@ proof fn offer_is_a_try(
   offered: Progress,
   her: Traveller,
   venue: Venue,
+  trip: Trip,
   arrival: Crossing?,
   next: Crossing,
   tolerance: Tolerance,
 ) {
   require exact.are_for(tolerance)
-  require offered.comes_from(before, her, venue, arrival, next, tolerance)
+  require offered.comes_from(before, her, venue, trip, arrival, next, tolerance)
   require offered.is_tolerable(her, tolerance)
   require every pass in offered.passes {
     pass == doubling.pass_before(venue, arrival, next) or before.passes.has(pass)
@@ -273,7 +366,7 @@ proof fn offer_is_a_try(
       and kept.progress.can_replace(offered, her, exact)
   }
 
-  claim has_tried(trails, before, her, venue, arrival, next, tolerance)
+  claim has_tried(trails, before, her, venue, trip, arrival, next, tolerance)
 }
 
 spec fn has_followed(
@@ -281,6 +374,7 @@ spec fn has_followed(
   before: Progress,
   her: Traveller,
   venue: Venue,
+  trip: Trip,
   arrival: Crossing?,
   place: Text,
   tolerance: Tolerance,
@@ -289,7 +383,7 @@ spec fn has_followed(
 
   every next: Crossing {
     if next.from == place {
-      has_tried(trails, before, her, venue, arrival, next, tolerance)
+      has_tried(trails, before, her, venue, trip, arrival, next, tolerance)
     }
   }
 }
@@ -304,7 +398,7 @@ spec fn Trail.is_done(
   tolerance: Tolerance,
 ) -> Bool {
   @crossing.to != trip.to
-    and has_followed(trails, @progress, her, venue, @crossing, @crossing.to, tolerance)
+    and has_followed(trails, @progress, her, venue, trip, @crossing, @crossing.to, tolerance)
 }
 
 // Trying each exit after `followed` takes the search from `known` to `trails`, and undoes nothing.
@@ -319,9 +413,11 @@ proof fn one_more_is_done(
   tolerance: Tolerance,
 ) {
   require known.is_prefix_of(trails) and followed.crossing.to != trip.to
-  require are_exits_of(exits, her, venue, followed.crossing.to)
+  require are_exits_of(exits, her, venue, trip, followed.crossing.to)
   require every exit in exits {
-    has_tried(trails, followed.progress, her, venue, followed.crossing, exit.crossing, tolerance)
+    has_tried(
+      trails, followed.progress, her, venue, trip, followed.crossing, exit.crossing, tolerance,
+    )
   }
 
   claim followed.is_done(trails, her, venue, trip, tolerance)
@@ -351,7 +447,13 @@ proof fn chain_is_route(
 
   spec reached = trails[chain[count - 1]].progress.mark()
   claim route[0].from == trip.from and can_begin(her, venue, route, count, tolerance.worst)
+  claim every at in 0..count { is_open(venue, trip, route[at]) }
+  claim if is_way_in(trip, route[count - 1]) {
+    can_be_in(her, venue, trip.to, reversing.drives_in(trip, route[count - 1]), tolerance.worst)
+  }
+
   claim reached.behind == behind(her, venue, route, count)
+  claim reached.backed == backed(venue, route, count)
   claim if tolerance.is_strict() { reached.effort == effort.so_far(her, venue, route, count) }
 
   decreases count
@@ -378,7 +480,7 @@ spec fn have_frontier(
   tolerance: Tolerance,
 ) -> Bool {
   (least is none or tolerance.is_strict())
-    and has_followed(trails, Progress {}, her, venue, none, trip.from, tolerance)
+    and has_followed(trails, Progress {}, her, venue, trip, none, trip.from, tolerance)
     and every trail in trails {
       is_beyond(trail.progress.cost.effort(), least)
         or trail.is_done(trails, her, venue, trip, tolerance)
@@ -425,7 +527,7 @@ proof fn no_shortcut(
 
   route_is_let_through(route, count - 1, her, venue, trip, tolerance)
   if count == 1 {
-    stand_in_goes_on(trails, Progress {}, route, 0, her, venue, tolerance)
+    stand_in_goes_on(trails, Progress {}, route, 0, her, venue, trip, tolerance)
   } else {
     no_shortcut(trails, least, route, count - 1, her, venue, trip, tolerance)
     prove every trail in trails {
@@ -435,7 +537,7 @@ proof fn no_shortcut(
       }
     } by {
       if trail.is_done(trails, her, venue, trip, tolerance) {
-        stand_in_goes_on(trails, trail.progress, route, count - 1, her, venue, tolerance)
+        stand_in_goes_on(trails, trail.progress, route, count - 1, her, venue, trip, tolerance)
       }
     }
   }
@@ -447,9 +549,10 @@ spec fn Tolerance.lets_through(
   at: Int,
   her: Traveller,
   venue: Venue,
+  trip: Trip,
 ) -> Bool {
   next = route.get(at) else return false
-  @lets_go(her, venue, behind(her, venue, route, at), route.get(at - 1), next)
+  @lets_go(her, venue, trip, mark_at(her, venue, route, at), route.get(at - 1), next)
     and (at == 0 or route[at - 1].to == next.from)
     and not (@no_doubling.has(next.from) and reasons.doubles_back(venue, route, next.from))
 }
@@ -464,7 +567,43 @@ proof fn route_is_let_through(
 ) {
   require is_route(her, venue, route, trip, tolerance.worst) and 0 <= at < route.size
   require not tolerance.rules_out(her, venue, route, trip)
-  claim tolerance.lets_through(route, at, her, venue)
+  claim tolerance.lets_through(route, at, her, venue, trip)
+
+  if is_way_in(trip, route[at]) {
+    every_way_in_counts(route, at, her, venue, trip, tolerance.worst)
+  }
+}
+
+// A route that comes to its last stop early, and goes on, needs no less room than if it ended
+// there.
+proof fn every_way_in_counts(
+  route: [Crossing],
+  at: Int,
+  her: Traveller,
+  venue: Venue,
+  trip: Trip,
+  outlook: Verdict,
+) {
+  require is_route(her, venue, route, trip, outlook) and 0 <= at < route.size
+  require is_way_in(trip, route[at])
+
+  spec drives_in = reversing.drives_in(trip, route[at])
+  claim can_be_in(her, venue, trip.to, drives_in, outlook)
+  claim every finding: Finding {
+    if reasons.at_stop(her, venue, trip.to, drives_in, finding) {
+      reasons.along(her, venue, route, trip, finding)
+    }
+  }
+
+  if not route[at].backwards {
+    reversing.stays_forwards(her, venue, route, at, route.size - 1, outlook)
+  } else if at + 1 < route.size {
+    reversing.leaves_as_she_came(her, venue, route[at], route[at + 1], outlook)
+    prove every finding: Finding {
+      reasons.at_stop(her, venue, trip.to, false, finding)
+        == reasons.between(her, venue, route[at], route[at + 1], finding)
+    }
+  }
 }
 
 proof fn stand_in_goes_on(
@@ -474,12 +613,22 @@ proof fn stand_in_goes_on(
   at: Int,
   her: Traveller,
   venue: Venue,
+  trip: Trip,
   tolerance: Tolerance,
 ) {
-  require 0 <= at < route.size and tolerance.lets_through(route, at, her, venue)
+  require 0 <= at < route.size and tolerance.lets_through(route, at, her, venue, trip)
   require before.mark().leads(mark_at(her, venue, route, at), her, tolerance)
   require doubling.were_made(before.passes, venue, route, at)
-  require has_followed(trails, before, her, venue, route.get(at - 1), route[at].from, tolerance)
+  require has_followed(
+    trails,
+    before,
+    her,
+    venue,
+    trip,
+    route.get(at - 1),
+    route[at].from,
+    tolerance,
+  )
   claim any trail in trails { trail.stands_in_for(route, at + 1, her, venue, tolerance) }
 
   spec arrival = route.get(at - 1)
@@ -489,6 +638,7 @@ proof fn stand_in_goes_on(
     mark_at(her, venue, route, at),
     her,
     venue,
+    trip,
     arrival,
     route[at],
     tolerance,
@@ -496,7 +646,7 @@ proof fn stand_in_goes_on(
   prove mark_at(her, venue, route, at).after(her, venue, route[at])
     == mark_at(her, venue, route, at + 1)
   prove doubling.is_pass_at(pass, venue, route, at)
-  prove has_tried(trails, before, her, venue, arrival, route[at], tolerance)
+  prove has_tried(trails, before, her, venue, trip, arrival, route[at], tolerance)
 }
 
 // No trail that reaches `to` is done, so any tolerated route has to go beyond the frontier.
