@@ -11,6 +11,7 @@ import ./src/promises { is_fair, is_route }
 import ./src/reasons { is_explained, is_reason, lists_exactly }
 import ./src/reversing
 import ./src/routes { Tolerance, Trip }
+import ./src/safeguards { gets_her_out }
 import ./src/shortcuts
 import ./traveller { Traveller }
 import ./venue { Mistake, Venue }
@@ -97,6 +98,12 @@ pub fn judge(her: Traveller, venue: Venue, stops: [Text]) -> Report fails Mistak
   // She's never sent over more steps in a row than she can take, however they were recorded.
   claim if succeeds {
     every leg in result.legs { has_no_long_flight(her, venue, leg.route, leg.verdict) }
+  }
+
+  // She can turn in every stop, or back straight out of it, over measured distances and within her
+  // reversing limits, to a floor where she can turn.
+  claim if succeeds and result.verdict is :independent | :with_help {
+    every leg in result.legs { gets_her_out(her, venue, leg.route) }
   }
 
   // If she goes alone, she's never left waiting for staff, or facing a step that she can't take.
@@ -219,6 +226,7 @@ fn judge_leg(her: Traveller, venue: Venue, trip: Trip) -> Leg {
   claim if result.verdict.passes() { is_easiest(her, venue, result.route, trip, result.verdict) }
 
   claim if result.verdict.passes() { has_no_long_flight(her, venue, result.route, result.verdict) }
+  claim if result.verdict.passes() { gets_her_out(her, venue, result.route) }
   claim is_fair(her, venue, trip, result.verdict)
   claim is_explained(her, venue, trip, result.verdict, result.findings)
   claim if result.verdict.passes() {
@@ -227,6 +235,7 @@ fn judge_leg(her: Traveller, venue: Venue, trip: Trip) -> Leg {
 
   for verdict in [Verdict.independent, Verdict.with_help] {
     if routes.find_route(her, venue, trip, Tolerance { worst: verdict }) is some(route) {
+      proof safeguards.routes_get_her_out(her, venue, route, trip, verdict)
       proof flights.routes_have_no_long_flight(her, venue, route, trip, verdict)
       return Leg {
         from: trip.from,

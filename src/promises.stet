@@ -218,11 +218,12 @@ pub spec fn has_no_route(her: Traveller, venue: Venue, trip: Trip, outlook: Verd
   every route: List<Crossing> { not is_route(her, venue, route, trip, outlook) }
 }
 
-// No route deserves a better verdict, and an unknown one has a route that may yet turn out to work.
+// No route deserves a better verdict, and unless it's unsuitable, some route deserves this one.
 pub spec fn is_fair(her: Traveller, venue: Venue, trip: Trip, verdict: Verdict) -> Bool {
   match verdict {
-    :independent => true
+    :independent => not has_no_route(her, venue, trip, :independent)
     :with_help => has_no_route(her, venue, trip, :independent)
+      and not has_no_route(her, venue, trip, :with_help)
     :unknown => has_no_route(her, venue, trip, :independent)
       and has_no_route(her, venue, trip, :with_help)
       and not has_no_route(her, venue, trip, :unknown)
