@@ -18,7 +18,7 @@ def judge(ways):
     return judge_venue({f"p{number}": level(*way) for number, way in enumerate(ways)}, {})
 
 
-def judge_venue(passages, tight_places):
+def judge_venue(passages, tight_places, reversing=None):
     """Any place that isn't given has plenty of room."""
     places = {way[end]: {"space_mm": 2000} for way in passages.values() for end in ("from", "to")}
     places.update(tight_places)
@@ -26,7 +26,9 @@ def judge_venue(passages, tight_places):
     with tempfile.TemporaryDirectory() as scratch:
         file = pathlib.Path(scratch) / "venue.json"
         file.write_text(json.dumps(venue))
-        command = [os.environ["PROGRAM"], TRAVELLER, file]
+        her = pathlib.Path(scratch) / "traveller.json"
+        her.write_text(json.dumps(json.loads(TRAVELLER.read_text()) | {"reversing": reversing}))
+        command = [os.environ["PROGRAM"], her, file]
         finished = subprocess.run(command, capture_output=True, text=True, timeout=50)
     return finished.stdout.splitlines()
 
@@ -120,3 +122,23 @@ assert lines[6:] == [
     "Phone ahead to ask:",
     *(f"- {at}: what is the widest clear circle of floor? I need 1100 mm." for at in rooms[1:-1]),
 ], lines[:10]
+
+# A narrow corridor of 20,000 passages, each 500 mm long, with a small toilet at its end.
+rooms = ["toilet"] + [f"floor {number}" for number in range(1, 20_000)] + ["street"]
+passages = {"aisle": level("street", "table")}
+floors = {"toilet": {"space_mm": 1200}}
+for number, (a, b) in enumerate(zip(rooms, rooms[1:])):
+    passages[f"c{number + 1}"] = level(a, b) | {"distance_mm": 500}
+    if number > 0:
+        floors[a] = {"space_mm": 800, "in_line": [[f"c{number}", f"c{number + 1}"]]}
+lines = judge_venue(passages, floors, {"distance_mm": 10_000_000, "step_mm": 0})
+assert lines[0] == "Large: independent" and lines[-20_001:] == [
+    "From toilet to street: independent",
+    *(f"  by c{number} to {rooms[number]}, backwards" for number in range(1, 20_001)),
+], lines[:10]
+lines = judge_venue(passages, floors, {"distance_mm": 2000, "step_mm": 0})
+assert lines[0] == "Large: unsuitable" and sorted(lines[7:]) == [
+    "- c5: backing out, that makes 2500 mm, and I can back 2000 mm.",
+    *(f"- {at}: the clear circle to turn in is 800 mm, and I need 1400 mm." for at in rooms[1:5]),
+    "- toilet: the clear circle to turn in is 1200 mm, and I need 1400 mm.",
+], lines[:17]

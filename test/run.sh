@@ -125,5 +125,54 @@ Obstacles:
 - lift: the lift's length is 1000 mm, and I need 1100 mm.
 END
 
+# She can't turn at the table or in the toilet, and backs out of both.
+sed 's/"alone"/"reversing": {"distance_mm": 2000, "step_mm": 20}, "alone"/' ines.json > backs.json
+cat > nooks.json <<END
+{
+  "name": "Nooks",
+  "places": {
+    "street": {"space_mm": 1500}, "hall": {"space_mm": 1500},
+    "table": {"space_mm": 1100}, "toilet": {"space_mm": 1200}
+  },
+  "passages": {
+    "front door": {
+      "from": "street", "to": "hall", "width_mm": 900, "steps_mm": [], "slope_percent": 0
+    },
+    "aisle": {
+      "from": "hall", "to": "table", "width_mm": 900, "steps_mm": [], "slope_percent": 0,
+      "distance_mm": 2000
+    },
+    "toilet door": {
+      "from": "hall", "to": "toilet", "width_mm": 900, "steps_mm": [], "slope_percent": 0,
+      "distance_mm": 1500
+    }
+  }
+}
+END
+expect_exit 0 "$PROGRAM" backs.json nooks.json
+expect_report <<END
+Nooks: independent
+
+From street to table: independent
+  by front door to hall
+  by aisle to table
+From table to toilet: independent
+  by aisle to hall, backwards
+  by toilet door to toilet
+From toilet to street: independent
+  by toilet door to hall, backwards
+  by front door to street
+END
+
+sed 's/"distance_mm": 2000/"distance_mm": 0/' nooks.json > no_distance.json
+expect_exit 2 "$PROGRAM" backs.json no_distance.json
+expect_text err "a distance can't be 0"
+diff -u /dev/null out
+
+sed 's/, "step_mm": 20}/}/' backs.json > no_step.json
+expect_exit 2 "$PROGRAM" no_step.json nooks.json
+expect_text err step_mm
+diff -u /dev/null out
+
 expect_exit 2 "$PROGRAM" ines.json missing
 expect_text err 'no such file or folder'
