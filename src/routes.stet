@@ -530,7 +530,7 @@ pub fn findings_along(
 
     found += check_floor_before(her, venue, route.get(at - 1), crossing)
     found += check_crossing(her, venue, flight, crossing)
-    found += check_backing(her, venue, total, crossing)
+    if crossing.backwards { found += check_backing(her, venue, total, crossing) }
     flight = flight.after(her, venue, crossing)
     total = backing.total_after(venue, total, crossing)
   }
@@ -631,7 +631,7 @@ fn check_crossing(
 
 // Checks the rest of what a crossing depends on: the floor before it, how far she has backed, and
 // the stop that it leads to, if the room that she needs there depends on how she arrives.
-fn check_around(
+inline fn check_around(
   her: Traveller,
   venue: Venue,
   trip: Trip,
@@ -654,7 +654,7 @@ fn check_around(
   claim if all_within(result, :with_help) { result.is_empty() }
 
   var found = check_floor_before(her, venue, arrival, next)
-  found += check_backing(her, venue, before, next)
+  if next.backwards { found += check_backing(her, venue, before, next) }
   if trip.may_back_out_next and next.to == trip.to {
     found += check_arrival(her, venue, trip, next)
   }
@@ -662,7 +662,7 @@ fn check_around(
   found
 }
 
-fn check_floor_before(
+inline fn check_floor_before(
   her: Traveller,
   venue: Venue,
   arrival: read Crossing?,
@@ -689,6 +689,7 @@ fn check_arrival(her: Traveller, venue: Venue, trip: Trip, last: Crossing) -> Li
 }
 
 fn check_backing(her: Traveller, venue: Venue, before: Int, crossing: Crossing) -> List<Finding> {
+  proved require crossing.backwards
   claim every outlook: Verdict {
     if reversing.is_possible(before, her, outlook) {
       all_within(result, outlook) == can_back(her, venue, before, crossing, outlook)
@@ -699,7 +700,6 @@ fn check_backing(her: Traveller, venue: Venue, before: Int, crossing: Crossing) 
     result.has(finding) == reasons.on_backing(her, venue, before, crossing, finding)
   }
 
-  if not crossing.backwards { return [] }
   limits = her.reversing else panic("she's only sent backwards if she can reverse")
   passage = venue.passages[crossing.passage]
   checks.check_backing(limits, crossing.passage, passage, crossing.by_ramp, before)
