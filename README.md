@@ -48,6 +48,8 @@ Lengths are whole millimetres. Slopes are percentages up to 100, with at most tw
 - `alone`: for `up` and for `down`, the highest `step_mm`, the most `steps_in_a_row` and the steepest
   `slope_percent` that she can take.
 - `with_help`: the same when she's pushed or tipped. Leave it out if she doesn't allow that.
+- `reversing`: the furthest `distance_mm` that she backs in one go, and the highest `step_mm` that she
+  backs over. Leave it out if she doesn't back out of anywhere.
 
 **The venue** ([examples/tasca.json](examples/tasca.json)) has a `name`, and `places` and `passages`
 by name. **A measurement that's left out or null is unmeasured.** A passage is straight, so record
@@ -55,7 +57,7 @@ each corner as a place.
 
 | A place's field | Meaning |
 |-|-|
-| `space_mm` | The diameter of the largest circle of clear, level floor. It has to hold her turning circle at each stop, and wherever she changes direction. |
+| `space_mm` | The diameter of the largest circle of clear, level floor. It has to hold her turning circle at each stop that she can't back out of, and wherever she changes direction. |
 | `in_line` | Pairs of passages that face each other. Between those, the space only has to be as wide as she needs. |
 
 | A passage's field | Meaning |
@@ -64,6 +66,7 @@ each corner as a place.
 | `width_mm` | The clear width, at its narrowest. |
 | `steps_mm` | Each step's height, going from `from` to `to`, and negative if it goes down. `[]` is no steps, and `[20, -20]` is a raised threshold. |
 | `slope_percent` | The steepest slope, signed in the same way. Record a rise and a fall as two passages. |
+| `distance_mm` | From the middle of one place to the middle of the other, and never 0. It only matters when she backs through the passage. |
 | `staff_ramp` | A ramp that staff can lay over the steps, with its `width_mm` and its signed `slope_percent`. A 0% ramp over measured steps that don't add up to zero is refused. Any other slope is believed. |
 | `lift` | Makes the passage a lift, whose `length_mm` has to hold the chair. |
 | `needs_staff` | True if staff have to unlock it or work it. |
@@ -72,8 +75,22 @@ each corner as a place.
 Her limits on steps in a row apply to a whole flight, up and down counted apart. A landing is short
 if its `space_mm` is less than her chair's length, and steps with only short landings between them
 are one flight. A passage with no steps ends a flight, and so does one that she takes by its ramp.
-**Passages have no recorded length, so record a long corridor as a step-free passage of its own.** As
+**A distance doesn't end a flight, so record a long corridor as a step-free passage of its own.** As
 a narrow place between two steps, it would count as a short landing.
+
+With `reversing`, she can back out of a stop that she can't turn in. **That's only from a stop with
+exactly one recorded passage, and never from the place where the visit starts.** Other stops and all
+corners need her whole circle. Such a stop need only hold her chair: a circle of its length, or of
+the width that she needs if that's more. She drives in forwards, and backs out in a straight line to
+the first floor that holds her turning circle. The route shows it:
+
+    From toilet to street: independent
+      by toilet door to hall, backwards
+      by front door to street
+
+The distances that she backs through add up to no more than hers, and no step that she backs over is
+higher than her reversing `step_mm`, even with help. Her other limits apply as well, in the direction
+that she's moving. Backing is not help.
 
 Nothing else is judged: not sideways slopes, cobbles, a door's weight, a ramp's load, a table's
 height or a toilet's rails.
@@ -94,22 +111,29 @@ pub fn questions(her_json: Str, venue_json: Str) -> List<Text> {
 ```
 
 A Traveller and a Venue are plain records, which you can also build in code. A report has a
-`verdict` and `legs`, and each leg has its own `verdict`, `route` and `findings`. The library does no
-input or output.
+`verdict` and `legs`, and each leg has its own `verdict`, `route` and `findings`. Each crossing in a
+route says whether it's `backwards`, and whether it's `by_ramp`. The library does no input or output.
 
 ## What's proved
 These hold for every report that `visit.judge` returns. Their terms are defined in src/promises.stet,
-src/flights.stet, src/reasons.stet and src/effort.stet.
+src/flights.stet, src/reversing.stet, src/safeguards.stet, src/reasons.stet and src/effort.stet.
 - A visit passes only if there's a route from each stop to the next, and from the last back to the
-  first, with room to turn at each stop. A visit that doesn't pass comes with no routes.
+  first. A visit that doesn't pass comes with no routes.
+- On a visit that passes, she can turn in each stop, or back straight out of it, within her reversing
+  limits, to a floor where she can turn. She only backs out of a stop that holds her chair, has one
+  passage and isn't where the visit starts. She never backs out of, or past, a floor that's measured
+  and holds her circle.
 - Every route is an unbroken list of recorded passages, each within her limits in the direction that
   she takes it, with room for each turn between them.
 - No route has more steps in a row than she can take, however a flight was divided into passages.
-- No route relies on a missing measurement, so an unmeasured doorway never counts as wide enough.
+- No route relies on a missing measurement, so an unmeasured doorway never counts as wide enough,
+  nor an unmeasured distance as short enough.
 - An independent visit is within her limits alone, and uses no staff ramp and no passage that needs
   staff.
 - No leg gets a worse answer than some recorded route deserves. A leg is unknown only if some route
-  could still turn out to work. The visit gets its worst leg's answer.
+  could still turn out to work, taking an unmeasured distance to add nothing. The visit gets its
+  worst leg's answer.
+- Being able to reverse never gets her a worse answer, for the visit or for any leg.
 - Each route is the easiest of those that deserve its leg's answer: the fewest steps to be tipped
   over, then the fewest requests for help, then the fewest passages. Dividing a flight doesn't change
   its tips. She's never sent over a step that's too high for her alone, if there's a step-free route
@@ -123,8 +147,8 @@ src/flights.stet, src/reasons.stet and src/effort.stet.
 - No way is overlooked. On an unsuitable leg, each runs into a listed obstacle, and on an unknown
   leg, each that might work runs into a listed question. That may be one that it shares with another
   way, so its own can go unlisted until that one is settled. A way is only excused if it doubles
-  back on a floor that she's told she may not fit across, or doubles back or turns back on a short
-  landing.
+  back on a floor that she's told she may not fit across or into, or doubles back or turns back on a
+  short landing.
 - A visit that passes lists all the help that its routes need, and no other.
 - It refuses a venue whose names don't fit together, a level ramp over steps that change the level,
   and a list of stops that isn't a visit. It refuses nothing else.
@@ -145,12 +169,14 @@ These hold for the command. src/layout.stet defines a report's lines.
 - Which ways are chosen to explain a leg that doesn't pass: that the most promising comes first.
 - That a visit that doesn't pass still lists the help that she would need, except on an unsuitable
   leg.
-- That good answers to the questions make an unknown visit pass.
+- That good answers to the questions make an unknown visit pass. There may be no good answer about a
+  distance, if the measured ones leave none of her limit for it (NOTES.md).
 - That the program finishes without crashing. Some lookups and sums are only checked as it runs.
 
-On random venues, staircases and travellers, the tests also compare the verdicts, the findings and
-the choice of route with a plain model (src/model.tests and src/survey.tests). The scripts in test/
-check every line of the built program's reports, and call the library from another project.
+On random venues, staircases, small stops and travellers, the tests also compare the verdicts, the
+findings and the choice of route with a plain model (src/model.tests and src/survey.tests). The
+scripts in test/ check every line of the built program's reports, and call the library from another
+project.
 
 A venue of real size takes milliseconds. A corridor of 100,000 passages takes about a second, and one
 room with 2,000 doors about two. Entrances that each have to be asked about cost more: 400 take two
@@ -159,3 +185,7 @@ seconds, and twice as many take eight times as long.
 Telling real ways from those that double back can also be slow on a contrived venue. If she can take
 300 steps in a row, a longer flight with a cellar off every landing takes ten seconds or more. In the
 worst case, the time grows exponentially with the tight or unmeasured floors that have side ways.
+
+Backing through 100,000 passages takes about a second. Each floor that she can't turn on, and each
+total that's too far, is an obstacle with a search of its own. A thousand of them take three to six
+seconds, and ten pairs of doors in line with each other can make that many totals.
