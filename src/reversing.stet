@@ -129,6 +129,4 @@ pub proof fn leaves_as_she_came(
   require has_one_passage(venue, arrival.to) and can_follow(her, venue, arrival, next, outlook)
   require promises.is_recorded(venue, arrival) and promises.is_recorded(venue, next)
   claim next.passage == arrival.passage and not next.backwards
-
-  prove touches(venue, arrival.passage, arrival.to) and touches(venue, next.passage, arrival.to)
 }

@@ -132,6 +132,7 @@ proof fn midway_is_a_turn(
     or (trip.may_back_out_next and route[count - 1].to == trip.to)
   claim turns_at(venue, route, count) and not route[count].backwards
 
+  // No passage is in line with itself.
   reversing.leaves_as_she_came(her, venue, route[count - 1], route[count], outlook)
 }
 
@@ -148,16 +149,11 @@ proof fn loop_needs_circle(
   require is_loop(route, first, again) and turns_at_either(venue, route, first, again)
   claim needs_circle(her, venue, route, trip, route[again - 1].to, outlook)
 
+  // A stop needs her circle anyway, unless she may back out of it. Then her other pass is a turn.
   if first == 0 {
-    if trip.may_back_out {
-      midway_is_a_turn(her, venue, route, again, trip, outlook)
-      turn_needs_circle(her, venue, route, again, trip, outlook)
-    }
+    if trip.may_back_out { turn_needs_circle(her, venue, route, again, trip, outlook) }
   } else if again == route.size {
-    if trip.may_back_out_next {
-      midway_is_a_turn(her, venue, route, first, trip, outlook)
-      turn_needs_circle(her, venue, route, first, trip, outlook)
-    }
+    if trip.may_back_out_next { turn_needs_circle(her, venue, route, first, trip, outlook) }
   } else if turns_at(venue, route, first) {
     turn_needs_circle(her, venue, route, first, trip, outlook)
   } else {
@@ -186,14 +182,8 @@ proof fn loop_ends_forwards(
       } else if first == 0 {
         midway_is_a_turn(her, venue, route, again, trip, outlook)
       } else {
-        prove can_follow(her, venue, route[first - 1], route[first], outlook)
-        prove can_follow(her, venue, route[again - 1], route[again], outlook)
         prove not turns_at(venue, route, first)
       }
-    }
-
-    prove every at in again..route.size { not route[at].backwards } by {
-      reversing.stays_forwards(her, venue, route, again, at, outlook)
     }
   }
 }
@@ -282,9 +272,6 @@ proof fn cut_is_route(
   } by {
     if at < first { cut_keeps_backing(venue, cut, route, first, again, at) }
   }
-
-  prove floor_at(route, first) is some(floor) and can_stop(her, venue, floor, outlook)
-  prove every at in 1..cut.size { can_follow(her, venue, cut[at - 1], cut[at], outlook) }
 
   if outlook != :unsuitable {
     prove every at in 0..cut.size {
@@ -437,15 +424,10 @@ proof fn cut_meets_no_more(
     if at < first { cut_keeps_backing(venue, cut, route, first, again, at) }
   }
 
-  prove cut[0].from == route[0].from and cut[cut.size - 1].to == route[route.size - 1].to
   prove not at_stop(her, venue, floor, true, finding) or is_about_crossing(finding, floor)
   prove every at in 1..cut.size {
     if between(her, venue, cut[at - 1], cut[at], finding) {
       along(her, venue, route, trip, finding) or is_about_crossing(finding, floor)
-    }
-  } by {
-    if at == first {
-      prove is_about_crossing(finding, floor) or at_stop(her, venue, floor, false, finding)
     }
   }
 }

@@ -599,10 +599,6 @@ proof fn every_way_in_counts(
     reversing.stays_forwards(her, venue, route, at, route.size - 1, outlook)
   } else if at + 1 < route.size {
     reversing.leaves_as_she_came(her, venue, route[at], route[at + 1], outlook)
-    prove every finding: Finding {
-      reasons.at_stop(her, venue, trip.to, false, finding)
-        == reasons.between(her, venue, route[at], route[at + 1], finding)
-    }
   }
 }
 
