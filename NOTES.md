@@ -1,13 +1,14 @@
 # Notes
 
 ## Open questions
-- **May she back into the next stop if that has just one passage?** The ticket says that backing may
-  end at the next stop, and also that she always drives forwards into a stop with one passage. We let
-  her if it holds her turning circle, so that leg asks for the circle. She never backs into a stop
-  that only holds her chair.
-- **What if the measured distances use up her whole limit, and another is unmeasured?** No distance
-  is 0, so that way can't work. We still ask about it and say "unknown", since the ticket's obstacle
-  is only for measured distances that pass her limit.
+- **Should a run be trusted over steps that go both up and down?** The ticket adds the steps up, so
+  over a raised threshold of `[150, -150]` any run gives 0%, and over `[150, -140]` a run of 1000 mm
+  gives 1%. A ramp that has to climb that threshold is far steeper, and she may be sent over it. We
+  do as the ticket says, since the same slopes are believed if they're recorded, and README.md says
+  to record the slope there. It would be safer to ask for the slope of such a ramp.
+- **What if a run gives a slope that's too large to hold?** The ticket says that over 100% isn't bad
+  input, but a percentage ends at about 92 quadrillion, and past that we couldn't tell her the true
+  figure. We refuse the venue. It takes over 400,000 steps, each 2,000 km high, in one passage.
 
 ## Rules that must always hold
 1. I'm only told that a visit works if I can reach every place that I need, and get back to the
@@ -26,6 +27,8 @@
 8. I'm never sent over more steps in a row than I can take, however the flight was divided into
    passages.
 9. Being able to reverse never gets me a worse answer.
+10. Rounding never brings a ramp within my limits.
+11. A venue that records no run gets the same answers as it did before ramps had runs.
 
 ## Other rules
 - A measurement that's exactly at her limit passes.
@@ -37,11 +40,13 @@
   it's measured and holds her turning circle, she turns.
 - She backs in a straight line, to a floor that holds her turning circle, and never past one that's
   measured and holds it. She needs that circle even if her way on is in line.
+- She may back into the next stop only if it holds her turning circle.
 - Backing is not help, and help doesn't raise her reversing limits. Her other limits apply as well,
   in the direction that she's moving. She doesn't back over the steps that are under a staff ramp.
 - Backing too far is one obstacle. It names the passage where the measured distances pass her limit,
   and gives their total to its end. Each stop starts a new count. A step that's too high to back over
-  is named in each passage that has one, and each unmeasured distance is a question.
+  is named in each passage that has one, and each unmeasured distance is a question, even if the
+  measured ones use up her whole limit.
 - Turning at a stop and backing out of it are different ways, as are backing to one floor and to
   another.
 - She only returns to the table if she names it again.
@@ -51,6 +56,8 @@
 - A staff ramp only replaces the steps, so the passage's own width and slope still count. If any
   step goes against the ramp's slope, she has to be able to take that slope both up and down.
 - Steps under a ramp have to be measured, since a ramp can't be trusted without them.
+- A slope that's worked out from a run is judged and worded as a recorded one is. If a ramp has
+  neither, she's asked for its slope, and not for its run.
 - Too long a flight is one obstacle or request for up, and one for down. It names the passage where
   her count passes the limit, and gives the count up to the end of that passage. A high step is still
   named in each passage that has one.
@@ -76,4 +83,5 @@
   running, an unknown field, a repeated name, a passage that doesn't join two different recorded
   places, an `in_line` pair that isn't two of the place's passages, a chair with no size or larger
   than its turning circle, a limit with help that's below the same limit alone, a `reversing` that
-  lacks either of its limits, and a passage whose distance is 0.
+  lacks either of its limits, a passage whose distance is 0, a run of 0, and a ramp with both a run
+  and a slope.
