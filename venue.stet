@@ -14,6 +14,8 @@ pub type Slope = Percent where -100 <= it <= 100
 pub type Distance = Millimetres
   where it > 0, "a distance can't be 0: leave it out if it's unmeasured"
 
+pub type RampRun = Millimetres where it > 0, "a run can't be 0: leave it out if it's unmeasured"
+
 // A room, a landing, a corner, or the floor beside a table.
 pub data Place {
   // The diameter of the largest circle of clear, level floor.
@@ -22,8 +24,22 @@ pub data Place {
   in_line: List<(Text, Text)> = [],
 }
 
-// A ramp that staff bring, and lay over all of a passage's steps.
-pub data Ramp { width_mm: Millimetres? = none, slope_percent: Slope? = none }
+// A ramp that staff bring, and lay over all of a passage's steps. It may have a slope or a run, but
+// not both.
+pub data Ramp {
+  width_mm: Millimetres? = none,
+  slope_percent: Slope? = none,
+  run_mm: RampRun? = none,  // From end to end when it's laid, measured on the level.
+}
+
+// Returns the recorded slope, or the one that the run gives over these steps, rounded away from
+// zero. It's none if a measurement is missing, or if it's too large to hold, which is a Mistake.
+pub fn Ramp.slope_over(self, steps: List<Step>?) -> Percent? {
+  run = @run_mm else return @slope_percent
+  rise = (try steps).sum(step => Int(step))
+  steepness = try Percent(100).mul_div(rise.abs(), run, :up)
+  if rise < 0 { -steepness } else { steepness }
+}
 
 pub data Lift { length_mm: Millimetres? = none }
 
@@ -50,6 +66,8 @@ pub type Mistake =
   | no_such_place(passage: Text, place: Text)
   | leads_nowhere(passage: Text)
   | level_ramp(passage: Text)
+  | run_and_slope(passage: Text)
+  | slope_too_large(passage: Text)
   | not_at_place(passage: Text, place: Text)
   | in_line_with_itself(passage: Text, place: Text)
 
@@ -61,6 +79,10 @@ pub Mistake is Shown {
       :leads_nowhere(passage) => "the passage '{passage}' starts and ends in the same place"
       :level_ramp(passage) =>
         "the passage '{passage}' has a 0% staff ramp over steps that change the level"
+      :run_and_slope(passage) =>
+        "the passage '{passage}' has a staff ramp with both a run and a slope: give just one"
+      :slope_too_large(passage) =>
+        "the passage '{passage}' has a staff ramp whose slope is too large to work out"
       :not_at_place(passage, place) =>
         "'{place}' has '{passage}' in line, which isn't a passage to or from there"
       :in_line_with_itself(passage, place) => "'{place}' has '{passage}' in line with itself"
@@ -78,6 +100,13 @@ pub fn Venue.validate(self) fails Mistake {
     if passage.from == passage.to { fail Mistake.leads_nowhere(name) }
     if passage.staff_ramp?.slope_percent == 0 and passage.changes_level() {
       fail Mistake.level_ramp(name)
+    }
+
+    if passage.staff_ramp is some(ramp) and ramp.run_mm is not none {
+      if ramp.slope_percent is not none { fail Mistake.run_and_slope(name) }
+      if passage.steps_mm is not none and ramp.slope_over(passage.steps_mm) is none {
+        fail Mistake.slope_too_large(name)
+      }
     }
   }
 

@@ -79,3 +79,50 @@ test "a level ramp may lie over any steps that come back to where they began" (h
   expect is_accepted(steps, 0)
   expect not is_accepted(steps + [each<Step>(1, -1)], 0)
 }
+
+fn front_ramp(fields: Str) -> Ramp? {
+  Venue.from_json(sample.replace(`"slope_percent": 12`, fields)).passages["front door"].staff_ramp
+}
+
+test "a ramp may have a run in place of a slope, and it's unmeasured if it's left out or null" {
+  expect front_ramp(each(`"run_mm": 1600`, `"run_mm": 1600, "slope_percent": null`))
+    == Ramp { width_mm: 800, run_mm: 1600 }
+  expect front_ramp(each(`"slope_percent": 12`, `"slope_percent": 12, "run_mm": null`))
+    == Ramp { width_mm: 800, slope_percent: 12 }
+  expect front_ramp(`"run_mm": null`) == Ramp { width_mm: 800 }
+}
+
+test "a run of 0 is refused, and so is a run beside a slope" {
+  expect refusal(`"slope_percent": 12`, `"run_mm": 0`).contains("a run can't be 0")
+  expect refusal(`"slope_percent": 12`, each(`"run_mm": -1`, `"run_mm": 1.6`)).contains("run_mm")
+  expect refusal(": 12}", `: 12, "run_mm": 1600}`)
+    == "the passage 'front door' has a staff ramp with both a run and a slope: give just one"
+
+  staff_ramp = Ramp { slope_percent: 0, run_mm: 1600 }
+  door = Passage { ..level("a", "b"), steps_mm: each<List<Step>?>(none, []), staff_ramp }
+  expect venue_of([("door", door)]).validate() fails Mistake.run_and_slope("door")
+}
+
+fn slope_of(steps: List<Step>?, run_mm: RampRun) -> Percent? { Ramp { run_mm }.slope_over(steps) }
+
+test "a run's slope is the steps' sum over the run, rounded away from zero" {
+  expect slope_of([160], 1600) == 10
+  expect slope_of([20, 160], 1199) == 15.02
+  expect slope_of([-20, -160], 1199) == -15.02
+  expect slope_of([40, -200], 1600) == -10
+  expect slope_of([1], 4_294_967_295) == 0.01
+  expect slope_of([-2_147_483_648], 1) == -214_748_364_800
+  expect slope_of(each<List<Step>>([], [-40, 40]), 1600) == 0
+  expect slope_of(none, 1600) is none
+}
+
+fn validate_tower(step_count: Size) {
+  steps_mm = List.filled<Step>(step_count, 2_147_483_647)
+  door = Passage { ..level("a", "b"), steps_mm, staff_ramp: Ramp { run_mm: 1 } }
+  venue_of([("door", door)]).validate()
+}
+
+test "a run's slope is only refused if it's too large to hold" {
+  validate_tower(429_496)
+  expect validate_tower(429_497) fails Mistake.slope_too_large("door")
+}
