@@ -4,7 +4,7 @@ import ./src/model { Outlook }
 import ./src/samples { ines, level, reversing_ines, venue_of }
 import ./src/survey { Survey }
 import ./traveller { Limit, Limits, Millimetres }
-import ./venue { Lift, Passage, Place, Ramp, Step }
+import ./venue { Lift, Passage, Place, Ramp, RampRun, Step }
 import ./wording
 
 fn cafe() -> Venue {
@@ -329,6 +329,100 @@ test "going straight back from a short landing is no way to break up a flight" {
   venue = stairs(List.filled<List<Step>>(1000, [30]), 800)
   expect issues(judge(her, venue, ["street", "table"]), :unsuitable)
     == [("s301", :long_flight(:up, 301, 300)), ("s700", :long_flight(:down, 301, 300))]
+}
+
+fn ramped(steps_mm: List<Step>?, run_mm: RampRun?) -> Venue {
+  staff_ramp = Ramp { width_mm: 800, run_mm }
+  var venue =
+    venue_of([("front door", Passage { ..level("street", "table"), steps_mm, staff_ramp })])
+  venue.places["street"].space_mm = 1500
+  venue.places["table"].space_mm = 1500
+  venue
+}
+
+const lay_ramp = "front door: can staff lay the ramp when I need it?"
+const ramp_is = "front door: the staff ramp's slope is"
+
+test "a ramp's slope is worked out from its run, whichever way the door is recorded" {
+  var venue = ramped([160], 1600)
+  report = there_and_back(venue)
+  expect verdicts(report) == [:with_help, :with_help]
+  expect report.legs.flat_map(leg => leg.route).map(crossing => crossing.by_ramp) == [true, true]
+  expect said(report, :with_help).sorted() == [
+    lay_ramp,
+    "{ramp_is} 10% downhill, and I can take 8.33% alone. Can someone help?",
+    "{ramp_is} 10% uphill, and I can take 6% alone. Can someone help?",
+  ]
+
+  edit door = venue.passages["front door"]
+  door = Passage { ..door, from: "table", to: "street", steps_mm: [-160] }
+  expect there_and_back(venue) == report
+}
+
+test "the steps under a ramp are added up, and a millimetre too little run is an obstacle" {
+  enough = there_and_back(ramped([20, 160], 1200))
+  expect enough.verdict == :with_help
+  expect said(enough, :with_help).sorted() == [
+    lay_ramp,
+    "{ramp_is} 15% downhill, and I can take 8.33% alone. Can someone help?",
+    "{ramp_is} 15% uphill, and I can take 6% alone. Can someone help?",
+  ]
+
+  short = there_and_back(ramped([20, 160], 1199))
+  expect verdicts(short) == [:unsuitable, :unsuitable]
+  expect said(short, :unsuitable).sorted() == too_steep("15.02%")
+}
+
+fn too_steep(slope: Str) -> List<Text> {
+  [
+    "{ramp_is} {slope} downhill, and I can take 15%.",
+    "{ramp_is} {slope} uphill, and I can take 15%.",
+    "front door: there's a step of 160 mm down, and I can take 150 mm.",
+    "front door: there's a step of 160 mm up, and I can take 120 mm.",
+  ]
+}
+
+test "a ramp that comes to more than 100% is an ordinary obstacle" {
+  report = there_and_back(ramped([160], 100))
+  expect verdicts(report) == [:unsuitable, :unsuitable]
+  expect said(report, :unsuitable).sorted() == too_steep("160%")
+  expect issues(report, :unsuitable).has(("front door", :steep(:ramp, :up, 160, 15)))
+}
+
+test "rounding doesn't bring a ramp within her limit alone" {
+  exact = there_and_back(ramped([180], 3000))
+  expect exact.verdict == :with_help and said(exact, :with_help) == [lay_ramp]
+  expect said(there_and_back(ramped([180], 2999)), :with_help)
+    == [lay_ramp, "{ramp_is} 6.01% uphill, and I can take 6% alone. Can someone help?"]
+}
+
+test "she's asked for the steps if a ramp has a run, and for its slope if it has none" {
+  no_steps = there_and_back(ramped(none, 1600))
+  expect verdicts(no_steps) == [:unknown, :unknown]
+  expect issues(no_steps, :unknown) == [("front door", :steps_unmeasured)]
+
+  no_run = there_and_back(ramped([160], none))
+  expect verdicts(no_run) == [:unknown, :unknown]
+  expect said(no_run, :unknown)
+    == ["front door: what is the staff ramp's slope, and which way does it rise?"]
+}
+
+test "a ramp with a run isn't mentioned if there are no steps" {
+  report = there_and_back(ramped([], 1600))
+  expect report.verdict == :independent
+  expect not wording.report_text("Cafe", report).contains("ramp")
+}
+
+test "she backs down a ramp that has a run" {
+  var venue = ramped([160], 1600)
+  forwards = there_and_back(venue)
+  venue.places["table"].space_mm = 1200
+  venue.passages["front door"].distance_mm = 2000
+  report = judge(reversing_ines(), venue, ["street", "table"])
+  expect report.verdict == :with_help and said(report, :with_help) == said(forwards, :with_help)
+  expect wording.report_text("Cafe", report)
+    .lines()
+    .has("  by front door to street, backwards, on the staff ramp")
 }
 
 test "an entrance with no exit is an obstacle" {

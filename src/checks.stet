@@ -6,7 +6,7 @@ import ./promises
 import ./reasons
 import ./steps { Flight, Run, drops, rises }
 import ../traveller { Chair, Direction, Limit, Millimetres, Percent, Reversing, Traveller }
-import ../venue { Distance, Passage, Place, Ramp, Slope, Step }
+import ../venue { Distance, Passage, Place, Ramp, Step }
 
 // Checks a passage in one direction, after the steps that are `before` it in the same flight. With
 // `ramp`, she takes that in place of the passage's steps.
@@ -209,12 +209,17 @@ fn check_ramp(
 
   var found: List<Finding> = [Finding { at, issue: :needs_ramp, verdict: :with_help }]
   found += check_gap(at, :ramp_width, ramp.width_mm, needed_width(her.chair))
-  found += check_slope(her, at, :ramp, ramp.slope_percent, rising)
+
+  // With a run, the answer about the steps will give the slope too.
+  ramp_slope = ramp.slope_over(recorded_steps)
+  if ramp.run_mm is none or recorded_steps is not none {
+    found += check_slope(her, at, :ramp, ramp_slope, rising)
+  }
 
   // A ramp over a raised threshold goes down as well as up, so the steps still have to be known.
   steps =
     recorded_steps else return found + [Finding { at, issue: :steps_unmeasured, verdict: :unknown }]
-  if ramp.slope_percent is some(slope) and steps.any(step => (step > 0) != (slope > 0)) {
+  if ramp_slope is some(slope) and steps.any(step => (step > 0) != (slope > 0)) {
     found += check_slope(her, at, :ramp, slope, rising.opposite())
   }
 
@@ -225,7 +230,7 @@ fn check_slope(
   her: Traveller,
   at: Str,
   surface: Surface,
-  recorded: Slope?,
+  recorded: Percent?,
   rising: Direction,
 ) -> List<Finding> {
   claim every outlook: Verdict {

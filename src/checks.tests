@@ -97,6 +97,18 @@ test "a ramp over a raised threshold has to be climbed from both sides" {
     == [(:with_help, :needs_ramp), (:with_help, :steep(:ramp, :up, 8, 6))]
 }
 
+test "a ramp with a run has no question about its slope, even if the steps are unmeasured" {
+  expect going_in(Passage { ..door(), steps_mm: none }, Ramp { width_mm: 800, run_mm: 1600 })
+    == [(:with_help, :needs_ramp), (:unknown, :steps_unmeasured)]
+}
+
+test "a slope from a run is taken both up and down, if a step goes against it" {
+  ramp = Ramp { width_mm: 800, run_mm: 1000 }
+  expect going_out(Passage { ..door(), steps_mm: [80] }, ramp) == [(:with_help, :needs_ramp)]
+  expect going_out(Passage { ..door(), steps_mm: [100, -20] }, ramp)
+    == [(:with_help, :needs_ramp), (:with_help, :steep(:ramp, :up, 8, 6))]
+}
+
 test "a lift has to be as long as the chair, and may need staff" {
   expect going_in(Passage { ..door(), lift: Lift { length_mm: 1100 } }) == []
   expect going_in(Passage { ..door(), lift: Lift { length_mm: 1099 }, needs_staff: true })

@@ -5,8 +5,8 @@ import ./flights { Behind, Tally, behind }
 import ./promises { can_roll, goes_both_ways, is_route }
 import ./reasons { heights_of }
 import ./routes { Crossing, Trip }
-import ../traveller { Limit, Traveller }
-import ../venue { Passage, Ramp, Slope, Step, Venue }
+import ../traveller { Limit, Percent, Traveller }
+import ../venue { Passage, Ramp, Step, Venue }
 
 pub spec data Effort { tips: Int = 0, requests: Int = 0, passages: Int = 0 }
 
@@ -38,7 +38,7 @@ spec fn one_if(condition: Bool) -> Int {
   if condition { 1 } else { 0 }
 }
 
-pub spec fn requests_on_slope(her: Traveller, slope: Slope?, is_forward: Bool) -> Int {
+pub spec fn requests_on_slope(her: Traveller, slope: Percent?, is_forward: Bool) -> Int {
   one_if(not can_roll(her, slope, is_forward, :independent))
 }
 

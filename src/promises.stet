@@ -9,8 +9,8 @@ import ../findings { Verdict }
 import ./flights { behind, can_go_on }
 import ./reversing { backed, can_back }
 import ./routes { Crossing, Trip }
-import ../traveller { Limit, Limits, Millimetres, Reversing, Traveller }
-import ../venue { Passage, Place, Ramp, Slope, Step, Venue }
+import ../traveller { Limit, Limits, Millimetres, Percent, Reversing, Traveller }
+import ../venue { Passage, Place, Ramp, Step, Venue }
 
 pub spec fn fits(size: Millimetres?, needed: Int, outlook: Verdict) -> Bool {
   if size is some(measured) { measured >= needed } else { outlook == :unknown }
@@ -31,7 +31,7 @@ pub spec fn limit(her: Traveller, is_up: Bool, outlook: Verdict) -> Limit {
   if is_up { limits.up } else { limits.down }
 }
 
-pub spec fn can_roll(her: Traveller, slope: Slope?, is_forward: Bool, outlook: Verdict) -> Bool {
+pub spec fn can_roll(her: Traveller, slope: Percent?, is_forward: Bool, outlook: Verdict) -> Bool {
   measured = slope else return outlook == :unknown
   measured <= limit(her, is_forward, outlook).slope_percent
     and -measured <= limit(her, not is_forward, outlook).slope_percent

@@ -8,8 +8,8 @@ import ./flights { Behind, behind, is_short, takes_steps }
 import ./promises { limit }
 import ./reversing { backed }
 import ./routes { Crossing, Trip }
-import ../traveller { Direction, Limit, Millimetres, Reversing, Traveller }
-import ../venue { Passage, Place, Ramp, Slope, Step, Venue }
+import ../traveller { Direction, Limit, Millimetres, Percent, Reversing, Traveller }
+import ../venue { Passage, Place, Ramp, Step, Venue }
 
 pub spec fn in_gap(gap: Gap, size: Millimetres?, needed: Int, finding: Finding) -> Bool {
   match finding.issue {
@@ -40,7 +40,7 @@ spec fn severity(would_help_do: Bool) -> Verdict {
 pub spec fn on_slope(
   her: Traveller,
   surface: Surface,
-  slope: Slope?,
+  slope: Percent?,
   is_forward: Bool,
   finding: Finding,
 ) -> Bool {
