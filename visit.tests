@@ -775,3 +775,53 @@ test "good answers make an unknown visit pass for someone who backs" (seed: u64)
   for question in report.findings(:unknown) { answer(edit venue, question) }
   expect judge(her, venue, usual_stops).verdict.passes() == (report.verdict != :unsuitable)
 }
+
+fn venue_with_runs(edit rng: random.Rng) -> Venue {
+  var venue = match rng.below(4) {
+    0 => model.random_venue(edit rng)
+    1 => model.hilly_venue(edit rng)
+    2 => model.stair_venue(edit rng)
+    else => model.nook_venue(edit rng)
+  }
+
+  model.measure_runs(edit rng, edit venue)
+  venue
+}
+
+test "ramps with runs get the model's verdicts, findings and routes, and reach each finding" {
+  var rng = random.new(7), kinds = List<Text>()
+  for _ in 0..400 {
+    survey = Survey { her: model.reversing_traveller(edit rng), venue: venue_with_runs(edit rng) }
+    _ = expect_easiest_routes(survey.her, survey.venue)
+    kinds += expect_true_findings_for(survey)
+      .filter(finding => survey.venue.passages.get(finding.at)?.staff_ramp?.run_mm is not none)
+      .map(kind_of)
+  }
+
+  for verdict in ["with_help", "unsuitable"] {
+    for way in ["up", "down"] {
+      expect kinds.count(kind => kind == "{verdict} steep ramp {way}") >= 10
+    }
+  }
+}
+
+test "a run gets the same report as the slope that it comes to" (seed: u64) {
+  var rng = random.new(seed), venue = venue_with_runs(edit rng)
+  her = model.reversing_traveller(edit rng)
+  with_runs = judge(her, venue, usual_stops)
+  for name in venue.passages.keys() {
+    edit passage = venue.passages[name]
+    if model.ramp_slope(passage) is some(slope) and slope.abs() <= 100 {
+      passage.staff_ramp = Ramp { width_mm: passage.staff_ramp?.width_mm, slope_percent: slope }
+    }
+  }
+
+  expect judge(her, venue, usual_stops) == with_runs
+}
+
+test "good answers make an unknown visit pass where ramps have runs" (seed: u64) {
+  var rng = random.new(seed), venue = venue_with_runs(edit rng)
+  report = judged(venue)
+  for question in report.findings(:unknown) { answer(edit venue, question) }
+  expect judged(venue).verdict.passes() == (report.verdict != :unsuitable)
+}

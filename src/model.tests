@@ -3,8 +3,8 @@
 import random { Rng }
 import ../findings { Verdict }
 import ./routes { Crossing }
-import ../traveller { Chair, Limit, Limits, Millimetres, Reversing, Steepness, Traveller }
-import ../venue { Distance, Lift, Passage, Place, Ramp, Slope, Step, Venue }
+import ../traveller { Chair, Limit, Limits, Millimetres, Percent, Reversing, Steepness, Traveller }
+import ../venue { Distance, Lift, Passage, Place, Ramp, RampRun, Slope, Step, Venue }
 
 // The values are on and beside the limits of samples.ines. Most are good, so that some visits pass.
 const widths: List<Millimetres?> = [900, 900, 900, 900, 900, 900, 900, 760, 759, none]
@@ -200,6 +200,20 @@ pub fn measure_distances(edit rng: Rng, edit venue: Venue) {
   for name in venue.passages.keys() { venue.passages[name].distance_mm = pick(edit rng, distances) }
 }
 
+// Over steps of 30, 60, 120 and 150 mm, these give slopes on and beside her limits.
+const runs: List<RampRun> = [20, 199, 200, 360, 361, 400, 499, 500, 799, 800, 999, 1000, 1999, 2000]
+
+// Gives about half of the passages a ramp that has a run.
+pub fn measure_runs(edit rng: Rng, edit venue: Venue) {
+  for name in venue.passages.keys() {
+    if rng.below(2) == 0 { continue }
+    venue.passages[name].staff_ramp = Ramp {
+      width_mm: pick(edit rng, widths),
+      run_mm: pick(edit rng, runs),
+    }
+  }
+}
+
 // Adds a room off each place that isn't `spared`, with one or two passages to it. They aren't in
 // line with anything, so she gains nothing by going in. All the new names begin with "dead end".
 pub fn add_dead_ends(edit rng: Rng, edit venue: Venue, spared: [Text] = []) {
@@ -313,7 +327,7 @@ fn Outlook.holds_chair(self, place: Text) -> Bool {
   @is_wide(space) and @fits(space, @her.chair.length_mm)
 }
 
-fn Outlook.can_roll(self, slope: Slope?, sign: Int) -> Bool {
+fn Outlook.can_roll(self, slope: Percent?, sign: Int) -> Bool {
   measured = slope else return @is_hopeful
   -@limits().down.slope_percent <= measured * sign <= @limits().up.slope_percent
 }
@@ -337,8 +351,18 @@ fn Outlook.can_cross(self, crossing: Crossing) -> Bool {
 
   ramp = passage.staff_ramp else return false
   if not @has_help or not @is_wide(ramp.width_mm) { return false }
-  slope = ramp.slope_percent else return @is_hopeful
+  slope = ramp_slope(passage) else return @is_hopeful
   @can_roll(slope, sign) and under.all(rise => @can_roll(slope.abs(), rise.sign()))
+}
+
+// A run's slope is counted in hundredths of a percent, with one more for any remainder.
+pub fn ramp_slope(passage: Passage) -> Percent? {
+  ramp = try passage.staff_ramp
+  if ramp.slope_percent is some(recorded) { return recorded }
+  run = Int(try ramp.run_mm)
+  var scaled = 0
+  for step in try passage.steps_mm { scaled += Int(step) * 10_000 }
+  Percent.units(scaled / run + if scaled % run == 0 { 0 } else { scaled.sign() })
 }
 
 // The steps that she's known to take in a crossing, positive if she goes up them.

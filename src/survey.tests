@@ -59,8 +59,11 @@ fn Survey.on_crossing(self, crossing: Crossing, flight: [Int]) -> List<Finding> 
   if crossing.by_ramp and passage.staff_ramp is some(ramp) {
     notes.add(:with_help, :needs_ramp)
     notes.measure(:ramp_width, ramp.width_mm, @width())
-    if ramp.slope_percent is none { notes.add(:unknown, :slope_unmeasured(:ramp)) }
-    slope = (ramp.slope_percent else 0) * sign
+    if ramp.slope_percent is none and ramp.run_mm is none {
+      notes.add(:unknown, :slope_unmeasured(:ramp))
+    }
+
+    slope = (model.ramp_slope(passage) else 0) * sign
     slopes.push((:ramp, slope))
     if rises.any(rise => slope * rise < 0) { slopes.push((:ramp, -slope)) }
     rises.clear()
