@@ -35,6 +35,9 @@ pub data Ramp {
 // Returns the recorded slope, or the one that the run gives over these steps, rounded away from
 // zero. It's none if a measurement is missing, or if it's too large to hold, which is a Mistake.
 pub fn Ramp.slope_over(self, steps: List<Step>?) -> Percent? {
+  claim result == promises.ramp_slope(self, steps)
+  claim if @run_mm is none { result == @slope_percent }
+
   run = @run_mm else return @slope_percent
   rise = (try steps).sum(step => Int(step))
   steepness = try Percent(100).mul_div(rise.abs(), run, :up)

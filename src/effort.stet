@@ -2,7 +2,7 @@
 // none of this runs. It's only meant for routes that she can take, alone or with help.
 import ../findings { Verdict }
 import ./flights { Behind, Tally, behind }
-import ./promises { can_roll, goes_both_ways, is_route }
+import ./promises { can_roll, goes_both_ways, is_route, ramp_slope }
 import ./reasons { heights_of }
 import ./routes { Crossing, Trip }
 import ../traveller { Limit, Percent, Traveller }
@@ -67,12 +67,12 @@ pub spec fn requests_on_ramp(
   is_forward: Bool,
 ) -> Int {
   far_side = if goes_both_ways(ramp, steps) {
-    requests_on_slope(her, ramp.slope_percent, not is_forward)
+    requests_on_slope(her, ramp_slope(ramp, steps), not is_forward)
   } else {
     0
   }
 
-  1 + requests_on_slope(her, ramp.slope_percent, is_forward) + far_side
+  1 + requests_on_slope(her, ramp_slope(ramp, steps), is_forward) + far_side
 }
 
 pub spec fn requests_in_passage(

@@ -10,7 +10,7 @@ import ./flights { behind, can_go_on }
 import ./reversing { backed, can_back }
 import ./routes { Crossing, Trip }
 import ../traveller { Limit, Limits, Millimetres, Percent, Reversing, Traveller }
-import ../venue { Passage, Place, Ramp, Step, Venue }
+import ../venue { Passage, Place, Ramp, RampRun, Step, Venue }
 
 pub spec fn fits(size: Millimetres?, needed: Int, outlook: Verdict) -> Bool {
   if size is some(measured) { measured >= needed } else { outlook == :unknown }
@@ -51,10 +51,26 @@ pub spec fn can_step(
     and measured.count(step => step < 0) <= on_drops.steps_in_a_row
 }
 
+spec fn rise(steps: [Step]) -> Int { steps.sum(step => Int(step)) }
+
+// A ramp's steepness in hundredths of a percent, rounded up.
+spec fn hundredths(steps: [Step], run: RampRun) -> Int {
+  (rise(steps).abs() * 10_000).ceil_div(run)
+}
+
+// The slope that's recorded, or else the one that the run gives, if a Percent can hold that.
+pub spec fn ramp_slope(ramp: Ramp, steps: List<Step>?) -> Percent? {
+  run = ramp.run_mm else return ramp.slope_percent
+  measured = steps else return none
+  size = hundredths(measured, run)
+  if size > Int.max_value() { return none }
+  Percent.units(if rise(measured) > 0 { size } else { -size })
+}
+
 // The ramp lies over a step that goes against its slope, as on a raised threshold.
 pub spec fn goes_both_ways(ramp: Ramp, steps: List<Step>?) -> Bool {
   steps is some(measured)
-    and ramp.slope_percent is some(slope)
+    and ramp_slope(ramp, steps) is some(slope)
     and any step in measured { (step > 0 and slope < 0) or (step < 0 and slope > 0) }
 }
 
@@ -68,9 +84,9 @@ pub spec fn can_use_ramp(
   outlook != :independent
     and (steps is not none or outlook == :unknown)
     and is_wide_enough(her, ramp.width_mm, outlook)
-    and can_roll(her, ramp.slope_percent, is_forward, outlook)
+    and can_roll(her, ramp_slope(ramp, steps), is_forward, outlook)
     and (not goes_both_ways(ramp, steps)
-      or can_roll(her, ramp.slope_percent, not is_forward, outlook))
+      or can_roll(her, ramp_slope(ramp, steps), not is_forward, outlook))
 }
 
 pub spec fn can_pass(
@@ -239,7 +255,9 @@ pub spec fn is_consistent(venue: Venue) -> Bool {
   (every _, passage in venue.passages {
     venue.places.has(passage.from) and venue.places.has(passage.to) and passage.from != passage.to
   })
-    and (every _, passage in venue.passages { ramp_could_be_real(passage) })
+    and (every _, passage in venue.passages {
+      ramp_could_be_real(passage) and run_is_usable(passage)
+    })
     and every name, place in venue.places {
       every pair in place.in_line {
         pair.0 != pair.1 and touches(venue, pair.0, name) and touches(venue, pair.1, name)
@@ -247,10 +265,18 @@ pub spec fn is_consistent(venue: Venue) -> Bool {
     }
 }
 
-// A level ramp ends as high as it starts. Any other slope could fit, since ramps have no length.
+// A level ramp ends as high as it starts. Any other recorded slope could fit, with the right run.
 spec fn ramp_could_be_real(passage: Passage) -> Bool {
   steps = passage.steps_mm else return true
   passage.staff_ramp?.slope_percent != 0 or steps.sum(step => Int(step)) == 0
+}
+
+// A run stands in place of a slope, and gives one that a Percent can hold.
+spec fn run_is_usable(passage: Passage) -> Bool {
+  ramp = passage.staff_ramp else return true
+  run = ramp.run_mm else return true
+  ramp.slope_percent is none
+    and (passage.steps_mm is not some(steps) or hundredths(steps, run) <= Int.max_value())
 }
 
 pub spec fn touches(venue: Venue, name: Text, place: Text) -> Bool {

@@ -5,7 +5,7 @@
 // measurement, direction and limit, and with this verdict.
 import ../findings { Finding, Gap, Surface, Verdict }
 import ./flights { Behind, behind, is_short, takes_steps }
-import ./promises { limit }
+import ./promises { limit, ramp_slope }
 import ./reversing { backed }
 import ./routes { Crossing, Trip }
 import ../traveller { Direction, Limit, Millimetres, Percent, Reversing, Traveller }
@@ -132,12 +132,13 @@ pub spec fn on_ramp(
   is_forward: Bool,
   finding: Finding,
 ) -> Bool {
+  waits_for_steps = ramp.run_mm is not none and steps is none
   (finding.issue is :needs_ramp and finding.verdict == :with_help)
     or (steps is none and asks_about_steps(finding))
     or in_gap(:ramp_width, ramp.width_mm, width(her), finding)
-    or on_slope(her, :ramp, ramp.slope_percent, is_forward, finding)
+    or (not waits_for_steps and on_slope(her, :ramp, ramp_slope(ramp, steps), is_forward, finding))
     or (promises.goes_both_ways(ramp, steps)
-      and on_slope(her, :ramp, ramp.slope_percent, not is_forward, finding))
+      and on_slope(her, :ramp, ramp_slope(ramp, steps), not is_forward, finding))
 }
 
 spec fn width(her: Traveller) -> Int { her.chair.width_mm + her.chair.spare_width_mm }
