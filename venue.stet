@@ -5,7 +5,7 @@ pub module
 
 import json { Json }
 import ./src/promises
-import ./traveller { Millimetres, Percent }
+import ./traveller { Millimetres, Percent, Steepness }
 
 // A step and a slope are positive if they go up from a passage's `from` to its `to`.
 pub type Step = i32 where it != 0, "a step can't be 0: write [] for a passage with no steps"
@@ -37,6 +37,14 @@ pub data Ramp {
 pub fn Ramp.slope_over(self, steps: List<Step>?) -> Percent? {
   claim result == promises.ramp_slope(self, steps)
   claim if @run_mm is none { result == @slope_percent }
+
+  // The rounded slope is within a limit just when the exact one is.
+  claim if @run_mm is some(length) and steps is some(measured) and result is some(slope) {
+    every limit: Steepness {
+      (-limit <= slope <= limit)
+        == (measured.sum(step => Int(step)).abs() * 10_000 <= limit.units * length)
+    }
+  }
 
   run = @run_mm else return @slope_percent
   rise = (try steps).sum(step => Int(step))

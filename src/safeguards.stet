@@ -1,12 +1,13 @@
-// What reversing must never do to her. This is worded without the running total and the rules of
-// reversing.stet, so a slip in those wouldn't get past it. None of this runs.
-import ../findings { Verdict }
+// What reversing and rounding must never do to her. This is worded without the running total, the
+// rules of reversing.stet and the rounded slope, so a slip in those wouldn't get past it. None of
+// this runs.
+import ../findings { Finding, Verdict }
 import ./flights { behind }
 import ./promises { is_fair, is_route }
 import ./reasons
 import ./reversing { backed }
 import ./routes { Crossing, Trip }
-import ../traveller { Reversing, Traveller }
+import ../traveller { Direction, Limit, Reversing, Traveller }
 import ../venue { Venue }
 import ../visit
 
@@ -163,5 +164,91 @@ proof fn route_still_works(
 
   prove every at in 0..route.size {
     behind(her, venue, route, at) == behind(forwards_only(her), venue, route, at)
+  }
+}
+
+// This multiplies in place of dividing, so nothing is rounded.
+spec fn is_gentle_enough(height: Int, run: Int, limit: Limit) -> Bool {
+  height * 10_000 <= limit.slope_percent.units * run
+}
+
+// If she takes a ramp that has a run, its exact slope is within her limit in that direction: alone,
+// or else with help that she's told to ask for.
+spec fn ramp_is_truly_within_limits(
+  her: Traveller,
+  venue: Venue,
+  crossing: Crossing,
+  told: [Finding],
+) -> Bool {
+  if not crossing.by_ramp { return true }
+  passage = venue.passages.get(crossing.passage) else return false
+  run = passage.staff_ramp?.run_mm else return true
+  steps = passage.steps_mm else return false
+  rise = steps.sum(step => Int(step))
+  direction: Direction = if (rise > 0) == (crossing.from == passage.from) { :up } else { :down }
+  is_gentle_enough(rise.abs(), run, her.alone.going(direction))
+    or (her.with_help is some(helped)
+      and is_gentle_enough(rise.abs(), run, helped.going(direction))
+      and any finding in told {
+        finding.at == crossing.passage
+          and finding.verdict == :with_help
+          and finding.issue is :steep(:ramp, named, _, _)
+          and named == direction
+      })
+}
+
+// Rounding never brings a ramp within her limits.
+pub proof fn rounding_never_flatters(her: Traveller, venue: Venue, stops: [Text]) {
+  claim if visit.judge(her, venue, stops) returns report {
+    every leg in report.legs {
+      every crossing in leg.route {
+        ramp_is_truly_within_limits(her, venue, crossing, leg.findings)
+      }
+    }
+  }
+
+  if visit.judge(her, venue, stops) returns report and report.verdict.passes() {
+    prove every leg in report.legs {
+      every at in 0..leg.route.size {
+        ramp_is_truly_within_limits(her, venue, leg.route[at], leg.findings)
+      }
+    } by {
+      crossing_is_not_flattered(her, venue, leg.route[at], leg.findings, leg.verdict)
+    }
+  }
+}
+
+proof fn crossing_is_not_flattered(
+  her: Traveller,
+  venue: Venue,
+  crossing: Crossing,
+  told: [Finding],
+  outlook: Verdict,
+) {
+  require outlook is :independent | :with_help and promises.can_cross(her, venue, crossing, outlook)
+  require every finding: Finding {
+    if reasons.on_crossing(her, venue, crossing, finding) { told.has(finding) }
+  }
+
+  claim ramp_is_truly_within_limits(her, venue, crossing, told)
+
+  if crossing.by_ramp
+      and venue.passages.get(crossing.passage) is some(passage)
+      and passage.staff_ramp is some(ramp)
+      and promises.ramp_slope(ramp, passage.steps_mm) is some(slope) {
+    spec direction: Direction = if (slope > 0) == (crossing.from == passage.from) {
+      :up
+    } else {
+      :down
+    }
+
+    spec alone = her.alone.going(direction).slope_percent
+    spec request = Finding {
+      at: crossing.passage,
+      issue: :steep(:ramp, direction, slope.abs(), alone),
+      verdict: :with_help,
+    }
+
+    prove if slope.abs() > alone { reasons.on_crossing(her, venue, crossing, request) }
   }
 }
