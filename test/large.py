@@ -142,3 +142,12 @@ assert lines[0] == "Large: unsuitable" and sorted(lines[7:]) == [
     *(f"- {at}: the clear circle to turn in is 800 mm, and I need 1400 mm." for at in rooms[1:5]),
     "- toilet: the clear circle to turn in is 1200 mm, and I need 1400 mm.",
 ], lines[:17]
+
+# The steepest ramp that a percentage can hold, to within one step.
+tower = {"steps_mm": [2**31 - 1] * 429_496, "staff_ramp": {"width_mm": 800, "run_mm": 1}}
+lines = judge_venue({"door": level("street", "table") | tower, "wc": level("table", "toilet")}, {})
+slope = 100 * sum(tower["steps_mm"])
+assert lines[0] == "Large: unsuitable" and [line for line in lines if "ramp" in line] == [
+    f"- door: the staff ramp's slope is {slope}% {way}, and I can take 15%."
+    for way in ("uphill", "downhill")
+], lines

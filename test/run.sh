@@ -174,5 +174,61 @@ expect_exit 2 "$PROGRAM" no_step.json nooks.json
 expect_text err step_mm
 diff -u /dev/null out
 
+# The restaurant measured its ramp with a tape.
+cat > tape.json <<END
+{
+  "name": "Tape",
+  "places": {"street": {"space_mm": 1500}, "table": {"space_mm": 1500}},
+  "passages": {
+    "front door": {
+      "from": "street", "to": "table", "width_mm": 900, "steps_mm": [160], "slope_percent": 0,
+      "staff_ramp": {"width_mm": 800, "run_mm": 1600}
+    }
+  }
+}
+END
+sed 's/1600/1600, "slope_percent": null/' tape.json > null_slope.json
+for venue in tape.json null_slope.json; do
+  expect_exit 0 "$PROGRAM" ines.json "$venue" street table
+  expect_report <<END
+Tape: with help
+
+From street to table: with help
+  by front door to table, on the staff ramp
+From table to street: with help
+  by front door to street, on the staff ramp
+
+Phone ahead to arrange help:
+- front door: can staff lay the ramp when I need it?
+- front door: the staff ramp's slope is 10% uphill, and I can take 6% alone. Can someone help?
+- front door: the staff ramp's slope is 10% downhill, and I can take 8.33% alone. Can someone help?
+END
+done
+
+sed 's/1600/100/' tape.json > short_run.json
+expect_exit 1 "$PROGRAM" ines.json short_run.json street table
+expect_report <<END
+Tape: unsuitable
+
+From street to table: unsuitable
+From table to street: unsuitable
+
+Obstacles:
+- front door: the staff ramp's slope is 160% uphill, and I can take 15%.
+- front door: there's a step of 160 mm up, and I can take 120 mm.
+- front door: the staff ramp's slope is 160% downhill, and I can take 15%.
+- front door: there's a step of 160 mm down, and I can take 150 mm.
+END
+
+sed 's/1600/0/' tape.json > no_run.json
+expect_exit 2 "$PROGRAM" ines.json no_run.json street table
+expect_text err "a run can't be 0"
+diff -u /dev/null out
+
+sed 's/1600/1600, "slope_percent": 10/' tape.json > both.json
+expect_exit 2 "$PROGRAM" ines.json both.json street table
+expect_text err "both a run and a slope"
+diff -u /dev/null out
+
 expect_exit 2 "$PROGRAM" ines.json missing
 expect_text err 'no such file or folder'
