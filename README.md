@@ -40,7 +40,7 @@ It exits with 0 if the visit passes, alone or with help, 1 if it's unknown or un
 input, and 3 if the report couldn't be written.
 
 ## The two files
-Lengths are whole millimetres. Slopes are percentages up to 100, with at most two decimals.
+Lengths are whole millimetres. Recorded slopes are percentages up to 100, with at most two decimals.
 
 **The traveller** ([examples/ines.json](examples/ines.json)) has:
 - `chair`: its `width_mm` and `length_mm`, the `turning_circle_mm` that she needs, and the
@@ -67,10 +67,20 @@ each corner as a place.
 | `steps_mm` | Each step's height, going from `from` to `to`, and negative if it goes down. `[]` is no steps, and `[20, -20]` is a raised threshold. |
 | `slope_percent` | The steepest slope, signed in the same way. Record a rise and a fall as two passages. |
 | `distance_mm` | From the middle of one place to the middle of the other, and never 0. It only matters when she backs through the passage. |
-| `staff_ramp` | A ramp that staff can lay over the steps, with its `width_mm` and its signed `slope_percent`. A 0% ramp over measured steps that don't add up to zero is refused. Any other slope is believed. |
+| `staff_ramp` | A ramp that staff can lay over the steps, with its `width_mm` and either its signed `slope_percent` or its `run_mm`, but not both. A 0% ramp over measured steps that don't add up to zero is refused. Any other recorded slope is believed. |
 | `lift` | Makes the passage a lift, whose `length_mm` has to hold the chair. |
 | `needs_staff` | True if staff have to unlock it or work it. |
 | `one_way` | True if it can't be taken from `to` to `from`. |
+
+A ramp's `run_mm` is how far it reaches from end to end when it's laid, measured on the level, and is
+never 0. Its slope is then the passage's steps added up, divided by the run, and rounded away from
+zero to two decimals. This one is 10%:
+
+    "steps_mm": [160], "staff_ramp": {"width_mm": 800, "run_mm": 1600}
+
+A ramp that comes to more than 100% is an ordinary obstacle. If the steps are unmeasured, she's asked
+about them, and not about the slope. **Steps up and down cancel out, so over a raised threshold,
+record the ramp's slope and not its run.**
 
 Her limits on steps in a row apply to a whole flight, up and down counted apart. A landing is short
 if its `space_mm` is less than her chair's length, and steps with only short landings between them
@@ -125,6 +135,9 @@ src/flights.stet, src/reversing.stet, src/safeguards.stet, src/reasons.stet and 
   and holds her circle.
 - Every route is an unbroken list of recorded passages, each within her limits in the direction that
   she takes it, with room for each turn between them.
+- Rounding never brings a ramp within her limits. If a route takes a ramp that has a run, the exact
+  sum of its steps over that run is within her limit alone, or else it's within her limit with help
+  and she's told to ask for that. A ramp with no run is judged by its recorded slope.
 - No route has more steps in a row than she can take, however a flight was divided into passages.
 - No route relies on a missing measurement, so an unmeasured doorway never counts as wide enough,
   nor an unmeasured distance as short enough.
@@ -151,7 +164,8 @@ src/flights.stet, src/reversing.stet, src/safeguards.stet, src/reasons.stet and 
   short landing.
 - A visit that passes lists all the help that its routes need, and no other.
 - It refuses a venue whose names don't fit together, a level ramp over steps that change the level,
-  and a list of stops that isn't a visit. It refuses nothing else.
+  a ramp with both a run and a slope, a run whose slope is too large to hold (over 92 quadrillion
+  percent), and a list of stops that isn't a visit. It refuses nothing else.
 
 These hold for the command. src/layout.stet defines a report's lines.
 - It judges the traveller and the venue as it parsed them, for the stops that she asked for, and
@@ -163,14 +177,14 @@ These hold for the command. src/layout.stet defines a report's lines.
 
 ## What's only tested
 - Reading the arguments and the two files, which includes accepting good ones, and refusing a
-  traveller who can't exist. The proofs start from what was parsed.
+  traveller who can't exist or a run of 0. The proofs start from what was parsed.
 - The sentence for each finding. The proofs cover its facts and where it's printed, but not its
   words.
 - Which ways are chosen to explain a leg that doesn't pass: that the most promising comes first.
 - That a visit that doesn't pass still lists the help that she would need, except on an unsuitable
   leg.
 - That good answers to the questions make an unknown visit pass. There may be no good answer about a
-  distance, if the measured ones leave none of her limit for it (NOTES.md).
+  distance, if the measured ones leave none of her limit for it.
 - That the program finishes without crashing. Some lookups and sums are only checked as it runs.
 
 On random venues, staircases, small stops and travellers, the tests also compare the verdicts, the
