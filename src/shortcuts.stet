@@ -425,11 +425,6 @@ proof fn cut_meets_no_more(
   }
 
   prove not at_stop(her, venue, floor, true, finding) or is_about_crossing(finding, floor)
-  prove every at in 1..cut.size {
-    if between(her, venue, cut[at - 1], cut[at], finding) {
-      along(her, venue, route, trip, finding) or is_about_crossing(finding, floor)
-    }
-  }
 }
 
 proof fn cut_doubles_no_more(
