@@ -125,49 +125,64 @@ A Traveller and a Venue are plain records, which you can also build in code. A r
 route says whether it's `backwards`, and whether it's `by_ramp`. The library does no input or output.
 
 ## What's proved
-These hold for every report that `visit.judge` returns. Their terms are defined in src/promises.stet,
-src/flights.stet, src/reversing.stet, src/safeguards.stet, src/reasons.stet and src/effort.stet.
+These hold for every report that `visit.judge` returns. A leg is the way from one stop to the next.
+The exact terms are in src/promises.stet, src/flights.stet, src/reversing.stet, src/safeguards.stet,
+src/reasons.stet and src/effort.stet.
+
+**Her routes**
 - A visit passes only if there's a route from each stop to the next, and from the last back to the
   first. A visit that doesn't pass comes with no routes.
-- On a visit that passes, she can turn in each stop, or back straight out of it, within her reversing
-  limits, to a floor where she can turn. She only backs out of a stop that holds her chair, has one
-  passage and isn't where the visit starts. She never backs out of, or past, a floor that's measured
-  and holds her circle.
 - Every route is an unbroken list of recorded passages, each within her limits in the direction that
   she takes it, with room for each turn between them.
-- Rounding never brings a ramp within her limits. If a route takes a ramp that has a run, the exact
-  sum of its steps over that run is within her limit alone, or else it's within her limit with help
-  and she's told to ask for that. A ramp with no run is judged by its recorded slope.
-- No route has more steps in a row than she can take, however a flight was divided into passages.
+- On a visit that passes, she can turn in each stop, or back straight out of it to a floor where she
+  can turn. The steps that she backs over, and the sum of those passages' `distance_mm`, are within
+  her reversing limits.
+- She only backs out of a stop that holds her chair, has one passage and isn't where the visit starts.
+  She never backs out of, or past, a floor that's measured and holds her circle.
+- Rounding never brings a ramp within her limits, alone or with help. A ramp with no run is judged by
+  its recorded slope.
+- No route has more steps in a row than she can take, even if short landings divide the flight.
 - No route relies on a missing measurement, so an unmeasured doorway never counts as wide enough,
   nor an unmeasured distance as short enough.
-- An independent visit is within her limits alone, and uses no staff ramp and no passage that needs
-  staff.
-- No leg gets a worse answer than some recorded route deserves. A leg is unknown only if some route
-  could still turn out to work, taking an unmeasured distance to add nothing. The visit gets its
-  worst leg's answer.
-- Being able to reverse never gets her a worse answer, for the visit or for any leg.
 - Each route is the easiest of those that deserve its leg's answer: the fewest steps to be tipped
-  over, then the fewest requests for help, then the fewest passages. Dividing a flight doesn't change
-  its tips. She's never sent over a step that's too high for her alone, if there's a step-free route
-  that she can take.
-- A leg that isn't independent always has a reason to match: an obstacle, a question or a request
-  for help. An independent leg has none.
-- Each of those is true of the venue and of her, in its place, measurement, direction and limit, and
-  lies on some way between the leg's stops. She's only told that no passages lead there if none do.
-- On a leg that doesn't pass, that way never doubles back, which means coming more than once to a
-  floor that it turns on. So it doesn't turn off into a dead end.
-- No way is overlooked. On an unsuitable leg, each runs into a listed obstacle, and on an unknown
-  leg, each that might work runs into a listed question. That may be one that it shares with another
-  way, so its own can go unlisted until that one is settled. A way is only excused if it doubles
-  back on a floor that she's told she may not fit across or into, or doubles back or turns back on a
-  short landing.
-- A visit that passes lists all the help that its routes need, and no other.
+  over, then the fewest requests for help, then the fewest passages. Short landings don't change how
+  many steps she's tipped over.
+- She's never sent over a step that's too high for her alone, if there's a step-free route that she
+  can take.
+
+**Her answer**
+- An independent visit is within her limits alone, and uses no staff ramp and no passage that's
+  recorded as needing staff.
+- No leg gets a worse answer than some route deserves, by the rules above. The visit gets its worst
+  leg's answer.
+- A leg is unknown only if some route could still turn out to work, taking an unmeasured distance to
+  add nothing.
+- Being able to reverse never gets her a worse answer, for the visit or for any leg.
 - It refuses a venue whose names don't fit together, a level ramp over steps that change the level,
   a ramp with both a run and a slope, a run whose slope is too large to hold (over 92 quadrillion
   percent), and a list of stops that isn't a visit. It refuses nothing else.
 
-These hold for the command. src/layout.stet defines a report's lines.
+**What she's told**
+- A leg that isn't independent always has a reason to match: an obstacle, a question or a request
+  for help. An independent leg has none.
+- Each reason has the right place, measurement, direction and limit, and lies on some way between the
+  leg's stops. She's only told that no passages lead there if none do.
+- If the leg doesn't pass, that way doesn't double back, as it would by turning off into a dead end.
+  To double back is to come more than once to a floor that she turns on.
+- Every way along an unsuitable leg runs into a listed obstacle. Every way that might work along an
+  unknown leg runs into a listed question. The only exceptions are ways that double back, or turn back
+  on a short landing. A way may have more obstacles or questions than are listed.
+- A visit that passes lists all the help that its routes need, and no other.
+
+**Where these stop.** They're about the record, so a route can meet them all and still be beyond her.
+REVIEWS.md has a case of each of these.
+- A ramp's run is only used for its slope. **She can be sent backwards along a ramp that's longer
+  than she can back,** and nothing checks that a laid ramp leaves her room to turn.
+- A ramp can be steeper than it's judged to be. A recorded slope is believed. With a run, steps up and
+  down cancel out, and the slope of the ground isn't added.
+- A passage with no steps ends a flight, even if it's too short for her chair to rest in.
+
+**The command** is proved to do the following. src/layout.stet defines a report's lines.
 - It judges the traveller and the venue as it parsed them, for the stops that she asked for, and
   then tries to print that report, once. Nothing else goes to standard output, except its usage.
 - The text has the visit's answer, each leg's answer and route in order, each finding once under
@@ -177,7 +192,7 @@ These hold for the command. src/layout.stet defines a report's lines.
 
 ## What's only tested
 - Reading the arguments and the two files, which includes accepting good ones, and refusing a
-  traveller who can't exist or a run of 0. The proofs start from what was parsed.
+  traveller who can't exist, or a run or a distance of 0. The proofs start from what was parsed.
 - The sentence for each finding. The proofs cover its facts and where it's printed, but not its
   words.
 - Which ways are chosen to explain a leg that doesn't pass: that the most promising comes first.
