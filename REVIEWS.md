@@ -58,3 +58,45 @@ she may be unable to make.
   empty, doubled, cut short or deeply nested, control characters in names, bad arguments, and a full
   or closed output. Each was read rightly or refused. A message about a bad number says
   `passages.*.staff_ramp.run_mm`, and doesn't name the passage.
+
+## 2027-01-08, second review, at f5717e9
+No new bug. The code hasn't changed, and the bug above still happens. Cases have the same defaults.
+
+### For the owner to decide
+Each of these was seen, and follows a ticket, README.md or NOTES.md. The first five pass a visit that
+she may be unable to make.
+1. **She's never asked whether she has to back out of a lift.** A lift that's 900 by 1100 mm is
+   independent, though Ines has no `reversing`. A passage is taken to be straight, but if the lift has
+   one door, she can't turn in it or leave it forwards.
+2. **"Does it go up or down?" doesn't say from where.** The front door is recorded from the street, and
+   the side door from the table. Staff say "one step of 50 mm, down" of each, and she records `[-50]`
+   for both. That's independent: down to the table, and down again to the street, which can't be so.
+   Both ways out are really 50 mm up, and she can take 30 mm alone.
+3. **A 0% ramp over a raised threshold is believed.** Over `[300, -300]` it passes even without
+   `with_help`. The ticket allowed 0% for a gutter. So README.md's advice to record the slope there,
+   and not the run, doesn't close the first gap of the review above.
+4. **Steps and slope are judged apart.** Two 120 mm steps in a passage that rises at 15% pass with
+   help, with each at her limit. She has no way to say that she won't be tipped on a hill.
+5. **A door that nobody asked about needs no staff.** With `needs_staff` left out, a door or a lift is
+   independent, and null is refused. So "it may be locked" can't be recorded, and is never a question.
+6. **A floor where she can rest may not end a flight.** Three `[10, -10]` thresholds, in line across two
+   1000 mm places, are unsuitable as 3 steps in a row, even with 5000 mm as each passage's distance.
+   README.md warns of that, but not of this: three passages with a 20 mm step each are also unsuitable
+   if the middle one is a 1400 mm lift, which holds her whole chair.
+7. **She may ask for more floor than she needs.** For an unmeasured landing in line between `[20]` and
+   `[-20]`, she says "I need 1100 mm", though those steps can't make too long a flight.
+
+### What was tried
+- 10,000 random venues with three stops, each changed in ways whose effect is known. Reordering the
+  file or recording passages from the other end changed no verdict. In 219 it changed which obstacles
+  were listed, as NOTES.md allows. A smaller chair with higher limits, up to 4,294,967,295, was never
+  worse off.
+- The same venues with some or all measurements hidden, and her printed questions answered truthfully
+  until none was left. No leg was wrongly passed or turned away, nothing already known was asked, and
+  it took at most five calls.
+- 40,000 grids of up to 900 floors, with stairs, doors side by side, one-way doors and backing. None
+  crashed or took over 3 s. A visit to 300 tables, backing out of each, took 0.06 s.
+- Nulls and wrong shapes for lifts, flags, steps and `in_line`. Stops that are empty or look like flags,
+  and names with Unicode line breaks or direction marks. Files that are swapped, or come through a slow
+  pipe, and a folder. Each was read rightly or refused. A stop named `-h` needs `--` before it.
+- From another project, a passage built in code, and both records written as JSON and read back.
