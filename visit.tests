@@ -720,6 +720,7 @@ test "someone who can reverse gets the model's verdicts, findings and routes" (s
 }
 
 test "the nooks reach every verdict, long ways backwards and each finding about backing" {
+  set_time_limit(120s)
   var rng = random.new(6), kinds = List<Text>(), reports = List<Report>()
   for _ in 0..2000 {
     survey = Survey { her: reversing_ines(), venue: model.nook_venue(edit rng) }
