@@ -407,6 +407,17 @@ test "she's asked for the steps if a ramp has a run, and for its slope if it has
     == ["front door: what is the staff ramp's slope, and which way does it rise?"]
 }
 
+test "a run gives no slope over a raised threshold, so she asks for it" {
+  var venue = each(ramped([150, -150], 600), ramped([170, -130], 800))
+  report = there_and_back(venue)
+  expect verdicts(report) == [:unknown, :unknown]
+  expect said(report, :unknown)
+    == ["front door: what is the staff ramp's slope, and which way does it rise?"]
+
+  venue.passages["front door"].staff_ramp = Ramp { width_mm: 800, slope_percent: 12 }
+  expect there_and_back(venue).verdict == :with_help
+}
+
 test "a ramp with a run isn't mentioned if there are no steps" {
   report = there_and_back(ramped([], 1600))
   expect report.verdict == :independent

@@ -85,6 +85,17 @@ test "a level ramp is refused over a staircase, and taken over a gutter" with sc
   })
 }
 
+test "a level ramp is refused over steps that rise above it" with scenarios {
+  with_tool(() => {
+    for steps in ["[300, -300]", "[-40, 80, -40]"] {
+      write_file("sill", level_ramp_over(steps))
+      expect run_command("ines sill street table") == refused(
+        "sill: the passage 'front door' has a 0% staff ramp over steps that rise above it"
+      )
+    }
+  })
+}
+
 test "a report that can't be written exits with 3" with scenarios {
   with_tool(() => {
     process = start_command("ines tasca")
