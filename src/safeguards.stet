@@ -1,4 +1,4 @@
-// What reversing and rounding must never do to her. This is worded without the running total, the
+// What reversing and ramps must never do to her. This is worded without the running total, the
 // rules of reversing.stet and the rounded slope, so a slip in those wouldn't get past it. None of
 // this runs.
 import ../findings { Finding, Verdict }
@@ -8,7 +8,7 @@ import ./reasons
 import ./reversing { backed }
 import ./routes { Crossing, Trip }
 import ../traveller { Direction, Limit, Reversing, Traveller }
-import ../venue { Venue }
+import ../venue { Step, Venue }
 import ../visit
 
 spec fn holds_circle(her: Traveller, venue: Venue, place: Text) -> Bool {
@@ -172,8 +172,14 @@ spec fn is_gentle_enough(height: Int, run: Int, limit: Limit) -> Bool {
   height * 10_000 <= limit.slope_percent.units * run
 }
 
-// If she takes a ramp that has a run, its exact slope is within her limit in that direction: alone,
-// or else with help that she's told to ask for.
+// All the height that these steps gain, or else all that they lose. Neither cancels the other.
+spec fn height_of(steps: [Step], is_gain: Bool) -> Int {
+  steps.sum(step => if (step > 0) == is_gain { Int(step).abs() } else { 0 })
+}
+
+// If she takes a ramp that has a run, it has to clear all the steps that go up within that run, and
+// all that go down. Each exact slope is within her limit in its direction: alone, or else with help
+// that she's told to ask for.
 spec fn ramp_is_truly_within_limits(
   her: Traveller,
   venue: Venue,
@@ -184,21 +190,22 @@ spec fn ramp_is_truly_within_limits(
   passage = venue.passages.get(crossing.passage) else return false
   run = passage.staff_ramp?.run_mm else return true
   steps = passage.steps_mm else return false
-  rise = steps.sum(step => Int(step))
-  direction: Direction = if (rise > 0) == (crossing.from == passage.from) { :up } else { :down }
-  is_gentle_enough(rise.abs(), run, her.alone.going(direction))
-    or (her.with_help is some(helped)
-      and is_gentle_enough(rise.abs(), run, helped.going(direction))
-      and any finding in told {
-        finding.at == crossing.passage
-          and finding.verdict == :with_help
-          and finding.issue is :steep(:ramp, named, _, _)
-          and named == direction
-      })
+  every direction: Direction {
+    height = height_of(steps, (direction == :up) == (crossing.from == passage.from))
+    is_gentle_enough(height, run, her.alone.going(direction))
+      or (her.with_help is some(helped)
+        and is_gentle_enough(height, run, helped.going(direction))
+        and any finding in told {
+          finding.at == crossing.passage
+            and finding.verdict == :with_help
+            and finding.issue is :steep(:ramp, named, _, _)
+            and named == direction
+        })
+  }
 }
 
-// Rounding never brings a ramp within her limits.
-pub proof fn rounding_never_flatters(her: Traveller, venue: Venue, stops: [Text]) {
+// A run never makes a ramp seem gentler than it has to be, even by rounding.
+pub proof fn runs_never_flatter(her: Traveller, venue: Venue, stops: [Text]) {
   claim if visit.judge(her, venue, stops) returns report {
     every leg in report.legs {
       every crossing in leg.route {
@@ -250,5 +257,24 @@ proof fn crossing_is_not_flattered(
     }
 
     prove if slope.abs() > alone { reasons.on_crossing(her, venue, crossing, request) }
+  }
+}
+
+// If she takes a ramp that's recorded as level, nothing under it is higher than either of its ends.
+spec fn level_ramp_lies_flat(venue: Venue, crossing: Crossing) -> Bool {
+  passage = venue.passages.get(crossing.passage) else return false
+  if not crossing.by_ramp or passage.staff_ramp?.slope_percent != 0 { return true }
+  steps = passage.steps_mm else return false
+  every count in 0..=steps.size {
+    steps[..count].sum(step => Int(step)) <= 0 and steps[count..].sum(step => Int(step)) >= 0
+  }
+}
+
+// She's never told that a ramp is level if it has to climb.
+pub proof fn level_ramps_never_climb(her: Traveller, venue: Venue, stops: [Text]) {
+  claim if visit.judge(her, venue, stops) returns report {
+    every leg in report.legs {
+      every crossing in leg.route { level_ramp_lies_flat(venue, crossing) }
+    }
   }
 }
