@@ -1,15 +1,5 @@
 # Notes
 
-## Open questions
-- **Should a run be trusted over steps that go both up and down?** The ticket adds the steps up, so
-  over a raised threshold of `[150, -150]` any run gives 0%, and over `[150, -140]` a run of 1000 mm
-  gives 1%. A ramp that has to climb that threshold is far steeper, and she may be sent over it. We
-  do as the ticket says, since the same slopes are believed if they're recorded, and README.md says
-  to record the slope there. It would be safer to ask for the slope of such a ramp.
-- **What if a run gives a slope that's too large to hold?** The ticket says that over 100% isn't bad
-  input, but a percentage ends at about 92 quadrillion, and past that we couldn't tell her the true
-  figure. We refuse the venue. It takes over 400,000 steps, each 2,000 km high, in one passage.
-
 ## Rules that must always hold
 1. I'm only told that a visit works if I can reach every place that I need, and get back to the
    street. I can turn in every stop, or back straight out of it, within my reversing limits, to a
@@ -28,7 +18,7 @@
    passages.
 9. Being able to reverse never gets me a worse answer.
 10. Rounding never brings a ramp within my limits.
-11. A venue that records no run gets the same answers as it did before ramps had runs.
+11. A run never makes a ramp seem gentler than the recorded steps make it.
 
 ## Other rules
 - A measurement that's exactly at her limit passes.
@@ -83,5 +73,5 @@
   running, an unknown field, a repeated name, a passage that doesn't join two different recorded
   places, an `in_line` pair that isn't two of the place's passages, a chair with no size or larger
   than its turning circle, a limit with help that's below the same limit alone, a `reversing` that
-  lacks either of its limits, a passage whose distance is 0, a run of 0, and a ramp with both a run
-  and a slope.
+  lacks either of its limits, a passage whose distance is 0, a run of 0, a ramp with both a run
+  and a slope, and a run whose slope is too large to hold.

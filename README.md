@@ -67,7 +67,7 @@ each corner as a place.
 | `steps_mm` | Each step's height, going from `from` to `to`, and negative if it goes down. `[]` is no steps, and `[20, -20]` is a raised threshold. |
 | `slope_percent` | The steepest slope, signed in the same way. Record a rise and a fall as two passages. |
 | `distance_mm` | From the middle of one place to the middle of the other, and never 0. It only matters when she backs through the passage. |
-| `staff_ramp` | A ramp that staff can lay over the steps, with its `width_mm` and either its signed `slope_percent` or its `run_mm`, but not both. A 0% ramp over measured steps that don't add up to zero is refused. Any other recorded slope is believed. |
+| `staff_ramp` | A ramp that staff can lay over the steps, with its `width_mm` and either its signed `slope_percent` or its `run_mm`, but not both. A 0% ramp is refused if its measured steps don't add up to zero, or ever rise above where they start, so it may only lie over a gutter. Any other recorded slope is believed. |
 | `lift` | Makes the passage a lift, whose `length_mm` has to hold the chair. |
 | `needs_staff` | True if staff have to unlock it or work it. |
 | `one_way` | True if it can't be taken from `to` to `from`. |
@@ -79,8 +79,8 @@ zero to two decimals. This one is 10%:
     "steps_mm": [160], "staff_ramp": {"width_mm": 800, "run_mm": 1600}
 
 A ramp that comes to more than 100% is an ordinary obstacle. If the steps are unmeasured, she's asked
-about them, and not about the slope. **Steps up and down cancel out, so over a raised threshold,
-record the ramp's slope and not its run.**
+about them, and not about the slope. Over steps that go both up and down, a run gives no slope, so
+she's asked for it. **Record the answer in place of the run.**
 
 Her limits on steps in a row apply to a whole flight, up and down counted apart. A landing is short
 if its `space_mm` is less than her chair's length, and steps with only short landings between them
@@ -139,8 +139,9 @@ src/reasons.stet and src/effort.stet.
   her reversing limits.
 - She only backs out of a stop that holds her chair, has one passage and isn't where the visit starts.
   She never backs out of, or past, a floor that's measured and holds her circle.
-- Rounding never brings a ramp within her limits, alone or with help. A ramp with no run is judged by
-  its recorded slope.
+- A ramp with a run is never steeper than she can take, alone or with the help that she's told to ask
+  for, counting all that its steps go up and all that they go down, and with nothing rounded. A ramp
+  with no run is judged by its recorded slope, and if that's 0%, nothing under it is above its ends.
 - No route has more steps in a row than she can take, even if short landings divide the flight.
 - No route relies on a missing measurement, so an unmeasured doorway never counts as wide enough,
   nor an unmeasured distance as short enough.
@@ -158,9 +159,9 @@ src/reasons.stet and src/effort.stet.
 - A leg is unknown only if some route could still turn out to work, taking an unmeasured distance to
   add nothing.
 - Being able to reverse never gets her a worse answer, for the visit or for any leg.
-- It refuses a venue whose names don't fit together, a level ramp over steps that change the level,
-  a ramp with both a run and a slope, a run whose slope is too large to hold (over 92 quadrillion
-  percent), and a list of stops that isn't a visit. It refuses nothing else.
+- It refuses a venue whose names don't fit together, a level ramp over steps that change the level
+  or rise above it, a ramp with both a run and a slope, a run whose slope is too large to hold (over
+  92 quadrillion percent), and a list of stops that isn't a visit. It refuses nothing else.
 
 **What she's told**
 - A leg that isn't independent always has a reason to match: an obstacle, a question or a request
@@ -178,8 +179,8 @@ src/reasons.stet and src/effort.stet.
 REVIEWS.md has a case of each of these.
 - A ramp's run is only used for its slope. **She can be sent backwards along a ramp that's longer
   than she can back,** and nothing checks that a laid ramp leaves her room to turn.
-- A ramp can be steeper than it's judged to be. A recorded slope is believed. With a run, steps up and
-  down cancel out, and the slope of the ground isn't added.
+- A ramp can be steeper than it's judged to be. A recorded slope is believed. With a run, the slope
+  of the ground isn't added.
 - A passage with no steps ends a flight, even if it's too short for her chair to rest in.
 
 **The command** is proved to do the following. src/layout.stet defines a report's lines.

@@ -33,7 +33,8 @@ pub data Ramp {
 }
 
 // Returns the recorded slope, or the one that the run gives over these steps, rounded away from
-// zero. It's none if a measurement is missing, or if it's too large to hold, which is a Mistake.
+// zero. It's none if a measurement is missing, if the run is over steps that go both up and down,
+// or if it's too large to hold, which is a Mistake.
 pub fn Ramp.slope_over(self, steps: List<Step>?) -> Percent? {
   claim result == promises.ramp_slope(self, steps)
   claim if @run_mm is none { result == @slope_percent }
@@ -47,9 +48,16 @@ pub fn Ramp.slope_over(self, steps: List<Step>?) -> Percent? {
   }
 
   run = @run_mm else return @slope_percent
-  rise = (try steps).sum(step => Int(step))
+  rise = try one_way_rise(steps)
   steepness = try Percent(100).mul_div(rise.abs(), run, :up)
   if rise < 0 { -steepness } else { steepness }
+}
+
+// Adds up steps that all go one way. Over any others, a run doesn't say where the ramp peaks.
+fn one_way_rise(recorded: List<Step>?) -> Int? {
+  steps = try recorded
+  if steps.any(step => step > 0) and steps.any(step => step < 0) { return none }
+  steps.sum(step => Int(step))
 }
 
 pub data Lift { length_mm: Millimetres? = none }
@@ -77,6 +85,7 @@ pub type Mistake =
   | no_such_place(passage: Text, place: Text)
   | leads_nowhere(passage: Text)
   | level_ramp(passage: Text)
+  | steps_above_ramp(passage: Text)
   | run_and_slope(passage: Text)
   | slope_too_large(passage: Text)
   | not_at_place(passage: Text, place: Text)
@@ -90,6 +99,8 @@ pub Mistake is Shown {
       :leads_nowhere(passage) => "the passage '{passage}' starts and ends in the same place"
       :level_ramp(passage) =>
         "the passage '{passage}' has a 0% staff ramp over steps that change the level"
+      :steps_above_ramp(passage) =>
+        "the passage '{passage}' has a 0% staff ramp over steps that rise above it"
       :run_and_slope(passage) =>
         "the passage '{passage}' has a staff ramp with both a run and a slope: give just one"
       :slope_too_large(passage) =>
@@ -109,13 +120,14 @@ pub fn Venue.validate(self) fails Mistake {
     if not @places.has(passage.from) { fail Mistake.no_such_place(name, passage.from) }
     if not @places.has(passage.to) { fail Mistake.no_such_place(name, passage.to) }
     if passage.from == passage.to { fail Mistake.leads_nowhere(name) }
-    if passage.staff_ramp?.slope_percent == 0 and passage.changes_level() {
-      fail Mistake.level_ramp(name)
+    if passage.staff_ramp?.slope_percent == 0 and passage.steps_mm is some(steps) {
+      if steps.sum(step => Int(step)) != 0 { fail Mistake.level_ramp(name) }
+      if rise_above_start(steps) { fail Mistake.steps_above_ramp(name) }
     }
 
     if passage.staff_ramp is some(ramp) and ramp.run_mm is not none {
       if ramp.slope_percent is not none { fail Mistake.run_and_slope(name) }
-      if passage.steps_mm is not none and ramp.slope_over(passage.steps_mm) is none {
+      if one_way_rise(passage.steps_mm) is not none and ramp.slope_over(passage.steps_mm) is none {
         fail Mistake.slope_too_large(name)
       }
     }
@@ -130,8 +142,16 @@ pub fn Venue.validate(self) fails Mistake {
   }
 }
 
-fn Passage.changes_level(self) -> Bool {
-  @steps_mm is some(steps) and steps.sum(step => Int(step)) != 0
+fn rise_above_start(steps: [Step]) -> Bool {
+  claim result == promises.rise_above_start(steps)
+
+  var height = 0
+  for step in steps {
+    height += step
+    if height > 0 { return true }
+  }
+
+  false
 }
 
 fn Venue.has_passage_at(self, place: Str, name: Str) -> Bool {

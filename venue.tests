@@ -62,22 +62,24 @@ fn is_accepted(steps_mm: List<Step>?, slope_percent: Slope?) -> Bool {
   true
 }
 
-test "a ramp is believed, unless it's level and its ends aren't" (
+test "a ramp is believed, unless it's level over anything but a gutter" (
   steps: List<Step>,
   slope: Slope?,
 ) {
-  var height = 0
-  for step in steps { height += step }
-  expect is_accepted(steps, 0) == (height == 0)
-  expect is_accepted(steps, slope) == (height == 0 or slope != 0)
+  heights = List.filled_by(steps.size + 1, count => steps[..count].sum(step => Int(step)))
+  is_gutter = heights.last() == 0 and heights.max() == 0
+  expect is_accepted(steps, 0) == is_gutter
+  expect is_accepted(steps, slope) == (is_gutter or slope != 0)
   expect is_accepted(none, each<Slope?>(0, slope))
 }
 
-test "a level ramp may lie over any steps that come back to where they began" (heights: List<u8>) {
-  rises = heights.map(height => i32(height) + 1)
-  steps = rises.map(rise => Step(rise)) + rises.map(rise => Step(-rise))
-  expect is_accepted(steps, 0)
-  expect not is_accepted(steps + [each<Step>(1, -1)], 0)
+test "a level ramp may lie over any gutter, but not over a raised threshold" (heights: List<u8>) {
+  rises = heights.map(height => Step(i32(height) + 1))
+  drops = rises.map(rise => Step(-rise))
+  expect is_accepted(drops + rises, 0) and is_accepted(drops + rises + drops + rises, 0)
+  expect not is_accepted(drops + rises + [each<Step>(1, -1)], 0)
+  expect is_accepted(rises + drops, 0) == heights.is_empty()
+  expect not is_accepted(drops + rises + [1, -1], 0)
 }
 
 fn front_ramp(fields: Str) -> Ramp? {
@@ -109,11 +111,10 @@ test "a run's slope is the steps' sum over the run, rounded away from zero" {
   expect slope_of([160], 1600) == 10
   expect slope_of([20, 160], 1199) == 15.02
   expect slope_of([-20, -160], 1199) == -15.02
-  expect slope_of([40, -200], 1600) == -10
   expect slope_of([1], 4_294_967_295) == 0.01
   expect slope_of([-2_147_483_648], 1) == -214_748_364_800
-  expect slope_of(each<List<Step>>([], [-40, 40]), 1600) == 0
-  expect slope_of(none, 1600) is none
+  expect slope_of([], 1600) == 0
+  expect slope_of(each<List<Step>?>(none, [40, -200], [-40, 40]), 1600) is none
 }
 
 fn validate_tower(step_count: Size) {

@@ -702,7 +702,7 @@ fn answer(edit venue: Venue, question: Finding) {
       if question.issue is :gap_unmeasured(..) {
         ramp.width_mm = 2000
       } else {
-        ramp.slope_percent = 1
+        ramp = Ramp { ..ramp, slope_percent: 1, run_mm: none }
       }
     }
   }

@@ -102,11 +102,11 @@ test "a ramp with a run has no question about its slope, even if the steps are u
     == [(:with_help, :needs_ramp), (:unknown, :steps_unmeasured)]
 }
 
-test "a slope from a run is taken both up and down, if a step goes against it" {
+test "a run gives a slope over steps that go one way, and a question over any others" {
   ramp = Ramp { width_mm: 800, run_mm: 1000 }
   expect going_out(Passage { ..door(), steps_mm: [80] }, ramp) == [(:with_help, :needs_ramp)]
   expect going_out(Passage { ..door(), steps_mm: [100, -20] }, ramp)
-    == [(:with_help, :needs_ramp), (:with_help, :steep(:ramp, :up, 8, 6))]
+    == [(:with_help, :needs_ramp), (:unknown, :slope_unmeasured(:ramp))]
 }
 
 test "a lift has to be as long as the chair, and may need staff" {

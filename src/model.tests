@@ -41,10 +41,15 @@ fn random_passage(edit rng: Rng) -> Passage {
   passage
 }
 
-// A level ramp over steps that change the level would be refused, so it gets the gentlest slope.
+// A level ramp over anything but a gutter would be refused, so it gets the gentlest slope.
 fn tilt_ramp(edit passage: Passage) {
-  rise = (passage.steps_mm else []).sum(step => Int(step))
-  if rise != 0 and edit passage.staff_ramp is some(ramp) and ramp.slope_percent == 0 {
+  var rise = 0, peak = 0
+  for step in passage.steps_mm else [] {
+    rise += step
+    peak = max(peak, rise)
+  }
+
+  if (rise != 0 or peak > 0) and edit passage.staff_ramp is some(ramp) and ramp.slope_percent == 0 {
     ramp.slope_percent = if rise > 0 { 0.01 } else { -0.01 }
   }
 }
@@ -355,13 +360,18 @@ fn Outlook.can_cross(self, crossing: Crossing) -> Bool {
   @can_roll(slope, sign) and under.all(rise => @can_roll(slope.abs(), rise.sign()))
 }
 
-// A run's slope is counted in hundredths of a percent, with one more for any remainder.
+// A run's slope is counted in hundredths of a percent, with one more for any remainder. It has none
+// if a step goes against those before it.
 pub fn ramp_slope(passage: Passage) -> Percent? {
   ramp = try passage.staff_ramp
   if ramp.slope_percent is some(recorded) { return recorded }
   run = Int(try ramp.run_mm)
   var scaled = 0
-  for step in try passage.steps_mm { scaled += Int(step) * 10_000 }
+  for step in try passage.steps_mm {
+    if scaled.sign() == -Int(step).sign() { return none }
+    scaled += Int(step) * 10_000
+  }
+
   Percent.units(scaled / run + if scaled % run == 0 { 0 } else { scaled.sign() })
 }
 

@@ -53,17 +53,26 @@ pub spec fn can_step(
 
 spec fn rise(steps: [Step]) -> Int { steps.sum(step => Int(step)) }
 
+pub spec fn rise_above_start(steps: [Step]) -> Bool {
+  any count in 0..=steps.size { rise(steps[..count]) > 0 }
+}
+
+pub spec fn go_one_way(steps: [Step]) -> Bool {
+  (every step in steps { step > 0 }) or every step in steps { step < 0 }
+}
+
 // A ramp's steepness in hundredths of a percent, rounded up.
 spec fn hundredths(steps: [Step], run: RampRun) -> Int {
   (rise(steps).abs() * 10_000).ceil_div(run)
 }
 
-// The slope that's recorded, or else the one that the run gives, if a Percent can hold that.
+// The slope that's recorded, or else the one that the run gives, if a Percent can hold that. A
+// run gives none over steps that go both up and down.
 pub spec fn ramp_slope(ramp: Ramp, steps: List<Step>?) -> Percent? {
   run = ramp.run_mm else return ramp.slope_percent
   measured = steps else return none
   size = hundredths(measured, run)
-  if size > Int.max_value() { return none }
+  if not go_one_way(measured) or size > Int.max_value() { return none }
   Percent.units(if rise(measured) > 0 { size } else { -size })
 }
 
@@ -265,18 +274,21 @@ pub spec fn is_consistent(venue: Venue) -> Bool {
     }
 }
 
-// A level ramp ends as high as it starts. Any other recorded slope could fit, with the right run.
+// A level ramp ends as high as it starts, and has nothing higher under it. Any other recorded slope
+// could fit, with the right run.
 spec fn ramp_could_be_real(passage: Passage) -> Bool {
   steps = passage.steps_mm else return true
-  passage.staff_ramp?.slope_percent != 0 or steps.sum(step => Int(step)) == 0
+  passage.staff_ramp?.slope_percent != 0 or (rise(steps) == 0 and not rise_above_start(steps))
 }
 
-// A run stands in place of a slope, and gives one that a Percent can hold.
+// A run stands in place of a slope, and any that it gives is one that a Percent can hold.
 spec fn run_is_usable(passage: Passage) -> Bool {
   ramp = passage.staff_ramp else return true
   run = ramp.run_mm else return true
   ramp.slope_percent is none
-    and (passage.steps_mm is not some(steps) or hundredths(steps, run) <= Int.max_value())
+    and (passage.steps_mm is not some(steps)
+      or not go_one_way(steps)
+      or hundredths(steps, run) <= Int.max_value())
 }
 
 pub spec fn touches(venue: Venue, name: Text, place: Text) -> Bool {

@@ -257,7 +257,19 @@ proof fn crossing_is_not_flattered(
     }
 
     prove if slope.abs() > alone { reasons.on_crossing(her, venue, crossing, request) }
+    if ramp.run_mm is not none and passage.steps_mm is some(steps) { nothing_cancels(steps) }
   }
+}
+
+proof fn nothing_cancels(steps: [Step]) {
+  require promises.go_one_way(steps)
+
+  spec rise = steps.sum(step => Int(step))
+  claim height_of(steps, true) == max(rise, 0) and height_of(steps, false) == max(-rise, 0)
+
+  decreases steps.size
+
+  if steps.size > 0 { nothing_cancels(steps[..steps.size - 1]) }
 }
 
 // If she takes a ramp that's recorded as level, nothing under it is higher than either of its ends.
@@ -275,6 +287,27 @@ pub proof fn level_ramps_never_climb(her: Traveller, venue: Venue, stops: [Text]
   claim if visit.judge(her, venue, stops) returns report {
     every leg in report.legs {
       every crossing in leg.route { level_ramp_lies_flat(venue, crossing) }
+    }
+  }
+
+  if visit.judge(her, venue, stops) returns report and report.verdict.passes() {
+    prove every leg in report.legs {
+      every at in 0..leg.route.size { level_ramp_lies_flat(venue, leg.route[at]) }
+    } by {
+      crossing_lies_flat(her, venue, leg.route[at], leg.verdict)
+    }
+  }
+}
+
+proof fn crossing_lies_flat(her: Traveller, venue: Venue, crossing: Crossing, outlook: Verdict) {
+  require outlook is :independent | :with_help and promises.can_cross(her, venue, crossing, outlook)
+  require promises.is_consistent(venue)
+  claim level_ramp_lies_flat(venue, crossing)
+
+  if venue.passages.get(crossing.passage)?.steps_mm is some(steps) {
+    prove every count in 0..=steps.size {
+      steps[..count].sum(step => Int(step)) + steps[count..].sum(step => Int(step))
+        == steps.sum(step => Int(step))
     }
   }
 }

@@ -59,7 +59,7 @@ fn Survey.on_crossing(self, crossing: Crossing, flight: [Int]) -> List<Finding> 
   if crossing.by_ramp and passage.staff_ramp is some(ramp) {
     notes.add(:with_help, :needs_ramp)
     notes.measure(:ramp_width, ramp.width_mm, @width())
-    if ramp.slope_percent is none and ramp.run_mm is none {
+    if model.ramp_slope(passage) is none and (ramp.run_mm is none or passage.steps_mm is not none) {
       notes.add(:unknown, :slope_unmeasured(:ramp))
     }
 
