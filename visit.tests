@@ -3,8 +3,8 @@ import ./findings { Issue }
 import ./src/model { Outlook }
 import ./src/samples { ines, level, reversing_ines, venue_of }
 import ./src/survey { Survey }
-import ./traveller { Limit, Limits, Millimetres }
-import ./venue { Lift, Passage, Place, Ramp, RampRun, Step }
+import ./traveller { Limit, Limits, Millimetres, Percent }
+import ./venue { Lift, Passage, Place, Ramp, RampRun, Slope, Step }
 import ./wording
 
 fn cafe() -> Venue {
@@ -416,6 +416,50 @@ test "a run gives no slope over a raised threshold, so she asks for it" {
 
   venue.passages["front door"].staff_ramp = Ramp { width_mm: 800, slope_percent: 12 }
   expect there_and_back(venue).verdict == :with_help
+}
+
+fn on_hill(slope_percent: Slope?) -> Venue {
+  var venue = ramped([160], 1600)
+  venue.passages["front door"].slope_percent = slope_percent
+  venue
+}
+
+// The slopes that she's told the ramp has.
+fn ramp_slopes(report: Report) -> Set<Percent> {
+  Set.of(
+    report.legs
+      .flat_map(leg => leg.findings)
+      .filter_map(finding => if finding.issue is :steep(:ramp, _, slope, _) { slope } else { none })
+  )
+}
+
+test "a ramp on a hill is as steep as both together, whichever way the door is recorded" {
+  var venue = on_hill(10)
+  report = there_and_back(venue)
+  expect verdicts(report) == [:unsuitable, :unsuitable]
+  expect said(report, :unsuitable).sorted() == too_steep("20%")
+
+  edit door = venue.passages["front door"]
+  door = Passage { ..door, from: "table", to: "street", steps_mm: [-160], slope_percent: -10 }
+  expect there_and_back(venue) == report
+}
+
+test "a hill is only added to a run's slope if it's measured, and goes the same way as the steps" {
+  (hill, verdict, slope) = each<(Slope?, Verdict, Percent)>(
+    (5, :with_help, 15),
+    (5.01, :unsuitable, 15.01),
+    (-10, :with_help, 10),
+    (none, :unknown, 10),
+  )
+  report = there_and_back(on_hill(hill))
+  expect report.verdict == verdict and ramp_slopes(report).keys() == [slope]
+}
+
+test "a hill is never added to a recorded slope" {
+  var venue = on_hill(10)
+  venue.passages["front door"].staff_ramp = Ramp { width_mm: 800, slope_percent: 10 }
+  report = there_and_back(venue)
+  expect report.verdict == :with_help and ramp_slopes(report).keys() == [10]
 }
 
 test "a ramp with a run isn't mentioned if there are no steps" {
