@@ -7,7 +7,7 @@ import ./promises { is_fair, is_route }
 import ./reasons
 import ./reversing { backed }
 import ./routes { Crossing, Trip }
-import ../traveller { Direction, Limit, Reversing, Traveller }
+import ../traveller { Direction, Percent, Reversing, Traveller }
 import ../venue { Step, Venue }
 import ../visit
 
@@ -167,9 +167,29 @@ proof fn route_still_works(
   }
 }
 
+// What a ramp has to climb or descend within its run, on top of the slope of the ground. That's in
+// hundredths of a percent, and negative if it goes the other way.
+spec data Incline { direction: Direction, height: Int, run: Int, ground: Int }
+
 // This multiplies in place of dividing, so nothing is rounded.
-spec fn is_gentle_enough(height: Int, run: Int, limit: Limit) -> Bool {
-  height * 10_000 <= limit.slope_percent.units * run
+spec fn Incline.is_at_most(self, slope: Percent) -> Bool {
+  @height * 10_000 + @ground * @run <= slope.units * @run
+}
+
+// It's within her limit alone. Or it's within her limit with help, and she's told to ask for that,
+// on a slope that's no gentler. If the steps add to it, that's the ramp's slope.
+spec fn Incline.is_expected(self, her: Traveller, passage: Text, told: [Finding]) -> Bool {
+  @is_at_most(her.alone.going(@direction).slope_percent)
+    or (her.with_help is some(helped)
+      and @is_at_most(helped.going(@direction).slope_percent)
+      and any finding in told {
+        finding.at == passage
+          and finding.verdict == :with_help
+          and finding.issue is :steep(surface, named, slope, _)
+          and (surface == :ramp or @height == 0)
+          and named == @direction
+          and @is_at_most(slope)
+      })
 }
 
 // All the height that these steps gain, or else all that they lose. Neither cancels the other.
@@ -178,8 +198,7 @@ spec fn height_of(steps: [Step], is_gain: Bool) -> Int {
 }
 
 // If she takes a ramp that has a run, it has to clear all the steps that go up within that run, and
-// all that go down. Each exact slope is within her limit in its direction: alone, or else with help
-// that she's told to ask for.
+// all that go down. It may stand on the passage's hill, or on a level part.
 spec fn ramp_is_truly_within_limits(
   her: Traveller,
   venue: Venue,
@@ -190,21 +209,17 @@ spec fn ramp_is_truly_within_limits(
   passage = venue.passages.get(crossing.passage) else return false
   run = passage.staff_ramp?.run_mm else return true
   steps = passage.steps_mm else return false
+  hill = passage.slope_percent else return false
   every direction: Direction {
-    height = height_of(steps, (direction == :up) == (crossing.from == passage.from))
-    is_gentle_enough(height, run, her.alone.going(direction))
-      or (her.with_help is some(helped)
-        and is_gentle_enough(height, run, helped.going(direction))
-        and any finding in told {
-          finding.at == crossing.passage
-            and finding.verdict == :with_help
-            and finding.issue is :steep(:ramp, named, _, _)
-            and named == direction
-        })
+    is_gain = (direction == :up) == (crossing.from == passage.from)
+    on_level = Incline { direction, height: height_of(steps, is_gain), run, ground: 0 }
+    on_hill = Incline { ..on_level, ground: if is_gain { hill.units } else { -hill.units } }
+    on_level.is_expected(her, crossing.passage, told)
+      and on_hill.is_expected(her, crossing.passage, told)
   }
 }
 
-// A run never makes a ramp seem gentler than it has to be, even by rounding.
+// A run never makes a ramp seem gentler than its steps and its hill make it, even by rounding.
 pub proof fn runs_never_flatter(her: Traveller, venue: Venue, stops: [Text]) {
   claim if visit.judge(her, venue, stops) returns report {
     every leg in report.legs {
