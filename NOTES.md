@@ -18,7 +18,7 @@
    passages.
 9. Being able to reverse never gets me a worse answer.
 10. Rounding never brings a ramp within my limits.
-11. A run never makes a ramp seem gentler than the recorded steps make it.
+11. A run never makes a ramp seem gentler than the recorded steps and hill make it.
 
 ## Other rules
 - A measurement that's exactly at her limit passes.
@@ -47,7 +47,8 @@
   step goes against the ramp's slope, she has to be able to take that slope both up and down.
 - Steps under a ramp have to be measured, since a ramp can't be trusted without them.
 - A slope that's worked out from a run is judged and worded as a recorded one is. If a ramp has
-  neither, she's asked for its slope, and not for its run.
+  neither, she's asked for its slope, and not for its run. A hill that's unmeasured adds nothing to
+  it, and is a question of its own.
 - Too long a flight is one obstacle or request for up, and one for down. It names the passage where
   her count passes the limit, and gives the count up to the end of that passage. A high step is still
   named in each passage that has one.

@@ -78,6 +78,10 @@ zero to two decimals. This one is 10%:
 
     "steps_mm": [160], "staff_ramp": {"width_mm": 800, "run_mm": 1600}
 
+If the passage's own slope is measured, and has the same sign as the steps, it's added, so on a 10%
+hill that ramp is 20%. Nothing is ever added to a recorded slope. **The hill is taken to lie under the
+ramp, so where it doesn't, record the ramp's slope.**
+
 A ramp that comes to more than 100% is an ordinary obstacle. If the steps are unmeasured, she's asked
 about them, and not about the slope. Over steps that go both up and down, a run gives no slope, so
 she's asked for it. **Record the answer in place of the run.**
@@ -140,8 +144,9 @@ src/reasons.stet and src/effort.stet.
 - She only backs out of a stop that holds her chair, has one passage and isn't where the visit starts.
   She never backs out of, or past, a floor that's measured and holds her circle.
 - A ramp with a run is never steeper than she can take, alone or with the help that she's told to ask
-  for, counting all that its steps go up and all that they go down, and with nothing rounded. A ramp
-  with no run is judged by its recorded slope, and if that's 0%, nothing under it is above its ends.
+  for, and that request never gives a gentler slope than the true one. This counts all that its steps
+  go up, all that they go down and the passage's hill, with nothing rounded.
+- A ramp with no run is judged by its recorded slope. If that's 0%, nothing under it is above its ends.
 - No route has more steps in a row than she can take, even if short landings divide the flight.
 - No route relies on a missing measurement, so an unmeasured doorway never counts as wide enough,
   nor an unmeasured distance as short enough.
@@ -179,8 +184,8 @@ src/reasons.stet and src/effort.stet.
 REVIEWS.md has a case of each of these.
 - A ramp's run is only used for its slope. **She can be sent backwards along a ramp that's longer
   than she can back,** and nothing checks that a laid ramp leaves her room to turn.
-- A ramp can be steeper than it's judged to be. A recorded slope is believed. With a run, the slope
-  of the ground isn't added.
+- A ramp can be steeper than it's judged to be. A recorded slope is believed, unless it's an
+  impossible 0%.
 - A passage with no steps ends a flight, even if it's too short for her chair to rest in.
 
 **The command** is proved to do the following. src/layout.stet defines a report's lines.

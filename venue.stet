@@ -32,24 +32,30 @@ pub data Ramp {
   run_mm: RampRun? = none,  // From end to end when it's laid, measured on the level.
 }
 
-// Returns the recorded slope, or the one that the run gives over these steps, rounded away from
-// zero. It's none if a measurement is missing, if the run is over steps that go both up and down,
-// or if it's too large to hold, which is a Mistake.
-pub fn Ramp.slope_over(self, steps: List<Step>?) -> Percent? {
-  claim result == promises.ramp_slope(self, steps)
+// Returns the recorded slope, or the one that the run gives over the passage's steps, rounded away
+// from zero, with the passage's own slope added if that goes the same way. It's none if the ramp or
+// the steps are unmeasured, if the run is over steps that go both up and down, or if it's too large
+// to hold, which is a Mistake.
+pub fn Ramp.slope_over(self, passage: Passage) -> Percent? {
+  claim result == promises.ramp_slope(self, passage)
   claim if @run_mm is none { result == @slope_percent }
 
   // The rounded slope is within a limit just when the exact one is.
-  claim if @run_mm is some(length) and steps is some(measured) and result is some(slope) {
+  claim if @run_mm is some(length) and passage.steps_mm is some(steps) and result is some(slope) {
     every limit: Steepness {
       (-limit <= slope <= limit)
-        == (measured.sum(step => Int(step)).abs() * 10_000 <= limit.units * length)
+        == (steps.sum(step => Int(step)).abs() * 10_000
+          <= (limit.units - promises.added_hill(steps, passage.slope_percent)) * length)
     }
   }
 
   run = @run_mm else return @slope_percent
-  rise = try one_way_rise(steps)
-  steepness = try Percent(100).mul_div(rise.abs(), run, :up)
+  rise = try one_way_rise(passage.steps_mm)
+  var steepness = try Percent(100).mul_div(rise.abs(), run, :up)
+  if passage.slope_percent is some(hill) and hill.units.sign() == rise.sign() {
+    steepness = try steepness.checked_add(hill.abs())
+  }
+
   if rise < 0 { -steepness } else { steepness }
 }
 
@@ -127,7 +133,7 @@ pub fn Venue.validate(self) fails Mistake {
 
     if passage.staff_ramp is some(ramp) and ramp.run_mm is not none {
       if ramp.slope_percent is not none { fail Mistake.run_and_slope(name) }
-      if one_way_rise(passage.steps_mm) is not none and ramp.slope_over(passage.steps_mm) is none {
+      if one_way_rise(passage.steps_mm) is not none and ramp.slope_over(passage) is none {
         fail Mistake.slope_too_large(name)
       }
     }

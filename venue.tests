@@ -105,7 +105,9 @@ test "a run of 0 is refused, and so is a run beside a slope" {
   expect venue_of([("door", door)]).validate() fails Mistake.run_and_slope("door")
 }
 
-fn slope_of(steps: List<Step>?, run_mm: RampRun) -> Percent? { Ramp { run_mm }.slope_over(steps) }
+fn slope_of(steps_mm: List<Step>?, run_mm: RampRun, hill: Slope? = 0) -> Percent? {
+  Ramp { run_mm }.slope_over(Passage { ..level("a", "b"), steps_mm, slope_percent: hill })
+}
 
 test "a run's slope is the steps' sum over the run, rounded away from zero" {
   expect slope_of([160], 1600) == 10
@@ -117,6 +119,15 @@ test "a run's slope is the steps' sum over the run, rounded away from zero" {
   expect slope_of(each<List<Step>?>(none, [40, -200], [-40, 40]), 1600) is none
 }
 
+test "a hill is added to a run's slope if it goes the same way as the steps" {
+  expect slope_of([160], 1600, 0.01) == 10.01
+  expect slope_of([-20, -160], 1199, -100) == -115.02
+  expect slope_of([160], 1600, each<Slope?>(none, -0.01, -100)) == 10
+  expect slope_of([-160], 1600, 10) == -10
+  expect slope_of([], 1600, each<Slope?>(10, -10)) == 0
+  expect slope_of([160, -10], 1600, 10) is none
+}
+
 fn validate_tower(step_count: Size) {
   steps_mm = List.filled<Step>(step_count, 2_147_483_647)
   door = Passage { ..level("a", "b"), steps_mm, staff_ramp: Ramp { run_mm: 1 } }
@@ -126,4 +137,15 @@ fn validate_tower(step_count: Size) {
 test "a run's slope is only refused if it's too large to hold" {
   validate_tower(429_496)
   expect validate_tower(429_497) fails Mistake.slope_too_large("door")
+}
+
+test "a hill can be what makes a run's slope too large to hold" {
+  // On the level, these steps leave a Percent just 58.07 to spare.
+  steps_mm = List.filled<Step>(429_496, 2_147_483_647) + [1_567_233_565]
+  var door = Passage { ..level("a", "b"), steps_mm, staff_ramp: Ramp { run_mm: 1 } }
+  door.slope_percent = 58.07
+  venue_of([("door", door)]).validate()
+
+  door.slope_percent = 58.08
+  expect venue_of([("door", door)]).validate() fails Mistake.slope_too_large("door")
 }

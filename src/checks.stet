@@ -43,7 +43,7 @@ pub fn check_passage(
   var found = check_gap(name, :passage_width, passage.width_mm, needed_width(her.chair))
   found += check_slope(her, name, :floor, passage.slope_percent, rising)
   found += match ramp {
-    some(laid) => check_ramp(her, name, laid, passage.steps_mm, rising)
+    some(laid) => check_ramp(her, name, laid, passage, rising)
     none => check_steps(her, name, before, passage.steps_mm, rising)
   }
 
@@ -188,37 +188,37 @@ fn check_ramp(
   her: Traveller,
   at: Str,
   ramp: Ramp,
-  recorded_steps: List<Step>?,
+  passage: Passage,
   rising: Direction,
 ) -> List<Finding> {
   claim every outlook: Verdict {
     if outlook != :unsuitable {
       all_within(result, outlook)
-        == promises.can_use_ramp(her, ramp, recorded_steps, rising == :up, outlook)
+        == promises.can_use_ramp(her, ramp, passage, rising == :up, outlook)
     }
   }
 
   claim every finding: Finding {
     result.has(finding)
-      == (finding.at == at and reasons.on_ramp(her, ramp, recorded_steps, rising == :up, finding))
+      == (finding.at == at and reasons.on_ramp(her, ramp, passage, rising == :up, finding))
   }
 
-  claim if promises.can_use_ramp(her, ramp, recorded_steps, rising == :up, :with_help) {
-    result.size == effort.requests_on_ramp(her, ramp, recorded_steps, rising == :up)
+  claim if promises.can_use_ramp(her, ramp, passage, rising == :up, :with_help) {
+    result.size == effort.requests_on_ramp(her, ramp, passage, rising == :up)
   }
 
   var found: List<Finding> = [Finding { at, issue: :needs_ramp, verdict: :with_help }]
   found += check_gap(at, :ramp_width, ramp.width_mm, needed_width(her.chair))
 
   // With a run, the answer about the steps will give the slope too.
-  ramp_slope = ramp.slope_over(recorded_steps)
-  if ramp.run_mm is none or recorded_steps is not none {
+  ramp_slope = ramp.slope_over(passage)
+  if ramp.run_mm is none or passage.steps_mm is not none {
     found += check_slope(her, at, :ramp, ramp_slope, rising)
   }
 
   // A ramp over a raised threshold goes down as well as up, so the steps still have to be known.
-  steps =
-    recorded_steps else return found + [Finding { at, issue: :steps_unmeasured, verdict: :unknown }]
+  steps = passage.steps_mm
+    else return found + [Finding { at, issue: :steps_unmeasured, verdict: :unknown }]
   if ramp_slope is some(slope) and steps.any(step => (step > 0) != (slope > 0)) {
     found += check_slope(her, at, :ramp, slope, rising.opposite())
   }

@@ -63,16 +63,16 @@ pub spec fn requests_on_steps(
 pub spec fn requests_on_ramp(
   her: Traveller,
   ramp: Ramp,
-  steps: List<Step>?,
+  passage: Passage,
   is_forward: Bool,
 ) -> Int {
-  far_side = if goes_both_ways(ramp, steps) {
-    requests_on_slope(her, ramp_slope(ramp, steps), not is_forward)
+  far_side = if goes_both_ways(ramp, passage) {
+    requests_on_slope(her, ramp_slope(ramp, passage), not is_forward)
   } else {
     0
   }
 
-  1 + requests_on_slope(her, ramp_slope(ramp, steps), is_forward) + far_side
+  1 + requests_on_slope(her, ramp_slope(ramp, passage), is_forward) + far_side
 }
 
 pub spec fn requests_in_passage(
@@ -85,7 +85,7 @@ pub spec fn requests_in_passage(
   one_if(passage.needs_staff)
     + requests_on_slope(her, passage.slope_percent, is_forward)
     + match ramp {
-      some(laid) => requests_on_ramp(her, laid, passage.steps_mm, is_forward)
+      some(laid) => requests_on_ramp(her, laid, passage, is_forward)
       none => requests_on_steps(her, before, passage.steps_mm, is_forward)
     }
 }

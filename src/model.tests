@@ -372,6 +372,8 @@ pub fn ramp_slope(passage: Passage) -> Percent? {
     scaled += Int(step) * 10_000
   }
 
+  hill = (passage.slope_percent else 0).units
+  if hill.sign() == scaled.sign() { scaled += hill * run }
   Percent.units(scaled / run + if scaled % run == 0 { 0 } else { scaled.sign() })
 }
 

@@ -61,41 +61,48 @@ pub spec fn go_one_way(steps: [Step]) -> Bool {
   (every step in steps { step > 0 }) or every step in steps { step < 0 }
 }
 
+// The steepness of a measured hill that goes the same way as the steps, in hundredths of a percent.
+pub spec fn added_hill(steps: [Step], hill: Percent?) -> Int {
+  measured = hill else return 0
+  if rise(steps) > 0 { return max(measured.units, 0) }
+  if rise(steps) < 0 { max(-measured.units, 0) } else { 0 }
+}
+
 // A ramp's steepness in hundredths of a percent, rounded up.
-spec fn hundredths(steps: [Step], run: RampRun) -> Int {
-  (rise(steps).abs() * 10_000).ceil_div(run)
+spec fn hundredths(steps: [Step], run: RampRun, hill: Percent?) -> Int {
+  (rise(steps).abs() * 10_000).ceil_div(run) + added_hill(steps, hill)
 }
 
 // The slope that's recorded, or else the one that the run gives, if a Percent can hold that. A
 // run gives none over steps that go both up and down.
-pub spec fn ramp_slope(ramp: Ramp, steps: List<Step>?) -> Percent? {
+pub spec fn ramp_slope(ramp: Ramp, passage: Passage) -> Percent? {
   run = ramp.run_mm else return ramp.slope_percent
-  measured = steps else return none
-  size = hundredths(measured, run)
+  measured = passage.steps_mm else return none
+  size = hundredths(measured, run, passage.slope_percent)
   if not go_one_way(measured) or size > Int.max_value() { return none }
   Percent.units(if rise(measured) > 0 { size } else { -size })
 }
 
 // The ramp lies over a step that goes against its slope, as on a raised threshold.
-pub spec fn goes_both_ways(ramp: Ramp, steps: List<Step>?) -> Bool {
-  steps is some(measured)
-    and ramp_slope(ramp, steps) is some(slope)
+pub spec fn goes_both_ways(ramp: Ramp, passage: Passage) -> Bool {
+  passage.steps_mm is some(measured)
+    and ramp_slope(ramp, passage) is some(slope)
     and any step in measured { (step > 0 and slope < 0) or (step < 0 and slope > 0) }
 }
 
 pub spec fn can_use_ramp(
   her: Traveller,
   ramp: Ramp,
-  steps: List<Step>?,
+  passage: Passage,
   is_forward: Bool,
   outlook: Verdict,
 ) -> Bool {
   outlook != :independent
-    and (steps is not none or outlook == :unknown)
+    and (passage.steps_mm is not none or outlook == :unknown)
     and is_wide_enough(her, ramp.width_mm, outlook)
-    and can_roll(her, ramp_slope(ramp, steps), is_forward, outlook)
-    and (not goes_both_ways(ramp, steps)
-      or can_roll(her, ramp_slope(ramp, steps), not is_forward, outlook))
+    and can_roll(her, ramp_slope(ramp, passage), is_forward, outlook)
+    and (not goes_both_ways(ramp, passage)
+      or can_roll(her, ramp_slope(ramp, passage), not is_forward, outlook))
 }
 
 pub spec fn can_pass(
@@ -110,7 +117,7 @@ pub spec fn can_pass(
     and (passage.lift is not some(lift) or fits(lift.length_mm, her.chair.length_mm, outlook))
     and (not passage.needs_staff or outlook != :independent)
     and match ramp {
-      some(laid) => can_use_ramp(her, laid, passage.steps_mm, is_forward, outlook)
+      some(laid) => can_use_ramp(her, laid, passage, is_forward, outlook)
       none => can_step(her, passage.steps_mm, is_forward, outlook)
     }
 }
@@ -288,7 +295,7 @@ spec fn run_is_usable(passage: Passage) -> Bool {
   ramp.slope_percent is none
     and (passage.steps_mm is not some(steps)
       or not go_one_way(steps)
-      or hundredths(steps, run) <= Int.max_value())
+      or hundredths(steps, run, passage.slope_percent) <= Int.max_value())
 }
 
 pub spec fn touches(venue: Venue, name: Text, place: Text) -> Bool {

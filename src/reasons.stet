@@ -128,17 +128,18 @@ pub spec fn on_steps(
 pub spec fn on_ramp(
   her: Traveller,
   ramp: Ramp,
-  steps: List<Step>?,
+  passage: Passage,
   is_forward: Bool,
   finding: Finding,
 ) -> Bool {
-  waits_for_steps = ramp.run_mm is not none and steps is none
+  waits_for_steps = ramp.run_mm is not none and passage.steps_mm is none
   (finding.issue is :needs_ramp and finding.verdict == :with_help)
-    or (steps is none and asks_about_steps(finding))
+    or (passage.steps_mm is none and asks_about_steps(finding))
     or in_gap(:ramp_width, ramp.width_mm, width(her), finding)
-    or (not waits_for_steps and on_slope(her, :ramp, ramp_slope(ramp, steps), is_forward, finding))
-    or (promises.goes_both_ways(ramp, steps)
-      and on_slope(her, :ramp, ramp_slope(ramp, steps), not is_forward, finding))
+    or (not waits_for_steps
+      and on_slope(her, :ramp, ramp_slope(ramp, passage), is_forward, finding))
+    or (promises.goes_both_ways(ramp, passage)
+      and on_slope(her, :ramp, ramp_slope(ramp, passage), not is_forward, finding))
 }
 
 spec fn width(her: Traveller) -> Int { her.chair.width_mm + her.chair.spare_width_mm }
@@ -158,7 +159,7 @@ pub spec fn in_passage(
       and in_gap(:lift_length, lift.length_mm, her.chair.length_mm, finding))
     or (passage.needs_staff and finding.issue is :needs_staff and finding.verdict == :with_help)
     or match ramp {
-      some(laid) => on_ramp(her, laid, passage.steps_mm, is_forward, finding)
+      some(laid) => on_ramp(her, laid, passage, is_forward, finding)
       none => on_steps(her, passage.steps_mm, is_forward, finding)
     }
 }

@@ -1,7 +1,7 @@
 // What reversing and ramps must never do to her. This is worded without the running total, the
 // rules of reversing.stet and the rounded slope, so a slip in those wouldn't get past it. None of
 // this runs.
-import ../findings { Finding, Verdict }
+import ../findings { Finding, Surface, Verdict }
 import ./flights { behind }
 import ./promises { is_fair, is_route }
 import ./reasons
@@ -257,23 +257,60 @@ proof fn crossing_is_not_flattered(
   if crossing.by_ramp
       and venue.passages.get(crossing.passage) is some(passage)
       and passage.staff_ramp is some(ramp)
-      and promises.ramp_slope(ramp, passage.steps_mm) is some(slope) {
-    spec direction: Direction = if (slope > 0) == (crossing.from == passage.from) {
-      :up
-    } else {
-      :down
+      and ramp.run_mm is some(run)
+      and passage.steps_mm is some(steps)
+      and passage.slope_percent is some(hill)
+      and promises.ramp_slope(ramp, passage) is some(slope) {
+    nothing_cancels(steps)
+    prove every direction: Direction {
+      is_gain = (direction == :up) == (crossing.from == passage.from)
+      on_level = Incline { direction, height: height_of(steps, is_gain), run, ground: 0 }
+      on_hill = Incline { ..on_level, ground: if is_gain { hill.units } else { -hill.units } }
+      on_level.is_expected(her, crossing.passage, told)
+        and on_hill.is_expected(her, crossing.passage, told)
+    } by {
+      spec is_gain = (direction == :up) == (crossing.from == passage.from)
+      spec on_level = Incline { direction, height: height_of(steps, is_gain), run, ground: 0 }
+      spec on_hill = Incline { ..on_level, ground: if is_gain { hill.units } else { -hill.units } }
+      if on_level.height > 0 {
+        is_as_judged(on_level, :ramp, slope.abs(), her, venue, crossing, told)
+        is_as_judged(on_hill, :ramp, slope.abs(), her, venue, crossing, told)
+      } else if on_hill.ground > 0 {
+        is_as_judged(on_hill, :floor, hill.abs(), her, venue, crossing, told)
+      }
     }
-
-    spec alone = her.alone.going(direction).slope_percent
-    spec request = Finding {
-      at: crossing.passage,
-      issue: :steep(:ramp, direction, slope.abs(), alone),
-      verdict: :with_help,
-    }
-
-    prove if slope.abs() > alone { reasons.on_crossing(her, venue, crossing, request) }
-    if ramp.run_mm is not none and passage.steps_mm is some(steps) { nothing_cancels(steps) }
   }
+}
+
+// An incline is expected if it's no steeper than a slope that was judged.
+proof fn is_as_judged(
+  incline: Incline,
+  surface: Surface,
+  slope: Percent,
+  her: Traveller,
+  venue: Venue,
+  crossing: Crossing,
+  told: [Finding],
+) {
+  spec alone = her.alone.going(incline.direction).slope_percent
+  spec request = Finding {
+    at: crossing.passage,
+    issue: :steep(surface, incline.direction, slope, alone),
+    verdict: :with_help,
+  }
+
+  require incline.run > 0 and incline.height >= 0
+  require (incline.height * 10_000).ceil_div(incline.run) + incline.ground <= slope.units
+  require surface == :ramp or incline.height == 0
+  require slope <= promises.limit(her, incline.direction == :up, :with_help).slope_percent
+  require slope <= alone or reasons.on_crossing(her, venue, crossing, request)
+  require every finding: Finding {
+    if reasons.on_crossing(her, venue, crossing, finding) { told.has(finding) }
+  }
+
+  claim incline.is_expected(her, crossing.passage, told)
+
+  prove incline.is_at_most(slope)
 }
 
 proof fn nothing_cancels(steps: [Step]) {
