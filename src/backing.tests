@@ -1,6 +1,6 @@
 import ../findings { Verdict }
 import ./samples { ines, level, reversing_ines, venue_of }
-import ../venue { Distance, Passage, Place, Ramp }
+import ../venue { Distance, Passage, Place, Ramp, RampRun, Slope, Step }
 import ../visit { Report }
 import ../wording
 
@@ -217,4 +217,53 @@ test "ways that pass her limit by different amounts each have their obstacle" {
     "front door: backing out, that makes 2100 mm, and I can back 2000 mm.",
     "front door: backing out, that makes 2200 mm, and I can back 2000 mm.",
   ]
+}
+
+fn with_run(run_mm: RampRun) -> Ramp { Ramp { width_mm: 800, run_mm } }
+
+fn with_slope(slope_percent: Slope) -> Ramp { Ramp { width_mm: 800, slope_percent } }
+
+// A table that she can't turn at, with a ramp at its only door.
+fn small_table(steps_mm: List<Step>?, staff_ramp: Ramp, distance_mm: Distance?) -> Venue {
+  door = Passage { ..level("street", "table"), steps_mm, staff_ramp, distance_mm }
+  var venue = venue_of([("front door", door)])
+  venue.places["street"].space_mm = 1500
+  venue.places["table"].space_mm = 1200
+  venue
+}
+
+fn to_table(venue: Venue) -> Report { judged(venue, ["street", "table"]) }
+
+fn expect_too_far(venue: Venue, passage: Str, total: Str) {
+  report = to_table(venue)
+  expect verdicts(report) == [:with_help, :unsuitable]
+  expect said(report).has("{passage}: backing out, that makes {total} mm, and I can back 2000 mm.")
+}
+
+test "she doesn't back down a ramp that's longer than she can back" {
+  ramp = each(with_run(3000), with_slope(6))
+  expect_too_far(small_table([180], ramp, each<Distance?>(2000, none)), "front door", "3000")
+}
+
+test "a ramp that's short enough doesn't stand in for an unmeasured distance" {
+  report = to_table(small_table([180], with_run(1600), none))
+  expect verdicts(report) == [:with_help, :unknown]
+  expect report.findings(:unknown).map(wording.sentence) == [how_far("front door")]
+}
+
+test "a recorded slope gives a ramp its length, rounded up" {
+  expect to_table(small_table([160], with_slope(8), 500)).verdict == :with_help
+  expect_too_far(small_table([160], with_slope(7.99), 500), "front door", "2003")
+}
+
+test "a ramp's length is added to the rest of her way back" {
+  var venue = small_table([160], with_run(1600), 500)
+  venue.passages["front door"].from = "lobby"
+  venue.passages["arch"] = measured("street", "lobby", 400)
+  venue.places["lobby"] = Place { space_mm: 800, in_line: [("arch", "front door")] }
+  expect to_table(venue).verdict == :with_help
+  expect backed(to_table(venue)) == ["", "front door, arch"]
+
+  venue.passages["arch"].distance_mm = 401
+  expect_too_far(venue, "arch", "2001")
 }
