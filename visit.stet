@@ -101,7 +101,7 @@ pub fn judge(her: Traveller, venue: Venue, stops: [Text]) -> Report fails Mistak
   }
 
   // She can turn in every stop, or back straight out of it, over measured distances and within her
-  // reversing limits, to a floor where she can turn.
+  // reversing limits, to a floor where she can turn. That counts the length of any ramp she's on.
   claim if succeeds and result.verdict is :independent | :with_help {
     every leg in result.legs { gets_her_out(her, venue, leg.route) }
   }

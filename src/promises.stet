@@ -83,6 +83,39 @@ pub spec fn ramp_slope(ramp: Ramp, passage: Passage) -> Percent? {
   Percent.units(if rise(measured) > 0 { size } else { -size })
 }
 
+// All that a ramp over these steps has to climb and descend.
+spec fn total_height(steps: [Step]) -> Int {
+  claim result >= 0
+
+  steps.sum(step => Int(step).abs())
+}
+
+// A ramp's run, or else the least whole length that takes it over every step at its recorded slope.
+// It's nothing if that's level, or if a measurement is missing.
+pub spec fn ramp_length(ramp: Ramp, steps: List<Step>?) -> Int {
+  opaque
+
+  claim result >= 0
+  claim if ramp.run_mm is some(length) { result == length }
+  claim if ramp.run_mm is none
+      and ramp.slope_percent is some(recorded)
+      and recorded != 0
+      and steps is some(under) {
+    (result - 1) * recorded.units.abs()
+      < total_height(under) * 10_000
+      <= result * recorded.units.abs()
+  }
+
+  if ramp.run_mm is some(run) { return run }
+  slope = ramp.slope_percent else return 0
+  measured = steps else return 0
+  if slope == 0 {
+    0
+  } else {
+    (total_height(measured) * 10_000).ceil_div(slope.units.abs())
+  }
+}
+
 // The ramp lies over a step that goes against its slope, as on a raised threshold.
 pub spec fn goes_both_ways(ramp: Ramp, passage: Passage) -> Bool {
   passage.steps_mm is some(measured)

@@ -24,8 +24,20 @@ spec fn is_safe_backwards(limits: Reversing, venue: Venue, crossing: Crossing) -
     and (crossing.by_ramp or every step in steps { Int(step).abs() <= limits.step_mm })
 }
 
+// She has to cover the passage's distance, and she can't turn until she's off any ramp that she's
+// on.
+spec fn length_of(venue: Venue, crossing: Crossing) -> Int {
+  passage = venue.passages.get(crossing.passage) else return 0
+  distance = Int(passage.distance_mm else 0)
+  if crossing.by_ramp and passage.staff_ramp is some(ramp) {
+    max(distance, promises.ramp_length(ramp, passage.steps_mm))
+  } else {
+    distance
+  }
+}
+
 spec fn distance_through(venue: Venue, crossings: [Crossing]) -> Int {
-  crossings.sum(crossing => Int(venue.passages.get(crossing.passage)?.distance_mm else 0))
+  crossings.sum(crossing => length_of(venue, crossing))
 }
 
 // She backs through the route's first `count` passages, in a straight line and within her limits.
