@@ -1,5 +1,11 @@
 # Notes
 
+## Open questions
+- **How long is a ramp with a recorded slope, over steps that go both up and down?** The ticket says
+  "the steps added up and divided by that slope, ignoring signs". We ignore each step's sign, so 12%
+  over `[150, -150]` is 2500 mm, as it is on the ground. Ignoring only the sum's sign would make it
+  nothing, and she could be sent backwards over all of it.
+
 ## Rules that must always hold
 1. I'm only told that a visit works if I can reach every place that I need, and get back to the
    street. I can turn in every stop, or back straight out of it, within my reversing limits, to a
@@ -19,6 +25,7 @@
 9. Being able to reverse never gets me a worse answer.
 10. Rounding never brings a ramp within my limits.
 11. A run never makes a ramp seem gentler than the recorded steps and hill make it.
+12. I'm never sent backwards further than I can back, counting the length of any ramp that I'm on.
 
 ## Other rules
 - A measurement that's exactly at her limit passes.
@@ -33,10 +40,10 @@
 - She may back into the next stop only if it holds her turning circle.
 - Backing is not help, and help doesn't raise her reversing limits. Her other limits apply as well,
   in the direction that she's moving. She doesn't back over the steps that are under a staff ramp.
-- Backing too far is one obstacle. It names the passage where the measured distances pass her limit,
-  and gives their total to its end. Each stop starts a new count. A step that's too high to back over
-  is named in each passage that has one, and each unmeasured distance is a question, even if the
-  measured ones use up her whole limit.
+- Backing too far is one obstacle. It names the passage where the measured distances and ramps pass
+  her limit, and gives their total to its end. Each stop starts a new count. A step that's too high to
+  back over is named in each passage that has one, and each unmeasured distance is a question, even if
+  the measured ones use up her whole limit.
 - Turning at a stop and backing out of it are different ways, as are backing to one floor and to
   another.
 - She only returns to the table if she names it again.

@@ -106,6 +106,12 @@ The distances that she backs through add up to no more than hers, and no step th
 higher than her reversing `step_mm`, even with help. Her other limits apply as well, in the direction
 that she's moving. Backing is not help.
 
+When she backs along a ramp, its passage counts as its distance or the ramp's length, whichever is
+more. A ramp's length is its run. With a recorded slope instead, it's the heights of all its steps, up
+or down, divided by that slope and rounded up to a whole millimetre. At 0%, or with the steps or the
+slope unmeasured, it's nothing. An unmeasured distance is still a question, and the ramp's length
+counts meanwhile.
+
 Nothing else is judged: not sideways slopes, cobbles, a door's weight, a ramp's load, a table's
 height or a toilet's rails.
 
@@ -140,7 +146,7 @@ src/reasons.stet and src/effort.stet.
   she takes it, with room for each turn between them.
 - On a visit that passes, she can turn in each stop, or back straight out of it to a floor where she
   can turn. The steps that she backs over, and the sum of those passages' `distance_mm`, are within
-  her reversing limits.
+  her reversing limits. A ramp that she's on counts in place of its passage's distance, if it's longer.
 - She only backs out of a stop that holds her chair, has one passage and isn't where the visit starts.
   She never backs out of, or past, a floor that's measured and holds her circle.
 - A ramp with a run is never steeper than she can take, alone or with the help that she's told to ask
@@ -162,7 +168,7 @@ src/reasons.stet and src/effort.stet.
 - No leg gets a worse answer than some route deserves, by the rules above. The visit gets its worst
   leg's answer.
 - A leg is unknown only if some route could still turn out to work, taking an unmeasured distance to
-  add nothing.
+  add nothing, and likewise a ramp whose length isn't known.
 - Being able to reverse never gets her a worse answer, for the visit or for any leg.
 - It refuses a venue whose names don't fit together, a level ramp over steps that change the level
   or rise above it, a ramp with both a run and a slope, a run whose slope is too large to hold (over
@@ -182,8 +188,7 @@ src/reasons.stet and src/effort.stet.
 
 **Where these stop.** They're about the record, so a route can meet them all and still be beyond her.
 REVIEWS.md has a case of each of these.
-- A ramp's run is only used for its slope. **She can be sent backwards along a ramp that's longer
-  than she can back,** and nothing checks that a laid ramp leaves her room to turn.
+- Nothing checks that a laid ramp leaves her room to turn.
 - A ramp can be steeper than it's judged to be. A recorded slope is believed, unless it's an
   impossible 0%.
 - A passage with no steps ends a flight, even if it's too short for her chair to rest in.
@@ -205,7 +210,7 @@ REVIEWS.md has a case of each of these.
 - That a visit that doesn't pass still lists the help that she would need, except on an unsuitable
   leg.
 - That good answers to the questions make an unknown visit pass. There may be no good answer about a
-  distance, if the measured ones leave none of her limit for it.
+  distance or a ramp's slope, if what's measured leaves too little of her reversing limit for it.
 - That the program finishes without crashing. Some lookups and sums are only checked as it runs.
 
 On random venues, staircases, small stops and travellers, the tests also compare the verdicts, the

@@ -66,6 +66,20 @@ fn one_way_rise(recorded: List<Step>?) -> Int? {
   steps.sum(step => Int(step))
 }
 
+// Returns the run, or the length that the recorded slope takes to go up and down all of these
+// steps, rounded up. It's 0 if the ramp is level or a measurement is missing. High enough steps at
+// a gentle enough slope come to more than an Int holds.
+pub fn Ramp.length_over(self, steps: List<Step>?) -> i128 {
+  claim result == promises.ramp_length(self, steps)
+
+  if @run_mm is some(run) { return run }
+  slope = @slope_percent else return 0
+  if slope == 0 { return 0 }
+  height = (steps else return 0).sum(step => Int(step).abs())
+  steepness = slope.units.abs()
+  (i128(height) * 10_000 + steepness - 1) / steepness
+}
+
 pub data Lift { length_mm: Millimetres? = none }
 
 // A straight way from one place to another, such as a doorway, a corridor, a hill or a lift.

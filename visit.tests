@@ -777,7 +777,7 @@ test "someone who can reverse gets the model's verdicts, findings and routes" (s
 test "the nooks reach every verdict, long ways backwards and each finding about backing" {
   set_time_limit(120s)
   var rng = random.new(6), kinds = List<Text>(), reports = List<Report>()
-  for _ in 0..2000 {
+  for _ in 0..2400 {
     survey = Survey { her: reversing_ines(), venue: model.nook_venue(edit rng) }
     kinds += expect_true_findings_for(survey).map(kind_of)
     _ = expect_easiest_routes(survey.her, survey.venue)
@@ -829,6 +829,16 @@ test "good answers make an unknown visit pass for someone who backs" (seed: u64)
   if edit her.reversing is some(limits) { limits.distance_mm = 2050 }
   report = judge(her, venue, usual_stops)
   for question in report.findings(:unknown) { answer(edit venue, question) }
+
+  // Any slope gives its ramp a length, so that answer is only good if she can back so much further.
+  for question in report.findings(:unknown) {
+    if report.verdict == :unknown
+        and question.issue is :slope_unmeasured(:ramp)
+        and edit her.reversing is some(limits) {
+      limits.distance_mm += u32(model.ramp_length(venue.passages[question.at]) else 0)
+    }
+  }
+
   expect judge(her, venue, usual_stops).verdict.passes() == (report.verdict != :unsuitable)
 }
 
@@ -861,14 +871,21 @@ test "ramps with runs get the model's verdicts, findings and routes, and reach e
   }
 }
 
-test "a run gets the same report as the slope that it comes to" (seed: u64) {
+test "a run gets the same report as the slope that it comes to" (seed: u64, can_reverse: Bool) {
   var rng = random.new(seed), venue = venue_with_runs(edit rng)
-  her = model.reversing_traveller(edit rng)
+  var her = model.reversing_traveller(edit rng)
+  if not can_reverse { her.reversing = none }
   with_runs = judge(her, venue, usual_stops)
   for name in venue.passages.keys() {
     edit passage = venue.passages[name]
     if model.ramp_slope(passage) is some(slope) and slope.abs() <= 100 {
-      passage.staff_ramp = Ramp { width_mm: passage.staff_ramp?.width_mm, slope_percent: slope }
+      staff_ramp = Ramp { width_mm: passage.staff_ramp?.width_mm, slope_percent: slope }
+      sloped = Passage { ..passage, staff_ramp }
+
+      // A slope that was rounded, or has a hill in it, may give her less ramp to back along.
+      if not can_reverse or model.length_by_ramp(sloped) == model.length_by_ramp(passage) {
+        passage = sloped
+      }
     }
   }
 

@@ -42,18 +42,17 @@ pub fn goes_on(her: Traveller, venue: Venue, arrival: Crossing, next: Crossing) 
 }
 
 // Adds one more crossing to the measured distance that she has backed.
-pub fn total_after(venue: Venue, backed: Int, crossing: Crossing) -> Int {
+pub fn total_after(venue: Venue, backed: i128, crossing: Crossing) -> i128 {
   claim result == reversing.total_after(venue, backed, crossing)
 
   if not crossing.backwards { return 0 }
-  distance = venue.passages[crossing.passage].distance_mm else return backed
-  backed + distance
+  backed + checks.backing_length(venue.passages[crossing.passage], crossing.by_ramp)
 }
 
 // Says whether backing on would cost her no more after `backed` than after `other`. If the
 // comparison `is_exact`, it also has to give the same findings. Passing her limit is paid for once,
 // so a total that has passed it can't be compared with one that hasn't.
-pub fn is_as_good_as(backed: Int, other: Int, her: Traveller, is_exact: Bool) -> Bool {
+pub fn is_as_good_as(backed: i128, other: i128, her: Traveller, is_exact: Bool) -> Bool {
   claim if result { reversing.is_as_short_as(backed, other, her, is_exact) }
 
   if her.reversing is some(limits) and other > limits.distance_mm {

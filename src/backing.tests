@@ -267,3 +267,34 @@ test "a ramp's length is added to the rest of her way back" {
   venue.passages["arch"].distance_mm = 401
   expect_too_far(venue, "arch", "2001")
 }
+
+test "a ramp over a raised threshold is as long as both its sides" {
+  expect to_table(small_table([120, -120], with_slope(12), 500)).verdict == :with_help
+  expect_too_far(
+    small_table([150, -150], with_slope(each<Slope>(12, -12)), 500),
+    "front door",
+    "2500",
+  )
+}
+
+test "a ramp has no length if it's level, or if it has no run and lacks a measurement" {
+  expect to_table(small_table([-400, 400], with_slope(0), 2000)).verdict == :with_help
+  expect verdicts(to_table(small_table(none, with_slope(0.01), 2000))) == [:unknown, :unknown]
+  expect verdicts(to_table(small_table([900], Ramp { width_mm: 800 }, 2000)))
+    == [:unknown, :unknown]
+}
+
+test "a ramp's length only counts when she backs along it" {
+  expect to_table(small_table([20], with_run(3000), 2000)).verdict == :independent
+
+  var venue = small_table([180], with_run(3000), 2000)
+  venue.places["table"].space_mm = 1400
+  expect to_table(venue).verdict == :with_help
+}
+
+test "she's told the true length of a ramp that's longer than an Int can hold" {
+  steps_mm = List.filled<Step>(500_000, 2_000_000_000)
+  report = to_table(small_table(steps_mm, with_slope(0.01), 500))
+  expect said(report)
+    .has("front door: backing out, that makes 10000000000000000000 mm, and I can back 2000 mm.")
+}

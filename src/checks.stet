@@ -6,7 +6,7 @@ import ./promises
 import ./reasons
 import ./steps { Flight, Run, drops, rises }
 import ../traveller { Chair, Direction, Limit, Millimetres, Percent, Reversing, Traveller }
-import ../venue { Distance, Passage, Place, Ramp, Step }
+import ../venue { Passage, Place, Ramp, Step }
 
 // Checks a passage in one direction, after the steps that are `before` it in the same flight. With
 // `ramp`, she takes that in place of the passage's steps.
@@ -58,14 +58,14 @@ pub fn check_passage(
   found
 }
 
-// Checks what more it takes to go through a passage backwards, when the measured distances that she
+// Checks what more it takes to go through a passage backwards, when the measured lengths that she
 // has already `backed` add up to so much.
 pub fn check_backing(
   limits: Reversing,
   name: Str,
   passage: Passage,
   by_ramp: Bool,
-  backed: Int,
+  backed: i128,
 ) -> List<Finding> {
   claim every outlook: Verdict {
     if outlook != :unsuitable and backed <= limits.distance_mm {
@@ -78,7 +78,7 @@ pub fn check_backing(
       == (finding.at == name and reasons.on_reversing(limits, passage, by_ramp, backed, finding))
   }
 
-  var found = check_distance(name, passage.distance_mm, backed, limits.distance_mm)
+  var found = check_distance(name, passage, by_ramp, backed, limits.distance_mm)
   if not by_ramp
       and passage.steps_mm is some(steps)
       and steps.map(step => Int(step).abs()).max() is some(highest)
@@ -90,14 +90,37 @@ pub fn check_backing(
   found
 }
 
-fn check_distance(at: Str, recorded: Distance?, backed: Int, limit: Millimetres) -> List<Finding> {
-  distance =
-    recorded else return [Finding { at, issue: :distance_unmeasured(limit), verdict: :unknown }]
+fn check_distance(
+  at: Str,
+  passage: Passage,
+  by_ramp: Bool,
+  backed: i128,
+  limit: Millimetres,
+) -> List<Finding> {
+  var found = List<Finding>()
+  if passage.distance_mm is none {
+    found.push(Finding { at, issue: :distance_unmeasured(limit), verdict: :unknown })
+  }
 
   // If she had already passed her limit, that has had its finding.
-  total = backed + distance
-  if total <= limit or backed > limit { return [] }
-  [Finding { at, issue: :far_to_back(total, limit), verdict: :unsuitable }]
+  total = backed + backing_length(passage, by_ramp)
+  if backed <= limit < total {
+    found.push(Finding { at, issue: :far_to_back(total, limit), verdict: :unsuitable })
+  }
+
+  found
+}
+
+// How far she's known to back in a passage. A ramp may reach further than the passage's distance.
+pub fn backing_length(passage: Passage, by_ramp: Bool) -> i128 {
+  claim result == promises.backing_length(passage, by_ramp)
+
+  distance = i128(passage.distance_mm else 0)
+  if by_ramp and passage.staff_ramp is some(ramp) {
+    return max(distance, ramp.length_over(passage.steps_mm))
+  }
+
+  distance
 }
 
 // Checks that a place holds her chair, as a stop that she backs out of has to.

@@ -295,12 +295,27 @@ pub fn is_known_to_hold_circle(her: Traveller, venue: Venue, place: Text) -> Boo
     and space >= her.chair.width_mm + her.chair.spare_width_mm
 }
 
-// The measured distances that she backs through, added up.
+// The measured distances that she backs through, added up. Each is no less than its ramp, if she's
+// on that.
 pub fn distance_backed(venue: Venue, route: [Crossing]) -> Int {
-  route
-    .filter(crossing => crossing.backwards)
-    .filter_map(crossing => venue.passages[crossing.passage].distance_mm)
-    .sum(distance => Int(distance))
+  route.filter(crossing => crossing.backwards).sum(crossing => {
+    passage = venue.passages[crossing.passage]
+    if crossing.by_ramp { length_by_ramp(passage) } else { Int(passage.distance_mm else 0) }
+  })
+}
+
+pub fn length_by_ramp(passage: Passage) -> Int {
+  max(Int(passage.distance_mm else 0), ramp_length(passage) else 0)
+}
+
+pub fn ramp_length(passage: Passage) -> Int? {
+  ramp = try passage.staff_ramp
+  if ramp.run_mm is some(run) { return Int(run) }
+  hundredths = (try ramp.slope_percent).abs().units
+  if hundredths == 0 { return none }
+  var scaled = 0
+  for step in try passage.steps_mm { scaled += Int(step).abs() * 10_000 }
+  scaled / hundredths + if scaled % hundredths == 0 { 0 } else { 1 }
 }
 
 // What she's willing to count on: help, and that whatever is unmeasured turns out well.

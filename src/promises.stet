@@ -155,6 +155,17 @@ pub spec fn can_pass(
     }
 }
 
+// What's known of how far she backs in a passage: its distance, or the length of a ramp that she
+// takes if that's more.
+pub spec fn backing_length(passage: Passage, by_ramp: Bool) -> Int {
+  claim result >= 0
+
+  distance = Int(passage.distance_mm else 0)
+  if not by_ramp { return distance }
+  ramp = passage.staff_ramp else return distance
+  max(distance, ramp_length(ramp, passage.steps_mm))
+}
+
 // What more it takes to go through a passage backwards, once she has `backed` so far.
 pub spec fn can_reverse(
   limits: Reversing,
@@ -164,7 +175,7 @@ pub spec fn can_reverse(
   outlook: Verdict,
 ) -> Bool {
   (passage.distance_mm is not none or outlook == :unknown)
-    and backed + (passage.distance_mm else 0) <= limits.distance_mm
+    and backed + backing_length(passage, by_ramp) <= limits.distance_mm
     and (by_ramp
       or passage.steps_mm is not some(steps)
       or every step in steps { -limits.step_mm <= step <= limits.step_mm })

@@ -174,8 +174,7 @@ pub spec fn on_reversing(
   finding: Finding,
 ) -> Bool {
   match finding.issue {
-    :far_to_back(total, quoted) => passage.distance_mm is some(distance)
-      and total == backed + distance
+    :far_to_back(total, quoted) => total == backed + promises.backing_length(passage, by_ramp)
       and quoted == limits.distance_mm
       and backed <= quoted < total
       and finding.verdict == :unsuitable

@@ -57,7 +57,8 @@ pub spec fn ends_between(arrival: Crossing, next: Crossing) -> Bool {
 }
 
 pub spec fn measured_distance(venue: Venue, crossing: Crossing) -> Int {
-  venue.passages.get(crossing.passage)?.distance_mm else 0
+  passage = venue.passages.get(crossing.passage) else return 0
+  promises.backing_length(passage, crossing.by_ramp)
 }
 
 pub spec fn total_after(venue: Venue, before: Int, crossing: Crossing) -> Int {

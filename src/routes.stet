@@ -142,7 +142,7 @@ fn Cost.plus(self, found: [Finding]) -> Cost {
 data Progress {
   cost: Cost = Cost {},
   flight: Flight = Flight {},
-  backed: Int = 0,          // The measured distance that she has backed, if she still is.
+  backed: i128 = 0,         // The measured distance that she has backed, if she still is.
   passes: List<Pass> = [],  // Those that are remembered, over floors with no doubling back.
 }
 
@@ -498,7 +498,7 @@ pub fn findings_along(
       == (is_route(her, venue, route, trip, :unsuitable) and all_within(result, outlook))
   }
 
-  var found = List<Finding>(), flight = Flight {}, total = 0
+  var found = List<Finding>(), flight = Flight {}, total: i128 = 0
   for at, crossing in route {
     invariant flight.behind() == behind(her, venue, route, at) and total == backed(venue, route, at)
     invariant every finding: Finding {
@@ -635,7 +635,7 @@ inline fn check_around(
   her: Traveller,
   venue: Venue,
   trip: Trip,
-  before: Int,
+  before: i128,
   arrival: read Crossing?,
   next: Crossing,
 ) -> List<Finding> {
@@ -688,7 +688,7 @@ fn check_arrival(her: Traveller, venue: Venue, trip: Trip, last: Crossing) -> Li
   check_stop(her, venue, last.to, trip.may_back_out_next and not last.backwards)
 }
 
-fn check_backing(her: Traveller, venue: Venue, before: Int, crossing: Crossing) -> List<Finding> {
+fn check_backing(her: Traveller, venue: Venue, before: i128, crossing: Crossing) -> List<Finding> {
   proved require crossing.backwards
   claim every outlook: Verdict {
     if reversing.is_possible(before, her, outlook) {
