@@ -480,6 +480,21 @@ test "she backs down a ramp that has a run" {
     .has("  by front door to street, backwards, on the staff ramp")
 }
 
+test "a question about steps goes the way that its passage is recorded" {
+  venue = venue_of([
+    ("front door", Passage { ..level("street", "table"), steps_mm: none }),
+    ("side door", Passage { ..level("table", "street"), steps_mm: none }),
+  ])
+  report = there_and_back(venue)
+  expect verdicts(report) == [:unknown, :unknown]
+  expect said(report, :unknown).sorted() == [
+    "front door: going from street to table, are there any steps? "
+      + "How high is each, and does it go up or down?",
+    "side door: going from table to street, are there any steps? "
+      + "How high is each, and does it go up or down?",
+  ]
+}
+
 test "an entrance with no exit is an obstacle" {
   var venue = cafe()
   venue.passages["door"].one_way = true
