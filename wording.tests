@@ -2,6 +2,7 @@ import random
 import ./findings { Issue }
 import ./src/model
 import ./src/samples { ines, level, venue_of }
+import ./venue { Passage, Step }
 
 fn said(verdict: Verdict, issue: Issue) -> Text { sentence(Finding { at: "door", issue, verdict }) }
 
@@ -84,4 +85,34 @@ test "a report lists each leg's route, and a name can't forge a line" {
     "From bar to street: independent",
     "  by door to street",
   ]
+}
+
+// Staff know the real passage, and answer for the direction that they're asked about.
+fn staff_answer(question: Str, real: Passage) -> List<Step>? {
+  steps = try real.steps_mm
+  if question.contains("from {real.from} to {real.to},") { return steps }
+  if not question.contains("from {real.to} to {real.from},") { return none }
+  steps.reversed().map(step => Step(-step))
+}
+
+test "an answer about steps is true of the venue if she records it as it's given" {
+  var rng = random.new(8), asked = 0
+  for _ in 0..500 {
+    real = model.hilly_venue(edit rng)
+    var venue = copy real
+    for name in venue.passages.keys() {
+      if rng.below(2) == 0 { venue.passages[name].steps_mm = none }
+    }
+
+    report = visit.judge(model.reversing_traveller(edit rng), venue, visit.usual_stops)
+    for finding in report.findings(:unknown) {
+      question = sentence(finding)
+      if not question.contains("steps") { continue }
+      passage = real.passages[finding.at]
+      expect staff_answer(question, passage) == passage.steps_mm
+      asked += 1
+    }
+  }
+
+  expect asked >= 200
 }
