@@ -26,6 +26,7 @@
 10. Rounding never brings a ramp within my limits.
 11. A run never makes a ramp seem gentler than the recorded steps and hill make it.
 12. I'm never sent backwards further than I can back, counting the length of any ramp that I'm on.
+13. A question about steps always goes the way that I have to record its answer.
 
 ## Other rules
 - A measurement that's exactly at her limit passes.

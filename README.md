@@ -64,7 +64,7 @@ each corner as a place.
 |-|-|
 | `from`, `to` | The places that it joins. |
 | `width_mm` | The clear width, at its narrowest. |
-| `steps_mm` | Each step's height, going from `from` to `to`, and negative if it goes down. `[]` is no steps, and `[20, -20]` is a raised threshold. |
+| `steps_mm` | Each step's height, going from `from` to `to`, and negative if it goes down. `[]` is no steps, and `[20, -20]` is a raised threshold. A question about steps names `from` and `to`, whichever way she travels. |
 | `slope_percent` | The steepest slope, signed in the same way. Record a rise and a fall as two passages. |
 | `distance_mm` | From the middle of one place to the middle of the other, and never 0. It only matters when she backs through the passage. |
 | `staff_ramp` | A ramp that staff can lay over the steps, with its `width_mm` and either its signed `slope_percent` or its `run_mm`, but not both. A 0% ramp is refused if its measured steps don't add up to zero, or ever rise above where they start, so it may only lie over a gutter. Any other recorded slope is believed. |
@@ -179,6 +179,7 @@ src/reasons.stet and src/effort.stet.
   for help. An independent leg has none.
 - Each reason has the right place, measurement, direction and limit, and lies on some way between the
   leg's stops. She's only told that no passages lead there if none do.
+- A question about steps carries the passage's own `from` and `to`, in that order.
 - If the leg doesn't pass, that way doesn't double back, as it would by turning off into a dead end.
   To double back is to come more than once to a floor that she turns on.
 - Every way along an unsuitable leg runs into a listed obstacle. Every way that might work along an

@@ -43,7 +43,8 @@ pub type Issue =
   | far_to_back(total: i128, limit: Millimetres)
   | high_to_back_over(height: Int, limit: Millimetres)
   | gap_unmeasured(gap: Gap, needed: Int)
-  | steps_unmeasured
+  // These are the passage's own ends, whichever way she travels, as that's how steps are recorded.
+  | steps_unmeasured(from: Text, to: Text)
   | slope_unmeasured(Surface)
   | distance_unmeasured(limit: Millimetres)
   | needs_ramp

@@ -181,8 +181,10 @@ test "the questions cover each way that may work, with the help that it would ta
   venue.passages["door"].width_mm = none
   venue.passages["side"] = Passage { ..level("street", "room"), steps_mm: none, needs_staff: true }
   report = judged(venue)
-  expect issues(report, :unknown)
-    == [("door", :gap_unmeasured(:passage_width, 760)), ("side", :steps_unmeasured)]
+  expect issues(report, :unknown) == [
+    ("door", :gap_unmeasured(:passage_width, 760)),
+    ("side", :steps_unmeasured("street", "room")),
+  ]
   expect issues(report, :with_help) == [("side", :needs_staff)]
 }
 
@@ -399,7 +401,7 @@ test "rounding doesn't bring a ramp within her limit alone" {
 test "she's asked for the steps if a ramp has a run, and for its slope if it has none" {
   no_steps = there_and_back(ramped(none, 1600))
   expect verdicts(no_steps) == [:unknown, :unknown]
-  expect issues(no_steps, :unknown) == [("front door", :steps_unmeasured)]
+  expect issues(no_steps, :unknown) == [("front door", :steps_unmeasured("street", "table"))]
 
   no_run = there_and_back(ramped([160], none))
   expect verdicts(no_run) == [:unknown, :unknown]
@@ -679,6 +681,7 @@ fn kind_of(finding: Finding) -> Text {
     :no_way_to(_) => "no way"
     :far_to_back(..) => "far to back"
     :high_to_back_over(..) => "high to back over"
+    :steps_unmeasured(..) => "steps"
     :distance_unmeasured(_) => "distance"
     else => "{finding.issue}"
   }
@@ -755,7 +758,7 @@ fn answer(edit venue: Venue, question: Finding) {
     :gap_unmeasured(:passage_width, _) => passage.width_mm = 2000
     :gap_unmeasured(:lift_length, _) => passage.lift = Lift { length_mm: 2000 }
     :slope_unmeasured(:floor) => passage.slope_percent = 0
-    :steps_unmeasured => passage.steps_mm = []
+    :steps_unmeasured(..) => passage.steps_mm = []
     :distance_unmeasured(_) => passage.distance_mm = 1
     else => if edit passage.staff_ramp is some(ramp) {
       if question.issue is :gap_unmeasured(..) {

@@ -48,7 +48,8 @@ pub fn sentence(finding: Finding) -> Text {
     :high_to_back_over(height, limit) =>
       "there's a step of {height} mm, and I can back over {limit} mm."
     :gap_unmeasured(gap, needed) => "what is {extent(gap)}? I need {needed} mm."
-    :steps_unmeasured => "are there any steps? How high is each, and does it go up or down?"
+    :steps_unmeasured(from, to) =>
+      "going from {from} to {to}, are there any steps? How high is each, and does it go up or down?"
     :slope_unmeasured(surface) => "what is {slope_of(surface)}, and which way does it rise?"
     :distance_unmeasured(limit) =>
       "how far is it, from the middle of one place to the middle of the next? "

@@ -44,7 +44,7 @@ pub fn check_passage(
   found += check_slope(her, name, :floor, passage.slope_percent, rising)
   found += match ramp {
     some(laid) => check_ramp(her, name, laid, passage, rising)
-    none => check_steps(her, name, before, passage.steps_mm, rising)
+    none => check_steps(her, name, before, passage, rising)
   }
 
   if passage.lift is some(lift) {
@@ -240,8 +240,7 @@ fn check_ramp(
   }
 
   // A ramp over a raised threshold goes down as well as up, so the steps still have to be known.
-  steps = passage.steps_mm
-    else return found + [Finding { at, issue: :steps_unmeasured, verdict: :unknown }]
+  steps = passage.steps_mm else return found + [ask_about_steps(at, passage)]
   if ramp_slope is some(slope) and steps.any(step => (step > 0) != (slope > 0)) {
     found += check_slope(her, at, :ramp, slope, rising.opposite())
   }
@@ -282,9 +281,10 @@ fn check_steps(
   her: Traveller,
   at: Str,
   before: Flight,
-  recorded: List<Step>?,
+  passage: Passage,
   rising: Direction,
 ) -> List<Finding> {
+  spec recorded = passage.steps_mm
   claim every outlook: Verdict {
     if outlook != :unsuitable and before.behind().is_possible(her, outlook) {
       all_within(result, outlook)
@@ -296,7 +296,7 @@ fn check_steps(
   claim every finding: Finding {
     result.has(finding)
       == (finding.at == at
-        and (reasons.on_steps(her, recorded, rising == :up, finding)
+        and (reasons.on_steps(her, passage, rising == :up, finding)
           or reasons.on_adding(her, before.behind(), recorded else [], rising == :up, finding)))
   }
 
@@ -305,9 +305,13 @@ fn check_steps(
     result.size == effort.requests_on_steps(her, before.behind(), recorded, rising == :up)
   }
 
-  steps = recorded else return [Finding { at, issue: :steps_unmeasured, verdict: :unknown }]
+  steps = passage.steps_mm else return [ask_about_steps(at, passage)]
   check_flight(her, at, before.going(rising), rises(steps), rising)
     + check_flight(her, at, before.going(rising.opposite()), drops(steps), rising.opposite())
+}
+
+fn ask_about_steps(at: Str, passage: Passage) -> Finding {
+  Finding { at, issue: :steps_unmeasured(passage.from, passage.to), verdict: :unknown }
 }
 
 // Checks the heights of all of a passage's steps that go one way, and how many that makes in a row.

@@ -25,7 +25,7 @@ test "each missing measurement is a question" {
   expect going_in(Passage { from: "out", to: "in", lift: Lift {} }) == [
     (:unknown, :gap_unmeasured(:passage_width, 760)),
     (:unknown, :slope_unmeasured(:floor)),
-    (:unknown, :steps_unmeasured),
+    (:unknown, :steps_unmeasured("out", "in")),
     (:unknown, :gap_unmeasured(:lift_length, 1100)),
   ]
 }
@@ -71,7 +71,7 @@ test "a staff ramp replaces the steps, and nothing else" {
   gentle = Ramp { width_mm: 800, slope_percent: 5 }
   expect going_in(Passage { ..door(), steps_mm: [200] }, gentle) == [(:with_help, :needs_ramp)]
   expect going_in(Passage { ..door(), steps_mm: none }, gentle)
-    == [(:with_help, :needs_ramp), (:unknown, :steps_unmeasured)]
+    == [(:with_help, :needs_ramp), (:unknown, :steps_unmeasured("out", "in"))]
   expect going_in(Passage { ..door(), width_mm: none }, gentle)
     == [(:unknown, :gap_unmeasured(:passage_width, 760)), (:with_help, :needs_ramp)]
 }
@@ -99,7 +99,7 @@ test "a ramp over a raised threshold has to be climbed from both sides" {
 
 test "a ramp with a run has no question about its slope, even if the steps are unmeasured" {
   expect going_in(Passage { ..door(), steps_mm: none }, Ramp { width_mm: 800, run_mm: 1600 })
-    == [(:with_help, :needs_ramp), (:unknown, :steps_unmeasured)]
+    == [(:with_help, :needs_ramp), (:unknown, :steps_unmeasured("out", "in"))]
 }
 
 test "a run gives a slope over steps that go one way, and a question over any others" {

@@ -110,17 +110,16 @@ pub spec fn on_adding(
     or on_counting(her, before.down.steps, heights_of(steps, not is_forward).size, :down, finding)
 }
 
-spec fn asks_about_steps(finding: Finding) -> Bool {
-  finding.issue is :steps_unmeasured and finding.verdict == :unknown
+// The question goes the way that she has to record its answer.
+spec fn asks_about_steps(passage: Passage, finding: Finding) -> Bool {
+  finding.issue is :steps_unmeasured(from, to)
+    and from == passage.from
+    and to == passage.to
+    and finding.verdict == :unknown
 }
 
-pub spec fn on_steps(
-  her: Traveller,
-  steps: List<Step>?,
-  is_forward: Bool,
-  finding: Finding,
-) -> Bool {
-  measured = steps else return asks_about_steps(finding)
+pub spec fn on_steps(her: Traveller, passage: Passage, is_forward: Bool, finding: Finding) -> Bool {
+  measured = passage.steps_mm else return asks_about_steps(passage, finding)
   on_heights(her, heights_of(measured, is_forward), :up, finding)
     or on_heights(her, heights_of(measured, not is_forward), :down, finding)
 }
@@ -134,7 +133,7 @@ pub spec fn on_ramp(
 ) -> Bool {
   waits_for_steps = ramp.run_mm is not none and passage.steps_mm is none
   (finding.issue is :needs_ramp and finding.verdict == :with_help)
-    or (passage.steps_mm is none and asks_about_steps(finding))
+    or (passage.steps_mm is none and asks_about_steps(passage, finding))
     or in_gap(:ramp_width, ramp.width_mm, width(her), finding)
     or (not waits_for_steps
       and on_slope(her, :ramp, ramp_slope(ramp, passage), is_forward, finding))
@@ -160,7 +159,7 @@ pub spec fn in_passage(
     or (passage.needs_staff and finding.issue is :needs_staff and finding.verdict == :with_help)
     or match ramp {
       some(laid) => on_ramp(her, laid, passage, is_forward, finding)
-      none => on_steps(her, passage.steps_mm, is_forward, finding)
+      none => on_steps(her, passage, is_forward, finding)
     }
 }
 

@@ -50,7 +50,10 @@ fn Survey.on_crossing(self, crossing: Crossing, flight: [Int]) -> List<Finding> 
   }
 
   if passage.needs_staff { notes.add(:with_help, :needs_staff) }
-  if passage.steps_mm is none { notes.add(:unknown, :steps_unmeasured) }
+  if passage.steps_mm is none {
+    notes.add(:unknown, :steps_unmeasured(passage.from, passage.to))
+  }
+
   if passage.slope_percent is none { notes.add(:unknown, :slope_unmeasured(:floor)) }
 
   // What's under her wheels, positive if she goes up it.

@@ -91,7 +91,8 @@ for before, after in zip(rooms, rooms[1:]):
             f"- {porch}: what is the widest clear circle of floor? I need 760 mm.",
             f"- {porch}: what is the clear circle to turn in? I need 1400 mm.",
             f"- {porch}, side: what is the clear width? I need 760 mm.",
-            f"- {porch}, side: are there any steps? How high is each, and does it go up or down?",
+            f"- {porch}, side: going from {porch} to {after}, are there any steps? "
+            "How high is each, and does it go up or down?",
         ]
 lines = judge_venue(passages, porches)
 assert lines[0] == "Large: unknown" and sorted(lines[7:]) == sorted(expected), lines[:17]
