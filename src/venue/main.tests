@@ -96,6 +96,25 @@ test "a level ramp is refused over steps that rise above it" with scenarios {
   })
 }
 
+fn expect_refusal_naming(venue: Str, name: Str, field: Str) {
+  write_file("bad", venue)
+  result = run_command("ines bad street table")
+  expect result.exit_code == 2 and result.stdout == ""
+  expect result.stderr.contains(name) and result.stderr.contains(field)
+}
+
+test "a bad value is refused with its place or passage, and its field" with scenarios {
+  with_tool(() => {
+    expect_refusal_naming(tasca.replace("900", "90.5"), "front door", "width_mm")
+    no_run = tasca.replace(`"slope_percent": 12`, `"run_mm": 0`)
+    expect_refusal_naming(no_run, "front door", "run_mm")
+    misspelled = tasca.replace(`"width_mm": 900`, `"widht_mm": 900`)
+    expect_refusal_naming(misspelled, "front door", "widht_mm")
+    no_circle = tasca.replace(`"table": {"space_mm": 1500`, `"table": {"space_mm": -5`)
+    expect_refusal_naming(no_circle, "table", "space_mm")
+  })
+}
+
 test "a report that can't be written exits with 3" with scenarios {
   with_tool(() => {
     process = start_command("ines tasca")
