@@ -115,6 +115,44 @@ test "a bad value is refused with its place or passage, and its field" with scen
   })
 }
 
+// The fields of a place or a passage that's refused, and the one that's at fault.
+const bad_entries: List<(Text, Text, Text)> = [
+  ("places", `"space_mm": "wide"`, "space_mm"),
+  ("places", `"in_line": [["door"]]`, "in_line"),
+  ("places", `"in_line": null`, "in_line"),
+  ("places", `"colour": "red"`, "colour"),
+  ("passages", `"from": "a"`, "to"),
+  ("passages", `"from": 1, "to": "b"`, "from"),
+  ("passages", `"from": "a", "to": "b", "from": "a"`, "from"),
+  ("passages", `"from": "a", "to": "b", "width_mm": 4294967296`, "width_mm"),
+  ("passages", `"from": "a", "to": "b", "steps_mm": [20, 0]`, "steps_mm"),
+  ("passages", `"from": "a", "to": "b", "slope_percent": 1.234`, "slope_percent"),
+  ("passages", `"from": "a", "to": "b", "distance_mm": 0`, "distance_mm"),
+  ("passages", `"from": "a", "to": "b", "needs_staff": null`, "needs_staff"),
+  ("passages", `"from": "a", "to": "b", "one_way": "yes"`, "one_way"),
+  ("passages", `"from": "a", "to": "b", "lift": true`, "lift"),
+  ("passages", `"from": "a", "to": "b", "lift": {"length_mm": -1}`, "length_mm"),
+  ("passages", `"from": "a", "to": "b", "staff_ramp": {"slope_percent": 101}`, "slope_percent"),
+  ("passages", `"from": "a", "to": "b", "staff_ramp": {"weight_kg": 9}`, "weight_kg"),
+]
+
+test "whatever is wrong in a place or a passage, it's named as she would write it" with scenarios {
+  // Each name is given as the file spells it too. Many programs write an accent as an escape.
+  (spelled, name) = each<(Text, Text)>(
+    ("salão", "salão"),
+    (`sal\u00e3o`, "salão"),
+    (`the \"old\" no. 2 [left]`, `the "old" no. 2 [left]`),
+    ("long ".repeat(30) + "way", "long ".repeat(30) + "way"),
+  )
+  with_tool(() => {
+    for (section, fields, field) in bad_entries {
+      last = if section == "places" { `"toilet": {` } else { `"toilet door": {` }
+      entry = `"` + spelled + `": {` + fields + "}, "
+      expect_refusal_naming(tasca.replace(last, entry + last), name, field)
+    }
+  })
+}
+
 test "a report that can't be written exits with 3" with scenarios {
   with_tool(() => {
     process = start_command("ines tasca")
