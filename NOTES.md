@@ -84,3 +84,5 @@
   than its turning circle, a limit with help that's below the same limit alone, a `reversing` that
   lacks either of its limits, a passage whose distance is 0, a run of 0, a ramp with both a run
   and a slope, and a run whose slope is too large to hold.
+- A record that contradicts itself is refused by naming the passage and the contradiction, and not a
+  field. A file that isn't JSON is refused by its line and column.

@@ -37,7 +37,10 @@ back to the first is always checked too:
     tmp/venue examples/ines.json examples/tasca.json street table
 
 It exits with 0 if the visit passes, alone or with help, 1 if it's unknown or unsuitable, 2 for bad
-input, and 3 if the report couldn't be written.
+input, and 3 if the report couldn't be written. A bad value or an unknown field in a place or a passage
+is refused by name:
+
+    venue: tasca.json: in the passage 'front door', width_mm: must be a whole number
 
 ## The two files
 Lengths are whole millimetres. Recorded slopes are percentages up to 100, with at most two decimals.
@@ -205,6 +208,7 @@ REVIEWS.md has a case of each of these.
 ## What's only tested
 - Reading the arguments and the two files, which includes accepting good ones, and refusing a
   traveller who can't exist, or a run or a distance of 0. The proofs start from what was parsed.
+- That a refusal names the place or the passage, and the field.
 - The sentence for each finding. The proofs cover its facts and where it's printed, but not its
   words.
 - Which ways are chosen to explain a leg that doesn't pass: that the most promising comes first.

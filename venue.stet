@@ -99,6 +99,8 @@ pub data Passage {
 pub data Venue { name: Text, places: Map<Text, Place>, passages: Map<Text, Passage> }
 
 pub Venue is Json
+pub Place is Json
+pub Passage is Json
 
 // A record that contradicts itself.
 pub type Mistake =

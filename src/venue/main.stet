@@ -3,8 +3,10 @@
 // Reads the two JSON files, judges the visit and prints the report.
 import cli
 import io
+import json
 import system
 import ../layout
+import ./refusals
 import ../../traveller { Traveller }
 import ../../venue { Venue }
 import ../../visit
@@ -23,15 +25,25 @@ Options is cli.Cli { traveller as "TRAVELLER", venue as "VENUE", stops as "STOP"
 
 type BadInput { message: Text }
 
+BadInput is Shown {
+  fn text(self) -> Text { @message }
+}
+
 fn load<T: Owned, E: Shown>(file: cli.File, parse: fn([u8]) -> T fails E) -> T {
   source = io.read(file.path()) catch e { fail BadInput { message: "{e}" } }
   parse(source) catch e { fail BadInput { message: "{file.path()}: {e}" } }
 }
 
+fn parse_venue(source: [u8]) -> Venue {
+  Venue.from_json(source) catch json.Error(e) {
+    fail BadInput { message: refusals.message(source, e) }
+  }
+}
+
 // Returns the text to print, and whether the visit passes.
 fn run(options: Options) -> (Text, Bool) {
   her = load(options.traveller, Traveller.from_json)
-  recorded = load(options.venue, Venue.from_json)
+  recorded = load(options.venue, parse_venue)
   stops = if options.stops.is_empty() { visit.usual_stops } else { options.stops }
   report = visit.judge(her, recorded, stops) catch e { fail BadInput { message: "{e}" } }
   (wording.report_text(recorded.name, report), report.verdict.passes())

@@ -153,6 +153,26 @@ test "whatever is wrong in a place or a passage, it's named as she would write i
   })
 }
 
+fn refusal_of(old_text: Str, new_text: Str) -> CommandResult {
+  write_file("bad", tasca.replace(old_text, new_text))
+  run_command("ines bad")
+}
+
+test "a refusal says what's wrong as well as where, on one line" with scenarios {
+  with_tool(() => {
+    not_whole = refused("bad: in the passage 'front door', width_mm: must be a whole number")
+    expect refusal_of("900", "90.5") == not_whole
+    expect refusal_of("900", "[".repeat(200) + "]".repeat(200)) == not_whole
+    expect refusal_of(`{"space_mm": 1800}`, "3")
+      == refused("bad: the place 'dining room' must be an object")
+    expect refusal_of(`"aisle"`, `"toilet door"`)
+      == refused("bad: the passage 'toilet door' appears twice")
+    expect refusal_of(`"aisle": {`, `"a\nb": {"x": 1, `)
+      == refused(`bad: in the passage 'a\x0ab', x: isn't allowed here`)
+    expect refusal_of(`"Tasca do Monte"`, "3") == refused(`bad: "name": must be a string`)
+  })
+}
+
 test "a report that can't be written exits with 3" with scenarios {
   with_tool(() => {
     process = start_command("ines tasca")
