@@ -233,4 +233,5 @@ worst case, the time grows exponentially with the tight or unmeasured floors tha
 
 Backing through 100,000 passages takes about a second. Each floor that she can't turn on, and each
 total that's too far, is an obstacle with a search of its own. A thousand of them take three to six
-seconds, and ten pairs of doors in line with each other can make that many totals.
+seconds, and ten pairs of doors in line with each other can make that many totals. So can a dozen
+ramps of different lengths in one line, since she may take each ramp or its steps.

@@ -144,6 +144,18 @@ assert lines[0] == "Large: unsuitable" and sorted(lines[7:]) == [
     "- toilet: the clear circle to turn in is 1200 mm, and I need 1400 mm.",
 ], lines[:17]
 
+# The same corridor, with a 600 mm ramp over a high step in every passage.
+for number in range(1, 20_001):
+    size = {"run_mm": 600} if number % 2 else {"slope_percent": 5}
+    passages[f"c{number}"] |= {"steps_mm": [30], "staff_ramp": {"width_mm": 800} | size}
+lines = judge_venue(passages, floors, {"distance_mm": 12_000_000, "step_mm": 0})
+assert lines[0] == "Large: with help" and [line for line in lines if "backwards" in line] == [
+    f"  by c{number} to {rooms[number]}, backwards, on the staff ramp" for number in range(1, 20_001)
+], lines[:10]
+lines = judge_venue(passages, floors, {"distance_mm": 2000, "step_mm": 0})
+assert lines[0] == "Large: unsuitable", lines[:10]
+assert "- c4: backing out, that makes 2400 mm, and I can back 2000 mm." in lines, lines[:17]
+
 # The steepest ramp that a percentage can hold, to within one step.
 tower = {"steps_mm": [2**31 - 1] * 429_496, "staff_ramp": {"width_mm": 800, "run_mm": 1}}
 lines = judge_venue({"door": level("street", "table") | tower, "wc": level("table", "toilet")}, {})
