@@ -367,11 +367,4 @@ proof fn crossing_lies_flat(her: Traveller, venue: Venue, crossing: Crossing, ou
   require outlook is :independent | :with_help and promises.can_cross(her, venue, crossing, outlook)
   require promises.is_consistent(venue)
   claim level_ramp_lies_flat(venue, crossing)
-
-  if venue.passages.get(crossing.passage)?.steps_mm is some(steps) {
-    prove every count in 0..=steps.size {
-      steps[..count].sum(step => Int(step)) + steps[count..].sum(step => Int(step))
-        == steps.sum(step => Int(step))
-    }
-  }
 }
