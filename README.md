@@ -193,8 +193,7 @@ src/reasons.stet and src/effort.stet.
 **Where these stop.** They're about the record, so a route can meet them all and still be beyond her.
 REVIEWS.md has a case of each of these.
 - Nothing checks that a laid ramp leaves her room to turn.
-- A ramp can be steeper than it's judged to be. A recorded slope is believed, unless it's an
-  impossible 0%.
+- A ramp can be steeper than it's judged to be. Any recorded slope but 0% is believed.
 - A passage with no steps ends a flight, even if it's too short for her chair to rest in.
 
 **The command** is proved to do the following. src/layout.stet defines a report's lines.

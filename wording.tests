@@ -60,7 +60,8 @@ test "a missing measurement is a question" {
   expect said(:unknown, :gap_unmeasured(:room_width, 760))
     == "door: what is the widest clear circle of floor? I need 760 mm."
   expect said(:unknown, :steps_unmeasured("hall", "bar"))
-    == "door: going from hall to bar, are there any steps? How high is each, and does it go up or down?"
+    == "door: going from hall to bar, are there any steps? "
+      + "How high is each, and does it go up or down?"
   expect said(:unknown, :slope_unmeasured(:floor))
     == "door: what is the slope, and which way does it rise?"
 }

@@ -233,7 +233,7 @@ fn check_ramp(
   var found: List<Finding> = [Finding { at, issue: :needs_ramp, verdict: :with_help }]
   found += check_gap(at, :ramp_width, ramp.width_mm, needed_width(her.chair))
 
-  // With a run, the answer about the steps will give the slope too.
+  // With a run, the answer about the steps may give the slope too.
   ramp_slope = ramp.slope_over(passage)
   if ramp.run_mm is none or passage.steps_mm is not none {
     found += check_slope(her, at, :ramp, ramp_slope, rising)
