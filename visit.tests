@@ -398,6 +398,22 @@ test "rounding doesn't bring a ramp within her limit alone" {
     == [lay_ramp, "{ramp_is} 6.01% uphill, and I can take 6% alone. Can someone help?"]
 }
 
+test "a ramp is laid for someone who won't be pushed, if she can take it alone" {
+  her = Traveller { ..ines(), with_help: none }
+  var venue = ramped([160], none)
+  venue.passages["front door"].staff_ramp = Ramp { width_mm: 800, slope_percent: 6 }
+  gentle = judge(her, venue, ["street", "table"])
+  expect gentle.verdict == :with_help and said(gentle, :with_help) == [lay_ramp]
+
+  venue.passages["front door"].staff_ramp = Ramp { width_mm: 800, slope_percent: 6.01 }
+  steep = judge(her, venue, ["street", "table"])
+  expect verdicts(steep) == [:unsuitable, :with_help]
+  expect said(steep, :unsuitable).sorted() == [
+    "{ramp_is} 6.01% uphill, and I can take 6%.",
+    "front door: there's a step of 160 mm up, and I can take 30 mm.",
+  ]
+}
+
 test "she's asked for the steps if a ramp has a run, and for its slope if it has none" {
   no_steps = there_and_back(ramped(none, 1600))
   expect verdicts(no_steps) == [:unknown, :unknown]

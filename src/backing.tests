@@ -156,6 +156,42 @@ test "she doesn't back out of a stop with two passages, or out of the first" {
     == List.filled(4, Verdict.unsuitable)
 }
 
+// A table that she can't turn at, just inside its only door.
+fn table_by_the_door() -> Venue {
+  var venue = venue_of([("front door", measured("street", "table", 500))])
+  venue.places["street"].space_mm = 1500
+  venue.places["table"].space_mm = 1200
+  venue
+}
+
+test "a second passage stops her backing out, even if it's too narrow for her" {
+  var venue = table_by_the_door()
+  expect to_table(venue).verdict == :independent and backed(to_table(venue)) == ["", "front door"]
+
+  venue.passages["gap"] = Passage { ..level("street", "table"), width_mm: 400 }
+  expect verdicts(to_table(venue)) == [:unsuitable, :unsuitable]
+  expect said(to_table(venue))
+    == ["table: the clear circle to turn in is 1200 mm, and I need 1400 mm."]
+}
+
+test "steps that she backs over are one flight if the lobby between them is short" {
+  var venue = table_by_the_door()
+  venue.passages["front door"] = Passage { ..measured("lobby", "table", 500), steps_mm: [20] }
+  venue.passages["arch"] = Passage { ..measured("street", "lobby", 500), steps_mm: [20] }
+  venue.places["lobby"] = Place { space_mm: 1099, in_line: [("arch", "front door")] }
+  report = to_table(venue)
+  expect verdicts(report) == [:with_help, :with_help] and backed(report) == ["", "front door, arch"]
+  expect said(report) == [
+    "arch: with the steps before it, that makes 2 steps down in a row, and I can take 1 alone. "
+      + "Can someone help?",
+    "front door: with the steps before it, that makes 2 steps up in a row, and I can take 1 alone. "
+      + "Can someone help?",
+  ]
+
+  venue.places["lobby"].space_mm = 1100
+  expect to_table(venue).verdict == :independent
+}
+
 test "each stop starts a new count" {
   var venue = small_toilet()
   venue.passages["aisle"] = measured("hall", "table", 2000)
@@ -254,6 +290,19 @@ test "a ramp that's short enough doesn't stand in for an unmeasured distance" {
 test "a recorded slope gives a ramp its length, rounded up" {
   expect to_table(small_table([160], with_slope(8), 500)).verdict == :with_help
   expect_too_far(small_table([160], with_slope(7.99), 500), "front door", "2003")
+}
+
+test "a hill makes a ramp steeper, but she only backs the length of its run" {
+  var venue = small_table([160], with_run(2000), 500)
+  venue.passages["front door"].slope_percent = 5
+  report = to_table(venue)
+  expect report.verdict == :with_help and backed(report) == ["", "front door"]
+  expect report.legs[1].route.all(crossing => crossing.by_ramp)
+  expect report.findings(:with_help).map(finding => finding.issue)
+    == [:needs_ramp, :steep(:ramp, :up, 13, 6), :steep(:ramp, :down, 13, 8.33)]
+
+  venue.passages["front door"].staff_ramp = with_run(2001)
+  expect_too_far(venue, "front door", "2001")
 }
 
 test "a ramp's length is added to the rest of her way back" {

@@ -29,13 +29,17 @@ test "the usual visit includes the toilet, whose door nobody measured" with scen
   })
 }
 
+fn with_toilet_door(width_mm: Int) -> Text {
+  tasca.replace(`"to": "toilet",`, `"to": "toilet", "width_mm": ` + "{width_mm},")
+}
+
 test "the answer to the phone call settles it" with scenarios {
   with_tool(() => {
-    write_file("wide", tasca.replace(`"to": "toilet",`, `"to": "toilet", "width_mm": 760,`))
+    write_file("wide", with_toilet_door(760))
     passed = run_command("ines wide")
     expect passed.exit_code == 0 and passed.stdout.starts_with("Tasca do Monte: with help\n")
 
-    write_file("narrow", tasca.replace(`"to": "toilet",`, `"to": "toilet", "width_mm": 700,`))
+    write_file("narrow", with_toilet_door(700))
     failed = run_command("ines narrow")
     expect failed.exit_code == 1 and failed.stdout.starts_with("Tasca do Monte: unsuitable\n")
     expect failed.stdout.contains("Obstacles:\n- toilet door: the clear width is 700 mm")
@@ -50,6 +54,63 @@ test "she can choose her own stops" with scenarios {
   })
 }
 
+test "she can go back to her table, and each request is listed once" with scenarios {
+  with_tool(() => {
+    write_file("wide", with_toilet_door(760))
+    result = run_command("ines wide street table toilet table")
+    expect result.exit_code == 0
+    expect result.stdout.lines() == [
+      "Tasca do Monte: with help",
+      "",
+      "From street to table: with help",
+      "  by front door to porch, on the staff ramp",
+      "  by inner door to dining room",
+      "  by aisle to table",
+      "From table to toilet: independent",
+      "  by aisle to dining room",
+      "  by toilet door to toilet",
+      "From toilet to table: independent",
+      "  by toilet door to dining room",
+      "  by aisle to table",
+      "From table to street: with help",
+      "  by aisle to dining room",
+      "  by inner door to porch",
+      "  by front door to street, on the staff ramp",
+      "",
+      "Phone ahead to arrange help:",
+      "- front door: can staff lay the ramp when I need it?",
+      "- front door: the staff ramp's slope is 12% uphill, and I can take 6% alone. Can someone help?",
+      "- front door: the staff ramp's slope is 12% downhill, and I can take 8.33% alone. "
+        + "Can someone help?",
+    ]
+  })
+}
+
+test "a report gives obstacles, questions and then help for the legs that may work" with scenarios {
+  with_tool(() => {
+    write_file("narrow", with_toilet_door(700).replace(`"width_mm": 1000,`, ""))
+    result = run_command("ines narrow")
+    expect result.exit_code == 1
+    expect result.stdout.lines() == [
+      "Tasca do Monte: unsuitable",
+      "",
+      "From street to table: unknown",
+      "From table to toilet: unsuitable",
+      "From toilet to street: unsuitable",
+      "",
+      "Obstacles:",
+      "- toilet door: the clear width is 700 mm, and I need 760 mm.",
+      "",
+      "Phone ahead to ask:",
+      "- aisle: what is the clear width? I need 760 mm.",
+      "",
+      "Phone ahead to arrange help:",
+      "- front door: can staff lay the ramp when I need it?",
+      "- front door: the staff ramp's slope is 12% uphill, and I can take 6% alone. Can someone help?",
+    ]
+  })
+}
+
 test "bad input exits with 2, and gives no verdict" with scenarios {
   with_tool(() => {
     expect run_command("ines x") == refused(`"x": no such file or folder`)
@@ -59,6 +120,15 @@ test "bad input exits with 2, and gives no verdict" with scenarios {
       == refused("the visit needs 'bar', which isn't one of the venue's places")
     expect run_command("ines").exit_code == 2
     expect run_command("--help").stdout.contains("usage")
+  })
+}
+
+test "a file that isn't JSON is refused by its line and column" with scenarios {
+  with_tool(() => {
+    write_file("bad", `{"name": "V",` + "\n" + `"places": {"street": {"space_mm": 1500,,}}}`)
+    result = run_command("ines bad")
+    expect result.exit_code == 2 and result.stdout == ""
+    expect result.stderr.contains("line 2, column 40")
   })
 }
 
