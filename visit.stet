@@ -10,16 +10,17 @@ import ./src/flights { has_no_long_flight }
 import ./src/promises { is_fair, is_route }
 import ./src/reasons { is_explained, is_reason, lists_exactly }
 import ./src/reversing
-import ./src/routes { Tolerance, Trip }
+import ./src/routes { Tolerance }
 import ./src/safeguards { gets_her_out }
 import ./src/shortcuts
 import ./traveller { Traveller }
+import ./src/trips { Trip }
 import ./venue { Mistake, Venue }
 
 pub const usual_stops: List<Text> = ["street", "table", "toilet"]
 
 // One passage, taken in one direction. It's `backwards` if she reverses through it.
-pub type Crossing = routes.Crossing
+pub type Crossing = trips.Crossing
 
 // The way from one stop to the next.
 pub data Leg {

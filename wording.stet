@@ -5,8 +5,8 @@ pub module
 import printf
 import ./findings { Finding, Gap, Surface, Verdict }
 import ./src/layout
-import ./src/routes { Crossing }
 import ./traveller { Direction, Percent }
+import ./src/trips { Crossing }
 import ./visit { Leg, Report }
 
 table extent(gap: Gap) -> Str {

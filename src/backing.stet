@@ -2,8 +2,8 @@
 import ./checks
 import ./promises
 import ./reversing
-import ./routes { Crossing, Trip }
 import ../traveller { Traveller }
+import ./trips { Crossing, Trip }
 import ../venue { Venue }
 
 // The trip from one stop to the next, on a visit that begins at `start`.

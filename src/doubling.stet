@@ -2,7 +2,7 @@
 // on. Going into a dead end and out again is one way to do that.
 import ./checks
 import ./reasons { floor_at, turns_at }
-import ./routes { Crossing }
+import ./trips { Crossing }
 import ../venue { Venue }
 
 // One time that she's on a floor. She turns on it unless she crosses it in a straight line, and her

@@ -4,8 +4,8 @@ import ../findings { Verdict }
 import ./flights { Behind, Tally, behind }
 import ./promises { can_roll, goes_both_ways, is_route, ramp_slope }
 import ./reasons { heights_of }
-import ./routes { Crossing, Trip }
 import ../traveller { Limit, Percent, Traveller }
+import ./trips { Crossing, Trip }
 import ../venue { Passage, Ramp, Step, Venue }
 
 pub spec data Effort { tips: Int = 0, requests: Int = 0, passages: Int = 0 }

@@ -4,8 +4,8 @@ import ./effort
 import ../findings { Verdict }
 import ./promises { limit }
 import ./reasons { heights_of }
-import ./routes { Crossing, Trip }
 import ../traveller { Direction, Limit, Traveller }
+import ./trips { Crossing, Trip }
 import ../venue { Step, Venue }
 
 // The recorded steps that go under her wheels. On a ramp there are none.

@@ -3,7 +3,7 @@
 // tested.
 import printf
 import ../findings { Finding, Verdict }
-import ./routes { Crossing }
+import ./trips { Crossing }
 import ../visit { Leg, Report }
 import ../wording
 

@@ -2,8 +2,8 @@
 // the library's code.
 import random { Rng }
 import ../findings { Verdict }
-import ./routes { Crossing }
 import ../traveller { Chair, Limit, Limits, Millimetres, Percent, Reversing, Steepness, Traveller }
+import ./trips { Crossing }
 import ../venue { Distance, Lift, Passage, Place, Ramp, RampRun, Slope, Step, Venue }
 
 // The values are on and beside the limits of samples.ines. Most are good, so that some visits pass.

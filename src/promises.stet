@@ -8,8 +8,8 @@
 import ../findings { Verdict }
 import ./flights { behind, can_go_on }
 import ./reversing { backed, can_back }
-import ./routes { Crossing, Trip }
 import ../traveller { Limit, Limits, Millimetres, Percent, Reversing, Traveller }
+import ./trips { Crossing, Trip }
 import ../venue { Passage, Place, Ramp, RampRun, Step, Venue }
 
 pub spec fn fits(size: Millimetres?, needed: Int, outlook: Verdict) -> Bool {

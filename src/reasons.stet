@@ -7,8 +7,8 @@ import ../findings { Finding, Gap, Surface, Verdict }
 import ./flights { Behind, behind, is_short, takes_steps }
 import ./promises { limit, ramp_slope }
 import ./reversing { backed }
-import ./routes { Crossing, Trip }
 import ../traveller { Direction, Limit, Millimetres, Percent, Reversing, Traveller }
+import ./trips { Crossing, Trip }
 import ../venue { Passage, Place, Ramp, Step, Venue }
 
 pub spec fn in_gap(gap: Gap, size: Millimetres?, needed: Int, finding: Finding) -> Bool {

@@ -2,8 +2,8 @@
 // this runs.
 import ../findings { Verdict }
 import ./promises { can_follow, can_stop, touches }
-import ./routes { Crossing, Trip }
 import ../traveller { Traveller }
+import ./trips { Crossing, Trip }
 import ../venue { Venue }
 
 pub spec fn has_one_passage(venue: Venue, place: Text) -> Bool {

@@ -19,24 +19,8 @@ import ./reversing { backed, can_back }
 import ./shortcuts
 import ./steps { Flight, leaves_her_in_flight, takes_steps }
 import ../traveller { Direction, Limit, Traveller }
+import ./trips { Crossing, Trip }
 import ../venue { Passage, Venue }
-
-// One passage, taken in one direction. It's `backwards` if she reverses through it.
-pub data Crossing {
-  passage: Text,
-  from: Text,
-  to: Text,
-  by_ramp: Bool = false,
-  backwards: Bool = false,
-}
-
-// What a route has to do: take her from one stop to the next.
-pub data Trip {
-  from: Text,
-  to: Text,
-  may_back_out: Bool = false,       // Of `from`.
-  may_back_out_next: Bool = false,  // Of `to`, on the leg after this one.
-}
 
 // What a route may run into: findings no worse than `worst`, apart from those in `except`.
 pub data Tolerance {

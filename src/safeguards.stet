@@ -6,8 +6,8 @@ import ./flights { behind }
 import ./promises { is_fair, is_route }
 import ./reasons
 import ./reversing { backed }
-import ./routes { Crossing, Trip }
 import ../traveller { Direction, Percent, Reversing, Traveller }
+import ./trips { Crossing, Trip }
 import ../venue { Step, Venue }
 import ../visit
 

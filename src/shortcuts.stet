@@ -8,8 +8,8 @@ import ./reasons {
   turns_at,
 }
 import ./reversing { backed, can_back }
-import ./routes { Crossing, Trip }
 import ../traveller { Traveller }
+import ./trips { Crossing, Trip }
 import ../venue { Venue }
 
 // If there's any route, there's one that never goes back on itself.

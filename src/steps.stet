@@ -1,8 +1,8 @@
 // Keeps count of the steps that she takes in a row, from one passage to the next.
 import ./effort
 import ./flights { Behind, Tally }
-import ./routes { Crossing }
 import ../traveller { Direction, Limit, Traveller }
+import ./trips { Crossing }
 import ../venue { Step, Venue }
 
 // The steps of a flight that go one way. She's tipped over the `untipped` ones too, if the flight

@@ -2,8 +2,8 @@
 // of the library's code.
 import ../findings { Finding, Gap, Issue, Surface, Verdict }
 import ./model
-import ./routes { Crossing }
 import ../traveller { Direction, Millimetres, Percent, Traveller }
+import ./trips { Crossing }
 import ../venue { Venue }
 
 pub data Survey { her: Traveller, venue: Venue }
