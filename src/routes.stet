@@ -90,6 +90,13 @@ fn Tolerance.accepts(self, found: [Finding]) -> Bool {
   found.all(finding => finding.verdict.is_within(@worst) and not @except.has(finding))
 }
 
+// A stop that she may not back out of needs her turning circle on every route, so it's checked
+// before the search begins. `Progress.after` checks any other, as she leaves it or arrives.
+fn Tolerance.accepts_stops(self, her: Traveller, venue: Venue, trip: Trip) -> Bool {
+  (trip.may_back_out or @accepts(check_stop(her, venue, trip.from)))
+    and (trip.may_back_out_next or @accepts(check_stop(her, venue, trip.to)))
+}
+
 // Costs are compared field by field, so any detour is better than one more request for help.
 data Cost {
   obstacles: Int = 0,
@@ -120,6 +127,11 @@ fn Cost.plus(self, found: [Finding]) -> Cost {
     questions: @questions + found.count(finding => finding.verdict is :unknown),
     requests: @requests + found.count(finding => finding.verdict is :with_help),
   }
+}
+
+// Adds the findings to the cost, or returns none if any of them isn't tolerated.
+fn Tolerance.charge(self, cost: Cost, found: [Finding]) -> Cost? {
+  if @accepts(found) { cost.plus(found) } else { none }
 }
 
 // All that matters about the way that she has come, apart from its last crossing.
@@ -182,12 +194,19 @@ fn Progress.after(
 
   found = in_flight else exit.found
   prove lists_crossing(found, her, venue, @flight.behind(), next)
-  if not tolerance.accepts(found) { return none }
 
-  around = check_around(her, venue, trip, @backed, arrival, next)
-  if not tolerance.accepts(around) { return none }
+  var cost = Cost { ..@cost, passages: @cost.passages + 1 }
+  cost = try tolerance.charge(cost, found)
+  cost = try tolerance.charge(cost, check_floor_before(her, venue, arrival, next))
+  if next.backwards {
+    cost = try tolerance.charge(cost, check_backing(her, venue, @backed, next))
+  }
 
-  var cost = Cost { ..@cost, passages: @cost.passages + 1 }.plus(found).plus(around)
+  // If she may back out of the last stop, the room that she needs there depends on how she arrives.
+  // Otherwise `Tolerance.accepts_stops` has checked it already.
+  if trip.may_back_out_next and next.to == trip.to {
+    cost = try tolerance.charge(cost, check_arrival(her, venue, trip, next))
+  }
 
   // She's never tipped without asking for help, here or earlier in the flight.
   if not found.is_empty() or in_flight is not none { cost.tips += @flight.tips(her, venue, next) }
@@ -396,11 +415,7 @@ pub fn find_route(
     effort.is_easiest(her, venue, route, trip, tolerance.worst)
   }
 
-  // Every route needs her turning circle in a stop that she may not back out of.
-  if not (trip.may_back_out or tolerance.accepts(check_stop(her, venue, trip.from))) { return none }
-  if not (trip.may_back_out_next or tolerance.accepts(check_stop(her, venue, trip.to))) {
-    return none
-  }
+  if not tolerance.accepts_stops(her, venue, trip) { return none }
 
   exits = exits_by_place(her, venue, trip)
   var search = Search { exact: tolerance.exact_totals() }
@@ -613,40 +628,7 @@ fn check_crossing(
   checks.check_passage(her, crossing.passage, passage, crossing.from == passage.from, ramp, before)
 }
 
-// Checks the rest of what a crossing depends on: the floor before it, how far she has backed, and
-// the stop that it leads to, if the room that she needs there depends on how she arrives.
-inline fn check_around(
-  her: Traveller,
-  venue: Venue,
-  trip: Trip,
-  before: i128,
-  arrival: read Crossing?,
-  next: Crossing,
-) -> List<Finding> {
-  claim every outlook: Verdict {
-    if can_set_off(her, venue, arrival, next, :unsuitable)
-        and reversing.is_possible(before, her, outlook) {
-      all_within(result, outlook)
-        == can_get_around(her, venue, trip, before, arrival, next, outlook)
-    }
-  }
-
-  claim every finding: Finding {
-    result.has(finding) == is_around(her, venue, trip, before, arrival, next, finding)
-  }
-
-  claim if all_within(result, :with_help) { result.is_empty() }
-
-  var found = check_floor_before(her, venue, arrival, next)
-  if next.backwards { found += check_backing(her, venue, before, next) }
-  if trip.may_back_out_next and next.to == trip.to {
-    found += check_arrival(her, venue, trip, next)
-  }
-
-  found
-}
-
-inline fn check_floor_before(
+fn check_floor_before(
   her: Traveller,
   venue: Venue,
   arrival: read Crossing?,
@@ -661,6 +643,8 @@ inline fn check_floor_before(
   claim every finding: Finding {
     result.has(finding) == on_setting_off(her, venue, arrival, next, finding)
   }
+
+  claim if all_within(result, :with_help) { result.is_empty() }
 
   match arrival {
     some(last) => check_between(her, venue, last, next)
@@ -683,6 +667,8 @@ fn check_backing(her: Traveller, venue: Venue, before: i128, crossing: Crossing)
   claim every finding: Finding {
     result.has(finding) == reasons.on_backing(her, venue, before, crossing, finding)
   }
+
+  claim if all_within(result, :with_help) { result.is_empty() }
 
   limits = her.reversing else panic("she's only sent backwards if she can reverse")
   passage = venue.passages[crossing.passage]
@@ -716,6 +702,8 @@ fn check_stop(her: Traveller, venue: Venue, name: Text, backs_out: Bool = false)
   claim every finding: Finding {
     result.has(finding) == reasons.at_stop(her, venue, name, backs_out, finding)
   }
+
+  claim if all_within(result, :with_help) { result.is_empty() }
 
   place = venue.places[name]
   if backs_out { checks.check_fit(her, name, place) } else { checks.check_turn(her, name, place) }

@@ -187,36 +187,6 @@ spec fn on_setting_off(
   }
 }
 
-spec fn can_get_around(
-  her: Traveller,
-  venue: Venue,
-  trip: Trip,
-  total: Int,
-  arrival: Crossing?,
-  next: Crossing,
-  outlook: Verdict,
-) -> Bool {
-  can_set_off(her, venue, arrival, next, outlook)
-    and can_back(her, venue, total, next, outlook)
-    and (not is_way_in(trip, next)
-      or can_be_in(her, venue, next.to, reversing.drives_in(trip, next), outlook))
-}
-
-spec fn is_around(
-  her: Traveller,
-  venue: Venue,
-  trip: Trip,
-  total: Int,
-  arrival: Crossing?,
-  next: Crossing,
-  finding: Finding,
-) -> Bool {
-  on_setting_off(her, venue, arrival, next, finding)
-    or reasons.on_backing(her, venue, total, next, finding)
-    or (is_way_in(trip, next)
-      and reasons.at_stop(her, venue, next.to, reversing.drives_in(trip, next), finding))
-}
-
 // She can make the crossing `next` after `arrival`, from where she stands.
 spec fn can_go(
   her: Traveller,
@@ -230,7 +200,10 @@ spec fn can_go(
   is_open(venue, trip, next)
     and can_cross(her, venue, next, outlook)
     and can_go_on(her, venue, before.behind, next, outlook)
-    and can_get_around(her, venue, trip, before.backed, arrival, next, outlook)
+    and can_set_off(her, venue, arrival, next, outlook)
+    and can_back(her, venue, before.backed, next, outlook)
+    and (not is_way_in(trip, next)
+      or can_be_in(her, venue, next.to, reversing.drives_in(trip, next), outlook))
 }
 
 spec fn Tolerance.lets_go(
@@ -251,7 +224,10 @@ spec fn Tolerance.lets_go(
     and every finding in @except {
       not reasons.on_crossing(her, venue, next, finding)
         and not reasons.in_flight(her, venue, before.behind, next, finding)
-        and not is_around(her, venue, trip, before.backed, arrival, next, finding)
+        and not on_setting_off(her, venue, arrival, next, finding)
+        and not reasons.on_backing(her, venue, before.backed, next, finding)
+        and not (is_way_in(trip, next)
+          and reasons.at_stop(her, venue, next.to, reversing.drives_in(trip, next), finding))
     }
 }
 
