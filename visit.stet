@@ -10,6 +10,7 @@ import ./src/flights { has_no_long_flight }
 import ./src/promises { is_fair, is_route }
 import ./src/reasons { is_explained, is_reason, lists_exactly }
 import ./src/reversing
+import ./src/route_checks
 import ./src/routes { Tolerance }
 import ./src/safeguards { gets_her_out }
 import ./src/shortcuts
@@ -233,7 +234,7 @@ fn judge_leg(her: Traveller, venue: Venue, trip: Trip) -> Leg {
         to: trip.to,
         verdict,
         route,
-        findings: routes.findings_along(her, venue, route, trip),
+        findings: route_checks.findings_along(her, venue, route, trip),
       }
     }
   }
@@ -273,7 +274,7 @@ fn explain(her: Traveller, venue: Venue, trip: Trip, verdict: Verdict) -> List<F
       continue
     }
 
-    found = routes.findings_along(her, venue, route, trip)
+    found = route_checks.findings_along(her, venue, route, trip)
     deciding = found.filter(finding => finding.verdict == verdict)
 
     // The panic can't happen, since a route with nothing this bad would deserve a better verdict.

@@ -8,7 +8,6 @@
 part proofs/search
 
 import ./backing
-import ./checks
 import ./doubling { Pass }
 import ./effort { Effort }
 import ../findings { Finding, Verdict, all_within }
@@ -16,8 +15,12 @@ import ./flights { Behind, Tally, behind, can_go_on }
 import ./promises { can_be_in, can_cross, can_follow, has_no_route, is_recorded, is_route }
 import ./reasons
 import ./reversing { backed, can_back }
+import ./route_checks {
+  can_begin, can_set_off, check_arrival, check_backwards_crossing, check_crossing,
+  check_floor_before, check_stop, lists_crossing, on_setting_off,
+}
 import ./shortcuts
-import ./steps { Flight, leaves_her_in_flight, takes_steps }
+import ./steps { Flight, leaves_her_in_flight }
 import ../traveller { Direction, Limit, Traveller }
 import ./trips { Crossing, Trip }
 import ../venue { Passage, Venue }
@@ -199,7 +202,7 @@ fn Progress.after(
   cost = try tolerance.charge(cost, found)
   cost = try tolerance.charge(cost, check_floor_before(her, venue, arrival, next))
   if next.backwards {
-    cost = try tolerance.charge(cost, check_backing(her, venue, @backed, next))
+    cost = try tolerance.charge(cost, check_backwards_crossing(her, venue, @backed, next))
   }
 
   // If she may back out of the last stop, the room that she needs there depends on how she arrives.
@@ -459,85 +462,6 @@ pub fn find_route(
   none
 }
 
-// She can make the first `count` crossings of the route.
-spec fn can_begin(
-  her: Traveller,
-  venue: Venue,
-  route: [Crossing],
-  count: Int,
-  outlook: Verdict,
-) -> Bool {
-  count <= route.size
-    and (count <= 0 or can_be_in(her, venue, route[0].from, route[0].backwards, outlook))
-    and (every at in 0..count {
-      can_back(her, venue, backed(venue, route, at), route[at], outlook)
-    })
-    and (every at in 0..count { can_cross(her, venue, route[at], outlook) })
-    and (every at in 0..count {
-      can_go_on(her, venue, behind(her, venue, route, at), route[at], outlook)
-    })
-    and every at in 1..count { can_follow(her, venue, route[at - 1], route[at], outlook) }
-}
-
-// Lists all that she runs into along a route, in order.
-pub fn findings_along(
-  her: Traveller,
-  venue: Venue,
-  route: [Crossing],
-  trip: Trip,
-) -> List<Finding> {
-  proved require every crossing in route { is_recorded(venue, crossing) }
-  claim every finding: Finding {
-    result.has(finding) == reasons.along(her, venue, route, trip, finding)
-  }
-
-  claim every finding in result { finding.verdict != :independent }
-  claim every outlook: Verdict {
-    is_route(her, venue, route, trip, outlook)
-      == (is_route(her, venue, route, trip, :unsuitable) and all_within(result, outlook))
-  }
-
-  var found = List<Finding>(), flight = Flight {}, total: i128 = 0
-  for at, crossing in route {
-    invariant flight.behind() == behind(her, venue, route, at) and total == backed(venue, route, at)
-    invariant every finding: Finding {
-      found.has(finding)
-        == ((at > 0 and reasons.at_stop(her, venue, route[0].from, route[0].backwards, finding))
-          or (any done in 0..at {
-            reasons.on_backing(her, venue, backed(venue, route, done), route[done], finding)
-          })
-          or (any done in 0..at { reasons.on_crossing(her, venue, route[done], finding) })
-          or (any done in 0..at {
-            reasons.in_flight(her, venue, behind(her, venue, route, done), route[done], finding)
-          })
-          or any done in 1..at {
-            reasons.between(her, venue, route[done - 1], route[done], finding)
-          })
-    }
-
-    invariant every finding in found { finding.verdict != :independent }
-    invariant every outlook: Verdict {
-      if can_begin(her, venue, route, at, outlook) {
-        flight.behind().is_possible(her, outlook) and reversing.is_possible(total, her, outlook)
-      }
-    }
-
-    invariant every outlook: Verdict {
-      can_begin(her, venue, route, at, outlook)
-        == (can_begin(her, venue, route, at, :unsuitable) and all_within(found, outlook))
-    }
-
-    found += check_floor_before(her, venue, route.get(at - 1), crossing)
-    found += check_crossing(her, venue, flight, crossing)
-    if crossing.backwards { found += check_backing(her, venue, total, crossing) }
-    flight = flight.after(her, venue, crossing)
-    total = backing.total_after(venue, total, crossing)
-  }
-
-  if route.last() is some(last) { found += check_arrival(her, venue, trip, last) }
-  found
-}
-
 // Maps each place to the crossings that leave it.
 fn exits_by_place(her: Traveller, venue: Venue, trip: Trip) -> Map<Text, List<Exit>> {
   claim every place, listed in result { are_exits_of(listed, her, venue, trip, place) }
@@ -612,99 +536,4 @@ fn crossings_of(name: Text, passage: Passage, backwards: Bool) -> List<Crossing>
   }
 
   crossings
-}
-
-fn check_crossing(
-  her: Traveller,
-  venue: Venue,
-  before: Flight,
-  crossing: Crossing,
-) -> List<Finding> {
-  proved require is_recorded(venue, crossing)
-  claim lists_crossing(result, her, venue, before.behind(), crossing)
-
-  passage = venue.passages[crossing.passage]
-  ramp = if crossing.by_ramp { passage.staff_ramp } else { none }
-  checks.check_passage(her, crossing.passage, passage, crossing.from == passage.from, ramp, before)
-}
-
-fn check_floor_before(
-  her: Traveller,
-  venue: Venue,
-  arrival: read Crossing?,
-  next: Crossing,
-) -> List<Finding> {
-  claim every outlook: Verdict {
-    if can_set_off(her, venue, arrival, next, :unsuitable) {
-      all_within(result, outlook) == can_set_off(her, venue, arrival, next, outlook)
-    }
-  }
-
-  claim every finding: Finding {
-    result.has(finding) == on_setting_off(her, venue, arrival, next, finding)
-  }
-
-  claim if all_within(result, :with_help) { result.is_empty() }
-
-  match arrival {
-    some(last) => check_between(her, venue, last, next)
-    none => check_stop(her, venue, next.from, next.backwards)
-  }
-}
-
-fn check_arrival(her: Traveller, venue: Venue, trip: Trip, last: Crossing) -> List<Finding> {
-  check_stop(her, venue, last.to, trip.may_back_out_next and not last.backwards)
-}
-
-fn check_backing(her: Traveller, venue: Venue, before: i128, crossing: Crossing) -> List<Finding> {
-  proved require crossing.backwards
-  claim every outlook: Verdict {
-    if reversing.is_possible(before, her, outlook) {
-      all_within(result, outlook) == can_back(her, venue, before, crossing, outlook)
-    }
-  }
-
-  claim every finding: Finding {
-    result.has(finding) == reasons.on_backing(her, venue, before, crossing, finding)
-  }
-
-  claim if all_within(result, :with_help) { result.is_empty() }
-
-  limits = her.reversing else panic("she's only sent backwards if she can reverse")
-  passage = venue.passages[crossing.passage]
-  checks.check_backing(limits, crossing.passage, passage, crossing.by_ramp, before)
-}
-
-fn check_between(her: Traveller, venue: Venue, arrival: Crossing, next: Crossing) -> List<Finding> {
-  claim every outlook: Verdict {
-    if can_follow(her, venue, arrival, next, :unsuitable) {
-      all_within(result, outlook) == can_follow(her, venue, arrival, next, outlook)
-    }
-  }
-
-  claim every finding: Finding {
-    result.has(finding) == reasons.between(her, venue, arrival, next, finding)
-  }
-
-  claim if all_within(result, :with_help) { result.is_empty() }
-
-  place = venue.places[arrival.to]
-  if arrival.backwards and not next.backwards { return checks.check_turn(her, arrival.to, place) }
-  is_between_steps = takes_steps(venue, arrival) and takes_steps(venue, next)
-  checks.check_across(her, arrival.to, place, arrival.passage, next.passage, is_between_steps)
-}
-
-fn check_stop(her: Traveller, venue: Venue, name: Text, backs_out: Bool = false) -> List<Finding> {
-  claim every outlook: Verdict {
-    all_within(result, outlook) == can_be_in(her, venue, name, backs_out, outlook)
-  }
-
-  claim every finding: Finding {
-    result.has(finding) == reasons.at_stop(her, venue, name, backs_out, finding)
-  }
-
-  claim if all_within(result, :with_help) { result.is_empty() }
-
-  place = venue.places[name]
-  if backs_out { checks.check_fit(her, name, place) } else { checks.check_turn(her, name, place) }
 }

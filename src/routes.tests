@@ -110,7 +110,7 @@ test "a finding that's ruled out sends her another way" {
   ])
   trip = Trip { from: "a", to: "b" }
   first = find_route(ines(), venue, trip, Tolerance { worst: :unknown }) else panic("no route")
-  found = findings_along(ines(), venue, first, trip)
+  found = route_checks.findings_along(ines(), venue, first, trip)
   expect found
     == [Finding { at: "front", issue: :gap_unmeasured(:passage_width, 760), verdict: :unknown }]
   expect find_route(ines(), venue, trip, Tolerance { worst: :unknown, except: Set.of(found) })

@@ -108,32 +108,6 @@ proof fn debt_covers(mine: Tally, other: Tally, more: [Int], alone: Limit) {
     <= effort.requests_on_flight(other, more, alone) + owed.requests
 }
 
-// The findings are those of the crossing, when these steps are behind her.
-spec fn lists_crossing(
-  found: [Finding],
-  her: Traveller,
-  venue: Venue,
-  before: Behind,
-  crossing: Crossing,
-) -> Bool {
-  (every outlook: Verdict {
-    if before.is_possible(her, outlook) {
-      all_within(found, outlook)
-        == (can_cross(her, venue, crossing, outlook)
-          and can_go_on(her, venue, before, crossing, outlook))
-    }
-  })
-    and (every finding: Finding {
-      found.has(finding)
-        == (reasons.on_crossing(her, venue, crossing, finding)
-          or reasons.in_flight(her, venue, before, crossing, finding))
-    })
-    and (not can_cross(her, venue, crossing, :with_help)
-      or not can_go_on(her, venue, before, crossing, :with_help)
-      or (found.size == effort.requests(her, venue, before, crossing)
-        and every finding in found { finding.verdict == :with_help }))
-}
-
 // The crossing is recorded, and is only backwards if the trip allows that.
 spec fn is_open(venue: Venue, trip: Trip, crossing: Crossing) -> Bool {
   is_recorded(venue, crossing) and (trip.may_back_out or not crossing.backwards)
@@ -159,32 +133,6 @@ spec fn are_exits_of(exits: [Exit], her: Traveller, venue: Venue, trip: Trip, pl
 // The crossing leads to a stop where the room that she needs depends on how she arrives.
 spec fn is_way_in(trip: Trip, next: Crossing) -> Bool {
   trip.may_back_out_next and next.to == trip.to
-}
-
-spec fn can_set_off(
-  her: Traveller,
-  venue: Venue,
-  arrival: Crossing?,
-  next: Crossing,
-  outlook: Verdict,
-) -> Bool {
-  match arrival {
-    some(last) => can_follow(her, venue, last, next, outlook)
-    none => can_be_in(her, venue, next.from, next.backwards, outlook)
-  }
-}
-
-spec fn on_setting_off(
-  her: Traveller,
-  venue: Venue,
-  arrival: Crossing?,
-  next: Crossing,
-  finding: Finding,
-) -> Bool {
-  match arrival {
-    some(last) => reasons.between(her, venue, last, next, finding)
-    none => reasons.at_stop(her, venue, next.from, next.backwards, finding)
-  }
 }
 
 // She can make the crossing `next` after `arrival`, from where she stands.
