@@ -39,7 +39,7 @@ pub type Issue =
   // The count is of this passage's steps, and those before it in the same flight.
   | long_flight(direction: Direction, count: Int, limit: Int)
   | steep(surface: Surface, direction: Direction, slope: Percent, limit: Percent)
-  // The total is of the measured lengths that she backs along, to the end of this passage.
+  // The total is of the known distances and ramps that she backs along, to the end of this passage.
   | far_to_back(total: i128, limit: Millimetres)
   | high_to_back_over(height: Int, limit: Millimetres)
   | gap_unmeasured(gap: Gap, needed: Int)

@@ -41,7 +41,8 @@ pub fn goes_on(her: Traveller, venue: Venue, arrival: Crossing, next: Crossing) 
     and not has_room_to_turn(her, venue, arrival.to)
 }
 
-// Adds one more crossing to the measured distance that she has backed.
+// Adds one more crossing to how far she's known to have backed. It counts as its distance, or as
+// the length of a ramp that she's on if that's more.
 pub fn total_after(venue: Venue, backed: i128, crossing: Crossing) -> i128 {
   claim result == reversing.total_after(venue, backed, crossing)
 

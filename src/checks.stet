@@ -4,17 +4,18 @@ import ./effort
 import ../findings { Finding, Gap, Issue, Surface, Verdict, all_within }
 import ./promises
 import ./reasons
-import ./steps { Flight, Run, drops, rises }
+import ./steps { Flight, StepCount, drops, rises }
 import ../traveller { Chair, Direction, Limit, Millimetres, Percent, Reversing, Traveller }
 import ../venue { Passage, Place, Ramp, Step }
 
-// Checks a passage in one direction, after the steps that are `before` it in the same flight. With
-// `ramp`, she takes that in place of the passage's steps.
+// Checks a passage in one direction, after the steps that are `before` it in the same flight. That
+// direction `is_as_recorded` if she goes from the passage's `from` to its `to`, whichever way she
+// faces. With `ramp`, she takes that in place of the passage's steps.
 pub fn check_passage(
   her: Traveller,
   name: Str,
   passage: Passage,
-  is_forward: Bool,
+  is_as_recorded: Bool,
   ramp: Ramp?,
   before: Flight = Flight {},
 ) -> List<Finding> {
@@ -22,24 +23,24 @@ pub fn check_passage(
   claim every outlook: Verdict {
     if outlook != :unsuitable and before.behind().is_possible(her, outlook) {
       all_within(result, outlook)
-        == (promises.can_pass(her, passage, is_forward, ramp, outlook)
-          and before.behind().can_add(her, taken, is_forward, outlook))
+        == (promises.can_pass(her, passage, is_as_recorded, ramp, outlook)
+          and before.behind().can_add(her, taken, is_as_recorded, outlook))
     }
   }
 
   claim every finding: Finding {
     result.has(finding)
       == (finding.at == name
-        and (reasons.in_passage(her, passage, is_forward, ramp, finding)
-          or reasons.on_adding(her, before.behind(), taken, is_forward, finding)))
+        and (reasons.in_passage(her, passage, is_as_recorded, ramp, finding)
+          or reasons.on_adding(her, before.behind(), taken, is_as_recorded, finding)))
   }
 
-  claim if promises.can_pass(her, passage, is_forward, ramp, :with_help)
-      and before.behind().can_add(her, taken, is_forward, :with_help) {
-    result.size == effort.requests_in_passage(her, before.behind(), passage, is_forward, ramp)
+  claim if promises.can_pass(her, passage, is_as_recorded, ramp, :with_help)
+      and before.behind().can_add(her, taken, is_as_recorded, :with_help) {
+    result.size == effort.requests_in_passage(her, before.behind(), passage, is_as_recorded, ramp)
   }
 
-  rising: Direction = if is_forward { :up } else { :down }
+  rising: Direction = if is_as_recorded { :up } else { :down }
   var found = check_gap(name, :passage_width, passage.width_mm, needed_width(her.chair))
   found += check_slope(her, name, :floor, passage.slope_percent, rising)
   found += match ramp {
@@ -58,8 +59,8 @@ pub fn check_passage(
   found
 }
 
-// Checks what more it takes to go through a passage backwards, when the measured lengths that she
-// has already `backed` add up to so much.
+// Checks what more it takes to go through a passage backwards, when the distances and ramps that
+// she has already `backed` along add up to so much.
 pub fn check_backing(
   limits: Reversing,
   name: Str,
@@ -318,7 +319,7 @@ fn ask_about_steps(at: Str, passage: Passage) -> Finding {
 fn check_flight(
   her: Traveller,
   at: Str,
-  before: Run,
+  before: StepCount,
   heights: [Int],
   direction: Direction,
 ) -> List<Finding> {

@@ -38,8 +38,8 @@ spec fn one_if(condition: Bool) -> Int {
   if condition { 1 } else { 0 }
 }
 
-pub spec fn requests_on_slope(her: Traveller, slope: Percent?, is_forward: Bool) -> Int {
-  one_if(not can_roll(her, slope, is_forward, :independent))
+pub spec fn requests_on_slope(her: Traveller, slope: Percent?, is_as_recorded: Bool) -> Int {
+  one_if(not can_roll(her, slope, is_as_recorded, :independent))
 }
 
 // She asks once in each passage with a high step, and once in each flight that's too long.
@@ -52,11 +52,11 @@ pub spec fn requests_on_steps(
   her: Traveller,
   before: Behind,
   steps: List<Step>?,
-  is_forward: Bool,
+  is_as_recorded: Bool,
 ) -> Int {
   measured = steps else return 0
-  requests_on_flight(before.up, heights_of(measured, is_forward), her.alone.up)
-    + requests_on_flight(before.down, heights_of(measured, not is_forward), her.alone.down)
+  requests_on_flight(before.up, heights_of(measured, is_as_recorded), her.alone.up)
+    + requests_on_flight(before.down, heights_of(measured, not is_as_recorded), her.alone.down)
 }
 
 // She asks for the ramp itself, and for a push on each side of it that's too steep.
@@ -64,29 +64,29 @@ pub spec fn requests_on_ramp(
   her: Traveller,
   ramp: Ramp,
   passage: Passage,
-  is_forward: Bool,
+  is_as_recorded: Bool,
 ) -> Int {
   far_side = if goes_both_ways(ramp, passage) {
-    requests_on_slope(her, ramp_slope(ramp, passage), not is_forward)
+    requests_on_slope(her, ramp_slope(ramp, passage), not is_as_recorded)
   } else {
     0
   }
 
-  1 + requests_on_slope(her, ramp_slope(ramp, passage), is_forward) + far_side
+  1 + requests_on_slope(her, ramp_slope(ramp, passage), is_as_recorded) + far_side
 }
 
 pub spec fn requests_in_passage(
   her: Traveller,
   before: Behind,
   passage: Passage,
-  is_forward: Bool,
+  is_as_recorded: Bool,
   ramp: Ramp?,
 ) -> Int {
   one_if(passage.needs_staff)
-    + requests_on_slope(her, passage.slope_percent, is_forward)
+    + requests_on_slope(her, passage.slope_percent, is_as_recorded)
     + match ramp {
-      some(laid) => requests_on_ramp(her, laid, passage, is_forward)
-      none => requests_on_steps(her, before, passage.steps_mm, is_forward)
+      some(laid) => requests_on_ramp(her, laid, passage, is_as_recorded)
+      none => requests_on_steps(her, before, passage.steps_mm, is_as_recorded)
     }
 }
 

@@ -20,10 +20,11 @@ pub spec fn takes_steps(venue: Venue, crossing: Crossing) -> Bool {
 
 // The heights of the steps that she goes up in a crossing, or of those that she goes down.
 pub spec fn heights(venue: Venue, crossing: Crossing, direction: Direction) -> [Int] {
-  heights_of(steps_taken(venue, crossing), goes_forward(venue, crossing) == (direction == :up))
+  heights_of(steps_taken(venue, crossing), goes_as_recorded(venue, crossing) == (direction == :up))
 }
 
-pub spec fn goes_forward(venue: Venue, crossing: Crossing) -> Bool {
+// She starts from the passage's `from`, whichever way she faces.
+pub spec fn goes_as_recorded(venue: Venue, crossing: Crossing) -> Bool {
   venue.passages.get(crossing.passage)?.from == crossing.from
 }
 
@@ -102,11 +103,11 @@ pub spec fn Behind.can_add(
   self,
   her: Traveller,
   steps: [Step],
-  is_forward: Bool,
+  is_as_recorded: Bool,
   outlook: Verdict,
 ) -> Bool {
-  @up.steps + heights_of(steps, is_forward).size <= limit(her, true, outlook).steps_in_a_row
-    and @down.steps + heights_of(steps, not is_forward).size
+  @up.steps + heights_of(steps, is_as_recorded).size <= limit(her, true, outlook).steps_in_a_row
+    and @down.steps + heights_of(steps, not is_as_recorded).size
       <= limit(her, false, outlook).steps_in_a_row
 }
 
@@ -125,7 +126,7 @@ pub spec fn can_go_on(
   outlook: Verdict,
 ) -> Bool {
   outlook == :unsuitable
-    or before.can_add(her, steps_taken(venue, next), goes_forward(venue, next), outlook)
+    or before.can_add(her, steps_taken(venue, next), goes_as_recorded(venue, next), outlook)
 }
 
 // She takes steps in each of these crossings, with only short landings between them.

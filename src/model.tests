@@ -354,10 +354,10 @@ fn Outlook.can_roll(self, slope: Percent?, sign: Int) -> Bool {
 
 fn Outlook.can_cross(self, crossing: Crossing) -> Bool {
   passage = @venue.passages.get(crossing.passage) else return false
-  is_forward = (crossing.from, crossing.to) == (passage.from, passage.to)
-  is_back = (crossing.to, crossing.from) == (passage.from, passage.to)
-  if not (is_forward or (is_back and not passage.one_way)) { return false }
-  sign = if is_forward { 1 } else { -1 }
+  is_as_recorded = (crossing.from, crossing.to) == (passage.from, passage.to)
+  is_other_way = (crossing.to, crossing.from) == (passage.from, passage.to)
+  if not (is_as_recorded or (is_other_way and not passage.one_way)) { return false }
+  sign = if is_as_recorded { 1 } else { -1 }
   if not @is_wide(passage.width_mm) or not @can_roll(passage.slope_percent, sign) { return false }
   if passage.needs_staff and not @has_help { return false }
   if passage.lift is some(lift) and not @fits(lift.length_mm, @her.chair.length_mm) { return false }

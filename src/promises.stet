@@ -5,6 +5,9 @@
 // good news about all that's unmeasured if it's :unknown. If it's :unsuitable, she looks past
 // every obstacle too, so that any unbroken list of recorded passages is a route. Only the functions
 // that take a Venue are meant to be given that.
+//
+// A way through a passage `is_as_recorded` if it goes from the passage's `from` to its `to`. The
+// words "forwards" and "backwards" are kept for the way that she faces.
 import ../findings { Verdict }
 import ./flights { behind, can_go_on }
 import ./reversing { backed, can_back }
@@ -31,21 +34,26 @@ pub spec fn limit(her: Traveller, is_up: Bool, outlook: Verdict) -> Limit {
   if is_up { limits.up } else { limits.down }
 }
 
-pub spec fn can_roll(her: Traveller, slope: Percent?, is_forward: Bool, outlook: Verdict) -> Bool {
+pub spec fn can_roll(
+  her: Traveller,
+  slope: Percent?,
+  is_as_recorded: Bool,
+  outlook: Verdict,
+) -> Bool {
   measured = slope else return outlook == :unknown
-  measured <= limit(her, is_forward, outlook).slope_percent
-    and -measured <= limit(her, not is_forward, outlook).slope_percent
+  measured <= limit(her, is_as_recorded, outlook).slope_percent
+    and -measured <= limit(her, not is_as_recorded, outlook).slope_percent
 }
 
 pub spec fn can_step(
   her: Traveller,
   steps: List<Step>?,
-  is_forward: Bool,
+  is_as_recorded: Bool,
   outlook: Verdict,
 ) -> Bool {
   measured = steps else return outlook == :unknown
-  on_rises = limit(her, is_forward, outlook)
-  on_drops = limit(her, not is_forward, outlook)
+  on_rises = limit(her, is_as_recorded, outlook)
+  on_drops = limit(her, not is_as_recorded, outlook)
   (every step in measured { -on_drops.step_mm <= step <= on_rises.step_mm })
     and measured.count(step => step > 0) <= on_rises.steps_in_a_row
     and measured.count(step => step < 0) <= on_drops.steps_in_a_row
@@ -127,31 +135,31 @@ pub spec fn can_use_ramp(
   her: Traveller,
   ramp: Ramp,
   passage: Passage,
-  is_forward: Bool,
+  is_as_recorded: Bool,
   outlook: Verdict,
 ) -> Bool {
   outlook != :independent
     and (passage.steps_mm is not none or outlook == :unknown)
     and is_wide_enough(her, ramp.width_mm, outlook)
-    and can_roll(her, ramp_slope(ramp, passage), is_forward, outlook)
+    and can_roll(her, ramp_slope(ramp, passage), is_as_recorded, outlook)
     and (not goes_both_ways(ramp, passage)
-      or can_roll(her, ramp_slope(ramp, passage), not is_forward, outlook))
+      or can_roll(her, ramp_slope(ramp, passage), not is_as_recorded, outlook))
 }
 
 pub spec fn can_pass(
   her: Traveller,
   passage: Passage,
-  is_forward: Bool,
+  is_as_recorded: Bool,
   ramp: Ramp?,
   outlook: Verdict,
 ) -> Bool {
   is_wide_enough(her, passage.width_mm, outlook)
-    and can_roll(her, passage.slope_percent, is_forward, outlook)
+    and can_roll(her, passage.slope_percent, is_as_recorded, outlook)
     and (passage.lift is not some(lift) or fits(lift.length_mm, her.chair.length_mm, outlook))
     and (not passage.needs_staff or outlook != :independent)
     and match ramp {
-      some(laid) => can_use_ramp(her, laid, passage, is_forward, outlook)
-      none => can_step(her, passage.steps_mm, is_forward, outlook)
+      some(laid) => can_use_ramp(her, laid, passage, is_as_recorded, outlook)
+      none => can_step(her, passage.steps_mm, is_as_recorded, outlook)
     }
 }
 
@@ -213,9 +221,9 @@ pub spec fn is_recorded(venue: Venue, crossing: Crossing) -> Bool {
 
 // The passage joins these places, it may be taken this way, and any ramp that's used exists.
 pub spec fn is_way_through(passage: Passage, crossing: Crossing) -> Bool {
-  is_forward = crossing.from == passage.from and crossing.to == passage.to
-  is_back = crossing.from == passage.to and crossing.to == passage.from
-  (is_forward or (is_back and not passage.one_way))
+  is_as_recorded = crossing.from == passage.from and crossing.to == passage.to
+  is_other_way = crossing.from == passage.to and crossing.to == passage.from
+  (is_as_recorded or (is_other_way and not passage.one_way))
     and (not crossing.by_ramp or passage.staff_ramp is not none)
 }
 

@@ -41,13 +41,13 @@ pub spec fn on_slope(
   her: Traveller,
   surface: Surface,
   slope: Percent?,
-  is_forward: Bool,
+  is_as_recorded: Bool,
   finding: Finding,
 ) -> Bool {
   match finding.issue {
     :steep(named, direction, steepness, quoted) => named == surface
       and slope is some(measured)
-      and steepness == (if (direction == :up) == is_forward { measured } else { -measured })
+      and steepness == (if (direction == :up) == is_as_recorded { measured } else { -measured })
       and quoted == quoted_limit(her, direction, finding.verdict).slope_percent
       and steepness > quoted
       and finding.verdict == severity(steepness <= utmost(her, direction).slope_percent)
@@ -103,11 +103,17 @@ pub spec fn on_adding(
   her: Traveller,
   before: Behind,
   steps: [Step],
-  is_forward: Bool,
+  is_as_recorded: Bool,
   finding: Finding,
 ) -> Bool {
-  on_counting(her, before.up.steps, heights_of(steps, is_forward).size, :up, finding)
-    or on_counting(her, before.down.steps, heights_of(steps, not is_forward).size, :down, finding)
+  on_counting(her, before.up.steps, heights_of(steps, is_as_recorded).size, :up, finding)
+    or on_counting(
+      her,
+      before.down.steps,
+      heights_of(steps, not is_as_recorded).size,
+      :down,
+      finding,
+    )
 }
 
 // The question goes the way that she has to record its answer.
@@ -118,17 +124,22 @@ spec fn asks_about_steps(passage: Passage, finding: Finding) -> Bool {
     and finding.verdict == :unknown
 }
 
-pub spec fn on_steps(her: Traveller, passage: Passage, is_forward: Bool, finding: Finding) -> Bool {
+pub spec fn on_steps(
+  her: Traveller,
+  passage: Passage,
+  is_as_recorded: Bool,
+  finding: Finding,
+) -> Bool {
   measured = passage.steps_mm else return asks_about_steps(passage, finding)
-  on_heights(her, heights_of(measured, is_forward), :up, finding)
-    or on_heights(her, heights_of(measured, not is_forward), :down, finding)
+  on_heights(her, heights_of(measured, is_as_recorded), :up, finding)
+    or on_heights(her, heights_of(measured, not is_as_recorded), :down, finding)
 }
 
 pub spec fn on_ramp(
   her: Traveller,
   ramp: Ramp,
   passage: Passage,
-  is_forward: Bool,
+  is_as_recorded: Bool,
   finding: Finding,
 ) -> Bool {
   waits_for_steps = ramp.run_mm is not none and passage.steps_mm is none
@@ -136,9 +147,9 @@ pub spec fn on_ramp(
     or (passage.steps_mm is none and asks_about_steps(passage, finding))
     or in_gap(:ramp_width, ramp.width_mm, width(her), finding)
     or (not waits_for_steps
-      and on_slope(her, :ramp, ramp_slope(ramp, passage), is_forward, finding))
+      and on_slope(her, :ramp, ramp_slope(ramp, passage), is_as_recorded, finding))
     or (promises.goes_both_ways(ramp, passage)
-      and on_slope(her, :ramp, ramp_slope(ramp, passage), not is_forward, finding))
+      and on_slope(her, :ramp, ramp_slope(ramp, passage), not is_as_recorded, finding))
 }
 
 spec fn width(her: Traveller) -> Int { her.chair.width_mm + her.chair.spare_width_mm }
@@ -146,20 +157,20 @@ spec fn width(her: Traveller) -> Int { her.chair.width_mm + her.chair.spare_widt
 pub spec fn in_passage(
   her: Traveller,
   passage: Passage,
-  is_forward: Bool,
+  is_as_recorded: Bool,
   ramp: Ramp?,
   finding: Finding,
 ) -> Bool {
   opaque
 
   in_gap(:passage_width, passage.width_mm, width(her), finding)
-    or on_slope(her, :floor, passage.slope_percent, is_forward, finding)
+    or on_slope(her, :floor, passage.slope_percent, is_as_recorded, finding)
     or (passage.lift is some(lift)
       and in_gap(:lift_length, lift.length_mm, her.chair.length_mm, finding))
     or (passage.needs_staff and finding.issue is :needs_staff and finding.verdict == :with_help)
     or match ramp {
-      some(laid) => on_ramp(her, laid, passage, is_forward, finding)
-      none => on_steps(her, passage, is_forward, finding)
+      some(laid) => on_ramp(her, laid, passage, is_as_recorded, finding)
+      none => on_steps(her, passage, is_as_recorded, finding)
     }
 }
 
@@ -242,7 +253,7 @@ pub spec fn in_flight(
 
   steps = flights.steps_taken(venue, crossing)
   finding.at == crossing.passage
-    and on_adding(her, before, steps, flights.goes_forward(venue, crossing), finding)
+    and on_adding(her, before, steps, flights.goes_as_recorded(venue, crossing), finding)
 }
 
 // She runs into it because the crossing is backwards, with this total before it.

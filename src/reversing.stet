@@ -56,13 +56,14 @@ pub spec fn ends_between(arrival: Crossing, next: Crossing) -> Bool {
   arrival.backwards and not next.backwards
 }
 
-pub spec fn measured_distance(venue: Venue, crossing: Crossing) -> Int {
+// The crossing's measured distance, or the length of a ramp that she's on if that's more.
+pub spec fn known_length(venue: Venue, crossing: Crossing) -> Int {
   passage = venue.passages.get(crossing.passage) else return 0
   promises.backing_length(passage, crossing.by_ramp)
 }
 
 pub spec fn total_after(venue: Venue, before: Int, crossing: Crossing) -> Int {
-  if crossing.backwards { before + measured_distance(venue, crossing) } else { 0 }
+  if crossing.backwards { before + known_length(venue, crossing) } else { 0 }
 }
 
 // How far she's known to have backed after a route's first `count` crossings, if she still is.

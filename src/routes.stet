@@ -62,10 +62,11 @@ spec fn Tolerance.counts_distance(self) -> Bool {
   any finding in @except { finding.issue is :far_to_back(..) }
 }
 
-// The totals that have to be equal before two trails can be compared.
-data Totals { steps: List<Direction>, distance: Bool }
+// Says which of her counts have to be equal before two trails can be compared: the steps in a row
+// in each of these directions, and the distance that she has backed.
+data Exactness { steps: List<Direction>, distance: Bool }
 
-spec fn Totals.are_for(self, tolerance: Tolerance) -> Bool {
+spec fn Exactness.are_for(self, tolerance: Tolerance) -> Bool {
   @steps.has(:up) == tolerance.counts(:up)
     and @steps.has(:down) == tolerance.counts(:down)
     and @distance == tolerance.counts_distance()
@@ -74,7 +75,7 @@ spec fn Totals.are_for(self, tolerance: Tolerance) -> Bool {
 // A shorter flight is usually better. But once a finding about steps in a row is ruled out, a
 // longer one may be the only one that's tolerated, since it passes her limit somewhere else. The
 // same goes for the distance that she has backed.
-fn Tolerance.exact_totals(self) -> Totals {
+fn Tolerance.exactness(self) -> Exactness {
   claim result.are_for(self)
 
   steps = Direction.all.filter(
@@ -83,7 +84,7 @@ fn Tolerance.exact_totals(self) -> Totals {
         and named == direction
     )
   )
-  Totals { steps, distance: @except.any(finding => finding.issue is :far_to_back(..)) }
+  Exactness { steps, distance: @except.any(finding => finding.issue is :far_to_back(..)) }
 }
 
 fn Tolerance.accepts(self, found: [Finding]) -> Bool {
@@ -141,12 +142,12 @@ fn Tolerance.charge(self, cost: Cost, found: [Finding]) -> Cost? {
 data Progress {
   cost: Cost = Cost {},
   flight: Flight = Flight {},
-  backed: i128 = 0,         // The measured distance that she has backed, if she still is.
+  backed: i128 = 0,         // How far she's known to have backed, counting ramps, if she still is.
   passes: List<Pass> = [],  // Those that are remembered, over floors with no doubling back.
 }
 
 // Whatever she can go on to do after `other`, she can do after this, and at no more cost.
-fn Progress.is_as_good_as(self, other: Progress, her: Traveller, exact: Totals) -> Bool {
+fn Progress.is_as_good_as(self, other: Progress, her: Traveller, exact: Exactness) -> Bool {
   claim if result { @can_replace(other, her, exact) }
 
   @cost <= other.cost
@@ -251,7 +252,7 @@ fn is_cheaper(a: Pending, b: Pending) -> Bool { a.cost < b.cost }
 // The state of Dijkstra's algorithm. A trail is known by its position in `trails`, and never
 // changes.
 type Search {
-  exact: Totals,
+  exact: Exactness,
   trails: List<Trail> = [],
   by_crossing: Map<Crossing, List<Size>> = Map(),
   pending: Heap<Pending> = Heap(),
@@ -421,7 +422,7 @@ pub fn find_route(
   if not tolerance.accepts_stops(her, venue, trip) { return none }
 
   exits = exits_by_place(her, venue, trip)
-  var search = Search { exact: tolerance.exact_totals() }
+  var search = Search { exact: tolerance.exactness() }
   search.follow(her, venue, trip, none, exits[trip.from], tolerance)
   loop {
     invariant search.is_for(her, tolerance)

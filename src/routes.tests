@@ -20,7 +20,7 @@ test "the shortest route is found, in either direction" {
   expect way(venue, "d", "a") == "db, ab"
 }
 
-test "a one-way passage isn't taken backwards" {
+test "a one-way passage isn't taken from its far end" {
   venue = venue_of([("gate", Passage { ..level("a", "b"), one_way: true })])
   expect way(venue, "a", "b") == "gate"
   expect way(venue, "b", "a", each(Verdict.all)) == "no way"

@@ -7,16 +7,16 @@ import ../venue { Step, Venue }
 
 // The steps of a flight that go one way. She's tipped over the `untipped` ones too, if the flight
 // turns out to be too long for her alone.
-pub data Run { steps: Size = 0, untipped: Size = 0 }
+pub data StepCount { steps: Size = 0, untipped: Size = 0 }
 
 // The steps that she has taken since she could last rest.
-pub data Flight { up: Run = Run {}, down: Run = Run {} }
+pub data Flight { up: StepCount = StepCount {}, down: StepCount = StepCount {} }
 
-pub spec fn Run.tally(self) -> Tally { Tally { steps: @steps, untipped: @untipped } }
+pub spec fn StepCount.tally(self) -> Tally { Tally { steps: @steps, untipped: @untipped } }
 
 pub spec fn Flight.behind(self) -> Behind { Behind { up: @up.tally(), down: @down.tally() } }
 
-pub fn Flight.going(self, direction: Direction) -> Run {
+pub fn Flight.going(self, direction: Direction) -> StepCount {
   if direction is :up { @up } else { @down }
 }
 
@@ -39,12 +39,12 @@ pub fn Flight.tips(self, her: Traveller, venue: Venue, crossing: Crossing) -> In
     + @down.tips(heights(venue, crossing, :down), her.alone.down)
 }
 
-fn Run.after(self, more: [Int], alone: Limit) -> Run {
-  Run { steps: @steps + more.size, untipped: @untipped + more.size - @tips(more, alone) }
+fn StepCount.after(self, more: [Int], alone: Limit) -> StepCount {
+  StepCount { steps: @steps + more.size, untipped: @untipped + more.size - @tips(more, alone) }
 }
 
 // She can't wait halfway up a flight, so if it's too long for her she's helped over all of it.
-fn Run.tips(self, more: [Int], alone: Limit) -> Int {
+fn StepCount.tips(self, more: [Int], alone: Limit) -> Int {
   claim result == effort.tips_on_flight(@tally(), more, alone)
 
   if @steps + more.size > alone.steps_in_a_row { return @untipped + more.size }
@@ -59,9 +59,15 @@ pub fn Flight.is_as_good_as(self, other: Flight, her: Traveller, exact: [Directi
     and @down.is_as_good_as(other.down, her.alone.down, most.down, exact.has(:down))
 }
 
-// Passing a limit is paid for once, so a run that has passed it can't be compared with one that
+// Passing a limit is paid for once, so a count that has passed it can't be compared with one that
 // hasn't.
-fn Run.is_as_good_as(self, other: Run, alone: Limit, most: Limit, is_exact: Bool) -> Bool {
+fn StepCount.is_as_good_as(
+  self,
+  other: StepCount,
+  alone: Limit,
+  most: Limit,
+  is_exact: Bool,
+) -> Bool {
   if @untipped > other.untipped { return false }
   if other.steps > most.steps_in_a_row { return @steps > most.steps_in_a_row }
   if is_exact { return @steps == other.steps }

@@ -54,7 +54,7 @@ spec fn Mark.leads(self, other: Mark, her: Traveller, tolerance: Tolerance) -> B
     and (not tolerance.is_strict() or @is_as_easy_as(other, her))
 }
 
-spec fn Progress.can_replace(self, other: Progress, her: Traveller, exact: Totals) -> Bool {
+spec fn Progress.can_replace(self, other: Progress, her: Traveller, exact: Exactness) -> Bool {
   @flight.behind()
       .is_as_short_as(other.flight.behind(), her, exact.steps.has(:up), exact.steps.has(:down))
     and reversing.is_as_short_as(@backed, other.backed, her, exact.distance)
@@ -267,7 +267,7 @@ spec fn has_tried(
 // The trail that was offered leads the way that was tried, and so does any that can replace it.
 proof fn offer_is_a_try(
   trails: [Trail],
-  exact: Totals,
+  exact: Exactness,
   before: Progress,
   offered: Progress,
   her: Traveller,
