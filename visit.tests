@@ -1,4 +1,5 @@
 import random
+import ./src/draw
 import ./findings { Issue }
 import ./src/model { Outlook }
 import ./src/samples { ines, level, reversing_ines, venue_of }
@@ -554,12 +555,12 @@ test "random venues get the model's verdicts, with routes and reasons" (
 ) {
   var rng = random.new(seed), her = ines()
   if not takes_help { her.with_help = none }
-  _ = expect_same_as_model(her, model.random_venue(edit rng))
+  _ = expect_same_as_model(her, draw.random_venue(edit rng))
 }
 
 test "the random venues reach every verdict" {
   var rng = random.new(1), her = ines()
-  verdicts = List.filled_by(1000, _ => expect_same_as_model(her, model.random_venue(edit rng)))
+  verdicts = List.filled_by(1000, _ => expect_same_as_model(her, draw.random_venue(edit rng)))
   for verdict in Verdict.all { expect verdicts.count(each => each == verdict) >= 20 }
 }
 
@@ -567,14 +568,14 @@ test "random staircases get the model's verdicts, and reach each of them" {
   var rng = random.new(4)
   verdicts = List.filled_by(
     1000,
-    _ => expect_same_as_model(model.random_traveller(edit rng), model.stair_venue(edit rng)),
+    _ => expect_same_as_model(draw.random_traveller(edit rng), draw.stair_venue(edit rng)),
   )
   for verdict in Verdict.all { expect verdicts.count(each => each == verdict) >= 20 }
 }
 
 test "dividing a flight with short landings changes no answer" (seed: u64) {
   var rng = random.new(seed)
-  her = Traveller { ..model.random_traveller(edit rng), chair: ines().chair }
+  her = Traveller { ..draw.random_traveller(edit rng), chair: ines().chair }
   parts = List.filled_by(
     1 + rng.below(5),
     _ => List.filled_by<Step>(1 + rng.below(2), _ => if rng.below(3) == 0 { -30 } else { 30 }),
@@ -629,7 +630,7 @@ fn expect_true_reasons(survey: Survey, leg: Leg) {
 
 // Checks what a random traveller is told about a venue, and returns it.
 fn expect_true_findings(edit rng: random.Rng, venue: Venue) -> List<Finding> {
-  expect_true_findings_for(Survey { her: model.random_traveller(edit rng), venue })
+  expect_true_findings_for(Survey { her: draw.random_traveller(edit rng), venue })
 }
 
 fn expect_true_findings_for(survey: Survey) -> List<Finding> {
@@ -654,24 +655,24 @@ fn expect_true_findings_for(survey: Survey) -> List<Finding> {
 
 test "what she's told is true of the venue, and leaves out no way and no help" (seed: u64) {
   var rng = random.new(seed)
-  _ = expect_true_findings(edit rng, model.random_venue(edit rng))
+  _ = expect_true_findings(edit rng, draw.random_venue(edit rng))
 }
 
 test "every real way through a cramped venue is covered, and no other" (seed: u64) {
-  var rng = random.new(seed), venue = model.cramped_venue(edit rng)
-  if rng.below(2) == 0 { model.add_dead_ends(edit rng, edit venue) }
+  var rng = random.new(seed), venue = draw.cramped_venue(edit rng)
+  if rng.below(2) == 0 { draw.add_dead_ends(edit rng, edit venue) }
   _ = expect_true_findings(edit rng, venue)
 }
 
 test "what she's told about a staircase is true, and leaves out no way and no help" (seed: u64) {
   var rng = random.new(seed)
-  _ = expect_true_findings(edit rng, model.stair_venue(edit rng))
+  _ = expect_true_findings(edit rng, draw.stair_venue(edit rng))
 }
 
 fn expect_dead_ends_ignored(edit rng: random.Rng, take venue: Venue) {
-  her = model.random_traveller(edit rng)
+  her = draw.random_traveller(edit rng)
   without = judge(her, venue, usual_stops)
-  model.add_dead_ends(edit rng, edit venue)
+  draw.add_dead_ends(edit rng, edit venue)
   for at, leg in judge(her, venue, usual_stops).legs {
     expect leg.verdict == without.legs[at].verdict
     expect leg.findings.filter(finding => finding.at.starts_with("dead end")) == []
@@ -681,9 +682,9 @@ fn expect_dead_ends_ignored(edit rng: random.Rng, take venue: Venue) {
 
 test "a dead end changes no answer, and she's told nothing about it" (seed: u64) {
   var rng = random.new(seed)
-  expect_dead_ends_ignored(edit rng, model.random_venue(edit rng))
-  expect_dead_ends_ignored(edit rng, model.cramped_venue(edit rng))
-  expect_dead_ends_ignored(edit rng, model.stair_venue(edit rng))
+  expect_dead_ends_ignored(edit rng, draw.random_venue(edit rng))
+  expect_dead_ends_ignored(edit rng, draw.cramped_venue(edit rng))
+  expect_dead_ends_ignored(edit rng, draw.stair_venue(edit rng))
 }
 
 // A finding without its place and its numbers.
@@ -706,8 +707,8 @@ fn kind_of(finding: Finding) -> Text {
 test "the random visits reach every kind of finding" {
   var rng = random.new(2), kinds = Set<Text>()
   for _ in 0..500 {
-    kinds.extend(expect_true_findings(edit rng, model.random_venue(edit rng)).map(kind_of))
-    kinds.extend(expect_true_findings(edit rng, model.stair_venue(edit rng)).map(kind_of))
+    kinds.extend(expect_true_findings(edit rng, draw.random_venue(edit rng)).map(kind_of))
+    kinds.extend(expect_true_findings(edit rng, draw.stair_venue(edit rng)).map(kind_of))
   }
 
   // There are 16 kinds of obstacle, 8 of question and 12 of help.
@@ -732,8 +733,8 @@ fn expect_easiest_routes(her: Traveller, venue: Venue) -> List<(Int, Int, Int)> 
 
 test "she gets the fewest tips, then the fewest requests, then the fewest passages" (seed: u64) {
   var rng = random.new(seed)
-  _ = expect_easiest_routes(model.random_traveller(edit rng), model.hilly_venue(edit rng))
-  _ = expect_easiest_routes(model.random_traveller(edit rng), model.stair_venue(edit rng))
+  _ = expect_easiest_routes(draw.random_traveller(edit rng), draw.hilly_venue(edit rng))
+  _ = expect_easiest_routes(draw.random_traveller(edit rng), draw.stair_venue(edit rng))
 }
 
 test "the easiest route is found on many staircases, where flights span passages" {
@@ -744,7 +745,7 @@ test "the easiest route is found on many staircases, where flights span passages
   }
 
   for _ in 0..1000 {
-    var venue = model.stair_venue(edit rng)
+    var venue = draw.stair_venue(edit rng)
     steps_mm = List.filled<Step>(2 + rng.below(2), 100)
     venue.passages["side door"] = Passage { ..level("street", "table"), steps_mm }
     _ = expect_easiest_routes(her, venue)
@@ -754,7 +755,7 @@ test "the easiest route is found on many staircases, where flights span passages
 test "the hilly venues reach routes with several tips, requests and passages" {
   var rng = random.new(3), efforts = List<(Int, Int, Int)>()
   for _ in 0..1000 {
-    efforts += expect_easiest_routes(model.random_traveller(edit rng), model.hilly_venue(edit rng))
+    efforts += expect_easiest_routes(draw.random_traveller(edit rng), draw.hilly_venue(edit rng))
   }
 
   expect efforts.count(((tips, _, _)) => tips >= 2) >= 50
@@ -788,7 +789,7 @@ fn answer(edit venue: Venue, question: Finding) {
 
 test "good answers to the questions make an unknown visit pass" (seed: u64, has_stairs: Bool) {
   var rng = random.new(seed)
-  var venue = if has_stairs { model.stair_venue(edit rng) } else { model.random_venue(edit rng) }
+  var venue = if has_stairs { draw.stair_venue(edit rng) } else { draw.random_venue(edit rng) }
   report = judged(venue)
   for question in report.findings(:unknown) { answer(edit venue, question) }
   expect judged(venue).verdict.passes() == (report.verdict != :unsuitable)
@@ -797,13 +798,13 @@ test "good answers to the questions make an unknown visit pass" (seed: u64, has_
 test "someone who can reverse gets the model's verdicts, findings and routes" (seed: u64) {
   var rng = random.new(seed)
   var venue = match rng.below(6) {
-    0 => model.random_venue(edit rng)
-    1 => model.stair_venue(edit rng)
-    else => model.nook_venue(edit rng)
+    0 => draw.random_venue(edit rng)
+    1 => draw.stair_venue(edit rng)
+    else => draw.nook_venue(edit rng)
   }
 
-  model.measure_distances(edit rng, edit venue)
-  her = model.reversing_traveller(edit rng)
+  draw.measure_distances(edit rng, edit venue)
+  her = draw.reversing_traveller(edit rng)
   _ = expect_true_findings_for(Survey { her, venue })
   _ = expect_easiest_routes(her, venue)
 }
@@ -812,7 +813,7 @@ test "the nooks reach every verdict, long ways backwards and each finding about 
   set_time_limit(120s)
   var rng = random.new(6), kinds = List<Text>(), reports = List<Report>()
   for _ in 0..2400 {
-    survey = Survey { her: reversing_ines(), venue: model.nook_venue(edit rng) }
+    survey = Survey { her: reversing_ines(), venue: draw.nook_venue(edit rng) }
     kinds += expect_true_findings_for(survey).map(kind_of)
     _ = expect_easiest_routes(survey.her, survey.venue)
     reports.push(judge(survey.her, survey.venue, usual_stops))
@@ -831,25 +832,25 @@ test "the nooks reach every verdict, long ways backwards and each finding about 
 }
 
 test "being able to reverse makes no leg worse, and distances don't matter otherwise" (seed: u64) {
-  var rng = random.new(seed), venue = model.nook_venue(edit rng)
-  her = model.reversing_traveller(edit rng)
+  var rng = random.new(seed), venue = draw.nook_venue(edit rng)
+  her = draw.reversing_traveller(edit rng)
   forwards_only = Traveller { ..her, reversing: none }
   without = judge(forwards_only, venue, usual_stops)
   for at, leg in judge(her, venue, usual_stops).legs {
     expect Int(leg.verdict) <= Int(without.legs[at].verdict)
   }
 
-  model.measure_distances(edit rng, edit venue)
+  draw.measure_distances(edit rng, edit venue)
   expect judge(forwards_only, venue, usual_stops) == without
 }
 
 test "a dead end off the way out changes no answer for someone who backs" (seed: u64) {
-  var rng = random.new(seed), venue = model.nook_venue(edit rng)
-  her = model.reversing_traveller(edit rng)
+  var rng = random.new(seed), venue = draw.nook_venue(edit rng)
+  her = draw.reversing_traveller(edit rng)
   without = judge(her, venue, usual_stops)
 
   // A second passage would stop her from backing out of a stop.
-  model.add_dead_ends(edit rng, edit venue, spared: usual_stops)
+  draw.add_dead_ends(edit rng, edit venue, spared: usual_stops)
   for at, leg in judge(her, venue, usual_stops).legs {
     expect leg.verdict == without.legs[at].verdict
     expect leg.findings.filter(finding => finding.at.starts_with("dead end")) == []
@@ -857,7 +858,7 @@ test "a dead end off the way out changes no answer for someone who backs" (seed:
 }
 
 test "good answers make an unknown visit pass for someone who backs" (seed: u64) {
-  var rng = random.new(seed), venue = model.nook_venue(edit rng), her = reversing_ines()
+  var rng = random.new(seed), venue = draw.nook_venue(edit rng), her = reversing_ines()
 
   // No sum of the venue's distances is just short of this, so there's room for those unmeasured.
   if edit her.reversing is some(limits) { limits.distance_mm = 2050 }
@@ -876,22 +877,14 @@ test "good answers make an unknown visit pass for someone who backs" (seed: u64)
   expect judge(her, venue, usual_stops).verdict.passes() == (report.verdict != :unsuitable)
 }
 
-fn venue_with_runs(edit rng: random.Rng) -> Venue {
-  var venue = match rng.below(4) {
-    0 => model.random_venue(edit rng)
-    1 => model.hilly_venue(edit rng)
-    2 => model.stair_venue(edit rng)
-    else => model.nook_venue(edit rng)
-  }
-
-  model.measure_runs(edit rng, edit venue)
-  venue
-}
-
 test "ramps with runs get the model's verdicts, findings and routes, and reach each finding" {
   var rng = random.new(7), kinds = List<Text>()
   for _ in 0..400 {
-    survey = Survey { her: model.reversing_traveller(edit rng), venue: venue_with_runs(edit rng) }
+    survey = Survey {
+      her: draw.reversing_traveller(edit rng),
+      venue: draw.venue_with_runs(edit rng),
+    }
+
     _ = expect_easiest_routes(survey.her, survey.venue)
     kinds += expect_true_findings_for(survey)
       .filter(finding => survey.venue.passages.get(finding.at)?.staff_ramp?.run_mm is not none)
@@ -906,8 +899,8 @@ test "ramps with runs get the model's verdicts, findings and routes, and reach e
 }
 
 test "a run gets the same report as the slope that it comes to" (seed: u64, can_reverse: Bool) {
-  var rng = random.new(seed), venue = venue_with_runs(edit rng)
-  var her = model.reversing_traveller(edit rng)
+  var rng = random.new(seed), venue = draw.venue_with_runs(edit rng)
+  var her = draw.reversing_traveller(edit rng)
   if not can_reverse { her.reversing = none }
   with_runs = judge(her, venue, usual_stops)
   for name in venue.passages.keys() {
@@ -927,7 +920,7 @@ test "a run gets the same report as the slope that it comes to" (seed: u64, can_
 }
 
 test "good answers make an unknown visit pass where ramps have runs" (seed: u64) {
-  var rng = random.new(seed), venue = venue_with_runs(edit rng)
+  var rng = random.new(seed), venue = draw.venue_with_runs(edit rng)
   report = judged(venue)
   for question in report.findings(:unknown) { answer(edit venue, question) }
   expect judged(venue).verdict.passes() == (report.verdict != :unsuitable)

@@ -1,6 +1,6 @@
 import random
+import ./src/draw
 import ./findings { Issue }
-import ./src/model
 import ./src/samples { ines, level, venue_of }
 import ./venue { Passage, Step }
 
@@ -33,8 +33,8 @@ test "each space that she has to fit has its own name" {
 // A place has one measurement, `space_mm`, so that's where she records whatever staff answer.
 test "whatever she's told or asks about a place's size is about a circle" (seed: u64) {
   var rng = random.new(seed)
-  venue = model.cramped_venue(edit rng)
-  for leg in visit.judge(model.random_traveller(edit rng), venue, visit.usual_stops).legs {
+  venue = draw.cramped_venue(edit rng)
+  for leg in visit.judge(draw.random_traveller(edit rng), venue, visit.usual_stops).legs {
     for finding in leg.findings {
       if venue.places.has(finding.at) and finding.issue is not :no_way_to(_) {
         expect sentence(finding).contains("circle")
@@ -99,13 +99,13 @@ fn staff_answer(question: Str, real: Passage) -> List<Step>? {
 test "an answer about steps is true of the venue if she records it as it's given" {
   var rng = random.new(8), asked = 0
   for _ in 0..500 {
-    real = model.hilly_venue(edit rng)
+    real = draw.hilly_venue(edit rng)
     var venue = copy real
     for name in venue.passages.keys() {
       if rng.below(2) == 0 { venue.passages[name].steps_mm = none }
     }
 
-    report = visit.judge(model.reversing_traveller(edit rng), venue, visit.usual_stops)
+    report = visit.judge(draw.reversing_traveller(edit rng), venue, visit.usual_stops)
     for finding in report.findings(:unknown) {
       question = sentence(finding)
       if not question.contains("steps") { continue }
