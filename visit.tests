@@ -2,10 +2,11 @@ import random
 import ./src/draw
 import ./findings { Issue }
 import ./src/model { Outlook }
-import ./src/samples { ines, level, reversing_ines, venue_of }
+import ./src/reports { issues, judged, said, there_and_back, verdicts }
+import ./src/samples { ines, level, one_door, reversing_ines, venue_of, with_run, with_slope }
 import ./src/survey { Survey }
 import ./traveller { Limit, Limits, Millimetres, Percent }
-import ./venue { Lift, Passage, Place, Ramp, RampRun, Slope, Step }
+import ./venue { Lift, Passage, Place, Ramp, Slope, Step }
 import ./wording
 
 fn cafe() -> Venue {
@@ -14,14 +15,6 @@ fn cafe() -> Venue {
     ("aisle", level("room", "table")),
     ("wc door", level("room", "toilet")),
   ])
-}
-
-fn judged(venue: Venue) -> Report {
-  judge(ines(), venue, usual_stops) catch e { panic("{e}") }
-}
-
-fn issues(report: Report, verdict: Verdict) -> List<(Text, Issue)> {
-  report.findings(verdict).map(finding => (finding.at, finding.issue))
 }
 
 test "a level cafe is independent, from the street and back to it" {
@@ -56,7 +49,7 @@ test "a toilet that she can enter but can't turn in is unsuitable" {
   report = judged(venue)
   expect report.legs.map(leg => leg.verdict) == [:independent, :unsuitable, :unsuitable]
   expect issues(report, :unsuitable) == [("toilet", :too_small(:turning_space, 1200, 1400))]
-  expect judge(ines(), venue, ["street", "table"]).verdict == :independent
+  expect there_and_back(venue).verdict == :independent
 }
 
 test "an unmeasured doorway is asked about once, and is on no route" {
@@ -110,7 +103,7 @@ test "a cellar off a tight or unmeasured porch isn't on the way either" {
     ("stairs", Passage { from: "porch", to: "cellar", steps_mm: [step] }),
   ])
   venue.places["porch"] = Place { space_mm, in_line: [("door", "inner door")] }
-  for leg in judge(ines(), venue, ["street", "table"]).legs {
+  for leg in there_and_back(venue).legs {
     expect leg.findings.map(finding => (finding.at, finding.issue)) == [("porch", issue)]
   }
 }
@@ -124,10 +117,6 @@ fn porch_with_cellar() -> Venue {
   ])
   venue.places["porch"] = Place { in_line: [("front door", "inner door")] }
   venue
-}
-
-fn there_and_back(venue: Venue) -> Report {
-  judge(ines(), venue, ["street", "table"]) catch e { panic("{e}") }
 }
 
 test "a side way that turns on an unmeasured porch is asked about too" {
@@ -217,12 +206,6 @@ fn stairs(passages: [List<Step>], landing_mm: Millimetres?) -> Venue {
   venue
 }
 
-fn verdicts(report: Report) -> List<Verdict> { report.legs.map(leg => leg.verdict) }
-
-fn said(report: Report, verdict: Verdict) -> List<Text> {
-  report.findings(verdict).map(wording.sentence)
-}
-
 test "five steps with short landings are one flight, and one obstacle each way" {
   report = there_and_back(stairs([[30], [30], [30], [30], [30]], 800))
   expect verdicts(report) == [:unsuitable, :unsuitable]
@@ -273,13 +256,12 @@ test "a step is a tip even after the passage where its flight became too long" {
   var her = ines(), venue = stairs([[30], [30], [30]], 800)
   if edit her.with_help is some(helped) { helped.up.steps_in_a_row = 3 }
   venue.passages["side door"] = Passage { ..level("street", "table"), steps_mm: [100, 100] }
-  expect judge(her, venue, ["street", "table"]).legs[0].route.map(crossing => crossing.passage)
-    == ["side door"]
+  expect there_and_back(venue, her).legs[0].route.map(crossing => crossing.passage) == ["side door"]
 }
 
 test "a ramp ends a flight, and needs no landing that holds her chair" {
   var venue = stairs([[30], [170], [30]], 800)
-  venue.passages["s2"].staff_ramp = Ramp { width_mm: 800, slope_percent: 5 }
+  venue.passages["s2"].staff_ramp = with_slope(5)
   expect issues(there_and_back(venue), :with_help) == [("s2", :needs_ramp)]
 
   venue.places["landing 1"].space_mm = none
@@ -307,10 +289,10 @@ test "a ring of short landings is gone round just once, however many steps she c
   venue.passages["ring"] = Passage { ..level("landing 3", "landing 1"), steps_mm: [30] }
   venue.places["landing 3"].in_line.push(("s3", "ring"))
   venue.places["landing 1"].in_line.push(("ring", "s2"))
-  expect judge(her, venue, ["street", "table"]).verdict == :independent
+  expect there_and_back(venue, her).verdict == :independent
 
   venue.passages["s4"].width_mm = 700
-  expect issues(judge(her, venue, ["street", "table"]), :unsuitable)
+  expect issues(there_and_back(venue, her), :unsuitable)
     == [("s4", :too_small(:passage_width, 700, 760))]
 }
 
@@ -330,24 +312,15 @@ test "going straight back from a short landing is no way to break up a flight" {
   }
 
   venue = stairs(List.filled<List<Step>>(1000, [30]), 800)
-  expect issues(judge(her, venue, ["street", "table"]), :unsuitable)
+  expect issues(there_and_back(venue, her), :unsuitable)
     == [("s301", :long_flight(:up, 301, 300)), ("s700", :long_flight(:down, 301, 300))]
-}
-
-fn ramped(steps_mm: List<Step>?, run_mm: RampRun?) -> Venue {
-  staff_ramp = Ramp { width_mm: 800, run_mm }
-  var venue =
-    venue_of([("front door", Passage { ..level("street", "table"), steps_mm, staff_ramp })])
-  venue.places["street"].space_mm = 1500
-  venue.places["table"].space_mm = 1500
-  venue
 }
 
 const lay_ramp = "front door: can staff lay the ramp when I need it?"
 const ramp_is = "front door: the staff ramp's slope is"
 
 test "a ramp's slope is worked out from its run, whichever way the door is recorded" {
-  var venue = ramped([160], 1600)
+  var venue = one_door([160], with_run(1600))
   report = there_and_back(venue)
   expect verdicts(report) == [:with_help, :with_help]
   expect report.legs.flat_map(leg => leg.route).map(crossing => crossing.by_ramp) == [true, true]
@@ -363,7 +336,7 @@ test "a ramp's slope is worked out from its run, whichever way the door is recor
 }
 
 test "the steps under a ramp are added up, and a millimetre too little run is an obstacle" {
-  enough = there_and_back(ramped([20, 160], 1200))
+  enough = there_and_back(one_door([20, 160], with_run(1200)))
   expect enough.verdict == :with_help
   expect said(enough, :with_help).sorted() == [
     lay_ramp,
@@ -371,7 +344,7 @@ test "the steps under a ramp are added up, and a millimetre too little run is an
     "{ramp_is} 15% uphill, and I can take 6% alone. Can someone help?",
   ]
 
-  short = there_and_back(ramped([20, 160], 1199))
+  short = there_and_back(one_door([20, 160], with_run(1199)))
   expect verdicts(short) == [:unsuitable, :unsuitable]
   expect said(short, :unsuitable).sorted() == too_steep("15.02%")
 }
@@ -386,28 +359,25 @@ fn too_steep(slope: Str) -> List<Text> {
 }
 
 test "a ramp that comes to more than 100% is an ordinary obstacle" {
-  report = there_and_back(ramped([160], 100))
+  report = there_and_back(one_door([160], with_run(100)))
   expect verdicts(report) == [:unsuitable, :unsuitable]
   expect said(report, :unsuitable).sorted() == too_steep("160%")
   expect issues(report, :unsuitable).has(("front door", :steep(:ramp, :up, 160, 15)))
 }
 
 test "rounding doesn't bring a ramp within her limit alone" {
-  exact = there_and_back(ramped([180], 3000))
+  exact = there_and_back(one_door([180], with_run(3000)))
   expect exact.verdict == :with_help and said(exact, :with_help) == [lay_ramp]
-  expect said(there_and_back(ramped([180], 2999)), :with_help)
+  expect said(there_and_back(one_door([180], with_run(2999))), :with_help)
     == [lay_ramp, "{ramp_is} 6.01% uphill, and I can take 6% alone. Can someone help?"]
 }
 
 test "a ramp is laid for someone who won't be pushed, if she can take it alone" {
   her = Traveller { ..ines(), with_help: none }
-  var venue = ramped([160], none)
-  venue.passages["front door"].staff_ramp = Ramp { width_mm: 800, slope_percent: 6 }
-  gentle = judge(her, venue, ["street", "table"])
+  gentle = there_and_back(one_door([160], with_slope(6)), her)
   expect gentle.verdict == :with_help and said(gentle, :with_help) == [lay_ramp]
 
-  venue.passages["front door"].staff_ramp = Ramp { width_mm: 800, slope_percent: 6.01 }
-  steep = judge(her, venue, ["street", "table"])
+  steep = there_and_back(one_door([160], with_slope(6.01)), her)
   expect verdicts(steep) == [:unsuitable, :with_help]
   expect said(steep, :unsuitable).sorted() == [
     "{ramp_is} 6.01% uphill, and I can take 6%.",
@@ -416,29 +386,29 @@ test "a ramp is laid for someone who won't be pushed, if she can take it alone" 
 }
 
 test "she's asked for the steps if a ramp has a run, and for its slope if it has none" {
-  no_steps = there_and_back(ramped(none, 1600))
+  no_steps = there_and_back(one_door(none, with_run(1600)))
   expect verdicts(no_steps) == [:unknown, :unknown]
   expect issues(no_steps, :unknown) == [("front door", :steps_unmeasured("street", "table"))]
 
-  no_run = there_and_back(ramped([160], none))
+  no_run = there_and_back(one_door([160], Ramp { width_mm: 800 }))
   expect verdicts(no_run) == [:unknown, :unknown]
   expect said(no_run, :unknown)
     == ["front door: what is the staff ramp's slope, and which way does it rise?"]
 }
 
 test "a run gives no slope over a raised threshold, so she asks for it" {
-  var venue = each(ramped([150, -150], 600), ramped([170, -130], 800))
+  var venue = each(one_door([150, -150], with_run(600)), one_door([170, -130], with_run(800)))
   report = there_and_back(venue)
   expect verdicts(report) == [:unknown, :unknown]
   expect said(report, :unknown)
     == ["front door: what is the staff ramp's slope, and which way does it rise?"]
 
-  venue.passages["front door"].staff_ramp = Ramp { width_mm: 800, slope_percent: 12 }
+  venue.passages["front door"].staff_ramp = with_slope(12)
   expect there_and_back(venue).verdict == :with_help
 }
 
 fn on_hill(slope_percent: Slope?) -> Venue {
-  var venue = ramped([160], 1600)
+  var venue = one_door([160], with_run(1600))
   venue.passages["front door"].slope_percent = slope_percent
   venue
 }
@@ -476,23 +446,23 @@ test "a hill is only added to a run's slope if it's measured, and goes the same 
 
 test "a hill is never added to a recorded slope" {
   var venue = on_hill(10)
-  venue.passages["front door"].staff_ramp = Ramp { width_mm: 800, slope_percent: 10 }
+  venue.passages["front door"].staff_ramp = with_slope(10)
   report = there_and_back(venue)
   expect report.verdict == :with_help and ramp_slopes(report).keys() == [10]
 }
 
 test "a ramp with a run isn't mentioned if there are no steps" {
-  report = there_and_back(ramped([], 1600))
+  report = there_and_back(one_door([], with_run(1600)))
   expect report.verdict == :independent
   expect not wording.report_text("Cafe", report).contains("ramp")
 }
 
 test "she backs down a ramp that has a run" {
-  var venue = ramped([160], 1600)
+  var venue = one_door([160], with_run(1600))
   forwards = there_and_back(venue)
   venue.places["table"].space_mm = 1200
   venue.passages["front door"].distance_mm = 2000
-  report = judge(reversing_ines(), venue, ["street", "table"])
+  report = there_and_back(venue, reversing_ines())
   expect report.verdict == :with_help and said(report, :with_help) == said(forwards, :with_help)
   expect wording.report_text("Cafe", report)
     .lines()

@@ -1,6 +1,7 @@
 import ../findings { Verdict }
-import ./samples { ines, level, reversing_ines, venue_of }
-import ../venue { Distance, Passage, Place, Ramp, RampRun, Slope, Step }
+import ./reports { all_said, judged, said, there_and_back, verdicts }
+import ./samples { ines, level, one_door, reversing_ines, venue_of, with_run, with_slope }
+import ../venue { Distance, Passage, Place, Ramp, Slope, Step }
 import ../visit { Report }
 import ../wording
 
@@ -21,16 +22,10 @@ fn small_toilet() -> Venue {
   venue
 }
 
-fn judged(venue: Venue, stops: [Text] = ["street", "toilet"]) -> Report {
-  visit.judge(reversing_ines(), venue, stops) catch e { panic("{e}") }
-}
+// These visits are for Ines, when she can reverse.
+fn to_toilet(venue: Venue) -> Report { judged(venue, reversing_ines(), ["street", "toilet"]) }
 
-fn verdicts(report: Report) -> List<Verdict> { report.legs.map(leg => leg.verdict) }
-
-// All that she's told, in the order of the alphabet.
-fn said(report: Report) -> List<Text> {
-  Verdict.all.flat_map(verdict => report.findings(verdict)).map(wording.sentence).sorted()
-}
+fn to_table(venue: Venue) -> Report { there_and_back(venue, reversing_ines()) }
 
 // The passages that she backs through, on each leg.
 fn backed(report: Report) -> List<Text> {
@@ -45,7 +40,7 @@ fn how_far(passage: Str) -> Text {
 }
 
 test "she backs out of a toilet that she can't turn in, if she can reverse" {
-  expect wording.report_text("Cafe", judged(small_toilet())).lines() == [
+  expect wording.report_text("Cafe", to_toilet(small_toilet())).lines() == [
     "Cafe: independent",
     "",
     "From street to toilet: independent",
@@ -56,24 +51,24 @@ test "she backs out of a toilet that she can't turn in, if she can reverse" {
     "  by front door to street",
   ]
 
-  report = visit.judge(ines(), small_toilet(), ["street", "toilet"])
-  expect verdicts(report) == [:unsuitable, :unsuitable] and said(report) == [no_turning]
+  report = judged(small_toilet(), ines(), ["street", "toilet"])
+  expect verdicts(report) == [:unsuitable, :unsuitable] and all_said(report) == [no_turning]
 }
 
 test "the toilet has to hold her chair, and she turns there if it holds her circle" {
   var venue = small_toilet()
   venue.places["toilet"].space_mm = 1100
-  expect judged(venue).verdict == :independent
+  expect to_toilet(venue).verdict == :independent
 
   venue.places["toilet"].space_mm = 1099
-  expect verdicts(judged(venue)) == [:unsuitable, :unsuitable]
-  expect said(judged(venue)) == [
+  expect verdicts(to_toilet(venue)) == [:unsuitable, :unsuitable]
+  expect all_said(to_toilet(venue)) == [
     "toilet: the clear circle to turn in is 1099 mm, and I need 1400 mm.",
     "toilet: the widest clear circle of floor is 1099 mm, and I need 1100 mm.",
   ]
 
   venue.places["toilet"].space_mm = 1400
-  expect judged(venue).verdict == :independent and backed(judged(venue)) == ["", ""]
+  expect to_toilet(venue).verdict == :independent and backed(to_toilet(venue)) == ["", ""]
 }
 
 fn toilet_behind_lobby(arch_mm: Distance) -> Venue {
@@ -85,12 +80,12 @@ fn toilet_behind_lobby(arch_mm: Distance) -> Venue {
 }
 
 test "the distances that she backs through are added up" {
-  report = judged(toilet_behind_lobby(1200))
+  report = to_toilet(toilet_behind_lobby(1200))
   expect report.verdict == :independent and backed(report) == ["", "toilet door, arch"]
 
-  too_far = judged(toilet_behind_lobby(1201))
+  too_far = to_toilet(toilet_behind_lobby(1201))
   expect verdicts(too_far) == [:independent, :unsuitable]
-  expect said(too_far) == [
+  expect all_said(too_far) == [
     "arch: backing out, that makes 2001 mm, and I can back 2000 mm.",
     "lobby: the clear circle to turn in is 800 mm, and I need 1400 mm.",
     no_turning,
@@ -100,31 +95,31 @@ test "the distances that she backs through are added up" {
 test "she can back all the way to the street, once that distance is measured" {
   var venue = small_toilet()
   venue.places["hall"] = Place { space_mm: 1200, in_line: [("front door", "toilet door")] }
-  expect verdicts(judged(venue)) == [:independent, :unknown]
-  expect said(judged(venue)) == [how_far("front door")]
+  expect verdicts(to_toilet(venue)) == [:independent, :unknown]
+  expect all_said(to_toilet(venue)) == [how_far("front door")]
 
   venue.passages["front door"].distance_mm = 500
-  expect judged(venue).verdict == :independent
-  expect backed(judged(venue)) == ["", "toilet door, front door"]
+  expect to_toilet(venue).verdict == :independent
+  expect backed(to_toilet(venue)) == ["", "toilet door, front door"]
 }
 
 test "a step has to be low enough to back over, even with help" {
   var venue = small_toilet()
   venue.passages["toilet door"].steps_mm = [20]
-  expect judged(venue).verdict == :independent
+  expect to_toilet(venue).verdict == :independent
 
   venue.passages["toilet door"].steps_mm = [21]
-  expect verdicts(judged(venue)) == [:independent, :unsuitable]
-  expect said(judged(venue))
+  expect verdicts(to_toilet(venue)) == [:independent, :unsuitable]
+  expect all_said(to_toilet(venue))
     == ["toilet door: there's a step of 21 mm, and I can back over 20 mm.", no_turning]
 }
 
 test "a slope is judged in the direction that she's moving" {
   var venue = small_toilet()
   venue.passages["toilet door"].slope_percent = -7
-  report = judged(venue)
+  report = to_toilet(venue)
   expect verdicts(report) == [:independent, :with_help] and backed(report) == ["", "toilet door"]
-  expect said(report)
+  expect all_said(report)
     == ["toilet door: the slope is 7% uphill, and I can take 6% alone. Can someone help?"]
 }
 
@@ -132,8 +127,8 @@ test "an unmeasured toilet is asked about both for turning and for backing out" 
   var venue = small_toilet()
   venue.places["toilet"].space_mm = none
   venue.passages["toilet door"].distance_mm = none
-  expect verdicts(judged(venue)) == [:unknown, :unknown]
-  expect said(judged(venue)) == [
+  expect verdicts(to_toilet(venue)) == [:unknown, :unknown]
+  expect all_said(to_toilet(venue)) == [
     how_far("toilet door"),
     "toilet: what is the clear circle to turn in? I need 1400 mm.",
     "toilet: what is the widest clear circle of floor? I need 1100 mm.",
@@ -143,45 +138,45 @@ test "an unmeasured toilet is asked about both for turning and for backing out" 
 test "she doesn't back out of a stop with two passages, or out of the first" {
   var two_doors = small_toilet()
   two_doors.passages["second door"] = two_doors.passages["toilet door"]
-  expect verdicts(judged(two_doors)) == [:unsuitable, :unsuitable]
-  expect said(judged(two_doors)) == [no_turning]
+  expect verdicts(to_toilet(two_doors)) == [:unsuitable, :unsuitable]
+  expect all_said(to_toilet(two_doors)) == [no_turning]
 
   var venue = small_toilet()
   venue.places["street"].space_mm = 1200
   venue.passages["front door"].distance_mm = 500
-  report = judged(venue)
+  report = to_toilet(venue)
   expect verdicts(report) == [:unsuitable, :unsuitable]
-  expect said(report) == ["street: the clear circle to turn in is 1200 mm, and I need 1400 mm."]
-  expect verdicts(judged(venue, ["street", "toilet", "street", "hall"]))
+  expect all_said(report) == ["street: the clear circle to turn in is 1200 mm, and I need 1400 mm."]
+  expect verdicts(judged(venue, reversing_ines(), ["street", "toilet", "street", "hall"]))
     == List.filled(4, Verdict.unsuitable)
 }
 
-// A table that she can't turn at, just inside its only door.
-fn table_by_the_door() -> Venue {
-  var venue = venue_of([("front door", measured("street", "table", 500))])
-  venue.places["street"].space_mm = 1500
+// A table that she can't turn at, behind the only door.
+fn small_table(steps_mm: List<Step>?, staff_ramp: Ramp?, distance_mm: Distance?) -> Venue {
+  var venue = one_door(steps_mm, staff_ramp)
+  venue.passages["front door"].distance_mm = distance_mm
   venue.places["table"].space_mm = 1200
   venue
 }
 
 test "a second passage stops her backing out, even if it's too narrow for her" {
-  var venue = table_by_the_door()
+  var venue = small_table([], none, 500)
   expect to_table(venue).verdict == :independent and backed(to_table(venue)) == ["", "front door"]
 
   venue.passages["gap"] = Passage { ..level("street", "table"), width_mm: 400 }
   expect verdicts(to_table(venue)) == [:unsuitable, :unsuitable]
-  expect said(to_table(venue))
+  expect all_said(to_table(venue))
     == ["table: the clear circle to turn in is 1200 mm, and I need 1400 mm."]
 }
 
 test "steps that she backs over are one flight if the lobby between them is short" {
-  var venue = table_by_the_door()
+  var venue = small_table([], none, 500)
   venue.passages["front door"] = Passage { ..measured("lobby", "table", 500), steps_mm: [20] }
   venue.passages["arch"] = Passage { ..measured("street", "lobby", 500), steps_mm: [20] }
   venue.places["lobby"] = Place { space_mm: 1099, in_line: [("arch", "front door")] }
   report = to_table(venue)
   expect verdicts(report) == [:with_help, :with_help] and backed(report) == ["", "front door, arch"]
-  expect said(report) == [
+  expect all_said(report) == [
     "arch: with the steps before it, that makes 2 steps down in a row, and I can take 1 alone. "
       + "Can someone help?",
     "front door: with the steps before it, that makes 2 steps up in a row, and I can take 1 alone. "
@@ -196,15 +191,15 @@ test "each stop starts a new count" {
   var venue = small_toilet()
   venue.passages["aisle"] = measured("hall", "table", 2000)
   venue.places["table"] = Place { space_mm: 1100 }
-  report = judged(venue, visit.usual_stops)
+  report = judged(venue, reversing_ines())
   expect report.verdict == :independent and backed(report) == ["", "aisle", "toilet door"]
 }
 
 test "she backs down a staff ramp, over a step that's too high" {
   var venue = small_toilet()
   venue.passages["toilet door"].steps_mm = [25]
-  venue.passages["toilet door"].staff_ramp = Ramp { width_mm: 800, slope_percent: 5 }
-  expect wording.report_text("Cafe", judged(venue)).lines()[5..8] == [
+  venue.passages["toilet door"].staff_ramp = with_slope(5)
+  expect wording.report_text("Cafe", to_toilet(venue)).lines()[5..8] == [
     "From toilet to street: with help",
     "  by toilet door to hall, backwards, on the staff ramp",
     "  by front door to street",
@@ -215,7 +210,7 @@ test "she's asked about an unmeasured distance, even if the measured ones use up
   var venue = toilet_behind_lobby(1)
   venue.passages["arch"].distance_mm = none
   venue.passages["toilet door"].distance_mm = 2000
-  expect judged(venue).verdict == :unknown and said(judged(venue)) == [how_far("arch")]
+  expect to_toilet(venue).verdict == :unknown and all_said(to_toilet(venue)) == [how_far("arch")]
 }
 
 test "she only backs into the next stop if she can turn there" {
@@ -227,16 +222,17 @@ test "she only backs into the next stop if she can turn there" {
     in_line: [("front door", "toilet door"), ("toilet door", "aisle"), ("aisle", "front door")],
   }
 
+  her = reversing_ines()
   stops: List<Text> = ["street", "toilet", "table"]
-  expect backed(judged(venue, stops)) == ["", "toilet door, aisle", ""]
+  expect backed(judged(venue, her, stops)) == ["", "toilet door, aisle", ""]
 
   venue.places["table"].space_mm = 1399
   venue.passages["front door"].distance_mm = 501
-  expect judged(venue, stops).legs[1].verdict == :unsuitable
+  expect judged(venue, her, stops).legs[1].verdict == :unsuitable
 
   // She can still back to the street, turn there and drive in.
   venue.passages["front door"].distance_mm = 500
-  expect backed(judged(venue, stops)) == ["", "toilet door, front door", "aisle, front door"]
+  expect backed(judged(venue, her, stops)) == ["", "toilet door, front door", "aisle, front door"]
 }
 
 test "ways that pass her limit by different amounts each have their obstacle" {
@@ -249,31 +245,17 @@ test "ways that pass her limit by different amounts each have their obstacle" {
     in_line: [("front door", "arch"), ("front door", "side arch")],
   }
 
-  expect said(judged(venue)).filter(line => line.contains("backing out")) == [
+  expect all_said(to_toilet(venue)).filter(line => line.contains("backing out")) == [
     "front door: backing out, that makes 2100 mm, and I can back 2000 mm.",
     "front door: backing out, that makes 2200 mm, and I can back 2000 mm.",
   ]
 }
 
-fn with_run(run_mm: RampRun) -> Ramp { Ramp { width_mm: 800, run_mm } }
-
-fn with_slope(slope_percent: Slope) -> Ramp { Ramp { width_mm: 800, slope_percent } }
-
-// A table that she can't turn at, with a ramp at its only door.
-fn small_table(steps_mm: List<Step>?, staff_ramp: Ramp, distance_mm: Distance?) -> Venue {
-  door = Passage { ..level("street", "table"), steps_mm, staff_ramp, distance_mm }
-  var venue = venue_of([("front door", door)])
-  venue.places["street"].space_mm = 1500
-  venue.places["table"].space_mm = 1200
-  venue
-}
-
-fn to_table(venue: Venue) -> Report { judged(venue, ["street", "table"]) }
-
 fn expect_too_far(venue: Venue, passage: Str, total: Str) {
   report = to_table(venue)
   expect verdicts(report) == [:with_help, :unsuitable]
-  expect said(report).has("{passage}: backing out, that makes {total} mm, and I can back 2000 mm.")
+  expect all_said(report)
+    .has("{passage}: backing out, that makes {total} mm, and I can back 2000 mm.")
 }
 
 test "she doesn't back down a ramp that's longer than she can back" {
@@ -284,7 +266,7 @@ test "she doesn't back down a ramp that's longer than she can back" {
 test "a ramp that's short enough doesn't stand in for an unmeasured distance" {
   report = to_table(small_table([180], with_run(1600), none))
   expect verdicts(report) == [:with_help, :unknown]
-  expect report.findings(:unknown).map(wording.sentence) == [how_far("front door")]
+  expect said(report, :unknown) == [how_far("front door")]
 }
 
 test "a recorded slope gives a ramp its length, rounded up" {
@@ -344,6 +326,6 @@ test "a ramp's length only counts when she backs along it" {
 test "she's told the true length of a ramp that's longer than an Int can hold" {
   steps_mm = List.filled<Step>(500_000, 2_000_000_000)
   report = to_table(small_table(steps_mm, with_slope(0.01), 500))
-  expect said(report)
+  expect all_said(report)
     .has("front door: backing out, that makes 10000000000000000000 mm, and I can back 2000 mm.")
 }

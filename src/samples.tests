@@ -1,6 +1,6 @@
 // A traveller and some building blocks for the tests.
 import ../traveller { Reversing, Traveller }
-import ../venue { Passage, Place, Venue }
+import ../venue { Passage, Place, Ramp, RampRun, Slope, Step, Venue }
 
 const ines_json: Str = embed "../examples/ines.json"
 
@@ -30,4 +30,17 @@ pub fn venue_of(passages: [(Text, Passage)]) -> Venue {
 // She can back 2000 mm, and over a step of 20 mm.
 pub fn reversing_ines() -> Traveller {
   Traveller { ..ines(), reversing: Reversing { distance_mm: 2000, step_mm: 20 } }
+}
+
+pub fn with_run(run_mm: RampRun) -> Ramp { Ramp { width_mm: 800, run_mm } }
+
+pub fn with_slope(slope_percent: Slope) -> Ramp { Ramp { width_mm: 800, slope_percent } }
+
+// A street and a table that she can turn in, with just a front door between them.
+pub fn one_door(steps_mm: List<Step>?, staff_ramp: Ramp?) -> Venue {
+  door = Passage { ..level("street", "table"), steps_mm, staff_ramp }
+  var venue = venue_of([("front door", door)])
+  venue.places["street"].space_mm = 1500
+  venue.places["table"].space_mm = 1500
+  venue
 }
