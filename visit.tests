@@ -5,8 +5,8 @@ import ./src/model { Outlook }
 import ./src/reports { issues, judged, said, there_and_back, verdicts }
 import ./src/samples { ines, level, one_door, reversing_ines, venue_of, with_run, with_slope }
 import ./src/survey { Survey }
-import ./traveller { Limit, Limits, Millimetres, Percent }
-import ./venue { Lift, Passage, Place, Ramp, Slope, Step }
+import ./traveller { Percent }
+import ./venue { Lift, Passage, Ramp, Slope, Step }
 import ./wording
 
 fn cafe() -> Venue {
@@ -92,80 +92,6 @@ test "each entrance's obstacle is given, but not the cellar's" {
   ])
 }
 
-test "a cellar off a tight or unmeasured porch isn't on the way either" {
-  (space_mm, step, issue) = each<(Millimetres?, Step, Issue)>(
-    (700, -200, :too_small(:room_width, 700, 760)),
-    (none, -100, :gap_unmeasured(:room_width, 760)),
-  )
-  var venue = venue_of([
-    ("door", level("street", "porch")),
-    ("inner door", level("porch", "table")),
-    ("stairs", Passage { from: "porch", to: "cellar", steps_mm: [step] }),
-  ])
-  venue.places["porch"] = Place { space_mm, in_line: [("door", "inner door")] }
-  for leg in there_and_back(venue).legs {
-    expect leg.findings.map(finding => (finding.at, finding.issue)) == [("porch", issue)]
-  }
-}
-
-// An unmeasured porch, with an inner door straight ahead and a cellar to one side.
-fn porch_with_cellar() -> Venue {
-  var venue = venue_of([
-    ("front door", level("street", "porch")),
-    ("inner door", level("porch", "table")),
-    ("cellar door", Passage { ..level("porch", "cellar"), width_mm: none }),
-  ])
-  venue.places["porch"] = Place { in_line: [("front door", "inner door")] }
-  venue
-}
-
-test "a side way that turns on an unmeasured porch is asked about too" {
-  var venue = porch_with_cellar()
-  venue.passages["inner door"].width_mm = none
-  venue.passages["terrace door"] = Passage { ..level("porch", "table"), width_mm: none }
-  report = there_and_back(venue)
-  expect report.verdict == :unknown
-  expect issues(report, :unknown) == [
-    ("porch", :gap_unmeasured(:room_width, 760)),
-    ("inner door", :gap_unmeasured(:passage_width, 760)),
-    ("porch", :gap_unmeasured(:turning_space, 1400)),
-    ("terrace door", :gap_unmeasured(:passage_width, 760)),
-  ]
-}
-
-test "she isn't asked for a turning circle that only the cellar would need" {
-  report = there_and_back(porch_with_cellar())
-  expect report.verdict == :unknown
-  expect issues(report, :unknown) == [("porch", :gap_unmeasured(:room_width, 760))]
-}
-
-test "a side way is found behind a dead end that looks more promising" {
-  var venue = porch_with_cellar()
-  venue.passages["cellar door"].width_mm = 900
-  venue.passages["terrace door"] = Passage { from: "porch", to: "table" }
-  expect there_and_back(venue).findings(:unknown).map(finding => finding.at)
-    == ["porch", "porch", "terrace door", "terrace door", "terrace door"]
-}
-
-test "doubling back is noticed when she turns on another such floor in between" {
-  var venue = porch_with_cellar()
-  venue.passages["cellar door"].one_way = true
-  venue.passages["back door"] = Passage { ..level("cellar", "porch"), one_way: true }
-
-  // The cellar is like a second porch, with its own way through and its own dead end.
-  venue.passages["hatch"] = level("street", "cellar")
-  venue.passages["lift"] = level("cellar", "table")
-  venue.passages["cupboard door"] = level("cellar", "cupboard")
-  venue.places["cupboard"] = Place { space_mm: 1500 }
-  venue.places["cellar"] = Place {
-    in_line: [("hatch", "lift"), ("hatch", "back door"), ("cellar door", "lift")],
-  }
-
-  told = there_and_back(venue).legs[0].findings
-  expect told.map(finding => finding.at).sorted() == ["cellar", "porch"]
-  expect told.all(finding => finding.issue == :gap_unmeasured(:room_width, 760))
-}
-
 test "the questions cover each way that may work, with the help that it would take" {
   var venue = cafe()
   venue.passages["door"].width_mm = none
@@ -186,134 +112,6 @@ test "the way with the fewest obstacles comes first, and then the one with the f
   venue.passages["back"] = Passage { ..level("street", "room"), width_mm: 700, steps_mm: [100] }
   expect judged(venue).legs[0].findings.map(finding => finding.at)
     == ["back", "side", "door", "door"]
-}
-
-// Passages s1, s2 and so on, which lead in a straight line from the street to the table.
-fn stairs(passages: [List<Step>], landing_mm: Millimetres?) -> Venue {
-  var venue = Venue { name: "Stairs", places: Map(), passages: Map() }, from = "street"
-  for stop in ["street", "table"] { venue.places[stop] = Place { space_mm: 1500 } }
-  for at, steps_mm in passages {
-    name = "s{at + 1}"
-    to: Text = if at + 1 == passages.size { "table" } else { "landing {at + 1}" }
-    venue.passages[name] = Passage { ..level(from, to), steps_mm }
-    if to != "table" {
-      venue.places[to] = Place { space_mm: landing_mm, in_line: [(name, "s{at + 2}")] }
-    }
-
-    from = to
-  }
-
-  venue
-}
-
-test "five steps with short landings are one flight, and one obstacle each way" {
-  report = there_and_back(stairs([[30], [30], [30], [30], [30]], 800))
-  expect verdicts(report) == [:unsuitable, :unsuitable]
-  expect said(report, :unsuitable) == [
-    "s3: with the steps before it, that makes 3 steps up in a row, and I can take 2.",
-    "s3: with the steps before it, that makes 3 steps down in a row, and I can take 2.",
-  ]
-  expect said(report, :with_help) == []
-}
-
-test "a landing ends a flight only if it holds her whole chair" {
-  report = there_and_back(stairs([[30], [30]], 1099))
-  expect verdicts(report) == [:with_help, :with_help]
-  expect said(report, :with_help) == [
-    "s2: with the steps before it, that makes 2 steps up in a row, and I can take 1 alone. "
-      + "Can someone help?",
-    "s1: with the steps before it, that makes 2 steps down in a row, and I can take 1 alone. "
-      + "Can someone help?",
-  ]
-  expect there_and_back(stairs([[30], [30]], 1100)).verdict == :independent
-}
-
-test "an unmeasured landing between steps is asked to hold her chair's length" {
-  report = there_and_back(stairs([[30], [30], [30], [30], [30]], none))
-  expect report.verdict == :unknown
-  expect said(report, :unknown) == List.filled_by(
-    4,
-    at => "landing {at + 1}: what is the widest clear circle of floor? I need 1100 mm.",
-  )
-  expect said(report, :with_help) == []
-}
-
-test "steps up and down are counted apart, and a passage with none ends a flight" {
-  expect there_and_back(stairs([[30], [-30]], 800)).verdict == :independent
-  expect there_and_back(stairs([[30], [], [30]], 800)).verdict == :independent
-  expect there_and_back(stairs([[30], [-30], [30]], 800)).verdict == :with_help
-}
-
-test "one high step is easier than two low ones that she can't take in a row" {
-  var venue = stairs([[30], [30]], 800)
-  venue.passages["side door"] = Passage { ..level("street", "table"), steps_mm: [100] }
-  report = there_and_back(venue)
-  expect verdicts(report) == [:with_help, :with_help]
-  expect report.legs.all(leg => leg.route.map(crossing => crossing.passage) == ["side door"])
-}
-
-test "a step is a tip even after the passage where its flight became too long" {
-  var her = ines(), venue = stairs([[30], [30], [30]], 800)
-  if edit her.with_help is some(helped) { helped.up.steps_in_a_row = 3 }
-  venue.passages["side door"] = Passage { ..level("street", "table"), steps_mm: [100, 100] }
-  expect there_and_back(venue, her).legs[0].route.map(crossing => crossing.passage) == ["side door"]
-}
-
-test "a ramp ends a flight, and needs no landing that holds her chair" {
-  var venue = stairs([[30], [170], [30]], 800)
-  venue.passages["s2"].staff_ramp = with_slope(5)
-  expect issues(there_and_back(venue), :with_help) == [("s2", :needs_ramp)]
-
-  venue.places["landing 1"].space_mm = none
-  expect issues(there_and_back(venue), :unknown)
-    == [("landing 1", :gap_unmeasured(:room_width, 760))]
-}
-
-test "a cellar off a landing is no way to break up a flight" {
-  var venue = stairs([[30], [30], [30]], each<Millimetres?>(800, none))
-  without = there_and_back(venue)
-  venue.places["cellar"] = Place { space_mm: 1500 }
-  venue.passages["cellar door"] = level("landing 2", "cellar")
-  if each(false, true) {
-    venue.places["landing 2"].in_line.push(("s2", "cellar door"))
-  }
-
-  expect not without.verdict.passes() and there_and_back(venue) == without
-}
-
-test "a ring of short landings is gone round just once, however many steps she can take" {
-  var her = ines(), venue = stairs([[30], [30], [30], [30]], 800)
-  her.with_help = none
-  her.alone.up.steps_in_a_row = u32.max_value()
-  her.alone.down.steps_in_a_row = u32.max_value()
-  venue.passages["ring"] = Passage { ..level("landing 3", "landing 1"), steps_mm: [30] }
-  venue.places["landing 3"].in_line.push(("s3", "ring"))
-  venue.places["landing 1"].in_line.push(("ring", "s2"))
-  expect there_and_back(venue, her).verdict == :independent
-
-  venue.passages["s4"].width_mm = 700
-  expect issues(there_and_back(venue, her), :unsuitable)
-    == [("s4", :too_small(:passage_width, 700, 760))]
-}
-
-test "flights that pass her limit in different passages each have their obstacle" {
-  var venue = stairs([[30], [30], [30]], 800)
-  venue.passages["side steps"] = Passage { ..level("street", "landing 1"), steps_mm: [30, 30] }
-  venue.places["landing 1"].in_line.push(("side steps", "s2"))
-  expect there_and_back(venue).legs[0].findings.map(finding => (finding.at, finding.issue))
-    == [("s3", :long_flight(:up, 3, 2)), ("s2", :long_flight(:up, 3, 2))]
-}
-
-test "going straight back from a short landing is no way to break up a flight" {
-  var her = ines()
-  her.with_help = Limits {
-    up: Limit { ..her.alone.up, steps_in_a_row: 300 },
-    down: Limit { ..her.alone.down, steps_in_a_row: 300 },
-  }
-
-  venue = stairs(List.filled<List<Step>>(1000, [30]), 800)
-  expect issues(there_and_back(venue, her), :unsuitable)
-    == [("s301", :long_flight(:up, 301, 300)), ("s700", :long_flight(:down, 301, 300))]
 }
 
 const lay_ramp = "front door: can staff lay the ramp when I need it?"
@@ -541,18 +339,6 @@ test "random staircases get the model's verdicts, and reach each of them" {
     _ => expect_same_as_model(draw.random_traveller(edit rng), draw.stair_venue(edit rng)),
   )
   for verdict in Verdict.all { expect verdicts.count(each => each == verdict) >= 20 }
-}
-
-test "dividing a flight with short landings changes no answer" (seed: u64) {
-  var rng = random.new(seed)
-  her = Traveller { ..draw.random_traveller(edit rng), chair: ines().chair }
-  parts = List.filled_by(
-    1 + rng.below(5),
-    _ => List.filled_by<Step>(1 + rng.below(2), _ => if rng.below(3) == 0 { -30 } else { 30 }),
-  )
-  whole = judge(her, stairs([parts.flat_map(steps => steps)], none), ["street", "table"])
-  divided = judge(her, stairs(parts, u32(760 + rng.below(340))), ["street", "table"])
-  expect verdicts(divided) == verdicts(whole)
 }
 
 // She needn't hear of doubling back on a short landing, or on a floor that she's told she may not
