@@ -258,6 +258,15 @@ fn expect_too_far(venue: Venue, passage: Str, total: Str) {
     .has("{passage}: backing out, that makes {total} mm, and I can back 2000 mm.")
 }
 
+test "she backs down a ramp that has a run" {
+  forwards = there_and_back(one_door([160], with_run(1600)))
+  report = to_table(small_table([160], with_run(1600), 2000))
+  expect report.verdict == :with_help and said(report, :with_help) == said(forwards, :with_help)
+  expect wording.report_text("Cafe", report)
+    .lines()
+    .has("  by front door to street, backwards, on the staff ramp")
+}
+
 test "she doesn't back down a ramp that's longer than she can back" {
   ramp = each(with_run(3000), with_slope(6))
   expect_too_far(small_table([180], ramp, each<Distance?>(2000, none)), "front door", "3000")
