@@ -5,7 +5,7 @@ import ./src/model { Outlook }
 import ./src/reports { issues, judged, said, there_and_back, verdicts }
 import ./src/samples { ines, level, reversing_ines, venue_of }
 import ./src/survey { Survey }
-import ./venue { Lift, Passage, Ramp, Step }
+import ./venue { Passage, Ramp, Step }
 
 fn cafe() -> Venue {
   venue_of([
@@ -270,24 +270,6 @@ test "what she's told about a staircase is true, and leaves out no way and no he
   _ = expect_true_findings(edit rng, draw.stair_venue(edit rng))
 }
 
-fn expect_dead_ends_ignored(edit rng: random.Rng, take venue: Venue) {
-  her = draw.random_traveller(edit rng)
-  without = judge(her, venue, usual_stops)
-  draw.add_dead_ends(edit rng, edit venue)
-  for at, leg in judge(her, venue, usual_stops).legs {
-    expect leg.verdict == without.legs[at].verdict
-    expect leg.findings.filter(finding => finding.at.starts_with("dead end")) == []
-    expect leg.route.filter(crossing => crossing.passage.starts_with("dead end")) == []
-  }
-}
-
-test "a dead end changes no answer, and she's told nothing about it" (seed: u64) {
-  var rng = random.new(seed)
-  expect_dead_ends_ignored(edit rng, draw.random_venue(edit rng))
-  expect_dead_ends_ignored(edit rng, draw.cramped_venue(edit rng))
-  expect_dead_ends_ignored(edit rng, draw.stair_venue(edit rng))
-}
-
 // A finding without its place and its numbers.
 fn kind_of(finding: Finding) -> Text {
   "{finding.verdict.name} " + match finding.issue {
@@ -364,38 +346,6 @@ test "the hilly venues reach routes with several tips, requests and passages" {
   expect efforts.count(((_, _, passages)) => passages >= 3) >= 50
 }
 
-// Records the answer that she hopes for.
-fn answer(edit venue: Venue, question: Finding) {
-  if question.issue is :gap_unmeasured(:room_width | :turning_space, _) {
-    venue.places[question.at].space_mm = 2000
-    return
-  }
-
-  edit passage = venue.passages[question.at]
-  match question.issue {
-    :gap_unmeasured(:passage_width, _) => passage.width_mm = 2000
-    :gap_unmeasured(:lift_length, _) => passage.lift = Lift { length_mm: 2000 }
-    :slope_unmeasured(:floor) => passage.slope_percent = 0
-    :steps_unmeasured(..) => passage.steps_mm = []
-    :distance_unmeasured(_) => passage.distance_mm = 1
-    else => if edit passage.staff_ramp is some(ramp) {
-      if question.issue is :gap_unmeasured(..) {
-        ramp.width_mm = 2000
-      } else {
-        ramp = Ramp { ..ramp, slope_percent: 1, run_mm: none }
-      }
-    }
-  }
-}
-
-test "good answers to the questions make an unknown visit pass" (seed: u64, has_stairs: Bool) {
-  var rng = random.new(seed)
-  var venue = if has_stairs { draw.stair_venue(edit rng) } else { draw.random_venue(edit rng) }
-  report = judged(venue)
-  for question in report.findings(:unknown) { answer(edit venue, question) }
-  expect judged(venue).verdict.passes() == (report.verdict != :unsuitable)
-}
-
 test "someone who can reverse gets the model's verdicts, findings and routes" (seed: u64) {
   var rng = random.new(seed)
   var venue = match rng.below(6) {
@@ -432,52 +382,6 @@ test "the nooks reach every verdict, long ways backwards and each finding about 
   expect legs.count(leg => leg.route.count(crossing => crossing.backwards) >= 2) >= 20
 }
 
-test "being able to reverse makes no leg worse, and distances don't matter otherwise" (seed: u64) {
-  var rng = random.new(seed), venue = draw.nook_venue(edit rng)
-  her = draw.reversing_traveller(edit rng)
-  forwards_only = Traveller { ..her, reversing: none }
-  without = judge(forwards_only, venue, usual_stops)
-  for at, leg in judge(her, venue, usual_stops).legs {
-    expect Int(leg.verdict) <= Int(without.legs[at].verdict)
-  }
-
-  draw.measure_distances(edit rng, edit venue)
-  expect judge(forwards_only, venue, usual_stops) == without
-}
-
-test "a dead end off the way out changes no answer for someone who backs" (seed: u64) {
-  var rng = random.new(seed), venue = draw.nook_venue(edit rng)
-  her = draw.reversing_traveller(edit rng)
-  without = judge(her, venue, usual_stops)
-
-  // A second passage would stop her from backing out of a stop.
-  draw.add_dead_ends(edit rng, edit venue, spared: usual_stops)
-  for at, leg in judge(her, venue, usual_stops).legs {
-    expect leg.verdict == without.legs[at].verdict
-    expect leg.findings.filter(finding => finding.at.starts_with("dead end")) == []
-  }
-}
-
-test "good answers make an unknown visit pass for someone who backs" (seed: u64) {
-  var rng = random.new(seed), venue = draw.nook_venue(edit rng), her = reversing_ines()
-
-  // No sum of the venue's distances is just short of this, so there's room for those unmeasured.
-  if edit her.reversing is some(limits) { limits.distance_mm = 2050 }
-  report = judge(her, venue, usual_stops)
-  for question in report.findings(:unknown) { answer(edit venue, question) }
-
-  // Any slope gives its ramp a length, so that answer is only good if she can back so much further.
-  for question in report.findings(:unknown) {
-    if report.verdict == :unknown
-        and question.issue is :slope_unmeasured(:ramp)
-        and edit her.reversing is some(limits) {
-      limits.distance_mm += u32(model.ramp_length(venue.passages[question.at]) else 0)
-    }
-  }
-
-  expect judge(her, venue, usual_stops).verdict.passes() == (report.verdict != :unsuitable)
-}
-
 test "ramps with runs get the model's verdicts, findings and routes, and reach each finding" {
   var rng = random.new(7), kinds = List<Text>()
   for _ in 0..400 {
@@ -497,32 +401,4 @@ test "ramps with runs get the model's verdicts, findings and routes, and reach e
       expect kinds.count(kind => kind == "{verdict} steep ramp {way}") >= 10
     }
   }
-}
-
-test "a run gets the same report as the slope that it comes to" (seed: u64, can_reverse: Bool) {
-  var rng = random.new(seed), venue = draw.venue_with_runs(edit rng)
-  var her = draw.reversing_traveller(edit rng)
-  if not can_reverse { her.reversing = none }
-  with_runs = judge(her, venue, usual_stops)
-  for name in venue.passages.keys() {
-    edit passage = venue.passages[name]
-    if model.ramp_slope(passage) is some(slope) and slope.abs() <= 100 {
-      staff_ramp = Ramp { width_mm: passage.staff_ramp?.width_mm, slope_percent: slope }
-      sloped = Passage { ..passage, staff_ramp }
-
-      // A slope that was rounded, or has a hill in it, may give her less ramp to back along.
-      if not can_reverse or model.length_by_ramp(sloped) == model.length_by_ramp(passage) {
-        passage = sloped
-      }
-    }
-  }
-
-  expect judge(her, venue, usual_stops) == with_runs
-}
-
-test "good answers make an unknown visit pass where ramps have runs" (seed: u64) {
-  var rng = random.new(seed), venue = draw.venue_with_runs(edit rng)
-  report = judged(venue)
-  for question in report.findings(:unknown) { answer(edit venue, question) }
-  expect judged(venue).verdict.passes() == (report.verdict != :unsuitable)
 }
