@@ -3,16 +3,17 @@ import random
 import ./draw
 import ../findings { Finding }
 import ./model
-import ./reports { judged }
-import ./samples { reversing_ines }
+import ./samples { ines, reversing_ines }
 import ../traveller { Traveller }
 import ../venue { Lift, Passage, Ramp, Venue }
 import ../visit { judge, usual_stops }
 
-fn expect_dead_ends_ignored(edit rng: random.Rng, take venue: Venue) {
-  her = draw.random_traveller(edit rng)
+fn expect_dead_ends_ignored(edit rng: random.Rng, her: Traveller, take venue: Venue) {
   without = judge(her, venue, usual_stops)
-  draw.add_dead_ends(edit rng, edit venue)
+
+  // A second passage would stop her from backing out of a stop.
+  spared: List<Text> = if her.reversing is none { [] } else { usual_stops }
+  draw.add_dead_ends(edit rng, edit venue, spared)
   for at, leg in judge(her, venue, usual_stops).legs {
     expect leg.verdict == without.legs[at].verdict
     expect leg.findings.filter(finding => finding.at.starts_with("dead end")) == []
@@ -22,22 +23,15 @@ fn expect_dead_ends_ignored(edit rng: random.Rng, take venue: Venue) {
 
 test "a dead end changes no answer, and she's told nothing about it" (seed: u64) {
   var rng = random.new(seed)
-  expect_dead_ends_ignored(edit rng, draw.random_venue(edit rng))
-  expect_dead_ends_ignored(edit rng, draw.cramped_venue(edit rng))
-  expect_dead_ends_ignored(edit rng, draw.stair_venue(edit rng))
+  venues = [draw.random_venue(edit rng), draw.cramped_venue(edit rng), draw.stair_venue(edit rng)]
+  for venue in venues {
+    expect_dead_ends_ignored(edit rng, draw.random_traveller(edit rng), venue)
+  }
 }
 
 test "a dead end off the way out changes no answer for someone who backs" (seed: u64) {
-  var rng = random.new(seed), venue = draw.nook_venue(edit rng)
-  her = draw.reversing_traveller(edit rng)
-  without = judge(her, venue, usual_stops)
-
-  // A second passage would stop her from backing out of a stop.
-  draw.add_dead_ends(edit rng, edit venue, spared: usual_stops)
-  for at, leg in judge(her, venue, usual_stops).legs {
-    expect leg.verdict == without.legs[at].verdict
-    expect leg.findings.filter(finding => finding.at.starts_with("dead end")) == []
-  }
+  var rng = random.new(seed)
+  expect_dead_ends_ignored(edit rng, draw.reversing_traveller(edit rng), draw.nook_venue(edit rng))
 }
 
 // Records the answer that she hopes for.
@@ -64,19 +58,7 @@ fn answer(edit venue: Venue, question: Finding) {
   }
 }
 
-test "good answers to the questions make an unknown visit pass" (seed: u64, has_stairs: Bool) {
-  var rng = random.new(seed)
-  var venue = if has_stairs { draw.stair_venue(edit rng) } else { draw.random_venue(edit rng) }
-  report = judged(venue)
-  for question in report.findings(:unknown) { answer(edit venue, question) }
-  expect judged(venue).verdict.passes() == (report.verdict != :unsuitable)
-}
-
-test "good answers make an unknown visit pass for someone who backs" (seed: u64) {
-  var rng = random.new(seed), venue = draw.nook_venue(edit rng), her = reversing_ines()
-
-  // No sum of the venue's distances is just short of this, so there's room for those unmeasured.
-  if edit her.reversing is some(limits) { limits.distance_mm = 2050 }
+fn expect_good_answers_to_pass(take her: Traveller, take venue: Venue) {
   report = judge(her, venue, usual_stops)
   for question in report.findings(:unknown) { answer(edit venue, question) }
 
@@ -92,11 +74,19 @@ test "good answers make an unknown visit pass for someone who backs" (seed: u64)
   expect judge(her, venue, usual_stops).verdict.passes() == (report.verdict != :unsuitable)
 }
 
-test "good answers make an unknown visit pass where ramps have runs" (seed: u64) {
-  var rng = random.new(seed), venue = draw.venue_with_runs(edit rng)
-  report = judged(venue)
-  for question in report.findings(:unknown) { answer(edit venue, question) }
-  expect judged(venue).verdict.passes() == (report.verdict != :unsuitable)
+test "good answers to the questions make an unknown visit pass" (seed: u64) {
+  var rng = random.new(seed)
+  expect_good_answers_to_pass(ines(), draw.random_venue(edit rng))
+  expect_good_answers_to_pass(ines(), draw.stair_venue(edit rng))
+  expect_good_answers_to_pass(ines(), draw.venue_with_runs(edit rng))
+}
+
+test "good answers make an unknown visit pass for someone who backs" (seed: u64) {
+  var rng = random.new(seed), her = reversing_ines()
+
+  // No sum of the venue's distances is just short of this, so there's room for those unmeasured.
+  if edit her.reversing is some(limits) { limits.distance_mm = 2050 }
+  expect_good_answers_to_pass(her, draw.nook_venue(edit rng))
 }
 
 test "being able to reverse makes no leg worse, and distances don't matter otherwise" (seed: u64) {
