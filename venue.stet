@@ -49,21 +49,37 @@ pub fn Ramp.slope_over(self, passage: Passage) -> Percent? {
     }
   }
 
-  run = @run_mm else return @slope_percent
-  rise = try one_way_rise(passage.steps_mm)
-  var steepness = try Percent(100).mul_div(rise.abs(), run, :up)
-  if passage.slope_percent is some(hill) and hill.units.sign() == rise.sign() {
-    steepness = try steepness.checked_add(hill.abs())
-  }
-
-  if rise < 0 { -steepness } else { steepness }
+  if @find_slope(passage) is :known(slope) { slope } else { none }
 }
 
-// Adds up steps that all go one way. Over any others, a run doesn't say where the ramp peaks.
-fn one_way_rise(recorded: List<Step>?) -> Int? {
-  steps = try recorded
-  if steps.any(step => step > 0) and steps.any(step => step < 0) { return none }
-  steps.sum(step => Int(step))
+// A ramp's slope, or why the record gives none. The last three are for a ramp with a run.
+internal type RampSlope =
+  | known(Percent)
+  | unmeasured
+  | waits_for_steps     // The steps are unmeasured, and measuring them may give the slope too.
+  | steps_go_both_ways  // A run doesn't say where the ramp peaks.
+  | too_large           // For a Percent to hold.
+
+// Works out what `slope_over` returns, with the reason if that's none.
+internal fn Ramp.find_slope(self, passage: Passage) -> RampSlope {
+  spec expected = promises.ramp_slope(self, passage)
+  claim if result is :known(slope) { expected == slope } else { expected is none }
+  claim (result is :waits_for_steps) == (@run_mm is not none and passage.steps_mm is none)
+  claim (result is :too_large) == promises.slope_is_too_large(self, passage)
+
+  if @run_mm is not some(run) {
+    return if @slope_percent is some(recorded) { :known(recorded) } else { :unmeasured }
+  }
+
+  steps = passage.steps_mm else return :waits_for_steps
+  if steps.any(step => step > 0) and steps.any(step => step < 0) { return :steps_go_both_ways }
+  rise = steps.sum(step => Int(step))
+  var steepness = Percent(100).mul_div(rise.abs(), run, :up) else return :too_large
+  if passage.slope_percent is some(hill) and hill.units.sign() == rise.sign() {
+    steepness = steepness.checked_add(hill.abs()) else return :too_large
+  }
+
+  :known(if rise < 0 { -steepness } else { steepness })
 }
 
 // Returns the run, or the length that the recorded slope takes to go up and down all of these
@@ -142,17 +158,7 @@ pub fn Venue.validate(self) fails Mistake {
     if not @places.has(passage.from) { fail Mistake.no_such_place(name, passage.from) }
     if not @places.has(passage.to) { fail Mistake.no_such_place(name, passage.to) }
     if passage.from == passage.to { fail Mistake.leads_nowhere(name) }
-    if passage.staff_ramp?.slope_percent == 0 and passage.steps_mm is some(steps) {
-      if steps.sum(step => Int(step)) != 0 { fail Mistake.level_ramp(name) }
-      if rise_above_start(steps) { fail Mistake.steps_above_ramp(name) }
-    }
-
-    if passage.staff_ramp is some(ramp) and ramp.run_mm is not none {
-      if ramp.slope_percent is not none { fail Mistake.run_and_slope(name) }
-      if one_way_rise(passage.steps_mm) is not none and ramp.slope_over(passage) is none {
-        fail Mistake.slope_too_large(name)
-      }
-    }
+    validate_ramp(name, passage)
   }
 
   for name, place in @places {
@@ -162,6 +168,20 @@ pub fn Venue.validate(self) fails Mistake {
       if first == second { fail Mistake.in_line_with_itself(first, name) }
     }
   }
+}
+
+// Fails if the passage has a ramp that couldn't be as it's recorded.
+fn validate_ramp(name: Text, passage: Passage) fails Mistake {
+  claim succeeds == (promises.ramp_could_be_real(passage) and promises.run_is_usable(passage))
+
+  ramp = passage.staff_ramp else return
+  if ramp.slope_percent == 0 and passage.steps_mm is some(steps) {
+    if steps.sum(step => Int(step)) != 0 { fail Mistake.level_ramp(name) }
+    if rise_above_start(steps) { fail Mistake.steps_above_ramp(name) }
+  }
+
+  if ramp.run_mm is not none and ramp.slope_percent is not none { fail Mistake.run_and_slope(name) }
+  if ramp.find_slope(passage) is :too_large { fail Mistake.slope_too_large(name) }
 }
 
 fn rise_above_start(steps: [Step]) -> Bool {

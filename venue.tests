@@ -128,6 +128,18 @@ test "a hill is added to a run's slope if it goes the same way as the steps" {
   expect slope_of([160, -10], 1600, 10) is none
 }
 
+fn found_over(steps_mm: List<Step>?, ramp: Ramp) -> RampSlope {
+  ramp.find_slope(Passage { ..level("a", "b"), steps_mm })
+}
+
+test "a ramp that has no slope says why" {
+  expect found_over(each<List<Step>?>(none, [160]), Ramp {}) == :unmeasured
+  expect found_over(none, Ramp { slope_percent: 5 }) == :known(5)
+  expect found_over(none, Ramp { run_mm: 1600 }) == :waits_for_steps
+  expect found_over([40, -200], Ramp { run_mm: 1600 }) == :steps_go_both_ways
+  expect found_over(List.filled<Step>(429_497, 2_147_483_647), Ramp { run_mm: 1 }) == :too_large
+}
+
 fn validate_tower(step_count: Size) {
   steps_mm = List.filled<Step>(step_count, 2_147_483_647)
   door = Passage { ..level("a", "b"), steps_mm, staff_ramp: Ramp { run_mm: 1 } }

@@ -234,15 +234,16 @@ fn check_ramp(
   var found: List<Finding> = [Finding { at, issue: :needs_ramp, verdict: :with_help }]
   found += check_gap(at, :ramp_width, ramp.width_mm, needed_width(her.chair))
 
-  // With a run, the answer about the steps may give the slope too.
-  ramp_slope = ramp.slope_over(passage)
-  if ramp.run_mm is none or passage.steps_mm is not none {
-    found += check_slope(her, at, :ramp, ramp_slope, rising)
+  ramp_slope = ramp.find_slope(passage)
+  match ramp_slope {
+    :known(slope) => found += check_slope(her, at, :ramp, slope, rising)
+    :unmeasured | :steps_go_both_ways | :too_large => found.push(ask_about_slope(at, :ramp))
+    :waits_for_steps => {}  // She's asked about those below.
   }
 
   // A ramp over a raised threshold goes down as well as up, so the steps still have to be known.
   steps = passage.steps_mm else return found + [ask_about_steps(at, passage)]
-  if ramp_slope is some(slope) and steps.any(step => (step > 0) != (slope > 0)) {
+  if ramp_slope is :known(slope) and steps.any(step => (step > 0) != (slope > 0)) {
     found += check_slope(her, at, :ramp, slope, rising.opposite())
   }
 
@@ -269,13 +270,16 @@ fn check_slope(
 
   claim result.size == effort.requests_on_slope(her, recorded, rising == :up)
 
-  slope =
-    recorded else return [Finding { at, issue: :slope_unmeasured(surface), verdict: :unknown }]
+  slope = recorded else return [ask_about_slope(at, surface)]
   direction = if slope > 0 { rising } else { rising.opposite() }
   steepness = slope.abs()
   (verdict, limit) =
     exceeded(her, direction, most => steepness <= most.slope_percent) else return []
   [Finding { at, issue: :steep(surface, direction, steepness, limit.slope_percent), verdict }]
+}
+
+fn ask_about_slope(at: Str, surface: Surface) -> Finding {
+  Finding { at, issue: :slope_unmeasured(surface), verdict: :unknown }
 }
 
 fn check_steps(

@@ -335,19 +335,22 @@ pub spec fn is_consistent(venue: Venue) -> Bool {
 
 // A level ramp ends as high as it starts, and has nothing higher under it. Any other recorded slope
 // could fit, with the right run.
-spec fn ramp_could_be_real(passage: Passage) -> Bool {
+pub spec fn ramp_could_be_real(passage: Passage) -> Bool {
   steps = passage.steps_mm else return true
   passage.staff_ramp?.slope_percent != 0 or (rise(steps) == 0 and not rise_above_start(steps))
 }
 
 // A run stands in place of a slope, and any that it gives is one that a Percent can hold.
-spec fn run_is_usable(passage: Passage) -> Bool {
+pub spec fn run_is_usable(passage: Passage) -> Bool {
   ramp = passage.staff_ramp else return true
-  run = ramp.run_mm else return true
-  ramp.slope_percent is none
-    and (passage.steps_mm is not some(steps)
-      or not go_one_way(steps)
-      or hundredths(steps, run, passage.slope_percent) <= Int.max_value())
+  ramp.run_mm is none or (ramp.slope_percent is none and not slope_is_too_large(ramp, passage))
+}
+
+pub spec fn slope_is_too_large(ramp: Ramp, passage: Passage) -> Bool {
+  ramp.run_mm is some(run)
+    and passage.steps_mm is some(steps)
+    and go_one_way(steps)
+    and hundredths(steps, run, passage.slope_percent) > Int.max_value()
 }
 
 pub spec fn touches(venue: Venue, name: Text, place: Text) -> Bool {
