@@ -139,8 +139,8 @@ route says whether it's `backwards`, and whether it's `by_ramp`. The library doe
 
 ## What's proved
 These hold for every report that `visit.judge` returns. A leg is the way from one stop to the next.
-The exact terms are in src/promises.stet, src/flights.stet, src/reversing.stet, src/safeguards.stet,
-src/reasons.stet and src/effort.stet.
+The exact terms are in src/promises.stet, src/flights.stet, src/reversing.stet, src/reasons.stet,
+src/reversing_safeguards.stet, src/slope_safeguards.stet and src/effort.stet.
 
 **Her routes**
 - A visit passes only if there's a route from each stop to the next, and from the last back to the

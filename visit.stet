@@ -10,9 +10,9 @@ import ./src/flights { has_no_long_flight }
 import ./src/promises { is_fair, is_route }
 import ./src/reasons { is_explained, is_reason, lists_exactly }
 import ./src/reversing
+import ./src/reversing_safeguards { gets_her_out }
 import ./src/route_checks
 import ./src/routes { Tolerance }
-import ./src/safeguards { gets_her_out }
 import ./src/shortcuts
 import ./traveller { Traveller }
 import ./src/trips { Trip }
@@ -227,7 +227,7 @@ fn judge_leg(her: Traveller, venue: Venue, trip: Trip) -> Leg {
 
   for verdict in [Verdict.independent, Verdict.with_help] {
     if routes.find_route(her, venue, trip, Tolerance { worst: verdict }) is some(route) {
-      proof safeguards.routes_get_her_out(her, venue, route, trip, verdict)
+      proof reversing_safeguards.routes_get_her_out(her, venue, route, trip, verdict)
       proof flights.routes_have_no_long_flight(her, venue, route, trip, verdict)
       return Leg {
         from: trip.from,
