@@ -19,7 +19,7 @@ spec fn Incline.is_at_most(self, slope: Percent) -> Bool {
 
 // It's within her limit alone. Or it's within her limit with help, and she's told to ask for that,
 // on a slope that's no gentler. If the steps add to it, that's the ramp's slope.
-spec fn Incline.is_expected(self, her: Traveller, passage: Text, told: [Finding]) -> Bool {
+spec fn Incline.is_within_her_limits(self, her: Traveller, passage: Text, told: [Finding]) -> Bool {
   @is_at_most(her.alone.going(@direction).slope_percent)
     or (her.with_help is some(helped)
       and @is_at_most(helped.going(@direction).slope_percent)
@@ -38,6 +38,16 @@ spec fn height_of(steps: [Step], is_gain: Bool) -> Int {
   steps.sum(step => if (step > 0) == is_gain { Int(step).abs() } else { 0 })
 }
 
+// What a ramp over these steps has to climb and to descend, both on a level part of the passage and
+// on its hill. The steps and the hill are signed as they're recorded.
+spec fn inclines(steps: [Step], run: Int, hill: Percent, is_as_recorded: Bool) -> [Incline] {
+  rising: Direction = if is_as_recorded { :up } else { :down }
+  falling: Direction = if is_as_recorded { :down } else { :up }
+  gain = Incline { direction: rising, height: height_of(steps, true), run, ground: 0 }
+  loss = Incline { direction: falling, height: height_of(steps, false), run, ground: 0 }
+  [gain, loss, Incline { ..gain, ground: hill.units }, Incline { ..loss, ground: -hill.units }]
+}
+
 // If she takes a ramp that has a run, it has to clear all the steps that go up within that run, and
 // all that go down. It may stand on the passage's hill, or on a level part.
 spec fn ramp_is_truly_within_limits(
@@ -51,12 +61,8 @@ spec fn ramp_is_truly_within_limits(
   run = passage.staff_ramp?.run_mm else return true
   steps = passage.steps_mm else return false
   hill = passage.slope_percent else return false
-  every direction: Direction {
-    is_gain = (direction == :up) == (crossing.from == passage.from)
-    on_level = Incline { direction, height: height_of(steps, is_gain), run, ground: 0 }
-    on_hill = Incline { ..on_level, ground: if is_gain { hill.units } else { -hill.units } }
-    on_level.is_expected(her, crossing.passage, told)
-      and on_hill.is_expected(her, crossing.passage, told)
+  every incline in inclines(steps, run, hill, crossing.from == passage.from) {
+    incline.is_within_her_limits(her, crossing.passage, told)
   }
 }
 
@@ -103,27 +109,21 @@ proof fn crossing_is_not_flattered(
       and passage.slope_percent is some(hill)
       and promises.ramp_slope(ramp, passage) is some(slope) {
     nothing_cancels(steps)
-    prove every direction: Direction {
-      is_gain = (direction == :up) == (crossing.from == passage.from)
-      on_level = Incline { direction, height: height_of(steps, is_gain), run, ground: 0 }
-      on_hill = Incline { ..on_level, ground: if is_gain { hill.units } else { -hill.units } }
-      on_level.is_expected(her, crossing.passage, told)
-        and on_hill.is_expected(her, crossing.passage, told)
+    prove every incline in inclines(steps, run, hill, crossing.from == passage.from) {
+      incline.is_within_her_limits(her, crossing.passage, told)
     } by {
-      spec is_gain = (direction == :up) == (crossing.from == passage.from)
-      spec on_level = Incline { direction, height: height_of(steps, is_gain), run, ground: 0 }
-      spec on_hill = Incline { ..on_level, ground: if is_gain { hill.units } else { -hill.units } }
-      if on_level.height > 0 {
-        is_as_judged(on_level, :ramp, slope.abs(), her, venue, crossing, told)
-        is_as_judged(on_hill, :ramp, slope.abs(), her, venue, crossing, told)
-      } else if on_hill.ground > 0 {
-        is_as_judged(on_hill, :floor, hill.abs(), her, venue, crossing, told)
+      // With steps to clear, it's no steeper than the ramp was judged to be. With none, it's just
+      // the hill, which was judged too.
+      if incline.height > 0 {
+        is_as_judged(incline, :ramp, slope.abs(), her, venue, crossing, told)
+      } else if incline.ground > 0 {
+        is_as_judged(incline, :floor, hill.abs(), her, venue, crossing, told)
       }
     }
   }
 }
 
-// An incline is expected if it's no steeper than a slope that was judged.
+// An incline is within her limits if it's no steeper than a slope that was judged.
 proof fn is_as_judged(
   incline: Incline,
   surface: Surface,
@@ -149,7 +149,7 @@ proof fn is_as_judged(
     if reasons.on_crossing(her, venue, crossing, finding) { told.has(finding) }
   }
 
-  claim incline.is_expected(her, crossing.passage, told)
+  claim incline.is_within_her_limits(her, crossing.passage, told)
 
   prove incline.is_at_most(slope)
 }
