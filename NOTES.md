@@ -35,16 +35,19 @@ These are the ones that neither SPEC.md nor README.md gives.
 **Ramps**
 - A staff ramp always counts as help, even if she rolls up it herself. It's offered even if she
   doesn't allow pushing, as long as it's within her limits alone.
-- A staff ramp only replaces the steps, whichever way she faces, so the passage's own width and slope
-  count too. If any step goes against the ramp's slope, she has to be able to take that slope both up
-  and down.
+- A staff ramp replaces the steps, so she doesn't go over them, even backwards. The passage's own
+  width and slope count as well. If any step goes against the ramp's slope, she has to be able to take
+  that slope both up and down.
 - Steps under a ramp have to be measured, since a ramp can't be trusted without them.
-- She's always told and asked about a ramp's slope, and never about its run. A hill that's unmeasured
-  adds nothing to that slope, and is a question of its own.
+- A slope that's worked out from a run is judged and worded as a recorded one is. A hill that's
+  unmeasured adds nothing to it, and is a question of its own.
+- If a ramp has neither a slope nor a run, she's asked for its slope.
 
 **Backing**
 - The floor where her backing ends has to hold her turning circle, even if it's the next stop or her
   way on is in line.
+- She doesn't back out of the place where the visit starts, even if she names it again as a later
+  stop.
 - Each stop starts a new count of how far she has backed.
 - Each unmeasured distance is a question, even if the measured ones use up her whole limit.
 
@@ -65,10 +68,7 @@ These are the ones that neither SPEC.md nor README.md gives.
   obstacle of its own.
 - An unsuitable visit lists the other legs' questions and help too, since she may drop a stop.
 
-**The stops and the files**
-- The street is a stop like any other, so its turning space has to be recorded too. She doesn't back
-  out of the place where the visit starts even if she names it again.
-- She only returns to the table if she names it again.
+**Refusals**
 - These are refused, and get no verdict: a stop that the venue doesn't record, the same stop twice
   running, an unknown field, a repeated name, a passage that doesn't join two different recorded
   places, an `in_line` pair that isn't two of the place's passages, a chair with no size or larger
