@@ -12,7 +12,7 @@ import ./doubling { Pass }
 import ./effort { Effort }
 import ../findings { Finding, Verdict, all_within }
 import ./flights { Behind, Tally, behind, can_go_on }
-import ./promises { can_be_in, can_cross, can_follow, has_no_route, is_recorded, is_route }
+import ./promises { can_be_in, can_cross, has_no_route, is_recorded, is_route }
 import ./reasons
 import ./reversing { backed, can_back }
 import ./route_checks {

@@ -79,7 +79,8 @@ test "she can go back to her table, and each request is listed once" with scenar
       "",
       "Phone ahead to arrange help:",
       "- front door: can staff lay the ramp when I need it?",
-      "- front door: the staff ramp's slope is 12% uphill, and I can take 6% alone. Can someone help?",
+      "- front door: the staff ramp's slope is 12% uphill, and I can take 6% alone. "
+        + "Can someone help?",
       "- front door: the staff ramp's slope is 12% downhill, and I can take 8.33% alone. "
         + "Can someone help?",
     ]
@@ -106,7 +107,8 @@ test "a report gives obstacles, questions and then help for the legs that may wo
       "",
       "Phone ahead to arrange help:",
       "- front door: can staff lay the ramp when I need it?",
-      "- front door: the staff ramp's slope is 12% uphill, and I can take 6% alone. Can someone help?",
+      "- front door: the staff ramp's slope is 12% uphill, and I can take 6% alone. "
+        + "Can someone help?",
     ]
   })
 }
